@@ -1,0 +1,54 @@
+// What both sides know about a device.
+import addr
+import json { Json }
+
+// Each field is in the one spelling that the functions below return, so `==` compares meanings.
+pub data Device { name: Text, address: Text, deck: Text }
+pub Device is Json
+
+pub table Field {
+  name
+  address
+  deck
+}
+
+pub fn Device.get(self, field: Field) -> Str {
+  match field {
+    :name => @name
+    :address => @address
+    :deck => @deck
+  }
+}
+
+const max_name_bytes = 253  // This is the longest name that DNS allows.
+const max_deck_bytes = 249  // With ".hosts", this is the longest name that a file can have.
+
+// A spreadsheet would run a cell that starts with a sign, and a file that starts with a dot hides.
+fn is_label(text: [u8], punctuation: [u8]) -> Bool {
+  first = text.first() else return false
+  (first.is_letter() or first.is_digit())
+    and text.all(byte => byte.is_letter() or byte.is_digit() or punctuation.has(byte))
+}
+
+// A name needs a letter, so that an address in the wrong place isn't taken for one.
+pub fn parse_name(text: [u8]) -> Text? {
+  is_valid =
+    is_label(text, "-_.") and text.size <= max_name_bytes and text.any(byte => byte.is_letter())
+  if is_valid { (try text.utf8()).lower_ascii() } else { none }
+}
+
+pub fn parse_deck(text: [u8]) -> Text? {
+  is_valid = is_label(text, "-_. ") and text.size <= max_deck_bytes and not text.ends_with(" ")
+  if is_valid { (try text.utf8()).lower_ascii() } else { none }
+}
+
+pub fn parse_address(text: [u8]) -> Text? {
+  address = try addr.parse(text)
+  if is_for_no_device(text) { none } else { "{address.unmapped()}" }
+}
+
+// Whether this is an address such as localhost's, which any hosts file may list.
+pub fn is_for_no_device(text: [u8]) -> Bool {
+  address = addr.parse(text) else return false
+  address.scope() is :loopback | :multicast | :unspecified
+}

@@ -1,0 +1,92 @@
+// The three-way merge of one device.
+import ./device { Device, Field }
+
+// A device as the two sides last agreed on it, and as each has it now. None means that it isn't on
+// the network there.
+pub data Versions { agreed: Device?, in_table: Device?, in_decks: Device? }
+
+// Returns the value that both sides should have, or none if they changed it differently.
+fn merge_value(agreed: Str, in_table: Str, in_decks: Str) -> Str? {
+  if in_table == in_decks or in_decks == agreed { return in_table }
+  if in_table == agreed { return in_decks }
+  none
+}
+
+// The fields that can be merged. A field that's none is left as each version has it.
+data Merged { name: Str?, address: Str?, deck: Str? }
+
+fn Merged.over(self, device: Device) -> Device {
+  Device {
+    name: @name else device.name,
+    address: @address else device.address,
+    deck: @deck else device.deck,
+  }
+}
+
+fn everywhere(device: Device?) -> Versions {
+  Versions { agreed: device, in_table: device, in_decks: device }
+}
+
+pub fn Versions.merged(self) -> Versions {
+  // A change that only one side made reaches the other, whether it adds, edits or removes.
+  claim if @in_decks == @agreed {
+    result.in_table == @in_table and result.in_decks == @in_table
+  }
+
+  claim if @in_table == @agreed {
+    result.in_table == @in_decks and result.in_decks == @in_decks
+  }
+
+  // So does a change to one field, whatever happened to the others.
+  claim every field: Field {
+    if @agreed is some(agreed) and @in_table is some(row) and @in_decks is some(line) {
+      result.in_table is some(new_row)
+        and result.in_decks is some(new_line)
+        and (line.get(field) != agreed.get(field) or new_line.get(field) == row.get(field))
+        and (row.get(field) != agreed.get(field) or new_row.get(field) == line.get(field))
+    }
+  }
+
+  // Nobody's edit is overwritten or removed, so in a clash both values stay.
+  claim keeps_edits(@agreed, @in_table, result.in_table)
+  claim keeps_edits(@agreed, @in_decks, result.in_decks)
+
+  // What the sides agree on is remembered.
+  claim if result.in_table == result.in_decks { result.agreed == result.in_table }
+
+  if @agreed is some(agreed) and @in_table is some(row) and @in_decks is some(line) {
+    merged = Merged {
+      name: merge_value(agreed.name, row.name, line.name),
+      address: merge_value(agreed.address, row.address, line.address),
+      deck: merge_value(agreed.deck, row.deck, line.deck),
+    }
+
+    return Versions {
+      agreed: merged.over(agreed),
+      in_table: merged.over(row),
+      in_decks: merged.over(line),
+    }
+  }
+
+  // The device was added or removed, so it's merged as a whole.
+  if @in_table == @in_decks or @in_decks == @agreed { return everywhere(@in_table) }
+  if @in_table == @agreed { return everywhere(@in_decks) }
+  self
+}
+
+// Whether all that a person changed between `agreed` and `saved` is still so in `after`.
+spec fn keeps_edits(agreed: Device?, saved: Device?, after: Device?) -> Bool {
+  if agreed is some(was) and saved is some(now) {
+    every field: Field {
+      now.get(field) == was.get(field)
+        or (after is some(kept) and kept.get(field) == now.get(field))
+    }
+  } else {
+    saved == agreed or after == saved
+  }
+}
+
+// Carrying a change across and back alters nothing further, and a clash doesn't wear off.
+pub proof fn merging_again_changes_nothing(versions: Versions) {
+  claim versions.merged().merged() == versions.merged()
+}

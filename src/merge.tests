@@ -1,0 +1,37 @@
+fn radar(address: Str = "10.0.0.1", deck: Str = "bridge") -> Device {
+  Device { name: "radar", address, deck }
+}
+
+test "changes to different fields are merged" {
+  versions = Versions {
+    agreed: radar(),
+    in_table: radar(deck: "mast"),
+    in_decks: radar("10.0.0.2"),
+  }
+
+  expect versions.merged() == everywhere(radar("10.0.0.2", "mast"))
+}
+
+test "a clash keeps both values, and doesn't hold up another field" {
+  versions = Versions {
+    agreed: radar(),
+    in_table: radar("10.0.0.2", "mast"),
+    in_decks: radar("10.0.0.3"),
+  }
+
+  expect versions.merged() == Versions {
+    agreed: radar(deck: "mast"),
+    in_table: radar("10.0.0.2", "mast"),
+    in_decks: radar("10.0.0.3", "mast"),
+  }
+}
+
+test "a removal clashes with an edit" {
+  versions = Versions { agreed: radar(), in_table: none, in_decks: radar("10.0.0.3") }
+  expect versions.merged() == versions
+}
+
+test "two different additions clash" {
+  versions = Versions { agreed: none, in_table: radar(), in_decks: radar("10.0.0.3") }
+  expect versions.merged() == versions
+}
