@@ -1,0 +1,147 @@
+// The electrician's table: a CSV file with the columns name, address and deck, among any others.
+import csv
+import ./device { Device, Field }
+import ./listing { Edit, Entry, Flaw, Listing, Place, Problem, Unreadable }
+
+pub const file_name = "equipment.csv"
+
+// A row with no address, whose device isn't on the network.
+pub data Spare { row: Size, deck: Text }
+
+pub type Equipment {
+  text: Text,
+  is_utf8: Bool,
+  header: Header,
+  pub readonly listing: Listing = Listing {},
+  pub readonly spares: Map<Text, Spare> = Map(),  // by name
+}
+
+data Header {
+  separator: csv.Separator,
+  row: Size,
+  width: Size,
+  name: Size,
+  address: Size,
+  deck: Size,
+}
+
+fn Header.column(self, field: Field) -> Size {
+  match field {
+    :name => @name
+    :address => @address
+    :deck => @deck
+  }
+}
+
+fn unreadable(problem: Str) -> Unreadable { Unreadable { file: file_name, problem } }
+
+pub fn Equipment.parse(bytes: [u8]) -> Equipment {
+  if bytes.has(0) {
+    fail unreadable("it isn't plain text, so save it as CSV in UTF-8")
+  }
+
+  // Spreadsheets often save in a Windows code page. Reading each byte as one character keeps those
+  // bytes as they are, and the cells that get written are ASCII.
+  text: Text = bytes.utf8() else bytes.map(byte => "{Char(byte)}").join("")
+  var equipment = Equipment { text, is_utf8: bytes.utf8() is not none, header: find_header(text) }
+  var reader = csv.reader(text, equipment.header.separator)
+  while reader.next() catch e { fail unreadable("line {e.line}: {e.kind.message()}") } {
+    if reader.row_number > equipment.header.row {
+      equipment.read_row(reader.row_number, reader.row)
+    }
+  }
+
+  equipment
+}
+
+// The header is the first row that has the three headings, so a title may come before it.
+fn find_header(text: Str) -> Header {
+  separators: [csv.Separator] = [',', ';', '\t']
+  for separator in separators {
+    var reader = csv.reader(text, separator)
+
+    // With the wrong separator, quotes seem out of place.
+    while reader.next() catch _ { false } {
+      headings = reader.row.map(cell => cell.trim().lower_ascii())
+      name = headings.find("name") else continue
+      address = headings.find("address") else continue
+      deck = headings.find("deck") else continue
+      for field in Field.all {
+        if headings.count(heading => heading == field.name) > 1 {
+          fail unreadable("it has more than one {field.name} column")
+        }
+      }
+
+      return Header { separator, row: reader.row_number, width: headings.size, name, address, deck }
+    }
+  }
+
+  fail unreadable("no row has the headings name, address and deck")
+}
+
+fn Equipment.read_row(edit self, row: Size, cells: [Text]) {
+  if cells.all(cell => cell.is_blank()) or cells[0].starts_with("# ") { return }
+
+  place = Place { file: file_name, number: row }
+  found = @header.read_device(cells) catch problem {
+    words = cells.map(cell => cell.trim().lower_ascii())
+    @listing.flaws.push(Flaw { place, problem: problem.text, words })
+    return
+  }
+
+  if found is some(listed) {
+    @listing.entries.push(Entry { device: listed, place })
+  } else if device.parse_name(cells[@header.name].trim()) is some(name) and not @spares.has(name) {
+    @spares[name] = Spare { row, deck: cells[@header.deck].trim().lower_ascii() }
+  }
+}
+
+// Returns none if the row has no address.
+fn Header.read_device(self, cells: [Text]) -> Device? {
+  // A stray or a lost separator shifts the cells, so none of them can be trusted.
+  is_short = Field.all.any(field => @column(field) >= cells.size)
+  is_long = cells.size > @width and cells[@width..].any(cell => not cell.is_blank())
+  if is_short or is_long {
+    fail Problem {
+      text: "it has {cells.size.with_noun("cell", "cells")}, and the header has {@width}",
+    }
+  }
+
+  (name, address, deck) = (cells[@name].trim(), cells[@address].trim(), cells[@deck].trim())
+  if address.is_empty() { return none }
+  Device {
+    name: device.parse_name(name) else fail Problem.invalid(:name, name),
+    address: device.parse_address(address) else fail Problem.invalid(:address, address),
+    deck: device.parse_deck(deck) else fail Problem.invalid(:deck, deck),
+  }
+}
+
+// Returns the file with these edits, and every other cell as it was, byte for byte. No row is ever
+// removed: its address is cleared, and it's used again if its name comes back.
+pub fn Equipment.edited(self, edits: [Edit]) -> List<u8> {
+  var changes = List<csv.Change>()
+  for step in edits {
+    match step {
+      :add(added) => if @spares.get(added.name) is some(spare) {
+        changes.push(:set(spare.row, @header.address, added.address))
+        if spare.deck != added.deck { changes.push(:set(spare.row, @header.deck, added.deck)) }
+      } else {
+        var cells = List.filled(@header.width, Text(""))
+        for field in Field.all { cells[@header.column(field)] = added.get(field) }
+        changes.push(:append(cells))
+      }
+      :change(entry, changed) => for field in Field.all {
+        if changed.get(field) != entry.device.get(field) {
+          changes.push(:set(entry.place.number, @header.column(field), changed.get(field)))
+        }
+      }
+      :remove(entry) => changes.push(:set(entry.place.number, @header.address, ""))
+    }
+  }
+
+  text = csv.with_changes(@text, csv.Writer.for_programs(@header.separator), changes) catch _ {
+    panic("the table was parsed, and the edits are for its own rows")
+  }
+
+  if @is_utf8 { text.into_bytes() } else { text.char_list().map(char => u8(Int(char))) }
+}
