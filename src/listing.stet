@@ -23,3 +23,6 @@ pub fn Problem.invalid(field: Field, value: [u8]) -> Problem {
   if value.is_empty() { return Problem { text: "it has no {field.name}" } }
   Problem { text: "\"{value.utf8_lossy()}\" can't be a device's {field.name}" }
 }
+
+// Contents by path, relative to the ship's folder.
+pub type Files = Map<Text, List<u8>>

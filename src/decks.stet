@@ -1,0 +1,132 @@
+// The technicians' side: a hosts file for each deck, such as decks/bridge.hosts.
+import ./device { Device }
+import ./hosts { Hosts }
+import ./listing { Edit, Entry, Files, Flaw, Listing, Place, Unreadable }
+
+pub const folder_name = "decks"
+const extension = ".hosts"
+
+// Editors give their own files other names, such as .#bridge.hosts and bridge.hosts~.
+pub fn is_deck_file(path: Str) -> Bool {
+  name = path.strip_prefix("{folder_name}/") else return false
+  name.ends_with(extension) and not name.starts_with(".") and not name.has('/')
+}
+
+pub type Decks {
+  files: Map<Text, Hosts> = Map(),    // by path
+  paths: Map<Text, Text> = Map(),     // by deck
+  removed: Map<Text, Entry> = Map(),  // the lines that are marked as removed, by name
+  pub readonly listing: Listing = Listing {},
+}
+
+pub fn Decks.parse(files: Files) -> Decks {
+  var decks = Decks {}
+  for path, bytes in files {
+    if is_deck_file(path) { decks.read_file(path, bytes) }
+  }
+
+  decks
+}
+
+fn Decks.read_file(edit self, path: Str, bytes: [u8]) {
+  if bytes.has(0) {
+    fail Unreadable { file: path, problem: "it isn't plain text, so save it in UTF-8" }
+  }
+
+  stem = path.trim_prefix("{folder_name}/").trim_suffix(extension)
+  deck = device.parse_deck(stem) else fail Unreadable {
+    file: path,
+    problem: "a deck's name can only have ASCII letters and digits, and then spaces, -, _ and dots",
+  }
+
+  if @paths.get(deck) is some(other) {
+    fail Unreadable { file: path, problem: "{other} is for the same deck" }
+  }
+
+  file = Hosts.parse(bytes)
+  for index, line in file.lines {
+    @read_line(line.text, deck, Place { file: path, number: index + 1 })
+  }
+
+  @paths[deck] = path
+  @files[path] = file
+}
+
+fn Decks.read_line(edit self, line: [u8], deck: Str, place: Place) {
+  if hosts.unmarked(line) is some(former) {
+    // If someone has spoiled it since, it's only a comment.
+    listed = (hosts.read_device(former, deck) catch _ { none }) else return
+    @removed[listed.name] = Entry { device: listed, place }
+    return
+  }
+
+  found = hosts.read_device(line, deck) catch problem {
+    words = hosts.words(line).map(word => word.utf8_lossy().lower_ascii())
+    @listing.flaws.push(Flaw { place, problem: problem.text, words })
+    return
+  }
+
+  if found is some(listed) { @listing.entries.push(Entry { device: listed, place }) }
+}
+
+pub fn Decks.path_of(self, deck: Str) -> Text {
+  @paths.get(deck) else "{folder_name}/{deck}{extension}"
+}
+
+// Returns every deck file after these edits. A line that changes deck takes its aliases and its
+// comment along. A removed line becomes a comment, and is used again if its name comes back.
+pub fn Decks.edited(self, edits: [Edit]) -> Files {
+  var draft = Draft { files: @files }
+  for step in edits {
+    match step {
+      :add(added) => if @removed.get(added.name) is some(entry) {
+        former = hosts.unmarked(@line_at(entry.place)) else panic("it was read as removed")
+        draft.put(entry.place, @path_of(added.deck), hosts.changed(former, entry.device, added))
+      } else {
+        draft.append(@path_of(added.deck), hosts.new_line(added))
+      }
+      :change(entry, now) => {
+        line = hosts.changed(@line_at(entry.place), entry.device, now)
+        draft.put(entry.place, @path_of(now.deck), line)
+      }
+      :remove(entry) =>
+        draft.put(entry.place, entry.place.file, hosts.marked_removed(@line_at(entry.place)))
+    }
+  }
+
+  draft.finish()
+}
+
+fn Decks.line_at(self, place: Place) -> [u8] { @files[place.file].lines[place.number - 1].text }
+
+// Lines that have moved are only dropped at the end, so that every Place stays right until then.
+data Draft { files: Map<Text, Hosts>, moved: Set<Place> = Set() }
+
+fn Draft.append(edit self, path: Str, line: [u8]) {
+  @files.get_or_insert(path, Hosts.parse([])).append(line)
+}
+
+// Replaces the line at `place` with one in the file at `path`.
+fn Draft.put(edit self, place: Place, path: Str, line: [u8]) {
+  if path == place.file {
+    @files[path].lines[place.number - 1].text = line
+  } else {
+    @moved.add(place)
+    @append(path, line)
+  }
+}
+
+fn Draft.finish(take self) -> Files {
+  var files = Files()
+  for path, edit file in @files {
+    var kept = List<hosts.Line>()
+    for index, line in file.lines {
+      if not @moved.has(Place { file: path, number: index + 1 }) { kept.push(line) }
+    }
+
+    file.lines = kept
+    files[path] = file.bytes()
+  }
+
+  files
+}
