@@ -20,6 +20,8 @@ pub fn Device.get(self, field: Field) -> Str {
   }
 }
 
+pub fn Device.summary(self) -> Text { "{@name} ({@address}, {@deck})" }
+
 const max_name_bytes = 253  // This is the longest name that DNS allows.
 const max_deck_bytes = 249  // With ".hosts", this is the longest name that a file can have.
 

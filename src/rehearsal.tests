@@ -1,0 +1,51 @@
+// A ship whose files are in memory, for tests of the rules.
+import ./listing { Files }
+import ./plan { Plan }
+import ./survey { Memory, Survey }
+
+pub const sheet = "equipment.csv"
+pub const bridge = "decks/bridge.hosts"
+pub const hold = "decks/hold.hosts"
+
+pub data Ship { files: Files = Map(), memory: Memory = Memory {} }
+
+// Returns a ship whose two sides agree.
+pub fn Ship.sample() -> Ship {
+  var ship = Ship {}
+  ship.write(sheet, """
+    name,address,deck,maker
+    radar,10.0.0.1,bridge,Furuno
+    gyro,10.0.0.2,bridge,Sperry
+    pump,10.0.0.3,hold,Desmi
+
+    """)
+  ship.write(bridge, "# Bridge\n10.0.0.1 radar x-band # May\n10.0.0.2 gyro\n")
+  ship.write(hold, "# Hold\n10.0.0.3 pump\n")
+  ship.expect_no_change()
+  ship
+}
+
+pub fn Ship.write(edit self, path: Str, text: Str) { @files[path] = text.bytes }
+pub fn Ship.text(self, path: Str) -> Text { @files[path].utf8_lossy() }
+pub fn Ship.append(edit self, path: Str, line: Str) { @write(path, "{@text(path)}{line}\n") }
+
+pub fn Ship.replace(edit self, path: Str, was: Str, now: Str) {
+  expect @text(path).contains(was)
+  @write(path, @text(path).replace(was, now))
+}
+
+// Makes one pass and returns its log. It also checks that a second pass would do nothing.
+pub fn Ship.sync(edit self) -> List<Text> {
+  first = Plan.of(Survey.of(@memory, @files), @files)
+  for path, bytes in first.writes { @files[path] = bytes }
+  @memory = first.memory
+
+  expect Plan.of(Survey.of(@memory, @files), @files)
+    == Plan { writes: Map(), memory: @memory, log: [] }
+  first.log
+}
+
+pub fn Ship.expect_no_change(edit self) {
+  before = copy @files
+  expect @sync() == [] and @files == before
+}
