@@ -15,18 +15,62 @@ pub fn Pair.versions(self) -> Versions {
   Versions { agreed: @agreed, in_table: @rows.first()?.device, in_decks: @lines.first()?.device }
 }
 
-// Every entry and every agreed device is in exactly one of the pairs.
-pub fn pair_up(agreed: [Device], rows: [Entry], lines: [Entry]) -> List<Pair> {
+pub fn Pair.entries(self) -> List<Entry> { @rows + @lines }
+
+// Every entry and every agreed device is in exactly one of the pairs, and entries of the same name
+// are always in the same one. `spares` are the names of the table's rows that have no address.
+pub fn pair_up(agreed: [Device], rows: [Entry], lines: [Entry], spares: Set<Text>) -> List<Pair> {
+  var in_table = find_renames(agreed, rows), in_decks = find_renames(agreed, lines)
+
+  // If the table has a row for each name, they're two devices, and one took the other's address.
+  in_table.retain((_, was) => not spares.has(was))
+  in_decks.retain((now, _) => not spares.has(now))
+
+  (row_names, line_names) = (count_names(rows), count_names(lines))
   var pairs = Map.of(agreed, was => (was.name, Pair { name: was.name, agreed: was }))
   for row in rows {
-    name = row.device.name
+    name = pair_name(row.device.name, in_table, in_decks, line_names)
     pairs.get_or_insert(name, Pair { name }).rows.push(row)
   }
 
   for line in lines {
-    name = line.device.name
+    name = pair_name(line.device.name, in_decks, in_table, row_names)
     pairs.get_or_insert(name, Pair { name }).lines.push(line)
   }
 
   pairs.values()
+}
+
+// A renamed device's agreed name, by its new one.
+type Renames = Map<Text, Text>
+
+// A rename isn't followed to a name that the other side has for something else.
+fn pair_name(name: Str, here: Renames, there: Renames, names_there: Map<Text, Int>) -> Text {
+  was = here.get(name) else return name
+  if names_there.has(name) and there.get(name) != was { name } else { was }
+}
+
+fn count_names(entries: [Entry]) -> Map<Text, Int> {
+  var counts = Map<Text, Int>()
+  for entry in entries { counts.increment(entry.device.name) }
+  counts
+}
+
+// It's a rename when just one name has gone from an address, and just one has appeared there.
+fn find_renames(agreed: [Device], entries: [Entry]) -> Renames {
+  names = count_names(entries)
+  agreed_names = Set.of(agreed.map(was => was.name))
+  gone = agreed.filter(was => not names.has(was.name)).group_by(was => was.address)
+  appeared = entries
+    .filter(entry => not agreed_names.has(entry.device.name))
+    .group_by(entry => entry.device.address)
+
+  var renames = Renames()
+  for address, candidates in appeared {
+    [entry] = candidates else continue
+    [was] = (gone.get(address) else continue) else continue
+    renames[entry.device.name] = was.name
+  }
+
+  renames
 }

@@ -27,7 +27,8 @@ pub fn Survey.of(memory: Memory, files: Files) -> Survey {
   sheet = Equipment.parse(table_bytes)
   network = Decks.parse(files)
 
-  pairs = pairing.pair_up(memory.agreed, sheet.listing.entries, network.listing.entries)
+  spares = Set.of(sheet.spares.keys())
+  pairs = pairing.pair_up(memory.agreed, sheet.listing.entries, network.listing.entries, spares)
   doubts = Doubts.of(sheet.listing, network.listing)
   decisions = pairs.map(pair => {
     hold = doubts.hold(pair)
@@ -53,7 +54,8 @@ fn Doubts.of(rows: Listing, lines: Listing) -> Doubts {
 
 fn Doubts.hold(self, pair: Pair) -> Hold? {
   if pair.rows.size > 1 or pair.lines.size > 1 { return :repeated_name }
-  if @flawed_words.has(pair.name) { return :mistyped }
+  names = [pair.name] + pair.entries().map(entry => entry.device.name)
+  if names.any(name => @flawed_words.has(name)) { return :mistyped }
   if pair.agreed is none { return none }
   if pair.rows.is_empty() and @has_flawed_rows { return :maybe_listed }
   if pair.lines.is_empty() and @has_flawed_lines { return :maybe_listed }

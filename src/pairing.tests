@@ -1,0 +1,50 @@
+import ./rehearsal { Ship, bridge, hold, sheet }
+
+test "a rename on either side keeps the other's columns, aliases and comment" {
+  var ship = Ship.sample()
+  ship.replace(each(sheet, bridge), "radar", "radar-1")
+  expect ship.sync().size == 1
+  expect ship.text(sheet) == Ship.sample().text(sheet).replace("radar", "radar-1")
+  expect ship.text(bridge) == Ship.sample().text(bridge).replace("radar", "radar-1")
+}
+
+test "a rename merges with a new address and a move" {
+  var ship = Ship.sample()
+  ship.replace(sheet, "10.0.0.2", "10.0.0.9")
+  ship.replace(bridge, "10.0.0.2 gyro\n", "")
+  ship.append(hold, "10.0.0.2 compass")
+  _ = ship.sync()
+  expect ship.text(sheet).contains("\ncompass,10.0.0.9,hold,Sperry\n")
+  expect ship.text(hold).ends_with("\n10.0.0.9 compass\n")
+}
+
+test "two renames clash unless they're the same" {
+  var ship = Ship.sample()
+  ship.replace(sheet, "gyro", "compass")
+  ship.replace(bridge, "gyro", each("compass", "heading"))
+  ship.expect_no_change()
+}
+
+test "an address that goes to another row's device isn't a rename" {
+  var ship = Ship.sample()
+  ship.replace(
+    sheet,
+    "radar,10.0.0.1,bridge,Furuno",
+    "radar,,bridge,Furuno\nsonar,10.0.0.1,bridge,",
+  )
+  _ = ship.sync()
+  expect ship.text(bridge).contains("#removed# 10.0.0.1 radar x-band # May\n")
+  expect ship.text(bridge).ends_with("\n10.0.0.1        sonar\n")
+
+  ship.replace(bridge, " sonar", " radar")
+  _ = ship.sync()
+  expect ship.text(sheet).contains("radar,10.0.0.1,bridge,Furuno\nsonar,,bridge,\n")
+}
+
+test "a rename never gives a side the same name twice" {
+  var ship = Ship.sample()
+  ship.replace(sheet, "gyro", "horn")
+  ship.append(hold, "10.0.0.5 horn")
+  _ = ship.sync()
+  expect not ship.text(bridge).contains("horn") and ship.text(sheet).count("horn") == 1
+}
