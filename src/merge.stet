@@ -75,7 +75,7 @@ pub fn Versions.merged(self) -> Versions {
 }
 
 // Whether all that a person changed between `agreed` and `saved` is still so in `after`.
-spec fn keeps_edits(agreed: Device?, saved: Device?, after: Device?) -> Bool {
+pub spec fn keeps_edits(agreed: Device?, saved: Device?, after: Device?) -> Bool {
   if agreed is some(was) and saved is some(now) {
     every field: Field {
       now.get(field) == was.get(field)

@@ -2,6 +2,7 @@
 import json { Json }
 import ./decks { Decks }
 import ./device { Device }
+import ./duplicates
 import ./equipment { Equipment }
 import ./listing { Files, Listing, Unreadable }
 import ./merge { Versions }
@@ -30,16 +31,25 @@ pub fn Survey.of(memory: Memory, files: Files) -> Survey {
   spares = Set.of(sheet.spares.keys())
   pairs = pairing.pair_up(memory.agreed, sheet.listing.entries, network.listing.entries, spares)
   doubts = Doubts.of(sheet.listing, network.listing)
-  decisions = pairs.map(pair => {
-    hold = doubts.hold(pair)
-    Decision {
-      pair,
-      hold,
-      after: if hold is none { pair.versions().merged() } else { pair.versions() },
-    }
-  })
+  Survey { equipment: sheet, decks: network, decisions: decide(pairs, doubts) }
+}
 
-  Survey { equipment: sheet, decks: network, decisions }
+fn decide(pairs: [Pair], doubts: Doubts) -> List<Decision> {
+  var decisions = List<Decision>(), free = List<Pair>(), reserved = List<Text>()
+  for pair in pairs {
+    if doubts.hold(pair) is some(hold) {
+      decisions.push(Decision { pair, hold, after: pair.versions() })
+      for entry in pair.entries() { reserved.push(entry.device.address) }
+    } else {
+      free.push(pair)
+    }
+  }
+
+  for index, after in duplicates.merge_all(free.map(pair => pair.versions()), reserved) {
+    decisions.push(Decision { pair: free[index], hold: none, after })
+  }
+
+  decisions
 }
 
 data Doubts { flawed_words: Set<Text>, has_flawed_rows: Bool, has_flawed_lines: Bool }

@@ -1,0 +1,143 @@
+// Merges many devices at once, and holds back any address that would end up on two of them.
+import ./device { Device, Field }
+import ./merge { Versions }
+
+// Returns what becomes of each device. `reserved` has the addresses of all other devices.
+pub fn merge_all(devices: [Versions], reserved: [Text]) -> List<Versions> {
+  claim result.size == devices.size
+
+  // An address that's written to either side belongs to no other device, on either side.
+  claim every i in 0..devices.size {
+    every address: Text {
+      if is_written(devices[i], result[i], address) {
+        not reserved.has(address)
+          and every j in 0..devices.size { j == i or not is_used(result[j], address) }
+      }
+    }
+  }
+
+  // Holding an address back undoes nobody's edit.
+  claim every i in 0..devices.size {
+    merge.keeps_edits(devices[i].agreed, devices[i].in_table, result[i].in_table)
+      and merge.keeps_edits(devices[i].agreed, devices[i].in_decks, result[i].in_decks)
+  }
+
+  contested = find_contested(devices, reserved)
+  devices.map(before => merge_avoiding(before, contested))
+}
+
+spec fn has_address(version: Device?, address: Str) -> Bool {
+  version is some(device) and device.address == address
+}
+
+spec fn is_used(versions: Versions, address: Str) -> Bool {
+  has_address(versions.in_table, address) or has_address(versions.in_decks, address)
+}
+
+spec fn is_written(before: Versions, after: Versions, address: Str) -> Bool {
+  (has_address(after.in_table, address) and not has_address(before.in_table, address))
+    or (has_address(after.in_decks, address) and not has_address(before.in_decks, address))
+}
+
+// An address that a merge copies to the other side, and the one that it replaces there.
+data Transfer { address: Text, replaced: Text? }
+
+fn transfer_in(before: Versions) -> Transfer? {
+  after = before.merged()
+  transfer_to(before.in_table, after.in_table) else transfer_to(before.in_decks, after.in_decks)
+}
+
+fn transfer_to(before: Device?, after: Device?) -> Transfer? {
+  address = (try after).address
+  if before?.address == address { none } else { Transfer { address, replaced: before?.address } }
+}
+
+fn merge_avoiding(before: Versions, contested: Set<Text>) -> Versions {
+  after = before.merged()
+  transfer = transfer_in(before) else return after
+  if not contested.has(transfer.address) { return after }
+
+  // A new device waits altogether. Any other still gets its name and its deck.
+  if transfer.replaced is none { return before }
+  Versions {
+    agreed: with_address_of(before.agreed, after.agreed),
+    in_table: with_address_of(before.in_table, after.in_table),
+    in_decks: with_address_of(before.in_decks, after.in_decks),
+  }
+}
+
+fn with_address_of(before: Device?, after: Device?) -> Device? {
+  Device { ..(try after), address: (try before).address }
+}
+
+// Returns the addresses that mustn't be copied. A device that's held back keeps its old address,
+// so that one isn't free for another device after all, and so on down the chain.
+fn find_contested(devices: [Versions], reserved: [Text]) -> Set<Text> {
+  reachable(
+    reserved + shared_addresses(devices.map(before => before.merged())),
+    replacements(devices),
+  )
+}
+
+fn shared_addresses(devices: [Versions]) -> List<Text> {
+  claim every i in 0..devices.size {
+    every j in 0..i {
+      every address: Text {
+        if is_used(devices[i], address) and is_used(devices[j], address) { result.has(address) }
+      }
+    }
+  }
+
+  var seen = Set<Text>(), repeated = List<Text>()
+  for versions in devices {
+    if versions.in_table is some(row) and seen.has(row.address) { repeated.push(row.address) }
+    if versions.in_decks is some(line) and seen.has(line.address) { repeated.push(line.address) }
+    if versions.in_table is some(row) { seen.add(row.address) }
+    if versions.in_decks is some(line) { seen.add(line.address) }
+  }
+
+  repeated
+}
+
+// Returns the addresses that each copied address would replace.
+fn replacements(devices: [Versions]) -> Map<Text, List<Text>> {
+  claim every before in devices {
+    if transfer_in(before) is some(transfer) and transfer.replaced is some(replaced) {
+      result.get(transfer.address) is some(all) and all.has(replaced)
+    }
+  }
+
+  var by_address = Map<Text, List<Text>>()
+  for before in devices {
+    if transfer_in(before) is some(transfer) and transfer.replaced is some(replaced) {
+      by_address.get_or_insert(transfer.address, []).push(replaced)
+    }
+  }
+
+  by_address
+}
+
+fn reachable(starts: [Text], next: Map<Text, List<Text>>) -> Set<Text> {
+  claim every start in starts { result.has(start) }
+  claim every source, targets in next {
+    if result.has(source) {
+      every target in targets { result.has(target) }
+    }
+  }
+
+  var reached = Set<Text>(), pending = copy starts
+  while pending.pop() is some(address) {
+    invariant every start in starts { reached.has(start) or pending.has(start) }
+    invariant every source, targets in next {
+      if reached.has(source) {
+        every target in targets { reached.has(target) or pending.has(target) }
+      }
+    }
+
+    if reached.has(address) { continue }
+    reached.add(address)
+    if next.get(address) is some(targets) { pending.extend(targets) }
+  }
+
+  reached
+}
