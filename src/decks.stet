@@ -69,6 +69,12 @@ fn Decks.read_line(edit self, line: [u8], deck: Str, place: Place) {
   if found is some(listed) { @listing.entries.push(Entry { device: listed, place }) }
 }
 
+// Whether the deck has a file with anything in it, even just a comment.
+pub fn Decks.has_file(self, deck: Str) -> Bool {
+  path = @paths.get(deck) else return false
+  @files[path].lines.any(line => not line.text.trim().is_empty())
+}
+
 pub fn Decks.path_of(self, deck: Str) -> Text {
   @paths.get(deck) else "{folder_name}/{deck}{extension}"
 }

@@ -4,7 +4,7 @@ import ./decks { Decks }
 import ./device { Device }
 import ./duplicates
 import ./equipment { Equipment }
-import ./listing { Files, Listing, Unreadable }
+import ./listing { Files, Unreadable }
 import ./merge { Versions }
 import ./pairing { Pair }
 
@@ -15,8 +15,9 @@ pub Memory is Json
 // A reason to leave a device as it is on both sides.
 pub type Hold =
   | repeated_name
-  | mistyped      // A flawed line has its name.
-  | maybe_listed  // It's gone from a side, but a flawed line there may be meant for it.
+  | mistyped               // A flawed line has its name.
+  | maybe_listed           // It's gone from a side, but a flawed line there may be meant for it.
+  | lost_file(deck: Text)  // It was in a file that's now missing or empty, or it's going there.
 
 pub data Decision { pair: Pair, hold: Hold?, after: Versions }
 
@@ -30,7 +31,7 @@ pub fn Survey.of(memory: Memory, files: Files) -> Survey {
 
   spares = Set.of(sheet.spares.keys())
   pairs = pairing.pair_up(memory.agreed, sheet.listing.entries, network.listing.entries, spares)
-  doubts = Doubts.of(sheet.listing, network.listing)
+  doubts = Doubts.of(sheet, network, pairs)
   Survey { equipment: sheet, decks: network, decisions: decide(pairs, doubts) }
 }
 
@@ -52,20 +53,40 @@ fn decide(pairs: [Pair], doubts: Doubts) -> List<Decision> {
   decisions
 }
 
-data Doubts { flawed_words: Set<Text>, has_flawed_rows: Bool, has_flawed_lines: Bool }
+data Doubts {
+  flawed_words: Set<Text>,
+  has_flawed_rows: Bool,
+  has_flawed_lines: Bool,
+  lost_decks: Set<Text>,
+}
 
-fn Doubts.of(rows: Listing, lines: Listing) -> Doubts {
+fn Doubts.of(sheet: Equipment, network: Decks, pairs: [Pair]) -> Doubts {
+  (rows, lines) = (sheet.listing, network.listing)
+  left_decks = Set.of(pairs.filter_map(pair => deck_left(pair)))
   Doubts {
     flawed_words: Set.of((rows.flaws + lines.flaws).flat_map(flaw => flaw.words)),
     has_flawed_rows: not rows.flaws.is_empty(),
     has_flawed_lines: not lines.flaws.is_empty(),
+    lost_decks: Set.of(left_decks.keys().filter(deck => not network.has_file(deck))),
   }
+}
+
+// Returns the deck that a device was on, if it has gone from the deck files but not from the table.
+fn deck_left(pair: Pair) -> Text? {
+  if pair.lines.is_empty() and not pair.rows.is_empty() { pair.agreed?.deck } else { none }
 }
 
 fn Doubts.hold(self, pair: Pair) -> Hold? {
   if pair.rows.size > 1 or pair.lines.size > 1 { return :repeated_name }
   names = [pair.name] + pair.entries().map(entry => entry.device.name)
   if names.any(name => @flawed_words.has(name)) { return :mistyped }
+  if deck_left(pair) is some(deck) and @lost_decks.has(deck) { return :lost_file(deck) }
+
+  // A new file in a lost one's place would look as if the other devices had been taken out of it.
+  if pair.versions().merged().in_decks is some(line) and @lost_decks.has(line.deck) {
+    return :lost_file(line.deck)
+  }
+
   if pair.agreed is none { return none }
   if pair.rows.is_empty() and @has_flawed_rows { return :maybe_listed }
   if pair.lines.is_empty() and @has_flawed_lines { return :maybe_listed }

@@ -1,0 +1,25 @@
+import ./rehearsal { Ship, bridge, hold, sheet }
+
+test "a missing or empty deck file removes nothing, and isn't started afresh" {
+  var ship = Ship.sample()
+  if each(true, false) { ship.write(bridge, "\n") } else { _ = ship.files.swap_remove(bridge) }
+  ship.append(sheet, "horn,10.0.0.5,bridge,")
+  ship.expect_no_change()
+
+  ship.write(bridge, Ship.sample().text(bridge))
+  expect ship.sync() == ["decks: added horn (10.0.0.5, bridge)"]
+}
+
+test "a file with only a comment left does remove its devices" {
+  var ship = Ship.sample()
+  ship.write(hold, "# Hold\n")
+  expect ship.sync() == ["table: removed pump (10.0.0.3, hold)"]
+}
+
+test "renaming a file moves its devices to that deck" {
+  var ship = Ship.sample()
+  ship.write("decks/hold 2.hosts", ship.text(hold))
+  _ = ship.files.swap_remove(hold)
+  expect ship.sync() == ["table: changed pump: deck hold -> hold 2"]
+  expect not ship.files.has(hold)
+}
