@@ -22,10 +22,9 @@ pub fn Plan.of(found: Survey, files: Files) -> Plan {
 
   writes.retain((path, bytes) => files.get(path) != bytes)
 
-  agreed = found.decisions.filter_map(each => each.after.agreed).sorted_by(each => each.name[..])
   log = table_edits.map(step => "table: {describe(step)}")
     + deck_edits.map(step => "decks: {describe(step)}")
-  Plan { writes, memory: Memory { agreed }, log }
+  Plan { writes, memory: found.memory, log }
 }
 
 fn edit_for(entries: [Entry], wanted: Device?) -> Edit? {

@@ -3,25 +3,34 @@ import json { Json }
 import ./decks { Decks }
 import ./device { Device }
 import ./duplicates
-import ./equipment { Equipment }
+import ./equipment { Equipment, Spare }
 import ./listing { Files, Unreadable }
 import ./merge { Versions }
 import ./pairing { Pair }
 
 // All that's remembered from one pass to the next.
-pub data Memory { agreed: List<Device> = [] }
+pub data Memory {
+  agreed: List<Device> = [],
+
+  // The deck that each spare row's device was on when it left the network, by name. It tells a line
+  // that was cut, saved and then pasted elsewhere from one that contradicts the electrician.
+  last_decks: Map<Text, Text> = Map(),
+}
+
 pub Memory is Json
 
 // A reason to leave a device as it is on both sides.
 pub type Hold =
   | repeated_name
-  | mistyped               // A flawed line has its name.
-  | maybe_listed           // It's gone from a side, but a flawed line there may be meant for it.
+  | mistyped  // A flawed line has its name.
+  | maybe_listed  // It's gone from a side, but a flawed line there may be meant for it.
   | lost_file(deck: Text)  // It was in a file that's now missing or empty, or it's going there.
+  | other_deck(Spare)  // It's new in the deck files, and its spare row has been given another deck.
 
 pub data Decision { pair: Pair, hold: Hold?, after: Versions }
 
-pub data Survey { equipment: Equipment, decks: Decks, decisions: List<Decision> }
+// `memory` is what to remember once the decisions have been carried out.
+pub data Survey { equipment: Equipment, decks: Decks, decisions: List<Decision>, memory: Memory }
 
 pub fn Survey.of(memory: Memory, files: Files) -> Survey {
   table_bytes = files.get(equipment.file_name)
@@ -31,8 +40,26 @@ pub fn Survey.of(memory: Memory, files: Files) -> Survey {
 
   spares = Set.of(sheet.spares.keys())
   pairs = pairing.pair_up(memory.agreed, sheet.listing.entries, network.listing.entries, spares)
-  doubts = Doubts.of(sheet, network, pairs)
-  Survey { equipment: sheet, decks: network, decisions: decide(pairs, doubts) }
+  doubts = Doubts.of(sheet, network, pairs, memory)
+  decisions = decide(pairs, doubts)
+  Survey { equipment: sheet, decks: network, decisions, memory: memory.after(decisions, spares) }
+}
+
+fn Memory.after(self, decisions: [Decision], spares: Set<Text>) -> Memory {
+  var last_decks = copy @last_decks
+  last_decks.retain((name, _) => spares.has(name))
+  for each in decisions {
+    name = each.pair.name
+    if each.after.agreed is not none {
+      _ = last_decks.swap_remove(name)
+    } else if each.pair.agreed is some(was)
+        and (spares.has(name) or not each.pair.rows.is_empty()) {
+      last_decks[name] = was.deck
+    }
+  }
+
+  agreed = decisions.filter_map(each => each.after.agreed).sorted_by(each => each.name[..])
+  Memory { agreed, last_decks }
 }
 
 fn decide(pairs: [Pair], doubts: Doubts) -> List<Decision> {
@@ -58,16 +85,22 @@ data Doubts {
   has_flawed_rows: Bool,
   has_flawed_lines: Bool,
   lost_decks: Set<Text>,
+  placed_spares: Map<Text, Spare>,  // those whose deck the electrician chose
 }
 
-fn Doubts.of(sheet: Equipment, network: Decks, pairs: [Pair]) -> Doubts {
+fn Doubts.of(sheet: Equipment, network: Decks, pairs: [Pair], memory: Memory) -> Doubts {
   (rows, lines) = (sheet.listing, network.listing)
   left_decks = Set.of(pairs.filter_map(pair => deck_left(pair)))
+  var placed_spares = copy sheet.spares
+  placed_spares.retain(
+    (name, spare) => spare.deck != "" and memory.last_decks.get(name) != spare.deck
+  )
   Doubts {
     flawed_words: Set.of((rows.flaws + lines.flaws).flat_map(flaw => flaw.words)),
     has_flawed_rows: not rows.flaws.is_empty(),
     has_flawed_lines: not lines.flaws.is_empty(),
     lost_decks: Set.of(left_decks.keys().filter(deck => not network.has_file(deck))),
+    placed_spares,
   }
 }
 
@@ -87,7 +120,12 @@ fn Doubts.hold(self, pair: Pair) -> Hold? {
     return :lost_file(line.deck)
   }
 
-  if pair.agreed is none { return none }
+  if pair.agreed is none {
+    ([], [line]) = (pair.rows[..], pair.lines[..]) else return none
+    spare = @placed_spares.get(pair.name) else return none
+    return if spare.deck == line.device.deck { none } else { :other_deck(spare) }
+  }
+
   if pair.rows.is_empty() and @has_flawed_rows { return :maybe_listed }
   if pair.lines.is_empty() and @has_flawed_lines { return :maybe_listed }
   none

@@ -23,3 +23,23 @@ test "renaming a file moves its devices to that deck" {
   expect ship.sync() == ["table: changed pump: deck hold -> hold 2"]
   expect not ship.files.has(hold)
 }
+
+test "a new line fills in its spare row, unless the row names another deck" {
+  var ship = Ship.sample()
+  ship.append(sheet, "horn,,Hold,Zöllner")
+  ship.append(bridge, "10.0.0.5 horn")
+  ship.expect_no_change()
+
+  ship.replace(sheet, "Hold", each("", "bridge"))
+  _ = ship.sync()
+  expect ship.text(sheet).ends_with("Desmi\nhorn,10.0.0.5,bridge,Zöllner\n")
+}
+
+test "a deck that's changed between a cut and a paste isn't overwritten" {
+  var ship = Ship.sample()
+  ship.replace(bridge, "10.0.0.2 gyro\n", "")
+  _ = ship.sync()
+  ship.replace(sheet, "gyro,,bridge", "gyro,,mast")
+  ship.append(hold, "10.0.0.2 gyro")
+  ship.expect_no_change()
+}
