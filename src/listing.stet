@@ -1,7 +1,7 @@
 // What one side's files say, in a form that's the same for both sides.
 import ./device { Device, Field }
 
-// A line of a deck file, or a row of the table as a spreadsheet numbers it. 0 is the whole file.
+// A line of a deck file, or a row of the table as a spreadsheet numbers it.
 pub data Place { file: Text, number: Size }
 
 pub data Entry { device: Device, place: Place }

@@ -1,0 +1,143 @@
+// The review list: all that needs a person, with where it is and what to do about it.
+import printf
+import ./device { Field }
+import ./equipment
+import ./listing { Entry, Place, Unreadable }
+import ./pairing { Pair }
+import ./survey { Survey }
+
+pub const file_name = "review.txt"
+
+pub data Item { headline: Text, details: List<Text>, advice: Text }
+
+// Lists what's left once the survey calls for no more edits.
+pub fn items(found: Survey) -> List<Item> {
+  var list = List<Item>(), waiting = List<Text>(), lost = Map<Text, List<Text>>()
+  for decision in found.decisions {
+    pair = decision.pair
+    versions = pair.versions()
+    is_pending = versions.in_table != versions.in_decks
+    match decision.hold {
+      none => if clash(pair) is some(headline) {
+        list.push(about(pair.entries(), "Clash: {headline}", "Make both sides the same."))
+      }
+      some(:repeated_name) => list.push(
+        about(
+          pair.entries(),
+          "Duplicate name: {pair.name}",
+          "Remove or rename all but one on each side.",
+        )
+      )
+      some(:other_deck(spare)) => {
+        var item = about(
+          pair.entries(),
+          "Clash: {pair.name} was put on two decks",
+          "Make both sides the same.",
+        )
+        row = Place { file: equipment.file_name, number: spare.row }
+        item.details.insert(0, "{locate(row)}: {pair.name} (no address, {spare.deck})")
+        list.push(item)
+      }
+      some(:mistyped | :maybe_listed) => if is_pending { waiting.push(pair.name) }
+      some(:lost_file(deck)) => if is_pending { lost.get_or_insert(deck, []).push(pair.name) }
+    }
+  }
+
+  list.append(duplicate_addresses(found.decisions.map(decision => decision.pair)))
+  for deck, names in lost {
+    list.push(Item {
+      headline: "Missing or empty: {found.decks.path_of(deck)}",
+      details: names,
+      advice: "Put the file back. If its devices are gone, clear their addresses in the table.",
+    })
+  }
+
+  for flaw in found.equipment.listing.flaws + found.decks.listing.flaws {
+    list.push(Item {
+      headline: "Not understood: {locate(flaw.place)}",
+      details: [flaw.problem],
+      advice: "Mend it, or start it with \"# \" to make it a comment.",
+    })
+  }
+
+  if not waiting.is_empty() {
+    list.push(Item {
+      headline: "Waiting: a line that isn't understood may be meant for these",
+      details: waiting,
+      advice: "They'll be updated once it's mended.",
+    })
+  }
+
+  list
+}
+
+fn clash(pair: Pair) -> Text? {
+  versions = pair.versions()
+  merged = versions.merged()
+  if merged.in_table == merged.in_decks { return none }
+
+  was = pair.agreed else return "{pair.name} was added differently on each side"
+  (some(row), some(line)) = (merged.in_table, merged.in_decks) else {
+    side = if pair.rows.is_empty() { "the table" } else { "the deck files" }
+    return "{was.summary()} was removed from {side}, and changed on the other side"
+  }
+
+  fields = Field.all.filter(field => row.get(field) != line.get(field))
+  parts = fields.map(field => "{field.name} (was {was.get(field)})")
+  "both sides changed {pair.name}'s {parts.join(" and ")}"
+}
+
+fn duplicate_addresses(pairs: [Pair]) -> List<Item> {
+  var users = Map<Text, Set<Text>>(), entries = Map<Text, List<Entry>>()
+  for pair in pairs {
+    for entry in pair.entries() {
+      users.get_or_insert(entry.device.address, Set()).add(pair.name)
+      entries.get_or_insert(entry.device.address, []).push(entry)
+    }
+  }
+
+  var list = List<Item>()
+  for address, names in users {
+    if names.size == 1 { continue }
+    list.push(about(entries[address], "Duplicate address: {address}", "Give each device its own."))
+  }
+
+  list
+}
+
+fn about(entries: [Entry], headline: Str, advice: Str) -> Item {
+  details = entries.map(entry => "{locate(entry.place)}: {entry.device.summary()}")
+  Item { headline, details, advice }
+}
+
+fn locate(place: Place) -> Text {
+  "{place.file} {if place.file == equipment.file_name { "row" } else { "line" }} {place.number}"
+}
+
+pub fn stopped_by(failure: Unreadable) -> Item {
+  Item {
+    headline: "Can't use {failure.file}",
+    details: [failure.problem],
+    advice: "Nothing is updated until that's mended.",
+  }
+}
+
+pub fn summary(list: [Item]) -> Text {
+  if list.is_empty() {
+    "Nothing to review."
+  } else {
+    "{list.size.with_noun("thing", "things")} to review."
+  }
+}
+
+// The files' own text is made safe to show on a terminal.
+pub fn text(list: [Item]) -> Text {
+  var lines: List<Text> = [summary(list)]
+  for item in list {
+    lines.extend(["", item.headline])
+    for detail in item.details { lines.push("    {detail}") }
+    lines.push("  {item.advice}")
+  }
+
+  lines.map(line => "{printf.replace_control_chars(line)}\n").join("")
+}

@@ -1,0 +1,62 @@
+import ./rehearsal { Ship, bridge, hold, sheet }
+
+fn review_of(take ship: Ship) -> Text {
+  _ = ship.sync()
+  text(items(Survey.of(ship.memory, ship.files)))
+}
+
+test "there's nothing to review while the sides agree" {
+  expect review_of(Ship.sample()) == "Nothing to review.\n"
+}
+
+test "a clash and a duplicate address show every value, and where it is" {
+  var ship = Ship.sample()
+  ship.replace(sheet, "10.0.0.1", "10.0.0.8")
+  ship.replace(bridge, "10.0.0.1", "10.0.0.9")
+  ship.append(hold, "10.0.0.2 fan")
+  expect review_of(ship) == """
+    2 things to review.
+
+    Clash: both sides changed radar's address (was 10.0.0.1)
+        equipment.csv row 2: radar (10.0.0.8, bridge)
+        decks/bridge.hosts line 2: radar (10.0.0.9, bridge)
+      Make both sides the same.
+
+    Duplicate address: 10.0.0.2
+        equipment.csv row 3: gyro (10.0.0.2, bridge)
+        decks/bridge.hosts line 3: gyro (10.0.0.2, bridge)
+        decks/hold.hosts line 3: fan (10.0.0.2, hold)
+      Give each device its own.
+
+    """
+}
+
+test "each other kind of disagreement is listed" {
+  var ship = Ship.sample()
+  (row, line, headline) = each(
+    ("horn,::5,hold,", "::6 horn", "Clash: horn was added differently on each side"),
+    ("horn,,mast,", "::6 horn", "Clash: horn was put on two decks"),
+    ("", "10.0.0.2 gyro", "Duplicate name: gyro"),
+    ("", "10.0.0 horn", "Not understood: decks/hold.hosts line 3"),
+  )
+  ship.append(sheet, row)
+  ship.append(hold, line)
+  expect review_of(ship).starts_with("1 thing to review.\n\n{headline}\n")
+}
+
+test "a removal that clashes with an edit is listed" {
+  var ship = Ship.sample()
+  ship.replace(sheet, "10.0.0.3", "")
+  ship.replace(hold, "10.0.0.3", "10.0.0.4")
+  expect review_of(ship).contains("Clash: pump (10.0.0.3, hold) was removed from the table")
+}
+
+test "devices that wait are named" {
+  var ship = Ship.sample()
+  ship.write(hold, "")
+  ship.replace(sheet, "radar", "ra\u{1b}dar")
+  review = review_of(ship)
+  expect review.contains("Missing or empty: decks/hold.hosts\n    pump\n")
+  expect review.contains("may be meant for these\n    radar\n")
+  expect review.contains("\"ra\u{fffd}dar\" can't be a device's name")
+}
