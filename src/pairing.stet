@@ -17,10 +17,25 @@ pub fn Pair.versions(self) -> Versions {
 
 pub fn Pair.entries(self) -> List<Entry> { @rows + @lines }
 
+// There's more than one while a rename hasn't gone across.
+pub fn Pair.names(self) -> List<Text> {
+  var names: List<Text> = [@name]
+  for entry in @entries() { names.push_unique(entry.device.name) }
+  names
+}
+
 // Every entry and every agreed device is in exactly one of the pairs, and entries of the same name
-// are always in the same one. `spares` are the names of the table's rows that have no address.
-pub fn pair_up(agreed: [Device], rows: [Entry], lines: [Entry], spares: Set<Text>) -> List<Pair> {
-  var in_table = find_renames(agreed, rows), in_decks = find_renames(agreed, lines)
+// are always in the same one. `spares` are the names of the table's rows that have no address,
+// and `newcomers` are those of devices that an earlier pass saw, but couldn't add to both sides.
+pub fn pair_up(
+  agreed: [Device],
+  rows: [Entry],
+  lines: [Entry],
+  spares: Set<Text>,
+  newcomers: [Text],
+) -> List<Pair> {
+  known = Set.of(agreed.map(was => was.name) + newcomers)
+  var in_table = find_renames(agreed, rows, known), in_decks = find_renames(agreed, lines, known)
 
   // If the table has a row for each name, they're two devices, and one took the other's address.
   in_table.retain((_, was) => not spares.has(was))
@@ -57,19 +72,18 @@ fn count_names(entries: [Entry]) -> Map<Text, Int> {
 }
 
 // It's a rename when just one name has gone from an address, and just one has appeared there.
-fn find_renames(agreed: [Device], entries: [Entry]) -> Renames {
+fn find_renames(agreed: [Device], entries: [Entry], known: Set<Text>) -> Renames {
   names = count_names(entries)
-  agreed_names = Set.of(agreed.map(was => was.name))
   gone = agreed.filter(was => not names.has(was.name)).group_by(was => was.address)
   appeared = entries
-    .filter(entry => not agreed_names.has(entry.device.name))
+    .filter(entry => not known.has(entry.device.name))
     .group_by(entry => entry.device.address)
 
   var renames = Renames()
   for address, candidates in appeared {
     [entry] = candidates else continue
     [was] = (gone.get(address) else continue) else continue
-    renames[entry.device.name] = was.name
+    if names[entry.device.name] == 1 { renames[entry.device.name] = was.name }
   }
 
   renames

@@ -48,3 +48,37 @@ test "a rename never gives a side the same name twice" {
   _ = ship.sync()
   expect not ship.text(bridge).contains("horn") and ship.text(sheet).count("horn") == 1
 }
+
+test "a device that waited for an address doesn't inherit the row of the one that had it" {
+  var ship = Ship.sample()
+  ship.append(bridge, "10.0.0.2 horn")
+  ship.expect_no_change()
+  ship.replace(bridge, "10.0.0.2 gyro\n", "")
+  expect ship.sync()
+    == ["table: removed gyro (10.0.0.2, bridge)", "table: added horn (10.0.0.2, bridge)"]
+}
+
+test "a new name that might be either of two devices isn't taken for one on the next pass" {
+  var ship = Ship.sample()
+  for path in [sheet, bridge] { ship.replace(path, "10.0.0.2", "10.0.0.1") }
+  ship.expect_no_change()
+  ship.write(sheet, "name,address,deck\nhorn,10.0.0.1,bridge\npump,10.0.0.3,hold\n")
+  ship.write(bridge, "10.0.0.7 radar\n10.0.0.1 pump\n")
+  ship.expect_no_change()
+}
+
+test "a rename to a name that's taken waits, and removes nothing" {
+  var ship = Ship.sample()
+  ship.replace(sheet, "gyro,10.0.0.2", "pump,10.0.0.2")
+  ship.expect_no_change()
+  ship.replace(sheet, "pump,10.0.0.2", "compass,10.0.0.2")
+  expect ship.sync() == ["decks: changed gyro: name gyro -> compass"]
+}
+
+test "a new name that's used twice isn't a rename of either device" {
+  var ship = Ship.sample()
+  ship.replace(sheet, "radar", "horn")
+  ship.replace(sheet, "gyro", "horn")
+  ship.expect_no_change()
+  expect ship.memory.newcomers == ["horn"]
+}

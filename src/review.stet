@@ -17,6 +17,7 @@ pub fn items(found: Survey) -> List<Item> {
     pair = decision.pair
     versions = pair.versions()
     is_pending = versions.in_table != versions.in_decks
+    called = pair.names().join(", renamed ")
     match decision.hold {
       none => if clash(pair) is some(headline) {
         list.push(about(pair.entries(), "Clash: {headline}", "Make both sides the same."))
@@ -38,8 +39,8 @@ pub fn items(found: Survey) -> List<Item> {
         item.details.insert(0, "{locate(row)}: {pair.name} (no address, {spare.deck})")
         list.push(item)
       }
-      some(:mistyped | :maybe_listed) => if is_pending { waiting.push(pair.name) }
-      some(:lost_file(deck)) => if is_pending { lost.get_or_insert(deck, []).push(pair.name) }
+      some(:mistyped | :maybe_listed) => if is_pending { waiting.push(called) }
+      some(:lost_file(deck)) => if is_pending { lost.get_or_insert(deck, []).push(called) }
     }
   }
 
@@ -62,7 +63,7 @@ pub fn items(found: Survey) -> List<Item> {
 
   if not waiting.is_empty() {
     list.push(Item {
-      headline: "Waiting: a line that isn't understood may be meant for these",
+      headline: "Waiting: a mistyped or repeated line may be meant for these",
       details: waiting,
       advice: "They'll be updated once it's mended.",
     })

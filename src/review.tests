@@ -60,3 +60,10 @@ test "devices that wait are named" {
   expect review.contains("may be meant for these\n    radar\n")
   expect review.contains("\"ra\u{fffd}dar\" can't be a device's name")
 }
+
+test "a waiting device that has been renamed is listed by both names" {
+  var ship = Ship.sample()
+  ship.write(hold, "")
+  ship.replace(sheet, "pump", "fan")
+  expect review_of(ship).contains("decks/hold.hosts\n    pump, renamed fan\n")
+}

@@ -12,6 +12,10 @@ import ./pairing { Pair }
 pub data Memory {
   agreed: List<Device> = [],
 
+  // The names of new devices that are held back. One isn't taken for a rename later, when the
+  // device whose address it wanted is removed.
+  newcomers: List<Text> = [],
+
   // The deck that each spare row's device was on when it left the network, by name. It tells a line
   // that was cut, saved and then pasted elsewhere from one that contradicts the electrician.
   last_decks: Map<Text, Text> = Map(),
@@ -23,7 +27,7 @@ pub Memory is Json
 pub type Hold =
   | repeated_name
   | mistyped  // A flawed line has its name.
-  | maybe_listed  // It's gone from a side, but a flawed line there may be meant for it.
+  | maybe_listed  // It's gone from a side, but a flawed or repeated line there may be meant for it.
   | lost_file(deck: Text)  // It was in a file that's now missing or empty, or it's going there.
   | other_deck(Spare)  // It's new in the deck files, and its spare row has been given another deck.
 
@@ -39,7 +43,9 @@ pub fn Survey.of(memory: Memory, files: Files) -> Survey {
   network = Decks.parse(files)
 
   spares = Set.of(sheet.spares.keys())
-  pairs = pairing.pair_up(memory.agreed, sheet.listing.entries, network.listing.entries, spares)
+  pairs = pairing.pair_up(
+    memory.agreed, sheet.listing.entries, network.listing.entries, spares, memory.newcomers,
+  )
   doubts = Doubts.of(sheet, network, pairs, memory)
   decisions = decide(pairs, doubts)
   Survey { equipment: sheet, decks: network, decisions, memory: memory.after(decisions, spares) }
@@ -50,8 +56,8 @@ fn Memory.after(self, decisions: [Decision], spares: Set<Text>) -> Memory {
   last_decks.retain((name, _) => spares.has(name))
   for each in decisions {
     name = each.pair.name
-    if each.after.agreed is not none {
-      _ = last_decks.swap_remove(name)
+    if each.after.agreed is some(now) {
+      _ = last_decks.swap_remove(now.name)
     } else if each.pair.agreed is some(was)
         and (spares.has(name) or not each.pair.rows.is_empty()) {
       last_decks[name] = was.deck
@@ -59,7 +65,10 @@ fn Memory.after(self, decisions: [Decision], spares: Set<Text>) -> Memory {
   }
 
   agreed = decisions.filter_map(each => each.after.agreed).sorted_by(each => each.name[..])
-  Memory { agreed, last_decks }
+  newcomers = decisions
+    .filter(each => each.pair.agreed is none and each.after.agreed is none)
+    .map(each => each.pair.name)
+  Memory { agreed, newcomers: newcomers.sorted(), last_decks }
 }
 
 fn decide(pairs: [Pair], doubts: Doubts) -> List<Decision> {
@@ -82,8 +91,8 @@ fn decide(pairs: [Pair], doubts: Doubts) -> List<Decision> {
 
 data Doubts {
   flawed_words: Set<Text>,
-  has_flawed_rows: Bool,
-  has_flawed_lines: Bool,
+  has_doubtful_rows: Bool,
+  has_doubtful_lines: Bool,
   lost_decks: Set<Text>,
   placed_spares: Map<Text, Spare>,  // those whose deck the electrician chose
 }
@@ -97,8 +106,8 @@ fn Doubts.of(sheet: Equipment, network: Decks, pairs: [Pair], memory: Memory) ->
   )
   Doubts {
     flawed_words: Set.of((rows.flaws + lines.flaws).flat_map(flaw => flaw.words)),
-    has_flawed_rows: not rows.flaws.is_empty(),
-    has_flawed_lines: not lines.flaws.is_empty(),
+    has_doubtful_rows: not rows.flaws.is_empty() or pairs.any(pair => pair.rows.size > 1),
+    has_doubtful_lines: not lines.flaws.is_empty() or pairs.any(pair => pair.lines.size > 1),
     lost_decks: Set.of(left_decks.keys().filter(deck => not network.has_file(deck))),
     placed_spares,
   }
@@ -111,8 +120,7 @@ fn deck_left(pair: Pair) -> Text? {
 
 fn Doubts.hold(self, pair: Pair) -> Hold? {
   if pair.rows.size > 1 or pair.lines.size > 1 { return :repeated_name }
-  names = [pair.name] + pair.entries().map(entry => entry.device.name)
-  if names.any(name => @flawed_words.has(name)) { return :mistyped }
+  if pair.names().any(name => @flawed_words.has(name)) { return :mistyped }
   if deck_left(pair) is some(deck) and @lost_decks.has(deck) { return :lost_file(deck) }
 
   // A new file in a lost one's place would look as if the other devices had been taken out of it.
@@ -126,7 +134,7 @@ fn Doubts.hold(self, pair: Pair) -> Hold? {
     return if spare.deck == line.device.deck { none } else { :other_deck(spare) }
   }
 
-  if pair.rows.is_empty() and @has_flawed_rows { return :maybe_listed }
-  if pair.lines.is_empty() and @has_flawed_lines { return :maybe_listed }
+  if pair.rows.is_empty() and @has_doubtful_rows { return :maybe_listed }
+  if pair.lines.is_empty() and @has_doubtful_lines { return :maybe_listed }
   none
 }

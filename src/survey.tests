@@ -43,3 +43,12 @@ test "a deck that's changed between a cut and a paste isn't overwritten" {
   ship.append(hold, "10.0.0.2 gyro")
   ship.expect_no_change()
 }
+
+test "a spare row's last deck is forgotten when another row takes its name" {
+  var ship = Ship.sample()
+  ship.write(hold, "# Hold\n")
+  _ = ship.sync()
+  ship.replace(sheet, "gyro", "pump")
+  _ = ship.sync()
+  expect ship.memory.last_decks.is_empty()
+}

@@ -1,0 +1,166 @@
+// Random edits to both sides, judged by the rules in NOTES.md. The files are read here in a plain
+// way of their own, and there are few names, addresses and decks, so that edits often collide.
+import random
+import ./rehearsal { Ship, hold, sheet }
+import ./review
+import ./survey { Survey }
+
+const names: List<Text> = ["radar", "gyro", "pump", "horn", "fan"]
+const decks: List<Text> = ["bridge", "hold", "mast"]
+
+data Listed { name: Text, address: Text, deck: Text }
+
+fn in_table(ship: Ship) -> List<Listed> {
+  rows = ship.text(sheet).lines().map(line => line.split(',').list())
+  rows
+    .filter(cells => cells[1].starts_with("10."))
+    .map(cells => Listed { name: cells[0], address: cells[1], deck: cells[2] })
+}
+
+fn in_decks(ship: Ship) -> List<Listed> {
+  var found = List<Listed>()
+  for deck in decks {
+    if not ship.files.has("decks/{deck}.hosts") { continue }
+    for line in ship.text("decks/{deck}.hosts").lines() {
+      words = line.words().list()
+      if line.starts_with("10.") {
+        found.push(Listed { name: words[1], address: words[0], deck })
+      }
+    }
+  }
+
+  found
+}
+
+// Every note that a person wrote is in angle brackets.
+fn notes(ship: Ship) -> List<Text> {
+  var found = List<Text>()
+  for path, _ in ship.files {
+    for part in ship.text(path).split('<').list()[1..] { found.push(part.cut('>').0) }
+  }
+
+  found.sorted()
+}
+
+type Action = add | remove | rename | readdress | move | mistype | lose_file
+
+fn edit_at_random(edit ship: Ship, edit rng: random.Rng, note: Str) {
+  name = names[rng.below(names.size)]
+  deck = decks[rng.below(decks.size)]
+  address = "10.0.0.{1 + rng.below(7)}"
+  action = Action.all[rng.below(if rng.below(8) == 0 { 7 } else { 5 })]
+  is_table = rng.below(2) == 0
+  target = "decks/{deck}.hosts"
+  path = if is_table { Text(sheet) } else { "decks/{decks[rng.below(decks.size)]}.hosts" }
+  if action is :add {
+    if not ship.files.has(path) { ship.write(path, "") }
+    line = if is_table { "{name},{address},{deck},<{note}>" } else { "{address} {name} # <{note}>" }
+    return ship.append(path, line)
+  }
+
+  if not ship.files.has(path) { return }
+  var lines = ship.text(path).lines().map(line => copy line)
+  candidates = range_of(lines.size).filter(at => lines[at].contains("10.") and lines[at][0] != '#')
+  at = rng.choice(candidates) else return
+  var parts = lines[at].split(if is_table { ',' } else { ' ' }).map(part => copy part)
+  parts.retain(part => is_table or not part.is_empty())
+  (name_at, address_at) = if is_table { (0, 1) } else { (1, 0) }
+  match action {
+    :rename => parts[name_at] = name
+    :readdress => parts[address_at] = address
+    :mistype => parts[address_at] = "?{address}"
+    :move => if is_table { parts[2] = deck }
+    :remove => if is_table { parts[1] = "" }
+    :lose_file => if not is_table { return ship.write(path, "") }
+    :add => {}
+  }
+
+  line = parts.join(if is_table { "," } else { " " })
+  lines[at] = line
+  is_moved = action is :move and not is_table
+  if is_moved or (action is :remove and (not is_table or rng.below(2) == 0)) {
+    _ = lines.remove(at)
+  }
+
+  ship.write(path, lines.map(each => "{each}\n").join(""))
+  if is_moved {
+    if not ship.files.has(target) { ship.write(target, "") }
+    ship.append(target, line)
+  }
+}
+
+fn range_of(size: Size) -> List<Int> { List.filled_by(size, at => at) }
+
+// Whether two devices share an address or a name on this side, where they didn't before.
+fn has_new_duplicate(before: [Listed], after: [Listed]) -> Bool {
+  after.any(one => {
+    at_address = after.count(other => other.address == one.address)
+    with_name = after.count(other => other.name == one.name)
+    at_address > max(1, before.count(other => other.address == one.address))
+      or with_name > max(1, before.count(other => other.name == one.name))
+  })
+}
+
+fn sync_and_judge(edit ship: Ship) {
+  before = copy ship
+  _ = ship.sync()  // This checks that a second pass does nothing.
+  expect notes(ship) == notes(before)
+  expect not has_new_duplicate(in_table(before), in_table(ship))
+  expect not has_new_duplicate(in_decks(before), in_decks(ship))
+
+  (rows, lines) = (in_table(ship), in_decks(ship))
+  list = review.text(review.items(Survey.of(ship.memory, ship.files)))
+  for one in rows + lines {
+    if not rows.has(one) or not lines.has(one) { expect names_in(list).has(one.name) }
+  }
+
+  for side in [rows, lines] {
+    for one in side {
+      if side.any(other => other.address == one.address and other.name != one.name) {
+        expect list.contains("Duplicate address: {one.address}\n")
+      }
+    }
+  }
+
+  // Nothing stays on the list once the sides are in order.
+  is_same = rows.size == lines.size and rows.all(row => lines.has(row))
+  if is_same and not has_new_duplicate([], rows) and not list.contains("Not understood") {
+    expect list == "Nothing to review.\n"
+  }
+}
+
+fn names_in(list: Str) -> List<Text> { names.filter(name => list.contains(name)) }
+
+test "the rules hold after any edits" (seed: u32) {
+  var rng = random.new(Int(seed))
+  for _ in 0..5 {
+    var ship = Ship.sample()
+    for step in 0..20 {
+      edit_at_random(edit ship, edit rng, "note-{step}")
+      if rng.below(3) == 0 { sync_and_judge(edit ship) }
+    }
+  }
+}
+
+test "every pair of edits to one device ends as the spec says" {
+  (row_address, line_address) =
+    (each("10.0.0.3", "::1:1", "::1:2"), each("10.0.0.3", "::1:1", "::1:2"))
+  (row_deck, line_deck) = (each("hold", "bridge", "mast"), each("hold", "bridge", "mast"))
+  var ship = Ship.sample()
+  ship.replace(sheet, "10.0.0.3,hold", "{row_address},{row_deck}")
+  ship.replace(hold, "10.0.0.3 pump\n", "")
+  ship.write("decks/mast.hosts", "")
+  ship.append("decks/{line_deck}.hosts", "{line_address} pump")
+  _ = ship.sync()
+
+  address = outcome("10.0.0.3", row_address, line_address)
+  deck = outcome("hold", row_deck, line_deck)
+  expect ship.text(sheet).ends_with("\npump,{address.0},{deck.0},Desmi\n")
+  expect ship.text("decks/{deck.1}.hosts").ends_with("{address.1} pump\n")
+  expect decks.sum(each => ship.text("decks/{each}.hosts").count("pump")) == 1
+}
+
+// A side takes the other's value only if it hasn't changed its own.
+fn outcome(was: Str, row: Str, line: Str) -> (Str, Str) {
+  (if row == was { line } else { row }, if line == was { row } else { line })
+}
