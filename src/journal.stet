@@ -1,0 +1,126 @@
+// Replaces several files together, while people may be saving them too.
+//
+// Each new version is first written as a draft beside its file. The two then trade places in one
+// step, so whatever was replaced can be looked at, and traded back if it's a save that we hadn't
+// seen. What a draft holds also shows how far a change got before a crash.
+import io
+import json { Json }
+
+// `was` is none for a new file, and is never the same as `now`.
+pub data Write { path: Text, was: List<u8>?, now: List<u8> }
+pub Write is Json
+
+pub type Outcome =
+  | done
+  | undone  // Someone saved one of the files first, so they're all as people left them.
+  | torn    // One was saved before it was replaced and another after, so neither way is open.
+
+const draft_prefix = ".twoshapes-draft-"
+
+// A draft that's beside its file is on the same disk, and gets that folder's group.
+fn draft_of(write: Write, index: Int) -> Text { "{folder_of(write.path)}{draft_prefix}{index}" }
+
+// Returns "decks/" for "decks/a.hosts", and "" for "a.csv".
+fn folder_of(path: Str) -> Str { path[..(path.find_last('/') else -1) + 1] }
+
+pub fn read_if_there(folder: io.Folder, path: Str) -> List<u8>? {
+  folder.read(path) catch io.Error { reason: :missing, .. } { none }
+}
+
+// Writes the drafts. The caller has to save `writes` before it calls `settle`.
+pub fn stage(folder: io.Folder, writes: [Write]) {
+  for index, write in writes {
+    parent = folder_of(write.path).trim_suffix("/")
+    if not parent.is_empty() { folder.make_folders(parent) }
+    folder.stage(write.path, write.now, at: draft_of(write, index))
+  }
+}
+
+// Finishes the staged change if it can, or else undoes it. After a crash or a failure, call it
+// again with the same writes.
+pub fn settle(folder: io.Folder, writes: [Write]) -> Outcome {
+  outcome = if finish(folder, writes) { Outcome.done } else { undo(folder, writes) }
+
+  // An earlier run may have been killed between a trade and its sync.
+  for parent in Set.of(writes.map(write => copy folder_of(write.path).trim_suffix("/"))) {
+    folder.sync(parent) catch io.Error { reason: :missing, .. } {}
+  }
+
+  outcome
+}
+
+fn finish(folder: io.Folder, writes: [Write]) -> Bool {
+  for index, write in writes {
+    draft = draft_of(write, index)
+    held = read_if_there(folder, draft)
+    if held == write.was { continue }
+    if held != write.now or not trade_if(folder, write.path, draft, write.was) { return false }
+  }
+
+  true
+}
+
+fn undo(folder: io.Folder, writes: [Write]) -> Outcome {
+  var outcome = Outcome.undone
+  for index, write in reverse writes {
+    draft = draft_of(write, index)
+    if read_if_there(folder, draft) == write.now { continue }
+
+    // Without its draft, an old file can't be put back.
+    is_lost = write.was is not none and not folder.exists(draft)
+    if is_lost or not trade_if(folder, write.path, draft, write.now) { outcome = :torn }
+  }
+
+  outcome
+}
+
+// Trades a file for its draft if the file holds `expected`, and returns whether it did.
+fn trade_if(folder: io.Folder, path: Str, draft: Str, expected: List<u8>?) -> Bool {
+  if read_if_there(folder, path) != expected or not trade(folder, path, draft) { return false }
+
+  // A save may have begun since that look.
+  if folder.is_open_for_writing(draft) != true and read_if_there(folder, draft) == expected {
+    return true
+  }
+
+  _ = trade(folder, path, draft)
+  false
+}
+
+// Either name may be missing. Returns false if someone is saving the file just now.
+fn trade(folder: io.Folder, path: Str, draft: Str) -> Bool {
+  {
+    if not folder.exists(path) {
+      folder.rename_new(draft, path)
+    } else if not folder.exists(draft) {
+      folder.rename_new(path, draft)
+    } else if not folder.swap(draft, path) {
+      fail folder.error(path, :unsupported)
+    }
+  } catch io.Error { reason: :busy | :exists | :missing, .. } {
+    return false
+  }
+
+  true
+}
+
+// After a torn change, copies each version that it replaced to the folder `into`.
+pub fn rescue(folder: io.Folder, writes: [Write], into: Str) {
+  for index, write in writes {
+    held = read_if_there(folder, draft_of(write, index))
+    if held == write.now { continue }
+    replaced = (held else write.was) else continue
+    folder.make_folders("{into}/{folder_of(write.path)}".trim_suffix("/"))
+    folder.save("{into}/{write.path}", replaced)
+  }
+}
+
+// Removes the drafts in a subfolder, or in "". No change may be waiting to be settled.
+pub fn remove_drafts(folder: io.Folder, subfolder: Str) {
+  names = folder.list_names(subfolder) catch io.Error { reason: :missing, .. } { return }
+  for name in names {
+    if name.starts_with(draft_prefix) {
+      folder.remove(if subfolder.is_empty() { name } else { "{subfolder}/{name}" })
+    }
+  }
+}
