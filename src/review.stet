@@ -123,6 +123,15 @@ pub fn stopped_by(failure: Unreadable) -> Item {
   }
 }
 
+// `copies` are the folders that hold what a torn change replaced.
+pub fn torn(copies: [Text]) -> Item {
+  Item {
+    headline: "Half updated: files were saved during an update, so a line may be missing",
+    details: copies,
+    advice: "Compare the files with these earlier copies, and then remove the copies.",
+  }
+}
+
 pub fn summary(list: [Item]) -> Text {
   if list.is_empty() {
     "Nothing to review."

@@ -71,6 +71,13 @@ fn Memory.after(self, decisions: [Decision], spares: Set<Text>) -> Memory {
   Memory { agreed, newcomers: newcomers.sorted(), last_decks }
 }
 
+// Forgets each device that the two differ on. A device that isn't remembered can be added to a
+// side, but never changed or removed.
+pub fn Memory.shared_with(self, other: Memory) -> Memory {
+  others = Set.of(other.agreed)
+  Memory { ..self, agreed: @agreed.filter(each => others.has(each)) }
+}
+
 fn decide(pairs: [Pair], doubts: Doubts) -> List<Decision> {
   var decisions = List<Decision>(), free = List<Pair>(), reserved = List<Text>()
   for pair in pairs {

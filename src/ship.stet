@@ -1,0 +1,101 @@
+// The folder that holds both sides, and one pass over it.
+import io
+import ./decks
+import ./equipment
+import ./journal
+import ./listing { Files, Unreadable }
+import ./plan { Plan }
+import ./review { Item }
+import ./state { State }
+import ./survey { Survey }
+
+pub type Ship { folder: io.Folder, lock: io.Lock }
+
+// If `is_stopped`, the pass couldn't be finished, and `items` says why.
+pub data Report { items: List<Item>, is_stopped: Bool = false }
+
+pub data AlreadyRunning {}
+
+pub fn Ship.open(path: Path) -> Ship {
+  folder = io.Folder.open_to_edit(path)
+
+  // This leaves nothing behind in a folder that was named by mistake.
+  if not folder.exists(state.folder_name) and not folder.exists(equipment.file_name) {
+    fail folder.error(equipment.file_name, :missing)
+  }
+
+  lock = folder.lock(0s) catch io.Error { reason: :busy, .. } { fail AlreadyRunning {} }
+  Ship { folder, lock }
+}
+
+// Brings the two sides into agreement as far as it can, and writes the review list.
+pub fn Ship.sync(self) -> Report {
+  var report = Report { items: @update() } catch failure {
+    cause = match failure {
+      Unreadable(unreadable) => unreadable
+      io.Error(error) => @explain(error)
+    }
+
+    Report { items: [review.stopped_by(cause)], is_stopped: true }
+  }
+
+  copies = @list(state.rescued_folder)
+  if not copies.is_empty() { report.items.push(review.torn(copies)) }
+
+  text = review.text(report.items)
+  if journal.read_if_there(@folder, review.file_name) != text.bytes {
+    @folder.save(review.file_name, text)
+  }
+
+  report
+}
+
+// A pass usually takes two rounds: one that writes, and one that finds nothing more to write.
+const max_rounds = 10
+
+fn Ship.update(self) -> List<Item> {
+  var saved = State.recover(@folder)
+  for _ in 0..max_rounds {
+    files = @read_saved_files() else continue
+    found = Survey.of(saved.memory, files)
+    plan = Plan.of(found, files)
+    saved.carry_out(@folder, plan, files)
+    if plan.writes.is_empty() { return review.items(found) }
+  }
+
+  fail Unreadable { file: "the files", problem: "they keep changing" }
+}
+
+// Returns none if a file changed meanwhile, so that what's returned was all there at one moment.
+fn Ship.read_saved_files(self) -> Files? {
+  files = @read_files()
+  for path, _ in files {
+    if @folder.is_open_for_writing(path) == true {
+      fail Unreadable { file: path, problem: "another program has it open for writing" }
+    }
+  }
+
+  if @read_files() == files { files } else { none }
+}
+
+fn Ship.read_files(self) -> Files {
+  var paths = @list(decks.folder_name).filter(path => decks.is_deck_file(path))
+  paths.push(equipment.file_name)
+
+  var files = Files()
+  for path in paths {
+    if journal.read_if_there(@folder, path) is some(bytes) { files[path] = bytes }
+  }
+
+  files
+}
+
+// Returns the paths in a subfolder, which may be missing.
+fn Ship.list(self, subfolder: Str) -> List<Text> {
+  names = @folder.list_names(subfolder) catch io.Error { reason: :missing, .. } { return [] }
+  names.map(name => "{subfolder}/{name}")
+}
+
+fn Ship.explain(self, error: io.Error) -> Unreadable {
+  Unreadable { file: error.path.trim_prefix("{@folder.name}/"), problem: "{error.reason}" }
+}

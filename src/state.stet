@@ -1,0 +1,85 @@
+// The program's own file, and the one way in which people's files are changed.
+import file_changes
+import io
+import json { Json }
+import system
+import ./decks
+import ./journal { Write }
+import ./listing { Files, Unreadable }
+import ./plan { Plan }
+import ./survey { Memory }
+
+pub const folder_name = ".twoshapes"
+pub const rescued_folder = "rescued"
+const path = ".twoshapes/state.json"
+
+pub type State { pub readonly memory: Memory = Memory {}, pending: Pending? = none }
+pub State is Json { is_saved = true }
+
+// A change whose drafts are written, and which may be partly made.
+data Pending { writes: List<Write>, memory: Memory, log: List<Text> }
+
+// Reads the state, and settles any change that an earlier run didn't.
+pub fn State.recover(folder: io.Folder) -> State {
+  folder.make_folders(folder_name)
+  folder.sync(folder_name)  // A run may have been killed before it synced what we're about to read.
+  var state = State.load(folder)
+  state.settle(folder)
+  state
+}
+
+fn State.load(folder: io.Folder) -> State {
+  bytes = journal.read_if_there(folder, path) else return State {}
+  json.decode_saved<State>(bytes) catch _ {
+    fail Unreadable {
+      file: path,
+      problem: "it's damaged or from a later version. Without it, every difference is a clash",
+    }
+  }
+}
+
+// Carries out a plan that was made from `files`, unless one that it replaces has been saved since.
+pub fn State.carry_out(edit self, folder: io.Folder, plan: Plan, files: Files) {
+  if plan.writes.is_empty() and plan.memory == @memory { return }
+
+  // Few editors sync. If a power cut took back an edit that we remember, that would look like a
+  // second edit, and be copied too.
+  file_changes.sync_reachable(folder, files.keys())
+  if plan.writes.is_empty() { return @save(folder, State { memory: plan.memory }) }
+
+  writes = plan.writes.map((file, now) => Write { path: file, was: files.get(file), now })
+  journal.stage(folder, writes)
+  pending = Pending { writes, memory: plan.memory, log: plan.log }
+  @save(folder, State { memory: @memory, pending })
+  @settle(folder)
+}
+
+fn State.settle(edit self, folder: io.Folder) {
+  pending = @pending else return remove_drafts(folder)
+  outcome = journal.settle(folder, pending.writes)
+  if outcome is :torn {
+    journal.rescue(folder, pending.writes, "{rescued_folder}/{Clock.now().ms()}")
+  }
+
+  memory = match outcome {
+    :done => pending.memory
+    :undone => @memory
+    :torn => @memory.shared_with(pending.memory)
+  }
+
+  @save(folder, State { memory })
+  if outcome is :done {
+    for line in pending.log { Log.line("{system.unquoted_line(line)}") }
+  }
+
+  remove_drafts(folder)
+}
+
+fn State.save(edit self, folder: io.Folder, take next: State) {
+  folder.save(path, json.encode(next))
+  self = next
+}
+
+fn remove_drafts(folder: io.Folder) {
+  for subfolder in ["", decks.folder_name] { journal.remove_drafts(folder, subfolder) }
+}
