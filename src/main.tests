@@ -1,5 +1,8 @@
 // These tests run the real main on a simulated machine.
-import server/scenarios { CommandResult, read_file, remove_file, run_command, write_file }
+import sim
+import server/scenarios {
+  CommandResult, check_concurrent, power_loss, read_file, remove_file, run_command, write_file,
+}
 
 const sheet = "ship/equipment.csv"
 const bridge = "ship/decks/bridge.hosts"
@@ -86,5 +89,112 @@ test "the wrong folder is left alone" with scenarios {
     }
 
     expect read_file("ship/decks/review.txt") is none
+  })
+}
+
+// These edits make a pass write all four files, and each deck gives a line to another.
+fn edit_both_sides() {
+  change(sheet, "bridge,Furuno", "hold,Furuno")
+  change(sheet, "hold,Desmi", "mast,Desmi")
+  change(bridge, "10.0.0.1", "10.0.0.9")
+}
+
+const mast = "ship/decks/mast.hosts"
+
+fn all_files() -> List<Text> {
+  [sheet, bridge, hold, mast].map(path => read_file(path) else "")
+}
+
+fn merged_files() -> List<Text> {
+  [
+    "name,address,deck,maker\nradar,10.0.0.9,hold,Furuno\npump,10.0.0.3,mast,Desmi\n",
+    "# Bridge\n",
+    "# Hold\n10.0.0.9 radar # May\n",
+    "10.0.0.3 pump # June\n",
+  ]
+}
+
+test "after a kill, a power cut or a failing disk, the next pass finishes the work" with scenarios {
+  with_ship(() => {
+    edit_both_sides()
+    _ = simulate(() => run_command("sync ship"))
+    expect run_command("sync ship").exit_code == 0
+    power_loss()
+    expect all_files() == merged_files()
+  })
+}
+
+test "an edit that's taken back after a crash isn't made again" with scenarios {
+  with_ship(() => {
+    change(sheet, "10.0.0.1", "10.0.0.8")
+    _ = simulate(() => run_command("sync ship"))
+    change(sheet, "10.0.0.8", "10.0.0.1")
+    expect run_command("sync ship").exit_code == 0
+    expect text_of(sheet).contains("10.0.0.1") and text_of(bridge).contains("10.0.0.1")
+  })
+}
+
+test "any file can be edited between a crash and the next pass" with scenarios {
+  with_ship(() => {
+    edit_both_sides()
+    _ = simulate(() => run_command("sync ship"))
+    add_comment(each(sheet, bridge, hold), "# Saved\n")
+    expect run_command("sync ship").exit_code == 0
+    expect all_files().map(text => text.replace("# Saved\n", "")) == merged_files()
+    expect all_files().sum(text => text.count("# Saved\n")) == 1
+  })
+}
+
+fn add_comment(path: Str, comment: Str) { write_file(path, "{read_file(path) else ""}{comment}") }
+
+test "if every file is edited after a crash, no comment is lost, or the list says where it is"
+    with scenarios {
+  with_ship(() => {
+    edit_both_sides()
+    _ = simulate(() => run_command("sync ship"))
+    for path in [sheet, bridge, hold] { add_comment(path, "# Saved\n") }
+    result = run_command("sync ship")
+    expect all_files().sum(text => text.count("# Saved\n")) == 3
+    if result.exit_code == 0 {
+      expect all_files().map(text => text.replace("# Saved\n", "")) == merged_files()
+    } else {
+      expect result.exit_code == 1 and result.stdout.contains("Half updated")
+      copies = result.stdout.words().filter(word => word.starts_with("rescued/"))
+      rescued = copies.flat_map(
+        each => ["bridge", "hold"].filter_map(deck => read_file("ship/{each}/decks/{deck}.hosts"))
+      )
+      for comment in ["# May", "# June"] {
+        expect (all_files() + rescued).any(text => text.contains(comment))
+      }
+    }
+  })
+}
+
+const last_operation = 400
+
+test "a save at any moment of a pass is kept" with scenarios {
+  set_time_limit(120s)
+  with_ship(() => {
+    edit_both_sides()
+    path = each(sheet, bridge, hold, mast)
+    operation = each(1..=last_operation)
+    (_, save) = sim.pause_at_file_operation(
+      operation,
+      1m,
+      () => run_command("sync ship"),
+      _ => add_comment(path, "# Saved\n"),
+    )
+    if operation == last_operation { expect save is none }  // So no operation was left out.
+
+    expect run_command("sync ship").exit_code == 0
+    expect all_files().map(text => text.replace("# Saved\n", "")) == merged_files()
+    expect text_of(path).contains("# Saved\n") == (save is not none)
+  })
+}
+
+test "two passes at once act as if one ran after the other" with scenarios {
+  with_ship(() => {
+    edit_both_sides()
+    check_concurrent("sync ship", "sync ship", busy: ["another copy is using this folder"])
   })
 }
