@@ -1,7 +1,8 @@
 // These tests run the real main on a simulated machine.
 import sim
 import server/scenarios {
-  CommandResult, check_concurrent, power_loss, read_file, remove_file, run_command, write_file,
+  CommandResult, becomes_true, check_concurrent, start_command, wait, power_loss, read_file,
+  remove_file, run_command, write_file,
 }
 
 const sheet = "ship/equipment.csv"
@@ -196,5 +197,54 @@ test "two passes at once act as if one ran after the other" with scenarios {
   with_ship(() => {
     edit_both_sides()
     check_concurrent("sync ship", "sync ship", busy: ["another copy is using this folder"])
+  })
+}
+
+test "the watcher catches up, follows saves on both sides, and then rests" with scenarios {
+  with_ship(() => {
+    change(sheet, "10.0.0.1", "10.0.0.8")
+    process = start_command("watch ship")
+    expect becomes_true(2s, () => text_of(bridge).contains("10.0.0.8"))
+    change(hold, "pump", "bilge")
+    expect becomes_true(2s, () => text_of(sheet).contains("bilge,10.0.0.3,hold,Desmi"))
+    add_comment(mast, "10.0.0.8 horn\n")
+    expect becomes_true(2s, () => text_of(review_list).contains("Duplicate address"))
+
+    wait(5m)
+    expect run_command("sync ship").stderr == "twoshapes: another copy is using this folder\n"
+    process.signal(:term)
+    expect process.wait_for_exit(1s) == 143
+    expect process.stderr() == """
+      decks: changed radar: address 10.0.0.1 -> 10.0.0.8
+      Nothing to review.
+      table: changed pump: name pump -> bilge
+      1 thing to review.
+        Duplicate address: 10.0.0.8
+
+      """
+  })
+}
+
+test "saves that come close together are taken as one" with scenarios {
+  with_ship(() => {
+    process = start_command("watch ship")
+    wait(2s)
+    change(bridge, "10.0.0.1 radar # May\n", "")
+    wait(100ms)
+    add_comment(hold, "10.0.0.1 radar # May\n")
+    wait(2s)
+    expect process.stderr() == "Nothing to review.\ntable: changed radar: deck bridge -> hold\n"
+  })
+}
+
+test "the watcher outlasts a full disk" with scenarios {
+  with_ship(() => {
+    change(sheet, "10.0.0.1", "10.0.0.8")
+    scenarios.main_host().edit_disk((edit disk) => disk.free_bytes = 0)
+    process = start_command("watch ship")
+    wait(1m)
+    expect process.stderr().lines().size == 1 and not text_of(bridge).contains("10.0.0.8")
+    scenarios.main_host().edit_disk((edit disk) => disk.free_bytes = 1 << 30)
+    expect becomes_true(10s, () => text_of(bridge).contains("10.0.0.8"))
   })
 }

@@ -132,12 +132,17 @@ pub fn torn(copies: [Text]) -> Item {
   }
 }
 
-pub fn summary(list: [Item]) -> Text {
+fn summary(list: [Item]) -> Text {
   if list.is_empty() {
     "Nothing to review."
   } else {
     "{list.size.with_noun("thing", "things")} to review."
   }
+}
+
+// The short form, for a log.
+pub fn outline(list: [Item]) -> Text {
+  summary(list) + list.map(item => "\n  {printf.replace_control_chars(item.headline)}").join("")
 }
 
 // The files' own text is made safe to show on a terminal.

@@ -1,0 +1,65 @@
+// Makes a pass whenever someone has finished saving.
+import file_watch { TreeWatch }
+import io
+import system
+import tasks
+import unix { Change }
+import ./decks
+import ./equipment
+import ./review
+import ./ship { Ship }
+import ./state
+
+const quiet_time = 300ms    // An editor's save takes several steps, and a move takes two saves.
+const open_file_time = 30s  // A slow upload may pause, but a file can also change with no close.
+const retry_time = 5s       // No event says that a disk has room again.
+const rescan_time = 1m      // Nor does one report a write through another mount or a hard link.
+
+// Runs until the task is canceled, and fails if the folder is moved or removed.
+pub fn run(folder: Path) {
+  watched = Ship.open(folder)
+
+  // The watch starts before the first pass, so that no save falls between them.
+  var watch = file_watch.watch_tree_filtered(folder, [], is_ignored), last_status = ""
+  while not tasks.is_canceled() {
+    (status, is_stopped) = tasks.uncanceled(forever, () => pass(watched))
+    if status != last_status { io.print_error(status) }
+    last_status = status
+    wait_for_saves(edit watch, if is_stopped { retry_time } else { rescan_time })
+  }
+}
+
+// Returns what to tell whoever reads the log, and whether the pass has to be tried again.
+fn pass(watched: Ship) -> (Text, Bool) {
+  report = watched.sync() catch e { return ("can't write the review list: {e}", true) }
+  (review.outline(report.items), report.is_stopped)
+}
+
+// Events for the program's own drafts, state and review list would only wake it again.
+fn is_ignored(path: [u8], _is_folder: Bool) -> Bool {
+  name = system.decode_file_name(path)
+  is_watched = name == equipment.file_name
+    or name == decks.folder_name
+    or decks.is_deck_file(name)
+    or name.cut('/').0 == state.rescued_folder
+  not is_watched
+}
+
+// Returns once changes have come and stopped again, or after `patience` if none come.
+fn wait_for_saves(edit watch: TreeWatch, patience: Duration) {
+  var timeout = patience, unclosed = Set<List<u8>>()
+  while tasks.limit_waits(timeout, () => watch.next_skipping(is_ignored)) is some(changes) {
+    for change in changes { track(edit unclosed, change) }
+    timeout = if unclosed.is_empty() { quiet_time } else { open_file_time }
+  }
+}
+
+// The system only tells us whether our own user's files are open, so the events are followed too.
+fn track(edit unclosed: Set<List<u8>>, change: Change) {
+  match change.kind {
+    :written => unclosed.add(change.name)
+    :closed_after_write | :removed | :moved_away | :moved_here =>
+      _ = unclosed.swap_remove(change.name)
+    :created | :metadata_changed | :events_lost | :unreadable | :watch_ended => {}
+  }
+}
