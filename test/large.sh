@@ -1,0 +1,35 @@
+#!/bin/sh
+# Runs the built program, $PROGRAM, on 50,000 devices, which is far more than a ship has.
+set -eu
+
+# write_table SHIFT: every device's address and deck move along by SHIFT.
+write_table() {
+  awk -v shift="$1" 'BEGIN {
+    print "name,address,deck,serial"
+    for (n = 0; n < 50000; n++) {
+      at = n + shift
+      printf "device-%d,10.1.%d.%d,deck-%d,SN%d\n", n, at / 256, at % 256, at % 40, n
+    }
+  }' > ship/equipment.csv
+}
+
+mkdir ship
+write_table 0
+"$PROGRAM" sync ship > out 2> log
+test "$(cat ship/decks/*.hosts | wc -l)" = 50000
+
+# Each device wants the next one's address, and the last one's is taken, so every address waits.
+write_table 1
+echo '10.1.195.80 squatter' >> ship/decks/deck-0.hosts
+if "$PROGRAM" sync ship > out 2> log; then exit 1; fi
+test "$(grep -c '^Duplicate address' ship/review.txt)" = 50000
+grep -q '^10.1.0.0  *device-0$' ship/decks/deck-1.hosts
+
+sed -i '/squatter/d' ship/decks/deck-0.hosts
+"$PROGRAM" sync ship > out 2> log
+grep -q '^10.1.0.1  *device-0$' ship/decks/deck-1.hosts
+
+# Every device is renamed ashore, and keeps its serial number.
+sed -i 's/device-/unit-/' ship/decks/*.hosts
+"$PROGRAM" sync ship > out 2> log
+test "$(grep -c '^unit-\([0-9]*\),.*,SN\1$' ship/equipment.csv)" = 50000
