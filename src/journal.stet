@@ -104,14 +104,15 @@ fn trade(folder: io.Folder, path: Str, draft: Str) -> Bool {
   true
 }
 
-// After a torn change, copies each version that it replaced to the folder `into`.
+// After a torn change, copies each version that it replaced to the new folder `into`, with its
+// file's permissions.
 pub fn rescue(folder: io.Folder, writes: [Write], into: Str) {
   for index, write in writes {
     held = read_if_there(folder, draft_of(write, index))
     if held == write.now { continue }
     replaced = (held else write.was) else continue
     folder.make_folders("{into}/{folder_of(write.path)}".trim_suffix("/"))
-    folder.save("{into}/{write.path}", replaced)
+    folder.stage(write.path, replaced, at: "{into}/{write.path}")
   }
 }
 

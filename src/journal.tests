@@ -1,3 +1,4 @@
+import file_details
 import system { FakeDisk }
 
 with Fs, Disk, FileInfo, FileControl = FakeDisk.new()
@@ -60,10 +61,12 @@ test "a change that can go neither way keeps both saves, and what it replaced" {
   expect trade(folder, "a", ".twoshapes-draft-0")
   folder.save("a", "after")
   folder.save("sub/c", "before")
+  file_details.chmod("top/a", 0o640)
   expect settle(folder, three_writes()) == :torn
   rescue(folder, three_writes(), "rescued/1")
   expect contents(folder) == ["after", "-", "before"]
   expect folder.list_names("rescued/1") == ["a"] and folder.read_text("rescued/1/a") == "old a"
+  expect file_details.metadata("top/rescued/1/a", false)?.mode == 0o640
 }
 
 test "a file isn't taken away in exchange for a draft that someone has removed" {

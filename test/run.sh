@@ -24,6 +24,7 @@ before=$(stat -c '%i %y' ship/decks/bridge.hosts)
 expect_sync 0
 grep -q '^gyro,10.0.0.2,bridge,$' ship/equipment.csv
 test "$(stat -c %a ship/equipment.csv)" = 640
+test "$(stat -c %a ship/.twoshapes)" = 700
 test "$(stat -c '%i %y' ship/decks/bridge.hosts)" = "$before"
 test "$(ls -A ship/decks)" = bridge.hosts
 
