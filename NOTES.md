@@ -19,5 +19,39 @@
 3. Once a change has been carried across, nothing more changes.
 4. If we both change the same field differently, both values stay, and the review list shows them.
 5. The watcher never gives a device an address that another device has.
-6. A typing mistake, a missing file or a half-written save never takes a device off the other side.
+6. A garbled line, a missing file or a save in progress never takes a device off the other side.
 7. No save of mine is lost, even if the watcher is writing just then, is killed or loses power.
+
+## Other rules
+- Names and decks are compared without case, and addresses (IPv4 or IPv6) by value. What's copied
+  across is written in lower case, and a spelling that's already there is left alone.
+- A name has ASCII letters, digits, `-`, `_` and dots, and at least one letter. A deck may have
+  spaces too, and needs no letter. Both start with a letter or a digit.
+- A device has one name and one address. Further names on its line are aliases, which move with it,
+  as its comment does. A comment on a line of its own stays where it is.
+- Loopback, multicast and unspecified addresses, such as localhost's, aren't devices. Their lines
+  are left alone, and in the table they're mistakes.
+- The table's separator is a comma, a semicolon or a tab. Rows above the headings, and rows that
+  start with `# `, are comments. Any encoding that extends ASCII is kept, and UTF-16 is refused.
+- On the first pass, each side gets the devices that only the other has, and any difference is a
+  clash. A deck that has no file gets one.
+- A clash ends when the sides are made the same, or when one goes back to the agreed value.
+- A removal clashes with an edit on the other side. So does a new line whose addressless row was
+  given another deck.
+- A duplicate address waits on the side where it was typed, while the device's name and deck still
+  go across. A new device waits altogether, and is never taken for a rename afterward.
+- A new name at an old address isn't a rename if the table has a row for each name.
+- A device with a mistyped line or a repeated name is left as it is. While a side has either, no
+  removal from that side goes across. Other edits do.
+- A missing or empty deck file removes nothing, and gets no new devices until it's back. One that
+  has only a comment left does remove its devices. Renaming a file renames its deck.
+- Nothing is updated while the table is missing, or while a file can't be read as a whole, is a
+  symbolic link, has a name that can't be a deck's or is open for writing.
+- Linux only says that a file is open to its owner and to root. For other users' files, the watcher
+  waits for the close that follows a write, but for no more than 30 seconds of silence.
+- The watcher acts 0.3 seconds after the last save, retries a failed pass every 5 seconds, and
+  looks again every minute. It exits with 2 if its folder is moved. Only one copy runs per folder.
+- An updated file keeps its permissions and its group. It keeps its owner if the watcher is root.
+- An update is finished or undone as a whole. If one of its files is saved before it's replaced and
+  another after, neither can be done. Then both saves stay, what was replaced is copied to
+  `rescued/`, the devices involved are treated as on a first pass, and the review list says so.
