@@ -1,5 +1,7 @@
 // These tests run the real main on a simulated machine.
+import file_details
 import sim
+import system
 import server/scenarios {
   CommandResult, becomes_true, check_concurrent, start_command, wait, power_loss, read_file,
   remove_file, run_command, write_file,
@@ -173,23 +175,93 @@ test "if every file is edited after a crash, no comment is lost, or the list say
 
 const last_operation = 400
 
+// Runs a pass, and `interfere` before each of its file operations in turn. Returns the pass's
+// result, and none for the other if the pass ended first.
+fn sync_during<T>(interfere: concurrent fn() -> T) -> (CommandResult, T?) {
+  operation = each(1..=last_operation)
+  (result, other) =
+    sim.pause_at_file_operation(operation, 1m, () => run_command("sync ship"), _ => interfere())
+  if operation == last_operation { expect other is none }  // So no operation was left out.
+  (result, other)
+}
+
 test "a save at any moment of a pass is kept" with scenarios {
   set_time_limit(120s)
   with_ship(() => {
     edit_both_sides()
     path = each(sheet, bridge, hold, mast)
-    operation = each(1..=last_operation)
-    (_, save) = sim.pause_at_file_operation(
-      operation,
-      1m,
-      () => run_command("sync ship"),
-      _ => add_comment(path, "# Saved\n"),
-    )
-    if operation == last_operation { expect save is none }  // So no operation was left out.
-
+    (_, save) = sync_during(() => add_comment(path, "# Saved\n"))
     expect run_command("sync ship").exit_code == 0
     expect all_files().map(text => text.replace("# Saved\n", "")) == merged_files()
     expect text_of(path).contains("# Saved\n") == (save is not none)
+  })
+}
+
+// Starts a save in place, which lasts until the file is closed.
+fn start_saving(path: Path, first_half: Str) -> io.File {
+  file = io.open_to_write(path)
+  file.resize(0)
+  file.add(first_half)
+  file
+}
+
+fn finish_saving(take file: io.File, rest: Str) {
+  file.add(rest)
+  file.close()
+}
+
+test "nothing is updated while a file is open for writing" with scenarios {
+  with_ship(() => {
+    path = each(sheet, bridge)
+    before = all_files()
+    (first_line, some(rest)) = text_of(path).cut('\n') else panic("it has several lines")
+    file = start_saving(system.any_path(path), "{first_line}\n")
+    result = run_command("sync ship")
+    expect result.exit_code == 2 and result.stderr == ""
+    expect result.stdout.contains("Can't use {path.trim_prefix("ship/")}\n    another program has")
+
+    finish_saving(file, rest)
+    expect run_command("sync ship") == CommandResult { stdout: "Nothing to review.\n" }
+    expect all_files() == before
+  })
+}
+
+test "a line that's moved at any moment of a pass isn't taken for a removal" with scenarios {
+  set_time_limit(120s)
+  with_ship(() => {
+    (from, to, line) =
+      each((hold, bridge, "10.0.0.3 pump # June\n"), (bridge, hold, "10.0.0.1 radar # May\n"))
+    (result, _) = sync_during(() => {
+      add_comment(to, line)
+      change(from, line, "")
+    })
+
+    expect result.exit_code == 0 and not result.stderr.contains("removed")
+  })
+}
+
+test "a file that's opened at any moment of a pass keeps what's added later" with scenarios {
+  set_time_limit(120s)
+  with_ship(() => {
+    edit_both_sides()
+    path = each(sheet, bridge, hold)
+    (_, opened) = sync_during(() => io.open_to_write(system.any_path(path)))
+    finish_saving(opened else return, "# Saved\n")
+
+    expect run_command("sync ship").exit_code == 0
+    expect all_files().map(text => text.replace("# Saved\n", "")) == merged_files()
+    expect text_of(path).contains("# Saved\n")
+  })
+}
+
+test "saves to both sides at any moment of a pass undo nobody's edit" with scenarios {
+  set_time_limit(120s)
+  with_ship(() => {
+    change(sheet, "10.0.0.3", "10.0.0.4")
+    change(bridge, "10.0.0.1", "10.0.0.9")
+    _ = sync_during(() => for path in [sheet, bridge, hold] { add_comment(path, "# Saved\n") })
+    _ = run_command("sync ship")
+    expect text_of(sheet).contains("pump,10.0.0.4") and text_of(bridge).contains("10.0.0.9 radar")
   })
 }
 
@@ -234,6 +306,34 @@ test "saves that come close together are taken as one" with scenarios {
     add_comment(hold, "10.0.0.1 radar # May\n")
     wait(2s)
     expect process.stderr() == "Nothing to review.\ntable: changed radar: deck bridge -> hold\n"
+  })
+}
+
+// The program then runs as an ordinary user, so Linux won't tell it whether the file is open.
+fn give_away(path: Path) {
+  file_details.chown(path, 1001, none)
+  scenarios.main_host().edit_disk((edit disk) => disk.user = 1000)
+  expect io.is_open_for_writing(path) is none
+}
+
+test "the watcher waits for another user's file to be closed, or for 30 s of silence"
+    with scenarios {
+  with_ship(() => {
+    give_away(bridge)
+    process = start_command("watch ship")
+    wait(2s)
+    file = io.open_to_write(bridge)
+    file.add("10.0.0.5 horn\n")
+    wait(29s)
+    expect process.stderr() == "Nothing to review.\n"
+
+    if each(true, false) {
+      finish_saving(file, "# Saved\n")
+      expect becomes_true(500ms, () => text_of(sheet).contains("horn"))
+    } else {
+      expect becomes_true(2s, () => text_of(sheet).contains("horn"))
+      finish_saving(file, "# Saved\n")
+    }
   })
 }
 

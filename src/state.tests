@@ -1,0 +1,38 @@
+import system { FakeDisk }
+import ./device { Device }
+
+with Fs, Disk, FileInfo, FileControl = FakeDisk.new()
+
+const pump = Device { name: "pump", address: "10.0.0.3", deck: "hold" }
+
+fn with_radar_at(address: Str) -> Memory {
+  Memory { agreed: [pump, Device { name: "radar", address, deck: "bridge" }] }
+}
+
+// Leaves a change to the files a and b as a crash would, once a has been replaced.
+fn half_changed() -> io.Folder {
+  folder = io.Folder.open_or_create("ship")
+  writes = ["a", "b"].map(file => Write { path: file, was: "old".bytes, now: "new".bytes })
+  for write in writes { folder.save(write.path, "old") }
+  var state = State.recover(folder)
+  journal.stage(folder, writes)
+  pending = Pending { writes, memory: with_radar_at("10.0.0.2"), log: [] }
+  state.save(folder, State { memory: with_radar_at("10.0.0.1"), pending })
+  expect journal.settle(folder, writes[..1]) == :done
+  folder
+}
+
+test "a change is remembered if it's finished, and not if it's undone" {
+  folder = half_changed()
+  is_undone = each(true, false)
+  if is_undone { folder.save("b", "saved") }
+  expect State.recover(folder).memory
+    == with_radar_at(if is_undone { "10.0.0.1" } else { "10.0.0.2" })
+}
+
+test "after a torn change, the devices that it changed are forgotten" {
+  folder = half_changed()
+  for file in ["a", "b"] { folder.save(file, "saved") }
+  expect State.recover(folder).memory == Memory { agreed: [pump] }
+  expect State.load(folder).memory == Memory { agreed: [pump] }
+}
