@@ -40,6 +40,8 @@
   given another deck.
 - A duplicate address waits on the side where it was typed, while the device's name and deck still
   go across. A new device waits altogether, and is never taken for a rename afterward.
+- An address on a garbled line counts as taken, unless it's in a comment or an extra column. It's
+  listed as a duplicate of another device's, unless the line may be that device's own.
 - A new name at an old address isn't a rename if the table has a row for each name.
 - A device with a mistyped line or a repeated name is left as it is. While a side has either, no
   removal from that side goes across. Other edits do.

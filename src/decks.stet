@@ -61,8 +61,12 @@ fn Decks.read_line(edit self, line: [u8], deck: Str, place: Place) {
   }
 
   found = hosts.read_device(line, deck) catch problem {
-    words = hosts.words(line).map(word => word.utf8_lossy().lower_ascii())
-    @listing.flaws.push(Flaw { place, problem: problem.text, words })
+    // A carriage return may be meant to end a line, and so a comment.
+    words = line.split('\r')
+      .list()
+      .flat_map(part => hosts.words(part).map(word => word.utf8_lossy().lower_ascii()))
+    addresses = words.filter_map(word => device.parse_address(word))
+    @listing.flaws.push(Flaw { place, problem: problem.text, words, addresses })
     return
   }
 

@@ -38,3 +38,34 @@ test "the second line of a repeated name keeps its address too" {
   ship.replace(sheet, "10.0.0.1", "10.0.0.9")
   ship.expect_no_change()
 }
+
+test "an address on a garbled line waits until the line is gone" {
+  var ship = Ship.sample()
+  (path, garbled) = each(
+    (hold, "10.0.0.9 horn bad!"),
+    (hold, "horn ::ffff:10.0.0.9"),
+    (hold, "10.0.0.8 bell 10.0.0.9 horn"),
+    (hold, "# Bell\r10.0.0.9 horn"),
+    (sheet, "horn!, 10.0.0.9 ,hold,"),
+    (sheet, "10.0.0.9,horn,hold,"),
+    (sheet, "horn,,,10.0.0.9,hold"),
+  )
+  ship.append(path, garbled)
+  match each("new row", "new line", "changed row") {
+    "new row" => ship.append(sheet, "fan,10.0.0.9,hold,")
+    "new line" => ship.append(bridge, "10.0.0.9 fan")
+    else => ship.replace(sheet, "10.0.0.1", "10.0.0.9")
+  }
+
+  ship.expect_no_change()
+  ship.replace(path, "{garbled}\n", "")
+  expect ship.sync().size == 1
+}
+
+test "an address in a garbled line's comment or extra column is free" {
+  var ship = Ship.sample()
+  ship.append(hold, "10.0.0.8 horn! # via 10.0.0.9")
+  ship.append(sheet, "bell!,10.0.0.7,hold,10.0.0.9")
+  ship.append(sheet, "fan,10.0.0.9,hold,")
+  expect ship.sync() == ["decks: added fan (10.0.0.9, hold)"]
+}

@@ -85,7 +85,13 @@ fn Equipment.read_row(edit self, row: Size, cells: [Text]) {
   place = Place { file: file_name, number: row }
   found = @header.read_device(cells) catch problem {
     words = cells.map(cell => cell.trim().lower_ascii())
-    @listing.flaws.push(Flaw { place, problem: problem.text, words })
+    @listing.flaws.push(Flaw {
+      place,
+      problem: problem.text,
+      words,
+      addresses: @header.addresses_in(cells),
+    })
+
     return
   }
 
@@ -96,12 +102,31 @@ fn Equipment.read_row(edit self, row: Size, cells: [Text]) {
   }
 }
 
-// Returns none if the row has no address.
-fn Header.read_device(self, cells: [Text]) -> Device? {
-  // A stray or a lost separator shifts the cells, so none of them can be trusted.
+// A stray or a lost separator shifts the cells, so none of them can be trusted.
+fn Header.is_shifted(self, cells: [Text]) -> Bool {
   is_short = Field.all.any(field => @column(field) >= cells.size)
   is_long = cells.size > @width and cells[@width..].any(cell => not cell.is_blank())
-  if is_short or is_long {
+  is_short or is_long
+}
+
+// Returns the addresses that a flawed row's device may have. Another column may hold some other
+// device's, such as a gateway's, so those only count if the cells are shifted.
+fn Header.addresses_in(self, cells: [Text]) -> List<Text> {
+  columns = Field.all.map(field => @column(field))
+  is_shifted = @is_shifted(cells)
+  var addresses = List<Text>()
+  for column, cell in cells {
+    if (is_shifted or columns.has(column)) and device.parse_address(cell.trim()) is some(address) {
+      addresses.push(address)
+    }
+  }
+
+  addresses
+}
+
+// Returns none if the row has no address.
+fn Header.read_device(self, cells: [Text]) -> Device? {
+  if @is_shifted(cells) {
     fail Problem {
       text: "it has {cells.size.with_noun("cell", "cells")}, and the header has {@width}",
     }

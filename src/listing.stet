@@ -6,8 +6,9 @@ pub data Place { file: Text, number: Size }
 
 pub data Entry { device: Device, place: Place }
 
-// A line that should be a device but isn't. `words` are what it holds, in lower case.
-pub data Flaw { place: Place, problem: Text, words: List<Text> }
+// A line that should be a device but isn't. `words` are what it holds, in lower case, and
+// `addresses` are those that its device may have.
+pub data Flaw { place: Place, problem: Text, words: List<Text>, addresses: List<Text> }
 
 pub data Listing { entries: List<Entry> = [], flaws: List<Flaw> = [] }
 

@@ -2,9 +2,9 @@
 import printf
 import ./device { Field }
 import ./equipment
-import ./listing { Entry, Place, Unreadable }
+import ./listing { Entry, Flaw, Place, Unreadable }
 import ./pairing { Pair }
-import ./survey { Survey }
+import ./survey { Decision, Survey }
 
 pub const file_name = "review.txt"
 
@@ -44,7 +44,8 @@ pub fn items(found: Survey) -> List<Item> {
     }
   }
 
-  list.append(duplicate_addresses(found.decisions.map(decision => decision.pair)))
+  flaws = found.equipment.listing.flaws + found.decks.listing.flaws
+  list.append(duplicate_addresses(found.decisions, flaws))
   for deck, names in lost {
     list.push(Item {
       headline: "Missing or empty: {found.decks.path_of(deck)}",
@@ -53,7 +54,7 @@ pub fn items(found: Survey) -> List<Item> {
     })
   }
 
-  for flaw in found.equipment.listing.flaws + found.decks.listing.flaws {
+  for flaw in flaws {
     list.push(Item {
       headline: "Not understood: {locate(flaw.place)}",
       details: [flaw.problem],
@@ -88,19 +89,36 @@ fn clash(pair: Pair) -> Text? {
   "both sides changed {pair.name}'s {parts.join(" and ")}"
 }
 
-fn duplicate_addresses(pairs: [Pair]) -> List<Item> {
-  var users = Map<Text, Set<Text>>(), entries = Map<Text, List<Entry>>()
-  for pair in pairs {
-    for entry in pair.entries() {
-      users.get_or_insert(entry.device.address, Set()).add(pair.name)
-      entries.get_or_insert(entry.device.address, []).push(entry)
+// The devices and the lines that have one address.
+data Users { names: Set<Text> = Set(), entries: List<Entry> = [], flaws: List<Place> = [] }
+
+fn duplicate_addresses(decisions: [Decision], flaws: [Flaw]) -> List<Item> {
+  var by_address = Map<Text, Users>(), waiting = Set<Text>()
+  for decision in decisions {
+    if decision.hold is some(:mistyped | :maybe_listed) { waiting.add(decision.pair.name) }
+    for entry in decision.pair.entries() {
+      edit users = by_address.get_or_insert(entry.device.address, Users {})
+      users.names.add(decision.pair.name)
+      users.entries.push(entry)
+    }
+  }
+
+  for flaw in flaws {
+    for address in Set.of(flaw.addresses) {
+      if edit by_address.get(address) is some(users) { users.flaws.push(flaw.place) }
     }
   }
 
   var list = List<Item>()
-  for address, names in users {
-    if names.size == 1 { continue }
-    list.push(about(entries[address], "Duplicate address: {address}", "Give each device its own."))
+  for address, users in by_address {
+    // A flawed line at the address of a device that's waiting is probably that device's own.
+    if users.names.size == 1 and (users.flaws.is_empty() or waiting.has_all(users.names)) {
+      continue
+    }
+
+    var item = about(users.entries, "Duplicate address: {address}", "Give each device its own.")
+    for place in users.flaws { item.details.push("{locate(place)}: not understood") }
+    list.push(item)
   }
 
   list

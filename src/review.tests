@@ -67,3 +67,28 @@ test "a waiting device that has been renamed is listed by both names" {
   ship.replace(sheet, "pump", "fan")
   expect review_of(ship).contains("decks/hold.hosts\n    pump, renamed fan\n")
 }
+
+test "an address that a garbled line has too is listed as a duplicate" {
+  var ship = Ship.sample()
+  ship.append(hold, "10.0.0.9 horn bad!")
+  ship.append(sheet, "fan,10.0.0.9,hold")
+  expect review_of(ship) == """
+    2 things to review.
+
+    Duplicate address: 10.0.0.9
+        equipment.csv row 5: fan (10.0.0.9, hold)
+        decks/hold.hosts line 3: not understood
+      Give each device its own.
+
+    Not understood: decks/hold.hosts line 3
+        "bad!" can't be a device's name
+      Mend it, or start it with "# " to make it a comment.
+
+    """
+}
+
+test "a device's own garbled line isn't a duplicate of it" {
+  var ship = Ship.sample()
+  ship.replace(each(sheet, hold), "pump", each("pump!", "pump bad!"))
+  expect not review_of(ship).contains("Duplicate")
+}

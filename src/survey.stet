@@ -79,7 +79,7 @@ pub fn Memory.shared_with(self, other: Memory) -> Memory {
 }
 
 fn decide(pairs: [Pair], doubts: Doubts) -> List<Decision> {
-  var decisions = List<Decision>(), free = List<Pair>(), reserved = List<Text>()
+  var decisions = List<Decision>(), free = List<Pair>(), reserved = copy doubts.flawed_addresses
   for pair in pairs {
     if doubts.hold(pair) is some(hold) {
       decisions.push(Decision { pair, hold, after: pair.versions() })
@@ -98,6 +98,7 @@ fn decide(pairs: [Pair], doubts: Doubts) -> List<Decision> {
 
 data Doubts {
   flawed_words: Set<Text>,
+  flawed_addresses: List<Text>,
   has_doubtful_rows: Bool,
   has_doubtful_lines: Bool,
   lost_decks: Set<Text>,
@@ -113,6 +114,7 @@ fn Doubts.of(sheet: Equipment, network: Decks, pairs: [Pair], memory: Memory) ->
   )
   Doubts {
     flawed_words: Set.of((rows.flaws + lines.flaws).flat_map(flaw => flaw.words)),
+    flawed_addresses: (rows.flaws + lines.flaws).flat_map(flaw => flaw.addresses),
     has_doubtful_rows: not rows.flaws.is_empty() or pairs.any(pair => pair.rows.size > 1),
     has_doubtful_lines: not lines.flaws.is_empty() or pairs.any(pair => pair.lines.size > 1),
     lost_decks: Set.of(left_decks.keys().filter(deck => not network.has_file(deck))),
