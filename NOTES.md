@@ -51,6 +51,9 @@
   symbolic link, has a name that can't be a deck's or is open for writing.
 - Linux only says that a file is open to its owner and to root. For other users' files, the watcher
   waits for the close that follows a write, but for no more than 30 seconds of silence.
+- If such a file has changed in the last 30 seconds and wasn't seen to be closed, nothing is updated
+  while its side lacks an agreed name, or its last line has no ending. So `sync` exits with 2 just
+  after another user's removal or rename.
 - The watcher acts 0.3 seconds after the last save, retries a failed pass every 5 seconds, and
   looks again every minute. It exits with 2 if its folder is moved. Only one copy runs per folder.
 - An updated file keeps its permissions and its group. It keeps its owner if the watcher is root.

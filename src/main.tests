@@ -314,6 +314,7 @@ fn give_away(path: Path) {
   file_details.chown(path, 1001, none)
   scenarios.main_host().edit_disk((edit disk) => disk.user = 1000)
   expect io.is_open_for_writing(path) is none
+  wait(1m)  // The other files aren't the program's own either, and have only just been written.
 }
 
 test "the watcher waits for another user's file to be closed, or for 30 s of silence"
@@ -334,6 +335,60 @@ test "the watcher waits for another user's file to be closed, or for 30 s of sil
       expect becomes_true(2s, () => text_of(sheet).contains("horn"))
       finish_saving(file, "# Saved\n")
     }
+  })
+}
+
+test "another user's half-saved file takes no device off the other side" with scenarios {
+  with_ship(() => {
+    path = each(sheet, bridge)
+    give_away(system.any_path(path))
+    before = all_files()
+    whole = text_of(path)
+    cut = each(0..100)
+    if cut >= whole.size { return }
+
+    file = start_saving(system.any_path(path), whole[..cut])
+    wait(29s)
+    result = run_command("sync ship")
+    expect result.exit_code == 2 and result.stderr == ""
+    expect result.stdout.contains("Can't use {path.trim_prefix("ship/")}\n")
+
+    finish_saving(file, whole[cut..])
+    expect run_command("sync ship") == CommandResult { stdout: "Nothing to review.\n" }
+    expect all_files() == before
+  })
+}
+
+test "sync takes another user's edit at once, and a removal after 30 s" with scenarios {
+  with_ship(() => {
+    give_away(bridge)
+    change(bridge, "10.0.0.1", "10.0.0.9")
+    expect run_command("sync ship").stderr == "table: changed radar: address 10.0.0.1 -> 10.0.0.9\n"
+
+    change(bridge, "10.0.0.9 radar # May\n", "")
+    expect run_command("sync ship").stdout == """
+      1 thing to review.
+
+      Can't use decks/bridge.hosts
+          another user may still be saving it, so it has to rest for 30s
+        Nothing is updated until that's mended.
+
+      """
+    wait(30s)
+    expect run_command("sync ship").stderr == "table: removed radar (10.0.0.9, bridge)\n"
+  })
+}
+
+test "the watcher takes another user's removal as soon as it sees the file closed" with scenarios {
+  with_ship(() => {
+    give_away(bridge)
+    file = start_saving(bridge, "# Bridge\n")
+    process = start_command("watch ship")
+    wait(20s)
+    expect not process.stderr().contains("removed")
+
+    finish_saving(file, "")
+    expect becomes_true(500ms, () => text_of(sheet).contains("radar,,bridge,Furuno"))
   })
 }
 

@@ -1,4 +1,5 @@
 // The folder that holds both sides, and one pass over it.
+import file_details
 import io
 import ./decks
 import ./equipment
@@ -16,6 +17,13 @@ pub data Report { items: List<Item>, is_stopped: Bool = false }
 
 pub data AlreadyRunning {}
 
+// When each file was last seen to be closed after a write, by path.
+pub type Closes = Map<Text, Moment>
+
+// Linux won't say whether another user's file is open. A slow upload may pause, so a save counts as
+// finished only after this much silence, unless we saw it end.
+pub const longest_pause = 30s
+
 pub fn Ship.open(path: Path) -> Ship {
   folder = io.Folder.open_to_edit(path)
 
@@ -29,8 +37,8 @@ pub fn Ship.open(path: Path) -> Ship {
 }
 
 // Brings the two sides into agreement as far as it can, and writes the review list.
-pub fn Ship.sync(self) -> Report {
-  var report = Report { items: @update() } catch failure {
+pub fn Ship.sync(self, closes: Closes) -> Report {
+  var report = Report { items: @update(closes) } catch failure {
     cause = match failure {
       Unreadable(unreadable) => unreadable
       io.Error(error) => @explain(error)
@@ -53,11 +61,20 @@ pub fn Ship.sync(self) -> Report {
 // A pass usually takes two rounds: one that writes, and one that finds nothing more to write.
 const max_rounds = 10
 
-fn Ship.update(self) -> List<Item> {
+fn Ship.update(self, closes: Closes) -> List<Item> {
   var saved = State.recover(@folder)
   for _ in 0..max_rounds {
-    files = @read_saved_files() else continue
+    (files, maybe_open) = @read_saved_files(closes) else continue
     found = Survey.of(saved.memory, files)
+    for path in maybe_open {
+      if found.lacks_a_name(path) or not files[path].ends_with("\n") {
+        fail Unreadable {
+          file: path,
+          problem: "another user may still be saving it, so it has to rest for {longest_pause}",
+        }
+      }
+    }
+
     plan = Plan.of(found, files)
     saved.carry_out(@folder, plan, files)
     if plan.writes.is_empty() { return review.items(found) }
@@ -66,16 +83,32 @@ fn Ship.update(self) -> List<Item> {
   fail Unreadable { file: "the files", problem: "they keep changing" }
 }
 
-// Returns none if a file changed meanwhile, so that what's returned was all there at one moment.
-fn Ship.read_saved_files(self) -> Files? {
+// Returns the files, and the paths of those that may be only half saved. It's none if a file
+// changed meanwhile, so that what's returned was all there at one moment.
+fn Ship.read_saved_files(self, closes: Closes) -> (Files, List<Text>)? {
   files = @read_files()
+  var maybe_open = List<Text>()
   for path, _ in files {
-    if @folder.is_open_for_writing(path) == true {
-      fail Unreadable { file: path, problem: "another program has it open for writing" }
+    match @folder.is_open_for_writing(path) {
+      some(true) => fail Unreadable {
+        file: path,
+        problem: "another program has it open for writing",
+      }
+      some(false) => {}
+      none => {
+        changed = (try file_details.metadata_in(@folder, path)).changed.moment()
+        if may_be_saving(changed, closes.get(path), Clock.now()) { maybe_open.push(path) }
+      }
     }
   }
 
-  if @read_files() == files { files } else { none }
+  if @read_files() == files { (files, maybe_open) } else { none }
+}
+
+// A change that seems to be far in the future was made before the clock was put back.
+fn may_be_saving(changed: Moment, closed: Moment?, now: Moment) -> Bool {
+  if closed is some(time) and changed <= time <= now { return false }
+  now - longest_pause < changed < now + longest_pause
 }
 
 fn Ship.read_files(self) -> Files {

@@ -51,6 +51,13 @@ pub fn Survey.of(memory: Memory, files: Files) -> Survey {
   Survey { equipment: sheet, decks: network, decisions, memory: memory.after(decisions, spares) }
 }
 
+// Whether an agreed name is missing from this file's side, as it would be from half a save.
+pub fn Survey.lacks_a_name(self, path: Str) -> Bool {
+  side = if path == equipment.file_name { @equipment.listing } else { @decks.listing }
+  names = Set.of(side.entries.map(entry => entry.device.name))
+  @decisions.any(each => each.pair.agreed is some(was) and not names.has(was.name))
+}
+
 fn Memory.after(self, decisions: [Decision], spares: Set<Text>) -> Memory {
   var last_decks = copy @last_decks
   last_decks.retain((name, _) => spares.has(name))

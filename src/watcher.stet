@@ -7,13 +7,12 @@ import unix { Change }
 import ./decks
 import ./equipment
 import ./review
-import ./ship { Ship }
+import ./ship { Closes, Ship }
 import ./state
 
-const quiet_time = 300ms    // An editor's save takes several steps, and a move takes two saves.
-const open_file_time = 30s  // A slow upload may pause, but a file can also change with no close.
-const retry_time = 5s       // No event says that a disk has room again.
-const rescan_time = 1m      // Nor does one report a write through another mount or a hard link.
+const quiet_time = 300ms  // An editor's save takes several steps, and a move takes two saves.
+const retry_time = 5s     // No event says that a disk has room again.
+const rescan_time = 1m    // Nor does one report a write through another mount or a hard link.
 
 // Runs until the task is canceled, and fails if the folder is moved or removed.
 pub fn run(folder: Path) {
@@ -21,17 +20,18 @@ pub fn run(folder: Path) {
 
   // The watch starts before the first pass, so that no save falls between them.
   var watch = file_watch.watch_tree_filtered(folder, [], is_ignored), last_status = ""
+  var closes = Closes()
   while not tasks.is_canceled() {
-    (status, is_stopped) = tasks.uncanceled(forever, () => pass(watched))
+    (status, is_stopped) = tasks.uncanceled(forever, () => pass(watched, closes))
     if status != last_status { io.print_error(status) }
     last_status = status
-    wait_for_saves(edit watch, if is_stopped { retry_time } else { rescan_time })
+    wait_for_saves(edit watch, edit closes, if is_stopped { retry_time } else { rescan_time })
   }
 }
 
 // Returns what to tell whoever reads the log, and whether the pass has to be tried again.
-fn pass(watched: Ship) -> (Text, Bool) {
-  report = watched.sync() catch e { return ("can't write the review list: {e}", true) }
+fn pass(watched: Ship, closes: Closes) -> (Text, Bool) {
+  report = watched.sync(closes) catch e { return ("can't write the review list: {e}", true) }
   (review.outline(report.items), report.is_stopped)
 }
 
@@ -46,20 +46,34 @@ fn is_ignored(path: [u8], _is_folder: Bool) -> Bool {
 }
 
 // Returns once changes have come and stopped again, or after `patience` if none come.
-fn wait_for_saves(edit watch: TreeWatch, patience: Duration) {
-  var timeout = patience, unclosed = Set<List<u8>>()
+fn wait_for_saves(edit watch: TreeWatch, edit closes: Closes, patience: Duration) {
+  var timeout = patience, unclosed = Set<Text>()
   while tasks.limit_waits(timeout, () => watch.next_skipping(is_ignored)) is some(changes) {
-    for change in changes { track(edit unclosed, change) }
-    timeout = if unclosed.is_empty() { quiet_time } else { open_file_time }
+    for change in changes { track(edit unclosed, edit closes, change) }
+
+    // A file can also change with no close, so this wait has to end too.
+    timeout = if unclosed.is_empty() { quiet_time } else { ship.longest_pause }
   }
 }
 
 // The system only tells us whether our own user's files are open, so the events are followed too.
-fn track(edit unclosed: Set<List<u8>>, change: Change) {
+fn track(edit unclosed: Set<Text>, edit closes: Closes, change: Change) {
+  path = system.decode_file_name(change.name)
   match change.kind {
-    :written => unclosed.add(change.name)
-    :closed_after_write | :removed | :moved_away | :moved_here =>
-      _ = unclosed.swap_remove(change.name)
+    :written => {
+      unclosed.add(path)
+      _ = closes.swap_remove(path)
+    }
+    :closed_after_write | :moved_here => {
+      _ = unclosed.swap_remove(path)
+
+      // A file in a folder that has just arrived is reported as closed, whether it is or not.
+      if not change.was_listed { closes[path] = Clock.now() }
+    }
+    :removed | :moved_away => {
+      _ = unclosed.swap_remove(path)
+      _ = closes.swap_remove(path)
+    }
     :created | :metadata_changed | :events_lost | :unreadable | :watch_ended => {}
   }
 }
