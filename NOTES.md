@@ -54,6 +54,8 @@
 - If such a file has changed in the last 30 seconds and wasn't seen to be closed, nothing is updated
   while its side lacks an agreed name, or its last line has no ending. So `sync` exits with 2 just
   after another user's removal or rename.
+- A replaced file that may still be open is kept for a week, in `.twoshapes-replaced/` beside it. If
+  it's written to meanwhile, the next pass copies it to `rescued/`, and the review list says so.
 - The watcher acts 0.3 seconds after the last save, retries a failed pass every 5 seconds, and
   looks again every minute. It exits with 2 if its folder is moved. Only one copy runs per folder.
 - An updated file keeps its permissions and its group. It keeps its owner if the watcher is root.

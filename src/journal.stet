@@ -18,10 +18,10 @@ pub type Outcome =
 const draft_prefix = ".twoshapes-draft-"
 
 // A draft that's beside its file is on the same disk, and gets that folder's group.
-fn draft_of(write: Write, index: Int) -> Text { "{folder_of(write.path)}{draft_prefix}{index}" }
+pub fn draft_of(write: Write, index: Int) -> Text { "{folder_of(write.path)}{draft_prefix}{index}" }
 
 // Returns "decks/" for "decks/a.hosts", and "" for "a.csv".
-fn folder_of(path: Str) -> Str { path[..(path.find_last('/') else -1) + 1] }
+pub fn folder_of(path: Str) -> Str { path[..(path.find_last('/') else -1) + 1] }
 
 pub fn read_if_there(folder: io.Folder, path: Str) -> List<u8>? {
   folder.read(path) catch io.Error { reason: :missing, .. } { none }

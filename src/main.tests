@@ -120,6 +120,7 @@ fn merged_files() -> List<Text> {
 test "after a kill, a power cut or a failing disk, the next pass finishes the work" with scenarios {
   with_ship(() => {
     edit_both_sides()
+    if each(false, true) { give_away(bridge) }
     _ = simulate(() => run_command("sync ship"))
     expect run_command("sync ship").exit_code == 0
     power_loss()
@@ -150,6 +151,12 @@ test "any file can be edited between a crash and the next pass" with scenarios {
 
 fn add_comment(path: Str, comment: Str) { write_file(path, "{read_file(path) else ""}{comment}") }
 
+// Returns each rescued copy of a file that the review list points to.
+fn listed_copies(path: Str) -> List<Text> {
+  folders = text_of(review_list).words().filter(word => word.starts_with("rescued/"))
+  folders.filter_map(each => read_file("ship/{each}/{path.trim_prefix("ship/")}"))
+}
+
 test "if every file is edited after a crash, no comment is lost, or the list says where it is"
     with scenarios {
   with_ship(() => {
@@ -162,10 +169,7 @@ test "if every file is edited after a crash, no comment is lost, or the list say
       expect all_files().map(text => text.replace("# Saved\n", "")) == merged_files()
     } else {
       expect result.exit_code == 1 and result.stdout.contains("Half updated")
-      copies = result.stdout.words().filter(word => word.starts_with("rescued/"))
-      rescued = copies.flat_map(
-        each => ["bridge", "hold"].filter_map(deck => read_file("ship/{each}/decks/{deck}.hosts"))
-      )
+      rescued = [bridge, hold].flat_map(path => listed_copies(path))
       for comment in ["# May", "# June"] {
         expect (all_files() + rescued).any(text => text.contains(comment))
       }
@@ -173,7 +177,7 @@ test "if every file is edited after a crash, no comment is lost, or the list say
   })
 }
 
-const last_operation = 400
+const last_operation = 600
 
 // Runs a pass, and `interfere` before each of its file operations in turn. Returns the pass's
 // result, and none for the other if the pass ended first.
@@ -389,6 +393,60 @@ test "the watcher takes another user's removal as soon as it sees the file close
 
     finish_saving(file, "")
     expect becomes_true(500ms, () => text_of(sheet).contains("radar,,bridge,Furuno"))
+  })
+}
+
+test "what another user adds to a file that was replaced meanwhile is rescued" with scenarios {
+  with_ship(() => {
+    edit_both_sides()
+    path = each(sheet, bridge)
+    give_away(system.any_path(path))
+    before = text_of(path)
+    file = io.open_to_write(system.any_path(path))
+    expect run_command("sync ship").exit_code == 0 and all_files() == merged_files()
+
+    wait(167h)
+    expect run_command("sync ship").exit_code == 0
+    file.add("# One\n")
+    expect run_command("sync ship").exit_code == 1 and listed_copies(path) == ["{before}# One\n"]
+    finish_saving(file, "# Two\n")
+    wait(2h)
+    expect run_command("sync ship").exit_code == 1
+    expect listed_copies(path) == ["{before}# One\n# Two\n"]
+
+    // The item doesn't come back once it's dealt with, and nothing is kept for good.
+    io.remove_tree("ship/rescued")
+    expect run_command("sync ship").exit_code == 0
+    expect not io.walk("ship", _ => true).any(entry => entry.name.contains("replaced"))
+  })
+}
+
+fn expect_kept(path: Str, comment: Str) {
+  expect run_command("sync ship").exit_code < 2
+  expect ([text_of(path)] + listed_copies(path)).any(text => text.contains(comment))
+}
+
+test "another user's save at any moment of a pass is kept or rescued" with scenarios {
+  set_time_limit(120s)
+  with_ship(() => {
+    edit_both_sides()
+    path = each(sheet, bridge)
+    give_away(system.any_path(path))
+    file = io.open_to_write(system.any_path(path))
+    (_, save) = sync_during(() => file.add("# Saved\n"))
+    if save is not none { expect_kept(path, "# Saved\n") }
+  })
+}
+
+test "another user's save to a file that's open across a crash is kept or rescued" with scenarios {
+  with_ship(() => {
+    edit_both_sides()
+    give_away(bridge)
+    file = io.open_to_write(bridge)
+    _ = simulate(only: [:crash], () => run_command("sync ship"))
+    if each(true, false) { _ = run_command("sync ship") }
+    finish_saving(file, "# Saved\n")
+    expect_kept(bridge, "# Saved\n")
   })
 }
 

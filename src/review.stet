@@ -141,12 +141,12 @@ pub fn stopped_by(failure: Unreadable) -> Item {
   }
 }
 
-// `copies` are the folders that hold what a torn change replaced.
+// `copies` are the folders that hold what a torn change replaced, or a save to a replaced file.
 pub fn torn(copies: [Text]) -> Item {
   Item {
     headline: "Half updated: files were saved during an update, so a line may be missing",
     details: copies,
-    advice: "Compare the files with these earlier copies, and then remove the copies.",
+    advice: "Compare the files with these copies, and then remove the copies.",
   }
 }
 

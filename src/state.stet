@@ -7,6 +7,7 @@ import ./decks
 import ./journal { Write }
 import ./listing { Files, Unreadable }
 import ./plan { Plan }
+import ./replaced
 import ./survey { Memory }
 
 pub const folder_name = ".twoshapes"
@@ -55,8 +56,9 @@ pub fn State.carry_out(edit self, folder: io.Folder, plan: Plan, files: Files) {
 }
 
 fn State.settle(edit self, folder: io.Folder) {
-  pending = @pending else return remove_drafts(folder)
+  pending = @pending else return tidy(folder)
   outcome = journal.settle(folder, pending.writes)
+  replaced.keep(folder, pending.writes)
   if outcome is :torn {
     journal.rescue(folder, pending.writes, "{rescued_folder}/{Clock.now().ms()}")
   }
@@ -72,7 +74,7 @@ fn State.settle(edit self, folder: io.Folder) {
     for line in pending.log { Log.line("{system.unquoted_line(line)}") }
   }
 
-  remove_drafts(folder)
+  tidy(folder)
 }
 
 fn State.save(edit self, folder: io.Folder, take next: State) {
@@ -80,6 +82,7 @@ fn State.save(edit self, folder: io.Folder, take next: State) {
   self = next
 }
 
-fn remove_drafts(folder: io.Folder) {
+fn tidy(folder: io.Folder) {
   for subfolder in ["", decks.folder_name] { journal.remove_drafts(folder, subfolder) }
+  for parent in ["", "{decks.folder_name}/"] { replaced.look_over(folder, parent, rescued_folder) }
 }

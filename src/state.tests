@@ -30,6 +30,18 @@ test "a change is remembered if it's finished, and not if it's undone" {
     == with_radar_at(if is_undone { "10.0.0.1" } else { "10.0.0.2" })
 }
 
+test "a file that was open when it was replaced, just before a crash, is kept until it's closed" {
+  folder = half_changed()
+  file = folder.open_to_write(".twoshapes-draft-0")
+  _ = State.recover(folder)
+  file.add(" and more")
+  file.close()
+  for _ in 0..2 { _ = State.recover(folder) }
+  [copies] = folder.list_names(rescued_folder) else panic("there's one")
+  expect folder.read_text("rescued/{copies}/a") == "old and more"
+  expect folder.list_names() == [folder_name, "a", "b", rescued_folder]
+}
+
 test "after a torn change, the devices that it changed are forgotten" {
   folder = half_changed()
   for file in ["a", "b"] { folder.save(file, "saved") }

@@ -33,3 +33,18 @@ echo '10.0.0.2 gyro' >&3
 exec 3>&-
 expect_sync 0
 test "$(cat err)" = 'table: changed radar: address 10.0.0.1 -> 10.0.0.9'
+
+# A line that's added to a file after it was replaced is rescued, with the file's permissions.
+chmod 640 ship/decks/bridge.hosts
+exec 3>> ship/decks/bridge.hosts
+sed -i 's/10.0.0.9/10.0.0.8/' ship/equipment.csv
+expect_sync 0
+grep -q '^10.0.0.8 radar$' ship/decks/bridge.hosts
+echo '10.0.0.5 horn' >&3
+exec 3>&-
+expect_sync 1
+rescued="ship/$(grep -o 'rescued/.*' out)/decks/bridge.hosts"
+grep -q '^10.0.0.5 horn$' "$rescued"
+test "$(stat -c %a "$rescued")" = 640
+rm -r ship/rescued
+expect_sync 0
