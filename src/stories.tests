@@ -3,29 +3,59 @@
 import random
 import ./rehearsal { Ship, hold, sheet }
 import ./review
-import ./survey { Survey }
+import ./survey { Memory, Survey }
 
 const names: List<Text> = ["radar", "gyro", "pump", "horn", "fan"]
 const decks: List<Text> = ["bridge", "hold", "mast"]
 
 data Listed { name: Text, address: Text, deck: Text }
 
-fn in_table(ship: Ship) -> List<Listed> {
-  rows = ship.text(sheet).lines().map(line => line.split(',').list())
-  rows
-    .filter(cells => cells[1].starts_with("10."))
-    .map(cells => Listed { name: cells[0], address: cells[1], deck: cells[2] })
+// A row or a line, even one that's garbled or off the network. `details` is all that follows the
+// shared fields, and is never the same for two of them.
+data Written { listed: Listed, details: Text }
+
+fn all_rows(ship: Ship) -> List<Written> {
+  var found = List<Written>()
+  for line in ship.text(sheet).lines()[1..] {
+    if line.starts_with("# ") { continue }
+    cells = line.split(',').list()
+    [name, address, deck] = cells[..3].map(cell => cell.replace("\"", "")) else panic("three")
+    found.push(Written { listed: Listed { name, address, deck }, details: cells[3..].join(",") })
+  }
+
+  found
 }
 
-fn in_decks(ship: Ship) -> List<Listed> {
-  var found = List<Listed>()
+fn all_lines(ship: Ship) -> List<Written> {
+  var found = List<Written>()
   for deck in decks {
     if not ship.files.has("decks/{deck}.hosts") { continue }
     for line in ship.text("decks/{deck}.hosts").lines() {
-      words = line.words().list()
-      if line.starts_with("10.") {
-        found.push(Listed { name: words[1], address: words[0], deck })
-      }
+      if line.starts_with("# ") { continue }
+      words = line.trim_prefix("#removed# ").words().list()
+      address = if line.starts_with("#") { "" } else { words[0] }
+      listed = Listed { name: words[1], address, deck }
+      found.push(Written { listed, details: words[2..].join(" ") })
+    }
+  }
+
+  found
+}
+
+// This includes the garbled ones whose address can still be read.
+fn with_address(side: [Written]) -> List<Listed> {
+  side.map(one => one.listed).filter(one => one.address.starts_with("10."))
+}
+
+fn devices(side: [Written]) -> List<Listed> {
+  with_address(side).filter(one => names.has(one.name))
+}
+
+fn comment_lines(ship: Ship) -> List<Text> {
+  var found = List<Text>()
+  for path, _ in ship.files {
+    for line in ship.text(path).lines() {
+      if line.starts_with("# ") { found.push("{path}: {line}") }
     }
   }
 
@@ -42,19 +72,38 @@ fn notes(ship: Ship) -> List<Text> {
   found.sorted()
 }
 
-type Action = add | remove | rename | readdress | move | mistype | lose_file
+// The last three are rare.
+type Action = add | comment | remove | rename | readdress | move | mistype | garble | lose_file
+
+fn new_row(listed: Listed, note: Str, style: Int) -> Text {
+  match style {
+    0 => "{listed.name},{listed.address},{listed.deck},<{note}>"
+    1 => "{listed.name},{listed.address},{listed.deck},\"<{note}>, 19\"\" rack\""
+    else => "\"{listed.name}\",\"{listed.address}\",\"{listed.deck}\",\"<{note}>\""
+  }
+}
+
+fn new_line(listed: Listed, note: Str, style: Int) -> Text {
+  match style {
+    0 => "{listed.address} {listed.name} # <{note}>"
+    1 => "{listed.address} {listed.name} {note}"
+    else => "{listed.address} {listed.name} {note} {note}.ship #<{note}> was 10.0.0.1"
+  }
+}
 
 fn edit_at_random(edit ship: Ship, edit rng: random.Rng, note: Str) {
   name = names[rng.below(names.size)]
   deck = decks[rng.below(decks.size)]
   address = "10.0.0.{1 + rng.below(7)}"
-  action = Action.all[rng.below(if rng.below(8) == 0 { 7 } else { 5 })]
+  action = Action.all[rng.below(Action.all.size - if rng.below(6) == 0 { 0 } else { 3 })]
   is_table = rng.below(2) == 0
   target = "decks/{deck}.hosts"
   path = if is_table { Text(sheet) } else { "decks/{decks[rng.below(decks.size)]}.hosts" }
-  if action is :add {
+  if action is :add | :comment {
     if not ship.files.has(path) { ship.write(path, "") }
-    line = if is_table { "{name},{address},{deck},<{note}>" } else { "{address} {name} # <{note}>" }
+    if action is :comment { return ship.append(path, "# {address} {name} <{note}>") }
+    (listed, style) = (Listed { name, address, deck }, rng.below(3))
+    line = if is_table { new_row(listed, note, style) } else { new_line(listed, note, style) }
     return ship.append(path, line)
   }
 
@@ -69,10 +118,11 @@ fn edit_at_random(edit ship: Ship, edit rng: random.Rng, note: Str) {
     :rename => parts[name_at] = name
     :readdress => parts[address_at] = address
     :mistype => parts[address_at] = "?{address}"
+    :garble => parts[name_at] = "{name}!"
     :move => if is_table { parts[2] = deck }
     :remove => if is_table { parts[1] = "" }
     :lose_file => if not is_table { return ship.write(path, "") }
-    :add => {}
+    :add | :comment => {}
   }
 
   line = parts.join(if is_table { "," } else { " " })
@@ -101,14 +151,32 @@ fn has_new_duplicate(before: [Listed], after: [Listed]) -> Bool {
   })
 }
 
+// Each row's or line's details are still there, under the same name. The one exception is a name
+// that the other side, `across`, has replaced at the address that was agreed for it.
+fn expect_same_owners(before: [Written], after: [Written], across: [Listed], memory: Memory) {
+  for was in before.filter(one => not one.details.is_empty()) {
+    [now] = after.filter(one => one.details == was.details) else panic("lost {was.details}")
+    (old_name, new_name) = (was.listed.name, now.listed.name)
+    if new_name == old_name { continue }
+    agreed = memory.agreed.first_where(one => one.name == old_name)
+    expect across.any(one => one.name == new_name and one.address == agreed?.address)
+    expect not across.any(one => one.name == old_name)
+  }
+}
+
 fn sync_and_judge(edit ship: Ship) {
   before = copy ship
   _ = ship.sync()  // This checks that a second pass does nothing.
   expect notes(ship) == notes(before)
-  expect not has_new_duplicate(in_table(before), in_table(ship))
-  expect not has_new_duplicate(in_decks(before), in_decks(ship))
+  expect comment_lines(ship) == comment_lines(before)
+  (old_rows, old_lines) = (all_rows(before), all_lines(before))
+  (new_rows, new_lines) = (all_rows(ship), all_lines(ship))
+  expect_same_owners(old_rows, new_rows, devices(old_lines), before.memory)
+  expect_same_owners(old_lines, new_lines, devices(old_rows), before.memory)
+  expect not has_new_duplicate(with_address(old_rows), with_address(new_rows))
+  expect not has_new_duplicate(with_address(old_lines), with_address(new_lines))
 
-  (rows, lines) = (in_table(ship), in_decks(ship))
+  (rows, lines) = (devices(new_rows), devices(new_lines))
   list = review.text(review.items(Survey.of(ship.memory, ship.files)))
   for one in rows + lines {
     if not rows.has(one) or not lines.has(one) { expect names_in(list).has(one.name) }
@@ -135,7 +203,7 @@ test "the rules hold after any edits" (seed: u32) {
   var rng = random.new(Int(seed))
   for _ in 0..5 {
     var ship = Ship.sample()
-    for step in 0..20 {
+    for step in 0..24 {
       edit_at_random(edit ship, edit rng, "note-{step}")
       if rng.below(3) == 0 { sync_and_judge(edit ship) }
     }
