@@ -1,4 +1,6 @@
 // Merges many devices at once, and holds back any address that would end up on two of them.
+part proofs/duplicates
+
 import ./device { Device, Field }
 import ./merge { Versions }
 
@@ -22,8 +24,60 @@ pub fn merge_all(devices: [Versions], reserved: [Text]) -> List<Versions> {
       and merge.keeps_edits(devices[i].agreed, devices[i].in_decks, result[i].in_decks)
   }
 
+  // Each device is merged in full, unless the address that it needs is still another's afterward.
+  claim every i in 0..devices.size {
+    result[i] == devices[i].merged() or any address: Text {
+      is_written(devices[i], devices[i].merged(), address)
+        and (reserved.has(address)
+          or any j in 0..devices.size { j != i and is_used(result[j], address) })
+    }
+  }
+
+  // Devices don't wait for each other in a circle, so they can trade addresses.
+  claim if has_no_duplicate(devices, reserved) {
+    every i in 0..devices.size { result[i] == devices[i].merged() }
+  }
+
+  // A device that's already on both sides gets its name and its deck even if its address waits.
+  claim every i in 0..devices.size {
+    if devices[i].in_table is not none and devices[i].in_decks is not none {
+      differs_only_in_address(result[i].in_table, devices[i].merged().in_table)
+        and differs_only_in_address(result[i].in_decks, devices[i].merged().in_decks)
+    }
+  }
+
   contested = find_contested(devices, reserved)
   devices.map(before => merge_avoiding(before, contested))
+}
+
+// Once changes have been carried across nothing more changes, and what's held back stays so.
+pub proof fn merging_all_again_changes_nothing(devices: [Versions], reserved: [Text]) {
+  claim merge_all(merge_all(devices, reserved), reserved) == merge_all(devices, reserved)
+
+  if merge_all(devices, reserved) returns once
+      and find_contested(devices, reserved) returns first
+      and find_contested(once, reserved) returns second {
+    stays_contested(devices, once, reserved, first, second)
+    prove every i in 0..devices.size { merge_avoiding(once[i], second) == once[i] } by {
+      keeps_waiting(devices[i], first, second)
+    }
+  }
+}
+
+// Whether each address would be one device's alone if all were merged in full.
+spec fn has_no_duplicate(devices: [Versions], reserved: [Text]) -> Bool {
+  every i in 0..devices.size {
+    every address: Text {
+      if is_used(devices[i].merged(), address) {
+        not reserved.has(address)
+          and every j in 0..devices.size { j == i or not is_used(devices[j].merged(), address) }
+      }
+    }
+  }
+}
+
+spec fn differs_only_in_address(one: Device?, other: Device?) -> Bool {
+  one?.name == other?.name and one?.deck == other?.deck
 }
 
 spec fn has_address(version: Device?, address: Str) -> Bool {
@@ -73,6 +127,15 @@ fn with_address_of(before: Device?, after: Device?) -> Device? {
 // Returns the addresses that mustn't be copied. A device that's held back keeps its old address,
 // so that one isn't free for another device after all, and so on down the chain.
 fn find_contested(devices: [Versions], reserved: [Text]) -> Set<Text> {
+  claim is_contested(result, devices, reserved)
+  claim every address in result {
+    is_taken(devices, reserved, address) or any i in 0..devices.size {
+      transfer_in(devices[i]) is some(transfer)
+        and transfer.replaced == address
+        and result.has(transfer.address)
+    }
+  }
+
   reachable(
     reserved + shared_addresses(devices.map(before => before.merged())),
     replacements(devices),
@@ -88,8 +151,28 @@ fn shared_addresses(devices: [Versions]) -> List<Text> {
     }
   }
 
+  claim every address in result {
+    any i in 0..devices.size {
+      any j in 0..i {
+        is_used(devices[i], address) and is_used(devices[j], address)
+      }
+    }
+  }
+
   var seen = Set<Text>(), repeated = List<Text>()
-  for versions in devices {
+  for at, versions in devices {
+    invariant every address in seen {
+      any j in 0..at { is_used(devices[j], address) }
+    }
+
+    invariant every address in repeated {
+      any i in 0..at {
+        any j in 0..i {
+          is_used(devices[i], address) and is_used(devices[j], address)
+        }
+      }
+    }
+
     if versions.in_table is some(row) and seen.has(row.address) { repeated.push(row.address) }
     if versions.in_decks is some(line) and seen.has(line.address) { repeated.push(line.address) }
     if versions.in_table is some(row) { seen.add(row.address) }
@@ -99,15 +182,27 @@ fn shared_addresses(devices: [Versions]) -> List<Text> {
   repeated
 }
 
+type Links = Map<Text, List<Text>>
+
 // Returns the addresses that each copied address would replace.
-fn replacements(devices: [Versions]) -> Map<Text, List<Text>> {
+fn replacements(devices: [Versions]) -> Links {
   claim every before in devices {
     if transfer_in(before) is some(transfer) and transfer.replaced is some(replaced) {
       result.get(transfer.address) is some(all) and all.has(replaced)
     }
   }
 
-  var by_address = Map<Text, List<Text>>()
+  claim every address, all in result {
+    every replaced in all {
+      any i in 0..devices.size {
+        transfer_in(devices[i]) is some(transfer)
+          and transfer.address == address
+          and transfer.replaced == replaced
+      }
+    }
+  }
+
+  var by_address = Links()
   for before in devices {
     if transfer_in(before) is some(transfer) and transfer.replaced is some(replaced) {
       by_address.get_or_insert(transfer.address, []).push(replaced)
@@ -117,7 +212,7 @@ fn replacements(devices: [Versions]) -> Map<Text, List<Text>> {
   by_address
 }
 
-fn reachable(starts: [Text], next: Map<Text, List<Text>>) -> Set<Text> {
+fn reachable(starts: [Text], next: Links) -> Set<Text> {
   claim every start in starts { result.has(start) }
   claim every source, targets in next {
     if result.has(source) {
@@ -125,8 +220,23 @@ fn reachable(starts: [Text], next: Map<Text, List<Text>>) -> Set<Text> {
     }
   }
 
+  claim every address in result { is_led_to(address, starts, next, result) }
+  claim every list: List<Text> {
+    if is_closed(list, starts, next, result) {
+      every address in result { list.has(address) }
+    }
+  }
+
   var reached = Set<Text>(), pending = copy starts
   while pending.pop() is some(address) {
+    invariant every each in reached { is_led_to(each, starts, next, reached) }
+    invariant every each in pending { is_led_to(each, starts, next, reached) }
+    invariant every list: List<Text> {
+      if is_closed(list, starts, next, reached) {
+        (every each in reached { list.has(each) }) and every each in pending { list.has(each) }
+      }
+    }
+
     invariant every start in starts { reached.has(start) or pending.has(start) }
     invariant every source, targets in next {
       if reached.has(source) {
