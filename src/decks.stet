@@ -16,6 +16,7 @@ pub type Decks {
   files: Map<Text, Hosts> = Map(),    // by path
   paths: Map<Text, Text> = Map(),     // by deck
   removed: Map<Text, Entry> = Map(),  // the lines that are marked as removed, by name
+  filled: Set<Text> = Set(),          // the decks whose files aren't blank
   pub readonly listing: Listing = Listing {},
 }
 
@@ -48,6 +49,7 @@ fn Decks.read_file(edit self, path: Str, bytes: [u8]) {
     @read_line(line.text, deck, Place { file: path, number: index + 1 })
   }
 
+  if file.lines.any(line => not line.text.trim().is_empty()) { @filled.add(deck) }
   @paths[deck] = path
   @files[path] = file
 }
@@ -74,10 +76,7 @@ fn Decks.read_line(edit self, line: [u8], deck: Str, place: Place) {
 }
 
 // Whether the deck has a file with anything in it, even just a comment.
-pub fn Decks.has_file(self, deck: Str) -> Bool {
-  path = @paths.get(deck) else return false
-  @files[path].lines.any(line => not line.text.trim().is_empty())
-}
+pub fn Decks.has_file(self, deck: Str) -> Bool { @filled.has(deck) }
 
 pub fn Decks.path_of(self, deck: Str) -> Text {
   @paths.get(deck) else "{folder_name}/{deck}{extension}"

@@ -84,11 +84,11 @@ spec fn has_address(version: Device?, address: Str) -> Bool {
   version is some(device) and device.address == address
 }
 
-spec fn is_used(versions: Versions, address: Str) -> Bool {
+pub spec fn is_used(versions: Versions, address: Str) -> Bool {
   has_address(versions.in_table, address) or has_address(versions.in_decks, address)
 }
 
-spec fn is_written(before: Versions, after: Versions, address: Str) -> Bool {
+pub spec fn is_written(before: Versions, after: Versions, address: Str) -> Bool {
   (has_address(after.in_table, address) and not has_address(before.in_table, address))
     or (has_address(after.in_decks, address) and not has_address(before.in_decks, address))
 }

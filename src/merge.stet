@@ -23,7 +23,7 @@ fn Merged.over(self, device: Device) -> Device {
   }
 }
 
-fn everywhere(device: Device?) -> Versions {
+pub fn everywhere(device: Device?) -> Versions {
   Versions { agreed: device, in_table: device, in_decks: device }
 }
 

@@ -19,9 +19,17 @@ pub fn Pair.entries(self) -> List<Entry> { @rows + @lines }
 
 // There's more than one while a rename hasn't gone across.
 pub fn Pair.names(self) -> List<Text> {
+  claim every name: Text { result.has(name) == @is_called(name) }
+
   var names: List<Text> = [@name]
   for entry in @entries() { names.push_unique(entry.device.name) }
   names
+}
+
+pub spec fn Pair.is_called(self, name: Str) -> Bool {
+  @name == name
+    or (any row in @rows { row.device.name == name })
+    or any line in @lines { line.device.name == name }
 }
 
 // Every entry and every agreed device is in exactly one of the pairs, and entries of the same name

@@ -1,10 +1,12 @@
 // Compares both sides with what they last agreed on, and decides what becomes of each device.
+part survey_terms
+
 import json { Json }
 import ./decks { Decks }
 import ./device { Device }
 import ./duplicates
 import ./equipment { Equipment, Spare }
-import ./listing { Files, Unreadable }
+import ./listing { Files, Flaw, Listing, Unreadable }
 import ./merge { Versions }
 import ./pairing { Pair }
 
@@ -46,8 +48,7 @@ pub fn Survey.of(memory: Memory, files: Files) -> Survey {
   pairs = pairing.pair_up(
     memory.agreed, sheet.listing.entries, network.listing.entries, spares, memory.newcomers,
   )
-  doubts = Doubts.of(sheet, network, pairs, memory)
-  decisions = decide(pairs, doubts)
+  decisions = decide(pairs, sheet, network, memory)
   Survey { equipment: sheet, decks: network, decisions, memory: memory.after(decisions, spares) }
 }
 
@@ -85,22 +86,128 @@ pub fn Memory.shared_with(self, other: Memory) -> Memory {
   Memory { ..self, agreed: @agreed.filter(each => others.has(each)) }
 }
 
-fn decide(pairs: [Pair], doubts: Doubts) -> List<Decision> {
-  var decisions = List<Decision>(), free = List<Pair>(), reserved = copy doubts.flawed_addresses
-  for pair in pairs {
-    if doubts.hold(pair) is some(hold) {
-      decisions.push(Decision { pair, hold, after: pair.versions() })
-      for entry in pair.entries() { reserved.push(entry.device.address) }
-    } else {
-      free.push(pair)
+fn decide(pairs: [Pair], sheet: Equipment, network: Decks, memory: Memory) -> List<Decision> {
+  // There's one decision for each device.
+  claim result.size == pairs.size
+  claim every i in 0..pairs.size { result[i].pair == pairs[i] }
+
+  // Nobody's edit is overwritten or removed.
+  claim every each in result { keeps_edits(each) }
+
+  // An address that's written to either side is on no other row or line, even a garbled one.
+  claim every i in 0..result.size {
+    every address: Text {
+      if duplicates.is_written(result[i].pair.versions(), result[i].after, address) {
+        not is_elsewhere(address, result, i, sheet, network)
+      }
     }
   }
 
-  for index, after in duplicates.merge_all(free.map(pair => pair.versions()), reserved) {
-    decisions.push(Decision { pair: free[index], hold: none, after })
+  // A device is only taken off a side if it's certain to have gone from the other.
+  claim every each in result { removes_safely(each, pairs, sheet, network) }
+
+  // A device with a repeated name or a garbled line is left as it is.
+  claim every each in result {
+    if each.pair.rows.size > 1
+        or each.pair.lines.size > 1
+        or is_mistyped(each.pair, sheet, network) {
+      each.hold is not none
+    }
   }
 
-  decisions
+  // A device is only held for the reason that's given, and then it's left as it is.
+  claim every each in result {
+    if each.hold is some(hold) {
+      is_true_of(hold, each.pair, pairs, sheet, network) and each.after == each.pair.versions()
+    }
+  }
+
+  // Any other is merged in full, unless the address that it needs is on another row or line.
+  claim every i in 0..result.size {
+    result[i].hold is not none
+      or result[i].after == result[i].pair.versions().merged()
+      or any address: Text {
+        duplicates.is_written(
+          result[i].pair.versions(),
+          result[i].pair.versions().merged(),
+          address,
+        ) and is_elsewhere(address, result, i, sheet, network)
+      }
+  }
+
+  doubts = Doubts.of(sheet, network, pairs, memory)
+  holds = pairs.map(pair => doubts.hold(pair))
+  merge_around(pairs, holds, doubts.flawed_addresses)
+}
+
+// Merges the devices that aren't held, and keeps them off the addresses of those that are.
+fn merge_around(pairs: [Pair], holds: [Hold?], garbled: [Text]) -> List<Decision> {
+  require holds.size == pairs.size
+  proved require every i in 0..pairs.size {
+    holds[i] is not none or (pairs[i].rows.size <= 1 and pairs[i].lines.size <= 1)
+  }
+
+  claim result.size == pairs.size
+  claim every i in 0..pairs.size { result[i].pair == pairs[i] and result[i].hold == holds[i] }
+  claim every i in 0..pairs.size { holds[i] is none or result[i].after == pairs[i].versions() }
+  claim every i in 0..pairs.size { keeps_edits(result[i]) }
+  claim every i in 0..pairs.size {
+    every address: Text {
+      if duplicates.is_written(pairs[i].versions(), result[i].after, address) {
+        not garbled.has(address) and not is_anothers(address, result, i)
+      }
+    }
+  }
+
+  claim every i in 0..pairs.size {
+    holds[i] is not none or result[i].after == pairs[i].versions().merged() or any address: Text {
+      duplicates.is_written(pairs[i].versions(), pairs[i].versions().merged(), address)
+        and (garbled.has(address) or is_anothers(address, result, i))
+    }
+  }
+
+  // A held device is left out of the merge, as if neither side had it.
+  free = List.filled_by(pairs.size, i => if holds[i] is none {
+    pairs[i].versions()
+  } else {
+    merge.everywhere(none)
+  })
+
+  reserved = reserve(pairs, holds, garbled)
+  merged = duplicates.merge_all(free, reserved)
+  List.filled_by(pairs.size, i => Decision {
+    pair: pairs[i],
+    hold: holds[i],
+    after: if holds[i] is none { merged[i] } else { pairs[i].versions() },
+  })
+}
+
+fn reserve(pairs: [Pair], holds: [Hold?], garbled: [Text]) -> List<Text> {
+  require holds.size == pairs.size
+  claim every address: Text {
+    result.has(address)
+      == (garbled.has(address)
+        or any i in 0..pairs.size { holds[i] is not none and is_listed_at(pairs[i], address) })
+  }
+
+  var reserved = copy garbled
+  for at, pair in pairs {
+    invariant every address: Text {
+      reserved.has(address)
+        == (garbled.has(address)
+          or any i in 0..at { holds[i] is not none and is_listed_at(pairs[i], address) })
+    }
+
+    if holds[at] is not none { reserved.append(addresses_of(pair)) }
+  }
+
+  reserved
+}
+
+fn addresses_of(pair: Pair) -> List<Text> {
+  claim every address: Text { result.has(address) == is_listed_at(pair, address) }
+
+  pair.rows.map(row => row.device.address) + pair.lines.map(line => line.device.address)
 }
 
 data Doubts {
@@ -113,6 +220,23 @@ data Doubts {
 }
 
 fn Doubts.of(sheet: Equipment, network: Decks, pairs: [Pair], memory: Memory) -> Doubts {
+  claim every word: Text {
+    result.flawed_words.has(word)
+      == (is_garbled_word(word, sheet.listing) or is_garbled_word(word, network.listing))
+  }
+
+  claim every address: Text {
+    result.flawed_addresses.has(address)
+      == (is_garbled(address, sheet.listing) or is_garbled(address, network.listing))
+  }
+
+  claim result.has_doubtful_rows == not has_clear_rows(pairs, sheet)
+  claim result.has_doubtful_lines == not has_clear_lines(pairs, network)
+  claim every deck: Text { result.lost_decks.has(deck) == is_lost(deck, pairs, network) }
+  claim every name, spare in result.placed_spares {
+    sheet.spares.get(name) == spare and spare.deck != ""
+  }
+
   (rows, lines) = (sheet.listing, network.listing)
   left_decks = Set.of(pairs.filter_map(pair => deck_left(pair)))
   var placed_spares = copy sheet.spares

@@ -1,0 +1,103 @@
+// The terms that the survey's claims use. They speak of what the files say, and not of `Doubts`.
+part of survey
+
+spec fn keeps_edits(each: Decision) -> Bool {
+  before = each.pair.versions()
+  merge.keeps_edits(before.agreed, before.in_table, each.after.in_table)
+    and merge.keeps_edits(before.agreed, before.in_decks, each.after.in_decks)
+}
+
+spec fn is_garbled(address: Str, side: Listing) -> Bool {
+  any flaw in side.flaws { flaw.addresses.has(address) }
+}
+
+// A decision only changes a device's first row and first line, so any others stay as they are.
+spec fn ends_up_with(each: Decision, address: Str) -> Bool {
+  duplicates.is_used(each.after, address)
+    or (any at in 1..each.pair.rows.size { each.pair.rows[at].device.address == address })
+    or any at in 1..each.pair.lines.size { each.pair.lines[at].device.address == address }
+}
+
+spec fn is_listed_at(pair: Pair, address: Str) -> Bool {
+  (any row in pair.rows { row.device.address == address })
+    or any line in pair.lines { line.device.address == address }
+}
+
+spec fn is_anothers(address: Str, decisions: [Decision], own: Int) -> Bool {
+  any other in 0..decisions.size { other != own and ends_up_with(decisions[other], address) }
+}
+
+spec fn is_elsewhere(
+  address: Str,
+  decisions: [Decision],
+  own: Int,
+  sheet: Equipment,
+  network: Decks,
+) -> Bool {
+  is_garbled(address, sheet.listing)
+    or is_garbled(address, network.listing)
+    or is_anothers(address, decisions, own)
+}
+
+spec fn has_clear_rows(pairs: [Pair], sheet: Equipment) -> Bool {
+  sheet.listing.flaws.is_empty() and every pair in pairs { pair.rows.size <= 1 }
+}
+
+spec fn has_clear_lines(pairs: [Pair], network: Decks) -> Bool {
+  network.listing.flaws.is_empty() and every pair in pairs { pair.lines.size <= 1 }
+}
+
+spec fn removes_safely(each: Decision, pairs: [Pair], sheet: Equipment, network: Decks) -> Bool {
+  pair = each.pair
+  is_gone_from_table =
+    pair.agreed is not none and pair.rows.is_empty() and has_clear_rows(pairs, sheet)
+  is_gone_from_decks = pair.agreed is some(was)
+    and pair.lines.is_empty()
+    and has_clear_lines(pairs, network)
+    and network.has_file(was.deck)
+  (pair.rows.is_empty() or each.after.in_table is not none or is_gone_from_decks)
+    and (pair.lines.is_empty() or each.after.in_decks is not none or is_gone_from_table)
+}
+
+spec fn is_garbled_word(word: Str, side: Listing) -> Bool {
+  any flaw in side.flaws { flaw.words.has(word) }
+}
+
+spec fn is_mistyped(pair: Pair, sheet: Equipment, network: Decks) -> Bool {
+  any name: Text {
+    pair.is_called(name)
+      and (is_garbled_word(name, sheet.listing) or is_garbled_word(name, network.listing))
+  }
+}
+
+// Whether the deck's file is missing or empty, although a device was in it that's still in the
+// table.
+spec fn is_lost(deck: Str, pairs: [Pair], network: Decks) -> Bool {
+  not network.has_file(deck) and any pair in pairs {
+    pair.agreed?.deck == deck and pair.lines.is_empty() and not pair.rows.is_empty()
+  }
+}
+
+spec fn is_true_of(
+  hold: Hold,
+  pair: Pair,
+  pairs: [Pair],
+  sheet: Equipment,
+  network: Decks,
+) -> Bool {
+  match hold {
+    :repeated_name => pair.rows.size > 1 or pair.lines.size > 1
+    :mistyped => is_mistyped(pair, sheet, network)
+    :maybe_listed => pair.agreed is not none
+      and ((pair.rows.is_empty() and not has_clear_rows(pairs, sheet))
+        or (pair.lines.is_empty() and not has_clear_lines(pairs, network)))
+    :lost_file(deck) => is_lost(deck, pairs, network)
+      and (pair.agreed?.deck == deck or pair.versions().merged().in_decks?.deck == deck)
+    :other_deck(spare) => pair.agreed is none
+      and pair.rows.is_empty()
+      and sheet.spares.get(pair.name) == spare
+      and spare.deck != ""
+      and pair.versions().in_decks is some(line)
+      and line.deck != spare.deck
+  }
+}
