@@ -2,7 +2,7 @@
 import ./device { Device, Field }
 import ./equipment
 import ./listing { Edit, Entry, Files }
-import ./survey { Memory, Survey }
+import ./survey { Decision, Memory, Survey }
 
 pub data Plan {
   writes: Files,  // only the files that change
@@ -12,9 +12,7 @@ pub data Plan {
 
 // `files` are those that were surveyed.
 pub fn Plan.of(found: Survey, files: Files) -> Plan {
-  table_edits = found.decisions.filter_map(each => edit_for(each.pair.rows, each.after.in_table))
-  deck_edits = found.decisions.filter_map(each => edit_for(each.pair.lines, each.after.in_decks))
-
+  (table_edits, deck_edits) = edits_for(found.decisions)
   var writes = found.decks.edited(deck_edits)
   if not table_edits.is_empty() {
     writes[equipment.file_name] = found.equipment.edited(table_edits)
@@ -27,7 +25,52 @@ pub fn Plan.of(found: Survey, files: Files) -> Plan {
   Plan { writes, memory: found.memory, log }
 }
 
+// Returns the edits to the table, and those to the deck files.
+fn edits_for(decisions: [Decision]) -> (List<Edit>, List<Edit>) {
+  // Each edit carries out a decision about its own side.
+  claim every step in result.0 {
+    any each in decisions { carries_out(step, each.pair.rows, each.after.in_table) }
+  }
+
+  claim every step in result.1 {
+    any each in decisions { carries_out(step, each.pair.lines, each.after.in_decks) }
+  }
+
+  // Each decision to change a side gets an edit, and only one.
+  claim every each in decisions {
+    each.after.in_table == each.pair.versions().in_table
+      or any step in result.0 { carries_out(step, each.pair.rows, each.after.in_table) }
+  }
+
+  claim every each in decisions {
+    each.after.in_decks == each.pair.versions().in_decks
+      or any step in result.1 { carries_out(step, each.pair.lines, each.after.in_decks) }
+  }
+
+  claim result.0.size
+    == decisions.count(each => each.after.in_table != each.pair.versions().in_table)
+  claim result.1.size
+    == decisions.count(each => each.after.in_decks != each.pair.versions().in_decks)
+
+  (
+    decisions.filter_map(each => edit_for(each.pair.rows, each.after.in_table)),
+    decisions.filter_map(each => edit_for(each.pair.lines, each.after.in_decks)),
+  )
+}
+
+// Whether the edit makes a device's first row or line what's wanted, which it wasn't already.
+spec fn carries_out(step: Edit, entries: [Entry], wanted: Device?) -> Bool {
+  match step {
+    :add(added) => entries.is_empty() and wanted == added
+    :change(entry, now) => entries.first() == entry and wanted == now and now != entry.device
+    :remove(entry) => entries.first() == entry and wanted is none
+  }
+}
+
 fn edit_for(entries: [Entry], wanted: Device?) -> Edit? {
+  claim if result is some(step) { carries_out(step, entries, wanted) }
+  claim (result is none) == (entries.first()?.device == wanted)
+
   entry = entries.first() else return :add(try wanted)
   now = wanted else return :remove(entry)
   if now == entry.device { none } else { :change(entry, now) }

@@ -82,6 +82,10 @@ fn Memory.after(self, decisions: [Decision], spares: Set<Text>) -> Memory {
 // Forgets each device that the two differ on. A device that isn't remembered can be added to a
 // side, but never changed or removed.
 pub fn Memory.shared_with(self, other: Memory) -> Memory {
+  claim every one: Device {
+    result.agreed.has(one) == (@agreed.has(one) and other.agreed.has(one))
+  }
+
   others = Set.of(other.agreed)
   Memory { ..self, agreed: @agreed.filter(each => others.has(each)) }
 }
