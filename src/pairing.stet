@@ -42,6 +42,18 @@ pub fn pair_up(
   spares: Set<Text>,
   newcomers: [Text],
 ) -> List<Pair> {
+  // No row or line is overlooked, so none of their addresses can be taken for a free one.
+  claim every row in rows {
+    any pair in result { pair.rows.has(row) }
+  }
+
+  claim every line in lines {
+    any pair in result { pair.lines.has(line) }
+  }
+
+  claim result.sum(pair => pair.rows.size) == rows.size
+  claim result.sum(pair => pair.lines.size) == lines.size
+
   known = Set.of(agreed.map(was => was.name) + newcomers)
   var in_table = find_renames(agreed, rows, known), in_decks = find_renames(agreed, lines, known)
 

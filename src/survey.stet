@@ -110,6 +110,13 @@ fn decide(pairs: [Pair], sheet: Equipment, network: Decks, memory: Memory) -> Li
   // A device is only taken off a side if it's certain to have gone from the other.
   claim every each in result { removes_safely(each, pairs, sheet, network) }
 
+  // No line is written to a lost file, which would make it look emptied on purpose.
+  claim every each in result {
+    if each.after.in_decks is some(line) and each.pair.versions().in_decks != line {
+      not is_lost(line.deck, pairs, network)
+    }
+  }
+
   // A device with a repeated name or a garbled line is left as it is.
   claim every each in result {
     if each.pair.rows.size > 1
@@ -155,6 +162,11 @@ fn merge_around(pairs: [Pair], holds: [Hold?], garbled: [Text]) -> List<Decision
   claim every i in 0..pairs.size { result[i].pair == pairs[i] and result[i].hold == holds[i] }
   claim every i in 0..pairs.size { holds[i] is none or result[i].after == pairs[i].versions() }
   claim every i in 0..pairs.size { keeps_edits(result[i]) }
+  claim every i in 0..pairs.size {
+    result[i].after.in_decks == pairs[i].versions().in_decks
+      or result[i].after.in_decks?.deck == pairs[i].versions().merged().in_decks?.deck
+  }
+
   claim every i in 0..pairs.size {
     every address: Text {
       if duplicates.is_written(pairs[i].versions(), result[i].after, address) {
