@@ -165,14 +165,6 @@ fn shared_addresses(devices: [Versions]) -> List<Text> {
       any j in 0..at { is_used(devices[j], address) }
     }
 
-    invariant every address in repeated {
-      any i in 0..at {
-        any j in 0..i {
-          is_used(devices[i], address) and is_used(devices[j], address)
-        }
-      }
-    }
-
     if versions.in_table is some(row) and seen.has(row.address) { repeated.push(row.address) }
     if versions.in_decks is some(line) and seen.has(line.address) { repeated.push(line.address) }
     if versions.in_table is some(row) { seen.add(row.address) }

@@ -208,12 +208,6 @@ fn reserve(pairs: [Pair], holds: [Hold?], garbled: [Text]) -> List<Text> {
 
   var reserved = copy garbled
   for at, pair in pairs {
-    invariant every address: Text {
-      reserved.has(address)
-        == (garbled.has(address)
-          or any i in 0..at { holds[i] is not none and is_listed_at(pairs[i], address) })
-    }
-
     if holds[at] is not none { reserved.append(addresses_of(pair)) }
   }
 

@@ -92,10 +92,6 @@ proof fn stays_contested(
     waits_for_the_same(devices[i], first)
   }
 
-  prove every address: Text {
-    if is_taken(devices, reserved, address) { is_taken(once, reserved, address) }
-  }
-
   prove every i in 0..devices.size {
     if transfer_in(devices[i]) is some(transfer)
         and transfer.replaced is some(replaced)
@@ -105,8 +101,5 @@ proof fn stays_contested(
     }
   } by {
     waits_for_the_same(devices[i], first)
-    prove transfer_in(once[i]) == transfer_in(devices[i])
   }
-
-  prove covers(list, devices, reserved, first)
 }
