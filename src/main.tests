@@ -315,6 +315,7 @@ test "saves that come close together are taken as one" with scenarios {
 
 // The program then runs as an ordinary user, so Linux won't tell it whether the file is open.
 fn give_away(path: Path) {
+  scenarios.main_host().edit_disk((edit disk) => disk.user = 0)
   file_details.chown(path, 1001, none)
   scenarios.main_host().edit_disk((edit disk) => disk.user = 1000)
   expect io.is_open_for_writing(path) is none
@@ -447,6 +448,20 @@ test "another user's save to a file that's open across a crash is kept or rescue
     if each(true, false) { _ = run_command("sync ship") }
     finish_saving(file, "# Saved\n")
     expect_kept(bridge, "# Saved\n")
+  })
+}
+
+test "a disk that can't swap files gets no update, and isn't stuck with one" with scenarios {
+  with_ship(() => {
+    give_away(bridge)
+    scenarios.main_host().edit_disk((edit disk) => disk.supports_swaps = false)
+    change(sheet, "10.0.0.1", "10.0.0.8")
+    expect run_command("sync ship").exit_code == 2 and text_of(bridge).contains("10.0.0.1")
+
+    // Nor does such a disk say whether our own drafts are open.
+    give_away("ship/decks/.twoshapes-draft-0")
+    change(bridge, "10.0.0.1", "10.0.0.8")
+    expect run_command("sync ship").exit_code == 0
   })
 }
 
