@@ -76,3 +76,11 @@ test "a file isn't taken away in exchange for a draft that someone has removed" 
   expect settle(folder, three_writes()) == :torn
   expect contents(folder) == ["new a", "-", "old c"]
 }
+
+test "a change that's settled outlasts a power cut, though the run that made it never synced" {
+  folder = staged()
+  expect folder.swap(".twoshapes-draft-0", "a", durable: false)
+  expect settle(folder, three_writes()) == :done
+  Disk.restart(each(0..10))
+  expect contents(io.Folder.open_to_read("top")) == ["new a", "new b", "new c"]
+}

@@ -214,6 +214,17 @@ fn finish_saving(take file: io.File, rest: Str) {
   file.close()
 }
 
+test "a power cut doesn't take back a save that has been carried across" with scenarios {
+  with_ship(() => {
+    // Like most editors, this doesn't sync.
+    finish_saving(start_saving(bridge, "# Bridge\n"), "10.0.0.9 radar # May\n")
+    expect run_command("sync ship").exit_code == 0
+    power_loss()
+    expect run_command("sync ship") == CommandResult { stdout: "Nothing to review.\n" }
+    expect text_of(bridge).contains("10.0.0.9") and text_of(sheet).contains("10.0.0.9")
+  })
+}
+
 test "nothing is updated while a file is open for writing" with scenarios {
   with_ship(() => {
     path = each(sheet, bridge)
@@ -394,6 +405,22 @@ test "the watcher takes another user's removal as soon as it sees the file close
 
     finish_saving(file, "")
     expect becomes_true(500ms, () => text_of(sheet).contains("radar,,bridge,Furuno"))
+  })
+}
+
+test "the watcher doesn't take a file for closed because its folder has arrived" with scenarios {
+  with_ship(() => {
+    give_away(bridge)
+    process = start_command("watch ship")
+    wait(2s)
+    io.rename("ship/decks", "delivery")
+    file = start_saving("delivery/bridge.hosts", "# Bridge\n")
+    io.rename("delivery", "ship/decks")
+    wait(20s)
+    finish_saving(file, "10.0.0.1 radar # May\n")
+    wait(1m)
+    expect not process.stderr().contains("removed")
+    expect text_of(review_list) == "Nothing to review.\n"
   })
 }
 

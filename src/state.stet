@@ -22,6 +22,11 @@ data Pending { writes: List<Write>, memory: Memory, log: List<Text> }
 
 // Reads the state, and settles any change that an earlier run didn't.
 pub fn State.recover(folder: io.Folder) -> State {
+  // Otherwise a power cut could take back the record of a change that we've gone on to make.
+  claim before State.load(_) {
+    any io.Folder.sync(_, synced) returned _ { synced == folder_name }
+  }
+
   folder.make_folders(folder_name, mode: 0o700)  // A pending change holds whole files.
   folder.sync(folder_name)  // A run may have been killed before it synced what we're about to read.
   var state = State.load(folder)
