@@ -12,6 +12,10 @@
 - **What about an editor that saves over an update that it never reloaded?** Nothing in the file
   tells that from changing the values back on purpose, so it counts as an edit. The log has the old
   and new value of everything that's copied.
+- **How far should another user's file be trusted?** Unless the program is root, Linux won't say
+  whether it's open, so rules 6 and 7 hold there only within two limits, which README.md gives. A
+  save may stall for 30 seconds, and a replaced file may stay open for a week. Refusing such files
+  would remove both limits, but then only root could serve several users.
 
 ## What must always hold
 1. What I save on one side reaches the other, or the review list tells me why it hasn't.
@@ -51,11 +55,9 @@
   symbolic link, has a name that can't be a deck's or is open for writing.
 - Linux only says that a file is open to its owner and to root. For other users' files, the watcher
   waits for the close that follows a write, but for no more than 30 seconds of silence.
-- If such a file has changed in the last 30 seconds and wasn't seen to be closed, nothing is updated
-  while its side lacks an agreed name, or its last line has no ending. So `sync` exits with 2 just
-  after another user's removal or rename.
-- A replaced file that may still be open is kept for a week, in `.twoshapes-replaced/` beside it. If
-  it's written to meanwhile, the next pass copies it to `rescued/`, and the review list says so.
+- Such a file looks cut short if it has changed in the last 30 seconds, wasn't seen to be closed,
+  and its side lacks an agreed name or its last line has no ending.
+- A write to a replaced file doesn't wake the watcher, so it may take a minute to be rescued.
 - The watcher acts 0.3 seconds after the last save, retries a failed pass every 5 seconds, and
   looks again every minute. It exits with 2 if its folder is moved. Only one copy runs per folder.
 - An updated file keeps its permissions and its group. It keeps its owner if the watcher is root.

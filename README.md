@@ -17,6 +17,7 @@ log every change on standard error. To build it, run `stet release -o out/twosha
 | `equipment.csv` | The electrician's table. It needs the columns `name`, `address` and `deck`, and may have any others. A row with no address is equipment that isn't on the network. |
 | `decks/DECK.hosts` | The technicians' file for one deck, with lines such as `10.0.0.1 radar alias # comment`. Moving a line to another file changes its deck. |
 | `review.txt` | What needs a person, where it is and what to do. An item goes away once the files are mended. |
+| `rescued/` | Copies that an update couldn't put anywhere else. The review list names them until they're removed. |
 | `.twoshapes/` | What the two sides last agreed on. |
 
 A device that's removed from one side keeps its details on the other. Its row's address is cleared,
@@ -24,6 +25,21 @@ or its line is marked `#removed#`, and either is used again if the name comes ba
 
 Reload a file that has changed under your editor: saving an old copy counts as changing its values
 back. NOTES.md has the other open questions, and the finer rules.
+
+## Files that belong to other users
+Run `twoshapes` as root, or as the owner of the files, if you can. It then asks Linux whether each
+file is open for writing, and updates nothing while one is. Linux won't say that about someone
+else's file to an ordinary user, or to root in a container without CAP_LEASE. Two limits follow.
+- **A save that stalls for over 30 seconds counts as finished.** Until then, or until the watcher
+  sees it closed, a file that looks cut short stops all updates. So `sync` exits with 2 just after
+  another user's removal or rename. After the 30 seconds, the devices in the unwritten part are
+  removed from the other side. They come back with their details when the save ends, unless the
+  file has been replaced by then.
+- **A file may be replaced while it's open.** What's written to it later doesn't reach the new
+  file. It's copied to `rescued/` and listed for review, if it's written within a week. For that,
+  the old file is kept in a `.twoshapes-replaced/` folder beside the new one.
+
+Whoever runs it, a file that's closed half written looks like a finished save.
 
 ## Try it
 
@@ -55,22 +71,45 @@ Clash: both sides changed radar's address (was 10.0.0.2)
 ```
 
 ## What's proved
-These are about the merge, once the files have been read and their entries paired up by device
-(src/merge.stet and src/duplicates.stet).
-- A merge never overwrites or removes a name, address or deck that someone has edited. So when both
-  sides change a field differently, both values stay.
-- In the merge of one device, a change that only one side made reaches the other, whatever happened
-  to its other fields, unless one side removed it and the other edited it. Merging again changes
-  nothing.
-- A merge never copies an address that another device ends up with, on either side.
+These cover the middle of a pass. They start from the rows and lines that were read, the names and
+addresses found on garbled lines, and the way that entries were paired up by device. They end at
+the list of edits for each side. They don't say that a pass ends or can't crash.
+
+Deciding what becomes of each device (`decide` in src/survey.stet):
+- No name, address or deck that someone has edited is overwritten or removed. So when both sides
+  change a field differently, both values stay.
+- No address is copied that another device ends up with on either side, even on a repeated line, or
+  that was found on a garbled line.
+- A device is only taken off one side if it has gone from the other, that side has no garbled line
+  or repeated name, and, for the deck files, its deck's file is there and not empty.
+- A device whose name is repeated, or on a garbled line, is left as it is. No line is written to a
+  missing or empty file that a device in the table has gone from.
+- Every device is merged in full, unless the address that it needs is taken, or it's held for one
+  of those reasons or because its addressless row names another deck.
+
+Merging (src/merge.stet and src/duplicates.stet):
+- A change that only one side made reaches the other, whatever happened to the device's other
+  fields, unless one side removed it and the other edited it, both added it differently, or its
+  address waits. While an address waits, a device that's on both sides still gets its name and deck.
+- If merging everything would leave no duplicate, nothing waits, so devices can trade addresses.
+- Merging the result again changes nothing, for one device or for all of them together. That's with
+  the same devices paired and held, so a second pass over the files is only tested.
+
+Around those:
+- Each row and each line is paired with exactly one device (src/pairing.stet).
+- Each decision to change a side becomes one edit to that side, and there are no others
+  (src/plan.stet).
 
 ## What's only tested
-- Reading and writing both formats, pairing entries, following renames, and that comments, aliases
-  and columns survive.
-- That a change is held back only for a reason, that the review list then names it, and that a
-  second pass over the files changes nothing. Random edits to both sides test the last two.
-- That no save is lost. A simulated disk tries a kill, a power cut, a disk error and someone's save
-  at each file operation of a pass.
+- Reading both formats, finding what's on a garbled line, writing the edits into the files, which
+  entries are the same device, following renames, and what's remembered for the next pass.
+- That comments, aliases and columns survive and stay with their own device, that the review list
+  names whatever is held back, and that a second pass changes nothing. Random edits to both sides
+  test these, and those without clashes are compared with a plain list of devices.
+- That no save is lost, and that one in progress removes nothing. A simulated disk tries a kill, a
+  power cut, a disk error, and someone saving or opening a file, at each file operation of a pass.
+- Other users' files, within the limits above. They're simulated, and test/others.sh tries real
+  ones as root without the capability to ask whether they're open. It's skipped for other users.
 - The watcher itself, with real saves, and a ship of 50,000 devices. A pass over those was measured
   at about half a second.
 
