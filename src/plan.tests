@@ -86,3 +86,9 @@ test "a new device isn't added beside a mistyped line for it" {
   ship.append(bridge, "10.0.0.5 horn")
   ship.expect_no_change()
 }
+
+test "a table that's sorted along with its headings removes nothing" {
+  var ship = Ship.sample()
+  ship.write(sheet, ship.text(sheet).lines().sorted().join("\n"))
+  ship.expect_no_change()
+}
