@@ -35,8 +35,10 @@
   as its comment does. A comment on a line of its own stays where it is.
 - Loopback, multicast and unspecified addresses, such as localhost's, aren't devices. Their lines
   are left alone, and in the table they're mistakes.
-- The table's separator is a comma, a semicolon or a tab. Rows above the headings, and rows that
-  start with `# `, are comments. Any encoding that extends ASCII is kept, and UTF-16 is refused.
+- The table's separator is a comma, a semicolon or a tab. Any encoding that extends ASCII is kept,
+  and UTF-16 is refused.
+- Rows that start with `# ` are comments. So are rows above the headings, except that a whole device
+  there, as after a sort, counts as mistyped.
 - On the first pass, each side gets the devices that only the other has, and any difference is a
   clash. A deck that has no file gets one.
 - A clash ends when the sides are made the same, or when one goes back to the agreed value.

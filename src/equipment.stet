@@ -46,9 +46,7 @@ pub fn Equipment.parse(bytes: [u8]) -> Equipment {
   var equipment = Equipment { text, is_utf8: bytes.utf8() is not none, header: find_header(text) }
   var reader = csv.reader(text, equipment.header.separator)
   while reader.next() catch e { fail unreadable("line {e.line}: {e.kind.message()}") } {
-    if reader.row_number > equipment.header.row {
-      equipment.read_row(reader.row_number, reader.row)
-    }
+    equipment.read_row(reader.row_number, reader.row)
   }
 
   equipment
@@ -82,24 +80,28 @@ fn find_header(text: Str) -> Header {
 fn Equipment.read_row(edit self, row: Size, cells: [Text]) {
   if cells.all(cell => cell.is_blank()) or cells[0].starts_with("# ") { return }
 
-  place = Place { file: file_name, number: row }
-  found = @header.read_device(cells) catch problem {
-    words = cells.map(cell => cell.trim().lower_ascii())
-    @listing.flaws.push(Flaw {
-      place,
-      problem: problem.text,
-      words,
-      addresses: @header.addresses_in(cells),
-    })
-
+  // A device's row gets up among the titles when the headings are sorted in with the rest.
+  if row <= @header.row {
+    is_device = (@header.read_device(cells) catch _ { none }) is not none
+    if is_device { @add_flaw(row, cells, "it's above the headings") }
     return
   }
 
+  found = @header.read_device(cells) catch problem { return @add_flaw(row, cells, problem.text) }
   if found is some(listed) {
-    @listing.entries.push(Entry { device: listed, place })
+    @listing.entries.push(Entry { device: listed, place: Place { file: file_name, number: row } })
   } else if device.parse_name(cells[@header.name].trim()) is some(name) and not @spares.has(name) {
     @spares[name] = Spare { row, deck: cells[@header.deck].trim().lower_ascii() }
   }
+}
+
+fn Equipment.add_flaw(edit self, row: Size, cells: [Text], problem: Str) {
+  @listing.flaws.push(Flaw {
+    place: Place { file: file_name, number: row },
+    problem,
+    words: cells.map(cell => cell.trim().lower_ascii()),
+    addresses: @header.addresses_in(cells),
+  })
 }
 
 // A stray or a lost separator shifts the cells, so none of them can be trusted.
