@@ -92,3 +92,9 @@ test "a table that's sorted along with its headings removes nothing" {
   ship.write(sheet, ship.text(sheet).lines().sorted().join("\n"))
   ship.expect_no_change()
 }
+
+test "a doubled comma doesn't clear a device's address" {
+  var ship = Ship.sample()
+  ship.replace(sheet, "gyro,10.0.0.2,bridge,Sperry", "gyro,,10.0.0.2,bridge,")
+  ship.expect_no_change()
+}
