@@ -1,7 +1,7 @@
 // Slips of the hand, made at every place in a file. None may change the other side, and the review
 // list has to point them out.
 import random
-import ./rehearsal { Ship, sheet }
+import ./rehearsal { Ship, bridge, sheet }
 import ./review
 import ./survey { Survey }
 
@@ -17,4 +17,43 @@ test "the order of the table's rows changes nothing" (seed: u32) {
   header = rows.find("name,address,deck,maker") else panic("it was only moved")
   misplaced = rows[..header].count(row => row.contains("10.") and not row.starts_with("#"))
   expect ship.review_items().count(item => item.headline.starts_with("Not understood")) == misplaced
+}
+
+// Returns a ship and its one device's row. The columns are in any order, and some may be blank.
+fn ship_with_any_columns(seed: u32) -> (Ship, Text) {
+  var rng = random.new(Int(seed))
+  var columns: List<(Text, Text)> = [("name", "radar"), ("address", "10.0.0.1"), ("deck", "bridge")]
+  for heading in ["maker", "note", "serial"][..rng.below(4)] {
+    columns.push((heading, if rng.below(2) == 0 { "" } else { "some {heading}" }))
+  }
+
+  rng.shuffle(edit columns)
+  row = columns.map(column => column.1).join(",")
+  var ship = Ship {}
+  ship.write(sheet, "{columns.map(column => column.0).join(",")}\n{row}\n")
+  ship.write(bridge, "10.0.0.1 radar\n")
+  ship.expect_no_change()
+  (ship, row)
+}
+
+test "a stray separator changes nothing" (seed: u32) {
+  (before, row) = ship_with_any_columns(seed)
+  for at in 0..=row.size {
+    var ship = copy before
+    ship.replace(sheet, row, "{row[..at]},{row[at..]}")
+    ship.expect_no_change()
+    expect not ship.review_items().is_empty()
+  }
+}
+
+// A row may leave out its last cells, so these can also look like a new name or a new deck.
+test "a lost separator or a stray line break removes nothing" (seed: u32) {
+  (before, row) = ship_with_any_columns(seed)
+  for at in 0..row.size {
+    for slip in ["{row[..at]}{row[at..].trim_prefix(",")}", "{row[..at]}\n{row[at..]}"] {
+      var ship = copy before
+      ship.replace(sheet, row, slip)
+      expect not ship.sync().any(line => line.contains("removed"))
+    }
+  }
 }
