@@ -39,6 +39,8 @@
   and UTF-16 is refused.
 - Rows that start with `# ` are comments. So are rows above the headings, except that a whole device
   there, as after a sort, counts as mistyped.
+- A row with more cells than the headings is mistyped, even if they're blank. A row may leave out
+  its last cells, unless that leaves its address blank with an address in an earlier cell.
 - On the first pass, each side gets the devices that only the other has, and any difference is a
   clash. A deck that has no file gets one.
 - A clash ends when the sides are made the same, or when one goes back to the agreed value.

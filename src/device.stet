@@ -49,6 +49,17 @@ pub fn parse_address(text: [u8]) -> Text? {
   if is_for_no_device(text) { none } else { "{address.unmapped()}" }
 }
 
+const max_address_bytes = 45  // This is the longest way to write an IPv6 address.
+
+// An address runs on from the text before it when a separator or a line break is lost.
+pub fn ends_with_address(text: [u8]) -> Bool {
+  for start in max(0, text.size - max_address_bytes)..text.size {
+    if addr.parse(text[start..]) is not none { return true }
+  }
+
+  false
+}
+
 // Whether this is an address such as localhost's, which any hosts file may list.
 pub fn is_for_no_device(text: [u8]) -> Bool {
   address = addr.parse(text) else return false

@@ -106,9 +106,12 @@ fn Equipment.add_flaw(edit self, row: Size, cells: [Text], problem: Str) {
 
 // A stray or a lost separator shifts the cells, so none of them can be trusted.
 fn Header.is_shifted(self, cells: [Text]) -> Bool {
-  is_short = Field.all.any(field => @column(field) >= cells.size)
-  is_long = cells.size > @width and cells[@width..].any(cell => not cell.is_blank())
-  is_short or is_long
+  if cells.size >= @width { return cells.size > @width }
+  if Field.all.any(field => @column(field) >= cells.size) { return true }
+
+  // Spreadsheets and people leave out a row's last cells, so a short row needs a further sign.
+  cells[@address].is_blank()
+    and cells[..@address].any(cell => device.ends_with_address(cell.trim()))
 }
 
 // Returns the addresses that a flawed row's device may have. Another column may hold some other

@@ -64,3 +64,8 @@ test "any bytes in other cells survive, in any encoding" (note: List<u8>) {
     equipment.edited([:change(equipment.listing.entries[0], Device { ..radar, deck: "mast" })])
   expect after == concat(["name,note,address,deck\nradar,\"", cell, "\",10.0.0.1,mast\n"])
 }
+
+test "a row may leave out its last cells" {
+  text = "name,address,deck,gateway,maker\nradar,10.0.0.1,bridge\nfan,,hold,10.0.0.254\n"
+  expect devices_in(text) == [radar] and Equipment.parse(text).listing.flaws == []
+}
