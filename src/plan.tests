@@ -98,3 +98,16 @@ test "a doubled comma doesn't clear a device's address" {
   ship.replace(sheet, "gyro,10.0.0.2,bridge,Sperry", "gyro,,10.0.0.2,bridge,")
   ship.expect_no_change()
 }
+
+test "two lines that have run together remove nothing" {
+  var ship = Ship.sample()
+  ship.write(
+    bridge,
+    each(
+      "10.0.0.1 radar10.0.0.2 gyro\n",
+      "127.0.0.1 localhost 10.0.0.1 radar\n10.0.0.2 gyro\n",
+      "#removed# 10.0.0.7 horn\r10.0.0.1 radar\r10.0.0.2 gyro\r",
+    ),
+  )
+  ship.expect_no_change()
+}
