@@ -57,3 +57,26 @@ test "a lost separator or a stray line break removes nothing" (seed: u32) {
     }
   }
 }
+
+// A line that's joined to a comment becomes part of it, unless a carriage return parts them.
+test "a lost line break in a deck file changes nothing" {
+  first = each(
+    "10.0.0.7 cam",
+    "10.0.0.7 cam-3",
+    "fd00::7 cam eye.ship",
+    "127.0.0.1 localhost",
+    "10.0.0.7 cam # May",
+    "# Bridge",
+    "#removed# 10.0.0.7 cam",
+  )
+  second = each("10.0.0.5 horn", "192.168.100.200 horn siren", "fd00::5 horn", "  ::5 horn # June")
+  joint = each("", " ", "\t", "\r")
+  if first.has('#') and joint != "\r" { return }
+
+  var ship = Ship.sample()
+  ship.append(bridge, "{first}\n{second}")
+  _ = ship.sync()
+  ship.replace(bridge, "{first}\n{second}", "{first}{joint}{second}")
+  ship.expect_no_change()
+  expect not ship.review_items().is_empty()
+}
