@@ -31,6 +31,7 @@
   across is written in lower case, and a spelling that's already there is left alone.
 - A name has ASCII letters, digits, `-`, `_` and dots, and at least one letter. A deck may have
   spaces too, and needs no letter. Both start with a letter or a digit.
+- A name or an alias can't end in an address, since that's how two lines look when they run together.
 - A device has one name and one address. Further names on its line are aliases, which move with it,
   as its comment does. A comment on a line of its own stays where it is.
 - Loopback, multicast and unspecified addresses, such as localhost's, aren't devices. Their lines

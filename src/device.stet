@@ -32,10 +32,12 @@ fn is_label(text: [u8], punctuation: [u8]) -> Bool {
     and text.all(byte => byte.is_letter() or byte.is_digit() or punctuation.has(byte))
 }
 
-// A name needs a letter, so that an address in the wrong place isn't taken for one.
+// An address in the wrong place isn't taken for a name, or for the end of one.
 pub fn parse_name(text: [u8]) -> Text? {
-  is_valid =
-    is_label(text, "-_.") and text.size <= max_name_bytes and text.any(byte => byte.is_letter())
+  is_valid = is_label(text, "-_.")
+    and text.size <= max_name_bytes
+    and text.any(byte => byte.is_letter())
+    and not ends_with_address(text)
   if is_valid { (try text.utf8()).lower_ascii() } else { none }
 }
 

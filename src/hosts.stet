@@ -57,12 +57,15 @@ pub fn words(line: [u8]) -> List<[u8]> { line.cut('#').0.words().list() }
 
 // Returns none for a line that doesn't try to list a device, such as a comment or localhost.
 pub fn read_device(line: [u8], deck: Str) -> Device? {
-  // Otherwise a file with old Mac line endings could pass for one long comment.
-  if line.trim_end().has('\r') { fail Problem { text: "it has a carriage return inside it" } }
+  if has_inner_break(line) { fail Problem { text: "it has a carriage return inside it" } }
 
   found = words(line)
   address = try found.first()
-  if device.is_for_no_device(address) { return none }
+  if device.is_for_no_device(address) {
+    check_names(found[1..])
+    return none
+  }
+
   name = found.get(1) else []
   listed = Device {
     address: device.parse_address(address) else fail Problem.invalid(:address, address),
@@ -70,13 +73,19 @@ pub fn read_device(line: [u8], deck: Str) -> Device? {
     deck,
   }
 
-  // This catches two lines that were joined by accident.
-  for alias in found[2..] {
-    if device.parse_name(alias) is none { fail Problem.invalid(:name, alias) }
-  }
-
+  check_names(found[2..])
   listed
 }
+
+// This catches two lines that were joined by accident.
+fn check_names(names: [[u8]]) {
+  for name in names {
+    if device.parse_name(name) is none { fail Problem.invalid(:name, name) }
+  }
+}
+
+// A file with old Mac line endings could otherwise pass for one long comment.
+fn has_inner_break(line: [u8]) -> Bool { line.trim_end().has('\r') }
 
 pub fn new_line(listed: Device) -> List<u8> {
   concat([listed.address.pad_end(15), " ", listed.name])
@@ -100,4 +109,6 @@ pub fn changed(line: [u8], was: Device, now: Device) -> List<u8> {
 pub fn marked_removed(line: [u8]) -> List<u8> { concat([removed_mark, line]) }
 
 // Returns what a line was before `marked_removed`, or none for any other line.
-pub fn unmarked(line: [u8]) -> [u8]? { line.strip_prefix(removed_mark) }
+pub fn unmarked(line: [u8]) -> [u8]? {
+  if has_inner_break(line) { none } else { line.strip_prefix(removed_mark) }
+}
