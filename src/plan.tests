@@ -111,3 +111,10 @@ test "two lines that have run together remove nothing" {
   )
   ship.expect_no_change()
 }
+
+test "an address that's typed with its prefix length isn't given to another device" {
+  var ship = Ship.sample()
+  ship.append(hold, "10.0.0.9/24 horn")
+  ship.append(sheet, "fan,10.0.0.9,hold,")
+  ship.expect_no_change()
+}
