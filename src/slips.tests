@@ -80,3 +80,15 @@ test "a lost line break in a deck file changes nothing" {
   ship.expect_no_change()
   expect not ship.review_items().is_empty()
 }
+
+test "an address with something stuck to it is still taken" {
+  address = each("10.0.0.9", "fd00::9")
+  typed =
+    each("", "?", "IP=", "[", "host") + address + each("/24", ".", ";", "]:80", "horn", "%eth0")
+  var ship = Ship.sample()
+  (row, line) = each((typed, address), (address, typed))
+  ship.append(sheet, "fan,{row},bridge,")
+  ship.append(bridge, "{line} horn")
+  ship.expect_no_change()
+  expect ship.review_items().any(item => item.headline == "Duplicate address: {address}")
+}
