@@ -67,7 +67,7 @@ fn Decks.read_line(edit self, line: [u8], deck: Str, place: Place) {
     words = line.split('\r')
       .list()
       .flat_map(part => hosts.words(part).map(word => word.utf8_lossy().lower_ascii()))
-    addresses = words.filter_map(word => device.parse_address(word))
+    addresses = words.flat_map(word => device.addresses_within(word))
     @listing.flaws.push(Flaw { place, problem: problem.text, words, addresses })
     return
   }

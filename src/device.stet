@@ -51,6 +51,21 @@ pub fn parse_address(text: [u8]) -> Text? {
   if is_for_no_device(text) { none } else { "{address.unmapped()}" }
 }
 
+const in_ipv4 = ascii_set("0123456789.")
+const in_ipv6 = ascii_set("0123456789abcdefABCDEF:.")
+
+// Returns the addresses that garbled text may be meant to have, as in "10.0.0.9/24".
+pub fn addresses_within(text: [u8]) -> List<Text> {
+  var found = List<Text>()
+  for allowed in [in_ipv4, in_ipv6] {
+    for run in text.split_where(byte => not allowed.has(byte)) {
+      if parse_address(run.trim_chars(".")) is some(address) { found.push(address) }
+    }
+  }
+
+  found
+}
+
 const max_address_bytes = 45  // This is the longest way to write an IPv6 address.
 
 // An address runs on from the text before it when a separator or a line break is lost.

@@ -121,9 +121,7 @@ fn Header.addresses_in(self, cells: [Text]) -> List<Text> {
   is_shifted = @is_shifted(cells)
   var addresses = List<Text>()
   for column, cell in cells {
-    if (is_shifted or columns.has(column)) and device.parse_address(cell.trim()) is some(address) {
-      addresses.push(address)
-    }
+    if is_shifted or columns.has(column) { addresses.append(device.addresses_within(cell)) }
   }
 
   addresses

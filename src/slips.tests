@@ -83,8 +83,9 @@ test "a lost line break in a deck file changes nothing" {
 
 test "an address with something stuck to it is still taken" {
   address = each("10.0.0.9", "fd00::9")
-  typed =
-    each("", "?", "IP=", "[", "host") + address + each("/24", ".", ";", "]:80", "horn", "%eth0")
+  typed = each("", "?", "IP=", "[", "host")
+    + address
+    + each("/24", ".", ";", "]:80", "horn", "%eth0", "\u{a0}")
   var ship = Ship.sample()
   (row, line) = each((typed, address), (address, typed))
   ship.append(sheet, "fan,{row},bridge,")
