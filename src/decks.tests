@@ -55,3 +55,30 @@ test "a removed line becomes a comment, and comes back as it was" {
     == "# Bridge\n#removed# 10.0.0.1 radar x-band # May\n10.0.0.2 gyro\n"
   expect Decks.parse(after).edited([:add(radar)]) == two_decks()
 }
+
+test "the lines that a new system's hosts file starts with list no device" {
+  debian = """
+    127.0.0.1\tlocalhost
+    127.0.1.1\tshore-pc.example.com shore-pc
+
+    # The following lines are desirable for IPv6 capable hosts
+    ::1     ip6-localhost ip6-loopback
+    fe00::0 ip6-localnet
+    ff00::0 ip6-mcastprefix
+    ff02::1 ip6-allnodes
+    ff02::2 ip6-allrouters
+    """
+  fedora = """
+    127.0.0.1   localhost localhost.localdomain localhost4 localhost4.localdomain4
+    ::1         localhost localhost.localdomain localhost6 localhost6.localdomain6
+    """
+  mac = """
+    ##
+    # Host Database
+    ##
+    127.0.0.1\tlocalhost
+    255.255.255.255\tbroadcasthost
+    ::1             localhost
+    """
+  expect Decks.parse(files_of([("a.hosts", each(debian, fedora, mac))])).listing == Listing {}
+}
