@@ -34,8 +34,8 @@
 - A name or an alias can't end in an address, since that's how two lines look when they run together.
 - A device has one name and one address. Further names on its line are aliases, which move with it,
   as its comment does. A comment on a line of its own stays where it is.
-- Loopback, multicast and unspecified addresses, such as localhost's, aren't devices. Their lines
-  are left alone, and in the table they're mistakes.
+- Loopback, multicast and unspecified addresses, such as localhost's, aren't devices, and nor are
+  255.255.255.255 and fe00::0. Their lines are left alone, and in the table they're mistakes.
 - The table's separator is a comma, a semicolon or a tab. Any encoding that extends ASCII is kept,
   and UTF-16 is refused.
 - Rows that start with `# ` are comments. So are rows above the headings, except that a whole device

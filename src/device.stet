@@ -81,4 +81,5 @@ pub fn ends_with_address(text: [u8]) -> Bool {
 pub fn is_for_no_device(text: [u8]) -> Bool {
   address = addr.parse(text) else return false
   address.scope() is :loopback | :multicast | :unspecified
+    or "{address.unmapped()}" is "255.255.255.255" | "fe00::"  // broadcasthost and ip6-localnet
 }
