@@ -69,3 +69,17 @@ test "a row may leave out its last cells" {
   text = "name,address,deck,gateway,maker\nradar,10.0.0.1,bridge\nfan,,hold,10.0.0.254\n"
   expect devices_in(text) == [radar] and Equipment.parse(text).listing.flaws == []
 }
+
+test "a comment or a title doesn't keep the table from being read" {
+  top = each(
+    "# \"sonar\",10.0.0,bridge",
+    "MV \"Emma\"",
+    "# Keep these columns, name, address, deck",
+  )
+  expect devices_in("{top}\nname,address,deck\nradar,10.0.0.1,bridge\n") == [radar]
+}
+
+test "a table with a byte order mark can have a comment in another encoding" {
+  bytes = concat(["\u{feff}name,address,deck\nradar,10.0.0.1,bridge\n# Z", [0xf6], "llner\n"])
+  expect Equipment.parse(bytes).listing.entries.size == 1
+}
