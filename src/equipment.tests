@@ -83,3 +83,34 @@ test "a table with a byte order mark can have a comment in another encoding" {
   bytes = concat(["\u{feff}name,address,deck\nradar,10.0.0.1,bridge\n# Z", [0xf6], "llner\n"])
   expect Equipment.parse(bytes).listing.entries.size == 1
 }
+
+type Piece = word | quote | separator | headings | device_cells | latin_1
+
+fn Piece.bytes(self, separator: Str) -> List<u8> {
+  match self {
+    :word => concat(["rack "])
+    :quote => concat([" \""])  // A quote right after a separator opens a cell, as in any row.
+    :separator => concat([separator])
+    :headings => concat([",name,address,deck,".replace(",", separator)])
+    :device_cells => concat([",\"gyro\",10.0.0.2,\"hold\",".replace(",", separator)])
+    :latin_1 => [0xf6]
+  }
+}
+
+test "any comment, in any place, is passed over and kept" (pieces: List<Piece>, has_mark: Bool) {
+  separator = each(",", ";", "\t")
+  at = each(0..=2)
+  comment = concat(["# ", pieces.flat_map(piece => piece.bytes(separator)), "\n"])
+  [before, after] = ["bridge", "mast"].map(deck => {
+    var rows = ["name,address,deck,note\n", "radar,10.0.0.1,{deck},\"a\n# \"\"b\"\"\"\n"].map(
+      row => concat([row.replace(",", separator)])
+    )
+    rows.insert(at, comment)
+    concat([if has_mark { "\u{feff}" } else { "" }, rows.flat_map(row => row)])
+  }) else panic("there are two")
+
+  equipment = Equipment.parse(before)
+  [entry] = equipment.listing.entries else panic("there's one device")
+  expect entry.device == radar and equipment.listing.flaws == []
+  expect equipment.edited([:change(entry, Device { ..radar, deck: "mast" })]) == after
+}
