@@ -4,12 +4,15 @@ import ./device { Device, Field }
 import ./listing { Edit, Entry, Flaw, Listing, Place, Problem, Unreadable }
 
 pub const file_name = "equipment.csv"
+const byte_order_mark = "\u{feff}"
+const hidden_quote = "\u{0}"
 
 // A row with no address, whose device isn't on the network.
 pub data Spare { row: Size, deck: Text }
 
 pub type Equipment {
-  text: Text,
+  text: Text,  // without the byte order mark, and with stray quotes hidden
+  has_byte_order_mark: Bool,
   is_utf8: Bool,
   header: Header,
   pub readonly listing: Listing = Listing {},
@@ -42,24 +45,68 @@ pub fn Equipment.parse(bytes: [u8]) -> Equipment {
 
   // Spreadsheets often save in a Windows code page. Reading each byte as one character keeps those
   // bytes as they are, and the cells that get written are ASCII.
-  text: Text = bytes.utf8() else bytes.map(byte => "{Char(byte)}").join("")
-  var equipment = Equipment { text, is_utf8: bytes.utf8() is not none, header: find_header(text) }
-  var reader = csv.reader(text, equipment.header.separator)
+  body = bytes.strip_prefix(byte_order_mark) else bytes
+  decoded: Text = body.utf8() else body.map(byte => "{Char(byte)}").join("")
+  header = find_header(decoded)
+  text = hide_stray_quotes(decoded, header.separator)
+  var equipment = Equipment {
+    text,
+    has_byte_order_mark: bytes.starts_with(byte_order_mark),
+    is_utf8: body.utf8() is not none,
+    header,
+  }
+
+  var reader = csv.reader(text, header.separator)
   while reader.next() catch e { fail unreadable("line {e.line}: {e.kind.message()}") } {
+    if is_comment(reader.row) { continue }
+    if reader.row_number > header.row and reader.row.any(cell => cell.contains(hidden_quote)) {
+      fail unreadable("line {reader.line}: a quote is out of place")
+    }
+
     equipment.read_row(reader.row_number, reader.row)
   }
 
   equipment
 }
 
-// The header is the first row that has the three headings, so a title may come before it.
+fn is_comment(cells: [Text]) -> Bool { cells[0].starts_with("# ") }
+
+// A comment or a title may have a quote where CSV allows none. So that it can be read as a row,
+// this replaces the quotes on such a line with a character that the file can't have.
+fn hide_stray_quotes(text: Str, separator: csv.Separator) -> Text {
+  var lines = List<Text>(), is_in_cell = false
+  for line in text.split('\n') {
+    if not is_in_cell and has_stray_quote(line.trim_suffix("\r"), separator) {
+      lines.push(line.replace("\"", hidden_quote))
+    } else {
+      if line.count("\"") % 2 == 1 { is_in_cell = not is_in_cell }
+      lines.push(line)
+    }
+  }
+
+  lines.join("\n")
+}
+
+fn has_stray_quote(line: Str, separator: csv.Separator) -> Bool {
+  if not line.has('"') { return false }
+  _ = csv.rows(line, separator) catch e { return e.kind is :bare_quote | :text_after_quote }
+  false
+}
+
+// The header is the first row that has the three headings, so a title may come before it. One that
+// looks like a comment, as in "# of ports,name,address,deck", only counts if there's no other.
 fn find_header(text: Str) -> Header {
+  found = first_header(text, allows_comment: false) else first_header(text, allows_comment: true)
+  found else fail unreadable("no row has the headings name, address and deck")
+}
+
+fn first_header(text: Str, allows_comment: Bool) -> Header? {
   separators: [csv.Separator] = [',', ';', '\t']
   for separator in separators {
-    var reader = csv.reader(text, separator)
-
-    // With the wrong separator, quotes seem out of place.
+    readable = hide_stray_quotes(text, separator)
+    var reader = csv.reader(readable, separator)
     while reader.next() catch _ { false } {
+      if is_comment(reader.row) and not allows_comment { continue }
       headings = reader.row.map(cell => cell.trim().lower_ascii())
       name = headings.find("name") else continue
       address = headings.find("address") else continue
@@ -74,11 +121,11 @@ fn find_header(text: Str) -> Header {
     }
   }
 
-  fail unreadable("no row has the headings name, address and deck")
+  none
 }
 
 fn Equipment.read_row(edit self, row: Size, cells: [Text]) {
-  if cells.all(cell => cell.is_blank()) or cells[0].starts_with("# ") { return }
+  if cells.all(cell => cell.is_blank()) { return }
 
   // A device's row gets up among the titles when the headings are sorted in with the rest.
   if row <= @header.row {
@@ -171,5 +218,9 @@ pub fn Equipment.edited(self, edits: [Edit]) -> List<u8> {
     panic("the table was parsed, and the edits are for its own rows")
   }
 
-  if @is_utf8 { text.into_bytes() } else { text.char_list().map(char => u8(Int(char))) }
+  body = if @is_utf8 { text.into_bytes() } else { text.char_list().map(char => u8(Int(char))) }
+  concat([
+    if @has_byte_order_mark { byte_order_mark } else { "" },
+    body.replace(hidden_quote, "\""),
+  ])
 }

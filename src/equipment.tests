@@ -114,3 +114,15 @@ test "any comment, in any place, is passed over and kept" (pieces: List<Piece>, 
   expect entry.device == radar and equipment.listing.flaws == []
   expect equipment.edited([:change(entry, Device { ..radar, deck: "mast" })]) == after
 }
+
+test "a stray quote in a device's row makes the table unusable" {
+  row = each("a,10.0.0.1,b,19\" rack", "a,10.0.0.1,b,\"X\" band")
+  expect Equipment.parse("name,address,deck,note\n{row}\n") fails Unreadable {
+    problem: "line 2: a quote is out of place",
+    ..,
+  }
+}
+
+test "the first heading may start as a comment does" {
+  expect devices_in("# of ports,name,address,deck\n2,radar,10.0.0.1,bridge\n") == [radar]
+}
