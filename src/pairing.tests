@@ -82,3 +82,13 @@ test "a new name that's used twice isn't a rename of either device" {
   ship.expect_no_change()
   expect ship.memory.newcomers == ["horn"]
 }
+
+test "a new device doesn't take the row of one whose line is garbled or whose file is missing" {
+  var ship = Ship.sample()
+  if each(true, false) { ship.write(bridge, "") } else { ship.replace(bridge, "radar", "radar!") }
+  ship.append(hold, "10.0.0.1 horn")
+  ship.expect_no_change()
+
+  ship.write(bridge, Ship.sample().text(bridge))
+  ship.expect_no_change()
+}
