@@ -107,7 +107,8 @@ fn decide(pairs: [Pair], sheet: Equipment, network: Decks, memory: Memory) -> Li
     }
   }
 
-  // A device is only taken off a side if it's certain to have gone from the other.
+  // A name is only taken off a side, by a removal or a rename, if it's certain to have gone from
+  // the other.
   claim every each in result { removes_safely(each, pairs, sheet, network) }
 
   // No line is written to a lost file, which would make it look emptied on purpose.

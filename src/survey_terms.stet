@@ -49,14 +49,17 @@ spec fn has_clear_lines(pairs: [Pair], network: Decks) -> Bool {
 
 spec fn removes_safely(each: Decision, pairs: [Pair], sheet: Equipment, network: Decks) -> Bool {
   pair = each.pair
+  before = pair.versions()
   is_gone_from_table =
-    pair.agreed is not none and pair.rows.is_empty() and has_clear_rows(pairs, sheet)
+    pair.agreed is some(was) and before.in_table?.name != was.name and has_clear_rows(pairs, sheet)
   is_gone_from_decks = pair.agreed is some(was)
-    and pair.lines.is_empty()
+    and before.in_decks?.name != was.name
     and has_clear_lines(pairs, network)
     and network.has_file(was.deck)
-  (pair.rows.is_empty() or each.after.in_table is not none or is_gone_from_decks)
-    and (pair.lines.is_empty() or each.after.in_decks is not none or is_gone_from_table)
+  keeps_row = each.after.in_table?.name == before.in_table?.name
+  keeps_line = each.after.in_decks?.name == before.in_decks?.name
+  (pair.rows.is_empty() or keeps_row or is_gone_from_decks)
+    and (pair.lines.is_empty() or keeps_line or is_gone_from_table)
 }
 
 spec fn is_garbled_word(word: Str, side: Listing) -> Bool {
