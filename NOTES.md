@@ -53,9 +53,9 @@
   listed as a duplicate of another device's, unless the line may be that device's own.
 - A new name at an old address isn't a rename if the table has a row for each name.
 - A device with a mistyped line or a repeated name is left as it is. While a side has either, no
-  removal from that side goes across. Other edits do.
-- A missing or empty deck file removes nothing, and gets no new devices until it's back. One that
-  has only a comment left does remove its devices. Renaming a file renames its deck.
+  removal or rename from that side goes across. Other edits do.
+- A missing or empty deck file removes and renames nothing, and gets no new devices until it's back.
+  One that has only a comment left does remove its devices. Renaming a file renames its deck.
 - Nothing is updated while the table is missing, or while a file can't be read as a whole, is a
   symbolic link, has a name that can't be a deck's or is open for writing.
 - Linux only says that a file is open to its owner and to root. For other users' files, the watcher

@@ -80,8 +80,8 @@ Deciding what becomes of each device (`decide` in src/survey.stet):
   change a field differently, both values stay.
 - No address is copied that another device ends up with on either side, even on a repeated line, or
   that was found on a garbled line.
-- A device is only taken off one side if it has gone from the other, that side has no garbled line
-  or repeated name, and, for the deck files, its deck's file is there and not empty.
+- A device is only removed or renamed on one side if its name has gone from the other, that side has
+  no garbled line or repeated name, and, for the deck files, its deck's file is there and not empty.
 - A device whose name is repeated, or on a garbled line, is left as it is. No line is written to a
   missing or empty file that a device in the table has gone from.
 - Every device is merged in full, unless the address that it needs is taken, or it's held for one

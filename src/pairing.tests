@@ -92,3 +92,21 @@ test "a new device doesn't take the row of one whose line is garbled or whose fi
   ship.write(bridge, Ship.sample().text(bridge))
   ship.expect_no_change()
 }
+
+test "a rename that had to wait goes across once the file is mended" {
+  var ship = Ship.sample()
+  ship.replace(bridge, "gyro", "compass")
+  ship.replace(hold, "pump", "pump!")
+  ship.expect_no_change()
+  ship.replace(hold, "pump!", "pump")
+  expect ship.sync() == ["table: changed gyro: name gyro -> compass"]
+}
+
+test "a rename out of a file that's gone for good is settled by the same rename in the table" {
+  var ship = Ship.sample()
+  ship.write(hold, "")
+  ship.append(bridge, "10.0.0.3 bilge")
+  ship.expect_no_change()
+  ship.replace(sheet, "pump", "bilge")
+  expect ship.sync() == ["table: changed bilge: deck hold -> bridge"]
+}

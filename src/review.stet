@@ -50,7 +50,7 @@ pub fn items(found: Survey) -> List<Item> {
     list.push(Item {
       headline: "Missing or empty: {found.decks.path_of(deck)}",
       details: names,
-      advice: "Put the file back. If its devices are gone, clear their addresses in the table.",
+      advice: "Put the file back, or in the table clear these addresses or type the new names.",
     })
   }
 

@@ -6,7 +6,7 @@ import ./decks { Decks }
 import ./device { Device }
 import ./duplicates
 import ./equipment { Equipment, Spare }
-import ./listing { Files, Flaw, Listing, Unreadable }
+import ./listing { Entry, Files, Flaw, Listing, Unreadable }
 import ./merge { Versions }
 import ./pairing { Pair }
 
@@ -29,7 +29,7 @@ pub Memory is Json
 pub type Hold =
   | repeated_name
   | mistyped  // A flawed line has its name.
-  | maybe_listed  // It's gone from a side, but a flawed or repeated line there may be meant for it.
+  | maybe_listed  // Its name has left a side, but a flawed or repeated line there may be for it.
   | lost_file(deck: Text)  // It was in a file that's now missing or empty, or it's going there.
   | other_deck(Spare)  // It's new in the deck files, and its spare row has been given another deck.
 
@@ -264,9 +264,18 @@ fn Doubts.of(sheet: Equipment, network: Decks, pairs: [Pair], memory: Memory) ->
   }
 }
 
-// Returns the deck that a device was on, if it has gone from the deck files but not from the table.
+// Whether a device seems to have been removed from one side, or renamed on just that one. Either is
+// only inferred from its name's absence there.
+fn has_left(agreed: Device?, here: Device?, there: Device?) -> Bool {
+  was = agreed else return false
+  now = here else return true
+  now.name != was.name and there?.name == was.name
+}
+
+// Returns the deck that a device was on, if it has left the deck files but not the table.
 fn deck_left(pair: Pair) -> Text? {
-  if pair.lines.is_empty() and not pair.rows.is_empty() { pair.agreed?.deck } else { none }
+  Versions { agreed, in_table, in_decks } = pair.versions()
+  if in_table is not none and has_left(agreed, in_decks, in_table) { agreed?.deck } else { none }
 }
 
 fn Doubts.hold(self, pair: Pair) -> Hold? {
@@ -285,7 +294,8 @@ fn Doubts.hold(self, pair: Pair) -> Hold? {
     return if spare.deck == line.device.deck { none } else { :other_deck(spare) }
   }
 
-  if pair.rows.is_empty() and @has_doubtful_rows { return :maybe_listed }
-  if pair.lines.is_empty() and @has_doubtful_lines { return :maybe_listed }
+  Versions { agreed, in_table, in_decks } = pair.versions()
+  if @has_doubtful_rows and has_left(agreed, in_table, in_decks) { return :maybe_listed }
+  if @has_doubtful_lines and has_left(agreed, in_decks, in_table) { return :maybe_listed }
   none
 }

@@ -73,11 +73,19 @@ spec fn is_mistyped(pair: Pair, sheet: Equipment, network: Decks) -> Bool {
   }
 }
 
+// Whether a side has no entry for an agreed device, or has renamed it while the other hasn't.
+spec fn is_missed(was: Device, side: [Entry], other: [Entry]) -> Bool {
+  side.is_empty() or (side[0].device.name != was.name and other.first()?.device.name == was.name)
+}
+
 // Whether the deck's file is missing or empty, although a device was in it that's still in the
-// table.
+// table, and no other file has that device's name.
 spec fn is_lost(deck: Str, pairs: [Pair], network: Decks) -> Bool {
   not network.has_file(deck) and any pair in pairs {
-    pair.agreed?.deck == deck and pair.lines.is_empty() and not pair.rows.is_empty()
+    pair.agreed is some(was)
+      and was.deck == deck
+      and is_missed(was, pair.lines, pair.rows)
+      and not pair.rows.is_empty()
   }
 }
 
@@ -91,9 +99,9 @@ spec fn is_true_of(
   match hold {
     :repeated_name => pair.rows.size > 1 or pair.lines.size > 1
     :mistyped => is_mistyped(pair, sheet, network)
-    :maybe_listed => pair.agreed is not none
-      and ((pair.rows.is_empty() and not has_clear_rows(pairs, sheet))
-        or (pair.lines.is_empty() and not has_clear_lines(pairs, network)))
+    :maybe_listed => pair.agreed is some(was)
+      and ((is_missed(was, pair.rows, pair.lines) and not has_clear_rows(pairs, sheet))
+        or (is_missed(was, pair.lines, pair.rows) and not has_clear_lines(pairs, network)))
     :lost_file(deck) => is_lost(deck, pairs, network)
       and (pair.agreed?.deck == deck or pair.versions().merged().in_decks?.deck == deck)
     :other_deck(spare) => pair.agreed is none
