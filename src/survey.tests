@@ -52,3 +52,13 @@ test "a spare row's last deck is forgotten when another row takes its name" {
   _ = ship.sync()
   expect ship.memory.last_decks.is_empty()
 }
+
+test "a removal from the table isn't undone when the deck's missing file comes back" {
+  var ship = Ship.sample()
+  _ = ship.files.swap_remove(bridge)
+  ship.replace(sheet, "10.0.0.1", "")
+  _ = ship.sync()
+  ship.write(bridge, Ship.sample().text(bridge))
+  _ = ship.sync()
+  expect ship.text(sheet).contains("radar,,bridge,Furuno")
+}
