@@ -1,7 +1,7 @@
 // Slips of the hand, made at every place in a file. None may change the other side, and the review
 // list has to point them out.
 import random
-import ./rehearsal { Ship, bridge, sheet }
+import ./rehearsal { Ship, bridge, hold, sheet }
 import ./review
 import ./survey { Survey }
 
@@ -92,4 +92,38 @@ test "an address with something stuck to it is still taken" {
   ship.append(bridge, "{line} horn")
   ship.expect_no_change()
   expect ship.review_items().any(item => item.headline == "Duplicate address: {address}")
+}
+
+// The other side's edits are made while one file is out of order, and it's then put back as it was.
+test "what's saved while a file is missing, empty or garbled still stands once it's mended" {
+  var ship = Ship.sample()
+  path = each(bridge, hold)
+  (name, address, deck) = if path == hold {
+    ("pump", "10.0.0.3", "hold")
+  } else {
+    ("radar", "10.0.0.1", "bridge")
+  }
+
+  whole = ship.text(path)
+  match each("missing", "empty", "garbled name", "garbled address") {
+    "missing" => _ = ship.files.swap_remove(path)
+    "empty" => ship.write(path, "")
+    "garbled name" => ship.replace(path, name, "{name}!")
+    else => ship.replace(path, address, "10.0.0")
+  }
+
+  if each(true, false) { _ = ship.sync() }
+  row = "{each(name, "sonar")},{each(address, "10.0.0.9", "")},{each(deck, "mast")},"
+  ship.replace(sheet, "{name},{address},{deck},", each(row, "# "))
+  saved = ship.text(sheet)
+  _ = ship.sync()
+  ship.write(path, whole)
+  _ = ship.sync()
+
+  expect ship.text(sheet) == saved
+  found = Survey.of(ship.memory, ship.files)
+  [rows, lines] = [found.equipment.listing, found.decks.listing].map(
+    side => Set.of(side.entries.map(entry => entry.device))
+  ) else panic("there are two")
+  expect rows == lines or not ship.review_items().is_empty()
 }
