@@ -56,6 +56,8 @@
   removal or rename from that side goes across. Other edits do.
 - A missing or empty deck file removes and renames nothing, and gets no new devices until it's back.
   One that has only a comment left does remove its devices. Renaming a file renames its deck.
+- If a device leaves the table while its file is missing or empty, and its line then turns up again,
+  that's a clash.
 - Nothing is updated while the table is missing, or while a file can't be read as a whole, is a
   symbolic link, has a name that can't be a deck's or is open for writing.
 - Linux only says that a file is open to its owner and to root. For other users' files, the watcher

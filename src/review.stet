@@ -39,6 +39,13 @@ pub fn items(found: Survey) -> List<Item> {
         item.details.insert(0, "{locate(row)}: {pair.name} (no address, {spare.deck})")
         list.push(item)
       }
+      some(:unsent_removal(deck)) => list.push(
+        about(
+          pair.entries(),
+          "Clash: {pair.name} left the table while {found.decks.path_of(deck)} was missing or empty",
+          "Remove this line, or give it an address in the table again.",
+        )
+      )
       some(:mistyped | :maybe_listed) => if is_pending { waiting.push(called) }
       some(:lost_file(deck)) => if is_pending { lost.get_or_insert(deck, []).push(called) }
     }
@@ -50,7 +57,7 @@ pub fn items(found: Survey) -> List<Item> {
     list.push(Item {
       headline: "Missing or empty: {found.decks.path_of(deck)}",
       details: names,
-      advice: "Put the file back, or in the table clear these addresses or type the new names.",
+      advice: "Put the file back. If it's meant to have no devices, save it with just a comment.",
     })
   }
 

@@ -92,3 +92,26 @@ test "a device's own garbled line isn't a duplicate of it" {
   ship.replace(each(sheet, hold), "pump", each("pump!", "pump bad!"))
   expect not review_of(ship).contains("Duplicate")
 }
+
+test "a line that's back after its device left the table is a clash, until either side gives way" {
+  var ship = Ship.sample()
+  ship.write(hold, "")
+  ship.replace(sheet, "10.0.0.3", "")
+  expect review_of(ship) == "Nothing to review.\n"
+  _ = ship.sync()
+  ship.append(each(hold, bridge), "10.0.0.3 pump")
+  expect review_of(ship).contains("pump left the table while decks/hold.hosts was missing or empty")
+
+  ship.write(bridge, Ship.sample().text(bridge))
+  ship.write(hold, "# Hold\n10.0.0.3 pump\n")
+  ship.expect_no_change()
+  if each(true, false) {
+    ship.replace(sheet, "pump,", "pump,10.0.0.3")
+  } else {
+    ship.write(hold, "#")
+  }
+
+  ship.expect_no_change()
+  expect review_of(ship) == "Nothing to review.\n"
+  expect ship.memory.unsent_removals.is_empty() and ship.memory.lost_decks.is_empty()
+}

@@ -94,7 +94,7 @@ test "an address with something stuck to it is still taken" {
   expect ship.review_items().any(item => item.headline == "Duplicate address: {address}")
 }
 
-// The other side's edits are made while one file is out of order, and it's then put back as it was.
+// The electrician edits a device's row while its deck's file is out of order.
 test "what's saved while a file is missing, empty or garbled still stands once it's mended" {
   var ship = Ship.sample()
   path = each(bridge, hold)
@@ -105,19 +105,16 @@ test "what's saved while a file is missing, empty or garbled still stands once i
   }
 
   whole = ship.text(path)
-  match each("missing", "empty", "garbled name", "garbled address") {
-    "missing" => _ = ship.files.swap_remove(path)
-    "empty" => ship.write(path, "")
-    "garbled name" => ship.replace(path, name, "{name}!")
-    else => ship.replace(path, address, "10.0.0")
-  }
+  (right, wrong) = each((whole, ""), (name, "{name}!"), (address, "10.0.zero"))
+  ship.replace(path, right, wrong)
+  if wrong.is_empty() and each(true, false) { _ = ship.files.swap_remove(path) }
 
   if each(true, false) { _ = ship.sync() }
   row = "{each(name, "sonar")},{each(address, "10.0.0.9", "")},{each(deck, "mast")},"
   ship.replace(sheet, "{name},{address},{deck},", each(row, "# "))
   saved = ship.text(sheet)
   _ = ship.sync()
-  ship.write(path, whole)
+  if wrong.is_empty() { ship.write(path, whole) } else { ship.replace(path, wrong, right) }
   _ = ship.sync()
 
   expect ship.text(sheet) == saved

@@ -21,6 +21,13 @@ pub data Memory {
   // The deck that each spare row's device was on when it left the network, by name. It tells a line
   // that was cut, saved and then pasted elsewhere from one that contradicts the electrician.
   last_decks: Map<Text, Text> = Map(),
+
+  // The deck of each device that left the table while that deck's file was lost, by name. If its
+  // line turns up again, it isn't a new device.
+  unsent_removals: Map<Text, Text> = Map(),
+
+  // The decks that such devices were on, until their files are back.
+  lost_decks: List<Text> = [],
 }
 
 pub Memory is Json
@@ -32,6 +39,7 @@ pub type Hold =
   | maybe_listed  // Its name has left a side, but a flawed or repeated line there may be for it.
   | lost_file(deck: Text)  // It was in a file that's now missing or empty, or it's going there.
   | other_deck(Spare)  // It's new in the deck files, and its spare row has been given another deck.
+  | unsent_removal(deck: Text)  // Its line is back, but it left the table while its file was lost.
 
 pub data Decision { pair: Pair, hold: Hold?, after: Versions }
 
@@ -49,7 +57,8 @@ pub fn Survey.of(memory: Memory, files: Files) -> Survey {
     memory.agreed, sheet.listing.entries, network.listing.entries, spares, memory.newcomers,
   )
   decisions = decide(pairs, sheet, network, memory)
-  Survey { equipment: sheet, decks: network, decisions, memory: memory.after(decisions, spares) }
+  next = memory.after(decisions, spares, network)
+  Survey { equipment: sheet, decks: network, decisions, memory: next }
 }
 
 // Whether an agreed name is missing from this file's side, as it would be from half a save.
@@ -59,7 +68,7 @@ pub fn Survey.lacks_a_name(self, path: Str) -> Bool {
   @decisions.any(each => each.pair.agreed is some(was) and not names.has(was.name))
 }
 
-fn Memory.after(self, decisions: [Decision], spares: Set<Text>) -> Memory {
+fn Memory.after(self, decisions: [Decision], spares: Set<Text>, network: Decks) -> Memory {
   var last_decks = copy @last_decks
   last_decks.retain((name, _) => spares.has(name))
   for each in decisions {
@@ -76,7 +85,29 @@ fn Memory.after(self, decisions: [Decision], spares: Set<Text>) -> Memory {
   newcomers = decisions
     .filter(each => each.pair.agreed is none and each.after.agreed is none)
     .map(each => each.pair.name)
-  Memory { agreed, newcomers: newcomers.sorted(), last_decks }
+  var next = Memory { ..self, agreed, newcomers: newcomers.sorted(), last_decks }
+  next.track_unsent_removals(decisions, network)
+  next
+}
+
+fn Memory.track_unsent_removals(edit self, decisions: [Decision], network: Decks) {
+  @lost_decks.retain(deck => not network.has_file(deck))
+  for each in decisions {
+    was = each.pair.agreed else continue
+    if each.after.agreed is none and each.pair.lines.is_empty() and not network.has_file(was.deck) {
+      @unsent_removals[was.name] = was.deck
+      @lost_decks.push_unique(was.deck)
+    }
+  }
+
+  // One is settled once the sides agree on the device, or its file is back and clearly lacks it.
+  agreed_names = Set.of(@agreed.map(each => each.name))
+  line_names = Set.of(network.listing.entries.map(line => line.device.name))
+  @unsent_removals.retain((name, deck) => {
+    is_gone =
+      network.has_file(deck) and network.listing.flaws.is_empty() and not line_names.has(name)
+    not is_gone and not agreed_names.has(name)
+  })
 }
 
 // Forgets each device that the two differ on. A device that isn't remembered can be added to a
@@ -114,7 +145,7 @@ fn decide(pairs: [Pair], sheet: Equipment, network: Decks, memory: Memory) -> Li
   // No line is written to a lost file, which would make it look emptied on purpose.
   claim every each in result {
     if each.after.in_decks is some(line) and each.pair.versions().in_decks != line {
-      not is_lost(line.deck, pairs, network)
+      not is_lost(line.deck, pairs, network, memory)
     }
   }
 
@@ -130,7 +161,8 @@ fn decide(pairs: [Pair], sheet: Equipment, network: Decks, memory: Memory) -> Li
   // A device is only held for the reason that's given, and then it's left as it is.
   claim every each in result {
     if each.hold is some(hold) {
-      is_true_of(hold, each.pair, pairs, sheet, network) and each.after == each.pair.versions()
+      is_true_of(hold, each.pair, pairs, sheet, network, memory)
+        and each.after == each.pair.versions()
     }
   }
 
@@ -228,6 +260,7 @@ data Doubts {
   has_doubtful_lines: Bool,
   lost_decks: Set<Text>,
   placed_spares: Map<Text, Spare>,  // those whose deck the electrician chose
+  unsent_removals: Map<Text, Text>,
 }
 
 fn Doubts.of(sheet: Equipment, network: Decks, pairs: [Pair], memory: Memory) -> Doubts {
@@ -243,13 +276,17 @@ fn Doubts.of(sheet: Equipment, network: Decks, pairs: [Pair], memory: Memory) ->
 
   claim result.has_doubtful_rows == not has_clear_rows(pairs, sheet)
   claim result.has_doubtful_lines == not has_clear_lines(pairs, network)
-  claim every deck: Text { result.lost_decks.has(deck) == is_lost(deck, pairs, network) }
+  claim every deck: Text {
+    result.lost_decks.has(deck) == is_lost(deck, pairs, network, memory)
+  }
+
+  claim result.unsent_removals == memory.unsent_removals
   claim every name, spare in result.placed_spares {
     sheet.spares.get(name) == spare and spare.deck != ""
   }
 
   (rows, lines) = (sheet.listing, network.listing)
-  left_decks = Set.of(pairs.filter_map(pair => deck_left(pair)))
+  left_decks = Set.of(pairs.filter_map(pair => deck_left(pair)) + memory.lost_decks)
   var placed_spares = copy sheet.spares
   placed_spares.retain(
     (name, spare) => spare.deck != "" and memory.last_decks.get(name) != spare.deck
@@ -261,6 +298,7 @@ fn Doubts.of(sheet: Equipment, network: Decks, pairs: [Pair], memory: Memory) ->
     has_doubtful_lines: not lines.flaws.is_empty() or pairs.any(pair => pair.lines.size > 1),
     lost_decks: Set.of(left_decks.keys().filter(deck => not network.has_file(deck))),
     placed_spares,
+    unsent_removals: memory.unsent_removals,
   }
 }
 
@@ -272,16 +310,18 @@ fn has_left(agreed: Device?, here: Device?, there: Device?) -> Bool {
   now.name != was.name and there?.name == was.name
 }
 
-// Returns the deck that a device was on, if it has left the deck files but not the table.
+// Returns the deck that a device was on, if it has left the deck files.
 fn deck_left(pair: Pair) -> Text? {
   Versions { agreed, in_table, in_decks } = pair.versions()
-  if in_table is not none and has_left(agreed, in_decks, in_table) { agreed?.deck } else { none }
+  if has_left(agreed, in_decks, in_table) { agreed?.deck } else { none }
 }
 
 fn Doubts.hold(self, pair: Pair) -> Hold? {
   if pair.rows.size > 1 or pair.lines.size > 1 { return :repeated_name }
   if pair.names().any(name => @flawed_words.has(name)) { return :mistyped }
-  if deck_left(pair) is some(deck) and @lost_decks.has(deck) { return :lost_file(deck) }
+  if deck_left(pair) is some(deck) and @lost_decks.has(deck) and not pair.rows.is_empty() {
+    return :lost_file(deck)
+  }
 
   // A new file in a lost one's place would look as if the other devices had been taken out of it.
   if pair.versions().merged().in_decks is some(line) and @lost_decks.has(line.deck) {
@@ -290,6 +330,7 @@ fn Doubts.hold(self, pair: Pair) -> Hold? {
 
   if pair.agreed is none {
     ([], [line]) = (pair.rows[..], pair.lines[..]) else return none
+    if @unsent_removals.get(pair.name) is some(deck) { return :unsent_removal(deck) }
     spare = @placed_spares.get(pair.name) else return none
     return if spare.deck == line.device.deck { none } else { :other_deck(spare) }
   }

@@ -78,15 +78,13 @@ spec fn is_missed(was: Device, side: [Entry], other: [Entry]) -> Bool {
   side.is_empty() or (side[0].device.name != was.name and other.first()?.device.name == was.name)
 }
 
-// Whether the deck's file is missing or empty, although a device was in it that's still in the
-// table, and no other file has that device's name.
-spec fn is_lost(deck: Str, pairs: [Pair], network: Decks) -> Bool {
-  not network.has_file(deck) and any pair in pairs {
-    pair.agreed is some(was)
-      and was.deck == deck
-      and is_missed(was, pair.lines, pair.rows)
-      and not pair.rows.is_empty()
-  }
+// Whether the deck's file is missing or empty, although a device was in it, now or on an earlier
+// pass, whose name no other file had.
+spec fn is_lost(deck: Str, pairs: [Pair], network: Decks, memory: Memory) -> Bool {
+  not network.has_file(deck)
+    and (memory.lost_decks.has(deck) or any pair in pairs {
+      pair.agreed is some(was) and was.deck == deck and is_missed(was, pair.lines, pair.rows)
+    })
 }
 
 spec fn is_true_of(
@@ -95,6 +93,7 @@ spec fn is_true_of(
   pairs: [Pair],
   sheet: Equipment,
   network: Decks,
+  memory: Memory,
 ) -> Bool {
   match hold {
     :repeated_name => pair.rows.size > 1 or pair.lines.size > 1
@@ -102,7 +101,7 @@ spec fn is_true_of(
     :maybe_listed => pair.agreed is some(was)
       and ((is_missed(was, pair.rows, pair.lines) and not has_clear_rows(pairs, sheet))
         or (is_missed(was, pair.lines, pair.rows) and not has_clear_lines(pairs, network)))
-    :lost_file(deck) => is_lost(deck, pairs, network)
+    :lost_file(deck) => is_lost(deck, pairs, network, memory)
       and (pair.agreed?.deck == deck or pair.versions().merged().in_decks?.deck == deck)
     :other_deck(spare) => pair.agreed is none
       and pair.rows.is_empty()
@@ -110,5 +109,7 @@ spec fn is_true_of(
       and spare.deck != ""
       and pair.versions().in_decks is some(line)
       and line.deck != spare.deck
+    :unsent_removal(deck) =>
+      pair.agreed is none and pair.rows.is_empty() and memory.unsent_removals.get(pair.name) == deck
   }
 }
