@@ -62,3 +62,23 @@ test "a removal from the table isn't undone when the deck's missing file comes b
   _ = ship.sync()
   expect ship.text(sheet).contains("radar,,bridge,Furuno")
 }
+
+test "a line that's cut and pasted doesn't give its address to a spare unit of the same name" {
+  var ship = Ship.sample()
+  ship.replace(sheet, "gyro,", "gyro,,bridge,Boxed spare\ngyro,")
+  ship.replace(bridge, "10.0.0.2 gyro\n", "")
+  _ = ship.sync()
+  ship.append(bridge, "10.0.0.2 gyro")
+  _ = ship.sync()
+  expect ship.text(sheet).contains("gyro,,bridge,Boxed spare")
+}
+
+test "a removal that's undone doesn't bring back an older line of the same name" {
+  var ship = Ship.sample()
+  ship.append(hold, "#removed# 10.0.0.1 radar s-band # Scrapped")
+  ship.replace(sheet, "10.0.0.1", "")
+  _ = ship.sync()
+  ship.replace(sheet, "radar,", "radar,10.0.0.1")
+  _ = ship.sync()
+  expect ship.text(bridge) == Ship.sample().text(bridge)
+}
