@@ -2,6 +2,8 @@
 // Each device has its own cells, aliases and comment, which have to follow it wherever it goes.
 import random
 import ./rehearsal { Ship, sheet }
+import ./review
+import ./survey { Survey }
 
 const decks: List<Text> = ["bridge", "hold", "mast"]
 const heading = "serial,name,address,note,deck\n# Checked in May, by the electrician\n"
@@ -122,4 +124,34 @@ test "details stay with their own device through renames, moves, trades and retu
         == units.filter(unit => unit.deck == deck).map(unit => unit.line()).sorted()
     }
   }
+}
+
+test "a device that returns never takes the details of another that had its name" (seed: u32) {
+  var rng = random.new(Int(seed))
+  var unit = Unit { id: 0, name: "fan", address: "10.0.0.1", deck: decks[rng.below(3)] }
+  var ship = ship_of([unit]), rows: List<Text> = [unit.row()]
+  for id in 1..=rng.below(4) {
+    other = Unit { ..unit, id, address: "10.0.0.{1 + rng.below(2)}", deck: decks[rng.below(3)] }
+    if rng.below(2) == 0 {
+      rows.push(Unit { ..other, address: "" }.row())
+    } else {
+      mark = "#removed# {other.line()}"
+      text = ship.text(path_of(other.deck))
+      ship.write(path_of(other.deck), if rng.below(2) == 0 { mark + text } else { text + mark })
+    }
+  }
+
+  rng.shuffle(edit rows)
+  ship.write(sheet, heading + rows.join(""))
+  is_table = rng.below(2) == 0
+  remove_and_return(edit ship, edit unit, is_table, rng.below(3))
+  _ = ship.sync()
+
+  // Only the table can have several rows that the program can't choose between.
+  is_in_doubt = not is_table and rows.size > 1
+  expect ship.text(sheet).count(unit.address) == if is_in_doubt { 0 } else { 1 }
+  expect ship.text(sheet).contains(unit.row()) != is_in_doubt
+  expect review.items(Survey.of(ship.memory, ship.files)).is_empty() != is_in_doubt
+  lines = decks.flat_map(deck => ship.text(path_of(deck)).lines().map(line => "{line}\n"))
+  expect lines.filter(line => not line.starts_with("#")) == [unit.line()]
 }
