@@ -47,6 +47,9 @@
 - A clash ends when the sides are made the same, or when one goes back to the agreed value.
 - A removal clashes with an edit on the other side. So does a new line whose addressless row was
   given another deck.
+- A new line waits if the table has several addressless rows of its name.
+- When a line is marked `#removed#`, any older one of its name becomes `#replaced#`, which is only a
+  comment.
 - A duplicate address waits on the side where it was typed, while the device's name and deck still
   go across. A new device waits altogether, and is never taken for a rename afterward.
 - An address on a garbled line counts as taken, unless it's in a comment or an extra column. It's

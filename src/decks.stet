@@ -13,10 +13,10 @@ pub fn is_deck_file(path: Str) -> Bool {
 }
 
 pub type Decks {
-  files: Map<Text, Hosts> = Map(),    // by path
-  paths: Map<Text, Text> = Map(),     // by deck
-  removed: Map<Text, Entry> = Map(),  // the lines that are marked as removed, by name
-  filled: Set<Text> = Set(),          // the decks whose files aren't blank
+  files: Map<Text, Hosts> = Map(),          // by path
+  paths: Map<Text, Text> = Map(),           // by deck
+  removed: Map<Text, List<Entry>> = Map(),  // the lines that are marked as removed, by name
+  filled: Set<Text> = Set(),                // the decks whose files aren't blank
   pub readonly listing: Listing = Listing {},
 }
 
@@ -58,7 +58,7 @@ fn Decks.read_line(edit self, line: [u8], deck: Str, place: Place) {
   if hosts.unmarked(line) is some(former) {
     // If someone has spoiled it since, it's only a comment.
     listed = (hosts.read_device(former, deck) catch _ { none }) else return
-    @removed[listed.name] = Entry { device: listed, place }
+    @removed.get_or_insert(listed.name, []).push(Entry { device: listed, place })
     return
   }
 
@@ -88,9 +88,9 @@ pub fn Decks.edited(self, edits: [Edit]) -> Files {
   var draft = Draft { files: @files }
   for step in edits {
     match step {
-      :add(added) => if @removed.get(added.name) is some(entry) {
-        former = hosts.unmarked(@line_at(entry.place)) else panic("it was read as removed")
-        draft.put(entry.place, @path_of(added.deck), hosts.changed(former, entry.device, added))
+      :add(added) => if @removed.get(added.name) is some([.., entry]) {
+        line = hosts.changed(@former_line(entry), entry.device, added)
+        draft.put(entry.place, @path_of(added.deck), line)
       } else {
         draft.append(@path_of(added.deck), hosts.new_line(added))
       }
@@ -98,8 +98,14 @@ pub fn Decks.edited(self, edits: [Edit]) -> Files {
         line = hosts.changed(@line_at(entry.place), entry.device, now)
         draft.put(entry.place, @path_of(now.deck), line)
       }
-      :remove(entry) =>
+      :remove(entry) => {
         draft.put(entry.place, entry.place.file, hosts.marked_removed(@line_at(entry.place)))
+
+        // Nothing else would say which of a name's removed lines was the last to be in use.
+        for older in @removed.get(entry.device.name) else continue {
+          draft.put(older.place, older.place.file, hosts.marked_replaced(@former_line(older)))
+        }
+      }
     }
   }
 
@@ -107,6 +113,10 @@ pub fn Decks.edited(self, edits: [Edit]) -> Files {
 }
 
 fn Decks.line_at(self, place: Place) -> [u8] { @files[place.file].lines[place.number - 1].text }
+
+fn Decks.former_line(self, removed: Entry) -> [u8] {
+  hosts.unmarked(@line_at(removed.place)) else panic("it was read as removed")
+}
 
 // Lines that have moved are only dropped at the end, so that every Place stays right until then.
 data Draft { files: Map<Text, Hosts>, moved: Set<Place> = Set() }

@@ -16,7 +16,7 @@ pub type Equipment {
   is_utf8: Bool,
   header: Header,
   pub readonly listing: Listing = Listing {},
-  pub readonly spares: Map<Text, Spare> = Map(),  // by name
+  pub readonly spares: Map<Text, List<Spare>> = Map(),  // by name
 }
 
 data Header {
@@ -137,8 +137,9 @@ fn Equipment.read_row(edit self, row: Size, cells: [Text]) {
   found = @header.read_device(cells) catch problem { return @add_flaw(row, cells, problem.text) }
   if found is some(listed) {
     @listing.entries.push(Entry { device: listed, place: Place { file: file_name, number: row } })
-  } else if device.parse_name(cells[@header.name].trim()) is some(name) and not @spares.has(name) {
-    @spares[name] = Spare { row, deck: cells[@header.deck].trim().lower_ascii() }
+  } else if device.parse_name(cells[@header.name].trim()) is some(name) {
+    @spares.get_or_insert(name, [])
+      .push(Spare { row, deck: cells[@header.deck].trim().lower_ascii() })
   }
 }
 
@@ -197,7 +198,8 @@ pub fn Equipment.edited(self, edits: [Edit]) -> List<u8> {
   var changes = List<csv.Change>()
   for step in edits {
     match step {
-      :add(added) => if @spares.get(added.name) is some(spare) {
+      :add(added) => if @spares.get(added.name) is some(spares) {
+        [spare] = spares else panic("a device that has several rows to choose from is held")
         changes.push(:set(spare.row, @header.address, added.address))
         if spare.deck != added.deck { changes.push(:set(spare.row, @header.deck, added.deck)) }
       } else {

@@ -18,7 +18,8 @@ test "comments, blank rows and rows with no address aren't devices" {
   text = "name,address,deck\n# old,10.0.0.9,bridge\n,,\nBilge pump,,hold\nspare,,Hold\n"
   equipment = Equipment.parse(text)
   expect equipment.listing == Listing {}
-  expect equipment.spares == Map.of_pairs([("spare", Spare { row: 5, deck: "hold" })])
+  expect equipment.spares.size == 1
+    and equipment.spares["spare"] == [Spare { row: 5, deck: "hold" }]
 }
 
 test "a row that isn't a device is a flaw" {

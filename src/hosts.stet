@@ -7,6 +7,7 @@ const blank = ascii_set_where(c => c.is_space())
 const word = ascii_set_where(c => not c.is_space() and c != '#')
 const byte_order_mark = "\u{feff}"
 const removed_mark = "#removed# "
+const replaced_mark = "#replaced# "
 
 pub data Line {
   text: List<u8>,
@@ -107,6 +108,9 @@ pub fn changed(line: [u8], was: Device, now: Device) -> List<u8> {
 }
 
 pub fn marked_removed(line: [u8]) -> List<u8> { concat([removed_mark, line]) }
+
+// A line with this mark is only a comment, and is never used again.
+pub fn marked_replaced(line: [u8]) -> List<u8> { concat([replaced_mark, line]) }
 
 // Returns what a line was before `marked_removed`, or none for any other line.
 pub fn unmarked(line: [u8]) -> [u8]? {

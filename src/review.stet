@@ -1,7 +1,7 @@
 // The review list: all that needs a person, with where it is and what to do about it.
 import printf
 import ./device { Field }
-import ./equipment
+import ./equipment { Spare }
 import ./listing { Entry, Flaw, Place, Unreadable }
 import ./pairing { Pair }
 import ./survey { Decision, Survey }
@@ -29,16 +29,22 @@ pub fn items(found: Survey) -> List<Item> {
           "Remove or rename all but one on each side.",
         )
       )
-      some(:other_deck(spare)) => {
-        var item = about(
-          pair.entries(),
+      some(:other_deck(spare)) => list.push(
+        about_spares(
+          pair,
+          [spare],
           "Clash: {pair.name} was put on two decks",
           "Make both sides the same.",
         )
-        row = Place { file: equipment.file_name, number: spare.row }
-        item.details.insert(0, "{locate(row)}: {pair.name} (no address, {spare.deck})")
-        list.push(item)
-      }
+      )
+      some(:several_spares(spares)) => list.push(
+        about_spares(
+          pair,
+          spares,
+          "Duplicate name: {pair.name}",
+          "Type the address in the row that's meant.",
+        )
+      )
       some(:unsent_removal(deck)) => list.push(
         about(
           pair.entries(),
@@ -134,6 +140,16 @@ fn duplicate_addresses(decisions: [Decision], flaws: [Flaw]) -> List<Item> {
 fn about(entries: [Entry], headline: Str, advice: Str) -> Item {
   details = entries.map(entry => "{locate(entry.place)}: {entry.device.summary()}")
   Item { headline, details, advice }
+}
+
+fn about_spares(pair: Pair, spares: [Spare], headline: Str, advice: Str) -> Item {
+  item = about(pair.entries(), headline, advice)
+  rows = spares.map(spare => {
+    place = Place { file: equipment.file_name, number: spare.row }
+    "{locate(place)}: {pair.name} (no address, {spare.deck})"
+  })
+
+  Item { ..item, details: rows + item.details }
 }
 
 fn locate(place: Place) -> Text {

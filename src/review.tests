@@ -115,3 +115,21 @@ test "a line that's back after its device left the table is a clash, until eithe
   expect review_of(ship) == "Nothing to review.\n"
   expect ship.memory.unsent_removals.is_empty() and ship.memory.lost_decks.is_empty()
 }
+
+test "a new line that could be either of two rows is listed, until one gets its address" {
+  var ship = Ship.sample()
+  ship.append(sheet, "fan,,hold,Old\nfan,,,New")
+  ship.append(hold, "10.0.0.5 fan")
+  expect review_of(ship) == """
+    1 thing to review.
+
+    Duplicate name: fan
+        equipment.csv row 5: fan (no address, hold)
+        equipment.csv row 6: fan (no address, )
+        decks/hold.hosts line 3: fan (10.0.0.5, hold)
+      Type the address in the row that's meant.
+
+    """
+  ship.replace(sheet, "fan,,,New", "fan,10.0.0.5,hold,New")
+  expect review_of(ship) == "Nothing to review.\n"
+}

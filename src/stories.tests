@@ -32,7 +32,7 @@ fn all_lines(ship: Ship) -> List<Written> {
     if not ship.files.has("decks/{deck}.hosts") { continue }
     for line in ship.text("decks/{deck}.hosts").lines() {
       if line.starts_with("# ") { continue }
-      words = line.trim_prefix("#removed# ").words().list()
+      words = line.trim_prefix("#removed# ").trim_prefix("#replaced# ").words().list()
       address = if line.starts_with("#") { "" } else { words[0] }
       listed = Listed { name: words[1], address, deck }
       found.push(Written { listed, details: words[2..].join(" ") })

@@ -39,6 +39,7 @@ pub type Hold =
   | maybe_listed  // Its name has left a side, but a flawed or repeated line there may be for it.
   | lost_file(deck: Text)  // It was in a file that's now missing or empty, or it's going there.
   | other_deck(Spare)  // It's new in the deck files, and its spare row has been given another deck.
+  | several_spares(List<Spare>)  // It's new in the deck files, and could be any of these rows.
   | unsent_removal(deck: Text)  // Its line is back, but it left the table while its file was lost.
 
 pub data Decision { pair: Pair, hold: Hold?, after: Versions }
@@ -158,6 +159,11 @@ fn decide(pairs: [Pair], sheet: Equipment, network: Decks, memory: Memory) -> Li
     }
   }
 
+  // So is a new line that could undo or overwrite something that the electrician has saved.
+  claim every each in result {
+    each.hold is not none or adds_safely(each.pair, sheet, memory)
+  }
+
   // A device is only held for the reason that's given, and then it's left as it is.
   claim every each in result {
     if each.hold is some(hold) {
@@ -259,8 +265,8 @@ data Doubts {
   has_doubtful_rows: Bool,
   has_doubtful_lines: Bool,
   lost_decks: Set<Text>,
-  placed_spares: Map<Text, Spare>,  // those whose deck the electrician chose
-  unsent_removals: Map<Text, Text>,
+  spares: Map<Text, List<Spare>>,
+  memory: Memory,
 }
 
 fn Doubts.of(sheet: Equipment, network: Decks, pairs: [Pair], memory: Memory) -> Doubts {
@@ -280,25 +286,18 @@ fn Doubts.of(sheet: Equipment, network: Decks, pairs: [Pair], memory: Memory) ->
     result.lost_decks.has(deck) == is_lost(deck, pairs, network, memory)
   }
 
-  claim result.unsent_removals == memory.unsent_removals
-  claim every name, spare in result.placed_spares {
-    sheet.spares.get(name) == spare and spare.deck != ""
-  }
+  claim result.spares == sheet.spares and result.memory == memory
 
   (rows, lines) = (sheet.listing, network.listing)
   left_decks = Set.of(pairs.filter_map(pair => deck_left(pair)) + memory.lost_decks)
-  var placed_spares = copy sheet.spares
-  placed_spares.retain(
-    (name, spare) => spare.deck != "" and memory.last_decks.get(name) != spare.deck
-  )
   Doubts {
     flawed_words: Set.of((rows.flaws + lines.flaws).flat_map(flaw => flaw.words)),
     flawed_addresses: (rows.flaws + lines.flaws).flat_map(flaw => flaw.addresses),
     has_doubtful_rows: not rows.flaws.is_empty() or pairs.any(pair => pair.rows.size > 1),
     has_doubtful_lines: not lines.flaws.is_empty() or pairs.any(pair => pair.lines.size > 1),
     lost_decks: Set.of(left_decks.keys().filter(deck => not network.has_file(deck))),
-    placed_spares,
-    unsent_removals: memory.unsent_removals,
+    spares: sheet.spares,
+    memory,
   }
 }
 
@@ -330,9 +329,11 @@ fn Doubts.hold(self, pair: Pair) -> Hold? {
 
   if pair.agreed is none {
     ([], [line]) = (pair.rows[..], pair.lines[..]) else return none
-    if @unsent_removals.get(pair.name) is some(deck) { return :unsent_removal(deck) }
-    spare = @placed_spares.get(pair.name) else return none
-    return if spare.deck == line.device.deck { none } else { :other_deck(spare) }
+    if @memory.unsent_removals.get(pair.name) is some(deck) { return :unsent_removal(deck) }
+    spares = @spares.get(pair.name) else return none
+    [spare] = spares else return :several_spares(spares)
+    is_placed = spare.deck != "" and @memory.last_decks.get(pair.name) != spare.deck
+    return if is_placed and spare.deck != line.device.deck { :other_deck(spare) } else { none }
   }
 
   Versions { agreed, in_table, in_decks } = pair.versions()

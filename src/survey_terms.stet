@@ -62,6 +62,26 @@ spec fn removes_safely(each: Decision, pairs: [Pair], sheet: Equipment, network:
     and (pair.lines.is_empty() or keeps_line or is_gone_from_table)
 }
 
+// A new line isn't one that the table has removed. If there's an addressless row for it to fill in,
+// there's only one, and the line doesn't replace a deck that was typed there since the row was
+// used.
+spec fn adds_safely(pair: Pair, sheet: Equipment, memory: Memory) -> Bool {
+  if pair.agreed is none and pair.rows.is_empty() and pair.versions().in_decks is some(line) {
+    not memory.unsent_removals.has(pair.name)
+      and if sheet.spares.get(pair.name) is some(spares) {
+        spares.size == 1 and every spare in spares {
+          spare.deck == ""
+            or spare.deck == line.deck
+            or memory.last_decks.get(pair.name) == spare.deck
+        }
+      } else {
+        true
+      }
+  } else {
+    true
+  }
+}
+
 spec fn is_garbled_word(word: Str, side: Listing) -> Bool {
   any flaw in side.flaws { flaw.words.has(word) }
 }
@@ -105,10 +125,15 @@ spec fn is_true_of(
       and (pair.agreed?.deck == deck or pair.versions().merged().in_decks?.deck == deck)
     :other_deck(spare) => pair.agreed is none
       and pair.rows.is_empty()
-      and sheet.spares.get(pair.name) == spare
+      and sheet.spares.get(pair.name) is some(spares)
+      and spares.has(spare)
       and spare.deck != ""
       and pair.versions().in_decks is some(line)
       and line.deck != spare.deck
+    :several_spares(spares) => pair.agreed is none
+      and pair.rows.is_empty()
+      and sheet.spares.get(pair.name) == spares
+      and spares.size != 1
     :unsent_removal(deck) =>
       pair.agreed is none and pair.rows.is_empty() and memory.unsent_removals.get(pair.name) == deck
   }
