@@ -48,3 +48,11 @@ test "after a torn change, the devices that it changed are forgotten" {
   expect State.recover(folder).memory == Memory { agreed: [pump] }
   expect State.load(folder).memory == Memory { agreed: [pump] }
 }
+
+test "a change is undone if one of its files may not be replaced" {
+  folder = half_changed()
+  FileControl.swap_in.answer_next(:failed(:denied))
+  expect State.recover(folder) fails io.Error { reason: :denied, .. }
+  expect folder.read_text("a") == "old" and folder.read_text("b") == "old"
+  expect State.load(folder).memory == with_radar_at("10.0.0.1")
+}
