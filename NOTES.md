@@ -71,6 +71,7 @@
 - The watcher acts 0.3 seconds after the last save, retries a failed pass every 5 seconds, and
   looks again every minute. It exits with 2 if its folder is moved. Only one copy runs per folder.
 - An updated file keeps its permissions and its group. It keeps its owner if the watcher is root.
+- If one of an update's files may not be replaced, none is, and the review list names that file.
 - An update is finished or undone as a whole. If one of its files is saved before it's replaced and
   another after, neither can be done. Then both saves stay, what was replaced is copied to
   `rescued/`, the devices involved are treated as on a first pass, and the review list says so.

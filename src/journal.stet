@@ -13,7 +13,8 @@ pub Write is Json
 pub type Outcome =
   | done
   | undone  // Someone saved one of the files first, so they're all as people left them.
-  | torn    // One was saved before it was replaced and another after, so neither way is open.
+  | denied(path: Text)  // We may not replace this file, so they're all as people left them too.
+  | torn  // One was saved before it was replaced and another after, so neither way is open.
 
 const draft_prefix = ".twoshapes-draft-"
 
@@ -39,7 +40,8 @@ pub fn stage(folder: io.Folder, writes: [Write]) {
 // Finishes the staged change if it can, or else undoes it. After a crash or a failure, call it
 // again with the same writes.
 pub fn settle(folder: io.Folder, writes: [Write]) -> Outcome {
-  outcome = if finish(folder, writes) { Outcome.done } else { undo(folder, writes) }
+  reached = finish(folder, writes)
+  outcome = if reached is :done or undo(folder, writes) { reached } else { Outcome.torn }
 
   // An earlier run may have been killed between a trade and its sync.
   for parent in Set.of(writes.map(write => copy folder_of(write.path).trim_suffix("/"))) {
@@ -49,29 +51,38 @@ pub fn settle(folder: io.Folder, writes: [Write]) -> Outcome {
   outcome
 }
 
-fn finish(folder: io.Folder, writes: [Write]) -> Bool {
+// Goes as far as it can. Any outcome but `done` only holds once the change has been undone.
+fn finish(folder: io.Folder, writes: [Write]) -> Outcome {
   for index, write in writes {
     draft = draft_of(write, index)
     held = read_if_there(folder, draft)
     if held == write.was { continue }
-    if held != write.now or not trade_if(folder, write.path, draft, write.was) { return false }
+    if held != write.now { return :undone }
+    is_traded = trade_if(
+      folder, write.path, draft, write.was,
+    ) catch io.Error { reason: :denied, .. } {
+      return :denied(write.path)
+    }
+
+    if not is_traded { return :undone }
   }
 
-  true
+  :done
 }
 
-fn undo(folder: io.Folder, writes: [Write]) -> Outcome {
-  var outcome = Outcome.undone
+// Returns whether every file could be put back.
+fn undo(folder: io.Folder, writes: [Write]) -> Bool {
+  var is_whole = true
   for index, write in reverse writes {
     draft = draft_of(write, index)
     if read_if_there(folder, draft) == write.now { continue }
 
     // Without its draft, an old file can't be put back.
     is_lost = write.was is not none and not folder.exists(draft)
-    if is_lost or not trade_if(folder, write.path, draft, write.now) { outcome = :torn }
+    if is_lost or not trade_if(folder, write.path, draft, write.now) { is_whole = false }
   }
 
-  outcome
+  is_whole
 }
 
 // Trades a file for its draft if the file holds `expected`, and returns whether it did.

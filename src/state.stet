@@ -14,7 +14,15 @@ pub const folder_name = ".twoshapes"
 pub const rescued_folder = "rescued"
 const path = ".twoshapes/state.json"
 
-pub type State { pub readonly memory: Memory = Memory {}, pending: Pending? = none }
+pub type State {
+  pub readonly memory: Memory = Memory {},
+  pending: Pending? = none,
+
+  // The file that the last change wasn't allowed to replace. The next one tries it first, so that
+  // the other files aren't replaced and put back on every try.
+  denied: Text? = none,
+}
+
 pub State is Json { is_saved = true }
 
 // A change whose drafts are written, and which may be partly made.
@@ -53,10 +61,12 @@ pub fn State.carry_out(edit self, folder: io.Folder, plan: Plan, files: Files) {
   file_changes.sync_reachable(folder, files.keys())
   if plan.writes.is_empty() { return @save(folder, State { memory: plan.memory }) }
 
-  writes = plan.writes.map((file, now) => Write { path: file, was: files.get(file), now })
+  writes = plan.writes
+    .map((file, now) => Write { path: file, was: files.get(file), now })
+    .sorted_by(write => write.path != @denied)
   journal.stage(folder, writes)
   pending = Pending { writes, memory: plan.memory, log: plan.log }
-  @save(folder, State { memory: @memory, pending })
+  @save(folder, State { memory: @memory, pending, denied: none })
   @settle(folder)
 }
 
@@ -70,16 +80,18 @@ fn State.settle(edit self, folder: io.Folder) {
 
   memory = match outcome {
     :done => pending.memory
-    :undone => @memory
+    :undone | :denied(_) => @memory
     :torn => @memory.shared_with(pending.memory)
   }
 
-  @save(folder, State { memory })
+  denied: Text? = if outcome is :denied(file) { file } else { none }
+  @save(folder, State { memory, denied })
   if outcome is :done {
     for line in pending.log { Log.line("{system.unquoted_line(line)}") }
   }
 
   tidy(folder)
+  if denied is some(file) { fail folder.error(file, :denied) }
 }
 
 fn State.save(edit self, folder: io.Folder, take next: State) {
