@@ -503,3 +503,17 @@ test "the watcher outlasts a full disk" with scenarios {
     expect becomes_true(10s, () => text_of(bridge).contains("10.0.0.8"))
   })
 }
+
+test "saves to other files don't keep an edit waiting for more than a minute" with scenarios {
+  with_ship(() => {
+    _process = start_command("watch ship")
+    wait(2s)
+    change(sheet, "10.0.0.1", "10.0.0.8")
+    for _ in 0..305 {
+      wait(200ms)
+      write_file(hold, text_of(hold))
+    }
+
+    expect text_of(bridge).contains("10.0.0.8")
+  })
+}
