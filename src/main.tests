@@ -509,11 +509,25 @@ test "saves to other files don't keep an edit waiting for more than a minute" wi
     _process = start_command("watch ship")
     wait(2s)
     change(sheet, "10.0.0.1", "10.0.0.8")
-    for _ in 0..305 {
-      wait(200ms)
+
+    // A write's close goes unreported if its folder has been moved away by then.
+    if each(false, true) {
+      file = start_saving(mast, "# Mast\n")
+      wait(100ms)
+      io.rename("ship/decks", "delivery")
+      wait(100ms)
+      finish_saving(file, "")
+      io.remove("delivery/mast.hosts")
+      io.rename("delivery", "ship/decks")
+    }
+
+    gap_ms = each(200, 2000, 20_000, 29_000)
+    for _ in 0..61_000 / gap_ms {
+      wait(Duration.from_ms(gap_ms))
       write_file(hold, text_of(hold))
     }
 
+    wait(Duration.from_ms(61_000 % gap_ms))
     expect text_of(bridge).contains("10.0.0.8")
   })
 }
