@@ -69,7 +69,8 @@
   and its side lacks an agreed name or its last line has no ending.
 - A write to a replaced file doesn't wake the watcher, so it may take a minute to be rescued.
 - The watcher acts 0.3 seconds after the last save, retries a failed pass every 5 seconds, and
-  looks again every minute. It exits with 2 if its folder is moved. Only one copy runs per folder.
+  looks again every minute, even if saves keep coming, unless a file is still being written.
+- The watcher exits with 2 if its folder is moved. Only one copy runs per folder.
 - An updated file keeps its permissions and its group. It keeps its owner if the watcher is root.
 - If one of an update's files may not be replaced, none is, and the review list names that file.
 - An update is finished or undone as a whole. If one of its files is saved before it's replaced and

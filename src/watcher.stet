@@ -45,23 +45,31 @@ fn is_ignored(path: [u8], _is_folder: Bool) -> Bool {
   not is_watched
 }
 
-// Returns once changes have come and stopped again, or after `patience` if none come.
+// When each file that hasn't been closed since was last written, by path.
+type Unclosed = Map<Text, MonotonicTime>
+
+// Returns once changes have come and stopped again, or after `patience` if none come. Only a file
+// that's still being written keeps it waiting beyond `patience`.
 fn wait_for_saves(edit watch: TreeWatch, edit closes: Closes, patience: Duration) {
-  var timeout = patience, unclosed = Set<Text>()
+  start = Clock.monotonic()
+  var timeout = patience, unclosed = Unclosed()
   while tasks.limit_waits(timeout, () => watch.next_skipping(is_ignored)) is some(changes) {
     for change in changes { track(edit unclosed, edit closes, change) }
 
-    // A file can also change with no close, so this wait has to end too.
+    // A file can also change with no close, so the wait for one has to end too.
+    now = Clock.monotonic()
+    unclosed.retain((_, written) => now - written < ship.longest_pause)
+    if unclosed.is_empty() and now - start > patience { return }
     timeout = if unclosed.is_empty() { quiet_time } else { ship.longest_pause }
   }
 }
 
 // The system only tells us whether our own user's files are open, so the events are followed too.
-fn track(edit unclosed: Set<Text>, edit closes: Closes, change: Change) {
+fn track(edit unclosed: Unclosed, edit closes: Closes, change: Change) {
   path = system.decode_file_name(change.name)
   match change.kind {
     :written => {
-      unclosed.add(path)
+      unclosed[path] = Clock.monotonic()
       _ = closes.swap_remove(path)
     }
     :closed_after_write | :moved_here => {
