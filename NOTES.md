@@ -1,17 +1,30 @@
 # Notes
 
 ## Open questions about the spec
+- **What about an editor that saves over an update that it never reloaded?** Nothing in the file
+  tells that from changing the values back on purpose, so it counts as an edit. A spreadsheet that
+  was open all day thus undoes the technicians' changes, even where both changed the same field, and
+  only the log shows it. The program could leave a file alone while an editor's lock file is beside
+  it, but then a lock left by a crash would stop updates. Or every return to a recent value could
+  go to the review list, deliberate ones too.
 - **Which formats?** The brief names none. The table is CSV, and each deck has a hosts file.
 - **What makes two entries the same device?** A hosts file has no ids, so the name does. A new name
   at a vanished name's address is a rename. That's wrong if one save replaces a device with another
-  at the same address, and a save that changes both name and address is a removal and an addition.
+  at the same address. Changing both name and address is a removal and an addition, even in two
+  saves if the first hasn't gone across. If names are passed along, as when cam-1 becomes cam-2 and
+  cam-2 becomes cam-3, the details follow the names. An id in each line's comment would mend this.
+- **What about damage that looks like an edit?** A file that's closed half written, or a line that's
+  joined onto a comment, removes devices in spite of rule 6. A row that has lost a separator can
+  look like a new name or deck. The details stay, and mending the file puts it right. The
+  alternatives are to have removals confirmed, and to refuse short rows, which people often type.
+- **Should an alias that's another device's name be listed?** Aliases aren't compared, so that name
+  then has two addresses.
+- **Who should own a new deck's file?** It gets the program's user and umask, so technicians may be
+  unable to edit one that root made. It could copy the owner and permissions of another deck's.
 - **Should a removal remove?** That would lose what only the other side holds. So the row stays
   with a blank address, and a deck's line stays as a comment.
 - **Should a duplicate address be copied as well as listed?** It could take a working device off
   the network, so it's held back.
-- **What about an editor that saves over an update that it never reloaded?** Nothing in the file
-  tells that from changing the values back on purpose, so it counts as an edit. The log has the old
-  and new value of everything that's copied.
 - **How far should another user's file be trusted?** Unless the program is root, Linux won't say
   whether it's open, so rules 6 and 7 hold there only within two limits, which README.md gives. A
   save may stall for 30 seconds, and a replaced file may stay open for a week. Refusing such files
@@ -31,7 +44,7 @@
   across is written in lower case, and a spelling that's already there is left alone.
 - A name has ASCII letters, digits, `-`, `_` and dots, and at least one letter. A deck may have
   spaces too, and needs no letter. Both start with a letter or a digit.
-- A name or an alias can't end in an address, since that's how two lines look when they run together.
+- A name or an alias can't end in an address, as it would if two lines had run together.
 - A device has one name and one address. Further names on its line are aliases, which move with it,
   as its comment does. A comment on a line of its own stays where it is.
 - Loopback, multicast and unspecified addresses, such as localhost's, aren't devices, and nor are

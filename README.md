@@ -83,9 +83,11 @@ Deciding what becomes of each device (`decide` in src/survey.stet):
 - A device is only removed or renamed on one side if its name has gone from the other, that side has
   no garbled line or repeated name, and, for the deck files, its deck's file is there and not empty.
 - A device whose name is repeated, or on a garbled line, is left as it is. No line is written to a
-  missing or empty file that a device in the table has gone from.
+  missing or empty file that a device has gone from.
+- A new line is held if it has several addressless rows, if its row has been given another deck, or
+  if it's remembered as having left the table while its file was away.
 - Every device is merged in full, unless the address that it needs is taken, or it's held for one
-  of those reasons or because its addressless row names another deck.
+  of those reasons.
 
 Merging (src/merge.stet and src/duplicates.stet):
 - A change that only one side made reaches the other, whatever happened to the device's other
@@ -106,6 +108,10 @@ Around those:
 - That comments, aliases and columns survive and stay with their own device, that the review list
   names whatever is held back, and that a second pass changes nothing. Random edits to both sides
   test these, and those without clashes are compared with a plain list of devices.
+- That slips change nothing on the other side: rows in any order, a stray separator, and hosts lines
+  that have run together outside a comment. A lost separator is only tested to remove nothing.
+- That what's saved in the table while a deck's file is away still stands when it's back.
+- That an update is undone if a file may not be replaced. test/denied.sh tries real ones, as root.
 - That no save is lost, and that one in progress removes nothing. A simulated disk tries a kill, a
   power cut, a disk error, and someone saving or opening a file, at each file operation of a pass.
 - Other users' files, within the limits above. They're simulated, and test/others.sh tries real
