@@ -1,6 +1,7 @@
 // A ship whose files are in memory, for tests of the rules.
 import ./listing { Files }
 import ./plan { Plan }
+import ./review
 import ./survey { Memory, Survey }
 
 pub const sheet = "equipment.csv"
@@ -49,3 +50,5 @@ pub fn Ship.expect_no_change(edit self) {
   before = copy @files
   expect @sync() == [] and @files == before
 }
+
+pub fn Ship.review(self) -> Text { review.text(review.items(Survey.of(@memory, @files))) }
