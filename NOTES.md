@@ -70,6 +70,9 @@
 - A new name at an old address isn't a rename if the table has a row for each name.
 - A device with a mistyped line or a repeated name is left as it is. While a side has either, no
   removal or rename from that side goes across. Other edits do.
+- A last line with no ending is mistyped, even if it's a comment, while a name that was agreed to
+  be in its file has gone from its side. A name has gone if it's only on an addressless row, or on
+  a removed or mistyped line. A device that would be added after that line waits altogether.
 - A missing or empty deck file removes and renames nothing, and gets no new devices until it's back.
   One that has only a comment left does remove its devices. Renaming a file renames its deck.
 - If a device leaves the table while its file is missing or empty, and its line then turns up again,

@@ -17,16 +17,32 @@ pub type Decks {
   paths: Map<Text, Text> = Map(),           // by deck
   removed: Map<Text, List<Entry>> = Map(),  // the lines that are marked as removed, by name
   filled: Set<Text> = Set(),                // the decks whose files aren't blank
+  pub readonly cut: Set<Text> = Set(),      // the decks whose files may be cut short
   pub readonly listing: Listing = Listing {},
 }
 
-pub fn Decks.parse(files: Files) -> Decks {
+pub fn Decks.parse(files: Files, agreed: [Device] = []) -> Decks {
   var decks = Decks {}
   for path, bytes in files {
     if is_deck_file(path) { decks.read_file(path, bytes) }
   }
 
+  decks.find_cuts(agreed)
   decks
+}
+
+// A file may be cut short if its last line has no ending, and one of its devices is in no file.
+fn Decks.find_cuts(edit self, agreed: [Device]) {
+  for deck, missing in @listing.missing(agreed).group_by(was => was.deck) {
+    path = @paths.get(deck) else continue
+    lines = @files[path].lines
+    if lines.last() is some(last) and last.ending.is_empty() {
+      place = Place { file: path, number: lines.size }
+      flaw = flaw_of(hosts.unmarked(last.text) else last.text, place, listing.no_ending)
+      @listing.mark_cut(flaw, missing)
+      @cut.add(deck)
+    }
+  }
 }
 
 fn Decks.read_file(edit self, path: Str, bytes: [u8]) {
@@ -63,17 +79,22 @@ fn Decks.read_line(edit self, line: [u8], deck: Str, place: Place) {
   }
 
   found = hosts.read_device(line, deck) catch problem {
-    // A carriage return may be meant to end a line, and so a comment.
-    words = line.split('\r')
-      .list()
-      .flat_map(part => hosts.words(part).map(word => word.utf8_lossy().lower_ascii()))
-    addresses = words.flat_map(word => device.addresses_within(word))
-    @listing.flaws.push(Flaw { place, problem: problem.text, words, addresses })
-    return
+    return @listing.flaws.push(flaw_of(line, place, problem.text))
   }
 
   if found is some(listed) { @listing.entries.push(Entry { device: listed, place }) }
 }
+
+fn flaw_of(line: [u8], place: Place, problem: Str) -> Flaw {
+  // A carriage return may be meant to end a line, and so a comment.
+  words = line.split('\r')
+    .list()
+    .flat_map(part => hosts.words(part).map(word => word.utf8_lossy().lower_ascii()))
+  Flaw { place, problem, words, addresses: words.flat_map(word => device.addresses_within(word)) }
+}
+
+// Returns the deck of the removed line that's used again if this name comes back.
+pub fn Decks.removed_from(self, name: Str) -> Text? { (try @removed.get(name)).last()?.device.deck }
 
 // Whether the deck has a file with anything in it, even just a comment.
 pub fn Decks.has_file(self, deck: Str) -> Bool { @filled.has(deck) }

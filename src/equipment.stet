@@ -15,6 +15,7 @@ pub type Equipment {
   has_byte_order_mark: Bool,
   is_utf8: Bool,
   header: Header,
+  pub readonly is_cut: Bool = false,
   pub readonly listing: Listing = Listing {},
   pub readonly spares: Map<Text, List<Spare>> = Map(),  // by name
 }
@@ -38,7 +39,7 @@ fn Header.column(self, field: Field) -> Size {
 
 fn unreadable(problem: Str) -> Unreadable { Unreadable { file: file_name, problem } }
 
-pub fn Equipment.parse(bytes: [u8]) -> Equipment {
+pub fn Equipment.parse(bytes: [u8], agreed: [Device] = []) -> Equipment {
   if bytes.has(0) {
     fail unreadable("it isn't plain text, so save it as CSV in UTF-8")
   }
@@ -56,8 +57,9 @@ pub fn Equipment.parse(bytes: [u8]) -> Equipment {
     header,
   }
 
-  var reader = csv.reader(text, header.separator)
+  var reader = csv.reader(text, header.separator), unended: (Size, List<Text>)? = none
   while reader.next() catch e { fail unreadable("line {e.line}: {e.kind.message()}") } {
+    if not text.ends_with("\n") { unended = (reader.row_number, reader.row) }
     if is_comment(reader.row) { continue }
     if reader.row_number > header.row and reader.row.any(cell => cell.contains(hidden_quote)) {
       fail unreadable("line {reader.line}: a quote is out of place")
@@ -66,7 +68,17 @@ pub fn Equipment.parse(bytes: [u8]) -> Equipment {
     equipment.read_row(reader.row_number, reader.row)
   }
 
+  if unended is some((row, cells)) { equipment.find_cut(row, cells, agreed) }
   equipment
+}
+
+// The table may be cut short if this last row has no ending, and one of its devices has gone.
+fn Equipment.find_cut(edit self, row: Size, cells: [Text], agreed: [Device]) {
+  missing = @listing.missing(agreed)
+  if missing.is_empty() { return }
+  flaw = @header.flaw(row, if is_comment(cells) { [] } else { cells }, listing.no_ending)
+  @listing.mark_cut(flaw, missing)
+  @is_cut = true
 }
 
 fn is_comment(cells: [Text]) -> Bool { cells[0].starts_with("# ") }
@@ -130,11 +142,17 @@ fn Equipment.read_row(edit self, row: Size, cells: [Text]) {
   // A device's row gets up among the titles when the headings are sorted in with the rest.
   if row <= @header.row {
     is_device = (@header.read_device(cells) catch _ { none }) is not none
-    if is_device { @add_flaw(row, cells, "it's above the headings") }
+    if is_device {
+      @listing.flaws.push(@header.flaw(row, cells, "it's above the headings"))
+    }
+
     return
   }
 
-  found = @header.read_device(cells) catch problem { return @add_flaw(row, cells, problem.text) }
+  found = @header.read_device(cells) catch problem {
+    return @listing.flaws.push(@header.flaw(row, cells, problem.text))
+  }
+
   if found is some(listed) {
     @listing.entries.push(Entry { device: listed, place: Place { file: file_name, number: row } })
   } else if device.parse_name(cells[@header.name].trim()) is some(name) {
@@ -143,13 +161,13 @@ fn Equipment.read_row(edit self, row: Size, cells: [Text]) {
   }
 }
 
-fn Equipment.add_flaw(edit self, row: Size, cells: [Text], problem: Str) {
-  @listing.flaws.push(Flaw {
+fn Header.flaw(self, row: Size, cells: [Text], problem: Str) -> Flaw {
+  Flaw {
     place: Place { file: file_name, number: row },
     problem,
     words: cells.map(cell => cell.trim().lower_ascii()),
-    addresses: @header.addresses_in(cells),
-  })
+    addresses: @addresses_in(cells),
+  }
 }
 
 // A stray or a lost separator shifts the cells, so none of them can be trusted.

@@ -6,11 +6,33 @@ pub data Place { file: Text, number: Size }
 
 pub data Entry { device: Device, place: Place }
 
-// A line that should be a device but isn't. `words` are what it holds, in lower case, and
-// `addresses` are those that its device may have.
-pub data Flaw { place: Place, problem: Text, words: List<Text>, addresses: List<Text> }
+// A line that should be a device but isn't. `words` are the names that it may be for, in lower
+// case, and `addresses` are those that its device may have.
+pub data Flaw {
+  place: Place,
+  problem: Text,
+  words: List<Text>,
+  addresses: List<Text>,
+  is_cut: Bool = false,
+}
+
+pub const no_ending = "it has no line ending, so the file may be cut short"
 
 pub data Listing { entries: List<Entry> = [], flaws: List<Flaw> = [] }
+
+// Returns the agreed devices whose names have gone from this side.
+pub fn Listing.missing(self, agreed: [Device]) -> List<Device> {
+  names = Set.of(@entries.map(entry => entry.device.name))
+  agreed.filter(was => not names.has(was.name))
+}
+
+// Counts a file's last line as mistyped, whatever it was read as. The `missing` devices may have
+// been in the part that was cut off, so it stands for them too.
+pub fn Listing.mark_cut(edit self, last: Flaw, missing: [Device]) {
+  @entries.retain(entry => entry.place != last.place)
+  @flaws.retain(flaw => flaw.place != last.place)
+  @flaws.push(Flaw { ..last, words: last.words + missing.map(was => was.name), is_cut: true })
+}
 
 pub type Edit = add(Device) | change(Entry, Device) | remove(Entry)
 

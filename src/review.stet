@@ -52,7 +52,7 @@ pub fn items(found: Survey) -> List<Item> {
           "Remove this line, or give it an address in the table again.",
         )
       )
-      some(:mistyped | :maybe_listed) => if is_pending { waiting.push(called) }
+      some(:mistyped | :maybe_listed | :after_cut) => if is_pending { waiting.push(called) }
       some(:lost_file(deck)) => if is_pending { lost.get_or_insert(deck, []).push(called) }
     }
   }
@@ -71,7 +71,11 @@ pub fn items(found: Survey) -> List<Item> {
     list.push(Item {
       headline: "Not understood: {locate(flaw.place)}",
       details: [flaw.problem],
-      advice: "Mend it, or start it with \"# \" to make it a comment.",
+      advice: if flaw.is_cut {
+        "Put the whole file back, or end this line."
+      } else {
+        "Mend it, or start it with \"# \" to make it a comment."
+      },
     })
   }
 

@@ -11,12 +11,15 @@ test "the order of the table's rows changes nothing" (seed: u32) {
   var ship = Ship.sample(), rng = random.new(Int(seed))
   var rows = "MV Emma,,,\n# horn,10.0.0.5,bridge,\n{ship.text(sheet)}".lines().map(row => copy row)
   rng.shuffle(edit rows)
-  ship.write(sheet, rows.join("\n"))
+  ending = each("", "\n")
+  ship.write(sheet, rows.join("\n") + ending)
   ship.expect_no_change()
 
   header = rows.find("name,address,deck,maker") else panic("it was only moved")
   misplaced = rows[..header].count(row => row.contains("10.") and not row.starts_with("#"))
-  expect ship.review_items().count(item => item.headline.starts_with("Not understood")) == misplaced
+  cut = if misplaced > 0 and ending.is_empty() { 1 } else { 0 }
+  expect ship.review_items().count(item => item.headline.starts_with("Not understood"))
+    == misplaced + cut
 }
 
 // Returns a ship and its one device's row. The columns are in any order, and some may be blank.

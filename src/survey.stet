@@ -38,6 +38,7 @@ pub type Hold =
   | mistyped  // A flawed line has its name.
   | maybe_listed  // Its name has left a side, but a flawed or repeated line there may be for it.
   | lost_file(deck: Text)  // It was in a file that's now missing or empty, or it's going there.
+  | after_cut  // It would be added to a file that may be cut short, which would end its last line.
   | other_deck(Spare)  // It's new in the deck files, and its spare row has been given another deck.
   | several_spares(List<Spare>)  // It's new in the deck files, and could be any of these rows.
   | unsent_removal(deck: Text)  // Its line is back, but it left the table while its file was lost.
@@ -50,8 +51,8 @@ pub data Survey { equipment: Equipment, decks: Decks, decisions: List<Decision>,
 pub fn Survey.of(memory: Memory, files: Files) -> Survey {
   table_bytes = files.get(equipment.file_name)
     else fail Unreadable { file: equipment.file_name, problem: "it's missing" }
-  sheet = Equipment.parse(table_bytes)
-  network = Decks.parse(files)
+  sheet = Equipment.parse(table_bytes, memory.agreed)
+  network = Decks.parse(files, memory.agreed)
 
   spares = Set.of(sheet.spares.keys())
   pairs = pairing.pair_up(
@@ -65,8 +66,7 @@ pub fn Survey.of(memory: Memory, files: Files) -> Survey {
 // Whether an agreed name is missing from this file's side, as it would be from half a save.
 pub fn Survey.lacks_a_name(self, path: Str) -> Bool {
   side = if path == equipment.file_name { @equipment.listing } else { @decks.listing }
-  names = Set.of(side.entries.map(entry => entry.device.name))
-  @decisions.any(each => each.pair.agreed is some(was) and not names.has(was.name))
+  not side.missing(@decisions.filter_map(each => each.pair.agreed)).is_empty()
 }
 
 fn Memory.after(self, decisions: [Decision], spares: Set<Text>, network: Decks) -> Memory {
@@ -150,6 +150,11 @@ fn decide(pairs: [Pair], sheet: Equipment, network: Decks, memory: Memory) -> Li
     }
   }
 
+  // Nothing is added after a line that may be cut short, which would make it look whole.
+  claim every each in result {
+    not adds_after_cut(each.pair.versions(), each.after, sheet, network)
+  }
+
   // A device with a repeated name or a garbled line is left as it is.
   claim every each in result {
     if each.pair.rows.size > 1
@@ -186,8 +191,26 @@ fn decide(pairs: [Pair], sheet: Equipment, network: Decks, memory: Memory) -> Li
   }
 
   doubts = Doubts.of(sheet, network, pairs, memory)
-  holds = pairs.map(pair => doubts.hold(pair))
+  holds = pairs.map(pair => doubts.hold(pair) else cut_hold(pair, sheet, network))
   merge_around(pairs, holds, doubts.flawed_addresses)
+}
+
+fn cut_hold(pair: Pair, sheet: Equipment, network: Decks) -> Hold? {
+  if not sheet.is_cut and network.cut.is_empty() { return none }
+  versions = pair.versions()
+  if adds_after_cut(versions, versions.merged(), sheet, network) { :after_cut } else { none }
+}
+
+// A spare row, and a removed line on the same deck, are used again where they are.
+fn adds_after_cut(before: Versions, after: Versions, sheet: Equipment, network: Decks) -> Bool {
+  adds_row = after.in_table is some(row)
+    and sheet.is_cut
+    and before.in_table is none
+    and not sheet.spares.has(row.name)
+  adds_line = after.in_decks is some(line)
+    and network.cut.has(line.deck)
+    and (before.in_decks?.deck else network.removed_from(line.name)) != line.deck
+  adds_row or adds_line
 }
 
 // Merges the devices that aren't held, and keeps them off the addresses of those that are.
