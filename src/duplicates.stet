@@ -22,6 +22,7 @@ pub fn merge_all(devices: [Versions], reserved: [Text]) -> List<Versions> {
   claim every i in 0..devices.size {
     merge.keeps_edits(devices[i].agreed, devices[i].in_table, result[i].in_table)
       and merge.keeps_edits(devices[i].agreed, devices[i].in_decks, result[i].in_decks)
+      and merge.keeps_disputed(devices[i], result[i])
   }
 
   // Each device is merged in full, unless the address that it needs is still another's afterward.
@@ -114,6 +115,7 @@ fn merge_avoiding(before: Versions, contested: Set<Text>) -> Versions {
   // A new device waits altogether. Any other still gets its name and its deck.
   if transfer.replaced is none { return before }
   Versions {
+    ..after,
     agreed: with_address_of(before.agreed, after.agreed),
     in_table: with_address_of(before.in_table, after.in_table),
     in_decks: with_address_of(before.in_decks, after.in_decks),

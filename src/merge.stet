@@ -3,11 +3,18 @@ import ./device { Device, Field }
 
 // A device as the two sides last agreed on it, and as each has it now. None means that it isn't on
 // the network there.
-pub data Versions { agreed: Device?, in_table: Device?, in_decks: Device? }
+pub data Versions {
+  agreed: Device?,
+  in_table: Device?,
+  in_decks: Device?,
+  disputed: List<Field> = [],  // A difference in these may come from an old copy, and not an edit.
+}
 
-// Returns the value that both sides should have, or none if they changed it differently.
-fn merge_value(agreed: Str, in_table: Str, in_decks: Str) -> Str? {
-  if in_table == in_decks or in_decks == agreed { return in_table }
+// Returns the value that both sides should have, or none if they clash.
+fn merge_value(agreed: Str, in_table: Str, in_decks: Str, is_disputed: Bool) -> Str? {
+  if in_table == in_decks { return in_table }
+  if is_disputed { return none }
+  if in_decks == agreed { return in_table }
   if in_table == agreed { return in_decks }
   none
 }
@@ -29,17 +36,20 @@ pub fn everywhere(device: Device?) -> Versions {
 
 pub fn Versions.merged(self) -> Versions {
   // A change that only one side made reaches the other, whether it adds, edits or removes.
-  claim if @in_decks == @agreed {
+  claim if @in_decks == @agreed and @disputed.is_empty() {
     result.in_table == @in_table and result.in_decks == @in_table
   }
 
-  claim if @in_table == @agreed {
+  claim if @in_table == @agreed and @disputed.is_empty() {
     result.in_table == @in_decks and result.in_decks == @in_decks
   }
 
   // So does a change to one field, whatever happened to the others.
   claim every field: Field {
-    if @agreed is some(agreed) and @in_table is some(row) and @in_decks is some(line) {
+    if @agreed is some(agreed)
+        and @in_table is some(row)
+        and @in_decks is some(line)
+        and not @disputed.has(field) {
       result.in_table is some(new_row)
         and result.in_decks is some(new_line)
         and (line.get(field) != agreed.get(field) or new_line.get(field) == row.get(field))
@@ -50,26 +60,30 @@ pub fn Versions.merged(self) -> Versions {
   // Nobody's edit is overwritten or removed, so in a clash both values stay.
   claim keeps_edits(@agreed, @in_table, result.in_table)
   claim keeps_edits(@agreed, @in_decks, result.in_decks)
+  claim keeps_disputed(self, result)
 
   // What the sides agree on is remembered.
   claim if result.in_table == result.in_decks { result.agreed == result.in_table }
 
   if @agreed is some(agreed) and @in_table is some(row) and @in_decks is some(line) {
     merged = Merged {
-      name: merge_value(agreed.name, row.name, line.name),
-      address: merge_value(agreed.address, row.address, line.address),
-      deck: merge_value(agreed.deck, row.deck, line.deck),
+      name: merge_value(agreed.name, row.name, line.name, @disputed.has(:name)),
+      address: merge_value(agreed.address, row.address, line.address, @disputed.has(:address)),
+      deck: merge_value(agreed.deck, row.deck, line.deck, @disputed.has(:deck)),
     }
 
     return Versions {
       agreed: merged.over(agreed),
       in_table: merged.over(row),
       in_decks: merged.over(line),
+      disputed: @disputed,
     }
   }
 
   // The device was added or removed, so it's merged as a whole.
-  if @in_table == @in_decks or @in_decks == @agreed { return everywhere(@in_table) }
+  if @in_table == @in_decks { return everywhere(@in_table) }
+  if not @disputed.is_empty() { return self }
+  if @in_decks == @agreed { return everywhere(@in_table) }
   if @in_table == @agreed { return everywhere(@in_decks) }
   self
 }
@@ -83,6 +97,15 @@ pub spec fn keeps_edits(agreed: Device?, saved: Device?, after: Device?) -> Bool
     }
   } else {
     saved == agreed or after == saved
+  }
+}
+
+// Whether each side keeps its own value of each disputed field. So the device isn't added to a side
+// or removed from one either.
+pub spec fn keeps_disputed(before: Versions, after: Versions) -> Bool {
+  every field in before.disputed {
+    after.in_table?.get(field) == before.in_table?.get(field)
+      and after.in_decks?.get(field) == before.in_decks?.get(field)
   }
 }
 

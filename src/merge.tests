@@ -35,3 +35,25 @@ test "two different additions clash" {
   versions = Versions { agreed: none, in_table: radar(), in_decks: radar("10.0.0.3") }
   expect versions.merged() == versions
 }
+
+test "a disputed field keeps both values, and doesn't hold up another field" {
+  versions = Versions {
+    ..everywhere(radar()),
+    in_table: radar("10.0.0.2", "mast"),
+    disputed: [:address],
+  }
+
+  expect versions.merged()
+    == Versions { ..versions, agreed: radar(deck: "mast"), in_decks: radar(deck: "mast") }
+}
+
+test "a device with a disputed field is neither added nor removed" {
+  versions = Versions {
+    agreed: each(radar(), none),
+    in_table: none,
+    in_decks: radar(),
+    disputed: [:deck],
+  }
+
+  expect versions.merged() == versions
+}

@@ -1,5 +1,5 @@
 // Finds which rows and which lines are the same device.
-import ./device { Device }
+import ./device { Device, Field }
 import ./listing { Entry }
 import ./merge { Versions }
 
@@ -9,10 +9,16 @@ pub data Pair {
   agreed: Device? = none,
   rows: List<Entry> = [],
   lines: List<Entry> = [],
+  disputed: List<Field> = [],
 }
 
 pub fn Pair.versions(self) -> Versions {
-  Versions { agreed: @agreed, in_table: @rows.first()?.device, in_decks: @lines.first()?.device }
+  Versions {
+    agreed: @agreed,
+    in_table: @rows.first()?.device,
+    in_decks: @lines.first()?.device,
+    disputed: @disputed,
+  }
 }
 
 pub fn Pair.entries(self) -> List<Entry> { @rows + @lines }

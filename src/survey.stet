@@ -127,7 +127,7 @@ fn decide(pairs: [Pair], sheet: Equipment, network: Decks, memory: Memory) -> Li
   claim result.size == pairs.size
   claim every i in 0..pairs.size { result[i].pair == pairs[i] }
 
-  // Nobody's edit is overwritten or removed.
+  // Nobody's edit is overwritten or removed, and nor is a disputed value.
   claim every each in result { keeps_edits(each) }
 
   // An address that's written to either side is on no other row or line, even a garbled one.
@@ -334,7 +334,7 @@ fn has_left(agreed: Device?, here: Device?, there: Device?) -> Bool {
 
 // Returns the deck that a device was on, if it has left the deck files.
 fn deck_left(pair: Pair) -> Text? {
-  Versions { agreed, in_table, in_decks } = pair.versions()
+  Versions { agreed, in_table, in_decks, .. } = pair.versions()
   if has_left(agreed, in_decks, in_table) { agreed?.deck } else { none }
 }
 
@@ -359,7 +359,7 @@ fn Doubts.hold(self, pair: Pair) -> Hold? {
     return if is_placed and spare.deck != line.device.deck { :other_deck(spare) } else { none }
   }
 
-  Versions { agreed, in_table, in_decks } = pair.versions()
+  Versions { agreed, in_table, in_decks, .. } = pair.versions()
   if @has_doubtful_rows and has_left(agreed, in_table, in_decks) { return :maybe_listed }
   if @has_doubtful_lines and has_left(agreed, in_decks, in_table) { return :maybe_listed }
   none

@@ -5,6 +5,7 @@ spec fn keeps_edits(each: Decision) -> Bool {
   before = each.pair.versions()
   merge.keeps_edits(before.agreed, before.in_table, each.after.in_table)
     and merge.keeps_edits(before.agreed, before.in_decks, each.after.in_decks)
+    and merge.keeps_disputed(before, each.after)
 }
 
 spec fn is_garbled(address: Str, side: Listing) -> Bool {
