@@ -38,6 +38,7 @@
 5. The watcher never gives a device an address that another device has.
 6. A garbled line, a missing file or a save in progress never takes a device off the other side.
 7. No save of mine is lost, even if the watcher is writing just then, is killed or loses power.
+8. No save silently undoes or replaces a change in an unseen update, as README.md defines that.
 
 ## Other rules
 - Names and decks are compared without case, and addresses (IPv4 or IPv6) by value. What's copied
@@ -57,7 +58,17 @@
   its last cells, unless that leaves its address blank with an address in an earlier cell.
 - On the first pass, each side gets the devices that only the other has, and any difference is a
   clash. A deck that has no file gets one.
-- A clash ends when the sides are made the same, or when one goes back to the agreed value.
+- A clash ends when the sides are made the same, or when one goes back to the agreed value. Only
+  the first ends a clash with an old copy, and it does so field by field.
+- While such a clash lasts, the device is neither added to a side nor removed from one. It's listed
+  once, with the first file that lacked its update.
+- A line that an update moves is a change to both of its files. An old copy of the one that it left
+  makes a duplicate name as well as a clash.
+- An old copy's device is known by a name that an unseen update replaced, even at a new address. If
+  the copy gives it a new name at an old address, that's a removal and an addition.
+- A line that's cut from a file and pasted elsewhere in the same pass can keep its update.
+- A missing, empty or cut file, or a mistyped line, neither keeps a device's removal nor undoes its
+  other changes, until it's mended.
 - A removal clashes with an edit on the other side. So does a new line whose addressless row was
   given another deck.
 - A new line waits if the table has several addressless rows of its name.

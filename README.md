@@ -23,8 +23,18 @@ log every change on standard error. To build it, run `stet release -o out/twosha
 A device that's removed from one side keeps its details on the other. Its row's address is cleared,
 or its line is marked `#removed#`, and either is used again if the name comes back.
 
-Reload a file that has changed under your editor: saving an old copy counts as changing its values
-back. NOTES.md has the other open questions, and the finer rules.
+NOTES.md has the finer rules.
+
+## Old copies
+Reload a file that has changed under your editor. No file can prove that it's an old copy, so the
+program follows one rule.
+- An *update* is all that one pass writes to one file that already existed. Each of its *changes* is
+  a device's new name, address or deck, its removal, or its addition with all three values.
+- An update is *seen* once someone's save of that file keeps any of its changes, or any of a later
+  update's.
+- If a save undoes or alters a change in an unseen update, that edit isn't carried across. Both
+  values stay, and the device is listed as a clash until the sides are made the same. The save's
+  other edits go across, even that device's other fields.
 
 ## Files that belong to other users
 Run `twoshapes` as root, or as the owner of the files, if you can. It then asks Linux whether each

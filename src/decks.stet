@@ -12,6 +12,11 @@ pub fn is_deck_file(path: Str) -> Bool {
   name.ends_with(extension) and not name.starts_with(".") and not name.has('/')
 }
 
+// Returns none unless this is a deck file with a name that a deck can have.
+pub fn deck_of(path: Str) -> Text? {
+  device.parse_deck(try (try path.strip_prefix("{folder_name}/")).strip_suffix(extension))
+}
+
 pub type Decks {
   files: Map<Text, Hosts> = Map(),          // by path
   paths: Map<Text, Text> = Map(),           // by deck
@@ -50,8 +55,7 @@ fn Decks.read_file(edit self, path: Str, bytes: [u8]) {
     fail Unreadable { file: path, problem: "it isn't plain text, so save it in UTF-8" }
   }
 
-  stem = path.trim_prefix("{folder_name}/").trim_suffix(extension)
-  deck = device.parse_deck(stem) else fail Unreadable {
+  deck = deck_of(path) else fail Unreadable {
     file: path,
     problem: "a deck's name can only have ASCII letters and digits, and then spaces, -, _ and dots",
   }

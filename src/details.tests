@@ -116,6 +116,7 @@ test "details stay with their own device through renames, moves, trades and retu
     }
 
     _ = ship.sync()
+    ship.see_updates()
     expect ship.text(sheet) == table_of(units)
     for deck in decks {
       lines = ship.text(path_of(deck)).lines().map(line => "{line}\n")

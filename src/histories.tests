@@ -111,11 +111,6 @@ fn unseen_steps(history: [Version], path: Str, saved: Devices) -> (Int, List<Ste
   (seen, steps.filter(step => step.pass > seen))
 }
 
-fn last_name(history: [Version], number: Int) -> Text {
-  last = history.last_where(version => version.devices.has(number)) else panic("it had a step")
-  last.devices[number].name
-}
-
 fn try_old_copy(edit rng: random.Rng) {
   var ship = Ship {}
   is_table = rng.below(2) == 0  // the side that saves the old copy
@@ -129,12 +124,15 @@ fn try_old_copy(edit rng: random.Rng) {
     [paths_of(false)[rng.below(3)]]
   }
 
-  // The copy may have an edit of its own. A new name is only followed at the agreed address.
+  // The copy may have an edit of its own. A new name is another device unless it's at the agreed
+  // address, and the old name has gone from its side.
   var saved = copy history[age].devices
   (edited, field) = (rng.below(numbers), Field.all[rng.below(if is_table { 3 } else { 2 })])
+  is_repeated = not is_whole_side and latest.devices.get(edited)?.deck != saved.get(edited)?.deck
   has_edit = saved.get(edited) is some(one)
     and paths.any(path => is_in(path, one))
-    and (field is not :name or latest.devices.get(edited)?.address == one.address)
+    and (field is not :name
+      or (latest.devices.get(edited)?.address == one.address and not is_repeated))
     and with_field(one, field, new_device(100)) != one
   if has_edit {
     saved[edited] = with_field(saved[edited], field, new_device(100))
@@ -165,15 +163,21 @@ fn try_old_copy(edit rng: random.Rng) {
 
   var expected = copy latest.devices
   if has_edit and edit expected.get(edited) is some(one) {
-    is_repeated = not is_whole_side and one.deck != saved[edited].deck
-    if not is_repeated and not unseen.any(step => step.number == edited and step.changes(field)) {
-      one = with_field(one, field, saved[edited])
+    own_steps = unseen.filter(step => step.number == edited)
+    if not is_repeated and not own_steps.any(step => step.changes(field)) {
+      // A device whose name differs waits while its side has a repeated line.
+      is_held = one.name != saved[edited].name and ship.review().contains("Duplicate name")
+      if is_held {
+        expect ship.review().contains("may be meant for these\n    {one.name}, renamed")
+      }
+
+      if not is_held { one = with_field(one, field, saved[edited]) }
     }
   }
 
   expect Set.of(others) == Set.of(expected.values()) and others.size == expected.size
   for step in unseen {
-    name = expected.get(step.number)?.name else last_name(history, step.number)
+    name = expected.get(step.number)?.name else saved[step.number].name
     expect ship.review().contains("was saved without an update to {name}\n")
   }
 

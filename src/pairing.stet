@@ -1,6 +1,6 @@
 // Finds which rows and which lines are the same device.
 import ./device { Device, Field }
-import ./listing { Entry }
+import ./listing { Entry, Place }
 import ./merge { Versions }
 
 // One device's rows in the table and lines in the deck files. Either should have one at most.
@@ -38,6 +38,10 @@ pub spec fn Pair.is_called(self, name: Str) -> Bool {
     or any line in @lines { line.device.name == name }
 }
 
+// The pair that an entry belongs to, going by a name that its device used to have. Unless that
+// `is_sure`, a rename at the entry's address comes first.
+pub data Lead { name: Text, is_sure: Bool }
+
 // Every entry and every agreed device is in exactly one of the pairs, and entries of the same name
 // are always in the same one. `spares` are the names of the table's rows that have no address,
 // and `newcomers` are those of devices that an earlier pass saw, but couldn't add to both sides.
@@ -47,6 +51,7 @@ pub fn pair_up(
   lines: [Entry],
   spares: Set<Text>,
   newcomers: [Text],
+  leads: Map<Place, Lead>,
 ) -> List<Pair> {
   // No row or line is overlooked, so none of their addresses can be taken for a free one.
   claim every row in rows {
@@ -66,6 +71,8 @@ pub fn pair_up(
   // If the table has a row for each name, they're two devices, and one took the other's address.
   in_table.retain((_, was) => not spares.has(was))
   in_decks.retain((now, _) => not spares.has(now))
+  follow_leads(edit in_table, rows, leads)
+  follow_leads(edit in_decks, lines, leads)
 
   (row_names, line_names) = (count_names(rows), count_names(lines))
   var pairs = Map.of(agreed, was => (was.name, Pair { name: was.name, agreed: was }))
@@ -84,6 +91,13 @@ pub fn pair_up(
 
 // A renamed device's agreed name, by its new one.
 type Renames = Map<Text, Text>
+
+fn follow_leads(edit renames: Renames, entries: [Entry], leads: Map<Place, Lead>) {
+  for entry in entries {
+    lead = leads.get(entry.place) else continue
+    if lead.is_sure or not renames.has(entry.device.name) { renames[entry.device.name] = lead.name }
+  }
+}
 
 // A rename isn't followed to a name that the other side has for something else.
 fn pair_name(name: Str, here: Renames, there: Renames, names_there: Map<Text, Int>) -> Text {

@@ -36,6 +36,7 @@ test "an address that goes to another row's device isn't a rename" {
   expect ship.text(bridge).contains("#removed# 10.0.0.1 radar x-band # May\n")
   expect ship.text(bridge).ends_with("\n10.0.0.1        sonar\n")
 
+  ship.see_updates()
   ship.replace(bridge, " sonar", " radar")
   _ = ship.sync()
   expect ship.text(sheet).contains("radar,10.0.0.1,bridge,Furuno\nsonar,,bridge,\n")

@@ -2,6 +2,7 @@
 import ./device { Device, Field }
 import ./equipment
 import ./listing { Edit, Entry, Files }
+import ./old_copies { Change }
 import ./survey { Decision, Memory, Survey }
 
 pub data Plan {
@@ -22,7 +23,37 @@ pub fn Plan.of(found: Survey, files: Files) -> Plan {
 
   log = table_edits.map(step => "table: {describe(step)}")
     + deck_edits.map(step => "decks: {describe(step)}")
-  Plan { writes, memory: found.memory, log }
+
+  var memory = copy found.memory, updates = changes_by_file(found)
+  for path, bytes in writes {
+    if files.has(path) {
+      memory.ledger.record(path, bytes, updates.swap_remove(path) else [])
+    } else {
+      _ = memory.ledger.unseen.swap_remove(path.lower_ascii())  // A new file has no old copies.
+    }
+  }
+
+  Plan { writes, memory, log }
+}
+
+fn changes_by_file(found: Survey) -> Map<Text, List<Change>> {
+  var by_file = Map<Text, List<Change>>()
+  for each in found.decisions {
+    (name, before, after) = (each.next_name(), each.pair.versions(), each.after)
+    if before.in_table != after.in_table {
+      by_file.get_or_insert(equipment.file_name, [])
+        .push(Change { name, was: before.in_table, now: after.in_table })
+    }
+
+    if before.in_decks != after.in_decks {
+      for deck in Set.of([before.in_decks, after.in_decks].filter_map(line => line?.deck)) {
+        by_file.get_or_insert(found.decks.path_of(deck), [])
+          .push(Change { name, was: before.in_decks, now: after.in_decks })
+      }
+    }
+  }
+
+  by_file
 }
 
 // Returns the edits to the table, and those to the deck files.

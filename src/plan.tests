@@ -58,7 +58,9 @@ test "a removal that's undone leaves every file as it was" {
   ship.replace(path, line, "")
   expect ship.sync().size == 1
   ship.write(path, before)
-  expect ship.sync().size == 1 and ship == Ship.sample()
+  expect ship.sync().size == 1
+  ship.see_updates()
+  expect ship == Ship.sample()
 }
 
 test "another spelling of the same value isn't a change" {

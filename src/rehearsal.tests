@@ -51,4 +51,12 @@ pub fn Ship.expect_no_change(edit self) {
   expect @sync() == [] and @files == before
 }
 
+// Someone reloads each file and saves it with a comment, which is then taken out again.
+pub fn Ship.see_updates(edit self) {
+  before = copy @files
+  for path, _ in before { @append(path, "# Seen") }
+  @expect_no_change()
+  @files = before
+}
+
 pub fn Ship.review(self) -> Text { review.text(review.items(Survey.of(@memory, @files))) }

@@ -18,6 +18,16 @@ pub fn items(found: Survey) -> List<Item> {
     versions = pair.versions()
     is_pending = versions.in_table != versions.in_decks
     called = pair.names().join(", renamed ")
+    old_copy = found.memory.ledger.clashes.get(decision.next_name())
+    if old_copy is some(saved) and not pair.entries().is_empty() {
+      headline = "Clash: {saved.file} was saved without an update to {decision.next_name()}"
+      list.push(about(pair.entries(), headline, "Make both sides the same."))
+
+      // That stands in for any other clash. Only the device's other edits can be waiting.
+      is_in_doubt = decision.hold is some(:mistyped | :maybe_listed)
+      if decision.hold is none or (is_in_doubt and versions.merged() == versions) { continue }
+    }
+
     match decision.hold {
       none => if clash(pair) is some(headline) {
         list.push(about(pair.entries(), "Clash: {headline}", "Make both sides the same."))
@@ -113,10 +123,14 @@ fn duplicate_addresses(decisions: [Decision], flaws: [Flaw]) -> List<Item> {
   var by_address = Map<Text, Users>(), waiting = Set<Text>()
   for decision in decisions {
     if decision.hold is some(:mistyped | :maybe_listed) { waiting.add(decision.pair.name) }
-    for entry in decision.pair.entries() {
-      edit users = by_address.get_or_insert(entry.device.address, Users {})
-      users.names.add(decision.pair.name)
-      users.entries.push(entry)
+    for side in [decision.pair.rows[..], decision.pair.lines[..]] {
+      for entry in side {
+        edit users = by_address.get_or_insert(entry.device.address, Users {})
+
+        // After an old copy, one side may have a device under both its old name and its new one.
+        users.names.add(if side.size > 1 { entry.device.name } else { decision.pair.name })
+        users.entries.push(entry)
+      }
     }
   }
 

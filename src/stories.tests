@@ -1,6 +1,7 @@
 // Random edits to both sides, judged by the rules in NOTES.md. The files are read here in a plain
 // way of their own, and there are few names, addresses and decks, so that edits often collide.
 import random
+import ./listing { Files }
 import ./rehearsal { Ship, hold, sheet }
 import ./review
 import ./survey { Memory, Survey }
@@ -48,7 +49,7 @@ fn with_address(side: [Written]) -> List<Listed> {
 }
 
 fn devices(side: [Written]) -> List<Listed> {
-  with_address(side).filter(one => names.has(one.name))
+  with_address(side).filter(one => not one.name.ends_with("!"))
 }
 
 fn comment_lines(ship: Ship) -> List<Text> {
@@ -175,11 +176,14 @@ fn sync_and_judge(edit ship: Ship) {
   expect_same_owners(old_lines, new_lines, devices(old_rows), before.memory)
   expect not has_new_duplicate(with_address(old_rows), with_address(new_rows))
   expect not has_new_duplicate(with_address(old_lines), with_address(new_lines))
+  expect_listed(ship)
+}
 
-  (rows, lines) = (devices(new_rows), devices(new_lines))
+fn expect_listed(ship: Ship) {
+  (rows, lines) = (devices(all_rows(ship)), devices(all_lines(ship)))
   list = review.text(review.items(Survey.of(ship.memory, ship.files)))
   for one in rows + lines {
-    if not rows.has(one) or not lines.has(one) { expect names_in(list).has(one.name) }
+    if not rows.has(one) or not lines.has(one) { expect list.contains(one.name) }
   }
 
   for side in [rows, lines] {
@@ -197,8 +201,6 @@ fn sync_and_judge(edit ship: Ship) {
   }
 }
 
-fn names_in(list: Str) -> List<Text> { names.filter(name => list.contains(name)) }
-
 test "the rules hold after any edits" (seed: u32) {
   var rng = random.new(Int(seed))
   for _ in 0..5 {
@@ -206,6 +208,34 @@ test "the rules hold after any edits" (seed: u32) {
     for step in 0..24 {
       edit_at_random(edit ship, edit rng, "note-{step}")
       if rng.below(3) == 0 { sync_and_judge(edit ship) }
+    }
+  }
+}
+
+test "a second pass does nothing, and differences are listed, after old copies and cuts" (
+  seed: u32,
+) {
+  var rng = random.new(Int(seed))
+  for _ in 0..5 {
+    var ship = Ship.sample(), copies: List<Files> = [ship.files]
+    for step in 0..24 {
+      edit_at_random(edit ship, edit rng, "note-{step}")
+      files = copies[rng.below(copies.size)]
+      path = files.keys()[rng.below(files.size)]
+      if rng.below(6) == 0 { ship.files[path] = files[path] }
+      if rng.below(2) == 0 { continue }
+
+      whole = ship.files[path]
+      is_cut = path != sheet and rng.below(6) == 0
+      if is_cut { ship.files[path].truncate(rng.below(whole.size + 1)) }
+      _ = ship.sync()
+      if is_cut {
+        ship.files[path] = whole
+        _ = ship.sync()
+      }
+
+      expect_listed(ship)
+      copies.push(ship.files)
     }
   }
 }

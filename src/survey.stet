@@ -6,9 +6,10 @@ import ./decks { Decks }
 import ./device { Device }
 import ./duplicates
 import ./equipment { Equipment, Spare }
-import ./listing { Entry, Files, Flaw, Listing, Unreadable }
+import ./listing { Entry, Files, Flaw, Listing, Place, Unreadable }
 import ./merge { Versions }
-import ./pairing { Pair }
+import ./old_copies { Ledger }
+import ./pairing { Lead, Pair }
 
 // All that's remembered from one pass to the next.
 pub data Memory {
@@ -28,6 +29,9 @@ pub data Memory {
 
   // The decks that such devices were on, until their files are back.
   lost_decks: List<Text> = [],
+
+  // The updates that nobody is known to have seen, and the clashes with saves that lacked one.
+  ledger: Ledger = Ledger {},
 }
 
 pub Memory is Json
@@ -45,6 +49,14 @@ pub type Hold =
 
 pub data Decision { pair: Pair, hold: Hold?, after: Versions }
 
+// The name of the device's pair in the next pass. A removed device that's back under an older name
+// goes by that one, since its last is free for another.
+pub fn Decision.next_name(self) -> Text {
+  if @after.agreed is some(now) { return now.name }
+  if @pair.agreed is not none { return @pair.name }
+  (@pair.rows.first() else @pair.lines.first())?.device.name else @pair.name
+}
+
 // `memory` is what to remember once the decisions have been carried out.
 pub data Survey { equipment: Equipment, decks: Decks, decisions: List<Decision>, memory: Memory }
 
@@ -54,13 +66,46 @@ pub fn Survey.of(memory: Memory, files: Files) -> Survey {
   sheet = Equipment.parse(table_bytes, memory.agreed)
   network = Decks.parse(files, memory.agreed)
 
-  spares = Set.of(sheet.spares.keys())
-  pairs = pairing.pair_up(
-    memory.agreed, sheet.listing.entries, network.listing.entries, spares, memory.newcomers,
-  )
+  (pairs, ledger) = pair_and_judge(memory, files, sheet, network)
   decisions = decide(pairs, sheet, network, memory)
-  next = memory.after(decisions, spares, network)
+  next = memory.after(decisions, Set.of(sheet.spares.keys()), network, ledger)
   Survey { equipment: sheet, decks: network, decisions, memory: next }
+}
+
+// Returns the pairs, each with the fields that an old copy has put in dispute.
+fn pair_and_judge(
+  memory: Memory,
+  files: Files,
+  sheet: Equipment,
+  network: Decks,
+) -> (List<Pair>, Ledger) {
+  agreed_names = Set.of(memory.agreed.map(was => was.name))
+  strangers = sheet.listing.entries.filter(row => not agreed_names.has(row.device.name))
+    + network.listing.entries.filter(line => not agreed_names.has(line.device.name))
+
+  // An old copy may have a device under a name that it has since lost. Such a name is free for
+  // another device once its update is seen, or if it makes no clash, so each step may part a pair.
+  var ledger = copy memory.ledger
+  leads = ledger.all_leads(strangers)
+  var pairs = memory.pair_up(sheet, network, leads)
+  ledger.forget_seen(pairs, files, sheet, network)
+  if not leads.is_empty() {
+    pairs = memory.pair_up(sheet, network, ledger.all_leads(strangers))
+    ledger.find_clashes(pairs, files, sheet, network)
+    pairs = memory.pair_up(sheet, network, ledger.clash_leads(strangers))
+  }
+
+  ledger.find_clashes(pairs, files, sheet, network)
+  for edit pair in pairs {
+    if ledger.clashes.get(pair.name) is some(clash) { pair.disputed = clash.fields }
+  }
+
+  (pairs, ledger)
+}
+
+fn Memory.pair_up(self, sheet: Equipment, network: Decks, leads: Map<Place, Lead>) -> List<Pair> {
+  (rows, lines) = (sheet.listing.entries, network.listing.entries)
+  pairing.pair_up(@agreed, rows, lines, Set.of(sheet.spares.keys()), @newcomers, leads)
 }
 
 // Whether an agreed name is missing from this file's side, as it would be from half a save.
@@ -69,7 +114,13 @@ pub fn Survey.lacks_a_name(self, path: Str) -> Bool {
   not side.missing(@decisions.filter_map(each => each.pair.agreed)).is_empty()
 }
 
-fn Memory.after(self, decisions: [Decision], spares: Set<Text>, network: Decks) -> Memory {
+fn Memory.after(
+  self,
+  decisions: [Decision],
+  spares: Set<Text>,
+  network: Decks,
+  take ledger: Ledger,
+) -> Memory {
   var last_decks = copy @last_decks
   last_decks.retain((name, _) => spares.has(name))
   for each in decisions {
@@ -85,10 +136,29 @@ fn Memory.after(self, decisions: [Decision], spares: Set<Text>, network: Decks) 
   agreed = decisions.filter_map(each => each.after.agreed).sorted_by(each => each.name[..])
   newcomers = decisions
     .filter(each => each.pair.agreed is none and each.after.agreed is none)
-    .map(each => each.pair.name)
-  var next = Memory { ..self, agreed, newcomers: newcomers.sorted(), last_decks }
+    .map(each => each.next_name())
+  var next = Memory { ..self, agreed, newcomers: newcomers.sorted(), last_decks, ledger }
+  var renames = Map<Text, Text>()
+  for each in decisions {
+    if each.next_name() != each.pair.name { renames[each.pair.name] = each.next_name() }
+  }
+
+  next.ledger.follow(renames)
+  next.drop_lost_clashes(decisions, network)
   next.track_unsent_removals(decisions, network)
   next
+}
+
+// A clash over a line that has gone with its whole file ends if that file is started afresh.
+fn Memory.drop_lost_clashes(edit self, decisions: [Decision], network: Decks) {
+  if @ledger.clashes.is_empty() { return }
+  listed = decisions.filter(each => not each.pair.entries().is_empty())
+  names = Set.of(listed.map(each => each.next_name()))
+  used_decks = Set.of(decisions.filter_map(each => each.after.in_decks?.deck))
+  @ledger.clashes.retain((name, clash) => {
+    deck = decks.deck_of(clash.file) else return true
+    names.has(name) or network.has_file(deck) or not used_decks.has(deck)
+  })
 }
 
 fn Memory.track_unsent_removals(edit self, decisions: [Decision], network: Decks) {

@@ -1,0 +1,311 @@
+// Keeps a save from undoing an update that its editor may never have loaded.
+//
+// An update is all that a pass writes to one file that already existed. It's seen once a save of
+// that file keeps any of its changes, or any of a later update's. Until then, an edit to what it
+// changed is a clash.
+import codec
+import json { Json }
+import sha256
+import ./decks { Decks }
+import ./device { Device, Field }
+import ./equipment { Equipment }
+import ./listing { Entry, Files, Place }
+import ./pairing { Lead, Pair }
+
+pub data Ledger {
+  unseen: Map<Text, Unseen> = Map(),  // by path, in lower case as decks are
+  clashes: Map<Text, Clash> = Map(),  // by the name of the device's pair
+}
+
+pub Ledger is Json
+
+// A file's unseen updates, oldest first. `digest` is of what it last held, to notice a save by.
+pub data Unseen { digest: Text, updates: List<List<Change>> }
+
+// What an update did to one device. `name` is its pair's, and follows later renames. A line that
+// moves is a change to both files.
+pub data Change { name: Text, was: Device?, now: Device? }
+
+// `file` was saved without an update to these fields. If the name is in dispute, those that each
+// side has for the device are kept too, since its address may change.
+pub data Clash {
+  file: Text,
+  fields: List<Field> = [],
+  row_names: List<Text> = [],
+  line_names: List<Text> = [],
+}
+
+fn Change.alters(self, field: Field) -> Bool { @was?.get(field) != @now?.get(field) }
+
+fn digest(bytes: [u8]) -> Text { codec.hex(sha256.sha256(bytes)) }
+
+// Notes that a pass replaces the file at `path` with `bytes`.
+pub fn Ledger.record(edit self, path: Str, bytes: [u8], take update: List<Change>) {
+  var updates = @unseen.swap_remove(path.lower_ascii())?.updates else []
+  if not update.is_empty() { updates.push(update) }
+  if not updates.is_empty() {
+    @unseen[path.lower_ascii()] = Unseen { digest: digest(bytes), updates }
+  }
+}
+
+// `renames` has the new name of each pair that gets one, by its old name.
+pub fn Ledger.follow(edit self, renames: Map<Text, Text>) {
+  if renames.is_empty() { return }
+
+  // What's left under a new name was about a device that has gone from both sides.
+  taken = Set.of(renames.values().filter(name => not renames.has(name)))
+  for _, edit unseen in @unseen {
+    for edit update in unseen.updates {
+      update.retain(change => not taken.has(change.name))
+      for edit change in update {
+        if renames.get(change.name) is some(name) { change.name = name }
+      }
+    }
+  }
+
+  var clashes = Map<Text, Clash>()
+  for was, clash in @clashes {
+    if not taken.has(was) { clashes[renames.get(was) else was] = clash }
+  }
+
+  @clashes = clashes
+  @drop_empty()
+}
+
+fn Ledger.drop_empty(edit self) {
+  for _, edit unseen in @unseen { unseen.updates.retain(update => not update.is_empty()) }
+  @unseen.retain((_, unseen) => not unseen.updates.is_empty())
+  @clashes.retain((_, clash) => not clash.fields.is_empty())
+}
+
+// Says which device each of these entries is, if it has a name that one in a clash goes by.
+pub fn Ledger.clash_leads(self, entries: [Entry]) -> Map<Place, Lead> {
+  var in_table = Map<Text, Text>(), in_decks = Map<Text, Text>(), leads = Map<Place, Lead>()
+  for owner, clash in @clashes {
+    for name in clash.row_names { in_table[name] = owner }
+    for name in clash.line_names { in_decks[name] = owner }
+  }
+
+  for entry in entries {
+    owners = if entry.place.file == equipment.file_name { in_table } else { in_decks }
+    if owners.get(entry.device.name) is some(name) {
+      leads[entry.place] = Lead { name, is_sure: true }
+    }
+  }
+
+  leads
+}
+
+// Does the same for names that an unseen update took out of the entry's file, too.
+pub fn Ledger.all_leads(self, entries: [Entry]) -> Map<Place, Lead> {
+  var leads = @clash_leads(entries)
+  if entries.is_empty() { return leads }
+
+  var last_changes = Map<(Text, Text), Change>()
+  for path, unseen in @unseen {
+    deck = decks.deck_of(path)
+    for update in unseen.updates {
+      for change in update {
+        was = change.was else continue
+        has_left = change.now?.name != was.name or (deck is not none and change.now?.deck != deck)
+        if has_left { last_changes[(path, was.name)] = change }
+      }
+    }
+  }
+
+  for entry in entries {
+    change = last_changes.get((entry.place.file.lower_ascii(), entry.device.name)) else continue
+    is_sure = change.was?.address == entry.device.address
+    _ = leads.get_or_insert(entry.place, Lead { name: change.name, is_sure })
+  }
+
+  leads
+}
+
+// Forgets the updates that a save shows to have been seen. `pairs` follow `all_leads`.
+pub fn Ledger.forget_seen(
+  edit self,
+  pairs: [Pair],
+  files: Files,
+  sheet: Equipment,
+  network: Decks,
+) {
+  index = Index.of(pairs)
+  for key, edit unseen in @unseen {
+    file = File.of(key, files, sheet, network)
+    saved = digest(files.get(file.path) else continue)
+    if saved == unseen.digest { continue }
+
+    seen = unseen.updates.find_last_where(
+      update => update.any(change => file.keeps(change, index.pair(change.name)))
+    )
+    if seen is some(last) { unseen.updates.remove_range(0, last + 1) }
+    unseen.digest = saved
+  }
+}
+
+// Starts a clash for each unseen change that its file lacks, and ends those whose sides are the
+// same. That doesn't wait for a save, since a cut line can also count again without one.
+pub fn Ledger.find_clashes(
+  edit self,
+  pairs: [Pair],
+  files: Files,
+  sheet: Equipment,
+  network: Decks,
+) {
+  index = Index.of(pairs)
+  var undone = Set<(Text, Text)>()  // by path and name
+  for key, unseen in @unseen {
+    file = File.of(key, files, sheet, network)
+    for name, changes in unseen.updates.flat_map(update => update).group_by(change => change.name) {
+      for field in file.undone_fields(changes, index.pair(name)) {
+        @clashes.get_or_insert(name, Clash { file: file.path }).fields.push_unique(field)
+        undone.add((file.path, name))
+      }
+    }
+  }
+
+  has_flaws = not sheet.listing.flaws.is_empty()
+    or not network.listing.flaws.is_empty()
+    or pairs.any(pair => pair.rows.size > 1 or pair.lines.size > 1)
+  for name, edit clash in @clashes {
+    pair = index.pair(name)
+
+    // A device that's on neither side may still be on a mistyped or repeated line, or in a lost
+    // file.
+    is_lost = decks.deck_of(clash.file) is some(deck) and not network.has_file(deck)
+    if pair.entries().is_empty() and (has_flaws or is_lost) { continue }
+    clash.fields.retain(field => values(pair.rows, field) != values(pair.lines, field))
+    if not pair.rows.is_empty() {
+      clash.row_names = clash.disputed_names(pair.rows, pair.agreed)
+    }
+
+    if not pair.lines.is_empty() {
+      clash.line_names = clash.disputed_names(pair.lines, pair.agreed)
+    }
+  }
+
+  // Once the other side has given way to an old copy, what that undid needs no more guarding.
+  for key, edit unseen in @unseen {
+    file = File.of(key, files, sheet, network)
+    for edit update in unseen.updates {
+      update.retain(change => {
+        clash = @clashes.get(change.name) else return true
+        is_settled = clash.fields.is_empty()
+          and (clash.file == file.path or undone.has((file.path, change.name)))
+        not is_settled or file.keeps(change, index.pair(change.name))
+      })
+    }
+  }
+
+  @drop_empty()
+}
+
+data Index { pairs: [Pair], positions: Map<Text, Int> }
+
+fn Index.of(pairs: [Pair]) -> Index {
+  var positions = Map<Text, Int>()
+  for at, pair in pairs { positions[pair.name] = at }
+  Index { pairs, positions }
+}
+
+fn Index.pair(self, name: Str) -> Pair {
+  if @positions.get(name) is some(at) { @pairs[at] } else { Pair { name } }
+}
+
+fn values(entries: [Entry], field: Field) -> Set<Text> {
+  Set.of(entries.map(entry => copy entry.device.get(field)))
+}
+
+fn Clash.disputed_names(self, entries: [Entry], agreed: Device?) -> List<Text> {
+  if agreed is not none and not @fields.has(:name) { return [] }
+  values(entries, :name).keys().filter(name => name != agreed?.name).sorted()
+}
+
+// One file, as it is now.
+data File {
+  path: Text,
+  deck: Text?,  // none for the table
+  is_missing: Bool,
+  is_partial: Bool,    // It's missing, empty or cut short.
+  garbled: Set<Text>,  // the names and addresses on its mistyped lines
+}
+
+fn File.of(key: Str, files: Files, sheet: Equipment, network: Decks) -> File {
+  deck = decks.deck_of(key)
+  (path, is_partial) = if deck is some(name) {
+    (network.path_of(name), not network.has_file(name) or network.cut.has(name))
+  } else {
+    (copy key, sheet.is_cut)
+  }
+
+  side = if deck is none { sheet.listing } else { network.listing }
+  flaws = side.flaws.filter(flaw => flaw.place.file == path)
+  garbled = Set.of(flaws.flat_map(flaw => flaw.words + flaw.addresses))
+  File { path, deck, is_missing: not files.has(path), is_partial, garbled }
+}
+
+fn File.is_for(self, listed: Device?) -> Bool {
+  listed is some(one) and (@deck is none or @deck == one.deck)
+}
+
+// Returns the device as this file has it. A line that has been cut from here is followed.
+fn File.versions_of(self, pair: Pair) -> List<Device> {
+  side = (if @deck is none { pair.rows } else { pair.lines }).map(entry => entry.device)
+  own = side.filter(one => @is_for(one))
+  if own.is_empty() and @is_for(pair.agreed) { side } else { own }
+}
+
+// Whether the device could be in a part of this file that can't be read.
+fn File.may_hide(self, change: Change) -> Bool {
+  @is_partial
+    or [change.was, change.now].any(
+      version => version is some(one) and (@garbled.has(one.name) or @garbled.has(one.address))
+    )
+}
+
+fn File.keeps(self, change: Change, pair: Pair) -> Bool {
+  saved = @versions_of(pair)
+  if not @is_for(change.now) {
+    return not saved.any(one => @is_for(one)) and not @may_hide(change)
+  }
+
+  was = change.was else return saved.any(one => one == change.now)
+
+  // If the old name is still at its address, the new one is some other device's.
+  has_old_name = saved.any(one => one.name == was.name and one.address == was.address)
+  Field.all.any(
+    field => change.alters(field)
+      and saved.any(one => one.get(field) == change.now?.get(field))
+      and not (field is :name and has_old_name)
+  )
+}
+
+// Returns the fields in which this file takes back any of these changes to one device.
+fn File.undone_fields(self, changes: [Change], pair: Pair) -> List<Field> {
+  last = changes.last() else return []
+  saved = @versions_of(pair)
+  belongs_here = @is_for(pair.agreed)
+  changed = Field.all.filter(field => changes.any(change => change.alters(field)))
+  if not @is_for(last.now) {
+    if saved.is_empty() or belongs_here { return [] }
+
+    // The device is back in a file that it was taken out of, and may have been renamed since.
+    has_old_name = saved.any(
+      one => one.name != pair.name and changes.any(change => change.was?.name == one.name)
+    )
+    return if has_old_name { changed + [Field.name] } else { changed }
+  }
+
+  // A value that the other side has given up needs no guarding.
+  standing = changed.filter(field => pair.agreed?.get(field) == last.now?.get(field))
+  if saved.is_empty() {
+    return if belongs_here and not @may_hide(last) { standing } else { [] }
+  }
+
+  // Renaming a file isn't a save, and renames its deck.
+  standing.filter(
+    field => saved.any(one => one.get(field) != last.now?.get(field))
+      and not (field is :deck and @is_missing)
+  )
+}
