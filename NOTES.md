@@ -62,6 +62,7 @@
   the first ends a clash with an old copy, and it does so field by field.
 - While such a clash lasts, the device is neither added to a side nor removed from one. It's listed
   once, with the first file that lacked its update.
+- A file has been saved if its bytes or its modification time have changed.
 - A line that an update moves is a change to both of its files. An old copy of the one that it left
   makes a duplicate name as well as a clash.
 - An old copy's device is known by a name that an unseen update replaced, even at a new address. If

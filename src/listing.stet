@@ -1,4 +1,5 @@
 // What one side's files say, in a form that's the same for both sides.
+import system
 import ./device { Device, Field }
 
 // A line of a deck file, or a row of the table as a spreadsheet numbers it.
@@ -49,3 +50,6 @@ pub fn Problem.invalid(field: Field, value: [u8]) -> Problem {
 
 // Contents by path, relative to the ship's folder.
 pub type Files = Map<Text, List<u8>>
+
+// When each was last written, by path.
+pub type Times = Map<Text, system.FileTime>

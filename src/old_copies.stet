@@ -6,10 +6,11 @@
 import codec
 import json { Json }
 import sha256
+import system
 import ./decks { Decks }
 import ./device { Device, Field }
 import ./equipment { Equipment }
-import ./listing { Entry, Files, Place }
+import ./listing { Entry, Files, Place, Times }
 import ./pairing { Lead, Pair }
 
 pub data Ledger {
@@ -19,8 +20,9 @@ pub data Ledger {
 
 pub Ledger is Json
 
-// A file's unseen updates, oldest first. `digest` is of what it last held, to notice a save by.
-pub data Unseen { digest: Text, updates: List<List<Change>> }
+// A file's unseen updates, oldest first. A save shows in its digest, or only in its time if it
+// leaves the bytes as they were.
+pub data Unseen { updates: List<List<Change>>, digest: Text, modified: system.FileTime? = none }
 
 // What an update did to one device. `name` is its pair's, and follows later renames. A line that
 // moves is a change to both files.
@@ -46,6 +48,12 @@ pub fn Ledger.record(edit self, path: Str, bytes: [u8], take update: List<Change
   if not updates.is_empty() {
     @unseen[path.lower_ascii()] = Unseen { digest: digest(bytes), updates }
   }
+}
+
+// Notes the time of the file that `record` was told of, so that our own write isn't taken for a
+// save.
+pub fn Ledger.stamp(edit self, path: Str, modified: system.FileTime?) {
+  if edit @unseen.get(path.lower_ascii()) is some(unseen) { unseen.modified = modified }
 }
 
 // `renames` has the new name of each pair that gets one, by its old name.
@@ -127,6 +135,7 @@ pub fn Ledger.forget_seen(
   edit self,
   pairs: [Pair],
   files: Files,
+  times: Times,
   sheet: Equipment,
   network: Decks,
 ) {
@@ -134,13 +143,14 @@ pub fn Ledger.forget_seen(
   for key, edit unseen in @unseen {
     file = File.of(key, files, sheet, network)
     saved = digest(files.get(file.path) else continue)
-    if saved == unseen.digest { continue }
+    if saved == unseen.digest and times.get(file.path) == unseen.modified { continue }
 
     seen = unseen.updates.find_last_where(
       update => update.any(change => file.keeps(change, index.pair(change.name)))
     )
     if seen is some(last) { unseen.updates.remove_range(0, last + 1) }
     unseen.digest = saved
+    unseen.modified = times.get(file.path)
   }
 }
 

@@ -4,7 +4,7 @@ import io
 import ./decks
 import ./equipment
 import ./journal
-import ./listing { Files, Unreadable }
+import ./listing { Files, Times, Unreadable }
 import ./plan { Plan }
 import ./review { Item }
 import ./state { State }
@@ -64,8 +64,8 @@ const max_rounds = 10
 fn Ship.update(self, closes: Closes) -> List<Item> {
   var saved = State.recover(@folder)
   for _ in 0..max_rounds {
-    (files, maybe_open) = @read_saved_files(closes) else continue
-    found = Survey.of(saved.memory, files)
+    (files, times, maybe_open) = @read_saved_files(closes) else continue
+    found = Survey.of(saved.memory, files, times)
     for path in maybe_open {
       if found.lacks_a_name(path) or not files[path].ends_with("\n") {
         fail Unreadable {
@@ -83,26 +83,27 @@ fn Ship.update(self, closes: Closes) -> List<Item> {
   fail Unreadable { file: "the files", problem: "they keep changing" }
 }
 
-// Returns the files, and the paths of those that may be only half saved. It's none if a file
-// changed meanwhile, so that what's returned was all there at one moment.
-fn Ship.read_saved_files(self, closes: Closes) -> (Files, List<Text>)? {
+// Returns the files, their times, and the paths of those that may be only half saved. It's none
+// if a file changed meanwhile, so that what's returned was all there at one moment.
+fn Ship.read_saved_files(self, closes: Closes) -> (Files, Times, List<Text>)? {
   files = @read_files()
-  var maybe_open = List<Text>()
+  var times = Times(), maybe_open = List<Text>()
   for path, _ in files {
+    details = try file_details.metadata_in(@folder, path)
+    times[path] = details.modified
     match @folder.is_open_for_writing(path) {
       some(true) => fail Unreadable {
         file: path,
         problem: "another program has it open for writing",
       }
       some(false) => {}
-      none => {
-        changed = (try file_details.metadata_in(@folder, path)).changed.moment()
-        if may_be_saving(changed, closes.get(path), Clock.now()) { maybe_open.push(path) }
+      none => if may_be_saving(details.changed.moment(), closes.get(path), Clock.now()) {
+        maybe_open.push(path)
       }
     }
   }
 
-  if @read_files() == files { (files, maybe_open) } else { none }
+  if @read_files() == files { (files, times, maybe_open) } else { none }
 }
 
 // A change that seems to be far in the future was made before the clock was put back.

@@ -65,7 +65,12 @@ pub fn State.carry_out(edit self, folder: io.Folder, plan: Plan, files: Files) {
     .map((file, now) => Write { path: file, was: files.get(file), now })
     .sorted_by(write => write.path != @denied)
   journal.stage(folder, writes)
-  pending = Pending { writes, memory: plan.memory, log: plan.log }
+  var memory = copy plan.memory
+  for index, write in writes {
+    memory.ledger.stamp(write.path, folder.stat(journal.draft_of(write, index))?.modified)
+  }
+
+  pending = Pending { writes, memory, log: plan.log }
   @save(folder, State { memory: @memory, pending, denied: none })
   @settle(folder)
 }

@@ -6,7 +6,7 @@ import ./decks { Decks }
 import ./device { Device }
 import ./duplicates
 import ./equipment { Equipment, Spare }
-import ./listing { Entry, Files, Flaw, Listing, Place, Unreadable }
+import ./listing { Entry, Files, Flaw, Listing, Place, Times, Unreadable }
 import ./merge { Versions }
 import ./old_copies { Ledger }
 import ./pairing { Lead, Pair }
@@ -60,13 +60,13 @@ pub fn Decision.next_name(self) -> Text {
 // `memory` is what to remember once the decisions have been carried out.
 pub data Survey { equipment: Equipment, decks: Decks, decisions: List<Decision>, memory: Memory }
 
-pub fn Survey.of(memory: Memory, files: Files) -> Survey {
+pub fn Survey.of(memory: Memory, files: Files, times: Times = Map()) -> Survey {
   table_bytes = files.get(equipment.file_name)
     else fail Unreadable { file: equipment.file_name, problem: "it's missing" }
   sheet = Equipment.parse(table_bytes, memory.agreed)
   network = Decks.parse(files, memory.agreed)
 
-  (pairs, ledger) = pair_and_judge(memory, files, sheet, network)
+  (pairs, ledger) = pair_and_judge(memory, files, times, sheet, network)
   decisions = decide(pairs, sheet, network, memory)
   next = memory.after(decisions, Set.of(sheet.spares.keys()), network, ledger)
   Survey { equipment: sheet, decks: network, decisions, memory: next }
@@ -76,6 +76,7 @@ pub fn Survey.of(memory: Memory, files: Files) -> Survey {
 fn pair_and_judge(
   memory: Memory,
   files: Files,
+  times: Times,
   sheet: Equipment,
   network: Decks,
 ) -> (List<Pair>, Ledger) {
@@ -88,7 +89,7 @@ fn pair_and_judge(
   var ledger = copy memory.ledger
   leads = ledger.all_leads(strangers)
   var pairs = memory.pair_up(sheet, network, leads)
-  ledger.forget_seen(pairs, files, sheet, network)
+  ledger.forget_seen(pairs, files, times, sheet, network)
   if not leads.is_empty() {
     pairs = memory.pair_up(sheet, network, ledger.all_leads(strangers))
     ledger.find_clashes(pairs, files, sheet, network)
