@@ -133,3 +133,18 @@ test "a new line that could be either of two rows is listed, until one gets its 
   ship.replace(sheet, "fan,,,New", "fan,10.0.0.5,hold,New")
   expect review_of(ship) == "Nothing to review.\n"
 }
+
+test "an alias that's another device's name is listed" {
+  var ship = Ship.sample()
+  ship.replace(bridge, "x-band", "GYRO")
+  expect review_of(ship) == """
+    1 thing to review.
+
+    Duplicate name: gyro is also an alias of radar
+        decks/bridge.hosts line 2: radar (10.0.0.1, bridge)
+        equipment.csv row 3: gyro (10.0.0.2, bridge)
+        decks/bridge.hosts line 3: gyro (10.0.0.2, bridge)
+      Rename the device, or remove the alias.
+
+    """
+}
