@@ -1,3 +1,4 @@
+import random
 import ./rehearsal { Ship, bridge, hold, sheet }
 
 fn review_of(take ship: Ship) -> Text {
@@ -147,4 +148,30 @@ test "an alias that's another device's name is listed" {
       Rename the device, or remove the alias.
 
     """
+}
+
+test "just the aliases that are another device's name are listed, and nothing waits" (seed: u32) {
+  var rng = random.new(Int(seed)), ship = Ship.sample(), expected = List<Text>()
+
+  // The first five are on the network, though horn and fan start on one side only.
+  words = ["radar", "gyro", "pump", "horn", "fan", "spare", "scrapped", "shared"]
+  ship.append(sheet, "horn,10.0.0.4,hold,\nspare,,hold,")
+  ship.append(hold, "10.0.0.5 fan\n#removed# 10.0.0.6 scrapped gyro\n# 10.0.0.7 cam pump")
+  for (path, name) in [(bridge, "radar"), (bridge, "gyro"), (hold, "pump"), (hold, "fan")] {
+    aliases = List.filled_by(rng.below(4), _ => words[rng.below(words.size)])
+    typed = aliases.map(alias => if rng.below(2) == 0 { alias.upper_ascii() } else { copy alias })
+    line = ship.text(path).lines().first_where(line => line.words().get(1) == name)
+      else panic("it's there")
+    ship.replace(path, line, "{line.words().list()[..2].join(" ")} {typed.join("\t")} # not horn")
+    for alias in words[..5] {
+      if alias != name and aliases.has(alias) {
+        expected.push("Duplicate name: {alias} is also an alias of {name}")
+      }
+    }
+  }
+
+  ship.replace(sheet, "10.0.0.2", "10.0.0.9")
+  expect ship.sync().size == 3
+  expect items(Survey.of(ship.memory, ship.files)).map(item => item.headline).sorted()
+    == expected.sorted()
 }
