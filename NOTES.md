@@ -17,8 +17,6 @@
   joined onto a comment, removes devices in spite of rule 6. A row that has lost a separator can
   look like a new name or deck. The details stay, and mending the file puts it right. The
   alternatives are to have removals confirmed, and to refuse short rows, which people often type.
-- **Should an alias that's another device's name be listed?** Aliases aren't compared, so that name
-  then has two addresses.
 - **Who should own a new deck's file?** It gets the program's user and umask, so technicians may be
   unable to edit one that root made. It could copy the owner and permissions of another deck's.
 - **Should a removal remove?** That would lose what only the other side holds. So the row stays
@@ -48,6 +46,8 @@
 - A name or an alias can't end in an address, as it would if two lines had run together.
 - A device has one name and one address. Further names on its line are aliases, which move with it,
   as its comment does. A comment on a line of its own stays where it is.
+- An alias that's another device's name is listed, and holds nothing back. Removed lines and
+  addressless rows don't count, and lines may share an alias.
 - Loopback, multicast and unspecified addresses, such as localhost's, aren't devices, and nor are
   255.255.255.255 and fe00::0. Their lines are left alone, and in the table they're mistakes.
 - The table's separator is a comma, a semicolon or a tab. Any encoding that extends ASCII is kept,

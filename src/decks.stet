@@ -97,6 +97,11 @@ fn flaw_of(line: [u8], place: Place, problem: Str) -> Flaw {
   Flaw { place, problem, words, addresses: words.flat_map(word => device.addresses_within(word)) }
 }
 
+// Returns the further names on a device's line, in lower case.
+pub fn Decks.aliases(self, line: Entry) -> List<Text> {
+  hosts.words(@line_at(line.place))[2..].map(word => word.utf8_lossy().lower_ascii())
+}
+
 // Returns the deck of the removed line that's used again if this name comes back.
 pub fn Decks.removed_from(self, name: Str) -> Text? { (try @removed.get(name)).last()?.device.deck }
 

@@ -69,6 +69,7 @@ pub fn items(found: Survey) -> List<Item> {
 
   flaws = found.equipment.listing.flaws + found.decks.listing.flaws
   list.append(duplicate_addresses(found.decisions, flaws))
+  list.append(duplicate_aliases(found))
   for deck, names in lost {
     list.push(Item {
       headline: "Missing or empty: {found.decks.path_of(deck)}",
@@ -150,6 +151,29 @@ fn duplicate_addresses(decisions: [Decision], flaws: [Flaw]) -> List<Item> {
     var item = about(users.entries, "Duplicate address: {address}", "Give each device its own.")
     for place in users.flaws { item.details.push("{locate(place)}: not understood") }
     list.push(item)
+  }
+
+  list
+}
+
+fn duplicate_aliases(found: Survey) -> List<Item> {
+  // All the entries of one name are in one pair.
+  var owners = Map<Text, Int>(), list = List<Item>()
+  for at, decision in found.decisions {
+    for row in decision.pair.rows { owners[row.device.name] = at }
+    for line in decision.pair.lines { owners[line.device.name] = at }
+  }
+
+  for at, decision in found.decisions {
+    for line in decision.pair.lines {
+      for alias in Set.of(found.decks.aliases(line)) {
+        owner = owners.get(alias) else continue
+        if owner == at { continue }
+        named = found.decisions[owner].pair.entries().filter(entry => entry.device.name == alias)
+        headline = "Duplicate name: {alias} is also an alias of {line.device.name}"
+        list.push(about([line] + named, headline, "Rename the device, or remove the alias."))
+      }
+    }
   }
 
   list
