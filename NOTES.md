@@ -17,8 +17,6 @@
   joined onto a comment, removes devices in spite of rule 6. A row that has lost a separator can
   look like a new name or deck. The details stay, and mending the file puts it right. The
   alternatives are to have removals confirmed, and to refuse short rows, which people often type.
-- **Who should own a new deck's file?** It gets the program's user and umask, so technicians may be
-  unable to edit one that root made. It could copy the owner and permissions of another deck's.
 - **Should a removal remove?** That would lose what only the other side holds. So the row stays
   with a blank address, and a deck's line stays as a comment.
 - **Should a duplicate address be copied as well as listed?** It could take a working device off
@@ -100,6 +98,9 @@
   looks again every minute, even if saves keep coming, unless a file is still being written.
 - The watcher exits with 2 if its folder is moved. Only one copy runs per folder.
 - An updated file keeps its permissions and its group. It keeps its owner if the watcher is root.
+- A new deck file gets the permissions and group, and under root the owner, of the deck file whose
+  name sorts first, byte by byte. If there's none, or the group can't be given, it gets the
+  program's own user, group and umask.
 - If one of an update's files may not be replaced, none is, and the review list names that file.
 - An update is finished or undone as a whole. If one of its files is saved before it's replaced and
   another after, neither can be done. Then both saves stay, what was replaced is copied to

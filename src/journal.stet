@@ -3,6 +3,7 @@
 // Each new version is first written as a draft beside its file. The two then trade places in one
 // step, so whatever was replaced can be looked at, and traded back if it's a save that we hadn't
 // seen. What a draft holds also shows how far a change got before a crash.
+import file_details
 import io
 import json { Json }
 
@@ -28,13 +29,29 @@ pub fn read_if_there(folder: io.Folder, path: Str) -> List<u8>? {
   folder.read(path) catch io.Error { reason: :missing, .. } { none }
 }
 
-// Writes the drafts. The caller has to save `writes` before it calls `settle`.
-pub fn stage(folder: io.Folder, writes: [Write]) {
+// Writes the drafts. The caller has to save `writes` before it calls `settle`. A new file
+// gets the access that `model` has.
+pub fn stage(folder: io.Folder, writes: [Write], model: Text? = none) {
   for index, write in writes {
     parent = folder_of(write.path).trim_suffix("/")
     if not parent.is_empty() { folder.make_folders(parent) }
-    folder.stage(write.path, write.now, at: draft_of(write, index))
+    draft = draft_of(write, index)
+    if write.was is none and model is some(path) and stage_like(folder, path, write.now, draft) {
+      continue
+    }
+
+    folder.stage(write.path, write.now, at: draft)
   }
+}
+
+// Writes a draft with the model's permissions and group, and under root its owner. Returns false,
+// and leaves no draft, if the group can't be given, since the permissions were meant for that one.
+fn stage_like(folder: io.Folder, model: Str, bytes: [u8], draft: Str) -> Bool {
+  folder.stage(model, bytes, at: draft)
+  group = file_details.metadata_in(folder, draft)?.group
+  if group == file_details.metadata_in(folder, model)?.group { return true }
+  folder.remove(draft)
+  false
 }
 
 // Finishes the staged change if it can, or else undoes it. After a crash or a failure, call it

@@ -385,6 +385,7 @@ fn share_decks(bridge_mode: Int) {
   for path in ["ship/decks/.a.hosts", "ship/decks/a.hosts~"] { write_file(path, "# Editor's\n") }
   file_details.chown(bridge, 1001, 2001)
   file_details.chmod(bridge, bridge_mode)
+  io.sync(bridge)  // Otherwise a power cut would take its access back.
   file_details.chown(hold, 1002, 2002)
   file_details.chmod(hold, 0o606)
 }

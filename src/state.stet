@@ -64,7 +64,7 @@ pub fn State.carry_out(edit self, folder: io.Folder, plan: Plan, files: Files) {
   writes = plan.writes
     .map((file, now) => Write { path: file, was: files.get(file), now })
     .sorted_by(write => write.path != @denied)
-  journal.stage(folder, writes)
+  journal.stage(folder, writes, model: files.keys().filter(file => decks.is_deck_file(file)).min())
   var memory = copy plan.memory
   for index, write in writes {
     memory.ledger.stamp(write.path, folder.stat(journal.draft_of(write, index))?.modified)
