@@ -33,6 +33,8 @@ echo '10.0.0.2 gyro' >&3
 exec 3>&-
 expect_sync 0
 test "$(cat err)" = 'table: changed radar: address 10.0.0.1 -> 10.0.0.9'
+echo '# Seen' >> ship/equipment.csv
+expect_sync 0
 
 # A line that's added to a file after it was replaced is rescued, with the file's permissions.
 chmod 640 ship/decks/bridge.hosts
