@@ -629,3 +629,107 @@ test "saves to other files don't keep an edit waiting for more than a minute" wi
     expect text_of(bridge).contains("10.0.0.8")
   })
 }
+
+fn table_with(radar: Str, gyro: Str, pump: Str) -> Text {
+  """
+    name,address,deck,maker
+    radar,{radar},bridge,Furuno
+    gyro,{gyro},bridge,Sperry
+    pump,{pump},hold,Grundfos
+    fan,10.0.0.5,hold,Novenco
+
+    """
+}
+
+// Runs a pass, and returns its review list.
+fn sync_listing(exit_code: Int, logs: Str = "") -> Text {
+  result = run_command("sync ship")
+  expect result.exit_code == exit_code and result.stderr.contains(logs)
+  result.stdout
+}
+
+test "one ship gets an alias, old copies of both sides and a cut file" with scenarios {
+  scenarios.run(main, autostart: false, () => {
+    write_file(sheet, table_with("10.0.0.1", "10.0.0.2", "10.0.0.3"))
+    write_file(bridge, "10.0.0.1 radar GYRO # May\n10.0.0.2 gyro # June\n")
+    write_file(hold, "10.0.0.3 pump\n10.0.0.5 fan\n")
+    expect sync_listing(1) == """
+      1 thing to review.
+
+      Duplicate name: gyro is also an alias of radar
+          decks/bridge.hosts line 1: radar (10.0.0.1, bridge)
+          equipment.csv row 3: gyro (10.0.0.2, bridge)
+          decks/bridge.hosts line 2: gyro (10.0.0.2, bridge)
+        Rename the device, or remove the alias.
+
+      """
+
+    write_file(bridge, "10.0.0.9 radar xband # May\n10.0.0.2 gyro # June\n10.0.0.4 horn")
+    expect sync_listing(0, logs: "horn") == "Nothing to review.\n"
+
+    write_file(sheet, table_with("10.0.0.8", "10.0.0.12", "10.0.0.3"))
+    expect sync_listing(1, logs: "10.0.0.12") == """
+      2 things to review.
+
+      Clash: equipment.csv was saved without an update to horn
+          decks/bridge.hosts line 3: horn (10.0.0.4, bridge)
+        Make both sides the same.
+
+      Clash: equipment.csv was saved without an update to radar
+          equipment.csv row 2: radar (10.0.0.8, bridge)
+          decks/bridge.hosts line 1: radar (10.0.0.9, bridge)
+        Make both sides the same.
+
+      """
+    expect text_of(bridge) == "10.0.0.9 radar xband # May\n10.0.0.12 gyro # June\n10.0.0.4 horn"
+    expect text_of(sheet) == table_with("10.0.0.8", "10.0.0.12", "10.0.0.3")
+
+    write_file(sheet, table_with("10.0.0.9", "10.0.0.12", "10.0.0.3"))
+    expect sync_listing(1) == """
+      1 thing to review.
+
+      Clash: equipment.csv was saved without an update to horn
+          decks/bridge.hosts line 3: horn (10.0.0.4, bridge)
+        Make both sides the same.
+
+      """
+    expect text_of(sheet) == table_with("10.0.0.9", "10.0.0.12", "10.0.0.3")
+
+    write_file(bridge, "10.0.0.19 radar xband # May\n10.0.0.12 gyro # June\n")
+    write_file(hold, "10.0.0.13 pump\n10.0.0.5 fan\n")
+    expect sync_listing(0, logs: "10.0.0.19") == "Nothing to review.\n"
+
+    write_file(sheet, table_with("10.0.0.18", "10.0.0.12", "10.0.0.13"))
+    expect sync_listing(0, logs: "10.0.0.18") == "Nothing to review.\n"
+    expect text_of(bridge).starts_with("10.0.0.18 radar ")
+
+    write_file(bridge, "10.0.0.19 radar xband # May\n10.0.0.12 gyro # July\n")
+    expect sync_listing(1) == """
+      1 thing to review.
+
+      Clash: decks/bridge.hosts was saved without an update to radar
+          equipment.csv row 2: radar (10.0.0.18, bridge)
+          decks/bridge.hosts line 1: radar (10.0.0.19, bridge)
+        Make both sides the same.
+
+      """
+    expect text_of(sheet) == table_with("10.0.0.18", "10.0.0.12", "10.0.0.13")
+
+    write_file(bridge, "10.0.0.18 radar xband # May\n10.0.0.12 gyro # July\n")
+    write_file(hold, "10.0.0.13 pu")
+    expect sync_listing(1) == """
+      2 things to review.
+
+      Not understood: decks/hold.hosts line 1
+          it has no line ending, so the file may be cut short
+        Put the whole file back, or end this line.
+
+      Waiting: a mistyped or repeated line may be meant for these
+          fan
+          pump
+        They'll be updated once it's mended.
+
+      """
+    expect text_of(sheet) == table_with("10.0.0.18", "10.0.0.12", "10.0.0.13")
+  })
+}
