@@ -38,6 +38,7 @@ pub fn Decks.parse(files: Files, agreed: [Device] = []) -> Decks {
 
 // A file may be cut short if its last line has no ending, and one of its devices is in no file.
 fn Decks.find_cuts(edit self, agreed: [Device]) {
+  if not @files.any((_, file) => file.lines.last()?.ending == "") { return }
   for deck, missing in @listing.missing(agreed).group_by(was => was.deck) {
     path = @paths.get(deck) else continue
     lines = @files[path].lines

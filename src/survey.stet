@@ -80,6 +80,7 @@ fn pair_and_judge(
   sheet: Equipment,
   network: Decks,
 ) -> (List<Pair>, Ledger) {
+  if memory.ledger == Ledger {} { return (memory.pair_up(sheet, network, Map()), Ledger {}) }
   agreed_names = Set.of(memory.agreed.map(was => was.name))
   strangers = sheet.listing.entries.filter(row => not agreed_names.has(row.device.name))
     + network.listing.entries.filter(line => not agreed_names.has(line.device.name))

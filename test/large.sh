@@ -33,3 +33,16 @@ grep -q '^10.1.0.1  *device-0$' ship/decks/deck-1.hosts
 sed -i 's/device-/unit-/' ship/decks/*.hosts
 "$PROGRAM" sync ship > out 2> log
 test "$(grep -c '^unit-\([0-9]*\),.*,SN\1$' ship/equipment.csv)" = 50000
+
+# An old copy of the table has every old name, and none of them goes across.
+sed -i 's/^unit-/device-/' ship/equipment.csv
+if "$PROGRAM" sync ship > out 2> log; then exit 1; fi
+test "$(grep -c '^Clash: equipment.csv was saved without' ship/review.txt)" = 50000
+
+# Nor does anything from a table that's cut off, while every line's alias is one device's name.
+truncate -s 100010 ship/equipment.csv
+sed -i 's/$/ unit-0/' ship/decks/*.hosts
+if "$PROGRAM" sync ship > out 2> log; then exit 1; fi
+test ! -s log
+grep -q 'it has no line ending' ship/review.txt
+test "$(grep -c '^Duplicate name: unit-0 is also an alias' ship/review.txt)" = 49999
