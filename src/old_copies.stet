@@ -175,25 +175,7 @@ pub fn Ledger.find_clashes(
     }
   }
 
-  has_flaws = not sheet.listing.flaws.is_empty()
-    or not network.listing.flaws.is_empty()
-    or pairs.any(pair => pair.rows.size > 1 or pair.lines.size > 1)
-  for name, edit clash in @clashes {
-    pair = index.pair(name)
-
-    // A device that's on neither side may still be on a mistyped or repeated line, or in a lost
-    // file.
-    is_lost = decks.deck_of(clash.file) is some(deck) and not network.has_file(deck)
-    if pair.entries().is_empty() and (has_flaws or is_lost) { continue }
-    clash.fields.retain(field => values(pair.rows, field) != values(pair.lines, field))
-    if not pair.rows.is_empty() {
-      clash.row_names = clash.disputed_names(pair.rows, pair.agreed)
-    }
-
-    if not pair.lines.is_empty() {
-      clash.line_names = clash.disputed_names(pair.lines, pair.agreed)
-    }
-  }
+  @compare_sides(index, sheet, network)
 
   // Once the other side has given way to an old copy, what that undid needs no more guarding.
   for key, edit unseen in @unseen {
@@ -209,6 +191,29 @@ pub fn Ledger.find_clashes(
   }
 
   @drop_empty()
+}
+
+// Takes each field that the sides now agree on out of its clash.
+fn Ledger.compare_sides(edit self, index: Index, sheet: Equipment, network: Decks) {
+  has_doubts = not sheet.listing.flaws.is_empty()
+    or not network.listing.flaws.is_empty()
+    or index.pairs.any(pair => pair.rows.size > 1 or pair.lines.size > 1)
+  for name, edit clash in @clashes {
+    pair = index.pair(name)
+
+    // A device that's on neither side may still be on a mistyped or repeated line, or in a lost
+    // file.
+    is_lost = decks.deck_of(clash.file) is some(deck) and not network.has_file(deck)
+    if pair.entries().is_empty() and (has_doubts or is_lost) { continue }
+    clash.fields.retain(field => values(pair.rows, field) != values(pair.lines, field))
+    if not pair.rows.is_empty() {
+      clash.row_names = clash.disputed_names(pair.rows, pair.agreed)
+    }
+
+    if not pair.lines.is_empty() {
+      clash.line_names = clash.disputed_names(pair.lines, pair.agreed)
+    }
+  }
 }
 
 data Index { pairs: [Pair], positions: Map<Text, Int> }
