@@ -224,7 +224,16 @@ fn decide(pairs: [Pair], sheet: Equipment, network: Decks, memory: Memory) -> Li
 
   // Nothing is added after a line that may be cut short, which would make it look whole.
   claim every each in result {
-    not adds_after_cut(each.pair.versions(), each.after, sheet, network)
+    if sheet.is_cut and each.after.in_table is some(row) {
+      not each.pair.rows.is_empty() or sheet.spares.has(row.name)
+    }
+  }
+
+  claim every each in result {
+    if each.after.in_decks is some(line) and network.cut.has(line.deck) {
+      each.pair.versions().in_decks?.deck == line.deck
+        or (each.pair.lines.is_empty() and network.removed_from(line.name) == line.deck)
+    }
   }
 
   // A device with a repeated name or a garbled line is left as it is.
