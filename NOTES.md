@@ -1,30 +1,13 @@
 # Notes
 
 ## Open questions about the spec
-- **What about an editor that saves over an update that it never reloaded?** Nothing in the file
-  tells that from changing the values back on purpose, so it counts as an edit. A spreadsheet that
-  was open all day thus undoes the technicians' changes, even where both changed the same field, and
-  only the log shows it. The program could leave a file alone while an editor's lock file is beside
-  it, but then a lock left by a crash would stop updates. Or every return to a recent value could
-  go to the review list, deliberate ones too.
-- **Which formats?** The brief names none. The table is CSV, and each deck has a hosts file.
-- **What makes two entries the same device?** A hosts file has no ids, so the name does. A new name
-  at a vanished name's address is a rename. That's wrong if one save replaces a device with another
-  at the same address. Changing both name and address is a removal and an addition, even in two
-  saves if the first hasn't gone across. If names are passed along, as when cam-1 becomes cam-2 and
-  cam-2 becomes cam-3, the details follow the names. An id in each line's comment would mend this.
-- **What about damage that looks like an edit?** A file that's closed half written, or a line that's
-  joined onto a comment, removes devices in spite of rule 6. A row that has lost a separator can
-  look like a new name or deck. The details stay, and mending the file puts it right. The
-  alternatives are to have removals confirmed, and to refuse short rows, which people often type.
-- **Should a removal remove?** That would lose what only the other side holds. So the row stays
-  with a blank address, and a deck's line stays as a comment.
-- **Should a duplicate address be copied as well as listed?** It could take a working device off
-  the network, so it's held back.
-- **How far should another user's file be trusted?** Unless the program is root, Linux won't say
-  whether it's open, so rules 6 and 7 hold there only within two limits, which README.md gives. A
-  save may stall for 30 seconds, and a replaced file may stay open for a week. Refusing such files
-  would remove both limits, but then only root could serve several users.
+- **Has a name gone if its row has only lost its address, or its line is mistyped?** The rule on cut
+  files takes it that it has, since a cut just before an address looks like clearing it. So in a
+  table with no last line ending, clearing an address waits until the line is ended.
+- **Is a save that changes no byte a save?** It's taken for one, by the file's modification time. So
+  `touch`, or copying the folder without its times, makes every update seen.
+- **How long should an update stay unseen?** No limit is given, so there's none. state.json grows by
+  about 170 bytes for each change to a file, until someone saves that file.
 
 ## What must always hold
 1. What I save on one side reaches the other, or the review list tells me why it hasn't.
@@ -36,12 +19,21 @@
 7. No save of mine is lost, even if the watcher is writing just then, is killed or loses power.
 8. No save silently undoes or replaces a change in an unseen update, as README.md defines that.
 
+For other users' files, 6 and 7 hold within two limits, which README.md explains: a save may stall
+for 30 seconds, and a replaced file may stay open for a week. Damage that looks like an edit counts
+as one, in spite of 6: a line that's joined onto a comment, a row that has lost a separator, and the
+cuts that README.md lists. The details stay, and mending the file puts it right.
+
 ## Other rules
 - Names and decks are compared without case, and addresses (IPv4 or IPv6) by value. What's copied
   across is written in lower case, and a spelling that's already there is left alone.
 - A name has ASCII letters, digits, `-`, `_` and dots, and at least one letter. A deck may have
   spaces too, and needs no letter. Both start with a letter or a digit.
 - A name or an alias can't end in an address, as it would if two lines had run together.
+- A device is known by its name. A new name at a vanished name's address is a rename, even if one
+  save replaced the device with another. Changing both name and address is a removal and an
+  addition, even in two saves if the first hasn't gone across. If names are passed along, as when
+  cam-1 becomes cam-2 and cam-2 becomes cam-3, the details follow the names.
 - A device has one name and one address. Further names on its line are aliases, which move with it,
   as its comment does. A comment on a line of its own stays where it is.
 - An alias that's another device's name is listed, and holds nothing back. Removed lines and
@@ -60,12 +52,11 @@
   the first ends a clash with an old copy, and it does so field by field.
 - While such a clash lasts, the device is neither added to a side nor removed from one. It's listed
   once, with the first file that lacked its update.
-- A file has been saved if its bytes or its modification time have changed.
 - A line that an update moves is a change to both of its files. An old copy of the one that it left
   makes a duplicate name as well as a clash.
 - An old copy's device is known by a name that an unseen update replaced, even at a new address. If
   the copy gives it a new name at an old address, that's a removal and an addition.
-- A line that's cut from a file and pasted elsewhere in the same pass can keep its update.
+- A line that's moved to another file with its new name or address keeps that change.
 - A missing, empty or cut file, or a mistyped line, neither keeps a device's removal nor undoes its
   other changes, until it's mended.
 - A removal clashes with an edit on the other side. So does a new line whose addressless row was
@@ -80,9 +71,8 @@
 - A new name at an old address isn't a rename if the table has a row for each name.
 - A device with a mistyped line or a repeated name is left as it is. While a side has either, no
   removal or rename from that side goes across. Other edits do.
-- A last line with no ending is mistyped, even if it's a comment, while a name that was agreed to
-  be in its file has gone from its side. A name has gone if it's only on an addressless row, or on
-  a removed or mistyped line. A device that would be added after that line waits altogether.
+- A device that would be added or moved to the end of a cut file waits altogether, as does one whose
+  name has gone from it. The file's other lines are still read and updated.
 - A missing or empty deck file removes and renames nothing, and gets no new devices until it's back.
   One that has only a comment left does remove its devices. Renaming a file renames its deck.
 - If a device leaves the table while its file is missing or empty, and its line then turns up again,
