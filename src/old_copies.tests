@@ -204,3 +204,17 @@ test "an old copy doesn't bring back a device that was renamed and then removed"
   _ = ship.sync()
   expect ship.text(sheet) == saved and ship.has_clash(hold, "pump")
 }
+
+test "a name that has been held as a new device's isn't taken for an old one on the next pass" {
+  var ship = Ship.sample()
+  ship.replace(sheet, "gyro", "horn")
+  _ = ship.sync()
+  ship.replace(bridge, "10.0.0.2 horn\n", "")
+  ship.replace(sheet, "horn", "gyro")
+  ship.expect_no_change()
+  ship.append(sheet, "gyro,10.0.0.2,bridge,")
+  ship.replace(bridge, "radar", "gyro")
+  ship.replace(sheet, "radar", "radar!")
+  ship.append(hold, "10.0.0 fan")
+  ship.expect_no_change()
+}

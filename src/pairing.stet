@@ -39,7 +39,7 @@ pub spec fn Pair.is_called(self, name: Str) -> Bool {
 }
 
 // The pair that an entry belongs to, going by a name that its device used to have. Unless that
-// `is_sure`, a rename at the entry's address comes first.
+// `is_sure`, a rename at the entry's address comes first, and a newcomer stays one.
 pub data Lead { name: Text, is_sure: Bool }
 
 // Every entry and every agreed device is in exactly one of the pairs, and entries of the same name
@@ -71,8 +71,8 @@ pub fn pair_up(
   // If the table has a row for each name, they're two devices, and one took the other's address.
   in_table.retain((_, was) => not spares.has(was))
   in_decks.retain((now, _) => not spares.has(now))
-  follow_leads(edit in_table, rows, leads)
-  follow_leads(edit in_decks, lines, leads)
+  follow_leads(edit in_table, rows, leads, known)
+  follow_leads(edit in_decks, lines, leads, known)
 
   (row_names, line_names) = (count_names(rows), count_names(lines))
   var pairs = Map.of(agreed, was => (was.name, Pair { name: was.name, agreed: was }))
@@ -92,10 +92,16 @@ pub fn pair_up(
 // A renamed device's agreed name, by its new one.
 type Renames = Map<Text, Text>
 
-fn follow_leads(edit renames: Renames, entries: [Entry], leads: Map<Place, Lead>) {
+fn follow_leads(
+  edit renames: Renames,
+  entries: [Entry],
+  leads: Map<Place, Lead>,
+  known: Set<Text>,
+) {
   for entry in entries {
     lead = leads.get(entry.place) else continue
-    if lead.is_sure or not renames.has(entry.device.name) { renames[entry.device.name] = lead.name }
+    name = entry.device.name
+    if lead.is_sure or not (renames.has(name) or known.has(name)) { renames[name] = lead.name }
   }
 }
 
