@@ -156,11 +156,16 @@ fn Memory.drop_lost_clashes(edit self, decisions: [Decision], network: Decks) {
   if @ledger.clashes.is_empty() { return }
   listed = decisions.filter(each => not each.pair.entries().is_empty())
   names = Set.of(listed.map(each => each.next_name()))
-  used_decks = Set.of(decisions.filter_map(each => each.after.in_decks?.deck))
+  used = used_decks(decisions)
   @ledger.clashes.retain((name, clash) => {
     deck = decks.deck_of(clash.file) else return true
-    names.has(name) or network.has_file(deck) or not used_decks.has(deck)
+    names.has(name) or network.has_file(deck) or not used.has(deck)
   })
+}
+
+// Returns the decks that have a device once the decisions are carried out.
+fn used_decks(decisions: [Decision]) -> Set<Text> {
+  Set.of(decisions.filter_map(each => each.after.in_decks?.deck))
 }
 
 fn Memory.track_unsent_removals(edit self, decisions: [Decision], network: Decks) {
@@ -173,12 +178,15 @@ fn Memory.track_unsent_removals(edit self, decisions: [Decision], network: Decks
     }
   }
 
+  if @unsent_removals.is_empty() { return }
+
   // One is settled once the sides agree on the device, or its file is back and clearly lacks it.
   agreed_names = Set.of(@agreed.map(each => each.name))
   line_names = Set.of(network.listing.entries.map(line => line.device.name))
+  used = used_decks(decisions)
   @unsent_removals.retain((name, deck) => {
-    is_gone =
-      network.has_file(deck) and network.listing.flaws.is_empty() and not line_names.has(name)
+    is_back = network.has_file(deck) or used.has(deck)
+    is_gone = is_back and network.listing.flaws.is_empty() and not line_names.has(name)
     not is_gone and not agreed_names.has(name)
   })
 }

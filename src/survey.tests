@@ -82,3 +82,15 @@ test "a removal that's undone doesn't bring back an older line of the same name"
   _ = ship.sync()
   expect ship.text(bridge) == Ship.sample().text(bridge)
 }
+
+test "a removal that couldn't be sent is forgotten in the pass that starts its file afresh" {
+  var ship = Ship.sample()
+  ship.write(hold, "")
+  ship.replace(sheet, "10.0.0.3", "")
+  _ = ship.sync()
+  ship.write(hold, "10.0.0.3 pump\n")
+  ship.expect_no_change()
+  ship.write(hold, "")
+  ship.append(sheet, "fan,10.0.0.5,hold,")
+  expect ship.sync().size == 1 and ship.memory.unsent_removals.is_empty()
+}
