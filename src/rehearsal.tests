@@ -35,15 +35,20 @@ pub fn Ship.replace(edit self, path: Str, was: Str, now: Str) {
   @write(path, @text(path).replace(was, now))
 }
 
-// Makes one pass and returns its log. It also checks that a second pass would do nothing.
-pub fn Ship.sync(edit self) -> List<Text> {
-  first = Plan.of(Survey.of(@memory, @files), @files)
-  for path, bytes in first.writes { @files[path] = bytes }
-  @memory = first.memory
+// Makes one pass and returns its log.
+pub fn Ship.pass(edit self) -> List<Text> {
+  plan = Plan.of(Survey.of(@memory, @files), @files)
+  for path, bytes in plan.writes { @files[path] = bytes }
+  @memory = plan.memory
+  plan.log
+}
 
+// This also checks that a second pass would do nothing.
+pub fn Ship.sync(edit self) -> List<Text> {
+  log = @pass()
   expect Plan.of(Survey.of(@memory, @files), @files)
     == Plan { writes: Map(), memory: @memory, log: [] }
-  first.log
+  log
 }
 
 pub fn Ship.expect_no_change(edit self) {

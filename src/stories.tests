@@ -226,14 +226,16 @@ test "a second pass does nothing, and differences are listed, after old copies a
       if rng.below(2) == 0 { continue }
 
       whole = ship.files[path]
-      is_cut = path != sheet and rng.below(6) == 0
-      if is_cut { ship.files[path].truncate(rng.below(whole.size + 1)) }
-      _ = ship.sync()
-      if is_cut {
+      if path != sheet and rng.below(6) == 0 {
+        // If a device whose name clashes moves here, the file only counts as cut from then on. So
+        // a second pass may remember something else, though it changes no file.
+        ship.files[path].truncate(rng.below(whole.size + 1))
+        _ = ship.pass()
+        ship.expect_no_change()
         ship.files[path] = whole
-        _ = ship.sync()
       }
 
+      _ = ship.sync()
       expect_listed(ship)
       copies.push(ship.files)
     }
