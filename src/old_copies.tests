@@ -218,3 +218,16 @@ test "a name that has been held as a new device's isn't taken for an old one on 
   ship.append(hold, "10.0.0 fan")
   ship.expect_no_change()
 }
+
+test "a clash over a device that's held outlasts its emptied file being started afresh" {
+  var ship = Ship.sample()
+  open = ship.text(hold)
+  ship.replace(sheet, "10.0.0.3,hold", "10.0.0.3,bridge")
+  _ = ship.sync()
+  ship.write(hold, open)
+  ship.expect_no_change()
+  ship.write(hold, "")
+  ship.replace(bridge, "10.0.0.3 pump\n", "")
+  ship.replace(sheet, "pump", "fan,10.0.0.5,hold,\npump!")
+  expect ship.sync() == ["decks: added fan (10.0.0.5, hold)"]
+}

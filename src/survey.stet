@@ -154,8 +154,9 @@ fn Memory.after(
 // A clash over a line that has gone with its whole file ends if that file is started afresh.
 fn Memory.drop_lost_clashes(edit self, decisions: [Decision], network: Decks) {
   if @ledger.clashes.is_empty() { return }
-  listed = decisions.filter(each => not each.pair.entries().is_empty())
-  names = Set.of(listed.map(each => each.next_name()))
+  known =
+    decisions.filter(each => each.after.agreed is not none or not each.pair.entries().is_empty())
+  names = Set.of(known.map(each => each.next_name()))
   used = used_decks(decisions)
   @ledger.clashes.retain((name, clash) => {
     deck = decks.deck_of(clash.file) else return true
