@@ -1,13 +1,12 @@
 # Notes
 
 ## Open questions about the spec
-- **Has a name gone if its row has only lost its address, or its line is mistyped?** The rule on cut
-  files takes it that it has, since a cut just before an address looks like clearing it. So in a
-  table with no last line ending, clearing an address waits until the line is ended.
-- **Is a save that changes no byte a save?** It's taken for one, by the file's modification time. So
-  `touch`, or copying the folder without its times, makes every update seen.
-- **How long should an update stay unseen?** No limit is given, so there's none. state.json grows by
-  about 170 bytes for each change to a file, until someone saves that file.
+- **May `settle` overwrite a deck that was typed in an addressless row, if the list doesn't show that
+  row?** The ticket says both to reuse the row and to override only what was shown. The second wins,
+  so the device is refused, as something else must be mended first: clear that deck, or make it the
+  line's. A deck that an old copy disputes is overwritten, since that's the clash being settled.
+- **What if a device is listed both as "put on two decks" and for an old copy that brought its line
+  back?** Keeping the table removes the line again, since the table's removal is what was undone.
 
 ## What must always hold
 1. What I save on one side reaches the other, or the review list tells me why it hasn't.
@@ -18,6 +17,11 @@
 6. A garbled line, a missing file or a save in progress never takes a device off the other side.
 7. No save of mine is lost, even if the watcher is writing just then, is killed or loses power.
 8. No save silently undoes or replaces a change in an unseen update, as README.md defines that.
+9. Settling only overrides a value that the review list had shown, on a device that I chose. That's
+   the one exception to 4.
+10. Every settlement made is in settled.txt exactly once, and no other is, even after a kill or a
+    power cut, once a pass has run.
+11. Settling loses no save, comment, alias or column, and gives no device another's address.
 
 For other users' files, 6 and 7 hold within two limits, which README.md explains: a save may stall
 for 30 seconds, and a replaced file may stay open for a week. Damage that looks like an edit counts
@@ -48,10 +52,14 @@ cuts that README.md lists. The details stay, and mending the file puts it right.
   its last cells, unless that leaves its address blank with an address in an earlier cell.
 - On the first pass, each side gets the devices that only the other has, and any difference is a
   clash. A deck that has no file gets one.
-- A clash ends when the sides are made the same, or when one goes back to the agreed value. Only
-  the first ends a clash with an old copy, and it does so field by field.
+- A clash ends when it's settled, when the sides are made the same, or when one goes back to the
+  agreed value. The last doesn't end a clash with an old copy, whose fields can be mended one by one.
 - While such a clash lasts, the device is neither added to a side nor removed from one. It's listed
   once, with the first file that lacked its update.
+- A save that changes no byte is a save, by the file's modification time. So `touch`, or copying the
+  folder without its times, makes every update seen.
+- An update stays unseen for any length of time. state.json grows by about 170 bytes for each change
+  to a file, until someone saves that file.
 - A line that an update moves is a change to both of its files. An old copy of the one that it left
   makes a duplicate name as well as a clash.
 - An old copy's device is known by a name that an unseen update replaced, even at a new address. If
@@ -71,6 +79,8 @@ cuts that README.md lists. The details stay, and mending the file puts it right.
 - A new name at an old address isn't a rename if the table has a row for each name.
 - A device with a mistyped line or a repeated name is left as it is. While a side has either, no
   removal or rename from that side goes across. Other edits do.
+- For the rule on cut files, a name has gone if its row has only lost its address, or its line is
+  mistyped. So in a table with no last line ending, clearing an address waits.
 - A device that would be added or moved to the end of a cut file waits altogether, as does one whose
   name has gone from it. The file's other lines are still read and updated.
 - A missing or empty deck file removes and renames nothing, and gets no new devices until it's back.
@@ -86,7 +96,8 @@ cuts that README.md lists. The details stay, and mending the file puts it right.
 - A write to a replaced file doesn't wake the watcher, so it may take a minute to be rescued.
 - The watcher acts 0.3 seconds after the last save, retries a failed pass every 5 seconds, and
   looks again every minute, even if saves keep coming, unless a file is still being written.
-- The watcher exits with 2 if its folder is moved. Only one copy runs per folder.
+- The watcher exits with 2 if its folder is moved. Only one watcher or `sync` runs per folder.
+  `settle` runs beside either, or beside another `settle`, and they wait for each other's passes.
 - An updated file keeps its permissions and its group. It keeps its owner if the watcher is root.
 - A new deck file gets the permissions and group, and under root the owner, of the deck file whose
   name sorts first, byte by byte. If there's none, or the group can't be given, it gets the
@@ -95,3 +106,17 @@ cuts that README.md lists. The details stay, and mending the file puts it right.
 - An update is finished or undone as a whole. If one of its files is saved before it's replaced and
   another after, neither can be done. Then both saves stay, what was replaced is copied to
   `rescued/`, the devices involved are treated as on a first pass, and the review list says so.
+- The last review list is what review.txt holds when `settle` starts. If that's missing, or only says
+  why a pass stopped, it shows no clash.
+- A device that the kept side lacks is printed under the other side's name for it.
+- An address that isn't the clash, and waits as a duplicate, doesn't keep a device from being settled.
+- A device that was renamed on the kept side and removed from the other reuses the addressless row
+  or the removed line of its old name, unless its new name has one.
+- Something else must be mended first if a device to be added has several addressless rows, or if the
+  kept row's deck can't be a deck's name.
+- To remove a row or rename it, the file of its agreed deck has to be there and not empty. If none is
+  agreed, that's the row's deck.
+- settled.txt is replaced with the other files of its update, and is only created by a settlement.
+  If it can't be written, `settle` says so on standard error, and the review list keeps its clashes.
+- If an update that settles can be neither finished nor undone, a settlement counts as made if the
+  file that held the overridden value stays replaced. The others are still clashes.
