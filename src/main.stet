@@ -24,7 +24,12 @@ fn watch(folder: Path) -> u8 {
 }
 
 fn sync(folder: Path) -> u8 {
-  report = Ship.open(folder).sync(Map())
+  opened = Ship.open(folder)
+  report = {
+    _lock = opened.occupy()
+    opened.sync(Map())
+  }
+
   io.write_stdout(review.text(report.items))
   if report.is_stopped { return 2 }
   if report.items.is_empty() { 0 } else { 1 }

@@ -353,6 +353,21 @@ test "the watcher catches up, follows saves on both sides, and then rests" with 
   })
 }
 
+test "a pass waits for its turn, and the watcher only takes one while it makes a pass"
+    with scenarios {
+  with_ship(() => {
+    turn = io.lock("ship/.twoshapes/", 0s)
+    change(sheet, "10.0.0.1", "10.0.0.8")
+    _process = start_command(each("watch ship", "sync ship"))
+    wait(5s)
+    expect not text_of(bridge).contains("10.0.0.8")
+
+    _ = take turn
+    expect becomes_true(2s, () => text_of(bridge).contains("10.0.0.8"))
+    _ = io.lock("ship/.twoshapes/", 1s)
+  })
+}
+
 test "saves that come close together are taken as one" with scenarios {
   with_ship(() => {
     process = start_command("watch ship")

@@ -10,7 +10,7 @@ import ./review { Item }
 import ./state { State }
 import ./survey { Survey }
 
-pub type Ship { folder: io.Folder, lock: io.Lock }
+pub type Ship { folder: io.Folder }
 
 // If `is_stopped`, the pass couldn't be finished, and `items` says why.
 pub data Report { items: List<Item>, is_stopped: Bool = false }
@@ -32,21 +32,41 @@ pub fn Ship.open(path: Path) -> Ship {
     fail folder.error(equipment.file_name, :missing)
   }
 
-  lock = folder.lock(0s) catch io.Error { reason: :busy, .. } { fail AlreadyRunning {} }
-  Ship { folder, lock }
+  Ship { folder }
+}
+
+// Keeps out any other watcher or `sync`, until the result is dropped.
+pub fn Ship.occupy(self) -> io.Lock {
+  @folder.lock(0s) catch io.Error { reason: :busy, .. } { fail AlreadyRunning {} }
+}
+
+// Waits for any other pass to end, and keeps the next waiting until the result is dropped.
+fn Ship.take_turn(self) -> io.Lock {
+  state.make_folder(@folder)
+  @folder.subfolder(state.folder_name).lock()
 }
 
 // Brings the two sides into agreement as far as it can, and writes the review list.
 pub fn Ship.sync(self, closes: Closes) -> Report {
-  var report = Report { items: @update(closes) } catch failure {
-    cause = match failure {
-      Unreadable(unreadable) => unreadable
-      io.Error(error) => @explain(error)
+  _turn = @take_turn() catch error { return @publish(stopped_by(@explain(error))) }
+  @publish(@report_on(() => @update(closes)))
+}
+
+fn Ship.report_on(self, work: fn() -> List<Item> fails Unreadable | io.Error) -> Report {
+  Report { items: work() } catch failure {
+    match failure {
+      Unreadable(unreadable) => stopped_by(unreadable)
+      io.Error(error) => stopped_by(@explain(error))
     }
-
-    Report { items: [review.stopped_by(cause)], is_stopped: true }
   }
+}
 
+fn stopped_by(cause: Unreadable) -> Report {
+  Report { items: [review.stopped_by(cause)], is_stopped: true }
+}
+
+// Completes the review list, and writes it.
+fn Ship.publish(self, take report: Report) -> Report {
   copies = @list(state.rescued_folder)
   if not copies.is_empty() { report.items.push(review.torn(copies)) }
 

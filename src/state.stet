@@ -28,6 +28,10 @@ pub State is Json { is_saved = true }
 // A change whose drafts are written, and which may be partly made.
 data Pending { writes: List<Write>, memory: Memory, log: List<Text> }
 
+pub fn make_folder(folder: io.Folder) {
+  folder.make_folders(folder_name, mode: 0o700)  // A pending change holds whole files.
+}
+
 // Reads the state, and settles any change that an earlier run didn't.
 pub fn State.recover(folder: io.Folder) -> State {
   // Otherwise a power cut could take back the record of a change that we've gone on to make.
@@ -35,7 +39,7 @@ pub fn State.recover(folder: io.Folder) -> State {
     any io.Folder.sync(_, synced) returned _ { synced == folder_name }
   }
 
-  folder.make_folders(folder_name, mode: 0o700)  // A pending change holds whole files.
+  make_folder(folder)
   folder.sync(folder_name)  // A run may have been killed before it synced what we're about to read.
   var state = State.load(folder)
   state.settle(folder)

@@ -17,6 +17,7 @@ const rescan_time = 1m    // Nor does one report a write through another mount o
 // Runs until the task is canceled, and fails if the folder is moved or removed.
 pub fn run(folder: Path) {
   watched = Ship.open(folder)
+  _lock = watched.occupy()
 
   // The watch starts before the first pass, so that no save falls between them.
   var watch = file_watch.watch_tree_filtered(folder, [], is_ignored), last_status = ""
