@@ -10,6 +10,16 @@ pub data Versions {
   disputed: List<Field> = [],  // A difference in these may come from an old copy, and not an edit.
 }
 
+pub type Side = table | decks
+
+pub fn Side.other(self) -> Side {
+  if self is :table { :decks } else { :table }
+}
+
+pub fn Versions.on(self, side: Side) -> Device? {
+  if side is :table { @in_table } else { @in_decks }
+}
+
 // Returns the value that both sides should have, or none if they clash.
 fn merge_value(agreed: Str, in_table: Str, in_decks: Str, is_disputed: Bool) -> Str? {
   if in_table == in_decks { return in_table }
@@ -27,6 +37,14 @@ fn Merged.over(self, device: Device) -> Device {
     name: @name else device.name,
     address: @address else device.address,
     deck: @deck else device.deck,
+  }
+}
+
+fn Versions.merge_fields(self, agreed: Device, row: Device, line: Device) -> Merged {
+  Merged {
+    name: merge_value(agreed.name, row.name, line.name, @disputed.has(:name)),
+    address: merge_value(agreed.address, row.address, line.address, @disputed.has(:address)),
+    deck: merge_value(agreed.deck, row.deck, line.deck, @disputed.has(:deck)),
   }
 }
 
@@ -66,12 +84,7 @@ pub fn Versions.merged(self) -> Versions {
   claim if result.in_table == result.in_decks { result.agreed == result.in_table }
 
   if @agreed is some(agreed) and @in_table is some(row) and @in_decks is some(line) {
-    merged = Merged {
-      name: merge_value(agreed.name, row.name, line.name, @disputed.has(:name)),
-      address: merge_value(agreed.address, row.address, line.address, @disputed.has(:address)),
-      deck: merge_value(agreed.deck, row.deck, line.deck, @disputed.has(:deck)),
-    }
-
+    merged = @merge_fields(agreed, row, line)
     return Versions {
       agreed: merged.over(agreed),
       in_table: merged.over(row),
@@ -86,6 +99,36 @@ pub fn Versions.merged(self) -> Versions {
   if @in_decks == @agreed { return everywhere(@in_table) }
   if @in_table == @agreed { return everywhere(@in_decks) }
   self
+}
+
+// Returns these versions as if only the kept side had changed what they clash on.
+pub fn Versions.keeping(self, kept: Side) -> Versions {
+  claim result.in_table == @in_table and result.in_decks == @in_decks
+
+  // Merging them leaves no clash.
+  claim result.merged().in_table == result.merged().in_decks
+
+  // A device that either side lacks ends up as the kept side has it.
+  claim if @in_table is none or @in_decks is none { result.merged().in_table == @on(kept) }
+
+  // Otherwise each clashing field gets the kept side's value, and the others merge as they would.
+  claim every field: Field {
+    if @in_table is not none and @in_decks is not none {
+      result.merged().in_table?.get(field) == @merged().on(kept)?.get(field)
+    }
+  }
+
+  overridden = @on(kept.other())
+  (some(was), some(row), some(line), some(other)) = (@agreed, @in_table, @in_decks, overridden)
+    else return Versions { agreed: overridden, in_table: @in_table, in_decks: @in_decks }
+  merged = @merge_fields(was, row, line)
+  agreed = Device {
+    name: if merged.name is none { other.name } else { was.name },
+    address: if merged.address is none { other.address } else { was.address },
+    deck: if merged.deck is none { other.deck } else { was.deck },
+  }
+
+  Versions { agreed, in_table: row, in_decks: line }
 }
 
 // Whether all that a person changed between `agreed` and `saved` is still so in `after`.

@@ -57,3 +57,22 @@ test "a device with a disputed field is neither added nor removed" {
 
   expect versions.merged() == versions
 }
+
+test "keeping a side takes its value of a clashing field, and merges the others" {
+  versions = Versions {
+    agreed: radar(),
+    in_table: radar("10.0.0.2", "mast"),
+    in_decks: radar(each("10.0.0.3", "10.0.0.1")),
+    disputed: [:address],
+  }
+
+  expect versions.keeping(:table).merged() == everywhere(radar("10.0.0.2", "mast"))
+  expect versions.keeping(:decks).merged().in_table?.address == versions.in_decks?.address
+  expect versions.keeping(:decks).merged().in_decks?.deck == "mast"
+}
+
+test "keeping a side adds or removes a device that only one has" {
+  versions = Versions { agreed: radar(), in_table: none, in_decks: radar("10.0.0.3") }
+  expect versions.keeping(:table).merged() == everywhere(none)
+  expect versions.keeping(:decks).merged() == everywhere(radar("10.0.0.3"))
+}
