@@ -11,6 +11,7 @@ import ./decks { Decks }
 import ./device { Device, Field }
 import ./equipment { Equipment }
 import ./listing { Entry, Files, Place, Times }
+import ./merge { Side }
 import ./pairing { Lead, Pair }
 
 pub data Ledger {
@@ -190,6 +191,41 @@ pub fn Ledger.find_clashes(
     }
   }
 
+  @drop_empty()
+}
+
+// Ends the clashes of these devices, as the other side is about to give way to the kept one.
+pub fn Ledger.end_clashes(
+  edit self,
+  settled: [Pair],
+  kept: Side,
+  files: Files,
+  sheet: Equipment,
+  network: Decks,
+) {
+  index = Index.of(settled)
+  for key, edit unseen in @unseen {
+    file = File.of(key, files, sheet, network)
+    if (file.deck is none) != (kept is :table) { continue }
+
+    // What an old copy on the kept side undid needs no more guarding.
+    var undone = Set<Text>()
+    for name, changes in unseen.updates.flat_map(update => update).group_by(change => change.name) {
+      if not index.positions.has(name) { continue }
+      clash = @clashes.get(name) else continue
+      if clash.file == file.path or not file.undone_fields(changes, index.pair(name)).is_empty() {
+        undone.add(name)
+      }
+    }
+
+    for edit update in unseen.updates {
+      update.retain(
+        change => not undone.has(change.name) or file.keeps(change, index.pair(change.name))
+      )
+    }
+  }
+
+  @clashes.retain((name, _) => not index.positions.has(name))
   @drop_empty()
 }
 

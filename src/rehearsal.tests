@@ -37,7 +37,10 @@ pub fn Ship.replace(edit self, path: Str, was: Str, now: Str) {
 
 // Makes one pass and returns its log.
 pub fn Ship.pass(edit self) -> List<Text> {
-  plan = Plan.of(Survey.of(@memory, @files), @files)
+  @carry_out(Plan.of(Survey.of(@memory, @files), @files))
+}
+
+pub fn Ship.carry_out(edit self, plan: Plan) -> List<Text> {
   for path, bytes in plan.writes { @files[path] = bytes }
   @memory = plan.memory
   plan.log

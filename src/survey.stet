@@ -1,5 +1,5 @@
 // Compares both sides with what they last agreed on, and decides what becomes of each device.
-part survey_terms
+part settling, survey_terms
 
 import json { Json }
 import ./decks { Decks }
@@ -7,7 +7,7 @@ import ./device { Device }
 import ./duplicates
 import ./equipment { Equipment, Spare }
 import ./listing { Entry, Files, Flaw, Listing, Place, Times, Unreadable }
-import ./merge { Versions }
+import ./merge { Side, Versions }
 import ./old_copies { Ledger }
 import ./pairing { Lead, Pair }
 
@@ -138,6 +138,7 @@ fn Memory.after(
   agreed = decisions.filter_map(each => each.after.agreed).sorted_by(each => each.name[..])
   newcomers = decisions
     .filter(each => each.pair.agreed is none and each.after.agreed is none)
+    .filter(each => each.after.in_table is not none or each.after.in_decks is not none)
     .map(each => each.next_name())
   var next = Memory { ..self, agreed, newcomers: newcomers.sorted(), last_decks, ledger }
   var renames = Map<Text, Text>()
