@@ -65,6 +65,30 @@ test "a device that left the table is removed, or gets its row back" {
   expect ship.text(sheet).contains("radar,10.0.0.9,hold,Furuno") == (kept is :decks)
 }
 
+test "a renamed device gets back the row or the line of its old name" {
+  var ship = Ship.sample()
+  ship.replace(sheet, "10.0.0.1", "")
+  ship.replace(bridge, "radar", "sonar")
+  ship.replace(sheet, "pump", "bilge")
+  ship.replace(hold, "10.0.0.3 pump", "#removed# 10.0.0.3 pump p1 # June")
+  expect ship.keep(:decks, ["radar"]) == [] and ship.keep(:table, ["pump"]) == []
+  expect ship.text(hold) == "# Hold\n10.0.0.3 bilge p1 # June\n"
+  expect ship.text(sheet) == """
+    name,address,deck,maker
+    sonar,10.0.0.1,bridge,Furuno
+    gyro,10.0.0.2,bridge,Sperry
+    bilge,10.0.0.3,hold,Desmi
+
+    """
+}
+
+test "a renamed device isn't added if its old name has several addressless rows" {
+  var ship = Ship.sample()
+  ship.replace(sheet, "10.0.0.1,bridge,Furuno", ",bridge,Furuno\nradar,,bridge,Spare")
+  ship.replace(bridge, "radar", "sonar")
+  ship.expect_refusal(:decks, "radar", :needs_mending)
+}
+
 fn Ship.with_two_decks(row_deck: Str) -> Ship {
   var ship = Ship.sample()
   ship.append(sheet, "vdr,,{row_deck},Danelec")

@@ -1,7 +1,7 @@
 // The technicians' side: a hosts file for each deck, such as decks/bridge.hosts.
 import ./device { Device }
 import ./hosts { Hosts }
-import ./listing { Edit, Entry, Files, Flaw, Listing, Place, Unreadable }
+import ./listing { Edit, Entry, Files, Flaw, FormerNames, Listing, Place, Unreadable }
 
 pub const folder_name = "decks"
 const extension = ".hosts"
@@ -115,11 +115,11 @@ pub fn Decks.path_of(self, deck: Str) -> Text {
 
 // Returns every deck file after these edits. A line that changes deck takes its aliases and its
 // comment along. A removed line becomes a comment, and is used again if its name comes back.
-pub fn Decks.edited(self, edits: [Edit]) -> Files {
+pub fn Decks.edited(self, edits: [Edit], former: FormerNames = Map()) -> Files {
   var draft = Draft { files: @files }
   for step in edits {
     match step {
-      :add(added) => if @removed.get(added.name) is some([.., entry]) {
+      :add(added) => if @removed_line(added.name, former.get(added.name)) is some(entry) {
         line = hosts.changed(@former_line(entry), entry.device, added)
         draft.put(entry.place, @path_of(added.deck), line)
       } else {
@@ -141,6 +141,10 @@ pub fn Decks.edited(self, edits: [Edit]) -> Files {
   }
 
   draft.finish()
+}
+
+fn Decks.removed_line(self, name: Str, former_name: Text?) -> Entry? {
+  (try (@removed.get(name) else @removed.get(try former_name))).last()
 }
 
 fn Decks.line_at(self, place: Place) -> [u8] { @files[place.file].lines[place.number - 1].text }

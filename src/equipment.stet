@@ -1,7 +1,7 @@
 // The electrician's table: a CSV file with the columns name, address and deck, among any others.
 import csv
 import ./device { Device, Field }
-import ./listing { Edit, Entry, Flaw, Listing, Place, Problem, Unreadable }
+import ./listing { Edit, Entry, Flaw, FormerNames, Listing, Place, Problem, Unreadable }
 
 pub const file_name = "equipment.csv"
 const byte_order_mark = "\u{feff}"
@@ -210,14 +210,20 @@ fn Header.read_device(self, cells: [Text]) -> Device? {
   }
 }
 
+// Returns the addressless rows that an added device could use again.
+pub fn Equipment.spares_for(self, name: Str, former_name: Text?) -> List<Spare>? {
+  @spares.get(name) else @spares.get(try former_name)
+}
+
 // Returns the file with these edits, and every other cell as it was, byte for byte. No row is ever
 // removed: its address is cleared, and it's used again if its name comes back.
-pub fn Equipment.edited(self, edits: [Edit]) -> List<u8> {
+pub fn Equipment.edited(self, edits: [Edit], former: FormerNames = Map()) -> List<u8> {
   var changes = List<csv.Change>()
   for step in edits {
     match step {
-      :add(added) => if @spares.get(added.name) is some(spares) {
+      :add(added) => if @spares_for(added.name, former.get(added.name)) is some(spares) {
         [spare] = spares else panic("a device that has several rows to choose from is held")
+        if not @spares.has(added.name) { changes.push(:set(spare.row, @header.name, added.name)) }
         changes.push(:set(spare.row, @header.address, added.address))
         if spare.deck != added.deck { changes.push(:set(spare.row, @header.deck, added.deck)) }
       } else {

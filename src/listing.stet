@@ -37,6 +37,9 @@ pub fn Listing.mark_cut(edit self, last: Flaw, missing: [Device]) {
 
 pub type Edit = add(Device) | change(Entry, Device) | remove(Entry)
 
+// The name that an added device had when this side last listed it, by its new one.
+pub type FormerNames = Map<Text, Text>
+
 // The failure for a file that makes no sense as a whole.
 pub data Unreadable { file: Text, problem: Text }
 

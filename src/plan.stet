@@ -1,7 +1,7 @@
 // Turns a survey's decisions into new contents for the files.
 import ./device { Device, Field }
 import ./equipment
-import ./listing { Edit, Entry, Files }
+import ./listing { Edit, Entry, Files, FormerNames }
 import ./old_copies { Change }
 import ./survey { Decision, Memory, Survey }
 
@@ -14,9 +14,10 @@ pub data Plan {
 // `files` are those that were surveyed.
 pub fn Plan.of(found: Survey, files: Files) -> Plan {
   (table_edits, deck_edits) = edits_for(found.decisions)
-  var writes = found.decks.edited(deck_edits)
+  former = former_names(found.decisions)
+  var writes = found.decks.edited(deck_edits, former)
   if not table_edits.is_empty() {
-    writes[equipment.file_name] = found.equipment.edited(table_edits)
+    writes[equipment.file_name] = found.equipment.edited(table_edits, former)
   }
 
   writes.retain((path, bytes) => files.get(path) != bytes)
@@ -34,6 +35,19 @@ pub fn Plan.of(found: Survey, files: Files) -> Plan {
   }
 
   Plan { writes, memory, log }
+}
+
+// A settlement can add a device to the side that removed it, after the other side has renamed it.
+fn former_names(decisions: [Decision]) -> FormerNames {
+  var former = FormerNames()
+  for each in decisions {
+    if not each.pair.rows.is_empty() and not each.pair.lines.is_empty() { continue }
+    if each.pair.agreed is some(was) and each.after.agreed is some(now) {
+      former[now.name] = was.name
+    }
+  }
+
+  former
 }
 
 fn changes_by_file(found: Survey) -> Map<Text, List<Change>> {

@@ -133,7 +133,7 @@ fn needs_mending(clash: Decision, kept: Side, found: Survey, doubts: Doubts) -> 
 // unless that's the clash, since the review list doesn't show it.
 fn can_add_row(clash: Decision, added: Device, found: Survey) -> Bool {
   pair = clash.pair
-  spares = found.equipment.spares.get(added.name) else return true
+  spares = found.equipment.spares_for(added.name, pair.agreed?.name) else return true
   [spare] = spares else return false
   spare.deck == ""
     or spare.deck == added.deck
