@@ -18,33 +18,21 @@ pub fn items(found: Survey) -> List<Item> {
     versions = pair.versions()
     is_pending = versions.in_table != versions.in_decks
     called = pair.names().join(", renamed ")
-    old_copy = found.memory.ledger.clashes.get(decision.next_name())
-    if old_copy is some(saved) and not pair.entries().is_empty() {
-      headline = "Clash: {saved.file} was saved without an update to {decision.next_name()}"
-      list.push(about(pair.entries(), headline, "Make both sides the same."))
+    list.append(clashes(found, decision))
 
-      // That stands in for any other clash. Only the device's other edits can be waiting.
-      is_in_doubt = decision.hold is some(:mistyped | :maybe_listed)
-      if decision.hold is none or (is_in_doubt and versions.merged() == versions) { continue }
+    // After an old copy, only the device's other edits can be waiting.
+    is_in_doubt = decision.hold is some(:mistyped | :maybe_listed)
+    if is_in_doubt and old_copy(found, decision) is not none and versions.merged() == versions {
+      continue
     }
 
     match decision.hold {
-      none => if clash(pair) is some(headline) {
-        list.push(about(pair.entries(), "Clash: {headline}", "Make both sides the same."))
-      }
+      none | some(:other_deck(_) | :unsent_removal(_)) => {}
       some(:repeated_name) => list.push(
         about(
           pair.entries(),
           "Duplicate name: {pair.name}",
           "Remove or rename all but one on each side.",
-        )
-      )
-      some(:other_deck(spare)) => list.push(
-        about_spares(
-          pair,
-          [spare],
-          "Clash: {pair.name} was put on two decks",
-          "Make both sides the same.",
         )
       )
       some(:several_spares(spares)) => list.push(
@@ -53,13 +41,6 @@ pub fn items(found: Survey) -> List<Item> {
           spares,
           "Duplicate name: {pair.name}",
           "Type the address in the row that's meant.",
-        )
-      )
-      some(:unsent_removal(deck)) => list.push(
-        about(
-          pair.entries(),
-          "Clash: {pair.name} left the table while {found.decks.path_of(deck)} was missing or empty",
-          "Remove this line, or give it an address in the table again.",
         )
       )
       some(:mistyped | :maybe_listed | :after_cut) => if is_pending { waiting.push(called) }
@@ -99,6 +80,46 @@ pub fn items(found: Survey) -> List<Item> {
   }
 
   list
+}
+
+// Returns a device's items that begin with "Clash:".
+pub fn clashes(found: Survey, decision: Decision) -> List<Item> {
+  pair = decision.pair
+  var list = List<Item>()
+  if old_copy(found, decision) is some(item) { list.push(item) }
+  match decision.hold {
+    // A clash with an old copy stands in for this one.
+    none => if list.is_empty() and clash(pair) is some(headline) {
+      list.push(about(pair.entries(), "Clash: {headline}", "Make both sides the same."))
+    }
+    some(:other_deck(spare)) => list.push(
+      about_spares(
+        pair,
+        [spare],
+        "Clash: {pair.name} was put on two decks",
+        "Make both sides the same.",
+      )
+    )
+    some(:unsent_removal(deck)) => list.push(
+      about(
+        pair.entries(),
+        "Clash: {pair.name} left the table while {found.decks.path_of(deck)} was missing or empty",
+        "Remove this line, or give it an address in the table again.",
+      )
+    )
+    some(:repeated_name | :several_spares(_) | :mistyped | :maybe_listed) => {}
+    some(:after_cut | :lost_file(_)) => {}
+  }
+
+  list
+}
+
+fn old_copy(found: Survey, decision: Decision) -> Item? {
+  saved = try found.memory.ledger.clashes.get(decision.next_name())
+  entries = decision.pair.entries()
+  if entries.is_empty() { return none }
+  headline = "Clash: {saved.file} was saved without an update to {decision.next_name()}"
+  about(entries, headline, "Make both sides the same.")
 }
 
 fn clash(pair: Pair) -> Text? {
@@ -228,14 +249,14 @@ pub fn outline(list: [Item]) -> Text {
   summary(list) + list.map(item => "\n  {printf.replace_control_chars(item.headline)}").join("")
 }
 
-// The files' own text is made safe to show on a terminal.
 pub fn text(list: [Item]) -> Text {
-  var lines: List<Text> = [summary(list)]
-  for item in list {
-    lines.extend(["", item.headline])
-    for detail in item.details { lines.push("    {detail}") }
-    lines.push("  {item.advice}")
-  }
+  "{summary(list)}\n" + list.map(item => "\n{item.lines().join("\n")}\n").join("")
+}
 
-  lines.map(line => "{printf.replace_control_chars(line)}\n").join("")
+// The files' own text is made safe to show on a terminal.
+pub fn Item.lines(self) -> List<Text> {
+  var lines: List<Text> = [@headline]
+  for detail in @details { lines.push("    {detail}") }
+  lines.push("  {@advice}")
+  lines.map(line => printf.replace_control_chars(line))
 }
