@@ -3,6 +3,7 @@ import printf
 import ./device { Field }
 import ./equipment { Spare }
 import ./listing { Entry, Flaw, Place, Unreadable }
+import ./merge { Side }
 import ./pairing { Pair }
 import ./survey { Decision, Survey }
 
@@ -209,10 +210,21 @@ fn about_spares(pair: Pair, spares: [Spare], headline: Str, advice: Str) -> Item
   item = about(pair.entries(), headline, advice)
   rows = spares.map(spare => {
     place = Place { file: equipment.file_name, number: spare.row }
-    "{locate(place)}: {pair.name} (no address, {spare.deck})"
+    "{locate(place)}: {spare_summary(pair, spare)}"
   })
 
   Item { ..item, details: rows + item.details }
+}
+
+fn spare_summary(pair: Pair, spare: Spare) -> Text { "{pair.name} (no address, {spare.deck})" }
+
+// Returns what a clash shows of one side.
+pub fn side_of(decision: Decision, side: Side) -> Text {
+  if side is :table and decision.hold is some(:other_deck(spare)) {
+    return spare_summary(decision.pair, spare)
+  }
+
+  decision.pair.versions().on(side)?.summary() else "nothing"
 }
 
 fn locate(place: Place) -> Text {
