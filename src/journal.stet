@@ -29,14 +29,17 @@ pub fn read_if_there(folder: io.Folder, path: Str) -> List<u8>? {
   folder.read(path) catch io.Error { reason: :missing, .. } { none }
 }
 
-// Writes the drafts. The caller has to save `writes` before it calls `settle`. A new file
-// gets the access that `model` has.
+// Writes the drafts. The caller has to save `writes` before it calls `settle`. A new file in
+// the same folder as `model` gets the access that it has.
 pub fn stage(folder: io.Folder, writes: [Write], model: Text? = none) {
   for index, write in writes {
     parent = folder_of(write.path).trim_suffix("/")
     if not parent.is_empty() { folder.make_folders(parent) }
     draft = draft_of(write, index)
-    if write.was is none and model is some(path) and stage_like(folder, path, write.now, draft) {
+    if write.was is none
+        and model is some(path)
+        and folder_of(path) == folder_of(write.path)
+        and stage_like(folder, path, write.now, draft) {
       continue
     }
 

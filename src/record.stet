@@ -1,10 +1,14 @@
 // settled.txt, which has a line for each settlement that was made.
+import io
 import json { Json }
 import printf
 import time
+import ./journal { Write }
 import ./merge { Side }
 import ./review
 import ./survey { Decision }
+
+pub const file_name = "settled.txt"
 
 pub data Settlement { line: Text }
 pub Settlement is Json
@@ -13,4 +17,19 @@ pub fn Settlement.of(clash: Decision, kept: Side, now: Moment) -> Settlement {
   sides = "{review.side_of(clash, kept)} over {review.side_of(clash, kept.other())}"
   line = "{time.format(now).cut('.').0}Z kept {kept.name}: {sides}"
   Settlement { line: printf.replace_control_chars(line) }
+}
+
+// Returns the write that adds these settlements' lines, or fails if the file can't be written.
+pub fn write_for(folder: io.Folder, settlements: [Settlement]) -> Write {
+  was = journal.read_if_there(folder, file_name)
+  if folder.is_open_for_writing(file_name) == true { fail folder.error(file_name, :busy) }
+
+  // Replacing it would work even if it's read-only.
+  if was is not none { folder.open_to_write(file_name, create: false).close() }
+  Write { path: file_name, was, now: appended(was else [], settlements) }
+}
+
+fn appended(earlier: [u8], settlements: [Settlement]) -> List<u8> {
+  ending = if earlier.is_empty() or earlier.ends_with("\n") { "" } else { "\n" }
+  concat([earlier, ending, settlements.map(each => "{each.line}\n").join("")])
 }

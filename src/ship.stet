@@ -96,7 +96,7 @@ fn Ship.update(self, closes: Closes) -> List<Item> {
     }
 
     plan = Plan.of(found, files)
-    saved.carry_out(@folder, plan, files)
+    _ = saved.carry_out(@folder, plan, files)
     if plan.writes.is_empty() { return review.items(found) }
   }
 

@@ -7,6 +7,7 @@ import ./decks
 import ./journal { Write }
 import ./listing { Files, Unreadable }
 import ./plan { Plan }
+import ./record { Settlement }
 import ./replaced
 import ./survey { Memory }
 
@@ -26,7 +27,12 @@ pub type State {
 pub State is Json { is_saved = true }
 
 // A change whose drafts are written, and which may be partly made.
-data Pending { writes: List<Write>, memory: Memory, log: List<Text> }
+data Pending {
+  writes: List<Write>,
+  memory: Memory,
+  log: List<Text>,
+  settlements: List<Settlement> = [],
+}
 
 pub fn make_folder(folder: io.Folder) {
   folder.make_folders(folder_name, mode: 0o700)  // A pending change holds whole files.
@@ -42,7 +48,7 @@ pub fn State.recover(folder: io.Folder) -> State {
   make_folder(folder)
   folder.sync(folder_name)  // A run may have been killed before it synced what we're about to read.
   var state = State.load(folder)
-  state.settle(folder)
+  _ = state.settle(folder)
   state
 }
 
@@ -57,30 +63,48 @@ fn State.load(folder: io.Folder) -> State {
 }
 
 // Carries out a plan that was made from `files`, unless one that it replaces has been saved since.
-pub fn State.carry_out(edit self, folder: io.Folder, plan: Plan, files: Files) {
-  if plan.writes.is_empty() and plan.memory == @memory { return }
+// Returns those of the plan's settlements that were made.
+pub fn State.carry_out(
+  edit self,
+  folder: io.Folder,
+  plan: Plan,
+  files: Files,
+  settlements: [Settlement] = [],
+) -> List<Settlement> {
+  if plan.writes.is_empty() and plan.memory == @memory { return [] }
 
   // Few editors sync. If a power cut took back an edit that we remember, that would look like a
   // second edit, and be copied too.
   file_changes.sync_reachable(folder, files.keys())
-  if plan.writes.is_empty() { return @save(folder, State { memory: plan.memory }) }
+  if plan.writes.is_empty() {
+    @save(folder, State { memory: plan.memory })
+    return []
+  }
 
-  writes = plan.writes
+  var writes = plan.writes
     .map((file, now) => Write { path: file, was: files.get(file), now })
     .sorted_by(write => write.path != @denied)
+
+  // The record is part of the change, and its last, so it never has a line for what wasn't done.
+  if not settlements.is_empty() { writes.push(record.write_for(folder, settlements)) }
   journal.stage(folder, writes, model: files.keys().filter(file => decks.is_deck_file(file)).min())
   var memory = copy plan.memory
   for index, write in writes {
     memory.ledger.stamp(write.path, folder.stat(journal.draft_of(write, index))?.modified)
   }
 
-  pending = Pending { writes, memory, log: plan.log }
+  pending = Pending { writes, memory, log: plan.log, settlements }
   @save(folder, State { memory: @memory, pending, denied: none })
   @settle(folder)
 }
 
-fn State.settle(edit self, folder: io.Folder) {
-  pending = @pending else return tidy(folder)
+// Finishes or undoes the pending change, and returns the settlements that it made.
+fn State.settle(edit self, folder: io.Folder) -> List<Settlement> {
+  pending = @pending else {
+    tidy(folder)
+    return []
+  }
+
   outcome = journal.settle(folder, pending.writes)
   replaced.keep(folder, pending.writes)
   if outcome is :torn {
@@ -101,6 +125,7 @@ fn State.settle(edit self, folder: io.Folder) {
 
   tidy(folder)
   if denied is some(file) { fail folder.error(file, :denied) }
+  if outcome is :done { pending.settlements } else { [] }
 }
 
 fn State.save(edit self, folder: io.Folder, take next: State) {

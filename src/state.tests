@@ -56,3 +56,36 @@ test "a change is undone if one of its files may not be replaced" {
   expect folder.read_text("a") == "old" and folder.read_text("b") == "old"
   expect State.load(folder).memory == with_radar_at("10.0.0.1")
 }
+
+const settlement = Settlement { line: "kept table" }
+
+// Settles a clash by changing the file a, which held "old" when it was read.
+fn settle_in(folder: io.Folder) -> List<Settlement> {
+  var state = State.recover(folder)
+  plan = Plan { writes: Map.of_pairs([("a", copy "new".bytes)]), memory: Memory {}, log: [] }
+  state.carry_out(folder, plan, Map.of_pairs([("a", copy "old".bytes)]), [settlement])
+}
+
+test "a settlement's line is added to whatever the record holds" {
+  folder = io.Folder.open_or_create("ship")
+  folder.save("a", "old")
+  (earlier, kept) = each(("", ""), ("one\r\n\n", "one\r\n\n"), ("one", "one\n"))
+  if not earlier.is_empty() { folder.save(record.file_name, earlier) }
+  expect settle_in(folder) == [settlement]
+  expect folder.read_text(record.file_name) == "{kept}kept table\n"
+}
+
+test "a settlement that's undone isn't recorded" {
+  folder = io.Folder.open_or_create("ship")
+  folder.save("a", "saved")
+  expect settle_in(folder) == [] and not folder.exists(record.file_name)
+}
+
+test "a settlement that can't be recorded isn't made" {
+  folder = io.Folder.open_or_create("ship")
+  folder.save("a", "old")
+  folder.make_folders(record.file_name)
+  expect settle_in(folder) fails io.Error { reason: :is_folder, .. }
+  _ = State.recover(folder)
+  expect folder.read_text("a") == "old"
+}
