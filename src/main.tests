@@ -748,3 +748,293 @@ test "one ship gets an alias, old copies of both sides and a cut file" with scen
     expect text_of(sheet) == table_with("10.0.0.18", "10.0.0.12", "10.0.0.13")
   })
 }
+
+// Runs a command, and returns what it printed.
+fn output_of(command: Str, exit_code: Int, logs: Str = "") -> Text {
+  result = run_command(command)
+  expect result.exit_code == exit_code and result.stderr.contains(logs)
+  result.stdout
+}
+
+const record_file = "ship/settled.txt"
+
+// Returns the record's lines without their times.
+fn recorded() -> List<Text> {
+  (read_file(record_file) else "").lines()
+    .map(line => copy (line.cut(' ').1 else panic("it has a time")))
+}
+
+test "one ship has each kind of clash settled, and again after an old copy" with scenarios {
+  scenarios.run(main, autostart: false, () => {
+    write_file(sheet, """
+      name,address,deck,maker
+      radar,10.0.0.1,bridge,Furuno
+      gyro,10.0.0.2,bridge,Sperry
+      pump,10.0.0.3,hold,Grundfos
+      fan,10.0.0.5,hold,Novenco
+      horn,10.0.0.5,bridge,Zollner
+      vdr,,mast,Danelec
+
+      """)
+    write_file(bridge, """
+      10.0.0.1 radar xband # May
+      10.0.0.2 gyro # June
+      10.0.0.4 horn
+      10.0.0.6 vdr # Capsule
+
+      """)
+    write_file(hold, "10.0.0.3 pump\n10.0.0.5 fan\n")
+    expect output_of("sync ship", 1) == """
+      3 things to review.
+
+      Clash: horn was added differently on each side
+          equipment.csv row 6: horn (10.0.0.5, bridge)
+          decks/bridge.hosts line 3: horn (10.0.0.4, bridge)
+        Make both sides the same.
+
+      Clash: vdr was put on two decks
+          equipment.csv row 7: vdr (no address, mast)
+          decks/bridge.hosts line 4: vdr (10.0.0.6, bridge)
+        Make both sides the same.
+
+      Duplicate address: 10.0.0.5
+          equipment.csv row 5: fan (10.0.0.5, hold)
+          decks/hold.hosts line 2: fan (10.0.0.5, hold)
+          equipment.csv row 6: horn (10.0.0.5, bridge)
+        Give each device its own.
+
+      """
+
+    open = """
+      name,address,deck,maker
+      radar,10.0.0.8,bridge,Furuno
+      gyro-a,10.0.0.2,bridge,Sperry
+      pump,10.0.0.13,hold,Grundfos
+      fan,10.0.0.5,hold,Novenco
+      horn,10.0.0.5,bridge,Zollner
+      vdr,,mast,Danelec
+
+      """
+    write_file(sheet, open)
+    write_file(bridge, """
+      10.0.0.9 radar xband # May
+      10.0.0.2 gyro-b # June
+      10.0.0.4 horn
+      10.0.0.6 vdr # Capsule
+
+      """)
+    write_file(hold, "10.0.0.5 fan\n")
+    expect output_of("settle ship table --all", 1, logs: "vdr") == """
+      Not settled: gyro-a, as it has changed since the review list
+      Not settled: horn, as its address is taken
+      Not settled: pump, as it has changed since the review list
+      Not settled: radar, as it has changed since the review list
+      Settled: vdr (10.0.0.6, mast)
+
+      5 things to review.
+
+      Clash: both sides changed gyro's name (was gyro)
+          equipment.csv row 3: gyro-a (10.0.0.2, bridge)
+          decks/bridge.hosts line 2: gyro-b (10.0.0.2, bridge)
+        Make both sides the same.
+
+      Clash: pump (10.0.0.3, hold) was removed from the deck files, and changed on the other side
+          equipment.csv row 4: pump (10.0.0.13, hold)
+        Make both sides the same.
+
+      Clash: both sides changed radar's address (was 10.0.0.1)
+          equipment.csv row 2: radar (10.0.0.8, bridge)
+          decks/bridge.hosts line 1: radar (10.0.0.9, bridge)
+        Make both sides the same.
+
+      Clash: horn was added differently on each side
+          equipment.csv row 6: horn (10.0.0.5, bridge)
+          decks/bridge.hosts line 3: horn (10.0.0.4, bridge)
+        Make both sides the same.
+
+      Duplicate address: 10.0.0.5
+          equipment.csv row 5: fan (10.0.0.5, hold)
+          decks/hold.hosts line 1: fan (10.0.0.5, hold)
+          equipment.csv row 6: horn (10.0.0.5, bridge)
+        Give each device its own.
+
+      """
+
+    expect output_of("settle ship decks pump GYRO-A horn fan gyro", 1, logs: "gyro-b") == """
+      Not settled: fan, as no clash is listed
+      Settled: gyro-b (10.0.0.2, bridge)
+      Settled: horn (10.0.0.4, bridge)
+      Settled: pump removed
+
+      1 thing to review.
+
+      Clash: both sides changed radar's address (was 10.0.0.1)
+          equipment.csv row 2: radar (10.0.0.8, bridge)
+          decks/bridge.hosts line 1: radar (10.0.0.9, bridge)
+        Make both sides the same.
+
+      """
+
+    expect output_of("settle ship table", 2) == ""
+
+    expect output_of("settle ship table radar", 0, logs: "10.0.0.8")
+      == "Settled: radar (10.0.0.8, bridge)\n\nNothing to review.\n"
+
+    write_file(sheet, open)
+    expect output_of("sync ship", 1) == """
+      5 things to review.
+
+      Clash: equipment.csv was saved without an update to gyro-b
+          equipment.csv row 3: gyro-a (10.0.0.2, bridge)
+          decks/bridge.hosts line 2: gyro-b (10.0.0.2, bridge)
+        Make both sides the same.
+
+      Clash: equipment.csv was saved without an update to horn
+          equipment.csv row 6: horn (10.0.0.5, bridge)
+          decks/bridge.hosts line 3: horn (10.0.0.4, bridge)
+        Make both sides the same.
+
+      Clash: equipment.csv was saved without an update to vdr
+          decks/mast.hosts line 1: vdr (10.0.0.6, mast)
+        Make both sides the same.
+
+      Clash: equipment.csv was saved without an update to pump
+          equipment.csv row 4: pump (10.0.0.13, hold)
+        Make both sides the same.
+
+      Duplicate address: 10.0.0.5
+          equipment.csv row 5: fan (10.0.0.5, hold)
+          decks/hold.hosts line 1: fan (10.0.0.5, hold)
+          equipment.csv row 6: horn (10.0.0.5, bridge)
+        Give each device its own.
+
+      """
+
+    write_file("ship/decks/aft.hosts", "10.0.0.300 ais\n")
+    expect output_of("settle ship decks --all", 1, logs: "horn") == """
+      Not settled: gyro-b, as something else must be mended first
+      Settled: horn (10.0.0.4, bridge)
+      Not settled: pump, as something else must be mended first
+      Settled: vdr (10.0.0.6, mast)
+
+      3 things to review.
+
+      Clash: equipment.csv was saved without an update to gyro-b
+          equipment.csv row 3: gyro-a (10.0.0.2, bridge)
+          decks/bridge.hosts line 2: gyro-b (10.0.0.2, bridge)
+        Make both sides the same.
+
+      Clash: equipment.csv was saved without an update to pump
+          equipment.csv row 4: pump (10.0.0.13, hold)
+        Make both sides the same.
+
+      Not understood: decks/aft.hosts line 1
+          "10.0.0.300" can't be a device's address
+        Mend it, or start it with "# " to make it a comment.
+
+      """
+
+    write_file("ship/decks/aft.hosts", "10.0.0.30 ais\n")
+    expect output_of("settle ship decks --all", 0, logs: "ais") == """
+      Settled: gyro-b (10.0.0.2, bridge)
+      Settled: pump removed
+
+      Nothing to review.
+
+      """
+
+    expect text_of(sheet) == """
+      name,address,deck,maker
+      radar,10.0.0.8,bridge,Furuno
+      gyro-b,10.0.0.2,bridge,Sperry
+      pump,,hold,Grundfos
+      fan,10.0.0.5,hold,Novenco
+      horn,10.0.0.4,bridge,Zollner
+      vdr,10.0.0.6,mast,Danelec
+      ais,10.0.0.30,aft,
+
+      """
+    expect text_of(bridge) == "10.0.0.8 radar xband # May\n10.0.0.2 gyro-b # June\n10.0.0.4 horn\n"
+    expect text_of(mast) == "10.0.0.6 vdr # Capsule\n"
+    expect recorded() == [
+      "kept table: vdr (no address, mast) over vdr (10.0.0.6, bridge)",
+      "kept decks: gyro-b (10.0.0.2, bridge) over gyro-a (10.0.0.2, bridge)",
+      "kept decks: horn (10.0.0.4, bridge) over horn (10.0.0.5, bridge)",
+      "kept decks: nothing over pump (10.0.0.13, hold)",
+      "kept table: radar (10.0.0.8, bridge) over radar (10.0.0.9, bridge)",
+      "kept decks: horn (10.0.0.4, bridge) over horn (10.0.0.5, bridge)",
+      "kept decks: vdr (10.0.0.6, mast) over nothing",
+      "kept decks: gyro-b (10.0.0.2, bridge) over gyro-a (10.0.0.2, bridge)",
+      "kept decks: nothing over pump (10.0.0.13, hold)",
+    ]
+  })
+}
+
+// Runs a scene in which the review list shows a clash over each device's address.
+fn with_clashes(scene: fn()) {
+  with_ship(() => {
+    change(sheet, "10.0.0.", "10.0.1.")
+    for path in [bridge, hold] { change(path, "10.0.0.", "10.0.2.") }
+    expect output_of("sync ship", 1).count("Clash:") == 2
+    scene()
+  })
+}
+
+test "settle needs a side, and either names or --all" with scenarios {
+  with_clashes(() => {
+    add_comment(hold, "10.0.0.5 fan\n")
+    before = all_files() + [text_of(review_list)]
+    rest = each("", "--all", "radar", "shore radar", "shore --all", "decks", "table radar --all")
+    expect output_of("settle ship {rest}".trim(), 2) == ""
+    expect all_files() + [text_of(review_list)] == before and read_file(record_file) is none
+  })
+}
+
+test "settle stops as sync does, and a list that only says why shows no clash" with scenarios {
+  with_clashes(() => {
+    write_file(mast, "\u{0}")
+    expect output_of("settle ship table radar", 2) == output_of("sync ship", 2)
+    remove_file(mast)
+    if each(false, true) { remove_file(review_list) }
+    expect output_of("settle ship table radar", 1).starts_with("Not settled: radar, as it has")
+    expect read_file(record_file) is none
+    expect output_of("settle ship table radar", 1).starts_with("Settled: radar")
+  })
+}
+
+test "a refusal exits with 1, though nothing is left to review" with scenarios {
+  with_clashes(() => {
+    expect output_of("settle ship decks radar pump Horn", 1).ends_with("\n\nNothing to review.\n")
+    expect output_of("settle ship decks --all", 0) == "Nothing to review.\n"
+  })
+}
+
+test "nothing is settled while the record can't be written, and the list keeps its clashes"
+    with scenarios {
+  with_clashes(() => {
+    (before, list) = (all_files(), text_of(review_list))
+    var open: io.File? = none
+    match each(0..3) {
+      0 => io.make_folders(record_file)
+      1 => open = io.open_to_write(record_file)
+      else => {
+        write_file(record_file, "")
+        file_details.chmod(record_file, 0o444)
+      }
+    }
+
+    expect output_of("settle ship table --all", 2, logs: "settled.txt") == list
+    expect output_of("sync ship", 1) == list and all_files() == before
+    _ = take open
+    io.remove(record_file)
+    expect output_of("settle ship table --all", 0).count("Settled:") == 2 and recorded().size == 2
+  })
+}
+
+test "a new record doesn't get the deck files' access" with scenarios {
+  with_clashes(() => {
+    share_decks(0o666)
+    _ = output_of("settle ship table --all", 0)
+    expect access_of(record_file) == (0o644, 0, access_of(review_list).2)
+  })
+}

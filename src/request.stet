@@ -62,12 +62,12 @@ fn Request.verdicts(
     verdicts.push(Verdict { name, asked_as: @names_of(found, each), outcome })
   }
 
-  names = @names else return verdicts
-  for name in names.difference(Set.of(verdicts.flat_map(verdict => verdict.asked_as))) {
+  known = Set.of(verdicts.flat_map(verdict => verdict.asked_as))
+  for name in (@names else Set()).difference(known) {
     verdicts.push(Verdict { name, asked_as: [name], outcome: :refused(:no_clash) })
   }
 
-  verdicts
+  verdicts.sorted_by(verdict => verdict.name[..])
 }
 
 pub fn Verdict.settlement(self) -> Settlement? {
@@ -84,6 +84,5 @@ fn Verdict.line(self) -> Text {
 // What's printed above the review list.
 pub fn text(verdicts: [Verdict]) -> Text {
   if verdicts.is_empty() { return "" }
-  verdicts.sorted_by(verdict => verdict.name[..]).map(verdict => "{verdict.line()}\n").join("")
-    + "\n"
+  verdicts.map(verdict => "{verdict.line()}\n").join("") + "\n"
 }

@@ -40,8 +40,8 @@ test "a settlement's line has the time, and both sides as the list showed them" 
   ship = with_clashes()
   verdicts = verdicts_on(ship, ship.review(), :table, [])
   expect verdicts.filter_map(verdict => verdict.settlement()?.line) == [
-    "2027-01-09T14:05:00Z kept table: gyro-a (10.0.0.2, bridge) over gyro-b (10.0.0.2, bridge)",
     "2027-01-09T14:05:00Z kept table: bilge (10.0.0.3, hold) over nothing",
+    "2027-01-09T14:05:00Z kept table: gyro-a (10.0.0.2, bridge) over gyro-b (10.0.0.2, bridge)",
     "2027-01-09T14:05:00Z kept table: vdr (no address, mast) over vdr (10.0.0.6, bridge)",
   ]
 }

@@ -4,8 +4,12 @@ import io
 import ./decks
 import ./equipment
 import ./journal
+import ./last_list { LastList }
 import ./listing { Files, Times, Unreadable }
+import ./merge { Side }
 import ./plan { Plan }
+import ./record
+import ./request { Request, Verdict }
 import ./review { Item }
 import ./state { State }
 import ./survey { Survey }
@@ -14,6 +18,10 @@ pub type Ship { folder: io.Folder }
 
 // If `is_stopped`, the pass couldn't be finished, and `items` says why.
 pub data Report { items: List<Item>, is_stopped: Bool = false }
+
+// What became of the devices that were to be settled. Nothing did if the record couldn't be
+// written.
+pub data Settling { verdicts: List<Verdict> = [], record_error: io.Error? = none }
 
 pub data AlreadyRunning {}
 
@@ -49,7 +57,20 @@ fn Ship.take_turn(self) -> io.Lock {
 // Brings the two sides into agreement as far as it can, and writes the review list.
 pub fn Ship.sync(self, closes: Closes) -> Report {
   _turn = @take_turn() catch error { return @publish(stopped_by(@explain(error))) }
-  @publish(@report_on(() => @update(closes)))
+  @publish(@report_on(() => {
+    var saved = State.recover(@folder)
+    review.items(@update(edit saved, closes).found)
+  }))
+}
+
+// Does the same, and settles the clashes of these names, or all if there are none, before the list.
+pub fn Ship.settle(self, kept: Side, names: Set<Text>?) -> (Settling, Report) {
+  // This comes before the wait, as the user can't have seen a list that's written meanwhile.
+  last_list = LastList.parse(journal.read_if_there(@folder, review.file_name) else [])
+  _turn = @take_turn()
+  var settling = Settling {}
+  report = @report_on(() => @update_and_settle(Request { kept, names, last_list }, edit settling))
+  (settling, @publish(report))
 }
 
 fn Ship.report_on(self, work: fn() -> List<Item> fails Unreadable | io.Error) -> Report {
@@ -81,8 +102,12 @@ fn Ship.publish(self, take report: Report) -> Report {
 // A pass usually takes two rounds: one that writes, and one that finds nothing more to write.
 const max_rounds = 10
 
-fn Ship.update(self, closes: Closes) -> List<Item> {
-  var saved = State.recover(@folder)
+const restless = Unreadable { file: "the files", problem: "they keep changing" }
+
+// A round that found nothing to write. If it `is_steady`, it found nothing new to remember either.
+data Round { found: Survey, files: Files, is_steady: Bool }
+
+fn Ship.update(self, edit saved: State, closes: Closes) -> Round {
   for _ in 0..max_rounds {
     (files, times, maybe_open) = @read_saved_files(closes) else continue
     found = Survey.of(saved.memory, files, times)
@@ -96,11 +121,43 @@ fn Ship.update(self, closes: Closes) -> List<Item> {
     }
 
     plan = Plan.of(found, files)
-    _ = saved.carry_out(@folder, plan, files)
-    if plan.writes.is_empty() { return review.items(found) }
+    is_steady = plan.writes.is_empty() and plan.memory == saved.memory
+    if not is_steady { _ = saved.carry_out(@folder, plan, files) }
+    if plan.writes.is_empty() { return Round { found, files, is_steady } }
   }
 
-  fail Unreadable { file: "the files", problem: "they keep changing" }
+  fail restless
+}
+
+// If a save undoes the settlements' update, each device is judged again.
+fn Ship.update_and_settle(self, asked: Request, edit settling: Settling) -> List<Item> {
+  var saved = State.recover(@folder)
+  for _ in 0..max_rounds {
+    round = @update(edit saved, Map())
+    if not round.is_steady { continue }
+    (settled, verdicts) = asked.decide(round.found, round.files, Clock.now())
+    settlements = verdicts.filter_map(verdict => verdict.settlement())
+    if settlements.is_empty() {
+      settling.verdicts = verdicts
+      return review.items(round.found)
+    }
+
+    plan = Plan.of(settled, round.files)
+    made = saved.carry_out(@folder, plan, round.files, settlements) catch error {
+      if @explain(error).file != record.file_name { fail error }
+
+      // The list keeps its clashes, so that they can be settled once this is mended.
+      settling.record_error = error
+      return review.items(round.found)
+    }
+
+    if not made.is_empty() {
+      settling.verdicts = verdicts
+      return review.items(@update(edit saved, Map()).found)
+    }
+  }
+
+  fail restless
 }
 
 // Returns the files, their times, and the paths of those that may be only half saved. It's none
