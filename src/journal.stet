@@ -135,6 +135,19 @@ fn trade(folder: io.Folder, path: Str, draft: Str) -> Bool {
   true
 }
 
+// After a torn change, returns the paths of the files that it replaced and couldn't put back.
+pub fn still_replaced(folder: io.Folder, writes: [Write]) -> Set<Text> {
+  var paths = Set<Text>()
+  for index, write in writes {
+    if read_if_there(folder, draft_of(write, index)) != write.now
+        and read_if_there(folder, write.path) != write.was {
+      paths.add(write.path)
+    }
+  }
+
+  paths
+}
+
 // After a torn change, copies each version that it replaced to the new folder `into`, with its
 // file's permissions.
 pub fn rescue(folder: io.Folder, writes: [Write], into: Str) {

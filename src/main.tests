@@ -1038,3 +1038,76 @@ test "a new record doesn't get the deck files' access" with scenarios {
     expect access_of(record_file) == (0o644, 0, access_of(review_list).2)
   })
 }
+
+// The record has one line for each device whose line has the table's address, and no others.
+fn expect_true_record() {
+  lines = [
+    (hold, "10.0.1.3", "kept table: pump (10.0.1.3, hold) over pump (10.0.2.3, hold)"),
+    (bridge, "10.0.1.1", "kept table: radar (10.0.1.1, bridge) over radar (10.0.2.1, bridge)"),
+  ]
+
+  made = lines.filter(((path, address, _)) => text_of(path).contains(address))
+  expect recorded().sorted() == made.map(line => copy line.2)
+  expect text_of(review_list).count("Clash: both sides changed") == 2 - made.size
+  expect text_of(bridge).contains("radar # May") and text_of(hold).contains("pump # June")
+}
+
+test "after a kill, a power cut or a failing disk, the record has just what was settled"
+    with scenarios {
+  set_time_limit(120s)
+  with_clashes(() => {
+    if each(false, true) { write_file(record_file, "") }
+    result = simulate(() => run_command("settle ship table --all"))
+    saved = each(List<Text>(), [bridge], [bridge, hold], [record_file], [bridge, hold, record_file])
+    for path in saved {
+      add_comment(path, if path == record_file { " \n" } else { "# Saved\n" })
+    }
+
+    expect run_command("sync ship").exit_code < 2
+    power_loss()
+    if saved.has(record_file) { change(record_file, " \n", "") }
+    expect_true_record()
+    expect recorded().size >= result.stdout.count("Settled:")
+    expect all_files().sum(text => text.count("# Saved\n"))
+      == saved.count(path => path != record_file)
+  })
+}
+
+// Does for `settle` what `sync_during` does.
+fn settle_during<T>(command: Str, interfere: concurrent fn() -> T) -> (CommandResult, T?) {
+  operation = each(1..=last_operation)
+  (result, other) =
+    sim.pause_at_file_operation(operation, 1m, () => run_command(command), _ => interfere())
+  if operation == last_operation { expect other is none }
+  (result, other)
+}
+
+test "saves at any moment of settling are kept, and each settlement is made and recorded once"
+    with scenarios {
+  set_time_limit(120s)
+  with_clashes(() => {
+    (result, saves) = settle_during(
+      "settle ship table radar pump",
+      () => for path in [bridge, hold] { add_comment(path, "# Saved\n") },
+    )
+    expect result.stdout.starts_with(
+      "Settled: pump (10.0.1.3, hold)\nSettled: radar (10.0.1.1, bridge)\n\n"
+    )
+    expect_true_record()
+    expect recorded().size == 2
+    expect all_files().sum(text => text.count("# Saved\n")) == if saves is none { 0 } else { 2 }
+  })
+}
+
+test "a torn update doesn't add a device whose settlement it failed to make" with scenarios {
+  with_clashes(() => {
+    write_file(hold, "# Hold\n")
+    _ = output_of("sync ship", 1)
+    _ = simulate(only: [:crash], () => run_command("settle ship table --all"))
+    for path in [bridge, hold] { add_comment(path, "# Saved\n") }
+    list = run_command("sync ship").stdout
+    is_recorded = recorded().has("kept table: pump (10.0.1.3, hold) over nothing")
+    expect text_of(hold).contains("pump") == is_recorded
+    expect list.contains("Clash: pump") == not is_recorded
+  })
+}

@@ -3,20 +3,33 @@ import io
 import json { Json }
 import printf
 import time
+import ./decks { Decks }
+import ./equipment
 import ./journal { Write }
-import ./merge { Side }
+import ./merge { Side, Versions }
 import ./review
 import ./survey { Decision }
 
 pub const file_name = "settled.txt"
 
-pub data Settlement { line: Text }
+// `name` is the device's pair's, and `file` is the one whose replacement overrides the other side.
+pub data Settlement { line: Text, name: Text, file: Text }
 pub Settlement is Json
 
-pub fn Settlement.of(clash: Decision, kept: Side, now: Moment) -> Settlement {
+pub fn Settlement.of(clash: Decision, kept: Side, network: Decks, now: Moment) -> Settlement {
   sides = "{review.side_of(clash, kept)} over {review.side_of(clash, kept.other())}"
   line = "{time.format(now).cut('.').0}Z kept {kept.name}: {sides}"
-  Settlement { line: printf.replace_control_chars(line) }
+  Settlement {
+    line: printf.replace_control_chars(line),
+    name: clash.pair.name,
+    file: overridden_file(clash.pair.versions(), kept, network),
+  }
+}
+
+fn overridden_file(before: Versions, kept: Side, network: Decks) -> Text {
+  if kept is :decks { return equipment.file_name }
+  listed = before.in_decks else before.in_table else panic("a clash has a row or a line")
+  network.path_of(listed.deck)
 }
 
 // Returns the write that adds these settlements' lines, or fails if the file can't be written.

@@ -56,7 +56,7 @@ fn Request.verdicts(
     outcome: Outcome = if (@refusal(found, each) else refusals[at]) is some(refusal) {
       :refused(refusal)
     } else {
-      :settled(after?.summary() else "{name} removed", Settlement.of(each, @kept, now))
+      :settled(after?.summary() else "{name} removed", Settlement.of(each, @kept, found.decks, now))
     }
 
     verdicts.push(Verdict { name, asked_as: @names_of(found, each), outcome })
@@ -68,6 +68,12 @@ fn Request.verdicts(
   }
 
   verdicts.sorted_by(verdict => verdict.name[..])
+}
+
+// Stops asking for devices that have been settled.
+pub fn Request.leave_out(edit self, settled: [Verdict]) {
+  done = Set.of(settled.flat_map(verdict => verdict.asked_as))
+  if edit @names is some(names) { names.retain(name => not done.has(name)) }
 }
 
 pub fn Verdict.settlement(self) -> Settlement? {
@@ -84,5 +90,6 @@ fn Verdict.line(self) -> Text {
 // What's printed above the review list.
 pub fn text(verdicts: [Verdict]) -> Text {
   if verdicts.is_empty() { return "" }
-  verdicts.map(verdict => "{verdict.line()}\n").join("") + "\n"
+  lines = verdicts.sorted_by(verdict => verdict.name[..]).map(verdict => verdict.line())
+  "{lines.join("\n")}\n\n"
 }

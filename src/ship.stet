@@ -122,15 +122,15 @@ fn Ship.update(self, edit saved: State, closes: Closes) -> Round {
 
     plan = Plan.of(found, files)
     is_steady = plan.writes.is_empty() and plan.memory == saved.memory
-    if not is_steady { _ = saved.carry_out(@folder, plan, files) }
+    _ = saved.carry_out(@folder, plan, files)
     if plan.writes.is_empty() { return Round { found, files, is_steady } }
   }
 
   fail restless
 }
 
-// If a save undoes the settlements' update, each device is judged again.
-fn Ship.update_and_settle(self, asked: Request, edit settling: Settling) -> List<Item> {
+// If a save undoes the settlements' update, each device that it left unsettled is judged again.
+fn Ship.update_and_settle(self, take asked: Request, edit settling: Settling) -> List<Item> {
   var saved = State.recover(@folder)
   for _ in 0..max_rounds {
     round = @update(edit saved, Map())
@@ -138,7 +138,7 @@ fn Ship.update_and_settle(self, asked: Request, edit settling: Settling) -> List
     (settled, verdicts) = asked.decide(round.found, round.files, Clock.now())
     settlements = verdicts.filter_map(verdict => verdict.settlement())
     if settlements.is_empty() {
-      settling.verdicts = verdicts
+      settling.verdicts.append(verdicts)
       return review.items(round.found)
     }
 
@@ -151,10 +151,15 @@ fn Ship.update_and_settle(self, asked: Request, edit settling: Settling) -> List
       return review.items(round.found)
     }
 
-    if not made.is_empty() {
-      settling.verdicts = verdicts
+    if made == settlements {
+      settling.verdicts.append(verdicts)
       return review.items(@update(edit saved, Map()).found)
     }
+
+    names = Set.of(made.map(each => each.name))
+    done = verdicts.filter(verdict => verdict.settlement() is some(each) and names.has(each.name))
+    asked.leave_out(done)
+    settling.verdicts.append(done)
   }
 
   fail restless

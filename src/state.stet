@@ -22,6 +22,9 @@ pub type State {
   // The file that the last change wasn't allowed to replace. The next one tries it first, so that
   // the other files aren't replaced and put back on every try.
   denied: Text? = none,
+
+  // The settlements that a torn change made. The next change adds their lines to the record.
+  unrecorded: List<Settlement> = [],
 }
 
 pub State is Json { is_saved = true }
@@ -71,12 +74,14 @@ pub fn State.carry_out(
   files: Files,
   settlements: [Settlement] = [],
 ) -> List<Settlement> {
-  if plan.writes.is_empty() and plan.memory == @memory { return [] }
+  to_record = @unrecorded + settlements
+  has_writes = not plan.writes.is_empty() or not to_record.is_empty()
+  if not has_writes and plan.memory == @memory { return [] }
 
   // Few editors sync. If a power cut took back an edit that we remember, that would look like a
   // second edit, and be copied too.
   file_changes.sync_reachable(folder, files.keys())
-  if plan.writes.is_empty() {
+  if not has_writes {
     @save(folder, State { memory: plan.memory })
     return []
   }
@@ -86,7 +91,7 @@ pub fn State.carry_out(
     .sorted_by(write => write.path != @denied)
 
   // The record is part of the change, and its last, so it never has a line for what wasn't done.
-  if not settlements.is_empty() { writes.push(record.write_for(folder, settlements)) }
+  if not to_record.is_empty() { writes.push(record.write_for(folder, to_record)) }
   journal.stage(folder, writes, model: files.keys().filter(file => decks.is_deck_file(file)).min())
   var memory = copy plan.memory
   for index, write in writes {
@@ -94,7 +99,7 @@ pub fn State.carry_out(
   }
 
   pending = Pending { writes, memory, log: plan.log, settlements }
-  @save(folder, State { memory: @memory, pending, denied: none })
+  @save(folder, State { memory: @memory, pending, denied: none, unrecorded: @unrecorded })
   @settle(folder)
 }
 
@@ -111,21 +116,42 @@ fn State.settle(edit self, folder: io.Folder) -> List<Settlement> {
     journal.rescue(folder, pending.writes, "{rescued_folder}/{Clock.now().ms()}")
   }
 
+  standing: Set<Text> = match outcome {
+    :done => Set.of(pending.writes.map(write => write.path))
+    :undone | :denied(_) => Set()
+    :torn => journal.still_replaced(folder, pending.writes)
+  }
+
+  made = pending.settlements.filter(each => outcome is :done or standing.has(each.file))
+  unrecorded: List<Settlement> = if standing.has(record.file_name) {
+    []
+  } else {
+    @unrecorded + made
+  }
+
   memory = match outcome {
     :done => pending.memory
     :undone | :denied(_) => @memory
-    :torn => @memory.shared_with(pending.memory)
+    :torn => pending.memory_if_torn(@memory, standing)
   }
 
   denied: Text? = if outcome is :denied(file) { file } else { none }
-  @save(folder, State { memory, denied })
+  @save(folder, State { memory, denied, unrecorded })
   if outcome is :done {
     for line in pending.log { Log.line("{system.unquoted_line(line)}") }
   }
 
   tidy(folder)
   if denied is some(file) { fail folder.error(file, :denied) }
-  if outcome is :done { pending.settlements } else { [] }
+  made
+}
+
+// A device whose settlement wasn't made is still remembered. Otherwise the next pass could end its
+// clash, by adding it to the side that lacks it.
+fn Pending.memory_if_torn(self, before: Memory, standing: Set<Text>) -> Memory {
+  unmade = Set.of(@settlements.filter(each => not standing.has(each.file)).map(each => each.name))
+  clashing = before.agreed.filter(was => unmade.has(was.name))
+  before.shared_with(Memory { ..@memory, agreed: @memory.agreed + clashing })
 }
 
 fn State.save(edit self, folder: io.Folder, take next: State) {

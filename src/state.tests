@@ -1,3 +1,4 @@
+import sim
 import system { FakeDisk }
 import ./device { Device }
 
@@ -10,13 +11,13 @@ fn with_radar_at(address: Str) -> Memory {
 }
 
 // Leaves a change to the files a and b as a crash would, once a has been replaced.
-fn half_changed() -> io.Folder {
+fn half_changed(settlements: [Settlement] = []) -> io.Folder {
   folder = io.Folder.open_or_create("ship")
   writes = ["a", "b"].map(file => Write { path: file, was: "old".bytes, now: "new".bytes })
   for write in writes { folder.save(write.path, "old") }
   var state = State.recover(folder)
   journal.stage(folder, writes)
-  pending = Pending { writes, memory: with_radar_at("10.0.0.2"), log: [] }
+  pending = Pending { writes, memory: with_radar_at("10.0.0.2"), log: [], settlements }
   state.save(folder, State { memory: with_radar_at("10.0.0.1"), pending })
   expect journal.settle(folder, writes[..1]) == :done
   folder
@@ -57,7 +58,7 @@ test "a change is undone if one of its files may not be replaced" {
   expect State.load(folder).memory == with_radar_at("10.0.0.1")
 }
 
-const settlement = Settlement { line: "kept table" }
+const settlement = Settlement { line: "kept table", name: "radar", file: "a" }
 
 // Settles a clash by changing the file a, which held "old" when it was read.
 fn settle_in(folder: io.Folder) -> List<Settlement> {
@@ -88,4 +89,18 @@ test "a settlement that can't be recorded isn't made" {
   expect settle_in(folder) fails io.Error { reason: :is_folder, .. }
   _ = State.recover(folder)
   expect folder.read_text("a") == "old"
+}
+
+fn pass_with_no_edits(folder: io.Folder) {
+  var state = State.recover(folder)
+  _ = state.carry_out(folder, Plan { writes: Map(), memory: state.memory, log: [] }, Map())
+}
+
+test "what a torn change settled is recorded once, whatever happens to the next passes" {
+  folder = half_changed(["a", "b"].map(file => Settlement { line: "in {file}", name: file, file }))
+  for file in ["a", "b"] { folder.save(file, "saved") }
+  simulate(() => sim.with_crashes(() => pass_with_no_edits(folder) catch _ {}))
+  Disk.restart(Sim.below(9))
+  for _ in 0..2 { pass_with_no_edits(io.Folder.open_to_edit("ship")) }
+  expect io.read_text("ship/settled.txt") == "in a\n"
 }
