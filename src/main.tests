@@ -1111,3 +1111,80 @@ test "a torn update doesn't add a device whose settlement it failed to make" wit
     expect list.contains("Clash: pump") == not is_recorded
   })
 }
+
+test "settle works beside the watcher, which still keeps out sync and a second watcher"
+    with scenarios {
+  with_clashes(() => {
+    process = start_command("watch ship")
+    wait(2s)
+    open = text_of(sheet)
+    expect output_of("settle ship decks --all", 0).count("Settled:") == 2
+    for command in ["sync ship", "watch ship"] { _ = output_of(command, 2, logs: "another copy") }
+    wait(2s)
+    expect process.stderr().ends_with("Nothing to review.\n")
+
+    // The watcher knows what was written, though it didn't write it.
+    write_file(sheet, open)
+    expect becomes_true(2s, () => text_of(review_list).count("saved without an update") == 2)
+    expect recorded().size == 2 and not process.stderr().contains("decks:")
+  })
+}
+
+test "a list that's written while settle waits for its turn doesn't count" with scenarios {
+  with_clashes(() => {
+    seen = text_of(review_list)
+    change(bridge, "10.0.2.1", "10.0.3.1")
+    unseen = output_of("sync ship", 1)
+    write_file(review_list, seen)
+
+    turn = io.lock("ship/.twoshapes/", 0s)
+    process = start_command("settle ship table radar")
+    wait(1m)
+    write_file(review_list, unseen)
+    _ = take turn
+    expect process.wait_for_exit(5s) == 1 and process.stdout().starts_with("Not settled: radar")
+  })
+}
+
+test "a value that's saved at any moment of settling isn't overridden" with scenarios {
+  set_time_limit(120s)
+  with_clashes(() => {
+    (_, save) =
+      settle_during("settle ship table radar", () => write_file(bridge, "10.0.3.1 radar\n"))
+    if save is none { return }
+    expect output_of("sync ship", 1).contains("radar (10.0.3.1, bridge)")
+    expect text_of(sheet).contains("radar,10.0.1.1") and recorded().size <= 1
+  })
+}
+
+test "the watcher, two settles and a technician can all act at once" with scenarios {
+  set_time_limit(120s)
+  with_clashes(() => {
+    simulate(only: [], () => {
+      watching = start_command("watch ship")
+      first = start_command("settle ship table --all")
+      second = start_command("settle ship table pump radar")
+      wait(Duration.from_ms(Sim.below(500)))
+      write_file(mast, "10.0.0.4 horn\n")
+      for process in [first, second] { expect process.wait_for_exit(10m) is some(0 | 1) }
+      expect (first.stdout() + second.stdout()).count("Settled:") == 2
+      expect becomes_true(10m, () => text_of(sheet).contains("horn"))
+      watching.signal(:term)
+      expect watching.wait_for_exit(1m) == 143
+    })
+
+    expect output_of("sync ship", 0) == "Nothing to review.\n"
+    expect_true_record()
+  })
+}
+
+test "settle acts as if it ran before or after another command" with scenarios {
+  set_time_limit(120s)
+  with_clashes(() => {
+    check_concurrent(
+      "settle ship table radar",
+      each("settle ship decks --all", "sync ship"),
+      reads: ["sync ship"],
+    )
+  })
+}

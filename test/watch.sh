@@ -53,6 +53,23 @@ wait_for has_all ship/equipment.csv
 wait_for has_all ship/decks/wheelhouse.hosts
 wait_for grep -q 'Nothing to review' ship/review.txt
 
+# Clashes are settled beside the watcher, by two commands at once. The open file holds it up
+# until both sides are saved.
+exec 3> ship/decks/aft.hosts
+sed -i 's/^10.1.0./10.3.0./' ship/decks/wheelhouse.hosts
+sed -i 's/,10.1.0./,10.4.0./' ship/equipment.csv
+exec 3>&-
+wait_for grep -q '^20 things' ship/review.txt
+"$PROGRAM" settle ship table --all > first 2>&1 &
+settler=$!
+"$PROGRAM" settle ship table --all > second 2>&1
+wait $settler
+test "$(cat first second | grep -c '^Settled')" = 20
+test "$(grep -c '^[0-9-]*T[0-9:]*Z kept table: shore-' ship/settled.txt)" = 20
+test "$(grep -c '^10.4.0.' ship/decks/wheelhouse.hosts)" = 20
+if "$PROGRAM" sync ship 2> refusal; then exit 1; fi
+grep -q 'another copy' refusal
+
 kill -TERM $watcher
 status=0
 wait $watcher || status=$?
