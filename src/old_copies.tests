@@ -231,3 +231,16 @@ test "a clash over a device that's held outlasts its emptied file being started 
   ship.replace(sheet, "pump", "fan,10.0.0.5,hold,\npump!")
   expect ship.sync() == ["decks: added fan (10.0.0.5, hold)"]
 }
+
+test "a newcomer whose name an old copy brings back doesn't change what a second pass pairs" {
+  var ship = Ship.sample()
+  ship.replace(sheet, "radar", "horn")
+  _ = ship.sync()
+  ship.write(bridge, "10.0.0.2 gyro\n")
+  ship.append(hold, "10.0.0.3 radar")
+  ship.expect_no_change()
+  ship.append(bridge, "10.0.0.1 radar")
+  ship.replace(hold, "pump", "fan")
+  ship.expect_no_change()
+  expect ship.review().contains("pump, renamed fan")
+}

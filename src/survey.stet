@@ -140,7 +140,14 @@ fn Memory.after(
     .filter(each => each.pair.agreed is none and each.after.agreed is none)
     .filter(each => each.after.in_table is not none or each.after.in_decks is not none)
     .map(each => each.next_name())
-  var next = Memory { ..self, agreed, newcomers: newcomers.sorted(), last_decks, ledger }
+  var next = Memory {
+    ..self,
+    agreed,
+    newcomers: (newcomers + @taken_for_others(decisions)).sorted(),
+    last_decks,
+    ledger,
+  }
+
   var renames = Map<Text, Text>()
   for each in decisions {
     if each.next_name() != each.pair.name { renames[each.pair.name] = each.next_name() }
@@ -150,6 +157,21 @@ fn Memory.after(
   next.drop_lost_clashes(decisions, network)
   next.track_unsent_removals(decisions, network)
   next
+}
+
+// A newcomer whose name an old copy has brought back is paired with that device, but is still no
+// other's new name.
+fn Memory.taken_for_others(self, decisions: [Decision]) -> List<Text> {
+  if @newcomers.is_empty() { return [] }
+  var names = Set<Text>()
+  for each in decisions {
+    if each.pair.disputed.is_empty() { continue }
+    names.extend(
+      each.pair.entries().map(entry => entry.device.name).filter(name => name != each.next_name())
+    )
+  }
+
+  @newcomers.filter(name => names.has(name))
 }
 
 // A clash over a line that has gone with its whole file ends if that file is started afresh.
