@@ -1,8 +1,12 @@
 // Random edits to both sides, judged by the rules in NOTES.md. The files are read here in a plain
 // way of their own, and there are few names, addresses and decks, so that edits often collide.
 import random
+import ./last_list { LastList }
 import ./listing { Files }
+import ./merge { Side }
+import ./plan { Plan }
 import ./rehearsal { Ship, hold, sheet }
+import ./request { Request, Verdict }
 import ./review
 import ./survey { Memory, Survey }
 
@@ -238,6 +242,104 @@ test "a second pass does nothing, and differences are listed, after old copies a
       _ = ship.sync()
       expect_listed(ship)
       copies.push(ship.files)
+    }
+  }
+}
+
+fn Listed.summary(self) -> Text { "{@name} ({@address}, {@deck})" }
+
+fn devices_on(ship: Ship, side: Side) -> List<Listed> {
+  devices(if side is :table { all_rows(ship) } else { all_lines(ship) })
+}
+
+fn settle(edit ship: Ship, asked: Request) -> List<Verdict> {
+  (settled, verdicts) = asked.decide(Survey.of(ship.memory, ship.files), ship.files, Moment.epoch())
+  _ = ship.carry_out(Plan.of(settled, ship.files))
+  ship.expect_no_change()
+  verdicts
+}
+
+// A value only goes if the record has it, or to make way for an address that had been waiting.
+fn expect_only_recorded_overrides(before: Ship, after: Ship, record: [Text]) {
+  for side in Side.all {
+    for was in devices_on(before, side).filter(one => not devices_on(after, side).has(one)) {
+      if record.any(line => line.contains(was.summary())) { continue }
+      now = devices_on(after, side)
+        .first_where(one => one.name == was.name and one.deck == was.deck)
+      expect now is some(one) and before.review().contains("Duplicate address: {one.address}\n")
+    }
+  }
+}
+
+fn items_of(ship: Ship, heading: Str) -> List<Text> {
+  ship.review().split_text("\n\n").map(item => copy item).filter(item => item.starts_with(heading))
+}
+
+// `seen` is the review list that the user went by.
+fn settle_and_judge(edit ship: Ship, kept: Side, chosen: Set<Text>?, seen: Str) {
+  before = copy ship
+  verdicts = settle(edit ship, Request { kept, names: chosen, last_list: LastList.parse(seen) })
+  expect notes(ship) == notes(before) and comment_lines(ship) == comment_lines(before)
+  expect not has_new_duplicate(with_address(all_rows(before)), with_address(all_rows(ship)))
+  expect not has_new_duplicate(with_address(all_lines(before)), with_address(all_lines(ship)))
+  expect_listed(ship)
+
+  record = verdicts.filter_map(verdict => verdict.settlement()?.line)
+  expect_only_recorded_overrides(before, ship, record)
+  if record.is_empty() { expect ship == before }
+  for line in record {
+    for shown in (line.cut_text(": ").1 else panic("it names a side")).split_text(" over ") {
+      expect shown == "nothing" or seen.contains(": {shown}\n")
+    }
+  }
+
+  clashes = items_of(ship, "Clash:")
+  for verdict in verdicts {
+    is_listed = clashes.any(item => item.contains(": {verdict.name} ("))
+    if verdict.outcome is :refused(:changed | :needs_mending | :address_taken) {
+      // Moving another device's line can empty the file that this one had gone from.
+      expect is_listed
+        or items_of(ship, "Missing or empty:").any(item => item.contains(verdict.name))
+    } else {
+      expect not is_listed
+    }
+
+    if verdict.outcome is :settled(summary, _) {
+      has_it = devices_on(ship, kept).any(one => one.summary() == summary)
+      expect has_it == devices_on(ship, kept.other()).any(one => one.name == verdict.name)
+      expect has_it or summary == "{verdict.name} removed"
+    }
+  }
+
+  // Old copies of the other side's files take no settlement back.
+  var stale = copy ship
+  for path, bytes in before.files {
+    if (path == sheet) == (kept is :decks) { stale.files[path] = bytes }
+  }
+
+  _ = stale.sync()
+  for verdict in verdicts.filter(one => one.settlement() is not none) {
+    expect devices_on(stale, kept).filter(one => one.name == verdict.name)
+      == devices_on(ship, kept).filter(one => one.name == verdict.name)
+  }
+}
+
+test "the rules hold when any clashes are settled, after any edits and old copies" (seed: u32) {
+  var rng = random.new(Int(seed))
+  for _ in 0..5 {
+    var ship = Ship.sample(), copies: List<Files> = [ship.files], seen = ""
+    for step in 0..24 {
+      edit_at_random(edit ship, edit rng, "note-{step}")
+      files = copies[rng.below(copies.size)]
+      path = files.keys()[rng.below(files.size)]
+      if rng.below(6) == 0 { ship.files[path] = files[path] }
+      if rng.below(3) > 0 { continue }
+
+      _ = ship.sync()
+      copies.push(ship.files)
+      if rng.below(4) > 0 { seen = ship.review() }
+      chosen = if rng.below(2) == 0 { none } else { Set.of(names.filter(_ => rng.below(2) == 0)) }
+      settle_and_judge(edit ship, Side.all[rng.below(2)], chosen, seen)
     }
   }
 }
