@@ -39,10 +39,35 @@ sed -i 's/^unit-/device-/' ship/equipment.csv
 if "$PROGRAM" sync ship > out 2> log; then exit 1; fi
 test "$(grep -c '^Clash: equipment.csv was saved without' ship/review.txt)" = 50000
 
-# Nor does anything from a table that's cut off, while every line's alias is one device's name.
+# They're all settled at once, and come back with the next old copy.
+cp ship/equipment.csv open
+"$PROGRAM" settle ship decks --all > out 2> log
+test "$(grep -c '^unit-\([0-9]*\),.*,SN\1$' ship/equipment.csv)" = 50000
+test "$(grep -c '^Settled: unit-' out) $(wc -l < ship/settled.txt)" = '50000 50000'
+cp open ship/equipment.csv
+if "$PROGRAM" sync ship > out 2> log; then exit 1; fi
+test "$(grep -c '^Clash: equipment.csv was saved without' ship/review.txt)" = 50000
+
+# Nothing goes across from a table that's cut off, while every line's alias is one device's name.
 truncate -s 100010 ship/equipment.csv
 sed -i 's/$/ unit-0/' ship/decks/*.hosts
 if "$PROGRAM" sync ship > out 2> log; then exit 1; fi
 test ! -s log
 grep -q 'it has no line ending' ship/review.txt
 test "$(grep -c '^Duplicate name: unit-0 is also an alias' ship/review.txt)" = 49999
+
+# On a new ship, each row wants the next line's address. The last is taken, so all are refused.
+rm -r ship
+mkdir ship
+write_table 0
+"$PROGRAM" sync ship > out 2> log
+rm -r ship/.twoshapes
+write_table 1
+echo '10.1.195.80 squatter' >> ship/decks/deck-0.hosts
+if "$PROGRAM" sync ship > out 2> log; then exit 1; fi
+if "$PROGRAM" settle ship table --all > out 2> log; then exit 1; fi
+test "$(grep -c 'as its address is taken$' out)" = 50000
+
+sed -i '/squatter/d' ship/decks/deck-0.hosts
+"$PROGRAM" settle ship table $(seq -f 'DEVICE-%.0f' 0 49999) > out 2> log
+grep -q '^10.1.0.1  *device-0$' ship/decks/deck-1.hosts
