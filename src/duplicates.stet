@@ -77,7 +77,7 @@ spec fn has_no_duplicate(devices: [Versions], reserved: [Text]) -> Bool {
   }
 }
 
-spec fn differs_only_in_address(one: Device?, other: Device?) -> Bool {
+pub spec fn differs_only_in_address(one: Device?, other: Device?) -> Bool {
   one?.name == other?.name and one?.deck == other?.deck
 }
 

@@ -21,6 +21,18 @@ pub type Outcome = settled(summary: Text, Settlement) | refused(Refusal)
 // Returns the survey with the settlements decided, and a verdict on each device that was asked for.
 // `found` is as `Survey.settled` needs it.
 pub fn Request.decide(self, found: Survey, files: Files, now: Moment) -> (Survey, List<Verdict>) {
+  // An edit is only overridden on a device that was chosen, whose clashes the last list showed.
+  claim result.0.decisions.size == found.decisions.size
+  claim every i in 0..found.decisions.size {
+    each = found.decisions[i]
+    clashes = review.clashes(found, each)
+    is_chosen = @names is none
+      or (@names is some(names) and any name in @names_of(found, each) { names.has(name) })
+    is_shown = not clashes.is_empty() and every clash in clashes { @last_list.shows(clash) }
+    result.0.decisions[i].pair == each.pair
+      and ((is_chosen and is_shown) or survey.keeps_edits(result.0.decisions[i]))
+  }
+
   wanted = found.decisions.map(each => @is_for(found, each) and @refusal(found, each) is none)
   (settled, refusals) = found.settled(wanted, @kept, files)
   (settled, @verdicts(found, settled, refusals, now))

@@ -12,6 +12,13 @@ pub table Refusal | reason: Str {
 // Settles each wanted device that can be, and says for each why it can't. This survey has to be
 // one that called for no edit, and left the memory as it was. `files` are those that it read.
 pub fn Survey.settled(self, wanted: [Bool], kept: Side, files: Files) -> (Survey, List<Refusal?>) {
+  require wanted.size == @decisions.size
+  claim result.0.decisions.size == wanted.size
+  claim every i in 0..wanted.size {
+    result.0.decisions[i].pair == @decisions[i].pair
+      and (wanted[i] or keeps_edits(result.0.decisions[i]))
+  }
+
   (decisions, refusals) = decide_settling(self, wanted, kept)
   var settled = List<Pair>(), ledger = copy @memory.ledger
   for at, each in decisions {
@@ -25,6 +32,33 @@ pub fn Survey.settled(self, wanted: [Bool], kept: Side, files: Files) -> (Survey
 
 fn decide_settling(found: Survey, wanted: [Bool], kept: Side) -> (List<Decision>, List<Refusal?>) {
   require wanted.size == found.decisions.size
+  claim result.0.size == wanted.size and result.1.size == wanted.size
+  claim every i in 0..wanted.size { result.0[i].pair == found.decisions[i].pair }
+
+  // No edit is overridden on a device that wasn't wanted, or that's refused.
+  claim every i in 0..wanted.size {
+    (wanted[i] and result.1[i] is none) or keeps_edits(result.0[i])
+  }
+
+  // Any other gets the kept side's values, and only loses a name that's certain to have gone.
+  claim every i in 0..wanted.size {
+    if wanted[i] and result.1[i] is none { is_settled(found.decisions[i], kept, result.0[i].after) }
+  }
+
+  claim every i in 0..wanted.size {
+    if wanted[i] and result.1[i] is none {
+      drops_name_safely(found.decisions[i].pair.versions(), result.0[i].after, found)
+    }
+  }
+
+  // An address that's written to either side is on no other row or line, even a garbled one.
+  claim every i in 0..wanted.size {
+    every address: Text {
+      if duplicates.is_written(result.0[i].pair.versions(), result.0[i].after, address) {
+        not is_elsewhere(address, result.0, i, found.equipment, found.decks)
+      }
+    }
+  }
 
   before = found.decisions
   doubts = Doubts.of(found.equipment, found.decks, before.map(each => each.pair), found.memory)
@@ -38,6 +72,13 @@ fn decide_settling(found: Survey, wanted: [Bool], kept: Side) -> (List<Decision>
 
   // A device that's refused keeps both of its addresses, so the rest are merged again around it.
   loop {
+    invariant refusals.size == before.size
+    invariant every i in 0..before.size {
+      if wanted[i] and refusals[i] is none {
+        drops_name_safely(before[i].pair.versions(), goal_of(before[i], kept), found)
+      }
+    }
+
     settles = List.filled_by(before.size, i => wanted[i] and refusals[i] is none)
     after = merge_settling(before, settles, kept, doubts.flawed_addresses)
     next = List.filled_by(before.size, i => {
@@ -92,6 +133,8 @@ fn as_edit(clash: Decision, kept: Side) -> Pair {
   Pair { ..pair, agreed: pair.versions().keeping(kept).agreed, disputed: [] }
 }
 
+fn goal_of(clash: Decision, kept: Side) -> Versions { as_edit(clash, kept).versions().merged() }
+
 // Whether the settlement's own address had to wait. One that's no part of the clash may go on
 // waiting.
 fn lacks_address(clash: Decision, kept: Side, after: Versions) -> Bool {
@@ -99,13 +142,17 @@ fn lacks_address(clash: Decision, kept: Side, after: Versions) -> Bool {
   is_only_waiting = not clash.pair.rows.is_empty()
     and not clash.pair.lines.is_empty()
     and unsettled.in_table?.address == unsettled.in_decks?.address
-  not is_only_waiting and after != as_edit(clash, kept).versions().merged()
+  not is_only_waiting and after != goal_of(clash, kept)
 }
 
 // Whether the same edit would be held back, had it come from the kept side.
 fn needs_mending(clash: Decision, kept: Side, found: Survey, doubts: Doubts) -> Bool {
+  proved require doubts.has_doubtful_rows or found.equipment.listing.flaws.is_empty()
+  proved require doubts.has_doubtful_lines or found.decks.listing.flaws.is_empty()
+  claim result or drops_name_safely(clash.pair.versions(), goal_of(clash, kept), found)
+
   if clash.hold is some(:repeated_name | :mistyped | :lost_file(_)) { return true }
-  (before, goal) = (clash.pair.versions(), as_edit(clash, kept).versions().merged())
+  (before, goal) = (clash.pair.versions(), goal_of(clash, kept))
   if adds_after_cut(before, goal, found.equipment, found.decks) { return true }
 
   // An addressless row's deck can be any text.
@@ -116,14 +163,14 @@ fn needs_mending(clash: Decision, kept: Side, found: Survey, doubts: Doubts) -> 
 
   // A name is only taken off a side if it's certain not to be on the other.
   if before.in_decks is some(line)
-      and goal.in_table?.name != line.name
+      and goal.in_decks?.name != line.name
       and doubts.has_doubtful_rows {
     return true
   }
 
   row = before.in_table
     else return goal.in_table is some(added) and not can_add_row(clash, added, found)
-  goal.in_decks?.name != row.name
+  goal.in_table?.name != row.name
     and (doubts.has_doubtful_lines
       or doubts.lost_decks.has(row.deck)
       or not found.decks.has_file(before.agreed?.deck else row.deck))
@@ -140,4 +187,34 @@ fn can_add_row(clash: Decision, added: Device, found: Survey) -> Bool {
     or spare.deck == (pair.agreed?.deck else found.memory.last_decks.get(pair.name))
     or clash.hold is some(:other_deck(_))
     or (pair.agreed is not none and pair.disputed.has(:deck))
+}
+
+// Whether the kept side has its way in all that the two clash on.
+spec fn is_settled(clash: Decision, kept: Side, after: Versions) -> Bool {
+  before = clash.pair.versions()
+  if kept is :table and clash.hold is some(:other_deck(spare)) and clash.pair.disputed.is_empty() {
+    // The survey only holds a new line for this reason.
+    if before.agreed is none and before.in_table is none and before.in_decks is some(line) {
+      after.in_table == Device { ..line, deck: spare.deck } and after.in_decks == after.in_table
+    } else {
+      true
+    }
+  } else if before.in_table is none or before.in_decks is none {
+    after.in_table == before.on(kept) and after.in_decks == before.on(kept)
+  } else {
+    every field: Field {
+      before.merged().in_table?.get(field) == before.merged().in_decks?.get(field)
+        or (after.in_table?.get(field) == before.on(kept)?.get(field)
+          and after.in_decks?.get(field) == before.on(kept)?.get(field))
+    }
+  }
+}
+
+// A name only leaves a side if the other has no garbled line that could be meant for it.
+spec fn drops_name_safely(before: Versions, after: Versions, found: Survey) -> Bool {
+  keeps_row = before.in_table is none or after.in_table?.name == before.in_table?.name
+  keeps_line = before.in_decks is none or after.in_decks?.name == before.in_decks?.name
+  has_file = (before.agreed else before.in_table) is some(was) and found.decks.has_file(was.deck)
+  (keeps_row or (found.decks.listing.flaws.is_empty() and has_file))
+    and (keeps_line or found.equipment.listing.flaws.is_empty())
 }

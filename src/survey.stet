@@ -3,7 +3,7 @@ part settling, survey_terms
 
 import json { Json }
 import ./decks { Decks }
-import ./device { Device }
+import ./device { Device, Field }
 import ./duplicates
 import ./equipment { Equipment, Spare }
 import ./listing { Entry, Files, Flaw, Listing, Place, Times, Unreadable }
@@ -337,6 +337,10 @@ fn merge_around(pairs: [Pair], holds: [Hold?], garbled: [Text]) -> List<Decision
   claim every i in 0..pairs.size { result[i].pair == pairs[i] and result[i].hold == holds[i] }
   claim every i in 0..pairs.size { holds[i] is none or result[i].after == pairs[i].versions() }
   claim every i in 0..pairs.size { keeps_edits(result[i]) }
+  claim every i in 0..pairs.size {
+    holds[i] is not none or has_all_but_address(pairs[i].versions(), result[i].after)
+  }
+
   claim every i in 0..pairs.size {
     result[i].after.in_decks == pairs[i].versions().in_decks
       or result[i].after.in_decks?.deck == pairs[i].versions().merged().in_decks?.deck

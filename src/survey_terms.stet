@@ -1,11 +1,19 @@
 // The terms that the survey's claims use. They speak of what the files say, and not of `Doubts`.
 part of survey
 
-spec fn keeps_edits(each: Decision) -> Bool {
+pub spec fn keeps_edits(each: Decision) -> Bool {
   before = each.pair.versions()
   merge.keeps_edits(before.agreed, before.in_table, each.after.in_table)
     and merge.keeps_edits(before.agreed, before.in_decks, each.after.in_decks)
     and merge.keeps_disputed(before, each.after)
+}
+
+// Whether a device that's on both sides has its merged name and deck.
+spec fn has_all_but_address(before: Versions, after: Versions) -> Bool {
+  before.in_table is none
+    or before.in_decks is none
+    or (duplicates.differs_only_in_address(after.in_table, before.merged().in_table)
+      and duplicates.differs_only_in_address(after.in_decks, before.merged().in_decks))
 }
 
 spec fn is_garbled(address: Str, side: Listing) -> Bool {
