@@ -6,9 +6,11 @@ clashes and duplicates to a review list. It runs on Linux, on a local disk.
 
     twoshapes watch FOLDER    # updates both sides after every save, until it's stopped
     twoshapes sync FOLDER     # does it once, and prints the review list
+    twoshapes settle FOLDER table|decks NAME...    # settles these clashes by keeping one side
+    twoshapes settle FOLDER table|decks --all
 
-`sync` exits with 0 if there's nothing to review, 1 if there is, and 2 if it couldn't finish. Both
-log every change on standard error. To build it, run `stet release -o out/twoshapes`.
+`sync` exits with 0 if there's nothing to review, 1 if there is, and 2 if it couldn't finish. All
+three log every change on standard error. To build it, run `stet release -o out/twoshapes`.
 
 ## The folder
 
@@ -17,6 +19,7 @@ log every change on standard error. To build it, run `stet release -o out/twosha
 | `equipment.csv` | The electrician's table. It needs the columns `name`, `address` and `deck`, and may have any others. A row with no address is equipment that isn't on the network. |
 | `decks/DECK.hosts` | The technicians' file for one deck, with lines such as `10.0.0.1 radar alias # comment`. Moving a line to another file changes its deck. A new deck's file gets the permissions of the one whose name sorts first. |
 | `review.txt` | What needs a person, where it is and what to do. An item goes away once the files are mended. |
+| `settled.txt` | A line for each clash that was settled, with the time in UTC and both sides as the list showed them. |
 | `rescued/` | Copies that an update couldn't put anywhere else. The review list names them until they're removed. |
 | `.twoshapes/` | What the two sides last agreed on. |
 
@@ -24,6 +27,35 @@ A device that's removed from one side keeps its details on the other. Its row's 
 or its line is marked `#removed#`, and either is used again if the name comes back.
 
 NOTES.md has the finer rules.
+
+## Settling clashes
+`settle` does what `sync` does, and then settles the chosen items that begin "Clash:". NAME is any
+name that the item shows, in any case. It prints a line for each device, and then the review list.
+- Each clashing field gets the kept side's value, and the other fields merge as usual.
+- A device that the kept side lacks is removed, and one that only it has is added.
+- For a device "put on two decks", only the deck is chosen, and its row gets the line's address.
+- Devices that are settled together may trade addresses, and what waited for a freed one goes across.
+
+A device is refused for the first of these reasons that applies, and the others are still settled.
+
+| Reason | What it means |
+|-|-|
+| `no clash is listed` | No item that begins "Clash:" shows that name now. |
+| `it has changed since the review list` | review.txt didn't show this clash with these values when the command started. Read the new list, and run it again. |
+| `something else must be mended first` | A repeated name, a mistyped line, or a cut, missing or empty file would hold back the same edit from the kept side. Or the row to be reused has been given a deck that the list doesn't show. |
+| `its address is taken` | The address to be copied counts as another device's. |
+
+**A running watcher keeps rewriting the list.** If someone changes a clashing value after you've read
+the list, the watcher lists the new one within a second or so, and `settle` then takes it as shown.
+So look just before you settle. settled.txt has any value that was overridden.
+
+It exits with 0 if nothing was refused and nothing is left to review, and else with 1. It exits with 2
+for a wrong command line, if it couldn't finish, or if settled.txt can't be written, and then that
+settles nothing. If it's killed or the disk fails halfway, the next pass finishes or undoes its work,
+and settled.txt says which.
+
+`settle` and the watcher wait for each other's passes. Run it as the watcher's user, or as root. A
+watcher from a build that has no `settle` doesn't wait, so restart it when you upgrade.
 
 ## Old copies
 Reload a file that has changed under your editor. No file can prove that it's an old copy, so the
@@ -33,8 +65,8 @@ program follows one rule.
 - An update is *seen* once someone's save of that file keeps any of its changes, or any of a later
   update's.
 - If a save undoes or alters a change in an unseen update, that edit isn't carried across. Both
-  values stay, and the device is listed as a clash until the sides are made the same. The save's
-  other edits go across, even that device's other fields.
+  values stay, and the device is listed as a clash until it's settled or the sides are made the
+  same. The save's other edits go across, even that device's other fields.
 
 The rule guesses wrong in both directions.
 - **A deliberate edit is listed as a clash** if you reload, and your first save changes or takes
@@ -97,6 +129,9 @@ Clash: both sides changed radar's address (was 10.0.0.2)
     decks/mast.hosts line 1: radar (10.0.0.9, mast)
   Make both sides the same.
 ```
+```sh
+twoshapes settle ship table radar    # Settled: radar (10.0.0.8, mast)
+```
 
 ## What's proved
 These cover the middle of a pass. They start from the rows and lines that were read, the names and
@@ -129,6 +164,17 @@ Merging (src/merge.stet and src/duplicates.stet):
 - Merging the result again changes nothing, for one device or for all of them together. That's with
   the same devices paired, held and disputed, so a second pass over the files is only tested.
 
+Settling (src/request.stet and src/settling.stet), which starts from the survey's decisions:
+- An edit is only overridden on a device that was chosen, that wasn't refused, and whose clashes
+  were all found on the last list. Which names and clashes a device has, and reading that list, are
+  only tested. So is leaving alone a deck that was typed in an addressless row.
+- A settled device ends up with the kept side's value of each clashing field on both sides. If
+  only one side had it, both end up as the kept one was. On two decks, only its deck is chosen.
+- It's only removed or renamed on one side if the other has no garbled line and, for the deck files,
+  its deck's file is there and not empty.
+- No address is copied that another device ends up with on either side, or that was found on a
+  garbled line.
+
 Around those:
 - Each row and each line is paired with exactly one device (src/pairing.stet).
 - Each decision to change a side becomes one edit to that side, and there are no others
@@ -140,6 +186,10 @@ Around those:
 - Which updates have been seen, which fields an old copy disputes, and when that ends. Old copies of
   random histories are compared with a plain reading of the rule.
 - Which files are cut, tried at every byte of both formats, and which aliases are listed.
+- That a clash is settled unless one of the four reasons applies, and which is given. Random edits and
+  old copies test that settling keeps comments, aliases and columns, and is guarded as an update.
+- That settled.txt has each settlement once, and no other. That's tried with a kill, a power cut, a
+  disk error and someone's save at each file operation, and beside the watcher and another `settle`.
 - A new deck file's permissions. They're simulated, and test/new_deck.sh tries real ones as root.
 - That comments, aliases and columns survive and stay with their own device, that the review list
   names whatever is held back, and that a second pass changes nothing. Random edits to both sides
@@ -153,6 +203,7 @@ Around those:
 - Other users' files, within the limits above. They're simulated, and test/others.sh tries real
   ones as root without the capability to ask whether they're open. It's skipped for other users.
 - The watcher itself, with real saves, and a ship of 50,000 devices. A pass over those was measured
-  at about half a second, and at up to two when all of them change.
+  at about half a second, and at up to two when all of them change. Settling 50,000 clashes took
+  three seconds, and five with all their names on the command line.
 
 The runtime checks that it touches no file outside FOLDER.
