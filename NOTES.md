@@ -117,6 +117,7 @@ cuts that README.md lists. The details stay, and mending the file puts it right.
 - To remove a row or rename it, the file of its agreed deck has to be there and not empty. If none is
   agreed, that's the row's deck.
 - settled.txt is replaced with the other files of its update, and is only created by a settlement.
-  If it can't be written, `settle` says so on standard error, and the review list keeps its clashes.
+  If it can't be written, or is open for writing, `settle` says so on standard error, and the review
+  list keeps its clashes.
 - If an update that settles can be neither finished nor undone, a settlement counts as made if the
   file that held the overridden value stays replaced. The others are still clashes.

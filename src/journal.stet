@@ -58,9 +58,12 @@ fn stage_like(folder: io.Folder, model: Str, bytes: [u8], draft: Str) -> Bool {
 }
 
 // Finishes the staged change if it can, or else undoes it. After a crash or a failure, call it
-// again with the same writes.
-pub fn settle(folder: io.Folder, writes: [Write]) -> Outcome {
-  reached = finish(folder, writes)
+// again with the same writes. If it `ends_with_record`, making that last write commits to the rest.
+pub fn settle(folder: io.Folder, writes: [Write], ends_with_record: Bool = false) -> Outcome {
+  is_committed = ends_with_record
+    and writes.last() is some(last)
+    and read_if_there(folder, draft_of(last, writes.size - 1)) == last.was
+  reached = finish(folder, writes, is_committed)
   outcome = if reached is :done or undo(folder, writes) { reached } else { Outcome.torn }
 
   // An earlier run may have been killed between a trade and its sync.
@@ -72,12 +75,16 @@ pub fn settle(folder: io.Folder, writes: [Write]) -> Outcome {
 }
 
 // Goes as far as it can. Any outcome but `done` only holds once the change has been undone.
-fn finish(folder: io.Folder, writes: [Write]) -> Outcome {
+fn finish(folder: io.Folder, writes: [Write], is_committed: Bool) -> Outcome {
   for index, write in writes {
     draft = draft_of(write, index)
     held = read_if_there(folder, draft)
     if held == write.was { continue }
-    if held != write.now { return :undone }
+    if held != write.now {
+      if is_committed { continue }  // What was written to the replaced file will be rescued.
+      return :undone
+    }
+
     is_traded = trade_if(
       folder, write.path, draft, write.was,
     ) catch io.Error { reason: :denied, .. } {

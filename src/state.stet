@@ -110,7 +110,8 @@ fn State.settle(edit self, folder: io.Folder) -> List<Settlement> {
     return []
   }
 
-  outcome = journal.settle(folder, pending.writes)
+  ends_with_record = pending.writes.last()?.path == record.file_name
+  outcome = journal.settle(folder, pending.writes, ends_with_record)
   replaced.keep(folder, pending.writes)
   if outcome is :torn {
     journal.rescue(folder, pending.writes, "{rescued_folder}/{Clock.now().ms()}")

@@ -104,3 +104,25 @@ test "what a torn change settled is recorded once, whatever happens to the next 
   for _ in 0..2 { pass_with_no_edits(io.Folder.open_to_edit("ship")) }
   expect io.read_text("ship/settled.txt") == "in a\n"
 }
+
+test "a change isn't undone once it's in the record, though a replaced file is written to" {
+  folder = io.Folder.open_or_create("ship")
+  folder.save("a", "old")
+  var state = State.recover(folder)
+  writes = [
+    Write { path: "a", was: "old".bytes, now: "new".bytes },
+    record.write_for(folder, [settlement]),
+  ]
+  journal.stage(folder, writes)
+  pending = Pending { writes, memory: Memory {}, log: [], settlements: [settlement] }
+  state.save(folder, State { pending })
+  expect journal.settle(folder, writes) == :done
+
+  folder.append_lines(".twoshapes-draft-0", "late\n")
+  folder.append_lines(record.file_name, "My note\n")
+  pass_with_no_edits(folder)
+  expect folder.read_text("a") == "new"
+    and folder.read_text(record.file_name) == "kept table\nMy note\n"
+  [copies] = folder.list_names(rescued_folder) else panic("there's one")
+  expect folder.read_text("rescued/{copies}/a").contains("late")
+}
