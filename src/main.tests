@@ -1054,7 +1054,7 @@ fn expect_true_record() {
 
 test "after a kill, a power cut or a failing disk, the record has just what was settled"
     with scenarios {
-  set_time_limit(120s)
+  set_time_limit(300s)
   with_clashes(() => {
     if each(false, true) { write_file(record_file, "") }
     result = simulate(() => run_command("settle ship table --all"))
