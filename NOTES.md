@@ -1,12 +1,12 @@
 # Notes
 
 ## Open questions about the spec
-- **May `settle` overwrite a deck that was typed in an addressless row, if the list doesn't show that
-  row?** The ticket says both to reuse the row and to override only what was shown. The second wins,
-  so the device is refused, as something else must be mended first: clear that deck, or make it the
-  line's. A deck that an old copy disputes is overwritten, since that's the clash being settled.
-- **What if a device is listed both as "put on two decks" and for an old copy that brought its line
-  back?** Keeping the table removes the line again, since the table's removal is what was undone.
+- **What if the address that `auto` calls for is another device's?** Rule 5 outranks the ticket, so
+  the row stays as typed and is listed. That goes for its own line's address too. No address is
+  skipped, so the deck's later rows wait as well. Should they get the next free one instead?
+- **What if a row says `auto`, and its line has just been removed?** A new line would undo that
+  removal, against rules 1 and 8. So it's a clash, as a typed address would be, if no pass came
+  between the two or the removal is in an unseen update. Keeping the table gives it a new address.
 
 ## What must always hold
 1. What I save on one side reaches the other, or the review list tells me why it hasn't.
@@ -22,6 +22,8 @@
 10. Every settlement made is in settled.txt exactly once, and no other is, even after a kill or a
     power cut, once a pass has run.
 11. Settling loses no save, comment, alias or column, and gives no device another's address.
+12. `auto` never changes the address on a line that's in use.
+13. After a pass, each `auto` has been filled in, or the review list tells me why not.
 
 For other users' files, 6 and 7 hold within two limits, which README.md explains: a save may stall
 for 30 seconds, and a replaced file may stay open for a week. Damage that looks like an edit counts
@@ -40,8 +42,8 @@ cuts that README.md lists. The details stay, and mending the file puts it right.
   cam-1 becomes cam-2 and cam-2 becomes cam-3, the details follow the names.
 - A device has one name and one address. Further names on its line are aliases, which move with it,
   as its comment does. A comment on a line of its own stays where it is.
-- An alias that's another device's name is listed, and holds nothing back. Removed lines and
-  addressless rows don't count, and lines may share an alias.
+- An alias that's another device's name is listed, and holds nothing back. Removed lines,
+  addressless rows and rows that still say `auto` don't count, and lines may share an alias.
 - Loopback, multicast and unspecified addresses, such as localhost's, aren't devices, and nor are
   255.255.255.255 and fe00::0. Their lines are left alone, and in the table they're mistakes.
 - The table's separator is a comma, a semicolon or a tab. Any encoding that extends ASCII is kept,
@@ -114,6 +116,10 @@ cuts that README.md lists. The details stay, and mending the file puts it right.
   or the removed line of its old name, unless its new name has one.
 - Something else must be mended first if a device to be added has several addressless rows, or if the
   kept row's deck can't be a deck's name.
+- It also must if the addressless row to be reused was given another deck, which the list doesn't
+  show. Clear that deck, or make it the line's. A deck that an old copy disputes is overwritten.
+- If a device is listed both as "put on two decks" and for an old copy that brought its line back,
+  keeping the table removes the line again.
 - To remove a row or rename it, the file of its agreed deck has to be there and not empty. If none is
   agreed, that's the row's deck.
 - settled.txt is replaced with the other files of its update, and is only created by a settlement.
@@ -121,3 +127,15 @@ cuts that README.md lists. The details stay, and mending the file puts it right.
   list keeps its clashes.
 - If an update that settles can be neither finished nor undone, a settlement counts as made if the
   file that held the overridden value stays replaced. The others are still clashes.
+- For `auto`, the highest address counts a garbled line's first address, but not a comment, a
+  `#replaced#` line or one such as localhost's. A cut file gives no address.
+- An alias or a removed line of an `auto` row's name doesn't give the row its address. The removed
+  line is used again, with the new one.
+- A row that says `auto` stays so while its device is held, as for a repeated name or a mistyped
+  line. It's listed as "No address" as well as for that reason.
+- Filling in `auto` is a change of address, in the same update as the pass's other changes. A save
+  that says `auto` neither keeps nor undoes a change of address.
+- If a row says `auto` and its line is new too, but on another deck, the row gets the line's address,
+  and the decks clash.
+- Keeping the table for an `auto` row with no line prints and records `auto` as its address. The row
+  is then filled in like any other.
