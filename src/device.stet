@@ -6,6 +6,11 @@ import json { Json }
 pub data Device { name: Text, address: Text, deck: Text }
 pub Device is Json
 
+// A row has this for its address until it's filled in. No line does.
+pub const auto = "auto"
+
+pub fn Device.is_auto(self) -> Bool { @address == auto }
+
 pub table Field {
   name
   address

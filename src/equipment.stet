@@ -205,9 +205,13 @@ fn Header.read_device(self, cells: [Text]) -> Device? {
   if address.is_empty() { return none }
   Device {
     name: device.parse_name(name) else fail Problem.invalid(:name, name),
-    address: device.parse_address(address) else fail Problem.invalid(:address, address),
+    address: read_address(address) else fail Problem.invalid(:address, address),
     deck: device.parse_deck(deck) else fail Problem.invalid(:deck, deck),
   }
+}
+
+fn read_address(cell: Str) -> Text? {
+  if cell.equals_no_case_ascii(device.auto) { device.auto } else { device.parse_address(cell) }
 }
 
 // Returns the addressless rows that an added device could use again.

@@ -20,6 +20,18 @@ pub fn Versions.on(self, side: Side) -> Device? {
   if side is :table { @in_table } else { @in_decks }
 }
 
+pub fn Versions.has_auto(self) -> Bool { @in_table is some(row) and row.is_auto() }
+
+// Whether the row says `auto`, and there's no line to take an address from.
+pub fn Versions.needs_address(self) -> Bool { @has_auto() and @in_decks is none }
+
+// A row that says `auto` counts as having its line's address.
+pub fn Versions.resolved(self) -> Versions {
+  (some(row), some(line)) = (@in_table, @in_decks) else return self
+  if not row.is_auto() { return self }
+  Versions { ..self, in_table: Device { ..row, address: line.address } }
+}
+
 // Returns the value that both sides should have, or none if they clash.
 fn merge_value(agreed: Str, in_table: Str, in_decks: Str, is_disputed: Bool) -> Str? {
   if in_table == in_decks { return in_table }
@@ -52,9 +64,11 @@ pub fn everywhere(device: Device?) -> Versions {
   Versions { agreed: device, in_table: device, in_decks: device }
 }
 
-pub fn Versions.merged(self) -> Versions {
+pub fn Versions.merged(self) -> Versions { @resolved().merged_as_typed() }
+
+fn Versions.merged_as_typed(self) -> Versions {
   // A change that only one side made reaches the other, whether it adds, edits or removes.
-  claim if @in_decks == @agreed and @disputed.is_empty() {
+  claim if @in_decks == @agreed and @disputed.is_empty() and not @needs_address() {
     result.in_table == @in_table and result.in_decks == @in_table
   }
 
@@ -96,7 +110,7 @@ pub fn Versions.merged(self) -> Versions {
   // The device was added or removed, so it's merged as a whole.
   if @in_table == @in_decks { return everywhere(@in_table) }
   if not @disputed.is_empty() { return self }
-  if @in_decks == @agreed { return everywhere(@in_table) }
+  if @in_decks == @agreed and not @needs_address() { return everywhere(@in_table) }
   if @in_table == @agreed { return everywhere(@in_decks) }
   self
 }
@@ -118,8 +132,9 @@ pub fn Versions.keeping(self, kept: Side) -> Versions {
     }
   }
 
-  overridden = @on(kept.other())
-  (some(was), some(row), some(line), some(other)) = (@agreed, @in_table, @in_decks, overridden)
+  now = @resolved()
+  overridden = now.on(kept.other())
+  (some(was), some(row), some(line), some(other)) = (@agreed, now.in_table, @in_decks, overridden)
     else return Versions { agreed: overridden, in_table: @in_table, in_decks: @in_decks }
   merged = @merge_fields(was, row, line)
   agreed = Device {
@@ -128,7 +143,7 @@ pub fn Versions.keeping(self, kept: Side) -> Versions {
     deck: if merged.deck is none { other.deck } else { was.deck },
   }
 
-  Versions { agreed, in_table: row, in_decks: line }
+  Versions { agreed, in_table: @in_table, in_decks: line }
 }
 
 // Whether all that a person changed between `agreed` and `saved` is still so in `after`.

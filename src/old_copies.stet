@@ -356,7 +356,12 @@ fn File.undone_fields(self, changes: [Change], pair: Pair) -> List<Field> {
 
   // Renaming a file isn't a save, and renames its deck.
   standing.filter(
-    field => saved.any(one => one.get(field) != last.now?.get(field))
+    field => saved.any(one => contradicts(one, last, field))
       and not (field is :deck and @is_missing)
   )
+}
+
+// A row that says `auto` gets its line's address, so it takes none back.
+fn contradicts(saved: Device, change: Change, field: Field) -> Bool {
+  saved.get(field) != change.now?.get(field) and not (field is :address and saved.is_auto())
 }

@@ -80,7 +80,20 @@ pub fn items(found: Survey) -> List<Item> {
     })
   }
 
-  list
+  unfilled = found.equipment.listing.entries.filter(row => row.device.is_auto())
+  list + unfilled.map(row => no_address(row))
+}
+
+const no_address_prefix = "No address: "
+
+fn no_address(row: Entry) -> Item {
+  about([row], "{no_address_prefix}{row.device.name}", "Type an address in this row.")
+}
+
+// Adds an item after the others, but before the rows that have no address.
+pub fn add(edit list: List<Item>, take item: Item) {
+  at = list.find_where(each => each.headline.starts_with(no_address_prefix)) else list.size
+  list.insert(at, item)
 }
 
 // Returns a device's items that begin with "Clash:".
@@ -127,6 +140,7 @@ fn clash(pair: Pair) -> Text? {
   versions = pair.versions()
   merged = versions.merged()
   if merged.in_table == merged.in_decks { return none }
+  if pair.agreed is none and versions.needs_address() { return none }
 
   was = pair.agreed else return "{pair.name} was added differently on each side"
   (some(row), some(line)) = (merged.in_table, merged.in_decks) else {
@@ -148,6 +162,7 @@ fn duplicate_addresses(decisions: [Decision], flaws: [Flaw]) -> List<Item> {
     if decision.hold is some(:mistyped | :maybe_listed) { waiting.add(decision.pair.name) }
     for side in [decision.pair.rows[..], decision.pair.lines[..]] {
       for entry in side {
+        if entry.device.is_auto() { continue }
         edit users = by_address.get_or_insert(entry.device.address, Users {})
 
         // After an old copy, one side may have a device under both its old name and its new one.
@@ -182,7 +197,10 @@ fn duplicate_aliases(found: Survey) -> List<Item> {
   // All the entries of one name are in one pair.
   var owners = Map<Text, Int>(), list = List<Item>()
   for at, decision in found.decisions {
-    for row in decision.pair.rows { owners[row.device.name] = at }
+    for row in decision.pair.rows {
+      if not row.device.is_auto() { owners[row.device.name] = at }
+    }
+
     for line in decision.pair.lines { owners[line.device.name] = at }
   }
 

@@ -175,3 +175,15 @@ test "just the aliases that are another device's name are listed, and nothing wa
   expect items(Survey.of(ship.memory, ship.files)).map(item => item.headline).sorted()
     == expected.sorted()
 }
+
+test "an item that's added later still comes before the rows that have no address" {
+  row = Entry {
+    device: device.Device { name: "horn", address: device.auto, deck: "mast" },
+    place: Place { file: equipment.file_name, number: 2 },
+  }
+
+  (first, second) = (torn(["rescued/1"]), torn(["rescued/2"]))
+  var list: List<Item> = [first, no_address(row), no_address(row)]
+  add(edit list, second)
+  expect list == [first, second, no_address(row), no_address(row)]
+}

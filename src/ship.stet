@@ -89,7 +89,7 @@ fn stopped_by(cause: Unreadable) -> Report {
 // Completes the review list, and writes it.
 fn Ship.publish(self, take report: Report) -> Report {
   copies = @list(state.rescued_folder)
-  if not copies.is_empty() { report.items.push(review.torn(copies)) }
+  if not copies.is_empty() { review.add(edit report.items, review.torn(copies)) }
 
   text = review.text(report.items)
   if journal.read_if_there(@folder, review.file_name) != text.bytes {
