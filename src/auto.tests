@@ -1,6 +1,8 @@
 // Rows whose address is `auto`.
 import ./rehearsal { Ship, bridge, hold, sheet }
 
+const mast = "decks/mast.hosts"
+
 fn Ship.is_in_order(self) -> Bool { @review() == "Nothing to review.\n" }
 
 fn Ship.headlines(self) -> List<Text> {
@@ -153,4 +155,153 @@ test "a row stays as typed while its name is repeated or mistyped, or its line's
   ship.replace(path, was, now)
   ship.expect_no_change()
   expect ship.headlines().size > 1 and ship.headlines().last() == "No address: pump"
+}
+
+// Returns the address in the row of this name.
+fn Ship.address_of(self, name: Str) -> Text {
+  row = @text(sheet).lines().first_where(line => line.starts_with("{name},")) else panic("no row")
+  row.split(',').list()[1]
+}
+
+test "new rows get successive addresses in row order, after the other edits have gone across" {
+  var ship = Ship.sample()
+  ship.append(sheet, "vdr,auto,hold,Danelec\nfan,10.0.0.9,hold,\nais,AUTO,Hold,Saab")
+  expect ship.sync() == [
+    "table: changed vdr: address auto -> 10.0.0.10",
+    "table: changed ais: address auto -> 10.0.0.11",
+    "decks: added fan (10.0.0.9, hold)",
+    "decks: added vdr (10.0.0.10, hold)",
+    "decks: added ais (10.0.0.11, hold)",
+  ]
+  expect ship.text(sheet)
+    .ends_with("vdr,10.0.0.10,hold,Danelec\nfan,10.0.0.9,hold,\nais,10.0.0.11,Hold,Saab\n")
+  expect ship.text(hold)
+    .ends_with("10.0.0.9        fan\n10.0.0.10       vdr\n10.0.0.11       ais\n")
+  expect ship.is_in_order()
+}
+
+test "the highest address is the one that the pass's other edits leave" {
+  var ship = Ship.sample()
+  ship.append(hold, "10.0.0.20 fan")
+  _ = ship.sync()
+  ship.see_updates()
+  (edited, address) = each(
+    ("10.0.0.10,hold", "10.0.0.11"),
+    ("10.0.0.20,bridge", "10.0.0.4"),
+    ("auto,bridge", "10.0.0.4"),
+    (",hold", "10.0.0.21"),
+  )
+  ship.replace(sheet, "10.0.0.20,hold", edited)
+  ship.replace(sheet, "maker\n", "maker\nvdr,auto,hold,\n")
+  _ = ship.sync()
+  expect ship.address_of("vdr") == address and ship.is_in_order()
+}
+
+test "which addresses in a deck's file count, and when none can be given" {
+  var ship = Ship.sample()
+  (lines, address) = each(
+    ("10.4.0.10 a\n10.4.0.9 b", "10.4.0.11"),
+    ("9.4.0.254 a\n10.3.255.0 b", "10.3.255.1"),
+    ("::ffff:10.4.0.1 a\nfd00::9 b\n127.0.0.1 localhost\n224.0.0.1 all", "10.4.0.2"),
+    ("10.4.0.1 a # 10.4.0.7\n# 10.4.0.8 b\n#replaced# 10.4.0.9 c", "10.4.0.2"),
+    ("#removed# 10.4.0.7 a\n#removed# 10.4.0.5 a", "10.4.0.8"),
+    ("10.4.0.1 a\n10.4.0.7/24 b", "10.4.0.8"),
+    ("10.4.0.7 255.255.255.0 a", "10.4.0.8"),
+    ("10.4.0.253 a", "10.4.0.254"),
+    ("10.4.0.254 a\n10.4.0.1 b", "auto"),
+    ("#removed# 10.4.0.255 a", "auto"),
+    ("255.255.255.254 a", "auto"),
+    ("fd00::9 a\n127.0.0.1 localhost", "auto"),
+    ("", "auto"),
+  )
+  ship.write(mast, "{lines}\n")
+  ship.append(sheet, "vdr,auto,mast,")
+  _ = ship.sync()
+  expect ship.address_of("vdr") == address
+  expect ship.text(mast).contains("vdr") == (address != "auto")
+  expect ship.headlines().has("No address: vdr") == (address == "auto")
+}
+
+test "an address that's another device's isn't given or skipped, and is tried again" {
+  var ship = Ship.sample()
+  ship.append(hold, "10.0.1.1 fan")
+  (path, line) = each(
+    (bridge, "10.0.1.2 horn"),
+    (bridge, "10.0.1.2/24 horn"),
+    (sheet, "horn!,10.0.1.2,mast,"),
+    (sheet, "horn,10.0.9.9,mast,\nhorn,10.0.1.2,mast,"),
+  )
+  ship.append(path, line)
+  ship.append(sheet, "vdr,auto,hold,\nais,auto,hold,")
+  _ = ship.sync()
+  expect ship.headlines().last_items(2) == ["No address: vdr", "No address: ais"]
+
+  ship.replace(path, "10.0.1.2", "10.0.2.2")
+  _ = ship.sync()
+  expect ship.address_of("vdr") == "10.0.1.2" and ship.address_of("ais") == "10.0.1.3"
+}
+
+test "two decks aren't given the same address" {
+  var ship = Ship.sample()
+  ship.append(bridge, "#removed# 10.0.0.3 lamp")
+  ship.append(sheet, "vdr,auto,hold,\nais,auto,bridge,")
+  _ = ship.sync()
+  expect ship.address_of("vdr") == "10.0.0.4" and ship.headlines() == ["No address: ais"]
+}
+
+test "a removed line is used again with the new address, which may leave its old deck room" {
+  var ship = Ship.sample()
+  ship.write(mast, "10.4.0.1 lamp\n#removed# 10.4.0.254 winch capstan # Aft\n")
+  ship.append(sheet, "horn,auto,mast,\nwinch,auto,hold,")
+  _ = ship.sync()
+  expect ship.text(hold).ends_with("pump\n10.0.0.4 winch capstan # Aft\n")
+  expect ship.text(mast) == "10.4.0.1 lamp\n10.4.0.2        horn\n" and ship.is_in_order()
+}
+
+test "an alias doesn't give a row its line's address" {
+  var ship = Ship.sample()
+  ship.append(sheet, "x-band,auto,hold,")
+  _ = ship.sync()
+  expect ship.address_of("x-band") == "10.0.0.4"
+  expect ship.headlines() == ["Duplicate name: x-band is also an alias of radar"]
+}
+
+test "no address is given from a cut file, or beside a mistyped line or another row of that name" {
+  var ship = Ship.sample()
+  ship.append(sheet, "vdr,auto,hold,")
+  (path, was, now) = each(
+    (hold, "10.0.0.3 pump\n", "#removed# 10.0.0.7 vdr\n10.0.0.3 pu"),
+    (bridge, "# Bridge", "10.0.0 vdr"),
+    (sheet, "Desmi", "Desmi\nvdr,auto,hold,"),
+  )
+  ship.replace(path, was, now)
+  ship.expect_no_change()
+  expect ship.headlines().last() == "No address: vdr"
+}
+
+test "a filled address is guarded and seen along with the rest of its update" {
+  var ship = Ship.sample()
+  ship.append(sheet, "vdr,auto,hold,")
+  has_other_change = each(true, false)
+  if has_other_change { ship.replace(bridge, "10.0.0.1", "10.0.0.9") }
+  _ = ship.sync()
+  ship.replace(sheet, "10.0.0.4", each("10.0.0.7", ""))
+  expect ship.sync().size == if has_other_change { 1 } else { 0 }
+  expect ship.is_in_order() == has_other_change
+}
+
+test "a spreadsheet that isn't reloaded can move its new device, but not undo a rename of it" {
+  var ship = Ship.sample()
+  ship.append(sheet, "vdr,auto,hold,")
+  open = ship.text(sheet).replace("auto,hold", "auto,bridge")
+  _ = ship.sync()
+  ship.write(sheet, open)
+  _ = ship.sync()
+  expect ship.text(bridge).ends_with("10.0.0.4        vdr\n") and ship.is_in_order()
+
+  ship.replace(bridge, "vdr", "recorder")
+  _ = ship.sync()
+  ship.write(sheet, open)
+  expect ship.sync() == ["table: changed vdr: address auto -> 10.0.0.4"]
+  expect ship.headlines() == ["Clash: equipment.csv was saved without an update to recorder"]
 }

@@ -106,6 +106,29 @@ pub fn Decks.aliases(self, line: Entry) -> List<Text> {
 // Returns the deck of the removed line that's used again if this name comes back.
 pub fn Decks.removed_from(self, name: Str) -> Text? { (try @removed.get(name)).last()?.device.deck }
 
+// Returns each deck's highest IPv4 address, if it has one. Removed lines count, and so does the
+// first address on a garbled line, since a later one may be a mask or a gateway.
+pub fn Decks.highest_addresses(self) -> Map<Text, u32> {
+  var highest = Map<Text, u32>()
+  for line in @listing.entries { note_address(edit highest, line.place, line.device.address) }
+  for _, lines in @removed {
+    for line in lines { note_address(edit highest, line.place, line.device.address) }
+  }
+
+  for flaw in @listing.flaws {
+    note_address(edit highest, flaw.place, flaw.addresses.first() else continue)
+  }
+
+  highest
+}
+
+fn note_address(edit highest: Map<Text, u32>, place: Place, address: Str) {
+  number = device.ipv4_number(address) else return
+  deck = deck_of(place.file) else panic("it was read as a deck's file")
+  edit so_far = highest.get_or_insert(deck, number)
+  so_far = max(so_far, number)
+}
+
 // Whether the deck has a file with anything in it, even just a comment.
 pub fn Decks.has_file(self, deck: Str) -> Bool { @filled.has(deck) }
 

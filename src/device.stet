@@ -56,6 +56,13 @@ pub fn parse_address(text: [u8]) -> Text? {
   if is_for_no_device(text) { none } else { "{address.unmapped()}" }
 }
 
+// Returns none for an IPv6 address.
+pub fn ipv4_number(address: Str) -> u32? {
+  if addr.parse(address) is some(:v4(number)) { number } else { none }
+}
+
+pub fn ipv4_text(number: u32) -> Text { "{addr.Addr.v4(number)}" }
+
 const in_ipv4 = ascii_set("0123456789.")
 const in_ipv6 = ascii_set("0123456789abcdefABCDEF:.")
 

@@ -1,4 +1,5 @@
 // Turns a survey's decisions into new contents for the files.
+import ./decks { Decks }
 import ./device { Device, Field }
 import ./equipment
 import ./listing { Edit, Entry, Files, FormerNames }
@@ -35,6 +36,11 @@ pub fn Plan.of(found: Survey, files: Files) -> Plan {
   }
 
   Plan { writes, memory, log }
+}
+
+// Returns every deck file as it would be after these decisions.
+pub fn deck_files_after(decisions: [Decision], network: Decks) -> Files {
+  network.edited(edits_for(decisions).1, former_names(decisions))
 }
 
 // A settlement can add a device to the side that removed it, after the other side has renamed it.

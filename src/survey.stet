@@ -1,5 +1,5 @@
 // Compares both sides with what they last agreed on, and decides what becomes of each device.
-part settling, survey_terms
+part filling, settling, survey_terms
 
 import json { Json }
 import ./decks { Decks }
@@ -10,6 +10,7 @@ import ./listing { Entry, Files, Flaw, Listing, Place, Times, Unreadable }
 import ./merge { Side, Versions }
 import ./old_copies { Ledger }
 import ./pairing { Lead, Pair }
+import ./plan
 
 // All that's remembered from one pass to the next.
 pub data Memory {
@@ -67,7 +68,7 @@ pub fn Survey.of(memory: Memory, files: Files, times: Times = Map()) -> Survey {
   network = Decks.parse(files, memory.agreed)
 
   (pairs, ledger) = pair_and_judge(memory, files, times, sheet, network)
-  decisions = decide(pairs, sheet, network, memory)
+  decisions = fill_in(decide(pairs, sheet, network, memory), sheet, network)
   next = memory.after(decisions, Set.of(sheet.spares.keys()), network, ledger)
   Survey { equipment: sheet, decks: network, decisions, memory: next }
 }
