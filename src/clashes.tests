@@ -249,3 +249,17 @@ test "once an old copy is kept, its side's next edit goes across" {
   ship.replace(sheet, "10.0.0.5,bridge", "10.0.0.5,hold")
   expect ship.sync().size == 1 and ship.is_in_order()
 }
+
+test "settling a deck leaves the line's address alone, though its row still says auto" {
+  var ship = Ship.sample()
+  ship.append(bridge, "10.0.0.3 horn")
+  ship.append(sheet, "horn,auto,mast,")
+  (kept, deck) = each((Side.table, "mast"), (Side.decks, "bridge"))
+  expect ship.keep(kept, ["horn"]) == [] and ship.text(sheet).ends_with("horn,auto,{deck},\n")
+  expect ship.text("decks/{deck}.hosts").ends_with("10.0.0.3 horn\n")
+  expect not ship.review().contains("Clash") and ship.review().contains("No address: horn")
+
+  ship.replace(sheet, "10.0.0.3", "10.0.0.4")
+  _ = ship.sync()
+  expect ship.text(sheet).ends_with("horn,10.0.0.3,{deck},\n") and ship.is_in_order()
+}

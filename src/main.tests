@@ -1416,3 +1416,36 @@ test "the watcher fills in a row once its deck has an address, and lists it last
     expect_filled(mast, ["horn,10.4.0.2,mast,"])
   })
 }
+
+fn with_auto_for_a_removed_line(scene: fn()) {
+  with_ship(() => {
+    write_file(hold, "#removed# 10.0.0.3 pump # June\n")
+    if each(false, true) { _ = sync_listing(0) }
+    write_file(sheet, "name,address,deck,maker\nradar,10.0.0.1,bridge,\npump,auto,hold,Desmi\n")
+    expect sync_listing(1).contains("Clash: ")
+    scene()
+  })
+}
+
+test "settling fills in or clears a row that says auto, whose line was removed" with scenarios {
+  with_auto_for_a_removed_line(() => {
+    (side, summary, row, line) = each(
+      ("table", "pump (auto, hold)", "pump,10.0.0.4,", "10.0.0.4 pump # June\n"),
+      ("decks", "pump removed", "pump,,", "#removed# 10.0.0.3 pump # June\n"),
+    )
+    expect output_of("settle ship {side} pump", 0) == "Settled: {summary}\n\nNothing to review.\n"
+    expect text_of(sheet).ends_with("{row}hold,Desmi\n") and text_of(hold) == line
+    expect recorded().size == 1
+  })
+}
+
+test "after a crash, such a row is filled in just if its settlement was recorded" with scenarios {
+  set_time_limit(120s)
+  with_auto_for_a_removed_line(() => {
+    _ = simulate(() => run_command("settle ship table pump"))
+    is_settled = run_command("sync ship").exit_code == 0
+    expect text_of(hold).starts_with(if is_settled { "10.0.0.4 pump" } else { "#removed# " })
+    expect recorded()
+      == if is_settled { ["kept table: pump (auto, hold) over nothing"] } else { [] }
+  })
+}
