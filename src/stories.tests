@@ -56,6 +56,10 @@ fn devices(side: [Written]) -> List<Listed> {
   with_address(side).filter(one => not one.name.ends_with("!"))
 }
 
+fn auto_rows(ship: Ship) -> List<Listed> {
+  all_rows(ship).map(one => one.listed).filter(one => one.address == "auto")
+}
+
 fn comment_lines(ship: Ship) -> List<Text> {
   var found = List<Text>()
   for path, _ in ship.files {
@@ -199,7 +203,8 @@ fn expect_listed(ship: Ship) {
   }
 
   // Nothing stays on the list once the sides are in order.
-  is_same = rows.size == lines.size and rows.all(row => lines.has(row))
+  is_same =
+    rows.size == lines.size and rows.all(row => lines.has(row)) and auto_rows(ship).is_empty()
   if is_same and not has_new_duplicate([], rows) and not list.contains("Not understood") {
     expect list == "Nothing to review.\n"
   }
@@ -340,6 +345,103 @@ test "the rules hold when any clashes are settled, after any edits and old copie
       if rng.below(4) > 0 { seen = ship.review() }
       chosen = if rng.below(2) == 0 { none } else { Set.of(names.filter(_ => rng.below(2) == 0)) }
       settle_and_judge(edit ship, Side.all[rng.below(2)], chosen, seen)
+    }
+  }
+}
+
+// Adds a row that says `auto`, types that over an address, or takes it out again.
+fn type_auto_at_random(edit ship: Ship, edit rng: random.Rng, note: Str) {
+  (name, deck) = (names[rng.below(names.size)], decks[rng.below(decks.size)])
+  row = all_rows(ship).first_where(one => one.listed.name == name)?.listed else return ship.append(
+    sheet,
+    new_row(Listed { name, address: "auto", deck }, note, rng.below(2)),
+  )
+
+  address = if row.address == "auto" and rng.below(2) == 0 { "" } else { "auto" }
+  was = "\n{name},{row.address},{row.deck},"
+  now = "\n{name},{address},{if rng.below(3) == 0 { deck } else { row.deck }},"
+  ship.write(sheet, ship.text(sheet).replace(was, now))
+}
+
+// Returns the last number of the highest address in a deck's file, which may be on a removed line.
+fn highest_in(ship: Ship, deck: Str) -> Int? {
+  text = (try ship.files.get("decks/{deck}.hosts")).utf8_lossy()
+  text.lines()
+    .filter_map(line => line.trim_prefix("#removed# ").trim_prefix("?").strip_prefix("10.0.0."))
+    .filter_map(rest => rest.cut(' ').0.to_int())
+    .max()
+}
+
+fn expect_lines_keep_addresses(before: Ship, after: Ship) {
+  for line in devices(all_lines(before)) {
+    rows = all_rows(before).filter(row => row.listed.name == line.name)
+    if rows.is_empty() or rows.any(row => row.listed.address != "auto") { continue }
+    expect devices(all_lines(after)).any(now => now.address == line.address)
+  }
+
+  expect all_lines(after).all(line => line.listed.address != "auto")
+}
+
+fn expect_auto_listed(ship: Ship) {
+  list = ship.review()
+  left = auto_rows(ship)
+  expect items_of(ship, "No address:").map(item => copy item.cut('\n').0)
+    == left.map(row => "No address: {row.name}")
+
+  // A row only stays if another item names it, or its deck has no next address that's free.
+  for row in left {
+    if list.count(row.name) > 2 { continue }
+    next = "10.0.0.{(highest_in(ship, row.deck) else continue) + 1}"
+    expect (all_rows(ship) + all_lines(ship)).any(one => one.listed.address.ends_with(next))
+  }
+}
+
+// An old copy's clash that `auto` ends is only forgotten in the next round, which writes nothing.
+fn sync_with_auto(edit ship: Ship) {
+  before = copy ship
+  _ = ship.pass()
+  ship.expect_no_change()
+  expect notes(ship) == notes(before) and comment_lines(ship) == comment_lines(before)
+  expect not has_new_duplicate(with_address(all_lines(before)), with_address(all_lines(ship)))
+  for row in with_address(all_rows(ship))
+      .filter(one => not with_address(all_rows(before)).has(one)) {
+    sharing = with_address(all_rows(ship)).count(one => one.address == row.address)
+    expect sharing
+      <= max(1, with_address(all_rows(before)).count(one => one.address == row.address))
+  }
+
+  expect_listed(ship)
+  expect_lines_keep_addresses(before, ship)
+  expect_auto_listed(ship)
+}
+
+test "the rules hold when rows say auto, after any edits, old copies and settlements" (seed: u32) {
+  var rng = random.new(Int(seed))
+  for _ in 0..5 {
+    var ship = Ship.sample(), copies: List<Files> = [ship.files]
+    for step in 0..24 {
+      if rng.below(2) == 0 {
+        type_auto_at_random(edit ship, edit rng, "note-{step}")
+        copies.push(ship.files)
+      } else {
+        edit_at_random(edit ship, edit rng, "note-{step}")
+      }
+
+      files = copies[rng.below(copies.size)]
+      path = files.keys()[rng.below(files.size)]
+      if rng.below(6) == 0 { ship.files[path] = files[path] }
+      if rng.below(2) == 0 { continue }
+
+      sync_with_auto(edit ship)
+      if rng.below(3) > 0 { continue }
+
+      kept = Side.all[rng.below(2)]
+      asked = Request { kept, names: none, last_list: LastList.parse(ship.review()) }
+      (settled, _) = asked.decide(Survey.of(ship.memory, ship.files), ship.files, Moment.epoch())
+      before = copy ship
+      _ = ship.carry_out(Plan.of(settled, ship.files))
+      expect_lines_keep_addresses(before, ship)
+      sync_with_auto(edit ship)
     }
   }
 }
