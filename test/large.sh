@@ -71,3 +71,22 @@ test "$(grep -c 'as its address is taken$' out)" = 50000
 sed -i '/squatter/d' ship/decks/deck-0.hosts
 "$PROGRAM" settle ship table $(seq -f 'DEVICE-%.0f' 0 49999) > out 2> log
 grep -q '^10.1.0.1  *device-0$' ship/decks/deck-1.hosts
+
+# 200 decks each have 250 rows that say auto, and room for all but the last.
+rm -r ship
+mkdir -p ship/decks
+for deck in $(seq 0 199); do echo "10.2.$deck.5 switch-$deck" > "ship/decks/deck-$deck.hosts"; done
+awk 'BEGIN {
+  print "name,address,deck"
+  for (n = 0; n < 50000; n++) printf "device-%d,auto,deck-%d\n", n, n % 200
+}' > ship/equipment.csv
+if "$PROGRAM" sync ship > out 2> log; then exit 1; fi
+test "$(grep -c '^No address' ship/review.txt)" = 200
+grep -q '^device-49799,10.2.199.254,deck-199$' ship/equipment.csv
+
+# Each row says auto again, and gets the address that it had.
+cp ship/equipment.csv filled
+sed -i 's/,10[0-9.]*,/,auto,/' ship/equipment.csv
+if "$PROGRAM" sync ship > out 2> log; then exit 1; fi
+cmp filled ship/equipment.csv
+test "$(head -1 ship/review.txt)" = '200 things to review.'
