@@ -19,11 +19,8 @@ pub fn merge_all(devices: [Versions], reserved: [Text]) -> List<Versions> {
   }
 
   // Holding an address back undoes nobody's edit.
-  claim every i in 0..devices.size {
-    merge.keeps_edits(devices[i].agreed, devices[i].in_table, result[i].in_table)
-      and merge.keeps_edits(devices[i].agreed, devices[i].in_decks, result[i].in_decks)
-      and merge.keeps_disputed(devices[i], result[i])
-  }
+  claim every i in 0..devices.size { merge.keeps_all(devices[i], result[i]) }
+  claim every i in 0..devices.size { merge.keeps_auto_off_lines(devices[i], result[i]) }
 
   // Each device is merged in full, unless the address that it needs is still another's afterward.
   claim every i in 0..devices.size {
@@ -48,6 +45,7 @@ pub fn merge_all(devices: [Versions], reserved: [Text]) -> List<Versions> {
   }
 
   contested = find_contested(devices, reserved)
+  proof none_waits_without_a_duplicate(devices, reserved, contested)
   devices.map(before => merge_avoiding(before, contested))
 }
 
@@ -65,11 +63,14 @@ pub proof fn merging_all_again_changes_nothing(devices: [Versions], reserved: [T
   }
 }
 
-// Whether each address would be one device's alone if all were merged in full.
+// Whether each address would be one device's alone if all were merged in full. Any number of rows
+// may say `auto`, so long as no line does.
 spec fn has_no_duplicate(devices: [Versions], reserved: [Text]) -> Bool {
+  is_auto_off_lines = every before in devices { not has_address(before.in_decks, device.auto) }
   every i in 0..devices.size {
     every address: Text {
-      if is_used(devices[i].merged(), address) {
+      if is_used(devices[i].merged(), address)
+          and not (address == device.auto and is_auto_off_lines) {
         not reserved.has(address)
           and every j in 0..devices.size { j == i or not is_used(devices[j].merged(), address) }
       }

@@ -27,6 +27,10 @@ pub fn Versions.needs_address(self) -> Bool { @has_auto() and @in_decks is none 
 
 // A row that says `auto` counts as having its line's address.
 pub fn Versions.resolved(self) -> Versions {
+  claim if not @has_auto() { result == self }
+  claim result == Versions { ..self, in_table: result.in_table }
+  claim result.in_table?.name == @in_table?.name and result.in_table?.deck == @in_table?.deck
+
   (some(row), some(line)) = (@in_table, @in_decks) else return self
   if not row.is_auto() { return self }
   Versions { ..self, in_table: Device { ..row, address: line.address } }
@@ -64,7 +68,15 @@ pub fn everywhere(device: Device?) -> Versions {
   Versions { agreed: device, in_table: device, in_decks: device }
 }
 
-pub fn Versions.merged(self) -> Versions { @resolved().merged_as_typed() }
+pub fn Versions.merged(self) -> Versions {
+  claim if not @has_auto() { result == @merged_as_typed() }
+  claim keeps_all(self, result) and keeps_auto_off_lines(self, result)
+
+  // A row that says `auto` gets its line's address, whatever was agreed or is disputed.
+  claim if @has_auto() and @in_decks is some(line) { result.in_table?.address == line.address }
+
+  @resolved().merged_as_typed()
+}
 
 fn Versions.merged_as_typed(self) -> Versions {
   // A change that only one side made reaches the other, whether it adds, edits or removes.
@@ -119,8 +131,12 @@ fn Versions.merged_as_typed(self) -> Versions {
 pub fn Versions.keeping(self, kept: Side) -> Versions {
   claim result.in_table == @in_table and result.in_decks == @in_decks
 
-  // Merging them leaves no clash.
-  claim result.merged().in_table == result.merged().in_decks
+  // Merging them leaves no clash, though it may leave a new device that needs an address.
+  claim if kept is :table and @needs_address() {
+    result.merged() == Versions { agreed: none, in_table: @in_table, in_decks: none }
+  } else {
+    result.merged().in_table == result.merged().in_decks
+  }
 
   // A device that either side lacks ends up as the kept side has it.
   claim if @in_table is none or @in_decks is none { result.merged().in_table == @on(kept) }
@@ -165,6 +181,25 @@ pub spec fn keeps_disputed(before: Versions, after: Versions) -> Bool {
     after.in_table?.get(field) == before.in_table?.get(field)
       and after.in_decks?.get(field) == before.in_decks?.get(field)
   }
+}
+
+// Whether every edit and every disputed value stays, except that `auto` may give way to the line's
+// address.
+pub spec fn keeps_all(before: Versions, after: Versions) -> Bool {
+  keeps_as_typed(before, after) or keeps_as_typed(before.resolved(), after)
+}
+
+spec fn keeps_as_typed(before: Versions, after: Versions) -> Bool {
+  keeps_edits(before.agreed, before.in_table, after.in_table)
+    and keeps_edits(before.agreed, before.in_decks, after.in_decks)
+    and keeps_disputed(before, after)
+}
+
+// Whether a line keeps its address if its row says `auto`, and that word isn't written to a line.
+pub spec fn keeps_auto_off_lines(before: Versions, after: Versions) -> Bool {
+  has_same_address = after.in_decks?.address == before.in_decks?.address
+  is_in_use = before.in_table?.address == device.auto and before.in_decks is not none
+  has_same_address or not (is_in_use or after.in_decks?.address == device.auto)
 }
 
 // Carrying a change across and back alters nothing further, and a clash doesn't wear off.

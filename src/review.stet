@@ -13,6 +13,11 @@ pub data Item { headline: Text, details: List<Text>, advice: Text }
 
 // Lists what's left once the survey calls for no more edits.
 pub fn items(found: Survey) -> List<Item> {
+  // Each row that still says `auto` is listed.
+  claim every row in found.equipment.listing.entries {
+    if row.device.address == device.auto { result.has(no_address(row)) }
+  }
+
   var list = List<Item>(), waiting = List<Text>(), lost = Map<Text, List<Text>>()
   for decision in found.decisions {
     pair = decision.pair

@@ -51,6 +51,9 @@ fn decide_settling(found: Survey, wanted: [Bool], kept: Side) -> (List<Decision>
     }
   }
 
+  // Keeping a row that says `auto` doesn't change its line's address either.
+  claim every i in 0..wanted.size { keeps_auto_off_lines(result.0[i]) }
+
   // An address that's written to either side is on no other row or line, even a garbled one.
   claim every i in 0..wanted.size {
     every address: Text {
@@ -199,6 +202,9 @@ spec fn is_settled(clash: Decision, kept: Side, after: Versions) -> Bool {
     } else {
       true
     }
+  } else if kept is :table and before.needs_address() {
+    // It's left as a new device, which the next round fills in.
+    after == Versions { agreed: none, in_table: before.in_table, in_decks: none }
   } else if before.in_table is none or before.in_decks is none {
     after.in_table == before.on(kept) and after.in_decks == before.on(kept)
   } else {

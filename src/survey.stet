@@ -235,6 +235,9 @@ fn decide(pairs: [Pair], sheet: Equipment, network: Decks, memory: Memory) -> Li
   // Nobody's edit is overwritten or removed, and nor is a disputed value.
   claim every each in result { keeps_edits(each) }
 
+  // `auto` never changes the address on a line that's in use, and is never written to one.
+  claim every each in result { keeps_auto_off_lines(each) }
+
   // An address that's written to either side is on no other row or line, even a garbled one.
   claim every i in 0..result.size {
     every address: Text {
@@ -338,6 +341,7 @@ fn merge_around(pairs: [Pair], holds: [Hold?], garbled: [Text]) -> List<Decision
   claim every i in 0..pairs.size { result[i].pair == pairs[i] and result[i].hold == holds[i] }
   claim every i in 0..pairs.size { holds[i] is none or result[i].after == pairs[i].versions() }
   claim every i in 0..pairs.size { keeps_edits(result[i]) }
+  claim every i in 0..pairs.size { keeps_auto_off_lines(result[i]) }
   claim every i in 0..pairs.size {
     holds[i] is not none or has_all_but_address(pairs[i].versions(), result[i].after)
   }

@@ -2,10 +2,11 @@
 part of survey
 
 pub spec fn keeps_edits(each: Decision) -> Bool {
-  before = each.pair.versions()
-  merge.keeps_edits(before.agreed, before.in_table, each.after.in_table)
-    and merge.keeps_edits(before.agreed, before.in_decks, each.after.in_decks)
-    and merge.keeps_disputed(before, each.after)
+  merge.keeps_all(each.pair.versions(), each.after)
+}
+
+spec fn keeps_auto_off_lines(each: Decision) -> Bool {
+  merge.keeps_auto_off_lines(each.pair.versions(), each.after)
 }
 
 // Whether a device that's on both sides has its merged name and deck.

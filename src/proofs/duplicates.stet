@@ -60,6 +60,28 @@ spec fn is_closed(list: [Text], starts: [Text], next: Links, among: Set<Text>) -
   }
 }
 
+// Only `auto` and the reserved addresses can be contested then, and none of those is copied.
+proof fn none_waits_without_a_duplicate(devices: [Versions], reserved: [Text], set: Set<Text>) {
+  require is_contested(set, devices, reserved)
+  claim if has_no_duplicate(devices, reserved) {
+    every i in 0..devices.size {
+      if transfer_in(devices[i]) is some(transfer) { not set.has(transfer.address) }
+    }
+  }
+
+  if has_no_duplicate(devices, reserved) {
+    is_auto_off_lines = every before in devices { not has_address(before.in_decks, device.auto) }
+    list =
+      set.keys().filter(each => reserved.has(each) or (is_auto_off_lines and each == device.auto))
+    prove every i in 0..devices.size {
+      if transfer_in(devices[i]) is some(transfer) { not list.has(transfer.address) }
+    }
+
+    prove covers(list, devices, reserved, set)
+    prove every address in set { list.has(address) }
+  }
+}
+
 // A device that's held back still wants just what it did.
 proof fn waits_for_the_same(before: Versions, contested: Set<Text>) {
   claim merge_avoiding(before, contested).merged() == before.merged()
