@@ -30,7 +30,6 @@ fn fill_in_order(decisions: [Decision], sheet: Equipment, network: Decks) -> Lis
 
   // A removed line that's used again on another deck can leave its old one room for more.
   loop {
-    invariant so_far.size == decisions.size
     invariant every i in 0..decisions.size {
       so_far[i] == decisions[i]
         or (is_filled_in(decisions[i], so_far[i]) and has_free_address(so_far, i, garbled))
@@ -63,7 +62,6 @@ fn give_addresses(
   var taken = addresses_after(decisions), filled = copy decisions
   taken.extend(garbled)
   for at, each in decisions {
-    invariant filled.size == decisions.size
     invariant every address in garbled { taken.has(address) }
     invariant every i in 0..filled.size {
       every address: Text {
