@@ -16,7 +16,7 @@ three log every change on standard error. To build it, run `stet release -o out/
 
 | File | What it is |
 |-|-|
-| `equipment.csv` | The electrician's table. It needs the columns `name`, `address` and `deck`, and may have any others. A row with no address is equipment that isn't on the network. |
+| `equipment.csv` | The electrician's table. It needs the columns `name`, `address` and `deck`, and may have any others. A row with no address is equipment that isn't on the network, and one that says `auto` is given one. |
 | `decks/DECK.hosts` | The technicians' file for one deck, with lines such as `10.0.0.1 radar alias # comment`. Moving a line to another file changes its deck. A new deck's file gets the permissions of the one whose name sorts first. |
 | `review.txt` | What needs a person, where it is and what to do. An item goes away once the files are mended. |
 | `settled.txt` | A line for each clash that was settled, with the time in UTC and both sides as the list showed them. |
@@ -27,6 +27,29 @@ A device that's removed from one side keeps its details on the other. Its row's 
 or its line is marked `#removed#`, and either is used again if the name comes back.
 
 NOTES.md has the finer rules.
+
+## Filling in an address
+Type `auto`, in any case, as a row's address. A pass first carries the other edits across. Then it
+gives the row the address one above the highest IPv4 address in its deck's file, counting lines
+marked `#removed#`, adds the device to that file, and logs the address. Several rows for one deck get
+successive addresses, in row order.
+
+**The program knows nothing of subnets.** It only adds one to the last number. If a deck's file has
+a stray address from a higher range, or its subnet ends before .254, the new address may be outside
+the deck's network. Nor does it know of a device that's in neither the table nor a deck's file.
+
+If a line already has the row's name, the row gets that line's address, and its other fields merge as
+usual. So saving the spreadsheet again without reloading does no harm to the address, and `auto`
+can't renumber a device.
+
+If no address can be given, the row stays as typed, holds nothing else back, and is tried again by
+each pass. It's listed as "No address" at the end of the review list. That happens when:
+- the deck's file has no IPv4 address, or its highest ends in .254 or .255
+- the address is another device's, as when two decks share a range. None is skipped.
+- another item on the list is in the way, such as a cut file, a repeated name, or a clash with the
+  removal of the device's line.
+
+In a deck's file, `auto` is mistyped.
 
 ## Settling clashes
 `settle` does what `sync` does, and then settles the chosen items that begin "Clash:". NAME is any
@@ -67,6 +90,7 @@ program follows one rule.
 - If a save undoes or alters a change in an unseen update, that edit isn't carried across. Both
   values stay, and the device is listed as a clash until it's settled or the sides are made the
   same. The save's other edits go across, even that device's other fields.
+- Filling in `auto` is a change of address. A row that still says `auto` neither keeps nor undoes one.
 
 The rule guesses wrong in both directions.
 - **A deliberate edit is listed as a clash** if you reload, and your first save changes or takes
@@ -143,6 +167,8 @@ Deciding what becomes of each device (`decide` in src/survey.stet):
 - No name, address or deck that someone has edited is overwritten or removed. So when both sides
   change a field differently, both values stay.
 - Each side keeps its own value of a disputed field, and such a device is neither added nor removed.
+- The exception to both is `auto`, which may give way to the address of the device's line. That line
+  keeps its address, and `auto` is never written to a line. Both hold for settling too.
 - No address is copied that another device ends up with on either side, even on a repeated line, or
   that was found on a garbled line.
 - A device is only removed or renamed on one side if its name has gone from the other, that side has
@@ -158,11 +184,17 @@ Deciding what becomes of each device (`decide` in src/survey.stet):
 Merging (src/merge.stet and src/duplicates.stet):
 - A change that only one side made reaches the other, whatever happened to the device's other
   fields, unless one side removed it and the other edited it, both added it differently, it's
-  disputed, or its address waits. While an address waits, a device that's on both sides still gets
+  disputed, or its address waits or is still `auto`. While an address waits, a device that's on both sides still gets
   its name and deck.
 - If merging everything would leave no duplicate, nothing waits, so devices can trade addresses.
 - Merging the result again changes nothing, for one device or for all of them together. That's with
   the same devices paired, held and disputed, so a second pass over the files is only tested.
+
+Filling in new addresses (src/filling.stet), which comes after those decisions:
+- It only changes a new device whose row says `auto`, and that has no line and isn't held or disputed.
+  That gets the same name, address and deck on both sides.
+- No other device ends up with that address on either side, and it wasn't found on a garbled line.
+- Which address it is, and that one is given whenever it can be, are only tested.
 
 Settling (src/request.stet and src/settling.stet), which starts from the survey's decisions:
 - An edit is only overridden on a device that was chosen, that wasn't refused, and whose clashes
@@ -170,6 +202,7 @@ Settling (src/request.stet and src/settling.stet), which starts from the survey'
   only tested. So is leaving alone a deck that was typed in an addressless row.
 - A settled device ends up with the kept side's value of each clashing field on both sides. If
   only one side had it, both end up as the kept one was. On two decks, only its deck is chosen.
+  A kept row that says `auto` and has no line is left as a new device, to be filled in.
 - It's only removed or renamed on one side if the other has no garbled line and, for the deck files,
   its deck's file is there and not empty.
 - No address is copied that another device ends up with on either side, or that was found on a
@@ -177,6 +210,8 @@ Settling (src/request.stet and src/settling.stet), which starts from the survey'
 
 Around those:
 - Each row and each line is paired with exactly one device (src/pairing.stet).
+- Each row that was read as `auto` is on the review list (src/review.stet). That the list is made
+  from the files as the pass leaves them is only tested.
 - Each decision to change a side becomes one edit to that side, and there are no others
   (src/plan.stet).
 
@@ -190,6 +225,8 @@ Around those:
   old copies test that settling keeps comments, aliases and columns, and is guarded as an update.
 - That settled.txt has each settlement once, and no other. That's tried with a kill, a power cut, a
   disk error and someone's save at each file operation, and beside the watcher and another `settle`.
+- That `auto` gets one address after a kill, a power cut, or a save at each file operation, and that
+  the rules hold when it's mixed with random edits, old copies and settlements.
 - A new deck file's permissions. They're simulated, and test/new_deck.sh tries real ones as root.
 - That comments, aliases and columns survive and stay with their own device, that the review list
   names whatever is held back, and that a second pass changes nothing. Random edits to both sides
@@ -204,6 +241,6 @@ Around those:
   ones as root without the capability to ask whether they're open. It's skipped for other users.
 - The watcher itself, with real saves, and a ship of 50,000 devices. A pass over those was measured
   at about half a second, and at up to two when all of them change. Settling 50,000 clashes took
-  three seconds, and five with all their names on the command line.
+  three seconds, and five with all their names on the command line. Filling in 50,000 rows took two.
 
 The runtime checks that it touches no file outside FOLDER.
