@@ -184,8 +184,8 @@ Deciding what becomes of each device (`decide` in src/survey.stet):
 Merging (src/merge.stet and src/duplicates.stet):
 - A change that only one side made reaches the other, whatever happened to the device's other
   fields, unless one side removed it and the other edited it, both added it differently, it's
-  disputed, or its address waits or is still `auto`. While an address waits, a device that's on both sides still gets
-  its name and deck.
+  disputed, or its address waits or is still `auto`. While an address waits, a device that's on both
+  sides still gets its name and deck.
 - If merging everything would leave no duplicate, nothing waits, so devices can trade addresses.
 - Merging the result again changes nothing, for one device or for all of them together. That's with
   the same devices paired, held and disputed, so a second pass over the files is only tested.

@@ -69,7 +69,8 @@ pub fn everywhere(device: Device?) -> Versions {
 }
 
 pub fn Versions.merged(self) -> Versions {
-  claim if not @has_auto() { result == @merged_as_typed() }
+  // The claims of `merged_as_typed` hold of every merge, with a line's address in place of `auto`.
+  claim result == @resolved().merged_as_typed()
   claim keeps_all(self, result) and keeps_auto_off_lines(self, result)
 
   // A row that says `auto` gets its line's address, whatever was agreed or is disputed.
