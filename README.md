@@ -158,62 +158,70 @@ twoshapes settle ship table radar    # Settled: radar (10.0.0.8, mast)
 ```
 
 ## What's proved
-These cover the middle of a pass. They start from the rows and lines that were read, the names and
-addresses found on garbled lines, the way that entries were paired up by device, and the files that
-were found to be cut and the fields that an old copy was found to dispute. They end at the list of
-edits for each side. They don't say that a pass ends or can't crash.
+A pass reads the files, decides what becomes of each device, and writes the edits. The proofs cover
+the deciding, one step at a time. They don't say that a pass ends or can't crash. The code that joins
+the steps is only tested, and so is all that they start from:
+- what each row and line says, which are *garbled* (mistyped), and the names and addresses on those
+- which row and which line are the same device, and what the two sides last agreed on
+- which files are cut, missing or empty
+- which fields are *disputed*, because an old copy undid an update to them.
 
-Deciding what becomes of each device (`decide` in src/survey.stet):
+Carrying edits across (src/survey.stet):
 - No name, address or deck that someone has edited is overwritten or removed. So when both sides
   change a field differently, both values stay.
 - Each side keeps its own value of a disputed field, and such a device is neither added nor removed.
-- The exception to both is `auto`, which may give way to the address of the device's line. That line
-  keeps its address, and `auto` is never written to a line. Both hold for settling too.
+- The one exception to those two rules is `auto`, which may give way to the address on the device's
+  line. That line keeps its address, and the word `auto` isn't copied to any line.
 - No address is copied that another device ends up with on either side, even on a repeated line, or
   that was found on a garbled line.
-- A device is only removed or renamed on one side if its name has gone from the other, that side has
-  no garbled line or repeated name, and, for the deck files, its deck's file is there and not empty.
-- A device whose name is repeated, or on a garbled line, is left as it is. No line is written to a
-  missing or empty file that a device has gone from.
+- A removal or a rename only goes across from a side that has lost the name, and that has no garbled
+  line or repeated name. From the deck files, the device's file also has to be there and not empty.
+- A device whose name is repeated, or on a garbled line, is *held*: it's left as it is on both sides.
+- No line is written to a missing or empty file that a device has gone from.
 - No device is added or moved to a cut file, unless it has a row or a removed line there to reuse.
 - A new line is held if it has several addressless rows, if its row has been given another deck, or
   if it's remembered as having left the table while its file was away.
-- Every device is merged in full, unless the address that it needs is taken, or it's held for one
-  of those reasons.
+- Every device is merged in full, unless one of these rules stops it.
 
-Merging (src/merge.stet and src/duplicates.stet):
+Merging the devices that aren't held (src/merge.stet and src/duplicates.stet):
 - A change that only one side made reaches the other, whatever happened to the device's other
-  fields, unless one side removed it and the other edited it, both added it differently, it's
-  disputed, or its address waits or is still `auto`. While an address waits, a device that's on both
-  sides still gets its name and deck.
+  fields. That leaves out a disputed field, a device that one side removed and the other edited, one
+  that both added differently, and an address that's taken or is still `auto`.
+- While a taken address waits, a device that's on both sides still gets its name and deck.
 - If merging everything would leave no duplicate, nothing waits, so devices can trade addresses.
-- Merging the result again changes nothing, for one device or for all of them together. That's with
-  the same devices paired, held and disputed, so a second pass over the files is only tested.
+- Merging the result again changes nothing, if the same devices are paired, held and disputed. That
+  a second pass over the files changes nothing is only tested.
 
-Filling in new addresses (src/filling.stet), which comes after those decisions:
+Filling in new addresses (src/filling.stet):
 - It only changes a new device whose row says `auto`, and that has no line and isn't held or disputed.
-  That gets the same name, address and deck on both sides.
+  That device gets the same name, address and deck on both sides.
 - No other device ends up with that address on either side, and it wasn't found on a garbled line.
-- Which address it is, and that one is given whenever it can be, are only tested.
+- That it's a real address, one above the deck's highest, is only tested. So is that one is given
+  whenever it can be.
 
-Settling (src/request.stet and src/settling.stet), which starts from the survey's decisions:
+Settling (src/request.stet and src/settling.stet):
 - An edit is only overridden on a device that was chosen, that wasn't refused, and whose clashes
   were all found on the last list. Which names and clashes a device has, and reading that list, are
   only tested. So is leaving alone a deck that was typed in an addressless row.
-- A settled device ends up with the kept side's value of each clashing field on both sides. If
-  only one side had it, both end up as the kept one was. On two decks, only its deck is chosen.
-  A kept row that says `auto` and has no line is left as a new device, to be filled in.
-- It's only removed or renamed on one side if the other has no garbled line and, for the deck files,
-  its deck's file is there and not empty.
+- A settled device ends up with the kept side's value of each clashing field on both sides. If only
+  one side had the device, it's added or removed to match the kept side. For one that was "put on two
+  decks", only the deck is chosen.
+- A row that says `auto` doesn't change its line's address here either, and the word isn't copied to
+  a line. A kept row that says `auto` and has no line is left as a new device, to be filled in.
+- A removal or a rename only goes across from a side that has no garbled line. From the deck files,
+  the device's file also has to be there and not empty.
 - No address is copied that another device ends up with on either side, or that was found on a
   garbled line.
 
-Around those:
+The rules above on repeated names and on cut, missing and empty files are meant for filling in and
+settling too. Where those two lists don't repeat them, that's only tested.
+
+Before and after the deciding:
 - Each row and each line is paired with exactly one device (src/pairing.stet).
-- Each row that was read as `auto` is on the review list (src/review.stet). That the list is made
-  from the files as the pass leaves them is only tested.
 - Each decision to change a side becomes one edit to that side, and there are no others
   (src/plan.stet).
+- Each row that's still read as `auto` gets a "No address" item (src/review.stet). Making the review
+  list from the files as the pass leaves them, and writing it, are only tested.
 
 ## What's only tested
 - Reading both formats, finding what's on a garbled line, writing the edits into the files, which
