@@ -111,3 +111,75 @@ test "a rename out of a file that's gone for good is settled by the same rename 
   ship.replace(sheet, "pump", "bilge")
   expect ship.sync() == ["table: changed bilge: deck hold -> bridge"]
 }
+
+// One side gives gyro a new address while the other, at `path`, removes it. That's listed.
+fn Ship.with_removal_clash(path: Str) -> Ship {
+  var ship = Ship.sample()
+  ship.replace(if path == sheet { bridge } else { sheet }, "10.0.0.2", "10.0.0.9")
+  ship.replace(path, if path == sheet { "gyro,10.0.0.2" } else { "10.0.0.2 gyro" }, "# Gone")
+  ship.expect_no_change()
+  expect ship.review().contains("Clash: gyro (10.0.0.2, bridge) was removed")
+  ship
+}
+
+fn Ship.add_device(edit self, path: Str, name: Str, address: Str) {
+  @append(path, if path == sheet { "{name},{address},bridge," } else { "{address} {name}" })
+}
+
+test "a new device at a freed address doesn't take over one whose removal has been listed" {
+  var ship = Ship.with_removal_clash(each(sheet, bridge))
+  listed = ship.review()
+  ship.add_device(each(sheet, bridge), "printer", "10.0.0.2")
+  [line] = ship.sync() else panic("one thing changes")
+  expect line.ends_with("added printer (10.0.0.2, bridge)") and ship.review() == listed
+}
+
+test "a listed removal is still one after a mistyped line has hidden it" {
+  var ship = Ship.with_removal_clash(bridge)
+  listed = ship.review()
+  ship.replace(hold, "pump", "pump!")
+  ship.expect_no_change()
+  ship.replace(hold, "pump!", "pump")
+  ship.add_device(bridge, "printer", "10.0.0.2")
+  expect ship.sync() == ["table: added printer (10.0.0.2, bridge)"] and ship.review() == listed
+}
+
+test "the side that gives way to a removal can put a new device at the freed address" {
+  var ship = Ship.with_removal_clash(bridge)
+  ship.replace(sheet, "gyro,10.0.0.9", "printer,10.0.0.2")
+  expect ship.sync() == ["decks: added printer (10.0.0.2, bridge)"]
+}
+
+test "the side that still has a removed device can rename it, and the clash stays" {
+  var ship = Ship.sample()
+  ship.replace(sheet, "10.0.0.2,bridge", "10.0.0.2,hold")
+  ship.replace(bridge, "10.0.0.2 gyro\n", "")
+  ship.expect_no_change()
+  ship.replace(sheet, "gyro", "compass")
+  ship.expect_no_change()
+  expect ship.review().contains("Clash: gyro (10.0.0.2, bridge) was removed")
+}
+
+test "a new device beside a renamed one doesn't end the clash over that rename" {
+  var ship = Ship.sample()
+  ship.replace(sheet, "gyro", "compass")
+  ship.replace(bridge, "10.0.0.2 gyro", each("10.0.0.2 heading", "# Gone"))
+  ship.expect_no_change()
+  clash = ship.review().split_text("\n\n").list()[1]
+  ship.add_device(sheet, "printer", "10.0.0.2")
+  ship.expect_no_change()
+  expect ship.review().contains(clash) and ship.review().contains("Duplicate address: 10.0.0.2")
+}
+
+test "a new device that gets a renamed one's old name waits, and the clash comes back" {
+  var ship = Ship.sample()
+  ship.replace(sheet, "gyro", "compass")
+  ship.replace(bridge, "gyro", "heading")
+  ship.expect_no_change()
+  listed = ship.review()
+  ship.add_device(sheet, "gyro", "10.0.0.7")
+  ship.expect_no_change()
+  expect ship.review().contains("Duplicate name: gyro")
+  ship.replace(sheet, "gyro", "printer")
+  expect ship.sync() == ["decks: added printer (10.0.0.7, bridge)"] and ship.review() == listed
+}
