@@ -349,6 +349,42 @@ test "the rules hold when any clashes are settled, after any edits and old copie
   }
 }
 
+fn clash_headlines(ship: Ship) -> Set<Text> {
+  Set.of(items_of(ship, "Clash:").map(item => copy item.cut('\n').0))
+}
+
+fn add_device(edit ship: Ship, side: Side, listed: Listed) {
+  if side is :table { return ship.append(sheet, new_row(listed, "added", 0)) }
+  path = "decks/{listed.deck}.hosts"
+  if not ship.files.has(path) { ship.write(path, "") }
+  ship.append(path, new_line(listed, "added", 0))
+}
+
+test "no listed clash ends because a device is added, at any address on either side" (seed: u32) {
+  var rng = random.new(Int(seed)), ship = Ship.sample(), copies: List<Files> = [ship.files]
+  for step in 0..32 {
+    edit_at_random(edit ship, edit rng, "note-{step}")
+    files = copies[rng.below(copies.size)]
+    path = files.keys()[rng.below(files.size)]
+    if rng.below(4) == 0 { ship.files[path] = files[path] }
+    if rng.below(3) > 0 { continue }
+
+    _ = ship.sync()
+    copies.push(ship.files)
+    listed = clash_headlines(ship)
+    if listed.is_empty() { continue }
+    for side in Side.all {
+      for number in 1..=7 {
+        var next = copy ship
+        added = Listed { name: "extra", address: "10.0.0.{number}", deck: decks[rng.below(3)] }
+        add_device(edit next, side, added)
+        _ = next.sync()
+        expect listed.difference(clash_headlines(next)).keys() == []
+      }
+    }
+  }
+}
+
 // Adds a row that says `auto`, types that over an address, or takes it out again.
 fn type_auto_at_random(edit ship: Ship, edit rng: random.Rng, note: Str) {
   (name, deck) = (names[rng.below(names.size)], decks[rng.below(decks.size)])
