@@ -1,12 +1,7 @@
 # Notes
 
 ## Open questions about the spec
-- **What if the address that `auto` calls for is another device's?** Rule 5 outranks the ticket, so
-  the row stays as typed and is listed. That goes for its own line's address too. No address is
-  skipped, so the deck's later rows wait as well. Should they get the next free one instead?
-- **What if a row says `auto`, and its line has just been removed?** A new line would undo that
-  removal, against rules 1 and 8. So it's a clash, as a typed address would be, if no pass came
-  between the two or the removal is in an unseen update. Keeping the table gives it a new address.
+None.
 
 ## What must always hold
 1. What I save on one side reaches the other, or the review list tells me why it hasn't.
@@ -24,6 +19,7 @@
 11. Settling loses no save, comment, alias or column, and gives no device another's address.
 12. `auto` never changes the address on a line that's in use.
 13. After a pass, each `auto` has been filled in, or the review list tells me why not.
+14. A clash that has been listed never ends just because another device was added.
 
 For other users' files, 6 and 7 hold within two limits, which README.md explains: a save may stall
 for 30 seconds, and a replaced file may stay open for a week. Damage that looks like an edit counts
@@ -40,6 +36,8 @@ cuts that README.md lists. The details stay, and mending the file puts it right.
   save replaced the device with another. Changing both name and address is a removal and an
   addition, even in two saves if the first hasn't gone across. If names are passed along, as when
   cam-1 becomes cam-2 and cam-2 becomes cam-3, the details follow the names.
+- A rename that a clash has shown stands while the new name is at the agreed address, whatever is
+  added. If the old name is used again on that side, that's a duplicate name until it's changed.
 - A device has one name and one address. Further names on its line are aliases, which move with it,
   as its comment does. A comment on a line of its own stays where it is.
 - An alias that's another device's name is listed, and holds nothing back. Removed lines,
@@ -129,6 +127,10 @@ cuts that README.md lists. The details stay, and mending the file puts it right.
   file that held the overridden value stays replaced. The others are still clashes.
 - For `auto`, the highest address counts a garbled line's first address, but not a comment, a
   `#replaced#` line or one such as localhost's. A cut file gives no address.
+- If the address that `auto` calls for is another device's, even its own line's, the row stays as
+  typed. No address is skipped, so the deck's later rows wait as well.
+- A row that says `auto` clashes with its line's removal, as a typed address would, if no pass came
+  between the two or the removal is in an unseen update.
 - An alias or a removed line of an `auto` row's name doesn't give the row its address. The removed
   line is used again, with the new one.
 - A row that says `auto` stays so while its device is held, as for a repeated name or a mistyped

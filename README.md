@@ -28,6 +28,14 @@ or its line is marked `#removed#`, and either is used again if the name comes ba
 
 NOTES.md has the finer rules.
 
+## Renames and new devices
+No file says which device is which, so a new name at a vanished name's address is taken for a rename.
+These are the exceptions, and their limits.
+- **Once a removal has been listed as a clash, a new name at that address is a new device.** The clash
+  stays. To bring the device back, type it under the name that the other side has. A side that still
+  has it at that address can still rename it. If no pass has listed the removal, as when both edits
+  are in one save or a mistyped line held it back, the new name is still taken for a rename.
+
 ## Filling in an address
 Type `auto`, in any case, as a row's address. A pass first carries the other edits across. Then it
 gives the row the address one above the highest IPv4 address in its deck's file, counting lines

@@ -2,6 +2,7 @@
 import ./device { Device, Field }
 import ./listing { Entry, Place }
 import ./merge { Versions }
+import ./traces { Trace, Traces }
 
 // One device's rows in the table and lines in the deck files. Either should have one at most.
 pub data Pair {
@@ -52,6 +53,7 @@ pub fn pair_up(
   spares: Set<Text>,
   newcomers: [Text],
   leads: Map<Place, Lead>,
+  traced: Traces,
 ) -> List<Pair> {
   // No row or line is overlooked, so none of their addresses can be taken for a free one.
   claim every row in rows {
@@ -66,11 +68,14 @@ pub fn pair_up(
   claim result.sum(pair => pair.lines.size) == lines.size
 
   known = Set.of(agreed.map(was => was.name) + newcomers)
-  var in_table = find_renames(agreed, rows, known), in_decks = find_renames(agreed, lines, known)
+  var in_table = find_renames(agreed, rows, known, traced.in_table)
+  var in_decks = find_renames(agreed, lines, known, traced.in_decks)
 
   // If the table has a row for each name, they're two devices, and one took the other's address.
   in_table.retain((_, was) => not spares.has(was))
   in_decks.retain((now, _) => not spares.has(now))
+  follow_traces(edit in_table, agreed, rows, traced.in_table)
+  follow_traces(edit in_decks, agreed, lines, traced.in_decks)
   follow_leads(edit in_table, rows, leads, known)
   follow_leads(edit in_decks, lines, leads, known)
 
@@ -91,6 +96,27 @@ pub fn pair_up(
 
 // A renamed device's agreed name, by its new one.
 type Renames = Map<Text, Text>
+
+// A rename that has been listed stands, whatever has been added since.
+fn follow_traces(
+  edit renames: Renames,
+  agreed: [Device],
+  entries: [Entry],
+  traced: Map<Text, Trace>,
+) {
+  if traced.is_empty() { return }
+  listed = Set.of(entries.map(entry => (entry.device.name, entry.device.address)))
+  var standing = Renames()
+  for was in agreed {
+    if traced.get(was.name) is some(:renamed(name)) and listed.has((name, was.address)) {
+      standing[name] = was.name
+    }
+  }
+
+  found = Set.of(standing.values())
+  renames.retain((_, was) => not found.has(was))
+  for name, was in standing { renames[name] = was }
+}
 
 fn follow_leads(
   edit renames: Renames,
@@ -118,9 +144,16 @@ fn count_names(entries: [Entry]) -> Map<Text, Int> {
 }
 
 // It's a rename when just one name has gone from an address, and just one has appeared there.
-fn find_renames(agreed: [Device], entries: [Entry], known: Set<Text>) -> Renames {
+fn find_renames(
+  agreed: [Device],
+  entries: [Entry],
+  known: Set<Text>,
+  traced: Map<Text, Trace>,
+) -> Renames {
   names = count_names(entries)
-  gone = agreed.filter(was => not names.has(was.name)).group_by(was => was.address)
+  gone = agreed
+    .filter(was => not names.has(was.name) and traced.get(was.name) is none | some(:renamed(_)))
+    .group_by(was => was.address)
   appeared = entries
     .filter(entry => not known.has(entry.device.name))
     .group_by(entry => entry.device.address)

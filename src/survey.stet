@@ -11,6 +11,7 @@ import ./merge { Side, Versions }
 import ./old_copies { Ledger }
 import ./pairing { Lead, Pair }
 import ./plan
+import ./traces { Traces }
 
 // All that's remembered from one pass to the next.
 pub data Memory {
@@ -33,6 +34,8 @@ pub data Memory {
 
   // The updates that nobody is known to have seen, and the clashes with saves that lacked one.
   ledger: Ledger = Ledger {},
+
+  traces: Traces = Traces {},
 }
 
 pub Memory is Json
@@ -108,7 +111,7 @@ fn pair_and_judge(
 
 fn Memory.pair_up(self, sheet: Equipment, network: Decks, leads: Map<Place, Lead>) -> List<Pair> {
   (rows, lines) = (sheet.listing.entries, network.listing.entries)
-  pairing.pair_up(@agreed, rows, lines, Set.of(sheet.spares.keys()), @newcomers, leads)
+  pairing.pair_up(@agreed, rows, lines, Set.of(sheet.spares.keys()), @newcomers, leads, @traces)
 }
 
 // Whether an agreed name is missing from this file's side, as it would be from half a save.
@@ -147,6 +150,7 @@ fn Memory.after(
     newcomers: (newcomers + @taken_for_others(decisions)).sorted(),
     last_decks,
     ledger,
+    traces: @traces.after(decisions),
   }
 
   var renames = Map<Text, Text>()
