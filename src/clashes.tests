@@ -263,3 +263,81 @@ test "settling a deck leaves the line's address alone, though its row still says
   _ = ship.sync()
   expect ship.text(sheet).ends_with("horn,10.0.0.3,{deck},\n") and ship.is_in_order()
 }
+
+// The table moves radar to the hold, whose file is then saved from an old copy.
+fn Ship.with_lost_line() -> Ship {
+  var ship = Ship.sample()
+  open = ship.text(hold)
+  if each(false, true) {
+    ship.replace(sheet, "10.0.0.1", "")
+    _ = ship.sync()
+    ship.replace(sheet, "radar,", "radar,10.0.0.1")
+  }
+
+  ship.replace(sheet, "bridge,Furuno", "hold,Furuno")
+  _ = ship.sync()
+  ship.write(hold, open)
+  ship.expect_no_change()
+  ship
+}
+
+test "keeping the table restores the details of a moved line that an old copy lost, each time" {
+  var ship = Ship.with_lost_line()
+  open = ship.text(hold)
+  ship.see_updates()
+  for _ in 0..2 {
+    ship.write(hold, open)
+    expect ship.keep(:table, ["radar"]) == [] and ship.is_in_order()
+    expect ship.text(hold) == "{open}10.0.0.1        radar x-band # May\n"
+  }
+}
+
+test "a lost line's details follow its row's later edits" {
+  var ship = Ship.with_lost_line()
+  (was, now, path, line) = each(
+    ("radar", "sonar", hold, "10.0.0.1        sonar"),
+    ("10.0.0.1,hold", "10.0.0.7,mast", mast, "10.0.0.7        radar"),
+    ("10.0.0.1", "auto", hold, "10.0.0.4        radar"),
+  )
+
+  ship.replace(sheet, was, now)
+  _ = ship.sync()
+  found = Survey.of(ship.memory, ship.files)
+  wanted = found.decisions.map(each => each.pair.name == "radar")
+  _ = ship.carry_out(Plan.of(found.settled(wanted, :table, ship.files).0, ship.files))
+  _ = ship.sync()
+  expect ship.text(path).ends_with("{line} x-band # May\n") and ship.is_in_order()
+}
+
+test "a removed line is only used for a lost one if it has all of that one's details" {
+  var ship = Ship.with_lost_line()
+  (removed, after) = each(
+    ("10.0.0.1 radar x-band s1 # May, ashore", "10.0.0.1 radar x-band s1 # May, ashore\n"),
+    (
+      "10.0.0.1 radar x # May",
+      "#removed# 10.0.0.1 radar x # May\n10.0.0.1        radar x-band # May\n",
+    ),
+  )
+
+  ship.append(hold, "#removed# {removed}")
+  expect ship.keep(:table, ["radar"]) == [] and ship.text(hold) == "# Hold\n10.0.0.3 pump\n{after}"
+}
+
+test "keeping the decks, or typing a lost line again, drops its details" {
+  var ship = Ship.with_lost_line()
+  if each(true, false) {
+    expect ship.keep(:decks, ["radar"]) == []
+    ship.see_updates()
+    ship.replace(sheet, "radar,", "radar,10.0.0.1")
+    _ = ship.sync()
+  } else {
+    open = ship.text(hold)
+    ship.append(hold, "10.0.0.1 radar")
+    ship.expect_no_change()
+    ship.write(hold, open)
+    ship.replace(sheet, "10.0.0.1", "10.0.0.7")
+    expect ship.keep(:table, ["radar"]) == []
+  }
+
+  expect ship.text(hold).ends_with(" radar\n") and ship.is_in_order()
+}
