@@ -1,7 +1,10 @@
 // Random edits that never clash, so a plain list of devices says exactly what the files must hold.
 // Each device has its own cells, aliases and comment, which have to follow it wherever it goes.
 import random
+import ./last_list { LastList }
+import ./plan { Plan }
 import ./rehearsal { Ship, sheet }
+import ./request { Request }
 import ./review
 import ./survey { Survey }
 
@@ -93,15 +96,17 @@ fn remove_and_return(edit ship: Ship, edit unit: Unit, is_table: Bool, serial: I
   unit = now
 }
 
-test "details stay with their own device through renames, moves, trades and returns" (seed: u32) {
-  var rng = random.new(Int(seed))
-  var units = List.filled_by(5, id => Unit {
+fn first_units() -> List<Unit> {
+  List.filled_by(5, id => Unit {
     id,
     name: "first-{id}",
     address: "10.0.0.{id + 1}",
     deck: decks[id % decks.size],
   })
+}
 
+test "details stay with their own device through renames, moves, trades and returns" (seed: u32) {
+  var rng = random.new(Int(seed)), units = first_units()
   var ship = ship_of(units)
   for round in 0..10 {
     serial = round * units.size
@@ -155,4 +160,52 @@ test "a device that returns never takes the details of another that had its name
   expect review.items(Survey.of(ship.memory, ship.files)).is_empty() != is_in_doubt
   lines = decks.flat_map(deck => ship.text(path_of(deck)).lines().map(line => "{line}\n"))
   expect lines.filter(line => not line.starts_with("#")) == [unit.line()]
+}
+
+fn keep_table(edit ship: Ship) {
+  asked = Request { kept: :table, names: none, last_list: LastList.parse(ship.review()) }
+  (settled, _) = asked.decide(Survey.of(ship.memory, ship.files), ship.files, Moment.epoch())
+  _ = ship.carry_out(Plan.of(settled, ship.files))
+  ship.expect_no_change()
+}
+
+// The table changes a field of some devices, and takes a few off the network and back on.
+fn edit_table(edit ship: Ship, edit units: [Unit], edit rng: random.Rng, serial: Int) {
+  for edit unit in units {
+    if rng.below(6) == 0 {
+      _ = ship.sync()
+      remove_and_return(edit ship, edit unit, true, serial + unit.id)
+      _ = ship.sync()
+    }
+
+    if rng.below(2) == 0 { continue }
+    now = unit.after(Change.all[rng.below(4)], serial + units.size + unit.id)
+    save(edit ship, true, unit, now)
+    unit = now
+  }
+
+  _ = ship.sync()
+}
+
+test "keeping the table gives each device its details, whatever lines old copies lost" (seed: u32) {
+  var rng = random.new(Int(seed)), units = first_units()
+  var ship = ship_of(units)
+  for round in 0..4 {
+    open = copy ship.files
+    edit_table(edit ship, edit units, edit rng, round * 2 * units.size)
+    var stale = copy ship
+    for deck in decks {
+      if rng.below(3) > 0 { stale.files[path_of(deck)] = open[path_of(deck)] }
+    }
+
+    // A copy that keeps a change by chance counts as a new one, and a repeated line needs a person.
+    if not stale.sync().is_empty() or stale.review().contains("Duplicate name") { continue }
+    ship = stale
+    if rng.below(2) == 0 { ship.see_updates() }
+    keep_table(edit ship)
+    lines = decks.flat_map(deck => ship.text(path_of(deck)).lines().map(line => copy line))
+    expect lines.filter(line => line[0] != '#').map(line => line.words().list().join(" ")).sorted()
+      == units.map(unit => unit.line().words().list().join(" ")).sorted()
+    ship.see_updates()
+  }
 }
