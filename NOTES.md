@@ -20,6 +20,7 @@ None.
 12. `auto` never changes the address on a line that's in use.
 13. After a pass, each `auto` has been filled in, or the review list tells me why not.
 14. A clash that has been listed never ends just because another device was added.
+15. If an old copy loses a moved line, keeping the table restores its aliases and comment.
 
 For other users' files, 6 and 7 hold within two limits, which README.md explains: a save may stall
 for 30 seconds, and a replaced file may stay open for a week. Damage that looks like an edit counts
@@ -59,7 +60,9 @@ cuts that README.md lists. The details stay, and mending the file puts it right.
 - A save that changes no byte is a save, by the file's modification time. So `touch`, or copying the
   folder without its times, makes every update seen.
 - An update stays unseen for any length of time. state.json grows by about 170 bytes for each change
-  to a file, until someone saves that file.
+  to a file, and by a changed line's aliases and comment, until someone saves that file.
+- A lost line is restored at the end of its file, with new spacing before its name. A removed line of
+  its name is only used instead if that has all of its aliases and its comment.
 - A line that an update moves is a change to both of its files. An old copy of the one that it left
   makes a duplicate name as well as a clash.
 - An old copy's device is known by a name that an unseen update replaced, even at a new address. If

@@ -100,6 +100,11 @@ program follows one rule.
   same. The save's other edits go across, even that device's other fields.
 - Filling in `auto` is a change of address. A row that still says `auto` neither keeps nor undoes one.
 
+An old copy of a deck's file can leave a line in no file at all, if an update had moved it there or
+had reused a `#removed#` line. Its aliases and comment are remembered for as long as the clash lasts,
+and keeping the table with `settle` brings them back. **Keeping the decks, or typing the line again,
+drops them.** So does removing the device from the table.
+
 The rule guesses wrong in both directions.
 - **A deliberate edit is listed as a clash** if you reload, and your first save changes or takes
   back everything that was updated. That's likely when only one value was. Make the same edit on the
@@ -107,7 +112,7 @@ The rule guesses wrong in both directions.
 - **An old copy goes across unlisted** if it happens to keep a change: you typed the same new value
   yourself, or a later update put a value back or took out a device that the copy never had. So
   does one that's saved after the update was seen, as from a second editor. Creating a deck's file
-  isn't an update, so any save over that goes across too.
+  isn't an update, so any save over that goes across too. A moved line's details are then lost.
 
 ## Cut files
 When a file's last line has no ending, and a name that was agreed to be in that file has gone from

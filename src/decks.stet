@@ -17,6 +17,9 @@ pub fn deck_of(path: Str) -> Text? {
   device.parse_deck(try (try path.strip_prefix("{folder_name}/")).strip_suffix(extension))
 }
 
+// The aliases and the comment of each device's line, by name.
+pub type Details = Map<Text, List<u8>>
+
 pub type Decks {
   files: Map<Text, Hosts> = Map(),          // by path
   paths: Map<Text, Text> = Map(),           // by deck
@@ -24,6 +27,7 @@ pub type Decks {
   filled: Set<Text> = Set(),                // the decks whose files aren't blank
   pub readonly cut: Set<Text> = Set(),      // the decks whose files may be cut short
   pub readonly listing: Listing = Listing {},
+  pub lost: Details = Map(),  // what old copies may have lost, by the name that the table has
 }
 
 pub fn Decks.parse(files: Files, agreed: [Device] = []) -> Decks {
@@ -104,7 +108,15 @@ pub fn Decks.aliases(self, line: Entry) -> List<Text> {
 }
 
 // Returns the deck of the removed line that's used again if this name comes back.
-pub fn Decks.removed_from(self, name: Str) -> Text? { (try @removed.get(name)).last()?.device.deck }
+pub fn Decks.removed_from(self, name: Str) -> Text? { @removed_line(name, none)?.device.deck }
+
+pub fn Decks.details(self, line: Entry) -> [u8] { hosts.details_of(@line_at(line.place)) }
+
+// Returns the aliases and the comment that a device gets if it's added.
+pub fn Decks.details_if_added(self, name: Str, former_name: Text?) -> List<u8> {
+  removed = @removed_line(name, former_name) else return @lost.get(name) else []
+  hosts.details_of(@former_line(removed))
+}
 
 // Returns each deck's highest IPv4 address, if it has one. Removed lines count, and so does the
 // first address on a garbled line, since a later one may be a mask or a gateway.
@@ -146,7 +158,8 @@ pub fn Decks.edited(self, edits: [Edit], former: FormerNames = Map()) -> Files {
         line = hosts.changed(@former_line(entry), entry.device, added)
         draft.put(entry.place, @path_of(added.deck), line)
       } else {
-        draft.append(@path_of(added.deck), hosts.new_line(added))
+        line = concat([hosts.new_line(added), @lost.get(added.name) else []])
+        draft.append(@path_of(added.deck), line)
       }
       :change(entry, now) => {
         line = hosts.changed(@line_at(entry.place), entry.device, now)
@@ -166,8 +179,12 @@ pub fn Decks.edited(self, edits: [Edit], former: FormerNames = Map()) -> Files {
   draft.finish()
 }
 
+// The old copy that lost a line may have brought back an older one, without all of its details.
 fn Decks.removed_line(self, name: Str, former_name: Text?) -> Entry? {
-  (try (@removed.get(name) else @removed.get(try former_name))).last()
+  removed = try (try (@removed.get(name) else @removed.get(try former_name))).last()
+  lost = @lost.get(name) else return removed
+  kept = hosts.kept_details(lost, hosts.details_of(@former_line(removed)))
+  if kept.has(false) { none } else { removed }
 }
 
 fn Decks.line_at(self, place: Place) -> [u8] { @files[place.file].lines[place.number - 1].text }

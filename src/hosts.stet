@@ -107,6 +107,23 @@ pub fn changed(line: [u8], was: Device, now: Device) -> List<u8> {
   ])
 }
 
+// Returns what follows the name on a device's line, which is its aliases and its comment.
+pub fn details_of(line: [u8]) -> [u8] {
+  address_end = line.skip(line.skip(0, blank), word)
+  line[line.skip(line.skip(address_end, blank), word)..].trim_end()
+}
+
+// Says whether `now` has each of the aliases in `details`, and its comment if there is one.
+pub fn kept_details(details: [u8], now: [u8]) -> List<Bool> {
+  aliases = words(now)
+  var kept = words(details).map(alias => aliases.any(other => other.equals_no_case_ascii(alias)))
+  if details.cut('#').1 is some(comment) {
+    kept.push(now.cut('#').1 is some(other) and other.contains(comment.trim()))
+  }
+
+  kept
+}
+
 pub fn marked_removed(line: [u8]) -> List<u8> { concat([removed_mark, line]) }
 
 // A line with this mark is only a comment, and is never used again.

@@ -57,6 +57,17 @@ pub fn Ledger.stamp(edit self, path: Str, modified: system.FileTime?) {
   if edit @unseen.get(path.lower_ascii()) is some(unseen) { unseen.modified = modified }
 }
 
+// Returns each deck and device for which the deck's file has an unseen change.
+pub fn Ledger.unseen_lines(self) -> Set<(Text, Text)> {
+  var lines = Set<(Text, Text)>()
+  for path, unseen in @unseen {
+    deck = decks.deck_of(path) else continue
+    for update in unseen.updates { lines.extend(update.map(change => (deck, change.name))) }
+  }
+
+  lines
+}
+
 // `renames` has the new name of each pair that gets one, by its old name.
 pub fn Ledger.follow(edit self, renames: Map<Text, Text>) {
   if renames.is_empty() { return }

@@ -1,9 +1,9 @@
 // Turns a survey's decisions into new contents for the files.
-import ./decks { Decks }
+import ./decks { Decks, Details }
 import ./device { Device, Field }
 import ./equipment
 import ./listing { Edit, Entry, Files, FormerNames }
-import ./old_copies { Change }
+import ./old_copies { Change, Ledger }
 import ./survey { Decision, Memory, Survey }
 
 pub data Plan {
@@ -35,7 +35,33 @@ pub fn Plan.of(found: Survey, files: Files) -> Plan {
     }
   }
 
+  memory.details = details_at_risk(found, former, memory.ledger)
   Plan { writes, memory, log }
+}
+
+// An old copy can leave a line in no file. So its details are remembered until its update is seen,
+// or if it goes missing, until its device has a line again or leaves the table too.
+fn details_at_risk(found: Survey, former: FormerNames, ledger: Ledger) -> Details {
+  unseen = ledger.unseen_lines()
+  var at_risk = Details()
+  for each in found.decisions {
+    (name, lines) = (each.next_name(), each.pair.lines[..])
+    details: List<u8> = if each.after.in_decks is some(line) and lines.size <= 1 {
+      if not unseen.has((line.deck, name)) { continue }
+      if lines is [entry] {
+        found.decks.details(entry)
+      } else {
+        found.decks.details_if_added(line.name, former.get(line.name))
+      }
+    } else {
+      if each.after.agreed is none and each.after.in_table is none { continue }
+      found.memory.details.get(each.pair.name) else continue
+    }
+
+    if not details.is_empty() { at_risk[name] = details }
+  }
+
+  at_risk
 }
 
 // Returns every deck file as it would be after these decisions.

@@ -280,11 +280,30 @@ fn items_of(ship: Ship, heading: Str) -> List<Text> {
   ship.review().split_text("\n\n").map(item => copy item).filter(item => item.starts_with(heading))
 }
 
-// `seen` is the review list that the user went by.
-fn settle_and_judge(edit ship: Ship, kept: Side, chosen: Set<Text>?, seen: Str) {
+// No note goes. One only appears on a line that's added, with the details that it had in a copy.
+fn expect_notes_kept(before: Ship, after: Ship, copies: [Files]) {
+  (old_lines, new_lines) = (all_lines(before), all_lines(after))
+  var expected = copy before
+  for line in new_lines {
+    if line.listed.address == "" or devices(old_lines).any(one => one.name == line.listed.name) {
+      continue
+    }
+
+    was_saved =
+      copies.any(files => all_lines(Ship { files }).any(one => one.details == line.details))
+    is_restored = new_lines.count(one => one.details == line.details)
+      > old_lines.count(one => one.details == line.details)
+    if was_saved and is_restored { expected.append(sheet, line.details) }
+  }
+
+  expect notes(after) == notes(expected) and comment_lines(after) == comment_lines(before)
+}
+
+// `seen` is the review list that the user went by, and `copies` are the files after earlier passes.
+fn settle_and_judge(edit ship: Ship, kept: Side, chosen: Set<Text>?, seen: Str, copies: [Files]) {
   before = copy ship
   verdicts = settle(edit ship, Request { kept, names: chosen, last_list: LastList.parse(seen) })
-  expect notes(ship) == notes(before) and comment_lines(ship) == comment_lines(before)
+  expect_notes_kept(before, ship, copies)
   expect not has_new_duplicate(with_address(all_rows(before)), with_address(all_rows(ship)))
   expect not has_new_duplicate(with_address(all_lines(before)), with_address(all_lines(ship)))
   expect_listed(ship)
@@ -344,7 +363,7 @@ test "the rules hold when any clashes are settled, after any edits and old copie
       copies.push(ship.files)
       if rng.below(4) > 0 { seen = ship.review() }
       chosen = if rng.below(2) == 0 { none } else { Set.of(names.filter(_ => rng.below(2) == 0)) }
-      settle_and_judge(edit ship, Side.all[rng.below(2)], chosen, seen)
+      settle_and_judge(edit ship, Side.all[rng.below(2)], chosen, seen, copies)
     }
   }
 }
@@ -433,11 +452,12 @@ fn expect_auto_listed(ship: Ship) {
 }
 
 // An old copy's clash that `auto` ends is only forgotten in the next round, which writes nothing.
-fn sync_with_auto(edit ship: Ship) {
+// Just after a settlement, a row that's filled in may get back a line from one of the `copies`.
+fn sync_with_auto(edit ship: Ship, copies: [Files] = []) {
   before = copy ship
   _ = ship.pass()
   ship.expect_no_change()
-  expect notes(ship) == notes(before) and comment_lines(ship) == comment_lines(before)
+  expect_notes_kept(before, ship, copies)
   expect not has_new_duplicate(with_address(all_lines(before)), with_address(all_lines(ship)))
   for row in with_address(all_rows(ship))
       .filter(one => not with_address(all_rows(before)).has(one)) {
@@ -454,7 +474,7 @@ fn sync_with_auto(edit ship: Ship) {
 test "the rules hold when rows say auto, after any edits, old copies and settlements" (seed: u32) {
   var rng = random.new(Int(seed))
   for _ in 0..5 {
-    var ship = Ship.sample(), copies: List<Files> = [ship.files]
+    var ship = Ship.sample(), copies: List<Files> = [ship.files], synced = copy copies
     for step in 0..24 {
       if rng.below(2) == 0 {
         type_auto_at_random(edit ship, edit rng, "note-{step}")
@@ -469,6 +489,7 @@ test "the rules hold when rows say auto, after any edits, old copies and settlem
       if rng.below(2) == 0 { continue }
 
       sync_with_auto(edit ship)
+      synced.push(ship.files)
       if rng.below(3) > 0 { continue }
 
       kept = Side.all[rng.below(2)]
@@ -477,7 +498,7 @@ test "the rules hold when rows say auto, after any edits, old copies and settlem
       before = copy ship
       _ = ship.carry_out(Plan.of(settled, ship.files))
       expect_lines_keep_addresses(before, ship)
-      sync_with_auto(edit ship)
+      sync_with_auto(edit ship, synced)
     }
   }
 }

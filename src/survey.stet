@@ -2,7 +2,7 @@
 part filling, settling, survey_terms
 
 import json { Json }
-import ./decks { Decks }
+import ./decks { Decks, Details }
 import ./device { Device, Field }
 import ./duplicates
 import ./equipment { Equipment, Spare }
@@ -34,6 +34,9 @@ pub data Memory {
 
   // The updates that nobody is known to have seen, and the clashes with saves that lacked one.
   ledger: Ledger = Ledger {},
+
+  // The details of each line that an unseen update wrote, or that has gone missing since.
+  details: Details = Map(),
 
   traces: Traces = Traces {},
 }
@@ -68,9 +71,10 @@ pub fn Survey.of(memory: Memory, files: Files, times: Times = Map()) -> Survey {
   table_bytes = files.get(equipment.file_name)
     else fail Unreadable { file: equipment.file_name, problem: "it's missing" }
   sheet = Equipment.parse(table_bytes, memory.agreed)
-  network = Decks.parse(files, memory.agreed)
+  var network = Decks.parse(files, memory.agreed)
 
   (pairs, ledger) = pair_and_judge(memory, files, times, sheet, network)
+  network.lost = memory.lost_details(pairs)
   decisions = fill_in(decide(pairs, sheet, network, memory), sheet, network)
   next = memory.after(decisions, Set.of(sheet.spares.keys()), network, ledger)
   Survey { equipment: sheet, decks: network, decisions, memory: next }
@@ -112,6 +116,17 @@ fn pair_and_judge(
 fn Memory.pair_up(self, sheet: Equipment, network: Decks, leads: Map<Place, Lead>) -> List<Pair> {
   (rows, lines) = (sheet.listing.entries, network.listing.entries)
   pairing.pair_up(@agreed, rows, lines, Set.of(sheet.spares.keys()), @newcomers, leads, @traces)
+}
+
+// Returns the remembered details of the devices that have a row and no line, by the row's name.
+fn Memory.lost_details(self, pairs: [Pair]) -> Details {
+  var lost = Details()
+  for pair in pairs {
+    ([row], []) = (pair.rows[..], pair.lines[..]) else continue
+    if @details.get(pair.name) is some(details) { lost[row.device.name] = details }
+  }
+
+  lost
 }
 
 // Whether an agreed name is missing from this file's side, as it would be from half a save.
