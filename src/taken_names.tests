@@ -1,0 +1,115 @@
+// A rename to a name that the other side has given to another device.
+import ./last_list { LastList }
+import ./merge { Side }
+import ./rehearsal { Ship, bridge, hold, sheet }
+import ./request { Request }
+import ./survey { Survey }
+
+// The table renames radar to horn, while a technician adds a horn.
+fn Ship.with_taken_name() -> Ship {
+  var ship = Ship.sample()
+  ship.replace(sheet, "radar", "horn")
+  ship.append(hold, "10.0.0.5 horn # Stern")
+  ship.expect_no_change()
+  ship
+}
+
+test "a rename waits for a name that the other side has added, and keeps its details" {
+  var ship = Ship.with_taken_name()
+  expect ship.review() == """
+    1 thing to review.
+
+    Duplicate name: horn
+        equipment.csv row 2: horn (10.0.0.1, bridge)
+        decks/hold.hosts line 3: horn (10.0.0.5, hold)
+      Give each device its own.
+
+    """
+  ship.replace(sheet, "horn", "sonar")
+  expect ship.sync()
+    == ["table: added horn (10.0.0.5, hold)", "decks: changed radar: name radar -> sonar"]
+  expect ship.text(bridge).contains("10.0.0.1 sonar x-band # May\n")
+}
+
+test "a line's new name doesn't give it to a new row that says auto" {
+  var ship = Ship.sample()
+  ship.append(sheet, "horn,auto,mast,Zollner")
+  if each(false, true) { ship.expect_no_change() }
+  ship.replace(bridge, "radar", "horn")
+  ship.expect_no_change()
+  expect ship.review() == """
+    2 things to review.
+
+    Duplicate name: horn
+        equipment.csv row 5: horn (auto, mast)
+        decks/bridge.hosts line 2: horn (10.0.0.1, bridge)
+      Give each device its own.
+
+    No address: horn
+        equipment.csv row 5: horn (auto, mast)
+      Type an address in this row.
+
+    """
+}
+
+test "other edits to the two devices wait too, and those to any other go across" {
+  var ship = Ship.with_taken_name()
+  ship.replace(sheet, "10.0.0.1,bridge", "10.0.0.7,hold")
+  ship.replace(sheet, "gyro", "compass")
+  ship.replace(hold, "10.0.0.5", "10.0.0.6")
+  expect ship.sync() == ["decks: changed gyro: name gyro -> compass"]
+  ship.replace(each(sheet, hold), "horn", "siren")
+  expect ship.sync().size == 2 and ship.review() == "Nothing to review.\n"
+  expect ship.text(hold).contains("\n10.0.0.7 ") and ship.text(hold).ends_with(" x-band # May\n")
+}
+
+test "the wait ends when the table makes way for the other device's row" {
+  var ship = Ship.with_taken_name()
+  (row, line) = each(
+    ("radar,10.0.0.1,bridge,Furuno\n", "\n10.0.0.1 radar"),
+    ("sonar,10.0.0.1,bridge,Furuno\n", "\n10.0.0.1 sonar"),
+    ("", "\n#removed# 10.0.0.1 radar"),
+  )
+
+  ship.replace(sheet, "horn,10.0.0.1,bridge,Furuno\n", "{row}horn,10.0.0.5,hold,\n")
+  _ = ship.sync()
+  expect ship.review() == "Nothing to review.\n" and ship.text(bridge).contains(line)
+}
+
+test "once the old name's line is removed, the new name is one device's" {
+  var ship = Ship.with_taken_name()
+  ship.replace(bridge, "10.0.0.1 radar", "# Gone")
+  ship.expect_no_change()
+  expect ship.review().starts_with("1 thing to review.\n\nClash: horn was added differently")
+}
+
+fn Ship.verdicts(self, kept: Side, name: Str) -> Text {
+  asked = Request { kept, names: Set.of([copy name]), last_list: LastList.parse(@review()) }
+  request.text(asked.decide(Survey.of(@memory, @files), @files, Moment.epoch()).1)
+}
+
+test "a taken name isn't a clash to settle" {
+  expect Ship.with_taken_name().verdicts(each(Side.all), "horn")
+    == "Not settled: horn, as no clash is listed\n\n"
+}
+
+test "a clash stays listed while a new device has one of its names, and can't be settled" {
+  var ship = Ship.sample()
+  ship.replace(sheet, "radar", "horn")
+  ship.replace(bridge, "10.0.0.1 radar", each("10.0.0.1 sonar", "# Gone"))
+  ship.expect_no_change()
+  clash = ship.review().split_text("\n\n").list()[1]
+  ship.append(hold, "10.0.0.5 horn")
+  ship.expect_no_change()
+  expect ship.review().contains(clash) and ship.review().count("Duplicate name: horn\n") == 1
+  expect ship.verdicts(:table, "horn")
+    == "Not settled: horn, as something else must be mended first\n\n"
+}
+
+test "an alias is listed against either device that has its name" {
+  var ship = Ship.with_taken_name()
+  (path, was, owner) = each((bridge, "x-band", "radar"), (hold, "# Stern", "horn"))
+  ship.replace(path, was, "horn")
+  ship.expect_no_change()
+  expect ship.review().count("Duplicate name: horn is also an alias of {owner}\n") == 1
+}
