@@ -113,3 +113,48 @@ test "an alias is listed against either device that has its name" {
   ship.expect_no_change()
   expect ship.review().count("Duplicate name: horn is also an alias of {owner}\n") == 1
 }
+
+// How the other side gives the name to another device.
+type Giving = added | added_and_waiting | renamed | added_as_auto
+
+fn Ship.give_name(edit self, side: Side, how: Giving, name: Str) {
+  path = if side is :table { sheet } else { hold }
+  address = match how {
+    :renamed => return @replace(path, "pump", name)
+    :added => "10.0.0.5"
+    :added_and_waiting => "10.0.0.2"
+    :added_as_auto => "auto"
+  }
+
+  @append(path, if side is :table { "{name},{address},hold,New" } else { "{address} {name} # New" })
+  if how is :added_and_waiting { @expect_no_change() }
+}
+
+test "a taken name changes nothing, and once it's freed all ends as if it had never been taken" {
+  (renamer, how, giver_yields) = (each(Side.all), each(Giving.all), each(false, true))
+  if how is :added_as_auto and renamer is :table { return }
+  (path, other_path) = if renamer is :table { (sheet, hold) } else { (bridge, sheet) }
+  (own_name, other_name) = if giver_yields { ("horn", "siren") } else { ("siren", "horn") }
+
+  // Either side may change radar's address meanwhile.
+  readdressed = each(none, some(sheet), some(bridge))
+
+  var ship = Ship.sample(), plain = Ship.sample()
+  plain.give_name(renamer.other(), how, other_name)
+  plain.replace(path, "radar", own_name)
+  _ = plain.sync()
+  plain.see_updates()
+  if readdressed is some(file) { plain.replace(file, "10.0.0.1", "10.0.0.9") }
+  _ = plain.sync()
+
+  ship.give_name(renamer.other(), how, "horn")
+  ship.replace(path, "radar", "horn")
+  ship.expect_no_change()
+  if readdressed is some(file) { ship.replace(file, "10.0.0.1", "10.0.0.9") }
+  ship.expect_no_change()
+  expect ship.review().count("Duplicate name: horn\n") == 1 and not ship.review().contains("Clash")
+
+  ship.replace(if giver_yields { other_path } else { path }, "horn", "siren")
+  _ = ship.sync()
+  expect ship.files == plain.files and ship.review() == plain.review()
+}
