@@ -39,6 +39,10 @@ cuts that README.md lists. The details stay, and mending the file puts it right.
   cam-1 becomes cam-2 and cam-2 becomes cam-3, the details follow the names.
 - A rename that a clash has shown stands while the new name is at the agreed address, whatever is
   added. If the old name is used again on that side, that's a duplicate name until it's changed.
+- A rename that waits for a taken name is followed to a new address, unless that's the other device's.
+  It goes on waiting while the old name may be on a mistyped or repeated line, or in a lost file.
+- The new name of a device in a listed clash is taken too if the other side adds it, and the clash
+  stays listed. On a side that removed the device, the same address or `auto` brings it back instead.
 - A device has one name and one address. Further names on its line are aliases, which move with it,
   as its comment does. A comment on a line of its own stays where it is.
 - An alias that's another device's name is listed, and holds nothing back. Removed lines,

@@ -35,6 +35,11 @@ These are the exceptions, and their limits.
   stays. To bring the device back, type it under the name that the other side has. A side that still
   has it at that address can still rename it. If no pass has listed the removal, as when both edits
   are in one save or a mistyped line held it back, the new name is still taken for a rename.
+- **A rename waits if the other side has given the new name to another device,** and still has the old
+  one. That's listed once, as "Duplicate name", with the row and the line that have the new name.
+  Neither device is updated or settled until one is renamed or removed. If the rename came with a new
+  address before any pass had listed it, it's a removal and an addition instead. And if the other side
+  no longer has the old name, the new name's row and line are taken for one device.
 
 ## Filling in an address
 Type `auto`, in any case, as a row's address. A pass first carries the other edits across. Then it
@@ -73,7 +78,7 @@ A device is refused for the first of these reasons that applies, and the others 
 |-|-|
 | `no clash is listed` | No item that begins "Clash:" shows that name now. |
 | `it has changed since the review list` | review.txt didn't show this clash with these values when the command started. Read the new list, and run it again. |
-| `something else must be mended first` | A repeated name, a mistyped line, or a cut, missing or empty file would hold back the same edit from the kept side. Or the row to be reused has been given a deck that the list doesn't show. |
+| `something else must be mended first` | A repeated or taken name, a mistyped line, or a cut, missing or empty file would hold back the same edit from the kept side. Or the row to be reused has been given a deck that the list doesn't show. |
 | `its address is taken` | The address to be copied counts as another device's. |
 
 **A running watcher keeps rewriting the list.** If someone changes a clashing value after you've read
@@ -175,7 +180,8 @@ A pass reads the files, decides what becomes of each device, and writes the edit
 the deciding, one step at a time. They don't say that a pass ends or can't crash. The code that joins
 the steps is only tested, and so is all that they start from:
 - what each row and line says, which are *garbled* (mistyped), and the names and addresses on those
-- which row and which line are the same device, and what the two sides last agreed on
+- which row and which line are the same device, which names are taken, and what the two sides last
+  agreed on
 - which files are cut, missing or empty
 - which fields are *disputed*, because an old copy undid an update to them.
 
@@ -189,7 +195,8 @@ Carrying edits across (src/survey.stet):
   that was found on a garbled line.
 - A removal or a rename only goes across from a side that has lost the name, and that has no garbled
   line or repeated name. From the deck files, the device's file also has to be there and not empty.
-- A device whose name is repeated, or on a garbled line, is *held*: it's left as it is on both sides.
+- A device whose name is repeated, taken by another device or on a garbled line is *held*: it's left as
+  it is on both sides.
 - No line is written to a missing or empty file that a device has gone from.
 - No device is added or moved to a cut file, unless it has a row or a removed line there to reuse.
 - A new line is held if it has several addressless rows, if its row has been given another deck, or

@@ -12,7 +12,8 @@ import ./device { Device, Field }
 import ./equipment { Equipment }
 import ./listing { Entry, Files, Place, Times }
 import ./merge { Side }
-import ./pairing { Lead, Pair }
+import ./pairing { Pair }
+import ./renames { Lead }
 
 pub data Ledger {
   unseen: Map<Text, Unseen> = Map(),  // by path, in lower case as decks are

@@ -40,6 +40,12 @@ pub fn Request.decide(self, found: Survey, files: Files, now: Moment) -> (Survey
 
 fn Request.is_for(self, found: Survey, each: Decision) -> Bool {
   names = @names else return not review.clashes(found, each).is_empty()
+
+  // A name that two devices have is answered once, for the one that clashes if either does.
+  if not each.pair.taken_names.is_empty() and review.clashes(found, each).is_empty() {
+    return false
+  }
+
   @names_of(found, each).any(name => names.has(name))
 }
 

@@ -19,12 +19,17 @@ pub fn items(found: Survey) -> List<Item> {
   }
 
   var list = List<Item>(), waiting = List<Text>(), lost = Map<Text, List<Text>>()
+  var taken = entries_with_taken_names(found)
   for decision in found.decisions {
     pair = decision.pair
     versions = pair.versions()
     is_pending = versions.in_table != versions.in_decks
     called = pair.names().join(", renamed ")
     list.append(clashes(found, decision))
+    for name in pair.taken_names {
+      entries = taken.swap_remove(name) else continue
+      list.push(about(entries, "Duplicate name: {name}", "Give each device its own."))
+    }
 
     // After an old copy, only the device's other edits can be waiting.
     is_in_doubt = decision.hold is some(:mistyped | :maybe_listed)
@@ -33,11 +38,11 @@ pub fn items(found: Survey) -> List<Item> {
     }
 
     match decision.hold {
-      none | some(:other_deck(_) | :unsent_removal(_)) => {}
+      none | some(:name_taken | :other_deck(_) | :unsent_removal(_)) => {}
       some(:repeated_name) => list.push(
         about(
           pair.entries(),
-          "Duplicate name: {pair.name}",
+          "Duplicate name: {repeated_name(pair)}",
           "Remove or rename all but one on each side.",
         )
       )
@@ -49,7 +54,10 @@ pub fn items(found: Survey) -> List<Item> {
           "Type the address in the row that's meant.",
         )
       )
-      some(:mistyped | :maybe_listed | :after_cut) => if is_pending { waiting.push(called) }
+      some(:mistyped | :maybe_listed | :after_cut) => if is_pending
+          and pair.taken_names.is_empty() {
+        waiting.push(called)
+      }
       some(:lost_file(deck)) => if is_pending { lost.get_or_insert(deck, []).push(called) }
     }
   }
@@ -89,6 +97,22 @@ pub fn items(found: Survey) -> List<Item> {
   list + unfilled.map(row => no_address(row))
 }
 
+// A listed rename's new name may be the one that's repeated.
+fn repeated_name(pair: Pair) -> Text {
+  side = if pair.rows.size > 1 { pair.rows } else { pair.lines }
+  name = side[0].device.name
+  if side.all(entry => entry.device.name == name) { name } else { pair.name }
+}
+
+// Returns the row and the line that have each taken name.
+fn entries_with_taken_names(found: Survey) -> Map<Text, List<Entry>> {
+  names = Set.of(found.decisions.flat_map(each => each.pair.taken_names))
+  if names.is_empty() { return Map() }
+  (found.equipment.listing.entries + found.decks.listing.entries)
+    .filter(entry => names.has(entry.device.name))
+    .group_by(entry => entry.device.name)
+}
+
 const no_address_prefix = "No address: "
 
 fn no_address(row: Entry) -> Item {
@@ -108,7 +132,7 @@ pub fn clashes(found: Survey, decision: Decision) -> List<Item> {
   if old_copy(found, decision) is some(item) { list.push(item) }
   match decision.hold {
     // A clash with an old copy stands in for this one.
-    none => if list.is_empty() and clash(pair) is some(headline) {
+    none | some(:name_taken) => if list.is_empty() and clash(pair) is some(headline) {
       list.push(about(pair.entries(), "Clash: {headline}", "Make both sides the same."))
     }
     some(:other_deck(spare)) => list.push(
@@ -199,22 +223,25 @@ fn duplicate_addresses(decisions: [Decision], flaws: [Flaw]) -> List<Item> {
 }
 
 fn duplicate_aliases(found: Survey) -> List<Item> {
-  // All the entries of one name are in one pair.
-  var owners = Map<Text, Int>(), list = List<Item>()
+  // All the rows of one name are in one pair, and so are all the lines.
+  var in_table = Map<Text, Int>(), in_decks = Map<Text, Int>(), list = List<Item>()
   for at, decision in found.decisions {
     for row in decision.pair.rows {
-      if not row.device.is_auto() { owners[row.device.name] = at }
+      if not row.device.is_auto() { in_table[row.device.name] = at }
     }
 
-    for line in decision.pair.lines { owners[line.device.name] = at }
+    for line in decision.pair.lines { in_decks[line.device.name] = at }
   }
 
   for at, decision in found.decisions {
     for line in decision.pair.lines {
       for alias in Set.of(found.decks.aliases(line)) {
-        owner = owners.get(alias) else continue
-        if owner == at { continue }
-        named = found.decisions[owner].pair.entries().filter(entry => entry.device.name == alias)
+        owners = [in_table.get(alias), in_decks.get(alias)].filter_map(owner => owner)
+        named = Set.of(owners.filter(owner => owner != at))
+          .keys()
+          .flat_map(owner => found.decisions[owner].pair.entries())
+          .filter(entry => entry.device.name == alias)
+        if named.is_empty() { continue }
         headline = "Duplicate name: {alias} is also an alias of {line.device.name}"
         list.push(about([line] + named, headline, "Rename the device, or remove the alias."))
       }

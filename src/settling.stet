@@ -155,6 +155,7 @@ fn needs_mending(clash: Decision, kept: Side, found: Survey, doubts: Doubts) -> 
   claim result or drops_name_safely(clash.pair.versions(), goal_of(clash, kept), found)
 
   if clash.hold is some(:repeated_name | :mistyped | :lost_file(_)) { return true }
+  if not clash.pair.taken_names.is_empty() { return true }
   (before, goal) = (clash.pair.versions(), goal_of(clash, kept))
   if adds_after_cut(before, goal, found.equipment, found.decks) { return true }
 

@@ -187,11 +187,20 @@ fn sync_and_judge(edit ship: Ship) {
   expect_listed(ship)
 }
 
+// Returns the taken name that a device was renamed to, and is waiting for.
+fn name_waited_for(memory: Memory, name: Str) -> Text? {
+  [memory.traces.in_table.get(name), memory.traces.in_decks.get(name)]
+    .filter_map(left => if left is some(:waiting(taken, _)) { taken } else { none })
+    .first()
+}
+
 fn expect_listed(ship: Ship) {
   (rows, lines) = (devices(all_rows(ship)), devices(all_lines(ship)))
   list = review.text(review.items(Survey.of(ship.memory, ship.files)))
   for one in rows + lines {
-    if not rows.has(one) or not lines.has(one) { expect list.contains(one.name) }
+    if (rows.has(one) and lines.has(one)) or list.contains(one.name) { continue }
+    taken = name_waited_for(ship.memory, one.name) else panic("{one.name} isn't listed")
+    expect list.contains("Duplicate name: {taken}\n")
   }
 
   for side in [rows, lines] {
@@ -443,9 +452,9 @@ fn expect_auto_listed(ship: Ship) {
   expect items_of(ship, "No address:").map(item => copy item.cut('\n').0)
     == left.map(row => "No address: {row.name}")
 
-  // A row only stays if another item names it, or its deck has no next address that's free.
+  // A row only stays if another item is about it, or its deck has no next address that's free.
   for row in left {
-    if list.count(row.name) > 2 { continue }
+    if list.count(row.name) > 2 or name_waited_for(ship.memory, row.name) is not none { continue }
     next = "10.0.0.{(highest_in(ship, row.deck) else continue) + 1}"
     expect (all_rows(ship) + all_lines(ship)).any(one => one.listed.address.ends_with(next))
   }

@@ -9,8 +9,9 @@ import ./equipment { Equipment, Spare }
 import ./listing { Entry, Files, Flaw, Listing, Place, Times, Unreadable }
 import ./merge { Side, Versions }
 import ./old_copies { Ledger }
-import ./pairing { Lead, Pair }
+import ./pairing { Pair }
 import ./plan
+import ./renames { Lead, Renames }
 import ./traces { Traces }
 
 // All that's remembered from one pass to the next.
@@ -46,6 +47,7 @@ pub Memory is Json
 // A reason to leave a device as it is on both sides.
 pub type Hold =
   | repeated_name
+  | name_taken  // One side has its name for it, and the other for another device.
   | mistyped  // A flawed line has its name.
   | maybe_listed  // Its name has left a side, but a flawed or repeated line there may be for it.
   | lost_file(deck: Text)  // It was in a file that's now missing or empty, or it's going there.
@@ -114,8 +116,14 @@ fn pair_and_judge(
 }
 
 fn Memory.pair_up(self, sheet: Equipment, network: Decks, leads: Map<Place, Lead>) -> List<Pair> {
-  (rows, lines) = (sheet.listing.entries, network.listing.entries)
-  pairing.pair_up(@agreed, rows, lines, Set.of(sheet.spares.keys()), @newcomers, leads, @traces)
+  renamed = Renames.find(@agreed, @newcomers, @traces, leads, sheet, network)
+  var pairs = pairing.pair_up(@agreed, sheet.listing.entries, network.listing.entries, renamed)
+  if renamed.taken.is_empty() { return pairs }
+  for edit pair in pairs {
+    pair.taken_names = pair.names().filter(name => renamed.taken.has(name))
+  }
+
+  pairs
 }
 
 // Returns the remembered details of the devices that have a row and no line, by the row's name.
@@ -162,7 +170,7 @@ fn Memory.after(
   var next = Memory {
     ..self,
     agreed,
-    newcomers: (newcomers + @taken_for_others(decisions)).sorted(),
+    newcomers: Set.of(newcomers + @taken_for_others(decisions)).keys().sorted(),
     last_decks,
     ledger,
     traces: @traces.after(decisions),
@@ -291,10 +299,11 @@ fn decide(pairs: [Pair], sheet: Equipment, network: Decks, memory: Memory) -> Li
     }
   }
 
-  // A device with a repeated name or a garbled line is left as it is.
+  // A device with a repeated or a taken name, or a garbled line, is left as it is.
   claim every each in result {
     if each.pair.rows.size > 1
         or each.pair.lines.size > 1
+        or not each.pair.taken_names.is_empty()
         or is_mistyped(each.pair, sheet, network) {
       each.hold is not none
     }
@@ -327,8 +336,13 @@ fn decide(pairs: [Pair], sheet: Equipment, network: Decks, memory: Memory) -> Li
   }
 
   doubts = Doubts.of(sheet, network, pairs, memory)
-  holds = pairs.map(pair => doubts.hold(pair) else cut_hold(pair, sheet, network))
+  holds =
+    pairs.map(pair => doubts.hold(pair) else name_hold(pair) else cut_hold(pair, sheet, network))
   merge_around(pairs, holds, doubts.flawed_addresses)
+}
+
+fn name_hold(pair: Pair) -> Hold? {
+  if pair.taken_names.is_empty() { none } else { :name_taken }
 }
 
 fn cut_hold(pair: Pair, sheet: Equipment, network: Decks) -> Hold? {

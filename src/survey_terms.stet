@@ -127,6 +127,7 @@ spec fn is_true_of(
 ) -> Bool {
   match hold {
     :repeated_name => pair.rows.size > 1 or pair.lines.size > 1
+    :name_taken => not pair.taken_names.is_empty()
     :mistyped => is_mistyped(pair, sheet, network)
     :maybe_listed => pair.agreed is some(was)
       and ((is_missed(was, pair.rows, pair.lines) and not has_clear_rows(pairs, sheet))

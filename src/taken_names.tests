@@ -158,3 +158,22 @@ test "a taken name changes nothing, and once it's freed all ends as if it had ne
   _ = ship.sync()
   expect ship.files == plain.files and ship.review() == plain.review()
 }
+
+test "a garbled row or a lost file doesn't end the wait" {
+  var ship = Ship.sample()
+  (renamer, garbled, was, now) = each(
+    (bridge, sheet, "radar,", "radar!,"),
+    (sheet, bridge, "radar ", "radar! "),
+    (sheet, bridge, Ship.sample().text(bridge), "\n"),
+  )
+
+  ship.give_name(if renamer == sheet { :decks } else { :table }, :added, "horn")
+  ship.replace(renamer, "radar", "horn")
+  if each(false, true) { ship.expect_no_change() }
+  ship.replace(garbled, was, now)
+  ship.expect_no_change()
+  expect not ship.review().contains("Clash")
+  ship.replace(garbled, now, was)
+  ship.expect_no_change()
+  expect ship.review().starts_with("1 thing to review.\n\nDuplicate name: horn\n")
+}

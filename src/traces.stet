@@ -5,9 +5,10 @@ import ./merge { Side }
 import ./survey { Decision }
 
 pub type Trace =
-  | absent               // This side lacks the device.
-  | readdressed          // The other side lacks it, and here it has left its agreed address.
+  | absent  // This side lacks the device.
+  | readdressed  // The other side lacks it, and here it has left its agreed address.
   | renamed(name: Text)  // It has another name here, at its agreed address.
+  | waiting(name: Text, address: Text)  // It was renamed here, to a name that was taken.
 
 // By the name of the device's pair.
 pub data Traces { in_table: Map<Text, Trace> = Map(), in_decks: Map<Text, Trace> = Map() }
@@ -22,12 +23,29 @@ pub fn Traces.after(self, decisions: [Decision]) -> Traces {
     if @trace_of(each, :decks) is some(left) { next.in_decks[each.next_name()] = left }
   }
 
+  drop_stale(edit next.in_table, decisions, :table)
+  drop_stale(edit next.in_decks, decisions, :decks)
   next
 }
 
-// A trace begins with a clash, and outlasts any hold that keeps the clash off the list.
+// While a renamed device's row or line can't be read, another device may get its name on that side.
+fn drop_stale(edit traces: Map<Text, Trace>, decisions: [Decision], side: Side) {
+  if traces.is_empty() { return }
+  owners =
+    Map.of_pairs(decisions.filter_map(each => ((try each.after.on(side)).name, each.next_name())))
+  traces.retain((owner, left) => match left {
+    :renamed(name) | :waiting(name, _) => (owners.get(name) else owner) == owner
+    :absent | :readdressed => true
+  })
+}
+
+// An agreed device's trace begins with a clash or a taken name, and outlasts any other hold.
 fn Traces.trace_of(self, each: Decision, side: Side) -> Trace? {
-  was = try each.after.agreed
+  was = each.after.agreed else {
+    is_new_there = each.after.on(side) is none and each.after.on(side.other()) is not none
+    return if is_new_there { :absent } else { none }
+  }
+
   earlier = (if side is :table { @in_table } else { @in_decks }).get(each.pair.name)
   entries = if side is :table { each.pair.rows } else { each.pair.lines }
   if entries.size > 1 {
@@ -35,8 +53,13 @@ fn Traces.trace_of(self, each: Decision, side: Side) -> Trace? {
   }
 
   now = each.after.on(side) else {
-    if each.hold is not none and earlier is not none { return earlier }
+    if hides_clash(each) and earlier is not none { return earlier }
     return if has_clash(each) { :absent } else { none }
+  }
+
+  is_waiting = each.pair.taken_names.has(now.name) or earlier is some(:waiting(_, _))
+  if now.name != was.name and is_waiting {
+    return :waiting(now.name, if now.is_auto() { was.address } else { now.address })
   }
 
   if now.address != was.address {
@@ -50,6 +73,10 @@ fn Traces.trace_of(self, each: Decision, side: Side) -> Trace? {
 
 // Whether the review list will show a clash over this agreed device.
 fn has_clash(each: Decision) -> Bool {
+  if each.after.in_table is none and each.after.in_decks is none { return false }
   merged = each.after.merged()
-  not each.after.disputed.is_empty() or (each.hold is none and merged.in_table != merged.in_decks)
+  not each.after.disputed.is_empty()
+    or (not hides_clash(each) and merged.in_table != merged.in_decks)
 }
+
+fn hides_clash(each: Decision) -> Bool { each.hold is some(hold) and hold is not :name_taken }
