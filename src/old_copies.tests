@@ -244,3 +244,90 @@ test "a newcomer whose name an old copy brings back doesn't change what a second
   ship.expect_no_change()
   expect ship.review().contains("pump, renamed fan")
 }
+
+// A pass adds fan to the file at `path`, whose old copy then adds winch at the same address.
+fn Ship.with_two_at_one_address(path: Str) -> Ship {
+  var ship = Ship.sample()
+  open = ship.text(path)
+  if path == sheet {
+    ship.append(hold, "10.0.0.4 fan # Aft")
+  } else {
+    ship.append(sheet, "fan,{each("10.0.0.4", "auto")},hold,Novenco")
+  }
+
+  _ = ship.sync()
+  ship.write(path, open)
+  ship.append(path, if path == sheet { "winch,10.0.0.4,hold,Hatlapa" } else { "10.0.0.4 winch" })
+  ship.expect_no_change()
+  ship
+}
+
+test "a new name at the address of a device that an unseen update added is another device" {
+  path = each(sheet, hold)
+  var ship = Ship.with_two_at_one_address(path)
+  expect ship.has_clash(path, "fan") and ship.review().contains("Duplicate address: 10.0.0.4\n")
+  ship.replace(path, "10.0.0.4", "10.0.0.5")
+  [line] = ship.sync() else panic("one thing changes")
+  expect line.ends_with("added winch (10.0.0.5, hold)") and ship.has_clash(path, "fan")
+}
+
+test "if that was a rename after all, the same one on the other side ends the clash" {
+  (path, other) = each((sheet, hold), (hold, sheet))
+  var ship = Ship.with_two_at_one_address(path)
+  ship.replace(other, "fan", "winch")
+  ship.expect_no_change()
+  expect ship.review() == "Nothing to review.\n"
+}
+
+test "a save that keeps another change can rename an added device, and has seen its later updates" {
+  var ship = Ship.sample()
+  ship.append(sheet, "fan,10.0.0.4,hold,\nhorn,10.0.0.5,hold,")
+  _ = ship.sync()
+  ship.replace(sheet, "10.0.0.4", "10.0.0.6")
+  ship.replace(sheet, "10.0.0.3", "10.0.0.7")
+  _ = ship.sync()
+  ship.replace(hold, "fan", "winch")
+  ship.replace(hold, "10.0.0.7", "10.0.0.8")
+  expect ship.sync().size == 2 and ship.review() == "Nothing to review.\n"
+}
+
+test "an addition to a file that the line has since left doesn't stop a rename" {
+  var ship = Ship.sample()
+  ship.append(sheet, "fan,10.0.0.4,hold,")
+  _ = ship.sync()
+  ship.replace(sheet, "10.0.0.4,hold", "10.0.0.4,bridge")
+  _ = ship.sync()
+  ship.append(bridge, "# Seen")
+  ship.expect_no_change()
+  ship.replace(bridge, "fan", "winch")
+  expect ship.sync() == ["table: changed fan: name fan -> winch"]
+}
+
+test "a new name at a moved line's address is another device, unless it has some of its details" {
+  var ship = Ship.sample()
+  open = ship.text(hold)
+  ship.replace(sheet, "10.0.0.1,bridge", "10.0.0.4,hold")
+  _ = ship.sync()
+  (details, is_rename) =
+    each(("", false), ("m # Cable", false), ("x-band", true), ("# May 2", true))
+  ship.write(hold, "{open}10.0.0.4 winch {details}\n")
+  expect ship.sync().size == if is_rename { 1 } else { 0 }
+  expect ship.has_clash(hold, "radar") != is_rename
+}
+
+test "an old copy's rename waits for a name that an unseen update added" {
+  var ship = Ship.sample()
+  open = ship.text(sheet)
+  ship.append(hold, "10.0.0.5 horn")
+  _ = ship.sync()
+  ship.write(sheet, open.replace("radar", "horn"))
+  ship.expect_no_change()
+  expect ship.has_clash(sheet, "horn") and ship.review().count("Duplicate name: horn\n") == 1
+
+  path = each(sheet, hold)
+  ship.replace(path, "horn", "siren")
+  _ = ship.sync()
+  name = if path == sheet { "siren" } else { "horn" }
+  expect ship.text(bridge).contains("10.0.0.1 {name} x-band # May\n")
+  expect ship.text(sheet).contains("siren,10.0.0.5,hold") != ship.has_clash(sheet, "horn")
+}
