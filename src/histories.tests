@@ -202,3 +202,35 @@ test "no save undoes or replaces a change in an unseen update" (seed: u32) {
   var rng = random.new(Int(seed))
   for _ in 0..10 { try_old_copy(edit rng) }
 }
+
+// An old copy of the file at `path` adds a device at the address of one that it lacks.
+fn try_new_device(edit rng: random.Rng) {
+  var ship = Ship {}
+  is_table = rng.below(2) == 0
+  history = make_history(edit ship, not is_table, edit rng)
+  (age, latest) = (rng.below(history.size), history[history.size - 1].devices)
+  var saved = copy history[age].devices
+  number = rng.choice(latest.keys().filter(each => not saved.has(each))) else return
+  lacked = latest[number]
+  path = if is_table { Text(sheet) } else { "decks/{lacked.deck}.hosts" }
+  if unseen_steps(history, path, saved).0 > age { return }  // The rule takes it for a new copy.
+
+  added = Device { ..lacked, name: "newcomer" }
+  saved[numbers] = added
+  save(edit ship, path, saved)
+  ship.expect_no_change()
+  expect ship.review().contains("was saved without an update to {lacked.name}\n")
+  expect ship.review().contains("Duplicate address: {lacked.address}\n")
+
+  // Given an address of its own, it's added, and the other side has lost nothing.
+  saved[numbers] = Device { ..added, address: "10.0.1.1" }
+  save(edit ship, path, saved)
+  _ = ship.sync()
+  expect Set.of(devices_on(ship, not is_table)) == Set.of(latest.values() + [saved[numbers]])
+  expect ship.review().contains("was saved without an update to {lacked.name}\n")
+}
+
+test "a device that an old copy adds is never one that an unseen update added" (seed: u32) {
+  var rng = random.new(Int(seed))
+  for _ in 0..10 { try_new_device(edit rng) }
+}
