@@ -43,6 +43,8 @@ cuts that README.md lists. The details stay, and mending the file puts it right.
   It goes on waiting while the old name may be on a mistyped or repeated line, or in a lost file.
 - The new name of a device in a listed clash is taken too if the other side adds it, and the clash
   stays listed. On a side that removed the device, the same address or `auto` brings it back instead.
+- An old copy's rename also waits for a name that an unseen update added, and the device that the copy
+  lacks is a clash. If that device is then renamed, it's a new one, and its clash ends.
 - A device has one name and one address. Further names on its line are aliases, which move with it,
   as its comment does. A comment on a line of its own stays where it is.
 - An alias that's another device's name is listed, and holds nothing back. Removed lines,
@@ -71,6 +73,7 @@ cuts that README.md lists. The details stay, and mending the file puts it right.
   makes a duplicate name as well as a clash.
 - An old copy's device is known by a name that an unseen update replaced, even at a new address. If
   the copy gives it a new name at an old address, that's a removal and an addition.
+- An added line that later updates move counts as unseen until the move to its present file is seen.
 - A line that's moved to another file with its new name or address keeps that change.
 - A missing, empty or cut file, or a mistyped line, neither keeps a device's removal nor undoes its
   other changes, until it's mended.

@@ -40,6 +40,13 @@ These are the exceptions, and their limits.
   Neither device is updated or settled until one is renamed or removed. If the rename came with a new
   address before any pass had listed it, it's a removal and an addition instead. And if the other side
   no longer has the old name, the new name's row and line are taken for one device.
+- **A new name at the address of a device that an unseen update added is always another device.** It
+  waits as a duplicate address, and the missing device is a clash. "Old copies" below says what's
+  unseen. So a real rename is listed that way too, if it's in your first save after reloading and you
+  keep nothing else of that update. Make the same rename on the other side. Settling would leave the
+  row's columns, or the line's aliases and comment, under the old name.
+- **So is a new name at the address of a line that an unseen update moved,** unless it has that line's
+  comment or one of its aliases. If the moved line had neither, it's taken for a rename.
 
 ## Filling in an address
 Type `auto`, in any case, as a row's address. A pass first carries the other edits across. Then it

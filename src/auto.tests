@@ -299,6 +299,7 @@ test "a spreadsheet that isn't reloaded can move its new device, but not undo a 
   _ = ship.sync()
   expect ship.text(bridge).ends_with("10.0.0.4        vdr\n") and ship.is_in_order()
 
+  ship.see_updates()
   ship.replace(bridge, "vdr", "recorder")
   _ = ship.sync()
   ship.write(sheet, open)

@@ -95,8 +95,7 @@ fn Step.is_kept(self, path: Str, saved: Devices) -> Bool {
     and Field.all.any(field => @changes(field) and one?.get(field) == @now?.get(field))
 }
 
-// Returns the last pass whose update to this file has been seen, and the steps since.
-fn unseen_steps(history: [Version], path: Str, saved: Devices) -> (Int, List<Step>) {
+fn steps_in(history: [Version], path: Str) -> List<Step> {
   var steps = List<Step>()
   for pass in 1..history.size {
     for number in 0..numbers {
@@ -107,8 +106,34 @@ fn unseen_steps(history: [Version], path: Str, saved: Devices) -> (Int, List<Ste
     }
   }
 
+  steps
+}
+
+// Returns the last pass whose update to this file has been seen, and the steps since.
+fn unseen_steps(history: [Version], path: Str, saved: Devices) -> (Int, List<Step>) {
+  steps = steps_in(history, path)
   seen = steps.last_where(step => step.is_kept(path, saved))?.pass else 0
   (seen, steps.filter(step => step.pass > seen))
+}
+
+// Whether a device that `saved` lacks was added by an unseen update, and its file has seen nothing
+// of it. Only `paths` have been saved.
+fn is_unloaded(history: [Version], paths: [Text], saved: Devices, number: Int) -> Bool {
+  own_steps = paths_of(paths.has(sheet)).map(path => {
+    steps = if paths.has(path) {
+      unseen_steps(history, path, saved).1
+    } else {
+      steps_in(history, path)
+    }
+
+    (path, steps.filter(step => step.number == number))
+  })
+
+  latest = history[history.size - 1].devices.get(number)
+  own_steps.any(((_, steps)) => steps.any(step => step.was is none))
+    and own_steps.any(
+      ((path, steps)) => is_in(path, latest) and steps.any(step => not is_in(path, step.was))
+    )
 }
 
 fn try_old_copy(edit rng: random.Rng) {
@@ -138,10 +163,15 @@ fn try_old_copy(edit rng: random.Rng) {
     saved[edited] = with_field(saved[edited], field, new_device(100))
   }
 
+  // It's another device there too, if an unseen update added the one that it replaces.
+  others_saved = saved.filter((number, _) => number != edited)
+  is_another = has_edit and field is :name and is_unloaded(history, paths, others_saved, edited)
+
   var unseen = List<Step>(), is_misjudged = false
   for path in paths {
     save(edit ship, path, saved)
-    (seen, steps) = unseen_steps(history, path, saved)
+    ship.append(path, "# Mine")  // These files have no times, so a save has to change a byte.
+    (seen, steps) = unseen_steps(history, path, if is_another { others_saved } else { saved })
     unseen.append(steps)
     if seen > age { is_misjudged = true }
   }
@@ -162,7 +192,7 @@ fn try_old_copy(edit rng: random.Rng) {
   }
 
   var expected = copy latest.devices
-  if has_edit and edit expected.get(edited) is some(one) {
+  if has_edit and not is_another and edit expected.get(edited) is some(one) {
     own_steps = unseen.filter(step => step.number == edited)
     if not is_repeated and not own_steps.any(step => step.changes(field)) {
       // A device whose name differs waits while its side has a repeated line.

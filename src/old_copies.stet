@@ -7,9 +7,10 @@ import codec
 import json { Json }
 import sha256
 import system
-import ./decks { Decks }
+import ./decks { Decks, Details }
 import ./device { Device, Field }
 import ./equipment { Equipment }
+import ./hosts
 import ./listing { Entry, Files, Place, Times }
 import ./merge { Side }
 import ./pairing { Pair }
@@ -141,6 +142,70 @@ pub fn Ledger.all_leads(self, entries: [Entry]) -> Map<Place, Lead> {
   }
 
   leads
+}
+
+// The agreed devices that each side's editor may never have had, so that it can't have renamed
+// them.
+pub data Unloaded { in_table: Set<Text> = Set(), in_decks: Set<Text> = Set() }
+
+// Those are the ones that an unseen update added. So is one that it moved, unless it had no details
+// or a line at its address has some. It only matters on a side that has lost a name.
+pub fn Ledger.unloaded(
+  self,
+  agreed: [Device],
+  details: Details,
+  sheet: Equipment,
+  network: Decks,
+) -> Unloaded {
+  var unloaded = Unloaded {}
+  if not sheet.listing.missing(agreed).is_empty() {
+    unloaded.in_table = @added_to(path => path == equipment.file_name)
+  }
+
+  missing = Set.of(network.listing.missing(agreed).map(was => was.name))
+  if missing.is_empty() { return unloaded }
+  (added, arrived) = (@added_to(path => path != equipment.file_name), @arrivals())
+  lines = network.listing.entries.group_by(line => line.device.address)
+  for was in agreed {
+    if not arrived.has((was.deck, was.name)) { continue }
+    is_replaced = missing.has(was.name)
+      and details.get(was.name) is some(own)
+      and lines.get(was.address) is some(others)
+      and not others.any(line => hosts.kept_details(own, network.details(line)).has(true))
+    if added.has(was.name) or is_replaced { unloaded.in_decks.add(was.name) }
+  }
+
+  unloaded
+}
+
+fn Ledger.added_to(self, is_wanted: fn(Str) -> Bool) -> Set<Text> {
+  var names = Set<Text>()
+  for path, unseen in @unseen {
+    if not is_wanted(path) { continue }
+    for update in unseen.updates {
+      names.extend(update.filter(change => change.was is none).map(change => change.name))
+    }
+  }
+
+  names
+}
+
+// Returns each deck and device whose line an unseen update brought to that deck's file, and left
+// there.
+fn Ledger.arrivals(self) -> Set<(Text, Text)> {
+  var lines = Set<(Text, Text)>()
+  for path, unseen in @unseen {
+    deck = decks.deck_of(path) else continue
+    for change in unseen.updates.flat_map(update => update) {
+      if change.now?.deck != deck {
+        _ = lines.swap_remove((deck, change.name))
+      } else if change.was?.deck != deck {
+        lines.add((deck, change.name))
+      }
+    }
+  }
+
+  lines
 }
 
 // Forgets the updates that a save shows to have been seen. `pairs` follow `all_leads`.

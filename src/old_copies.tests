@@ -331,3 +331,19 @@ test "an old copy's rename waits for a name that an unseen update added" {
   expect ship.text(bridge).contains("10.0.0.1 {name} x-band # May\n")
   expect ship.text(sheet).contains("siren,10.0.0.5,hold") != ship.has_clash(sheet, "horn")
 }
+
+test "that rename goes on waiting while the added device's line is garbled" {
+  var ship = Ship.sample()
+  open = ship.text(sheet)
+  ship.append(hold, "10.0.0.5 horn")
+  _ = ship.sync()
+  ship.write(sheet, open.replace("radar", "horn"))
+  ship.expect_no_change()
+  listed = ship.review()
+  for (was, now) in [("horn", "horn!"), ("horn!", "horn")] {
+    ship.replace(hold, was, now)
+    ship.expect_no_change()
+  }
+
+  expect ship.review() == listed
+}

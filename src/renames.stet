@@ -12,8 +12,12 @@ pub data Lead { name: Text, is_sure: Bool }
 // The name of a renamed device's pair, by its new one.
 type Owners = Map<Text, Text>
 
-// `taken` are the names that the table has for one device, and the deck files for another.
-pub data Renames { in_table: Owners, in_decks: Owners, taken: Set<Text> }
+pub data Renames {
+  in_table: Owners,
+  in_decks: Owners,
+  taken: Set<Text>,  // the names that the table has for one device, and the deck files for another
+  passed_on: Set<Text>,  // the agreed names that only other devices have now
+}
 
 // `newcomers` are the names of devices that an earlier pass saw, but couldn't add to both sides.
 pub fn Renames.find(
@@ -39,6 +43,15 @@ pub fn Renames.find(
   rows.follow_leads(leads, known)
   lines.follow_leads(leads, known)
 
+  // Two agreed devices can't have one name, so what's left of the one that had it is a new device.
+  // The name is only taken for now if that one may still be on a garbled or repeated line.
+  var passed_on = Set.of(rows.owners.keys() + lines.owners.keys())
+  passed_on.retain(name => by_name.has(name) and not rows.keeps(name) and not lines.keeps(name))
+  in_doubt = Set.of(passed_on.keys().filter(name => rows.may_hide(name) or lines.may_hide(name)))
+  passed_on = passed_on.difference(in_doubt)
+  rows.owners.retain((_, was) => not passed_on.has(was))
+  lines.owners.retain((_, was) => not passed_on.has(was))
+
   // A name that both sides have is one device's, unless a rename to it has left the other side with
   // both devices.
   var contested = Set.of(rows.owners.keys() + lines.owners.keys())
@@ -51,9 +64,10 @@ pub fn Renames.find(
   taken = rows
     .taken_names(contested, by_name, lines, deck => not network.has_file(deck))
     .union(lines.taken_names(contested, by_name, rows, _ => false))
+    .union(in_doubt)
   rows.owners.retain((name, _) => taken.has(name) or not contested.has(name))
   lines.owners.retain((name, _) => taken.has(name) or not contested.has(name))
-  Renames { in_table: rows.owners, in_decks: lines.owners, taken }
+  Renames { in_table: rows.owners, in_decks: lines.owners, taken, passed_on }
 }
 
 // One side, and the renames that have been found there so far.
@@ -79,6 +93,11 @@ fn View.has(self, name: Str, address: Str) -> Bool {
   @addresses.get(name) is some(all) and all.has(address)
 }
 
+// Whether this side has the name, and not for a renamed device.
+fn View.keeps(self, name: Str) -> Bool { @addresses.has(name) and not @owners.has(name) }
+
+fn View.may_hide(self, name: Str) -> Bool { @is_doubtful and not @addresses.has(name) }
+
 fn View.shares_address(self, name: Str, other: View) -> Bool {
   @addresses.get(name) is some(all) and other.has(name, all[0])
 }
@@ -98,17 +117,22 @@ fn View.guess_renames(edit self, agreed: Map<Text, Device>, known: Set<Text>) {
   appeared = @entries
     .filter(entry => @is_new(entry.device, agreed, known))
     .group_by(entry => entry.device.address)
+
+  // An agreed name stays one of two candidates, though the other is a newcomer by the next pass.
+  strangers = @entries.filter(entry => not agreed.has(entry.device.name))
+  crowded = Set.of(strangers.map(entry => entry.device.address))
   for address, candidates in appeared {
     [entry] = candidates else continue
+    if agreed.has(entry.device.name) and crowded.has(address) { continue }
     [was] = (gone.get(address) else continue) else continue
     if @addresses[entry.device.name].size == 1 { @owners[entry.device.name] = was }
   }
 }
 
-// A name that only the other side had for a newcomer is still new on this one.
+// The name of a device that this side lacked is still new here, except at that device's address.
 fn View.is_new(self, listed: Device, agreed: Map<Text, Device>, known: Set<Text>) -> Bool {
   not known.has(listed.name)
-    or (@traces.get(listed.name) == :absent and not agreed.has(listed.name))
+    or (@traces.get(listed.name) == :absent and agreed.get(listed.name)?.address != listed.address)
 }
 
 // A rename that has been listed stands, whatever has been added since.
@@ -156,12 +180,14 @@ fn View.taken_names(
   var taken = Set<Text>()
   for name in contested {
     was = agreed.get(@owners.get(name) else continue) else continue
-    is_taken = if other.addresses.has(was.name) {
+    is_taken = if other.keeps(was.name) {
       true
     } else if renamed_there.has(was.name) {
       @traces.get(was.name) is some(:renamed(_) | :waiting(_, _))
     } else {
-      is_removed = other.traces.get(was.name) == :absent and not other.has(name, device.auto)
+      is_removed = other.traces.get(was.name) == :absent
+        and not @keeps(was.name)
+        and not other.has(name, device.auto)
       (is_removed or other.is_doubtful or is_lost(was.deck)) and not @shares_address(name, other)
     }
 

@@ -104,7 +104,7 @@ fn repeated_name(pair: Pair) -> Text {
   if side.all(entry => entry.device.name == name) { name } else { pair.name }
 }
 
-// Returns the row and the line that have each taken name.
+// Returns the row and the line that have each taken name, unless one is garbled.
 fn entries_with_taken_names(found: Survey) -> Map<Text, List<Entry>> {
   names = Set.of(found.decisions.flat_map(each => each.pair.taken_names))
   if names.is_empty() { return Map() }

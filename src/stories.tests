@@ -161,14 +161,18 @@ fn has_new_duplicate(before: [Listed], after: [Listed]) -> Bool {
 }
 
 // Each row's or line's details are still there, under the same name. The one exception is a name
-// that the other side, `across`, has replaced at the address that was agreed for it.
+// that the other side, `across`, has replaced at the address that was agreed for it, or with one
+// that had to wait.
 fn expect_same_owners(before: [Written], after: [Written], across: [Listed], memory: Memory) {
   for was in before.filter(one => not one.details.is_empty()) {
     [now] = after.filter(one => one.details == was.details) else panic("lost {was.details}")
     (old_name, new_name) = (was.listed.name, now.listed.name)
     if new_name == old_name { continue }
     agreed = memory.agreed.first_where(one => one.name == old_name)
-    expect across.any(one => one.name == new_name and one.address == agreed?.address)
+    has_waited = name_waited_for(memory, old_name) is not none
+    expect across.any(
+      one => one.name == new_name and (one.address == agreed?.address or has_waited)
+    )
     expect not across.any(one => one.name == old_name)
   }
 }
@@ -461,8 +465,8 @@ fn expect_auto_listed(ship: Ship) {
 }
 
 // An old copy's clash that `auto` ends is only forgotten in the next round, which writes nothing.
-// Just after a settlement, a row that's filled in may get back a line from one of the `copies`.
-fn sync_with_auto(edit ship: Ship, copies: [Files] = []) {
+// A row that's filled in may get back a line from the `copies` that came before the table was kept.
+fn sync_with_auto(edit ship: Ship, copies: [Files]) {
   before = copy ship
   _ = ship.pass()
   ship.expect_no_change()
@@ -483,7 +487,8 @@ fn sync_with_auto(edit ship: Ship, copies: [Files] = []) {
 test "the rules hold when rows say auto, after any edits, old copies and settlements" (seed: u32) {
   var rng = random.new(Int(seed))
   for _ in 0..5 {
-    var ship = Ship.sample(), copies: List<Files> = [ship.files], synced = copy copies
+    var ship = Ship.sample(), copies: List<Files> = [ship.files]
+    var synced = copy copies, restorable = List<Files>()
     for step in 0..24 {
       if rng.below(2) == 0 {
         type_auto_at_random(edit ship, edit rng, "note-{step}")
@@ -497,7 +502,7 @@ test "the rules hold when rows say auto, after any edits, old copies and settlem
       if rng.below(6) == 0 { ship.files[path] = files[path] }
       if rng.below(2) == 0 { continue }
 
-      sync_with_auto(edit ship)
+      sync_with_auto(edit ship, restorable)
       synced.push(ship.files)
       if rng.below(3) > 0 { continue }
 
@@ -507,7 +512,8 @@ test "the rules hold when rows say auto, after any edits, old copies and settlem
       before = copy ship
       _ = ship.carry_out(Plan.of(settled, ship.files))
       expect_lines_keep_addresses(before, ship)
-      sync_with_auto(edit ship, synced)
+      if kept is :table { restorable = synced }
+      sync_with_auto(edit ship, restorable)
     }
   }
 }

@@ -8,7 +8,7 @@ import ./duplicates
 import ./equipment { Equipment, Spare }
 import ./listing { Entry, Files, Flaw, Listing, Place, Times, Unreadable }
 import ./merge { Side, Versions }
-import ./old_copies { Ledger }
+import ./old_copies { Ledger, Unloaded }
 import ./pairing { Pair }
 import ./plan
 import ./renames { Lead, Renames }
@@ -90,21 +90,35 @@ fn pair_and_judge(
   sheet: Equipment,
   network: Decks,
 ) -> (List<Pair>, Ledger) {
-  if memory.ledger == Ledger {} { return (memory.pair_up(sheet, network, Map()), Ledger {}) }
+  if memory.ledger == Ledger {} {
+    return (memory.pair_up(sheet, network, Map(), Unloaded {}), Ledger {})
+  }
+
   agreed_names = Set.of(memory.agreed.map(was => was.name))
   strangers = sheet.listing.entries.filter(row => not agreed_names.has(row.device.name))
     + network.listing.entries.filter(line => not agreed_names.has(line.device.name))
 
+  leads = memory.ledger.all_leads(strangers)
+  var ledger = Ledger {}, pairs = List<Pair>(), is_paired = false
+  var unloaded = memory.ledger.unloaded(memory.agreed, memory.details, sheet, network)
+
+  // A device can be renamed once its addition is seen, and that alters which changes a save keeps.
+  for _ in 0..2 {
+    ledger = memory.ledger
+    pairs = memory.pair_up(sheet, network, leads, unloaded)
+    ledger.forget_seen(pairs, files, times, sheet, network)
+    left = ledger.unloaded(memory.agreed, memory.details, sheet, network)
+    is_paired = left == unloaded
+    if is_paired { break }
+    unloaded = left
+  }
+
   // An old copy may have a device under a name that it has since lost. Such a name is free for
   // another device once its update is seen, or if it makes no clash, so each step may part a pair.
-  var ledger = copy memory.ledger
-  leads = ledger.all_leads(strangers)
-  var pairs = memory.pair_up(sheet, network, leads)
-  ledger.forget_seen(pairs, files, times, sheet, network)
-  if not leads.is_empty() {
-    pairs = memory.pair_up(sheet, network, ledger.all_leads(strangers))
+  if not leads.is_empty() or not is_paired {
+    pairs = memory.pair_up(sheet, network, ledger.all_leads(strangers), unloaded)
     ledger.find_clashes(pairs, files, sheet, network)
-    pairs = memory.pair_up(sheet, network, ledger.clash_leads(strangers))
+    pairs = memory.pair_up(sheet, network, ledger.clash_leads(strangers), unloaded)
   }
 
   ledger.find_clashes(pairs, files, sheet, network)
@@ -115,9 +129,16 @@ fn pair_and_judge(
   (pairs, ledger)
 }
 
-fn Memory.pair_up(self, sheet: Equipment, network: Decks, leads: Map<Place, Lead>) -> List<Pair> {
-  renamed = Renames.find(@agreed, @newcomers, @traces, leads, sheet, network)
-  var pairs = pairing.pair_up(@agreed, sheet.listing.entries, network.listing.entries, renamed)
+fn Memory.pair_up(
+  self,
+  sheet: Equipment,
+  network: Decks,
+  leads: Map<Place, Lead>,
+  unloaded: Unloaded,
+) -> List<Pair> {
+  renamed = Renames.find(@agreed, @newcomers, @traces.without(unloaded), leads, sheet, network)
+  agreed = @agreed.filter(was => not renamed.passed_on.has(was.name))
+  var pairs = pairing.pair_up(agreed, sheet.listing.entries, network.listing.entries, renamed)
   if renamed.taken.is_empty() { return pairs }
   for edit pair in pairs {
     pair.taken_names = pair.names().filter(name => renamed.taken.has(name))

@@ -2,6 +2,7 @@
 // addresses, so without this a later pass could guess differently, and take one device for another.
 import json { Json }
 import ./merge { Side }
+import ./old_copies { Unloaded }
 import ./survey { Decision }
 
 pub type Trace =
@@ -14,27 +15,38 @@ pub type Trace =
 pub data Traces { in_table: Map<Text, Trace> = Map(), in_decks: Map<Text, Trace> = Map() }
 pub Traces is Json
 
+// Counts each of these devices as absent from its side, unless more is known of it there.
+pub fn Traces.without(take self, unloaded: Unloaded) -> Traces {
+  for name in unloaded.in_table { _ = @in_table.get_or_insert(name, :absent) }
+  for name in unloaded.in_decks { _ = @in_decks.get_or_insert(name, :absent) }
+  self
+}
+
 // Returns the traces that these decisions leave for the next pass.
 pub fn Traces.after(self, decisions: [Decision]) -> Traces {
+  earlier = Traces {
+    in_table: still_true(@in_table, decisions, :table),
+    in_decks: still_true(@in_decks, decisions, :decks),
+  }
+
   var next = Traces {}
   for each in decisions {
     if each.hold is none and each.after.in_table == each.after.in_decks { continue }
-    if @trace_of(each, :table) is some(left) { next.in_table[each.next_name()] = left }
-    if @trace_of(each, :decks) is some(left) { next.in_decks[each.next_name()] = left }
+    if earlier.trace_of(each, :table) is some(left) { next.in_table[each.next_name()] = left }
+    if earlier.trace_of(each, :decks) is some(left) { next.in_decks[each.next_name()] = left }
   }
 
-  drop_stale(edit next.in_table, decisions, :table)
-  drop_stale(edit next.in_decks, decisions, :decks)
   next
 }
 
 // While a renamed device's row or line can't be read, another device may get its name on that side.
-fn drop_stale(edit traces: Map<Text, Trace>, decisions: [Decision], side: Side) {
-  if traces.is_empty() { return }
+fn still_true(traces: Map<Text, Trace>, decisions: [Decision], side: Side) -> Map<Text, Trace> {
+  if traces.is_empty() { return Map() }
   owners =
-    Map.of_pairs(decisions.filter_map(each => ((try each.after.on(side)).name, each.next_name())))
-  traces.retain((owner, left) => match left {
-    :renamed(name) | :waiting(name, _) => (owners.get(name) else owner) == owner
+    Map.of_pairs(decisions.filter_map(each => ((try each.after.on(side)).name, each.pair.name)))
+  present = Set.of(owners.values())
+  traces.filter((owner, left) => match left {
+    :renamed(name) | :waiting(name, _) => present.has(owner) or not owners.has(name)
     :absent | :readdressed => true
   })
 }
