@@ -1449,3 +1449,16 @@ test "after a crash, such a row is filled in just if its settlement was recorded
       == if is_settled { ["kept table: pump (auto, hold) over nothing"] } else { [] }
   })
 }
+
+test "the first list already has the name that both sides chose, and its lasting order"
+    with scenarios {
+  with_ship(() => {
+    change(sheet, "radar,10.0.0.1,bridge", "antenna,10.0.0.1,mast")
+    change(sheet, "10.0.0.3", "10.0.0.8")
+    write_file(bridge, "# Bridge\n")
+    write_file(hold, "10.0.0.9 pump\n10.0.0.1 antenna\n")
+    first = sync_listing(1)
+    expect first.starts_with("2 things to review.\n\nClash: both sides changed antenna's deck")
+    expect sync_listing(1) == first and text_of(review_list) == first
+  })
+}
