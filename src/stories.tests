@@ -100,7 +100,7 @@ fn new_line(listed: Listed, note: Str, style: Int) -> Text {
   }
 }
 
-fn edit_at_random(edit ship: Ship, edit rng: random.Rng, note: Str) {
+pub fn edit_at_random(edit ship: Ship, edit rng: random.Rng, note: Str) {
   name = names[rng.below(names.size)]
   deck = decks[rng.below(decks.size)]
   address = "10.0.0.{1 + rng.below(7)}"
