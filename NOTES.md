@@ -21,6 +21,7 @@ None.
 13. After a pass, each `auto` has been filled in, or the review list tells me why not.
 14. A clash that has been listed never ends just because another device was added.
 15. If an old copy loses a moved line, keeping the table restores its aliases and comment.
+16. A pass over files that nobody has touched leaves the review list as it was.
 
 For other users' files, 6 and 7 hold within two limits, which README.md explains: a save may stall
 for 30 seconds, and a replaced file may stay open for a week. Damage that looks like an edit counts

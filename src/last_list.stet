@@ -29,7 +29,7 @@ fn gist(lines: [Str]) -> Text {
   "{without_name(lines[0]).0}\n{details.sorted().join("\n")}"
 }
 
-// If both sides gave a device the same new name, only the first list calls it by its old one.
+// If both sides gave a device the same new name, a list from an older build may have its old one.
 fn without_name(headline: Str) -> (Text, Text?) {
   rest = headline.strip_prefix("Clash: both sides changed ") else return (headline, none)
   (name, fields) = rest.cut('\'')

@@ -99,13 +99,13 @@ fn Ship.publish(self, take report: Report) -> Report {
   report
 }
 
-// A pass usually takes two rounds: one that writes, and one that finds nothing more to write.
+// A pass usually takes two rounds: one that writes, and one that finds nothing more to do.
 const max_rounds = 10
 
 const restless = Unreadable { file: "the files", problem: "they keep changing" }
 
-// A round that found nothing to write. If it `is_steady`, it found nothing new to remember either.
-data Round { found: Survey, files: Files, is_steady: Bool }
+// A round that found nothing to write and nothing new to remember, so the next pass finds the same.
+data Round { found: Survey, files: Files }
 
 fn Ship.update(self, edit saved: State, closes: Closes) -> Round {
   for _ in 0..max_rounds {
@@ -123,7 +123,7 @@ fn Ship.update(self, edit saved: State, closes: Closes) -> Round {
     plan = Plan.of(found, files)
     is_steady = plan.writes.is_empty() and plan.memory == saved.memory
     _ = saved.carry_out(@folder, plan, files)
-    if plan.writes.is_empty() { return Round { found, files, is_steady } }
+    if is_steady { return Round { found, files } }
   }
 
   fail restless
@@ -134,7 +134,6 @@ fn Ship.update_and_settle(self, take asked: Request, edit settling: Settling) ->
   var saved = State.recover(@folder)
   for _ in 0..max_rounds {
     round = @update(edit saved, Map())
-    if not round.is_steady { continue }
     (settled, verdicts) = asked.decide(round.found, round.files, Clock.now())
     settlements = verdicts.filter_map(verdict => verdict.settlement())
     if settlements.is_empty() {
