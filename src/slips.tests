@@ -127,3 +127,43 @@ test "what's saved while a file is missing, empty or garbled still stands once i
   ) else panic("there are two")
   expect rows == lines or not ship.review_items().is_empty()
 }
+
+test "a stray separator before the address of a short or padded row removes nothing" {
+  var ship = Ship.sample()
+  if each(false, true) { ship.write(sheet, ship.text(sheet).replace("\n", ",\n")) }
+  ship.replace(sheet, "pump,10.0.0.3,hold,Desmi", "pump,,10.0.0.3,hold")
+  ship.expect_no_change()
+  expect ship.review() == """
+    2 things to review.
+
+    Not understood: equipment.csv row 4
+        its address is in the wrong column
+      Mend it, or start it with "# " to make it a comment.
+
+    Waiting: a mistyped or repeated line may be meant for these
+        pump
+      They'll be updated once it's mended.
+
+    """
+}
+
+test "nor does it remove a device whose rename is waiting" {
+  var ship = Ship.sample()
+  ship.replace(sheet, "pump", "horn")
+  ship.append(bridge, "10.0.0.5 horn")
+  ship.expect_no_change()
+  ship.replace(sheet, "10.0.0.3,hold,Desmi", ",10.0.0.3,hold")
+  ship.expect_no_change()
+}
+
+test "another device's address may follow a blank one, even as that device is removed" {
+  var ship = Ship {}
+  ship.write(sheet, "name,uplink,address,gateway,deck\nrouter,,10.0.0.1,,hold\n")
+  ship.append(sheet, "fan,router,10.0.0.2,10.0.0.1,hold")
+  ship.write(hold, "10.0.0.1 router\n10.0.0.2 fan\n")
+  ship.expect_no_change()
+  ship.replace(sheet, "10.0.0.2", "")
+  expect ship.sync() == ["decks: removed fan (10.0.0.2, hold)"]
+  ship.replace(sheet, "router,,10.0.0.1,,hold", each("router,,,,hold", ""))
+  expect ship.sync() == ["decks: removed router (10.0.0.1, hold)"] and ship.review_items() == []
+}
