@@ -167,3 +167,19 @@ test "another device's address may follow a blank one, even as that device is re
   ship.replace(sheet, "router,,10.0.0.1,,hold", each("router,,,,hold", ""))
   expect ship.sync() == ["decks: removed router (10.0.0.1, hold)"] and ship.review_items() == []
 }
+
+// After the address, a stray separator in such a row can look like a new name or a new deck.
+test "a stray separator removes nothing from a row with room to spare, in any columns" (seed: u32) {
+  (before, row) = ship_with_any_columns(seed)
+  heading = before.text(sheet).cut('\n').0
+  address_at = row.bytes.find_bytes("10.0.0.1") else panic("it has one")
+  for at in 0..=row.size {
+    var ship = copy before
+    ship.write(sheet, "{heading},\n{row[..at]},{row[at..]}\n")
+    log = ship.sync()
+    expect not log.any(line => line.contains("removed"))
+    if at <= address_at {
+      expect log == [] and ship.review().contains("Not understood")
+    }
+  }
+}
