@@ -26,7 +26,7 @@ None.
 For other users' files, 6 and 7 hold within two limits, which README.md explains: a save may stall
 for 30 seconds, and a replaced file may stay open for a week. Damage that looks like an edit counts
 as one, in spite of 6: a line that's joined onto a comment, a row that has lost a separator, and the
-cuts that README.md lists. The details stay, and mending the file puts it right.
+cuts and shifted rows that README.md lists. The details stay, and mending the file puts it right.
 
 ## Other rules
 - Names and decks are compared without case, and addresses (IPv4 or IPv6) by value. What's copied
@@ -58,6 +58,7 @@ cuts that README.md lists. The details stay, and mending the file puts it right.
   there, as after a sort, counts as mistyped.
 - A row with more cells than the headings is mistyped, even if they're blank. A row may leave out
   its last cells, unless that leaves its address blank with an address in an earlier cell.
+- In a row whose address is in the wrong column, only that address counts as taken.
 - On the first pass, each side gets the devices that only the other has, and any difference is a
   clash. A deck that has no file gets one.
 - A clash ends when it's settled, when the sides are made the same, or when one goes back to the

@@ -137,6 +137,15 @@ This rule guesses wrong too.
   removed. So does one that loses no agreed name, as in the last row's deck or in a new device's
   line, and then the shortened value goes across.
 
+## Shifted rows
+A row with a blank address is mistyped if the next cell has its device's agreed address, as after a
+stray separator. Its device is the one in its name cell, or one with no other row whose name has been
+split or pushed into the next cell. This is a guess too.
+- **Clearing an address waits** if the next column holds a copy of it. Clear that as well.
+- **A shifted row passes for a removal** if its address has moved two cells or more, says `auto` or
+  isn't the agreed one, or if the same save renames it. The line is only marked `#removed#`, and mending
+  the row brings it back.
+
 ## Files that belong to other users
 Run `twoshapes` as root, or as the owner of the files, if you can. It then asks Linux whether each
 file is open for writing, and updates nothing while one is. Linux won't say that about someone
@@ -267,7 +276,8 @@ Before and after the deciding:
   names whatever is held back, and that a second pass changes nothing. Random edits to both sides
   test these, and those without clashes are compared with a plain list of devices.
 - That slips change nothing on the other side: rows in any order, a stray separator, and hosts lines
-  that have run together outside a comment. A lost separator is only tested to remove nothing.
+  that have run together outside a comment. A lost separator is only tested to remove nothing, and so
+  is a stray one after the address in a short or padded row.
 - That what's saved in the table while a deck's file is away still stands when it's back.
 - That an update is undone if a file may not be replaced. test/denied.sh tries real ones, as root.
 - That no save is lost, and that one in progress removes nothing. A simulated disk tries a kill, a

@@ -39,7 +39,8 @@ fn Header.column(self, field: Field) -> Size {
 
 fn unreadable(problem: Str) -> Unreadable { Unreadable { file: file_name, problem } }
 
-pub fn Equipment.parse(bytes: [u8], agreed: [Device] = []) -> Equipment {
+// `renamed` are agreed devices too, under other names that the table is known to have for them.
+pub fn Equipment.parse(bytes: [u8], agreed: [Device] = [], renamed: [Device] = []) -> Equipment {
   if bytes.has(0) {
     fail unreadable("it isn't plain text, so save it as CSV in UTF-8")
   }
@@ -58,6 +59,7 @@ pub fn Equipment.parse(bytes: [u8], agreed: [Device] = []) -> Equipment {
   }
 
   var reader = csv.reader(text, header.separator), unended: (Size, List<Text>)? = none
+  var addressless = List<Row>()
   while reader.next() catch e { fail unreadable("line {e.line}: {e.kind.message()}") } {
     if not text.ends_with("\n") { unended = (reader.row_number, reader.row) }
     if is_comment(reader.row) { continue }
@@ -65,9 +67,10 @@ pub fn Equipment.parse(bytes: [u8], agreed: [Device] = []) -> Equipment {
       fail unreadable("line {reader.line}: a quote is out of place")
     }
 
-    equipment.read_row(reader.row_number, reader.row)
+    equipment.read_row(reader.row_number, reader.row, edit addressless)
   }
 
+  if not addressless.is_empty() { equipment.read_addressless(addressless, agreed + renamed) }
   if unended is some((row, cells)) { equipment.find_cut(row, cells, agreed) }
   equipment
 }
@@ -136,7 +139,9 @@ fn first_header(text: Str, allows_comment: Bool) -> Header? {
   none
 }
 
-fn Equipment.read_row(edit self, row: Size, cells: [Text]) {
+data Row { number: Size, cells: List<Text> }
+
+fn Equipment.read_row(edit self, row: Size, cells: [Text], edit addressless: List<Row>) {
   if cells.all(cell => cell.is_blank()) { return }
 
   // A device's row gets up among the titles when the headings are sorted in with the rest.
@@ -155,10 +160,41 @@ fn Equipment.read_row(edit self, row: Size, cells: [Text]) {
 
   if found is some(listed) {
     @listing.entries.push(Entry { device: listed, place: Place { file: file_name, number: row } })
-  } else if device.parse_name(cells[@header.name].trim()) is some(name) {
-    @spares.get_or_insert(name, [])
-      .push(Spare { row, deck: cells[@header.deck].trim().lower_ascii() })
+  } else {
+    addressless.push(Row { number: row, cells })
   }
+}
+
+// Each is a spare, unless its device's agreed address has only slipped into the next cell.
+fn Equipment.read_addressless(edit self, rows: [Row], known: [Device]) {
+  addresses = Map.of(known, was => (was.name, was.address))
+  listed = Set.of(
+    @listing.entries.map(entry => entry.device.name)
+      + rows.map(row => row.cells[@header.name].trim().lower_ascii())
+  )
+
+  for row in rows {
+    (number, cells) = (row.number, row.cells[..])
+    if device.parse_address(cells.get(@header.address + 1)?.trim() else "") is some(address)
+        and @header.names_for(cells, listed).any(name => addresses.get(name) == address) {
+      flaw = @header.flaw(number, cells, "its address is in the wrong column")
+      @listing.flaws.push(Flaw { ..flaw, addresses: [address] })
+    } else if device.parse_name(cells[@header.name].trim()) is some(name) {
+      @spares.get_or_insert(name, [])
+        .push(Spare { row: number, deck: cells[@header.deck].trim().lower_ascii() })
+    }
+  }
+
+  @listing.flaws.sort_by(flaw => flaw.place.number)
+}
+
+// Returns the names that a shifted row may be for. Its name may have been split or pushed along
+// too, but then no row is `listed` under it.
+fn Header.names_for(self, cells: [Text], listed: Set<Text>) -> List<Text> {
+  (own, next) = (cells[@name], cells.get(@name + 1) else "")
+  shifted: List<Text> = if @name == 0 { [own + next] } else { [own + next, next] }
+  others = shifted.map(cell => cell.trim().lower_ascii()).filter(name => not listed.has(name))
+  [own.trim().lower_ascii()] + others
 }
 
 fn Header.flaw(self, row: Size, cells: [Text], problem: Str) -> Flaw {

@@ -72,7 +72,7 @@ pub data Survey { equipment: Equipment, decks: Decks, decisions: List<Decision>,
 pub fn Survey.of(memory: Memory, files: Files, times: Times = Map()) -> Survey {
   table_bytes = files.get(equipment.file_name)
     else fail Unreadable { file: equipment.file_name, problem: "it's missing" }
-  sheet = Equipment.parse(table_bytes, memory.agreed)
+  sheet = Equipment.parse(table_bytes, memory.agreed, memory.traces.renamed_rows(memory.agreed))
   var network = Decks.parse(files, memory.agreed)
 
   (pairs, ledger) = pair_and_judge(memory, files, times, sheet, network)

@@ -1,6 +1,7 @@
 // What each side had of the devices on the review list. A rename can only be guessed from names and
 // addresses, so without this a later pass could guess differently, and take one device for another.
 import json { Json }
+import ./device { Device }
 import ./merge { Side }
 import ./old_copies { Unloaded }
 import ./survey { Decision }
@@ -14,6 +15,14 @@ pub type Trace =
 // By the name of the device's pair.
 pub data Traces { in_table: Map<Text, Trace> = Map(), in_decks: Map<Text, Trace> = Map() }
 pub Traces is Json
+
+// Returns the agreed devices whose rows have been listed under another name, with that name.
+pub fn Traces.renamed_rows(self, agreed: [Device]) -> List<Device> {
+  agreed.filter_map(was => match try @in_table.get(was.name) {
+    :renamed(name) | :waiting(name, _) => Device { ..was, name }
+    :absent | :readdressed => none
+  })
+}
 
 // Counts each of these devices as absent from its side, unless more is known of it there.
 pub fn Traces.without(take self, unloaded: Unloaded) -> Traces {
