@@ -1462,3 +1462,244 @@ test "the first list already has the name that both sides chose, and its lasting
     expect sync_listing(1) == first and text_of(review_list) == first
   })
 }
+
+// Runs a command, and then a pass that has to leave every file and the review list as they are.
+fn lasting_output_of(command: Str, exit_code: Int, logs: Str = "") -> Text {
+  output = output_of(command, exit_code, logs)
+  (files, list) = (all_files(), text_of(review_list))
+  expect run_command("sync ship") == CommandResult { exit_code: u8(exit_code), stdout: list }
+  expect all_files() == files and output.ends_with(list)
+  output
+}
+
+test "one ship keeps its devices apart, and their details, through old copies and slips"
+    with scenarios {
+  scenarios.run(main, autostart: false, () => {
+    write_file(sheet, """
+      name,address,deck,maker
+      radar,10.1.0.9,bridge,Furuno
+      vdr,10.1.0.10,bridge,JRC
+      cam,10.1.0.5,bridge,Axis
+      bell,10.2.0.1,mast,Zollner
+      pump,10.3.0.1,hold
+
+      """)
+    write_file(bridge, """
+      10.1.0.9 radar xband # May
+      10.1.0.10 vdr capsule # June
+      10.1.0.5 cam cctv # Port wing
+
+      """)
+    write_file(mast, "10.2.0.1 bell\n")
+    write_file(hold, "10.3.0.1 pump # Ballast\n")
+    expect lasting_output_of("sync ship", 0) == "Nothing to review.\n"
+
+    write_file(sheet, """
+      name,address,deck,maker
+      radar,10.1.0.9,mast,Furuno
+      vdr,10.2.0.5,mast,JRC
+      cam,10.1.0.5,bridge,Axis
+      bell,10.2.0.1,mast,Zollner
+      pump,10.3.0.1,hold
+      fan,10.3.0.2,hold,Novenco
+
+      """)
+    write_file(bridge, """
+      10.1.0.9 radar xband # May
+      #removed# 10.1.0.10 vdr capsule # June
+      10.1.0.5 cam cctv # Port wing
+
+      """)
+    expect lasting_output_of("sync ship", 1, logs: "fan") == """
+      1 thing to review.
+
+      Clash: vdr (10.1.0.10, bridge) was removed from the deck files, and changed on the other side
+          equipment.csv row 3: vdr (10.2.0.5, mast)
+        Make both sides the same.
+
+      """
+
+    write_file(bridge, """
+      #removed# 10.1.0.10 vdr capsule # June
+      10.1.0.5 cam cctv # Port wing
+      10.1.0.10 printer # Chart table
+
+      """)
+    write_file(mast, "10.2.0.1 bell # Brass\n")
+    write_file(hold, "10.3.0.1 pump # Ballast\n10.3.0.2 winch mooring # Cable 7\n")
+    expect lasting_output_of("sync ship", 1, logs: "added printer") == """
+      4 things to review.
+
+      Clash: decks/hold.hosts was saved without an update to fan
+          equipment.csv row 7: fan (10.3.0.2, hold)
+        Make both sides the same.
+
+      Clash: decks/mast.hosts was saved without an update to radar
+          equipment.csv row 2: radar (10.1.0.9, mast)
+        Make both sides the same.
+
+      Clash: vdr (10.1.0.10, bridge) was removed from the deck files, and changed on the other side
+          equipment.csv row 3: vdr (10.2.0.5, mast)
+        Make both sides the same.
+
+      Duplicate address: 10.3.0.2
+          equipment.csv row 7: fan (10.3.0.2, hold)
+          decks/hold.hosts line 2: winch (10.3.0.2, hold)
+        Give each device its own.
+
+      """
+
+    write_file(hold, "10.3.0.1 pump # Ballast\n10.3.0.3 winch mooring # Cable 7\n")
+    expect lasting_output_of("settle ship table --all", 0, logs: "added winch") == """
+      Settled: fan (10.3.0.2, hold)
+      Settled: radar (10.1.0.9, mast)
+      Settled: vdr (10.2.0.5, mast)
+
+      Nothing to review.
+
+      """
+    expect text_of(mast) == """
+      10.2.0.1 bell # Brass
+      10.1.0.9        radar xband # May
+      10.2.0.5 vdr capsule # June
+
+      """
+    expect text_of(sheet).ends_with("Novenco\nprinter,10.1.0.10,bridge,\nwinch,10.3.0.3,hold,\n")
+    expect text_of(bridge) == "10.1.0.5 cam cctv # Port wing\n10.1.0.10 printer # Chart table\n"
+    expect text_of(hold).ends_with("10.3.0.3 winch mooring # Cable 7\n10.3.0.2        fan\n")
+
+    write_file(sheet, """
+      name,address,deck,maker
+      radar,10.1.0.9,mast,Furuno
+      vdr,10.2.0.5,mast,JRC
+      cam-2,10.1.0.5,bridge,Axis
+      bell,10.2.0.1,mast,Zollner
+      pump,10.3.0.1,hold
+      fan,10.3.0.2,hold,Novenco
+      printer,10.1.0.10,bridge,
+      winch,10.3.0.3,hold,
+
+      """)
+    write_file(bridge, """
+      10.1.0.5 cam cctv # Port wing
+      10.1.0.10 printer # Chart table
+      10.1.0.20 cam-2 # Stern
+
+      """)
+    expect lasting_output_of("sync ship", 1) == """
+      1 thing to review.
+
+      Duplicate name: cam-2
+          equipment.csv row 4: cam-2 (10.1.0.5, bridge)
+          decks/bridge.hosts line 3: cam-2 (10.1.0.20, bridge)
+        Give each device its own.
+
+      """
+
+    write_file(sheet, """
+      name,address,deck,maker
+      radar,10.1.0.9,mast,Furuno
+      vdr,10.2.0.5,mast,JRC
+      cam-2,10.1.0.5,bridge,Axis
+      buzzer,10.2.0.1,hold,Zollner
+      pump,10.3.0.1,hold
+      fan,10.3.0.2,hold,Novenco
+      printer,10.1.0.10,bridge,
+      winch,10.3.0.3,hold,
+
+      """)
+    write_file(bridge, """
+      10.1.0.5 cam cctv # Port wing
+      10.1.0.10 printer # Chart table
+      10.1.0.20 cam-2 # Stern
+      10.2.0.1 buzzer # Brass
+
+      """)
+    write_file(mast, "10.1.0.9 radar xband # May\n10.2.0.5 vdr capsule # June\n")
+    saved = all_files()
+    expect lasting_output_of("sync ship", 1) == """
+      2 things to review.
+
+      Clash: both sides changed buzzer's deck (was mast)
+          equipment.csv row 5: buzzer (10.2.0.1, hold)
+          decks/bridge.hosts line 4: buzzer (10.2.0.1, bridge)
+        Make both sides the same.
+
+      Duplicate name: cam-2
+          equipment.csv row 4: cam-2 (10.1.0.5, bridge)
+          decks/bridge.hosts line 3: cam-2 (10.1.0.20, bridge)
+        Give each device its own.
+
+      """
+    expect all_files() == saved
+
+    write_file(sheet, """
+      name,address,deck,maker
+      radar,10.1.0.9,mast,Furuno
+      vdr,10.2.0.5,mast,JRC
+      cam-1,10.1.0.5,bridge,Axis
+      buzzer,10.2.0.1,hold,Zollner
+      pump,10.3.0.1,hold
+      fan,10.3.0.2,hold,Novenco
+      printer,10.1.0.10,bridge,
+      winch,10.3.0.3,hold,
+
+      """)
+    expect lasting_output_of("sync ship", 1, logs: "cam -> cam-1") == """
+      1 thing to review.
+
+      Clash: both sides changed buzzer's deck (was mast)
+          equipment.csv row 5: buzzer (10.2.0.1, hold)
+          decks/bridge.hosts line 4: buzzer (10.2.0.1, bridge)
+        Make both sides the same.
+
+      """
+
+    write_file(sheet, """
+      name,address,deck,maker
+      radar,10.1.0.9,mast,Furuno
+      vdr,10.2.0.5,mast,JRC
+      cam-1,10.1.0.5,bridge,Axis
+      buzzer,10.2.0.1,hold,Zollner
+      pump,,10.3.0.1,hold
+      fan,10.3.0.2,hold,Novenco
+      printer,10.1.0.10,bridge,
+      winch,10.3.0.3,hold,
+      cam-2,10.1.0.20,bridge,
+
+      """)
+    expect lasting_output_of("sync ship", 1) == """
+      3 things to review.
+
+      Clash: both sides changed buzzer's deck (was mast)
+          equipment.csv row 5: buzzer (10.2.0.1, hold)
+          decks/bridge.hosts line 4: buzzer (10.2.0.1, bridge)
+        Make both sides the same.
+
+      Not understood: equipment.csv row 6
+          its address is in the wrong column
+        Mend it, or start it with "# " to make it a comment.
+
+      Waiting: a mistyped or repeated line may be meant for these
+          pump
+        They'll be updated once it's mended.
+
+      """
+    expect text_of(bridge).starts_with("10.1.0.5 cam-1 cctv # Port wing\n")
+    expect text_of(hold).starts_with("10.3.0.1 pump # Ballast\n")
+  })
+}
+
+test "a moved line's details come back, though a crash cut the move's pass short" with scenarios {
+  with_ship(() => {
+    open = text_of(hold)
+    change(sheet, "bridge", "hold")
+    _ = simulate(() => run_command("sync ship"))
+    expect run_command("sync ship").exit_code == 0
+    write_file(hold, open)
+    expect run_command("sync ship").exit_code == 1
+    power_loss()
+    expect run_command("settle ship table radar").exit_code == 0
+    expect text_of(hold) == "{open}10.0.0.1        radar # May\n"
+  })
+}
