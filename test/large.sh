@@ -90,3 +90,42 @@ sed -i 's/,10[0-9.]*,/,auto,/' ship/equipment.csv
 if "$PROGRAM" sync ship > out 2> log; then exit 1; fi
 cmp filled ship/equipment.csv
 test "$(head -1 ship/review.txt)" = '200 things to review.'
+
+# Every line has details and is moved, and old copies of the deck files then lose them all.
+rm -r ship
+mkdir ship
+write_table 0
+"$PROGRAM" sync ship > out 2> log
+sed -i 's/device-\(.*\)/& alias-\1 # Note \1/' ship/decks/*.hosts
+for deck in $(seq 0 39); do echo '# Empty' > "ship/decks/aft-$deck.hosts"; done
+sed -i 's/,deck-/,aft-/' ship/equipment.csv
+"$PROGRAM" sync ship > out 2> log
+for file in ship/decks/*.hosts; do echo '# Empty' > "$file"; done
+if "$PROGRAM" sync ship > out 2> log; then exit 1; fi
+"$PROGRAM" settle ship table --all > out 2> log
+test "$(cat ship/decks/*.hosts | grep -c 'device-\([0-9]*\) alias-\1 # Note \1$')" = 50000
+
+# Those lines' update is unseen, so a new name at each address is another device.
+mkdir restored
+cp ship/decks/*.hosts restored
+sed -i 's/device-/other-/' ship/decks/*.hosts
+if "$PROGRAM" sync ship > out 2> log; then exit 1; fi
+test "$(grep -c '^Clash' out) $(grep -c '^Duplicate address' out)" = '50000 50000'
+cp restored/*.hosts ship/decks
+"$PROGRAM" sync ship > out 2> log
+
+# A separator slips into every row.
+cp ship/equipment.csv whole
+sed -i '1s/$/,/; 2,$s/,/,,/' ship/equipment.csv
+if "$PROGRAM" sync ship > out 2> log; then exit 1; fi
+test "$(grep -c 'its address is in the wrong column' out)" = 50000
+test ! -s log
+
+# Every row is renamed, to a name that a technician has just given to another device.
+sed 's/^device-/unit-/' whole > ship/equipment.csv
+awk -F, 'NR > 1 { sub(/^10.1/, "10.2", $2); print $2, $1 }' ship/equipment.csv > ship/decks/new.hosts
+if "$PROGRAM" sync ship > out 2> log; then exit 1; fi
+test "$(head -1 out) $(grep -c '^Duplicate name: unit-' out)" = '50,000 things to review. 50000'
+rm ship/decks/new.hosts
+"$PROGRAM" sync ship > out 2> log
+test "$(cat ship/decks/*.hosts | grep -c 'unit-\([0-9]*\) alias-\1 # Note \1$')" = 50000
