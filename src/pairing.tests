@@ -183,3 +183,16 @@ test "a new device that gets a renamed one's old name waits, and the clash comes
   ship.replace(sheet, "gyro", "printer")
   expect ship.sync() == ["decks: added printer (10.0.0.7, bridge)"] and ship.review() == listed
 }
+
+test "a second row with a listed rename's new name is a duplicate of that name" {
+  var ship = Ship.sample()
+  ship.replace(sheet, "gyro", "compass")
+  ship.replace(bridge, "gyro", "heading")
+  ship.expect_no_change()
+  listed = ship.review()
+  ship.add_device(sheet, "compass", "10.0.0.7")
+  ship.expect_no_change()
+  expect ship.review().contains("\nDuplicate name: compass\n")
+  ship.replace(sheet, "compass,10.0.0.7", "printer,10.0.0.7")
+  expect ship.sync().size == 1 and ship.review() == listed
+}

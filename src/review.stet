@@ -97,11 +97,16 @@ pub fn items(found: Survey) -> List<Item> {
   list + unfilled.map(row => no_address(row))
 }
 
-// A listed rename's new name may be the one that's repeated.
+// A listed rename's new name may be the one that's repeated. After an old copy, the device goes by
+// the name that its clash has.
 fn repeated_name(pair: Pair) -> Text {
   side = if pair.rows.size > 1 { pair.rows } else { pair.lines }
   name = side[0].device.name
-  if side.all(entry => entry.device.name == name) { name } else { pair.name }
+  if pair.disputed.is_empty() and side.all(entry => entry.device.name == name) {
+    name
+  } else {
+    pair.name
+  }
 }
 
 // Returns the row and the line that have each taken name, unless one is garbled.
