@@ -1,7 +1,12 @@
 # Notes
 
 ## Open questions about the spec
-None.
+- **After a listed removal, what's a new name on the side that still has the device at that address?**
+  As a new device, it would end the clash and undo the removal, against rules 1 and 14. So it's a
+  rename, and the clash stays.
+- **Does a line that an unseen update moved count as one that it added?** Rule 15 needs that, but
+  renaming a line just after its move has always gone across. So the line's details decide, as README.md
+  says. Should a new name there always be another device?
 
 ## What must always hold
 1. What I save on one side reaches the other, or the review list tells me why it hasn't.
@@ -34,18 +39,18 @@ cuts and shifted rows that README.md lists. The details stay, and mending the fi
 - A name has ASCII letters, digits, `-`, `_` and dots, and at least one letter. A deck may have
   spaces too, and needs no letter. Both start with a letter or a digit.
 - A name or an alias can't end in an address, as it would if two lines had run together.
-- A device is known by its name. A new name at a vanished name's address is a rename, even if one
-  save replaced the device with another. Changing both name and address is a removal and an
-  addition, even in two saves if the first hasn't gone across. If names are passed along, as when
-  cam-1 becomes cam-2 and cam-2 becomes cam-3, the details follow the names.
+- A device is known by its name. With README.md's exceptions, a new name at a vanished name's address
+  is a rename, even if one save replaced the device with another. Changing both name and address is a
+  removal and an addition, even in two saves if the first hasn't gone across. If names are passed
+  along, as when cam-1 becomes cam-2 and cam-2 becomes cam-3, the details follow the names.
 - A rename that a clash has shown stands while the new name is at the agreed address, whatever is
   added. If the old name is used again on that side, that's a duplicate name until it's changed.
 - A rename that waits for a taken name is followed to a new address, unless that's the other device's.
   It goes on waiting while the old name may be on a mistyped or repeated line, or in a lost file.
 - The new name of a device in a listed clash is taken too if the other side adds it, and the clash
   stays listed. On a side that removed the device, the same address or `auto` brings it back instead.
-- An old copy's rename also waits for a name that an unseen update added, and the device that the copy
-  lacks is a clash. If that device is then renamed, it's a new one, and its clash ends.
+- A rename also waits for the name of a device that its side lacks, through an old copy or a listed
+  removal. That device is still a clash. If it's then renamed, it's a new one, and its clash ends.
 - A device has one name and one address. Further names on its line are aliases, which move with it,
   as its comment does. A comment on a line of its own stays where it is.
 - An alias that's another device's name is listed, and holds nothing back. Removed lines,

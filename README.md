@@ -21,7 +21,7 @@ three log every change on standard error. To build it, run `stet release -o out/
 | `review.txt` | What needs a person, where it is and what to do. An item goes away once the files are mended. |
 | `settled.txt` | A line for each clash that was settled, with the time in UTC and both sides as the list showed them. |
 | `rescued/` | Copies that an update couldn't put anywhere else. The review list names them until they're removed. |
-| `.twoshapes/` | What the two sides last agreed on. |
+| `.twoshapes/` | What the two sides last agreed on, and the details of lines that an old copy could lose. |
 
 A device that's removed from one side keeps its details on the other. Its row's address is cleared,
 or its line is marked `#removed#`, and either is used again if the name comes back.
@@ -47,6 +47,9 @@ These are the exceptions, and their limits.
   row's columns, or the line's aliases and comment, under the old name.
 - **So is a new name at the address of a line that an unseen update moved,** unless it has that line's
   comment or one of its aliases. If the moved line had neither, it's taken for a rename.
+
+An older build didn't remember listed removals or moved lines. After you upgrade, let one pass run
+before anyone edits. Details that an old copy had already lost can't be brought back.
 
 ## Filling in an address
 Type `auto`, in any case, as a row's address. A pass first carries the other edits across. Then it
@@ -249,8 +252,8 @@ Settling (src/request.stet and src/settling.stet):
 - No address is copied that another device ends up with on either side, or that was found on a
   garbled line.
 
-The rules above on repeated names and on cut, missing and empty files are meant for filling in and
-settling too. Where those two lists don't repeat them, that's only tested.
+The rules above on repeated and taken names and on cut, missing and empty files are meant for filling
+in and settling too. Where those two lists don't repeat them, that's only tested.
 
 Before and after the deciding:
 - Each row and each line is paired with exactly one device (src/pairing.stet).
@@ -264,6 +267,11 @@ Before and after the deciding:
   entries are the same device, following renames, and what's remembered for the next pass.
 - Which updates have been seen, which fields an old copy disputes, and when that ends. Old copies of
   random histories are compared with a plain reading of the rule.
+- That a listed clash outlasts a new device at any address on either side, and that an old copy's new
+  device is never one that it lacks. Both are tried after random histories.
+- That a taken name changes nothing, and that once it's freed the files end as if it never had been.
+- That keeping the table restores the details that old copies lost, after random moves and a crash.
+- That a second pass leaves the review list as it was. The real pass is tried on random edits.
 - Which files are cut, tried at every byte of both formats, and which aliases are listed.
 - That a clash is settled unless one of the four reasons applies, and which is given. Random edits and
   old copies test that settling keeps comments, aliases and columns, and is guarded as an update.
@@ -285,7 +293,8 @@ Before and after the deciding:
 - Other users' files, within the limits above. They're simulated, and test/others.sh tries real
   ones as root without the capability to ask whether they're open. It's skipped for other users.
 - The watcher itself, with real saves, and a ship of 50,000 devices. A pass over those was measured
-  at about half a second, and at up to two when all of them change. Settling 50,000 clashes took
-  three seconds, and five with all their names on the command line. Filling in 50,000 rows took two.
+  at about half a second, and at up to three when all of them change or clash. Settling 50,000
+  clashes took three seconds, and five with all their names on the command line. Filling in 50,000
+  rows took two.
 
 The runtime checks that it touches no file outside FOLDER.
