@@ -29,8 +29,8 @@ pub fn read_if_there(folder: io.Folder, path: Str) -> List<u8>? {
   folder.read(path) catch io.Error { reason: :missing, .. } { none }
 }
 
-// Writes the drafts. The caller has to save `writes` before it calls `settle`. A new file in
-// the same folder as `model` gets the access that it has.
+// Writes the drafts. The caller has to save `writes` before it calls `finish_or_undo`. A new file
+// in the same folder as `model` gets the access that it has.
 pub fn stage(folder: io.Folder, writes: [Write], model: Text? = none) {
   for index, write in writes {
     parent = folder_of(write.path).trim_suffix("/")
@@ -59,7 +59,11 @@ fn stage_like(folder: io.Folder, model: Str, bytes: [u8], draft: Str) -> Bool {
 
 // Finishes the staged change if it can, or else undoes it. After a crash or a failure, call it
 // again with the same writes. If it `ends_with_record`, making that last write commits to the rest.
-pub fn settle(folder: io.Folder, writes: [Write], ends_with_record: Bool = false) -> Outcome {
+pub fn finish_or_undo(
+  folder: io.Folder,
+  writes: [Write],
+  ends_with_record: Bool = false,
+) -> Outcome {
   is_committed = ends_with_record
     and writes.last() is some(last)
     and read_if_there(folder, draft_of(last, writes.size - 1)) == last.was
@@ -167,7 +171,7 @@ pub fn rescue(folder: io.Folder, writes: [Write], into: Str) {
   }
 }
 
-// Removes the drafts in a subfolder, or in "". No change may be waiting to be settled.
+// Removes the drafts in a subfolder, or in "". No change may be pending.
 pub fn remove_drafts(folder: io.Folder, subfolder: Str) {
   names = folder.list_names(subfolder) catch io.Error { reason: :missing, .. } { return }
   for name in names {

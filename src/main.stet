@@ -29,7 +29,7 @@ data Settle {
 Command is cli.Cli
 Settle is cli.Cli { folder as "FOLDER", side as "SIDE", names as "NAME" }
 
-// A signal lets the current pass finish. One that's cut short anyway is settled by the next run.
+// A signal lets the current pass end. If it's cut short anyway, the next run finishes or undoes it.
 fn watch(folder: Path) -> u8 {
   (_, received) = sockets.until_signal([:int, :term, :hup], 10s, () => watcher.run(folder))
   if received is some(signal) { Signals.exit_with_signal(signal) }

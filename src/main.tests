@@ -51,7 +51,7 @@ test "sync carries edits both ways, and logs them" with scenarios {
   })
 }
 
-test "a clash is on the review list, and exits with 1, until it's settled" with scenarios {
+test "a clash is on the review list, and exits with 1, until the sides agree" with scenarios {
   with_ship(() => {
     change(sheet, "10.0.0.1", "10.0.0.8")
     change(bridge, "10.0.0.1", "10.0.0.9")

@@ -103,7 +103,7 @@ test "a rename that had to wait goes across once the file is mended" {
   expect ship.sync() == ["table: changed gyro: name gyro -> compass"]
 }
 
-test "a rename out of a file that's gone for good is settled by the same rename in the table" {
+test "a rename out of a file that's gone for good waits for the same rename in the table" {
   var ship = Ship.sample()
   ship.write(hold, "")
   ship.append(bridge, "10.0.0.3 bilge")

@@ -15,8 +15,8 @@ const keep_time = 168h
 
 fn digest(bytes: [u8]) -> Text { codec.hex(sha256.sha256(bytes)) }
 
-// Keeps each file that a settled change left as a draft, unless it's known to be closed and
-// unchanged. A copy takes its place, so the change can still be settled again after a crash.
+// Keeps each file that `journal.finish_or_undo` left as a draft, unless it's known to be closed and
+// unchanged. A copy takes its place, so that call can still be made again after a crash.
 pub fn keep(folder: io.Folder, writes: [Write]) {
   for index, write in writes {
     draft = journal.draft_of(write, index)

@@ -4,22 +4,22 @@ with Fs, Disk, FileInfo, FileControl = FakeDisk.new()
 
 fn one_write() -> List<Write> { [Write { path: "a", was: "old".bytes, now: "new".bytes }] }
 
-fn settled() -> io.Folder {
+fn finished() -> io.Folder {
   folder = io.Folder.open_or_create("top")
   folder.save("a", "old")
   journal.stage(folder, one_write())
-  expect journal.settle(folder, one_write()) == :done
+  expect journal.finish_or_undo(folder, one_write()) == :done
   folder
 }
 
 test "a replaced file that's closed and unchanged isn't kept" {
-  folder = settled()
+  folder = finished()
   keep(folder, one_write())
   expect not folder.exists(folder_name)
 }
 
 test "a save that reached the file just after it was replaced is rescued" {
-  folder = settled()
+  folder = finished()
   folder.save(".twoshapes-draft-0", "saved")
   keep(folder, one_write())
   look_over(folder, "", "rescued")
@@ -28,10 +28,10 @@ test "a save that reached the file just after it was replaced is rescued" {
 }
 
 test "a kept file isn't rescued if nobody writes to it, and goes once it's closed" {
-  folder = settled()
+  folder = finished()
   file = folder.open_to_write(".twoshapes-draft-0")
   keep(folder, one_write())
-  expect journal.settle(folder, one_write()) == :done
+  expect journal.finish_or_undo(folder, one_write()) == :done
   look_over(folder, "", "rescued")
   expect folder.exists(folder_name)
 

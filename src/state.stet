@@ -41,7 +41,7 @@ pub fn make_folder(folder: io.Folder) {
   folder.make_folders(folder_name, mode: 0o700)  // A pending change holds whole files.
 }
 
-// Reads the state, and settles any change that an earlier run didn't.
+// Reads the state, and finishes or undoes any change that an earlier run left pending.
 pub fn State.recover(folder: io.Folder) -> State {
   // Otherwise a power cut could take back the record of a change that we've gone on to make.
   claim before State.load(_) {
@@ -51,7 +51,7 @@ pub fn State.recover(folder: io.Folder) -> State {
   make_folder(folder)
   folder.sync(folder_name)  // A run may have been killed before it synced what we're about to read.
   var state = State.load(folder)
-  _ = state.settle(folder)
+  _ = state.finish_or_undo(folder)
   state
 }
 
@@ -100,18 +100,18 @@ pub fn State.carry_out(
 
   pending = Pending { writes, memory, log: plan.log, settlements }
   @save(folder, State { memory: @memory, pending, denied: none, unrecorded: @unrecorded })
-  @settle(folder)
+  @finish_or_undo(folder)
 }
 
 // Finishes or undoes the pending change, and returns the settlements that it made.
-fn State.settle(edit self, folder: io.Folder) -> List<Settlement> {
+fn State.finish_or_undo(edit self, folder: io.Folder) -> List<Settlement> {
   pending = @pending else {
     tidy(folder)
     return []
   }
 
   ends_with_record = pending.writes.last()?.path == record.file_name
-  outcome = journal.settle(folder, pending.writes, ends_with_record)
+  outcome = journal.finish_or_undo(folder, pending.writes, ends_with_record)
   replaced.keep(folder, pending.writes)
   if outcome is :torn {
     journal.rescue(folder, pending.writes, "{rescued_folder}/{Clock.now().ms()}")

@@ -19,7 +19,7 @@ fn half_changed(settlements: [Settlement] = []) -> io.Folder {
   journal.stage(folder, writes)
   pending = Pending { writes, memory: with_radar_at("10.0.0.2"), log: [], settlements }
   state.save(folder, State { memory: with_radar_at("10.0.0.1"), pending })
-  expect journal.settle(folder, writes[..1]) == :done
+  expect journal.finish_or_undo(folder, writes[..1]) == :done
   folder
 }
 
@@ -116,7 +116,7 @@ test "a change isn't undone once it's in the record, though a replaced file is w
   journal.stage(folder, writes)
   pending = Pending { writes, memory: Memory {}, log: [], settlements: [settlement] }
   state.save(folder, State { pending })
-  expect journal.settle(folder, writes) == :done
+  expect journal.finish_or_undo(folder, writes) == :done
 
   folder.append_lines(".twoshapes-draft-0", "late\n")
   folder.append_lines(record.file_name, "My note\n")

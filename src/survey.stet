@@ -253,7 +253,7 @@ fn Memory.track_unsent_removals(edit self, decisions: [Decision], network: Decks
 
   if @unsent_removals.is_empty() { return }
 
-  // One is settled once the sides agree on the device, or its file is back and clearly lacks it.
+  // One is forgotten once the sides agree on the device, or its file is back and clearly lacks it.
   agreed_names = Set.of(@agreed.map(each => each.name))
   line_names = Set.of(network.listing.entries.map(line => line.device.name))
   used = used_decks(decisions)
