@@ -165,7 +165,7 @@ fn Equipment.read_row(edit self, row: Size, cells: [Text], edit addressless: Lis
   }
 }
 
-// Each is a spare, unless its device's agreed address has only slipped into the next cell.
+// Each is a spare, unless it's shifted. `known` are the devices that a shifted row may be for.
 fn Equipment.read_addressless(edit self, rows: [Row], known: [Device]) {
   addresses = Map.of(known, was => (was.name, was.address))
   listed = Set.of(
@@ -175,8 +175,7 @@ fn Equipment.read_addressless(edit self, rows: [Row], known: [Device]) {
 
   for row in rows {
     (number, cells) = (row.number, row.cells[..])
-    if device.parse_address(cells.get(@header.address + 1)?.trim() else "") is some(address)
-        and @header.names_for(cells, listed).any(name => addresses.get(name) == address) {
+    if @header.shifted_address(cells, addresses, listed) is some(address) {
       flaw = @header.flaw(number, cells, "its address is in the wrong column")
       @listing.flaws.push(Flaw { ..flaw, addresses: [address] })
     } else if device.parse_name(cells[@header.name].trim()) is some(name) {
@@ -186,6 +185,18 @@ fn Equipment.read_addressless(edit self, rows: [Row], known: [Device]) {
   }
 
   @listing.flaws.sort_by(flaw => flaw.place.number)
+}
+
+// A row with a blank address is shifted if the next cell has its device's address, as `agreed` has
+// that by name. Unlike a wrong width, this can't be told from the row alone.
+fn Header.shifted_address(
+  self,
+  cells: [Text],
+  agreed: Map<Text, Text>,
+  listed: Set<Text>,
+) -> Text? {
+  address = try device.parse_address((try cells.get(@address + 1)).trim())
+  if @names_for(cells, listed).any(name => agreed.get(name) == address) { address } else { none }
 }
 
 // Returns the names that a shifted row may be for. Its name may have been split or pushed along
@@ -206,8 +217,9 @@ fn Header.flaw(self, row: Size, cells: [Text], problem: Str) -> Flaw {
   }
 }
 
-// A stray or a lost separator shifts the cells, so none of them can be trusted.
-fn Header.is_shifted(self, cells: [Text]) -> Bool {
+// Whether the row has too many cells or too few, as after a stray or a lost separator. Then none of
+// them can be trusted to be under its heading.
+fn Header.has_wrong_width(self, cells: [Text]) -> Bool {
   if cells.size >= @width { return cells.size > @width }
   if Field.all.any(field => @column(field) >= cells.size) { return true }
 
@@ -217,13 +229,13 @@ fn Header.is_shifted(self, cells: [Text]) -> Bool {
 }
 
 // Returns the addresses that a flawed row's device may have. Another column may hold some other
-// device's, such as a gateway's, so those only count if the cells are shifted.
+// device's, such as a gateway's, so those only count if the row has the wrong width.
 fn Header.addresses_in(self, cells: [Text]) -> List<Text> {
   columns = Field.all.map(field => @column(field))
-  is_shifted = @is_shifted(cells)
+  has_wrong_width = @has_wrong_width(cells)
   var addresses = List<Text>()
   for column, cell in cells {
-    if is_shifted or columns.has(column) { addresses.append(device.addresses_within(cell)) }
+    if has_wrong_width or columns.has(column) { addresses.append(device.addresses_within(cell)) }
   }
 
   addresses
@@ -231,7 +243,7 @@ fn Header.addresses_in(self, cells: [Text]) -> List<Text> {
 
 // Returns none if the row has no address.
 fn Header.read_device(self, cells: [Text]) -> Device? {
-  if @is_shifted(cells) {
+  if @has_wrong_width(cells) {
     fail Problem {
       text: "it has {cells.size.with_noun("cell", "cells")}, and the header has {@width}",
     }
