@@ -27,7 +27,6 @@ pub type Decks {
   filled: Set<Text> = Set(),                // the decks whose files aren't blank
   pub readonly cut: Set<Text> = Set(),      // the decks whose files may be cut short
   pub readonly listing: Listing = Listing {},
-  pub lost: Details = Map(),  // what old copies may have lost, by the name that the table has
 }
 
 pub fn Decks.parse(files: Files, agreed: [Device] = []) -> Decks {
@@ -107,14 +106,17 @@ pub fn Decks.aliases(self, line: Entry) -> List<Text> {
   hosts.words(@line_at(line.place))[2..].map(word => word.utf8_lossy().lower_ascii())
 }
 
-// Returns the deck of the removed line that's used again if this name comes back.
-pub fn Decks.removed_from(self, name: Str) -> Text? { @removed_line(name, none)?.device.deck }
+// Returns the deck of the removed line that's used again if this name comes back. Here and below,
+// `remembered` is the aliases and the comment of a line of the device's that went missing.
+pub fn Decks.removed_from(self, name: Str, remembered: [u8]) -> Text? {
+  @removed_line(name, none, remembered)?.device.deck
+}
 
 pub fn Decks.details(self, line: Entry) -> [u8] { hosts.details_of(@line_at(line.place)) }
 
 // Returns the aliases and the comment that a device gets if it's added.
-pub fn Decks.details_if_added(self, name: Str, former_name: Text?) -> List<u8> {
-  removed = @removed_line(name, former_name) else return @lost.get(name) else []
+pub fn Decks.details_if_added(self, name: Str, former_name: Text?, remembered: [u8]) -> List<u8> {
+  removed = @removed_line(name, former_name, remembered) else return remembered
   hosts.details_of(@former_line(removed))
 }
 
@@ -150,16 +152,24 @@ pub fn Decks.path_of(self, deck: Str) -> Text {
 
 // Returns every deck file after these edits. A line that changes deck takes its aliases and its
 // comment along. A removed line becomes a comment, and is used again if its name comes back.
-pub fn Decks.edited(self, edits: [Edit], former: FormerNames = Map()) -> Files {
+// Otherwise an added device gets the details that are `remembered` under its name.
+pub fn Decks.edited(
+  self,
+  edits: [Edit],
+  former: FormerNames = Map(),
+  remembered: Details = Map(),
+) -> Files {
   var draft = Draft { files: @files }
   for step in edits {
     match step {
-      :add(added) => if @removed_line(added.name, former.get(added.name)) is some(entry) {
-        line = hosts.changed(@former_line(entry), entry.device, added)
-        draft.put(entry.place, @path_of(added.deck), line)
-      } else {
-        line = concat([hosts.new_line(added), @lost.get(added.name) else []])
-        draft.append(@path_of(added.deck), line)
+      :add(added) => {
+        details: [u8] = remembered.get(added.name) else []
+        if @removed_line(added.name, former.get(added.name), details) is some(entry) {
+          line = hosts.changed(@former_line(entry), entry.device, added)
+          draft.put(entry.place, @path_of(added.deck), line)
+        } else {
+          draft.append(@path_of(added.deck), concat([hosts.new_line(added), details]))
+        }
       }
       :change(entry, now) => {
         line = hosts.changed(@line_at(entry.place), entry.device, now)
@@ -180,10 +190,9 @@ pub fn Decks.edited(self, edits: [Edit], former: FormerNames = Map()) -> Files {
 }
 
 // The old copy that lost a line may have brought back an older one, without all of its details.
-fn Decks.removed_line(self, name: Str, former_name: Text?) -> Entry? {
+fn Decks.removed_line(self, name: Str, former_name: Text?, remembered: [u8]) -> Entry? {
   removed = try (try (@removed.get(name) else @removed.get(try former_name))).last()
-  lost = @lost.get(name) else return removed
-  kept = hosts.kept_details(lost, hosts.details_of(@former_line(removed)))
+  kept = hosts.kept_details(remembered, hosts.details_of(@former_line(removed)))
   if kept.has(false) { none } else { removed }
 }
 

@@ -3,15 +3,25 @@ part of survey
 
 // This goes by the deck files as the other decisions leave them. It's still part of the same plan,
 // so that each file gets one update.
-fn fill_in(take decisions: List<Decision>, sheet: Equipment, network: Decks) -> List<Decision> {
+fn fill_in(
+  take decisions: List<Decision>,
+  sheet: Equipment,
+  network: Decks,
+  memory: Memory,
+) -> List<Decision> {
   if not decisions.any(each => each.wants_address()) { return decisions }
 
   // Their lines are added last. New devices are already in row order.
   decisions.sort_by(each => each.wants_address())
-  fill_in_order(decisions, sheet, network)
+  fill_in_order(decisions, sheet, network, memory)
 }
 
-fn fill_in_order(decisions: [Decision], sheet: Equipment, network: Decks) -> List<Decision> {
+fn fill_in_order(
+  decisions: [Decision],
+  sheet: Equipment,
+  network: Decks,
+  memory: Memory,
+) -> List<Decision> {
   claim if succeeds { result.size == decisions.size }
 
   // Only a new row with no line is filled in, with an address that's on no other row or line, even
@@ -35,7 +45,7 @@ fn fill_in_order(decisions: [Decision], sheet: Equipment, network: Decks) -> Lis
         or (is_filled_in(decisions[i], so_far[i]) and has_free_address(so_far, i, garbled))
     }
 
-    var highest = Decks.parse(plan.deck_files_after(so_far, network)).highest_addresses()
+    var highest = Decks.parse(plan.deck_files_after(so_far, network, memory)).highest_addresses()
     highest.retain((deck, _) => not network.cut.has(deck))
     filled = give_addresses(so_far, highest, garbled)
     if filled == so_far or not filled.any(each => each.wants_address()) { return filled }

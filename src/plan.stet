@@ -16,7 +16,8 @@ pub data Plan {
 pub fn Plan.of(found: Survey, files: Files) -> Plan {
   (table_edits, deck_edits) = edits_for(found.decisions)
   former = former_names(found.decisions)
-  var writes = found.decks.edited(deck_edits, former)
+  var writes =
+    found.decks.edited(deck_edits, former, details_to_restore(found.decisions, found.memory))
   if not table_edits.is_empty() {
     writes[equipment.file_name] = found.equipment.edited(table_edits, former)
   }
@@ -51,11 +52,15 @@ fn details_at_risk(found: Survey, former: FormerNames, ledger: Ledger) -> Detail
       if lines is [entry] {
         found.decks.details(entry)
       } else {
-        found.decks.details_if_added(line.name, former.get(line.name))
+        found.decks.details_if_added(
+          line.name,
+          former.get(line.name),
+          found.memory.details_of(each.pair),
+        )
       }
     } else {
       if each.after.agreed is none and each.after.in_table is none { continue }
-      found.memory.details.get(each.pair.name) else continue
+      found.memory.details_of(each.pair)
     }
 
     if not details.is_empty() { at_risk[name] = details }
@@ -65,8 +70,24 @@ fn details_at_risk(found: Survey, former: FormerNames, ledger: Ledger) -> Detail
 }
 
 // Returns every deck file as it would be after these decisions.
-pub fn deck_files_after(decisions: [Decision], network: Decks) -> Files {
-  network.edited(edits_for(decisions).1, former_names(decisions))
+pub fn deck_files_after(decisions: [Decision], network: Decks, memory: Memory) -> Files {
+  network.edited(
+    edits_for(decisions).1,
+    former_names(decisions),
+    details_to_restore(decisions, memory),
+  )
+}
+
+// Returns what's remembered of each device that gets a line, by the name that the line will have.
+fn details_to_restore(decisions: [Decision], memory: Memory) -> Details {
+  var restored = Details()
+  for each in decisions {
+    if each.pair.lines.is_empty() and each.after.in_decks is some(line) {
+      restored[line.name] = memory.details.get(each.pair.name) else continue
+    }
+  }
+
+  restored
 }
 
 // A settlement can add a device to the side that removed it, after the other side has renamed it.

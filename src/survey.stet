@@ -73,11 +73,10 @@ pub fn Survey.of(memory: Memory, files: Files, times: Times = Map()) -> Survey {
   table_bytes = files.get(equipment.file_name)
     else fail Unreadable { file: equipment.file_name, problem: "it's missing" }
   sheet = Equipment.parse(table_bytes, memory.agreed, memory.traces.renamed_rows(memory.agreed))
-  var network = Decks.parse(files, memory.agreed)
+  network = Decks.parse(files, memory.agreed)
 
   (pairs, ledger) = pair_and_judge(memory, files, times, sheet, network)
-  network.lost = memory.lost_details(pairs)
-  decisions = fill_in(decide(pairs, sheet, network, memory), sheet, network)
+  decisions = fill_in(decide(pairs, sheet, network, memory), sheet, network, memory)
   next = memory.after(decisions, Set.of(sheet.spares.keys()), network, ledger)
   Survey { equipment: sheet, decks: network, decisions, memory: next }
 }
@@ -147,16 +146,8 @@ fn Memory.pair_up(
   pairs
 }
 
-// Returns the remembered details of the devices that have a row and no line, by the row's name.
-fn Memory.lost_details(self, pairs: [Pair]) -> Details {
-  var lost = Details()
-  for pair in pairs {
-    ([row], []) = (pair.rows[..], pair.lines[..]) else continue
-    if @details.get(pair.name) is some(details) { lost[row.device.name] = details }
-  }
-
-  lost
-}
+// Returns the aliases and the comment that are remembered of this device's line, if any are.
+pub fn Memory.details_of(self, pair: Pair) -> [u8] { @details.get(pair.name) else [] }
 
 // Whether an agreed name is missing from this file's side, as it would be from half a save.
 pub fn Survey.lacks_a_name(self, path: Str) -> Bool {
@@ -316,7 +307,8 @@ fn decide(pairs: [Pair], sheet: Equipment, network: Decks, memory: Memory) -> Li
   claim every each in result {
     if each.after.in_decks is some(line) and network.cut.has(line.deck) {
       each.pair.versions().in_decks?.deck == line.deck
-        or (each.pair.lines.is_empty() and network.removed_from(line.name) == line.deck)
+        or (each.pair.lines.is_empty()
+          and network.removed_from(line.name, memory.details_of(each.pair)) == line.deck)
     }
   }
 
@@ -357,8 +349,9 @@ fn decide(pairs: [Pair], sheet: Equipment, network: Decks, memory: Memory) -> Li
   }
 
   doubts = Doubts.of(sheet, network, pairs, memory)
-  holds =
-    pairs.map(pair => doubts.hold(pair) else name_hold(pair) else cut_hold(pair, sheet, network))
+  holds = pairs.map(
+    pair => doubts.hold(pair) else name_hold(pair) else cut_hold(pair, sheet, network, memory)
+  )
   merge_around(pairs, holds, doubts.flawed_addresses)
 }
 
@@ -366,21 +359,32 @@ fn name_hold(pair: Pair) -> Hold? {
   if pair.taken_names.is_empty() { none } else { :name_taken }
 }
 
-fn cut_hold(pair: Pair, sheet: Equipment, network: Decks) -> Hold? {
+fn cut_hold(pair: Pair, sheet: Equipment, network: Decks, memory: Memory) -> Hold? {
   if not sheet.is_cut and network.cut.is_empty() { return none }
-  versions = pair.versions()
-  if adds_after_cut(versions, versions.merged(), sheet, network) { :after_cut } else { none }
+  if adds_after_cut(pair, pair.versions().merged(), sheet, network, memory) {
+    :after_cut
+  } else {
+    none
+  }
 }
 
 // A spare row, and a removed line on the same deck, are used again where they are.
-fn adds_after_cut(before: Versions, after: Versions, sheet: Equipment, network: Decks) -> Bool {
+fn adds_after_cut(
+  pair: Pair,
+  after: Versions,
+  sheet: Equipment,
+  network: Decks,
+  memory: Memory,
+) -> Bool {
   adds_row = after.in_table is some(row)
     and sheet.is_cut
-    and before.in_table is none
+    and pair.rows.is_empty()
     and not sheet.spares.has(row.name)
   adds_line = after.in_decks is some(line)
     and network.cut.has(line.deck)
-    and (before.in_decks?.deck else network.removed_from(line.name)) != line.deck
+    and (pair.lines.first()?.device.deck
+        else network.removed_from(line.name, memory.details_of(pair)))
+      != line.deck
   adds_row or adds_line
 }
 

@@ -134,7 +134,7 @@ spec fn is_true_of(
         or (is_missed(was, pair.lines, pair.rows) and not has_clear_lines(pairs, network)))
     :lost_file(deck) => is_lost(deck, pairs, network, memory)
       and (pair.agreed?.deck == deck or pair.versions().merged().in_decks?.deck == deck)
-    :after_cut => adds_after_cut(pair.versions(), pair.versions().merged(), sheet, network)
+    :after_cut => adds_after_cut(pair, pair.versions().merged(), sheet, network, memory)
     :other_deck(spare) => pair.agreed is none
       and pair.rows.is_empty()
       and sheet.spares.get(pair.name) is some(spares)
