@@ -3,13 +3,12 @@
 // An update is all that a pass writes to one file that already existed. It's seen once a save of
 // that file keeps any of its changes, or any of a later update's. Until then, an edit to what it
 // changed is a clash.
-import codec
 import json { Json }
-import sha256
 import system
 import ./decks { Decks, Details }
 import ./device { Device, Field }
 import ./equipment { Equipment }
+import ./hashing { digest }
 import ./hosts
 import ./listing { Entry, Files, Place, Times }
 import ./merge { Side }
@@ -27,6 +26,8 @@ pub Ledger is Json
 // leaves the bytes as they were.
 pub data Unseen { updates: List<List<Change>>, digest: Text, modified: system.FileTime? = none }
 
+fn Unseen.changes(self) -> List<Change> { @updates.flat_map(update => update) }
+
 // What an update did to one device. `name` is its pair's, and follows later renames. A line that
 // moves is a change to both files.
 pub data Change { name: Text, was: Device?, now: Device? }
@@ -41,8 +42,6 @@ pub data Clash {
 }
 
 fn Change.alters(self, field: Field) -> Bool { @was?.get(field) != @now?.get(field) }
-
-fn digest(bytes: [u8]) -> Text { codec.hex(sha256.sha256(bytes)) }
 
 // Notes that a pass replaces the file at `path` with `bytes`.
 pub fn Ledger.record(edit self, path: Str, bytes: [u8], take update: List<Change>) {
@@ -196,7 +195,7 @@ fn Ledger.arrivals(self) -> Set<(Text, Text)> {
   var lines = Set<(Text, Text)>()
   for path, unseen in @unseen {
     deck = decks.deck_of(path) else continue
-    for change in unseen.updates.flat_map(update => update) {
+    for change in unseen.changes() {
       if change.now?.deck != deck {
         _ = lines.swap_remove((deck, change.name))
       } else if change.was?.deck != deck {
@@ -242,30 +241,19 @@ pub fn Ledger.find_clashes(
   network: Decks,
 ) {
   index = Index.of(pairs)
-  var undone = Set<(Text, Text)>()  // by path and name
   for key, unseen in @unseen {
     file = File.of(key, files, sheet, network)
-    for name, changes in unseen.updates.flat_map(update => update).group_by(change => change.name) {
+    for name, changes in unseen.changes().group_by(change => change.name) {
       for field in file.undone_fields(changes, index.pair(name)) {
         @clashes.get_or_insert(name, Clash { file: file.path }).fields.push_unique(field)
-        undone.add((file.path, name))
       }
     }
   }
 
   @compare_sides(index, sheet, network)
-
-  // Once the other side has given way to an old copy, what that undid needs no more guarding.
+  ended = @clashes.filter((_, clash) => clash.fields.is_empty())
   for key, edit unseen in @unseen {
-    file = File.of(key, files, sheet, network)
-    for edit update in unseen.updates {
-      update.retain(change => {
-        clash = @clashes.get(change.name) else return true
-        is_settled = clash.fields.is_empty()
-          and (clash.file == file.path or undone.has((file.path, change.name)))
-        not is_settled or file.keeps(change, index.pair(change.name))
-      })
-    }
+    unseen.stop_guarding(ended, File.of(key, files, sheet, network), index)
   }
 
   @drop_empty()
@@ -281,29 +269,33 @@ pub fn Ledger.end_clashes(
   network: Decks,
 ) {
   index = Index.of(settled)
+  ended = @clashes.filter((name, _) => index.positions.has(name))
   for key, edit unseen in @unseen {
     file = File.of(key, files, sheet, network)
-    if (file.deck is none) != (kept is :table) { continue }
+    if file.side() == kept { unseen.stop_guarding(ended, file, index) }
+  }
 
-    // What an old copy on the kept side undid needs no more guarding.
-    var undone = Set<Text>()
-    for name, changes in unseen.updates.flat_map(update => update).group_by(change => change.name) {
-      if not index.positions.has(name) { continue }
-      clash = @clashes.get(name) else continue
-      if clash.file == file.path or not file.undone_fields(changes, index.pair(name)).is_empty() {
-        undone.add(name)
-      }
-    }
+  @clashes.retain((name, _) => not ended.has(name))
+  @drop_empty()
+}
 
-    for edit update in unseen.updates {
-      update.retain(
-        change => not undone.has(change.name) or file.keeps(change, index.pair(change.name))
-      )
+// Once a clash has ended with this file as it is, the changes that it undid need no more guarding.
+// Otherwise they'd start the clash again.
+fn Unseen.stop_guarding(edit self, ended: Map<Text, Clash>, file: File, index: Index) {
+  if ended.is_empty() { return }
+  var undone = Set<Text>()
+  for name, changes in @changes().group_by(change => change.name) {
+    clash = ended.get(name) else continue
+    if clash.file == file.path or not file.undone_fields(changes, index.pair(name)).is_empty() {
+      undone.add(name)
     }
   }
 
-  @clashes.retain((name, _) => not index.positions.has(name))
-  @drop_empty()
+  for edit update in @updates {
+    update.retain(
+      change => not undone.has(change.name) or file.keeps(change, index.pair(change.name))
+    )
+  }
 }
 
 // Takes each field that the sides now agree on out of its clash.
@@ -371,6 +363,10 @@ fn File.of(key: Str, files: Files, sheet: Equipment, network: Decks) -> File {
   flaws = side.flaws.filter(flaw => flaw.place.file == path)
   garbled = Set.of(flaws.flat_map(flaw => flaw.words + flaw.addresses))
   File { path, deck, is_missing: not files.has(path), is_partial, garbled }
+}
+
+fn File.side(self) -> Side {
+  if @deck is none { :table } else { :decks }
 }
 
 fn File.is_for(self, listed: Device?) -> Bool {

@@ -3,17 +3,14 @@
 //
 // decks/a.hosts is kept as decks/.twoshapes-replaced/a.hosts/TIME-DIGEST, which says when it was
 // replaced and what we know it to hold.
-import codec
 import io
-import sha256
+import ./hashing { digest }
 import ./journal { Write }
 
 const folder_name = ".twoshapes-replaced"
 
 // Nothing says when another user's file has been closed, so this is how long it may stay open.
 const keep_time = 168h
-
-fn digest(bytes: [u8]) -> Text { codec.hex(sha256.sha256(bytes)) }
 
 // Keeps each file that `journal.finish_or_undo` left as a draft, unless it's known to be closed and
 // unchanged. A copy takes its place, so that call can still be made again after a crash.
