@@ -25,7 +25,7 @@ pub fn Survey.settled(self, wanted: [Bool], kept: Side, files: Files) -> (Survey
     if wanted[at] and refusals[at] is none { settled.push(each.pair) }
   }
 
-  ledger.end_clashes(settled, kept, files, @equipment, @decks)
+  disputes.end_clashes(edit ledger, settled, kept, files, @equipment, @decks)
   memory = @memory.after(decisions, Set.of(@equipment.spares.keys()), @decks, ledger)
   (Survey { equipment: @equipment, decks: @decks, decisions, memory }, refusals)
 }

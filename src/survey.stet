@@ -4,14 +4,17 @@ part filling, settling, survey_terms
 import json { Json }
 import ./decks { Decks, Details }
 import ./device { Device, Field }
+import ./disputes
 import ./duplicates
 import ./equipment { Equipment, Spare }
+import ./hints { Unloaded }
 import ./listing { Entry, Files, Flaw, Listing, Place, Times, Unreadable }
 import ./merge { Side, Versions }
-import ./old_copies { Ledger, Unloaded }
+import ./old_copies { Ledger }
 import ./pairing { Pair }
 import ./plan
 import ./renames { Lead, Renames }
+import ./saves
 import ./traces { Traces }
 
 // All that's remembered from one pass to the next.
@@ -97,16 +100,16 @@ fn pair_and_judge(
   strangers = sheet.listing.entries.filter(row => not agreed_names.has(row.device.name))
     + network.listing.entries.filter(line => not agreed_names.has(line.device.name))
 
-  leads = memory.ledger.all_leads(strangers)
+  leads = hints.all_leads(memory.ledger, strangers)
   var ledger = Ledger {}, pairs = List<Pair>(), is_paired = false
-  var unloaded = memory.ledger.unloaded(memory.agreed, memory.details, sheet, network)
+  var unloaded = hints.unloaded(memory.ledger, memory.agreed, memory.details, sheet, network)
 
   // A device can be renamed once its addition is seen, and that alters which changes a save keeps.
   for _ in 0..2 {
     ledger = memory.ledger
     pairs = memory.pair_up(sheet, network, leads, unloaded)
-    ledger.forget_seen(pairs, files, times, sheet, network)
-    left = ledger.unloaded(memory.agreed, memory.details, sheet, network)
+    saves.forget_seen(edit ledger, pairs, files, times, sheet, network)
+    left = hints.unloaded(ledger, memory.agreed, memory.details, sheet, network)
     is_paired = left == unloaded
     if is_paired { break }
     unloaded = left
@@ -115,12 +118,12 @@ fn pair_and_judge(
   // An old copy may have a device under a name that it has since lost. Such a name is free for
   // another device once its update is seen, or if it makes no clash, so each step may part a pair.
   if not leads.is_empty() or not is_paired {
-    pairs = memory.pair_up(sheet, network, ledger.all_leads(strangers), unloaded)
-    ledger.find_clashes(pairs, files, sheet, network)
-    pairs = memory.pair_up(sheet, network, ledger.clash_leads(strangers), unloaded)
+    pairs = memory.pair_up(sheet, network, hints.all_leads(ledger, strangers), unloaded)
+    disputes.find_clashes(edit ledger, pairs, files, sheet, network)
+    pairs = memory.pair_up(sheet, network, hints.clash_leads(ledger, strangers), unloaded)
   }
 
-  ledger.find_clashes(pairs, files, sheet, network)
+  disputes.find_clashes(edit ledger, pairs, files, sheet, network)
   for edit pair in pairs {
     if ledger.clashes.get(pair.name) is some(clash) { pair.disputed = clash.fields }
   }

@@ -2,8 +2,8 @@
 // addresses, so without this a later pass could guess differently, and take one device for another.
 import json { Json }
 import ./device { Device }
+import ./hints { Unloaded }
 import ./merge { Side }
-import ./old_copies { Unloaded }
 import ./survey { Decision }
 
 pub type Trace =
