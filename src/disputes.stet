@@ -77,9 +77,9 @@ fn stop_guarding(edit unseen: Unseen, ended: Map<Text, Clash>, file: File, index
 
 // Takes each field that the sides now agree on out of its clash.
 fn compare_sides(edit ledger: Ledger, index: Index, sheet: Equipment, network: Decks) {
-  has_doubts = not sheet.listing.flaws.is_empty()
-    or not network.listing.flaws.is_empty()
-    or index.pairs.any(pair => pair.rows.size > 1 or pair.lines.size > 1)
+  // Either side will do, since this only matters for a device that seems to be on neither.
+  has_doubts = pairing.is_doubtful(:table, sheet.listing, index.pairs)
+    or pairing.is_doubtful(:decks, network.listing, index.pairs)
   for name, edit clash in ledger.clashes {
     pair = index.pair(name)
 

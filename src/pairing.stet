@@ -1,7 +1,7 @@
 // Finds which rows and which lines are the same device.
 import ./device { Device, Field }
-import ./listing { Entry }
-import ./merge { Versions }
+import ./listing { Entry, Listing }
+import ./merge { Side, Versions }
 import ./renames { Renames }
 
 // One device's rows in the table and lines in the deck files. Either should have one at most.
@@ -25,6 +25,10 @@ pub fn Pair.versions(self) -> Versions {
 
 pub fn Pair.entries(self) -> List<Entry> { @rows + @lines }
 
+pub fn Pair.on(self, side: Side) -> [Entry] {
+  if side is :table { @rows } else { @lines }
+}
+
 // There's more than one while a rename hasn't gone across.
 pub fn Pair.names(self) -> List<Text> {
   claim every name: Text { result.has(name) == @is_called(name) }
@@ -38,6 +42,13 @@ pub spec fn Pair.is_called(self, name: Str) -> Bool {
   @name == name
     or (any row in @rows { row.device.name == name })
     or any line in @lines { line.device.name == name }
+}
+
+// Whether a device that seems to have gone from this side may still be there: on a garbled line, or
+// as the second row or line of another device. Those two needn't have one name, as an old copy or a
+// listed rename can leave a side with a device's old name and its new one.
+pub fn is_doubtful(side: Side, listed: Listing, pairs: [Pair]) -> Bool {
+  not listed.flaws.is_empty() or pairs.any(pair => pair.on(side).size > 1)
 }
 
 // Every entry and every agreed device is in exactly one of the pairs. Entries of the same name are

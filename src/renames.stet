@@ -85,6 +85,8 @@ fn View.of(side: Listing, traces: Map<Text, Trace>) -> View {
     addresses.get_or_insert(entry.device.name, []).push(entry.device.address)
   }
 
+  // This is `pairing.is_doubtful` as far as it can be known before there are pairs. It leaves out a
+  // device that's listed under two names, since the renames that are found here decide that.
   is_doubtful = not side.flaws.is_empty() or addresses.size < side.entries.size
   View { entries: side.entries, is_doubtful, addresses, traces }
 }

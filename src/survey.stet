@@ -499,8 +499,8 @@ fn Doubts.of(sheet: Equipment, network: Decks, pairs: [Pair], memory: Memory) ->
   Doubts {
     flawed_words: Set.of((rows.flaws + lines.flaws).flat_map(flaw => flaw.words)),
     flawed_addresses: (rows.flaws + lines.flaws).flat_map(flaw => flaw.addresses),
-    has_doubtful_rows: not rows.flaws.is_empty() or pairs.any(pair => pair.rows.size > 1),
-    has_doubtful_lines: not lines.flaws.is_empty() or pairs.any(pair => pair.lines.size > 1),
+    has_doubtful_rows: pairing.is_doubtful(:table, rows, pairs),
+    has_doubtful_lines: pairing.is_doubtful(:decks, lines, pairs),
     lost_decks: Set.of(left_decks.keys().filter(deck => not network.has_file(deck))),
     spares: sheet.spares,
     memory,
