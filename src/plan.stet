@@ -3,8 +3,9 @@ import ./decks { Decks, Details }
 import ./device { Device, Field }
 import ./equipment
 import ./listing { Edit, Entry, Files, FormerNames }
+import ./memory { Memory }
 import ./old_copies { Change, Ledger }
-import ./survey { Decision, Memory, Survey }
+import ./survey { Decision, Survey }
 
 pub data Plan {
   writes: Files,  // only the files that change

@@ -1,8 +1,9 @@
 // A ship whose files are in memory, for tests of the rules.
 import ./listing { Files }
+import ./memory { Memory }
 import ./plan { Plan }
 import ./review
-import ./survey { Memory, Survey }
+import ./survey { Survey }
 
 pub const sheet = "equipment.csv"
 pub const bridge = "decks/bridge.hosts"

@@ -6,10 +6,10 @@ import system
 import ./decks
 import ./journal { Write }
 import ./listing { Files, Unreadable }
+import ./memory { Memory }
 import ./plan { Plan }
 import ./record { Settlement }
 import ./replaced
-import ./survey { Memory }
 
 pub const folder_name = ".twoshapes"
 pub const rescued_folder = "rescued"

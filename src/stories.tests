@@ -3,12 +3,13 @@
 import random
 import ./last_list { LastList }
 import ./listing { Files }
+import ./memory { Memory }
 import ./merge { Side }
 import ./plan { Plan }
 import ./rehearsal { Ship, hold, sheet }
 import ./request { Request, Verdict }
 import ./review
-import ./survey { Memory, Survey }
+import ./survey { Survey }
 
 const names: List<Text> = ["radar", "gyro", "pump", "horn", "fan"]
 const decks: List<Text> = ["bridge", "hold", "mast"]
