@@ -1,15 +1,23 @@
 // What the unseen updates and their clashes say about which device a row or a line is.
-import ./decks { Decks, Details }
-import ./device { Device }
+import ./decks { Decks }
 import ./equipment { Equipment }
 import ./hosts
 import ./listing { Entry, Place }
+import ./memory { Memory }
 import ./old_copies { Change, Ledger }
-import ./renames { Lead }
+import ./traces { Trace, Traces }
+
+pub data Hints { leads: Leads = Map(), absences: Traces = Traces {} }
+
+// The pair that an entry belongs to, going by a name that its device used to have. Unless that
+// `is_sure`, a rename at the entry's address comes first, and a newcomer stays one.
+pub data Lead { name: Text, is_sure: Bool }
+
+pub type Leads = Map<Place, Lead>
 
 // Says which device each of these entries is, if it has a name that one in a clash goes by.
-pub fn clash_leads(ledger: Ledger, entries: [Entry]) -> Map<Place, Lead> {
-  var in_table = Map<Text, Text>(), in_decks = Map<Text, Text>(), leads = Map<Place, Lead>()
+pub fn clash_leads(ledger: Ledger, entries: [Entry]) -> Leads {
+  var in_table = Map<Text, Text>(), in_decks = Map<Text, Text>(), leads = Leads()
   for owner, clash in ledger.clashes {
     for name in clash.row_names { in_table[name] = owner }
     for name in clash.line_names { in_decks[name] = owner }
@@ -26,7 +34,7 @@ pub fn clash_leads(ledger: Ledger, entries: [Entry]) -> Map<Place, Lead> {
 }
 
 // Does the same for names that an unseen update took out of the entry's file, too.
-pub fn all_leads(ledger: Ledger, entries: [Entry]) -> Map<Place, Lead> {
+pub fn all_leads(ledger: Ledger, entries: [Entry]) -> Leads {
   var leads = clash_leads(ledger, entries)
   if entries.is_empty() { return leads }
 
@@ -51,35 +59,38 @@ pub fn all_leads(ledger: Ledger, entries: [Entry]) -> Map<Place, Lead> {
   leads
 }
 
-// The agreed devices that each side's editor may never have had, so that it can't have renamed
-// them.
-pub data Unloaded { in_table: Set<Text> = Set(), in_decks: Set<Text> = Set() }
-
-// Those are the ones that an unseen update added. So is one that it moved, unless it had no details
-// or a line at its address has some. It only matters on a side that has lost a name.
-pub fn unloaded(
-  ledger: Ledger,
-  agreed: [Device],
-  details: Details,
-  sheet: Equipment,
-  network: Decks,
-) -> Unloaded {
-  var unloaded = Unloaded {}
-  if not sheet.listing.missing(agreed).is_empty() {
-    unloaded.in_table = added_to(ledger, path => path == equipment.file_name)
+// Marks as absent the agreed devices that a side's editor may never have had, so that it can't have
+// renamed them. That only matters on a side that has lost a name.
+pub fn absences(ledger: Ledger, memory: Memory, sheet: Equipment, network: Decks) -> Traces {
+  Traces {
+    in_table: as_absent(unloaded_rows(ledger, memory, sheet)),
+    in_decks: as_absent(unloaded_lines(ledger, memory, network)),
   }
+}
 
-  missing = Set.of(network.listing.missing(agreed).map(was => was.name))
-  if missing.is_empty() { return unloaded }
+fn as_absent(names: [Text]) -> Map<Text, Trace> { Map.of(names, name => (name, Trace.absent)) }
+
+// The table's editor may lack any row that an unseen update added.
+fn unloaded_rows(ledger: Ledger, memory: Memory, sheet: Equipment) -> List<Text> {
+  if sheet.listing.missing(memory.agreed).is_empty() { return [] }
+  added_to(ledger, path => path == equipment.file_name).keys()
+}
+
+// So may a deck's, and a line that one moved there too, unless that had no details or a line at its
+// address has some of them.
+fn unloaded_lines(ledger: Ledger, memory: Memory, network: Decks) -> List<Text> {
+  missing = Set.of(network.listing.missing(memory.agreed).map(was => was.name))
+  if missing.is_empty() { return [] }
   (added, arrived) = (added_to(ledger, path => path != equipment.file_name), arrivals(ledger))
   lines = network.listing.entries.group_by(line => line.device.address)
-  for was in agreed {
+  var unloaded = List<Text>()
+  for was in memory.agreed {
     if not arrived.has((was.deck, was.name)) { continue }
     is_replaced = missing.has(was.name)
-      and details.get(was.name) is some(own)
+      and memory.details.get(was.name) is some(own)
       and lines.get(was.address) is some(others)
       and not others.any(line => hosts.kept_details(own, network.details(line)).has(true))
-    if added.has(was.name) or is_replaced { unloaded.in_decks.add(was.name) }
+    if added.has(was.name) or is_replaced { unloaded.push(was.name) }
   }
 
   unloaded

@@ -2,12 +2,10 @@
 import ./decks { Decks }
 import ./device { Device }
 import ./equipment { Equipment }
-import ./listing { Entry, Listing, Place }
-import ./traces { Trace, Traces }
-
-// The pair that an entry belongs to, going by a name that its device used to have. Unless that
-// `is_sure`, a rename at the entry's address comes first, and a newcomer stays one.
-pub data Lead { name: Text, is_sure: Bool }
+import ./hints { Hints, Leads }
+import ./listing { Entry, Listing }
+import ./memory { Memory }
+import ./traces { Trace }
 
 // The name of a renamed device's pair, by its new one.
 type Owners = Map<Text, Text>
@@ -19,19 +17,12 @@ pub data Renames {
   passed_on: Set<Text>,  // the agreed names that only other devices have now
 }
 
-// `newcomers` are the names of devices that an earlier pass saw, but couldn't add to both sides.
-pub fn Renames.find(
-  agreed: [Device],
-  newcomers: [Text],
-  traced: Traces,
-  leads: Map<Place, Lead>,
-  sheet: Equipment,
-  network: Decks,
-) -> Renames {
-  by_name = Map.of(agreed, was => (was.name, was))
+pub fn Renames.find(memory: Memory, given: Hints, sheet: Equipment, network: Decks) -> Renames {
+  by_name = Map.of(memory.agreed, was => (was.name, was))
+  traced = memory.traces.plus(given.absences)
   var rows = View.of(sheet.listing, traced.in_table)
   var lines = View.of(network.listing, traced.in_decks)
-  known = Set.of(by_name.keys() + newcomers)
+  known = Set.of(by_name.keys() + memory.newcomers)
   rows.guess_renames(by_name, known)
   lines.guess_renames(by_name, known)
 
@@ -40,8 +31,8 @@ pub fn Renames.find(
   lines.owners.retain((now, _) => not sheet.spares.has(now))
   rows.follow_traces(by_name, lines)
   lines.follow_traces(by_name, rows)
-  rows.follow_leads(leads, known)
-  lines.follow_leads(leads, known)
+  rows.follow_leads(given.leads, known)
+  lines.follow_leads(given.leads, known)
 
   // Two agreed devices can't have one name, so what's left of the one that had it is a new device.
   // The name is only taken for now if that one may still be on a garbled or repeated line.
@@ -161,7 +152,7 @@ fn View.follow_traces(edit self, agreed: Map<Text, Device>, other: View) {
   for name, owner in standing { @owners[name] = owner }
 }
 
-fn View.follow_leads(edit self, leads: Map<Place, Lead>, known: Set<Text>) {
+fn View.follow_leads(edit self, leads: Leads, known: Set<Text>) {
   for entry in @entries {
     lead = leads.get(entry.place) else continue
     name = entry.device.name

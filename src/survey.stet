@@ -6,15 +6,12 @@ import ./device { Device, Field }
 import ./disputes
 import ./duplicates
 import ./equipment { Equipment, Spare }
-import ./hints { Unloaded }
+import ./identity
 import ./listing { Entry, Files, Flaw, Listing, Place, Times, Unreadable }
 import ./memory { Memory }
 import ./merge { Side, Versions }
-import ./old_copies { Ledger }
 import ./pairing { Pair }
 import ./plan
-import ./renames { Lead, Renames }
-import ./saves
 
 // A reason to leave a device as it is on both sides.
 pub type Hold =
@@ -47,82 +44,10 @@ pub fn Survey.of(memory: Memory, files: Files, times: Times = Map()) -> Survey {
   sheet = Equipment.parse(table_bytes, memory.agreed, memory.traces.renamed_rows(memory.agreed))
   network = Decks.parse(files, memory.agreed)
 
-  (pairs, ledger) = pair_and_judge(memory, files, times, sheet, network)
+  (pairs, ledger) = identity.identify(memory, files, times, sheet, network)
   decisions = fill_in(decide(pairs, sheet, network, memory), sheet, network, memory)
   next = memory.after(decisions, Set.of(sheet.spares.keys()), network, ledger)
   Survey { equipment: sheet, decks: network, decisions, memory: next }
-}
-
-// Returns the pairs, each with the fields that an old copy has put in dispute.
-fn pair_and_judge(
-  memory: Memory,
-  files: Files,
-  times: Times,
-  sheet: Equipment,
-  network: Decks,
-) -> (List<Pair>, Ledger) {
-  if memory.ledger == Ledger {} {
-    return (pair_up(memory, sheet, network, Map(), Unloaded {}), Ledger {})
-  }
-
-  agreed_names = Set.of(memory.agreed.map(was => was.name))
-  strangers = sheet.listing.entries.filter(row => not agreed_names.has(row.device.name))
-    + network.listing.entries.filter(line => not agreed_names.has(line.device.name))
-
-  leads = hints.all_leads(memory.ledger, strangers)
-  var ledger = Ledger {}, pairs = List<Pair>(), is_paired = false
-  var unloaded = hints.unloaded(memory.ledger, memory.agreed, memory.details, sheet, network)
-
-  // A device can be renamed once its addition is seen, and that alters which changes a save keeps.
-  for _ in 0..2 {
-    ledger = memory.ledger
-    pairs = pair_up(memory, sheet, network, leads, unloaded)
-    saves.forget_seen(edit ledger, pairs, files, times, sheet, network)
-    left = hints.unloaded(ledger, memory.agreed, memory.details, sheet, network)
-    is_paired = left == unloaded
-    if is_paired { break }
-    unloaded = left
-  }
-
-  // An old copy may have a device under a name that it has since lost. Such a name is free for
-  // another device once its update is seen, or if it makes no clash, so each step may part a pair.
-  if not leads.is_empty() or not is_paired {
-    pairs = pair_up(memory, sheet, network, hints.all_leads(ledger, strangers), unloaded)
-    disputes.find_clashes(edit ledger, pairs, files, sheet, network)
-    pairs = pair_up(memory, sheet, network, hints.clash_leads(ledger, strangers), unloaded)
-  }
-
-  disputes.find_clashes(edit ledger, pairs, files, sheet, network)
-  for edit pair in pairs {
-    if ledger.clashes.get(pair.name) is some(clash) { pair.disputed = clash.fields }
-  }
-
-  (pairs, ledger)
-}
-
-fn pair_up(
-  memory: Memory,
-  sheet: Equipment,
-  network: Decks,
-  leads: Map<Place, Lead>,
-  unloaded: Unloaded,
-) -> List<Pair> {
-  renamed = Renames.find(
-    memory.agreed,
-    memory.newcomers,
-    memory.traces.without(unloaded),
-    leads,
-    sheet,
-    network,
-  )
-  agreed = memory.agreed.filter(was => not renamed.passed_on.has(was.name))
-  var pairs = pairing.pair_up(agreed, sheet.listing.entries, network.listing.entries, renamed)
-  if renamed.taken.is_empty() { return pairs }
-  for edit pair in pairs {
-    pair.taken_names = pair.names().filter(name => renamed.taken.has(name))
-  }
-
-  pairs
 }
 
 // Whether an agreed name is missing from this file's side, as it would be from half a save.

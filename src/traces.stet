@@ -2,12 +2,11 @@
 // addresses, so without this a later pass could guess differently, and take one device for another.
 import json { Json }
 import ./device { Device }
-import ./hints { Unloaded }
 import ./merge { Side }
 import ./survey { Decision }
 
 pub type Trace =
-  | absent  // This side lacks the device.
+  | absent  // This side lacks the device, so no new name here is a rename of it.
   | readdressed  // The other side lacks it, and here it has left its agreed address.
   | renamed(name: Text)  // It has another name here, at its agreed address.
   | waiting(name: Text, address: Text)  // It was renamed here, to a name that was taken.
@@ -24,10 +23,10 @@ pub fn Traces.renamed_rows(self, agreed: [Device]) -> List<Device> {
   })
 }
 
-// Counts each of these devices as absent from its side, unless more is known of it there.
-pub fn Traces.without(take self, unloaded: Unloaded) -> Traces {
-  for name in unloaded.in_table { _ = @in_table.get_or_insert(name, :absent) }
-  for name in unloaded.in_decks { _ = @in_decks.get_or_insert(name, :absent) }
+// Adds each of `more` whose device has no trace on that side yet.
+pub fn Traces.plus(take self, more: Traces) -> Traces {
+  for name, left in more.in_table { _ = @in_table.get_or_insert(name, left) }
+  for name, left in more.in_decks { _ = @in_decks.get_or_insert(name, left) }
   self
 }
 
