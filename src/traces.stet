@@ -59,36 +59,64 @@ fn still_true(traces: Map<Text, Trace>, decisions: [Decision], side: Side) -> Ma
   })
 }
 
-// An agreed device's trace begins with a clash or a taken name, and outlasts any other hold.
+// An agreed device's trace begins with a clash or a taken name, and outlasts any other hold. `self`
+// has the earlier ones.
 fn Traces.trace_of(self, each: Decision, side: Side) -> Trace? {
-  was = each.after.agreed else {
-    is_new_there = each.after.on(side) is none and each.after.on(side.other()) is not none
-    return if is_new_there { :absent } else { none }
-  }
+  match (each.after.agreed, each.after.on(side)) {
+    // A new device that waits on the other side.
+    (none, none) => if each.after.on(side.other()) is none { none } else { :absent }
+    (none, some(_)) => none
+    (some(_), none) => @removal(each, side)
+    (some(_), some(_)) if each.pair.on(side).size > 1 => @while_repeated(each, side)
 
-  earlier = (if side is :table { @in_table } else { @in_decks }).get(each.pair.name)
-  entries = if side is :table { each.pair.rows } else { each.pair.lines }
-  if entries.size > 1 {
-    return if earlier is some(:absent) { none } else { earlier }
+    // A waiting rename comes first, as it's the only one that's followed to a new address.
+    (some(was), some(now)) => @waiting_rename(each, side, was, now)
+      else if now.address == was.address {
+        @listed_rename(each, side, was, now)
+      } else {
+        @left_address(each, side)
+      }
   }
+}
 
-  now = each.after.on(side) else {
-    if hides_clash(each) and earlier is not none { return earlier }
-    return if has_clash(each) { :absent } else { none }
+fn Traces.earlier(self, each: Decision, side: Side) -> Trace? {
+  (if side is :table { @in_table } else { @in_decks }).get(each.pair.name)
+}
+
+// Once a removal has been listed, a new name at that address is a new device. A hold that takes the
+// clash off the list for a while changes nothing.
+fn Traces.removal(self, each: Decision, side: Side) -> Trace? {
+  if hides_clash(each) and @earlier(each, side) is some(left) { return left }
+  if has_clash(each) { :absent } else { none }
+}
+
+// The side that still has such a device can't rename it at an address that it has left, either.
+fn Traces.left_address(self, each: Decision, side: Side) -> Trace? {
+  is_removed = each.after.on(side.other()) is none and @removal(each, side.other()) == :absent
+  if is_removed { :readdressed } else { none }
+}
+
+// Several rows or lines say nothing new of a device, except that it isn't absent.
+fn Traces.while_repeated(self, each: Decision, side: Side) -> Trace? {
+  left = try @earlier(each, side)
+  if left is :absent { none } else { left }
+}
+
+// A rename to a taken name is still one when that name is freed.
+fn Traces.waiting_rename(self, each: Decision, side: Side, was: Device, now: Device) -> Trace? {
+  is_waiting = each.pair.taken_names.has(now.name) or @earlier(each, side) is some(:waiting(_, _))
+  if now.name == was.name or not is_waiting { return none }
+  :waiting(now.name, if now.is_auto() { was.address } else { now.address })
+}
+
+// A rename that a clash has shown is still one when a device is added beside it.
+fn Traces.listed_rename(self, each: Decision, side: Side, was: Device, now: Device) -> Trace? {
+  if now.name == was.name { return none }
+  if has_clash(each) or @earlier(each, side) is some(:renamed(_)) {
+    :renamed(now.name)
+  } else {
+    none
   }
-
-  is_waiting = each.pair.taken_names.has(now.name) or earlier is some(:waiting(_, _))
-  if now.name != was.name and is_waiting {
-    return :waiting(now.name, if now.is_auto() { was.address } else { now.address })
-  }
-
-  if now.address != was.address {
-    is_removed = each.after.on(side.other()) is none and @trace_of(each, side.other()) == :absent
-    return if is_removed { :readdressed } else { none }
-  }
-
-  is_listed = has_clash(each) or earlier is some(:renamed(_))
-  if now.name != was.name and is_listed { :renamed(now.name) } else { none }
 }
 
 // Whether the review list will show a clash over this agreed device.
