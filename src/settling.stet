@@ -157,7 +157,9 @@ fn needs_mending(clash: Decision, kept: Side, found: Survey, doubts: Doubts) -> 
   if clash.hold is some(:repeated_name | :mistyped | :lost_file(_)) { return true }
   if not clash.pair.taken_names.is_empty() { return true }
   (before, goal) = (clash.pair.versions(), goal_of(clash, kept))
-  if adds_after_cut(clash.pair, goal, found.equipment, found.decks, found.memory) { return true }
+  if holds.adds_after_cut(clash.pair, goal, found.equipment, found.decks, found.memory) {
+    return true
+  }
 
   // An addressless row's deck can be any text.
   if goal.in_decks is some(line)

@@ -6,24 +6,13 @@ import ./device { Device, Field }
 import ./disputes
 import ./duplicates
 import ./equipment { Equipment, Spare }
+import ./holds { Doubts, Hold }
 import ./identity
 import ./listing { Entry, Files, Flaw, Listing, Place, Times, Unreadable }
 import ./memory { Memory }
 import ./merge { Side, Versions }
 import ./pairing { Pair }
 import ./plan
-
-// A reason to leave a device as it is on both sides.
-pub type Hold =
-  | repeated_name
-  | name_taken  // One side has its name for it, and the other for another device.
-  | mistyped  // A flawed line has its name.
-  | maybe_listed  // Its name has left a side, but a flawed or repeated line there may be for it.
-  | lost_file(deck: Text)  // It was in a file that's now missing or empty, or it's going there.
-  | after_cut  // It would be added to a file that may be cut short, which would end its last line.
-  | other_deck(Spare)  // It's new in the deck files, and its spare row has been given another deck.
-  | several_spares(List<Spare>)  // It's new in the deck files, and could be any of these rows.
-  | unsent_removal(deck: Text)  // Its line is back, but it left the table while its file was lost.
 
 pub data Decision { pair: Pair, hold: Hold?, after: Versions }
 
@@ -139,43 +128,8 @@ fn decide(pairs: [Pair], sheet: Equipment, network: Decks, memory: Memory) -> Li
   }
 
   doubts = Doubts.of(sheet, network, pairs, memory)
-  holds = pairs.map(
-    pair => doubts.hold(pair) else name_hold(pair) else cut_hold(pair, sheet, network, memory)
-  )
-  merge_around(pairs, holds, doubts.flawed_addresses)
-}
-
-fn name_hold(pair: Pair) -> Hold? {
-  if pair.taken_names.is_empty() { none } else { :name_taken }
-}
-
-fn cut_hold(pair: Pair, sheet: Equipment, network: Decks, memory: Memory) -> Hold? {
-  if not sheet.is_cut and network.cut.is_empty() { return none }
-  if adds_after_cut(pair, pair.versions().merged(), sheet, network, memory) {
-    :after_cut
-  } else {
-    none
-  }
-}
-
-// A spare row, and a removed line on the same deck, are used again where they are.
-fn adds_after_cut(
-  pair: Pair,
-  after: Versions,
-  sheet: Equipment,
-  network: Decks,
-  memory: Memory,
-) -> Bool {
-  adds_row = after.in_table is some(row)
-    and sheet.is_cut
-    and pair.rows.is_empty()
-    and not sheet.spares.has(row.name)
-  adds_line = after.in_decks is some(line)
-    and network.cut.has(line.deck)
-    and (pair.lines.first()?.device.deck
-        else network.removed_from(line.name, memory.details_of(pair)))
-      != line.deck
-  adds_row or adds_line
+  held = pairs.map(pair => doubts.hold(pair, sheet, network, memory))
+  merge_around(pairs, held, doubts.flawed_addresses)
 }
 
 // Merges the devices that aren't held, and keeps them off the addresses of those that are.
@@ -250,87 +204,4 @@ fn addresses_of(pair: Pair) -> List<Text> {
   claim every address: Text { result.has(address) == is_listed_at(pair, address) }
 
   pair.rows.map(row => row.device.address) + pair.lines.map(line => line.device.address)
-}
-
-data Doubts {
-  flawed_words: Set<Text>,
-  flawed_addresses: List<Text>,
-  has_doubtful_rows: Bool,
-  has_doubtful_lines: Bool,
-  lost_decks: Set<Text>,
-  spares: Map<Text, List<Spare>>,
-  memory: Memory,
-}
-
-fn Doubts.of(sheet: Equipment, network: Decks, pairs: [Pair], memory: Memory) -> Doubts {
-  claim every word: Text {
-    result.flawed_words.has(word)
-      == (is_garbled_word(word, sheet.listing) or is_garbled_word(word, network.listing))
-  }
-
-  claim every address: Text {
-    result.flawed_addresses.has(address)
-      == (is_garbled(address, sheet.listing) or is_garbled(address, network.listing))
-  }
-
-  claim result.has_doubtful_rows == not has_clear_rows(pairs, sheet)
-  claim result.has_doubtful_lines == not has_clear_lines(pairs, network)
-  claim every deck: Text {
-    result.lost_decks.has(deck) == is_lost(deck, pairs, network, memory)
-  }
-
-  claim result.spares == sheet.spares and result.memory == memory
-
-  (rows, lines) = (sheet.listing, network.listing)
-  left_decks = Set.of(pairs.filter_map(pair => deck_left(pair)) + memory.lost_decks)
-  Doubts {
-    flawed_words: Set.of((rows.flaws + lines.flaws).flat_map(flaw => flaw.words)),
-    flawed_addresses: (rows.flaws + lines.flaws).flat_map(flaw => flaw.addresses),
-    has_doubtful_rows: pairing.is_doubtful(:table, rows, pairs),
-    has_doubtful_lines: pairing.is_doubtful(:decks, lines, pairs),
-    lost_decks: Set.of(left_decks.keys().filter(deck => not network.has_file(deck))),
-    spares: sheet.spares,
-    memory,
-  }
-}
-
-// Whether a device seems to have been removed from one side, or renamed on just that one. Either is
-// only inferred from its name's absence there.
-fn has_left(agreed: Device?, here: Device?, there: Device?) -> Bool {
-  was = agreed else return false
-  now = here else return true
-  now.name != was.name and there?.name == was.name
-}
-
-// Returns the deck that a device was on, if it has left the deck files.
-fn deck_left(pair: Pair) -> Text? {
-  Versions { agreed, in_table, in_decks, .. } = pair.versions()
-  if has_left(agreed, in_decks, in_table) { agreed?.deck } else { none }
-}
-
-fn Doubts.hold(self, pair: Pair) -> Hold? {
-  if pair.rows.size > 1 or pair.lines.size > 1 { return :repeated_name }
-  if pair.names().any(name => @flawed_words.has(name)) { return :mistyped }
-  if deck_left(pair) is some(deck) and @lost_decks.has(deck) and not pair.rows.is_empty() {
-    return :lost_file(deck)
-  }
-
-  // A new file in a lost one's place would look as if the other devices had been taken out of it.
-  if pair.versions().merged().in_decks is some(line) and @lost_decks.has(line.deck) {
-    return :lost_file(line.deck)
-  }
-
-  if pair.agreed is none {
-    ([], [line]) = (pair.rows[..], pair.lines[..]) else return none
-    if @memory.unsent_removals.get(pair.name) is some(deck) { return :unsent_removal(deck) }
-    spares = @spares.get(pair.name) else return none
-    [spare] = spares else return :several_spares(spares)
-    is_placed = spare.deck != "" and @memory.last_decks.get(pair.name) != spare.deck
-    return if is_placed and spare.deck != line.device.deck { :other_deck(spare) } else { none }
-  }
-
-  Versions { agreed, in_table, in_decks, .. } = pair.versions()
-  if @has_doubtful_rows and has_left(agreed, in_table, in_decks) { return :maybe_listed }
-  if @has_doubtful_lines and has_left(agreed, in_decks, in_table) { return :maybe_listed }
-  none
 }

@@ -17,7 +17,7 @@ spec fn has_all_but_address(before: Versions, after: Versions) -> Bool {
       and duplicates.differs_only_in_address(after.in_decks, before.merged().in_decks))
 }
 
-spec fn is_garbled(address: Str, side: Listing) -> Bool {
+pub spec fn is_garbled(address: Str, side: Listing) -> Bool {
   any flaw in side.flaws { flaw.addresses.has(address) }
 }
 
@@ -49,11 +49,11 @@ spec fn is_elsewhere(
     or is_anothers(address, decisions, own)
 }
 
-spec fn has_clear_rows(pairs: [Pair], sheet: Equipment) -> Bool {
+pub spec fn has_clear_rows(pairs: [Pair], sheet: Equipment) -> Bool {
   sheet.listing.flaws.is_empty() and every pair in pairs { pair.rows.size <= 1 }
 }
 
-spec fn has_clear_lines(pairs: [Pair], network: Decks) -> Bool {
+pub spec fn has_clear_lines(pairs: [Pair], network: Decks) -> Bool {
   network.listing.flaws.is_empty() and every pair in pairs { pair.lines.size <= 1 }
 }
 
@@ -92,7 +92,7 @@ spec fn adds_safely(pair: Pair, sheet: Equipment, memory: Memory) -> Bool {
   }
 }
 
-spec fn is_garbled_word(word: Str, side: Listing) -> Bool {
+pub spec fn is_garbled_word(word: Str, side: Listing) -> Bool {
   any flaw in side.flaws { flaw.words.has(word) }
 }
 
@@ -110,11 +110,32 @@ spec fn is_missed(was: Device, side: [Entry], other: [Entry]) -> Bool {
 
 // Whether the deck's file is missing or empty, although a device was in it, now or on an earlier
 // pass, whose name no other file had.
-spec fn is_lost(deck: Str, pairs: [Pair], network: Decks, memory: Memory) -> Bool {
+pub spec fn is_lost(deck: Str, pairs: [Pair], network: Decks, memory: Memory) -> Bool {
   not network.has_file(deck)
     and (memory.lost_decks.has(deck) or any pair in pairs {
       pair.agreed is some(was) and was.deck == deck and is_missed(was, pair.lines, pair.rows)
     })
+}
+
+// Whether `after` gives the device a row or a line in a cut file that has none for it to use.
+pub spec fn would_end_cut_line(
+  pair: Pair,
+  after: Versions,
+  sheet: Equipment,
+  network: Decks,
+  memory: Memory,
+) -> Bool {
+  (after.in_table is some(row)
+      and sheet.is_cut
+      and pair.rows.is_empty()
+      and not sheet.spares.has(row.name))
+    or (after.in_decks is some(line)
+      and network.cut.has(line.deck)
+      and if pair.lines.is_empty() {
+        network.removed_from(line.name, memory.details_of(pair)) != line.deck
+      } else {
+        pair.lines[0].device.deck != line.deck
+      })
 }
 
 spec fn is_true_of(
@@ -134,7 +155,7 @@ spec fn is_true_of(
         or (is_missed(was, pair.lines, pair.rows) and not has_clear_lines(pairs, network)))
     :lost_file(deck) => is_lost(deck, pairs, network, memory)
       and (pair.agreed?.deck == deck or pair.versions().merged().in_decks?.deck == deck)
-    :after_cut => adds_after_cut(pair, pair.versions().merged(), sheet, network, memory)
+    :after_cut => would_end_cut_line(pair, pair.versions().merged(), sheet, network, memory)
     :other_deck(spare) => pair.agreed is none
       and pair.rows.is_empty()
       and sheet.spares.get(pair.name) is some(spares)
