@@ -9,7 +9,8 @@ import ./survey { Decision, Survey }
 
 pub const file_name = "review.txt"
 
-pub data Item { headline: Text, details: List<Text>, advice: Text }
+// An item that `comes_last` stays at the end of the list, whatever is added to that.
+pub data Item { headline: Text, details: List<Text>, advice: Text, comes_last: Bool = false }
 
 // Lists what's left once the survey calls for no more edits.
 pub fn items(found: Survey) -> List<Item> {
@@ -18,83 +19,57 @@ pub fn items(found: Survey) -> List<Item> {
     if row.device.address == device.auto { result.has(no_address(row)) }
   }
 
-  var list = List<Item>(), waiting = List<Text>(), lost = Map<Text, List<Text>>()
-  var taken = entries_with_taken_names(found)
+  flaws = found.equipment.listing.flaws + found.decks.listing.flaws
+  unfilled = found.equipment.listing.entries.filter(row => row.device.is_auto())
+  var list = clashes_and_duplicate_names(found)
+  list.append(duplicate_addresses(found.decisions, flaws))
+  list.append(duplicate_aliases(found))
+  list.append(lost_files(found))
+  list.append(flaws.map(flaw => not_understood(flaw)))
+  if waiting_devices(found) is some(item) { list.push(item) }
+  list + unfilled.map(row => no_address(row))
+}
+
+// Adds an item after the others, except those that come last.
+pub fn add(edit list: List<Item>, take item: Item) {
+  at = list.find_where(each => each.comes_last) else list.size
+  list.insert(at, item)
+}
+
+// Each device's items stay together. A taken name is two devices', and is listed with the first.
+fn clashes_and_duplicate_names(found: Survey) -> List<Item> {
+  var list = List<Item>(), unlisted = entries_with_taken_names(found)
   for decision in found.decisions {
-    pair = decision.pair
-    versions = pair.versions()
-    is_pending = versions.in_table != versions.in_decks
-    called = pair.names().join(", renamed ")
     list.append(clashes(found, decision))
-    for name in pair.taken_names {
-      entries = taken.swap_remove(name) else continue
+    for name in decision.pair.taken_names {
+      entries = unlisted.swap_remove(name) else continue
       list.push(about(entries, "Duplicate name: {name}", "Give each device its own."))
     }
 
-    // After an old copy, only the device's other edits can be waiting.
-    is_in_doubt = decision.hold is some(:mistyped | :maybe_listed)
-    if is_in_doubt and old_copy(found, decision) is not none and versions.merged() == versions {
-      continue
-    }
-
-    match decision.hold {
-      none | some(:name_taken | :other_deck(_) | :unsent_removal(_)) => {}
-      some(:repeated_name) => list.push(
-        about(
-          pair.entries(),
-          "Duplicate name: {repeated_name(pair)}",
-          "Remove or rename all but one on each side.",
-        )
-      )
-      some(:several_spares(spares)) => list.push(
-        about_spares(
-          pair,
-          spares,
-          "Duplicate name: {pair.name}",
-          "Type the address in the row that's meant.",
-        )
-      )
-      some(:mistyped | :maybe_listed | :after_cut) => if is_pending
-          and pair.taken_names.is_empty() {
-        waiting.push(called)
-      }
-      some(:lost_file(deck)) => if is_pending { lost.get_or_insert(deck, []).push(called) }
-    }
+    if duplicate_name(decision) is some(item) { list.push(item) }
   }
 
-  flaws = found.equipment.listing.flaws + found.decks.listing.flaws
-  list.append(duplicate_addresses(found.decisions, flaws))
-  list.append(duplicate_aliases(found))
-  for deck, names in lost {
-    list.push(Item {
-      headline: "Missing or empty: {found.decks.path_of(deck)}",
-      details: names,
-      advice: "Put the file back. If it's meant to have no devices, save it with just a comment.",
-    })
-  }
+  list
+}
 
-  for flaw in flaws {
-    list.push(Item {
-      headline: "Not understood: {locate(flaw.place)}",
-      details: [flaw.problem],
-      advice: if flaw.is_cut {
-        "Put the whole file back, or end this line."
-      } else {
-        "Mend it, or start it with \"# \" to make it a comment."
-      },
-    })
+// Returns the item for a name that one side has more than once.
+fn duplicate_name(decision: Decision) -> Item? {
+  pair = decision.pair
+  match try decision.hold {
+    :repeated_name => about(
+      pair.entries(),
+      "Duplicate name: {repeated_name(pair)}",
+      "Remove or rename all but one on each side.",
+    )
+    :several_spares(spares) => about_spares(
+      pair,
+      spares,
+      "Duplicate name: {pair.name}",
+      "Type the address in the row that's meant.",
+    )
+    :name_taken | :mistyped | :maybe_listed | :lost_file(_) | :after_cut => none
+    :other_deck(_) | :unsent_removal(_) => none
   }
-
-  if not waiting.is_empty() {
-    list.push(Item {
-      headline: "Waiting: a mistyped or repeated line may be meant for these",
-      details: waiting,
-      advice: "They'll be updated once it's mended.",
-    })
-  }
-
-  unfilled = found.equipment.listing.entries.filter(row => row.device.is_auto())
-  list + unfilled.map(row => no_address(row))
 }
 
 // A listed rename's new name may be the one that's repeated. After an old copy, the device goes by
@@ -118,16 +93,69 @@ fn entries_with_taken_names(found: Survey) -> Map<Text, List<Entry>> {
     .group_by(entry => entry.device.name)
 }
 
-const no_address_prefix = "No address: "
+fn lost_files(found: Survey) -> List<Item> {
+  var by_deck = Map<Text, List<Text>>()
+  for decision in found.decisions {
+    if decision.hold is some(:lost_file(deck)) and has_difference(decision.pair) {
+      by_deck.get_or_insert(deck, []).push(all_names(decision.pair))
+    }
+  }
 
-fn no_address(row: Entry) -> Item {
-  about([row], "{no_address_prefix}{row.device.name}", "Type an address in this row.")
+  by_deck.map((deck, names) => Item {
+    headline: "Missing or empty: {found.decks.path_of(deck)}",
+    details: names,
+    advice: "Put the file back. If it's meant to have no devices, save it with just a comment.",
+  })
 }
 
-// Adds an item after the others, but before the rows that have no address.
-pub fn add(edit list: List<Item>, take item: Item) {
-  at = list.find_where(each => each.headline.starts_with(no_address_prefix)) else list.size
-  list.insert(at, item)
+fn not_understood(flaw: Flaw) -> Item {
+  Item {
+    headline: "Not understood: {locate(flaw.place)}",
+    details: [flaw.problem],
+    advice: if flaw.is_cut {
+      "Put the whole file back, or end this line."
+    } else {
+      "Mend it, or start it with \"# \" to make it a comment."
+    },
+  }
+}
+
+fn waiting_devices(found: Survey) -> Item? {
+  names = found.decisions.filter_map(each => if is_waiting(found, each) {
+    all_names(each.pair)
+  } else {
+    none
+  })
+
+  if names.is_empty() { return none }
+  Item {
+    headline: "Waiting: a mistyped or repeated line may be meant for these",
+    details: names,
+    advice: "They'll be updated once it's mended.",
+  }
+}
+
+// Whether mending a line would let something of this device's go across.
+fn is_waiting(found: Survey, decision: Decision) -> Bool {
+  pair = decision.pair
+  if decision.hold is not some(:mistyped | :maybe_listed | :after_cut) { return false }
+
+  // A taken name has an item of its own, and would still hold the device.
+  if not has_difference(pair) or not pair.taken_names.is_empty() { return false }
+
+  // After an old copy, only the device's other edits can be waiting.
+  old_copy(found, decision) is none or pair.versions().merged() != pair.versions()
+}
+
+fn has_difference(pair: Pair) -> Bool { pair.rows.first()?.device != pair.lines.first()?.device }
+
+fn all_names(pair: Pair) -> Text { pair.names().join(", renamed ") }
+
+fn no_address(row: Entry) -> Item {
+  Item {
+    ..about([row], "No address: {row.device.name}", "Type an address in this row."),
+    comes_last: true,
+  }
 }
 
 // Returns a device's items that begin with "Clash:".
