@@ -3,8 +3,6 @@ import ./rehearsal { Ship, bridge, hold, sheet }
 
 const mast = "decks/mast.hosts"
 
-fn Ship.is_in_order(self) -> Bool { @review() == "Nothing to review.\n" }
-
 fn Ship.headlines(self) -> List<Text> {
   @review().split_text("\n\n").list()[1..].map(item => copy item.cut('\n').0)
 }

@@ -25,8 +25,6 @@ fn Ship.expect_refusal(edit self, kept: Side, name: Str, refusal: Refusal) {
   expect @keep(kept, [name]) == [refusal] and self == before
 }
 
-fn Ship.is_in_order(self) -> Bool { @review() == "Nothing to review.\n" }
-
 fn Ship.with_address_clash() -> Ship {
   var ship = Ship.sample()
   ship.replace(sheet, "10.0.0.1", "10.0.0.8")

@@ -70,7 +70,7 @@ test "a cut at any byte changes nothing, and is listed until the whole file is b
 
     ship.files[path] = whole.files[path]
     ship.expect_no_change()
-    expect ship.review() == "Nothing to review.\n"
+    expect ship.is_in_order()
   }
 }
 
@@ -141,6 +141,6 @@ test "a missing ending is harmless if no name has gone from that file's side" {
   ship.write(hold, "10.0.0.2 gyro\n")
   ship.append(sheet, "horn,10.0.0.5,bridge,")
   ship.write(sheet, ship.text(sheet).trim_end())
-  expect ship.sync().size == 4 and ship.review() == "Nothing to review.\n"
+  expect ship.sync().size == 4 and ship.is_in_order()
   expect ship.text(bridge) == "10.0.0.9 radar\n10.0.0.5        horn\n"
 }

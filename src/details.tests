@@ -1,12 +1,7 @@
 // Random edits that never clash, so a plain list of devices says exactly what the files must hold.
 // Each device has its own cells, aliases and comment, which have to follow it wherever it goes.
 import random
-import ./last_list { LastList }
-import ./plan { Plan }
 import ./rehearsal { Ship, sheet }
-import ./request { Request }
-import ./review
-import ./survey { Survey }
 
 const decks: List<Text> = ["bridge", "hold", "mast"]
 const heading = "serial,name,address,note,deck\n# Checked in May, by the electrician\n"
@@ -157,16 +152,9 @@ test "a device that returns never takes the details of another that had its name
   is_in_doubt = not is_table and rows.size > 1
   expect ship.text(sheet).count(unit.address) == if is_in_doubt { 0 } else { 1 }
   expect ship.text(sheet).contains(unit.row()) != is_in_doubt
-  expect review.items(Survey.of(ship.memory, ship.files)).is_empty() != is_in_doubt
+  expect ship.items().is_empty() != is_in_doubt
   lines = decks.flat_map(deck => ship.text(path_of(deck)).lines().map(line => "{line}\n"))
   expect lines.filter(line => not line.starts_with("#")) == [unit.line()]
-}
-
-fn keep_table(edit ship: Ship) {
-  asked = Request { kept: :table, names: none, last_list: LastList.parse(ship.review()) }
-  (settled, _) = asked.decide(Survey.of(ship.memory, ship.files), ship.files, Moment.epoch())
-  _ = ship.carry_out(Plan.of(settled, ship.files))
-  ship.expect_no_change()
 }
 
 // The table changes a field of some devices, and takes a few off the network and back on.
@@ -202,7 +190,8 @@ test "keeping the table gives each device its details, whatever lines old copies
     if not stale.sync().is_empty() or stale.review().contains("Duplicate name") { continue }
     ship = stale
     if rng.below(2) == 0 { ship.see_updates() }
-    keep_table(edit ship)
+    _ = ship.settle(:table)
+    ship.expect_no_change()
     lines = decks.flat_map(deck => ship.text(path_of(deck)).lines().map(line => copy line))
     expect lines.filter(line => line[0] != '#').map(line => line.words().list().join(" ")).sorted()
       == units.map(unit => unit.line().words().list().join(" ")).sorted()

@@ -225,7 +225,7 @@ fn try_old_copy(edit rng: random.Rng) {
   }
 
   ship.expect_no_change()
-  expect ship.review() == "Nothing to review.\n"
+  expect ship.is_in_order()
 }
 
 test "no save undoes or replaces a change in an unseen update" (seed: u32) {

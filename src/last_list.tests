@@ -1,7 +1,4 @@
 import ./rehearsal { Ship, bridge, hold, sheet }
-import ./survey { Survey }
-
-fn items_of(ship: Ship) -> List<Item> { review.items(Survey.of(ship.memory, ship.files)) }
 
 // Returns a ship with one clash, and its list.
 fn listed_clash() -> (Ship, LastList) {
@@ -16,7 +13,7 @@ test "a clash is still the same in other rows and lines" {
   var (ship, list) = listed_clash()
   ship.replace(sheet, "maker\n", "maker\n{"# Note\n".repeat(10)}")
   ship.replace(bridge, "# Bridge\n", "")
-  expect list.shows(items_of(ship)[0])
+  expect list.shows(ship.items()[0])
 }
 
 test "a clash has changed if any of its values has" {
@@ -30,14 +27,14 @@ test "a clash has changed if any of its values has" {
 
   ship.replace(path, was, now)
   _ = ship.sync()
-  expect not list.shows(items_of(ship)[0])
+  expect not list.shows(ship.items()[0])
 }
 
 test "another kind of clash isn't the same one" {
   var (ship, list) = listed_clash()
   ship.memory.agreed = []
   expect not list.shows(
-    items_of(ship).first_where(item => item.headline.contains("radar")) else panic("it's listed")
+    ship.items().first_where(item => item.headline.contains("radar")) else panic("it's listed")
   )
 }
 
@@ -48,10 +45,10 @@ test "a clash is still the same once a name that both sides changed is agreed" {
   ship.append(bridge, "10.0.0.3 bilge")
   list = LastList.parse(ship.review())
   ship.expect_no_change()
-  [clash] = items_of(ship) else panic("there's one")
+  [clash] = ship.items() else panic("there's one")
   expect clash.headline.contains("bilge's") and list.shows(clash) and list.name_for(clash) == "pump"
 }
 
 test "any other text shows no clash" (bytes: List<u8>) {
-  expect not LastList.parse(concat(["Clash: ", bytes])).shows(items_of(listed_clash().0)[0])
+  expect not LastList.parse(concat(["Clash: ", bytes])).shows(listed_clash().0.items()[0])
 }

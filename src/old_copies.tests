@@ -59,7 +59,7 @@ test "a clash lasts until the sides are the same, while the device's other field
   ship.replace(hold, "10.0.0.7", "10.0.0.9")
   ship.expect_no_change()
   ship.replace(sheet, "10.0.0.9", "10.0.0.6")
-  expect ship.sync().size == 1 and ship.review() == "Nothing to review.\n"
+  expect ship.sync().size == 1 and ship.is_in_order()
 }
 
 test "an edit goes across once the other side has given way to an old copy" {
@@ -71,7 +71,7 @@ test "an edit goes across once the other side has given way to an old copy" {
   ship.replace(bridge, "10.0.0.4", "10.0.0.5")
   ship.expect_no_change()
   ship.replace(sheet, "10.0.0.5,bridge", each("10.0.0.6,bridge", "10.0.0.5,hold", ",bridge"))
-  expect ship.sync().size == 1 and ship.review() == "Nothing to review.\n"
+  expect ship.sync().size == 1 and ship.is_in_order()
 }
 
 test "a name that an update freed can go to another device" {
@@ -80,7 +80,7 @@ test "a name that an update freed can go to another device" {
   ship.replace(sheet, "radar,", row)
   _ = ship.sync()
   ship.replace(bridge, "gyro", line)
-  expect ship.sync().size == 1 and ship.review() == "Nothing to review.\n"
+  expect ship.sync().size == 1 and ship.is_in_order()
 }
 
 test "an old copy isn't taken for a new one because a name or an address has been passed on" {
@@ -107,7 +107,7 @@ test "a line that moves with its new address keeps the update, in one save or in
   if each(true, false) { ship.expect_no_change() }
   ship.append(hold, "10.0.0.9 gyro")
   expect ship.sync() == ["table: changed gyro: deck bridge -> hold"]
-  expect ship.review() == "Nothing to review.\n"
+  expect ship.is_in_order()
 }
 
 test "renaming a file still renames its deck, and doesn't let an old copy through" {
@@ -276,7 +276,7 @@ test "if that was a rename after all, the same one on the other side ends the cl
   var ship = Ship.with_two_at_one_address(path)
   ship.replace(other, "fan", "winch")
   ship.expect_no_change()
-  expect ship.review() == "Nothing to review.\n"
+  expect ship.is_in_order()
 }
 
 test "a save that keeps another change can rename an added device, and has seen its later updates" {
@@ -288,7 +288,7 @@ test "a save that keeps another change can rename an added device, and has seen 
   _ = ship.sync()
   ship.replace(hold, "fan", "winch")
   ship.replace(hold, "10.0.0.7", "10.0.0.8")
-  expect ship.sync().size == 2 and ship.review() == "Nothing to review.\n"
+  expect ship.sync().size == 2 and ship.is_in_order()
 }
 
 test "an addition to a file that the line has since left doesn't stop a rename" {

@@ -1,8 +1,11 @@
 // A ship whose files are in memory, for tests of the rules.
+import ./last_list { LastList }
 import ./listing { Files }
 import ./memory { Memory }
+import ./merge { Side }
 import ./plan { Plan }
-import ./review
+import ./request { Request, Verdict }
+import ./review { Item }
 import ./survey { Survey }
 
 pub const sheet = "equipment.csv"
@@ -68,4 +71,29 @@ pub fn Ship.see_updates(edit self) {
   @files = before
 }
 
-pub fn Ship.review(self) -> Text { review.text(review.items(Survey.of(@memory, @files))) }
+pub fn Ship.synced(take self) -> Ship {
+  _ = @sync()
+  self
+}
+
+pub fn Ship.items(self) -> List<Item> { review.items(Survey.of(@memory, @files)) }
+pub fn Ship.review(self) -> Text { review.text(@items()) }
+pub fn Ship.is_in_order(self) -> Bool { @review() == "Nothing to review.\n" }
+
+// This is just before 2027-01-09T14:05:01Z.
+const settling_time = Moment.from_ms(1_799_503_500_999)
+
+// Settles the clashes of these names, or all of them. `seen` is the review list that the user went
+// by, if that isn't the present one.
+pub fn Ship.settle(
+  edit self,
+  kept: Side,
+  names: List<Text>? = none,
+  seen: Str? = none,
+) -> List<Verdict> {
+  last_list = LastList.parse(seen else @review())
+  asked = Request { kept, names: names.map(all => Set.of(all)), last_list }
+  (settled, verdicts) = asked.decide(Survey.of(@memory, @files), @files, settling_time)
+  _ = @carry_out(Plan.of(settled, @files))
+  verdicts
+}

@@ -1,13 +1,8 @@
 import random
 import ./rehearsal { Ship, bridge, hold, sheet }
 
-fn review_of(take ship: Ship) -> Text {
-  _ = ship.sync()
-  text(items(Survey.of(ship.memory, ship.files)))
-}
-
 test "there's nothing to review while the sides agree" {
-  expect review_of(Ship.sample()) == "Nothing to review.\n"
+  expect Ship.sample().synced().review() == "Nothing to review.\n"
 }
 
 test "a clash and a duplicate address show every value, and where it is" {
@@ -15,7 +10,7 @@ test "a clash and a duplicate address show every value, and where it is" {
   ship.replace(sheet, "10.0.0.1", "10.0.0.8")
   ship.replace(bridge, "10.0.0.1", "10.0.0.9")
   ship.append(hold, "10.0.0.2 fan")
-  expect review_of(ship) == """
+  expect ship.synced().review() == """
     2 things to review.
 
     Clash: both sides changed radar's address (was 10.0.0.1)
@@ -42,21 +37,21 @@ test "each other kind of disagreement is listed" {
   )
   ship.append(sheet, row)
   ship.append(hold, line)
-  expect review_of(ship).starts_with("1 thing to review.\n\n{headline}\n")
+  expect ship.synced().review().starts_with("1 thing to review.\n\n{headline}\n")
 }
 
 test "a removal that clashes with an edit is listed" {
   var ship = Ship.sample()
   ship.replace(sheet, "10.0.0.3", "")
   ship.replace(hold, "10.0.0.3", "10.0.0.4")
-  expect review_of(ship).contains("Clash: pump (10.0.0.3, hold) was removed from the table")
+  expect ship.synced().review().contains("Clash: pump (10.0.0.3, hold) was removed from the table")
 }
 
 test "devices that wait are named" {
   var ship = Ship.sample()
   ship.write(hold, "")
   ship.replace(sheet, "radar", "ra\u{1b}dar")
-  review = review_of(ship)
+  review = ship.synced().review()
   expect review.contains("Missing or empty: decks/hold.hosts\n    pump\n")
   expect review.contains("may be meant for these\n    radar\n")
   expect review.contains("\"ra\u{fffd}dar\" can't be a device's name")
@@ -66,14 +61,14 @@ test "a waiting device that has been renamed is listed by both names" {
   var ship = Ship.sample()
   ship.write(hold, "")
   ship.replace(sheet, "pump", "fan")
-  expect review_of(ship).contains("decks/hold.hosts\n    pump, renamed fan\n")
+  expect ship.synced().review().contains("decks/hold.hosts\n    pump, renamed fan\n")
 }
 
 test "an address that a garbled line has too is listed as a duplicate" {
   var ship = Ship.sample()
   ship.append(hold, "10.0.0.9 horn bad!")
   ship.append(sheet, "fan,10.0.0.9,hold")
-  expect review_of(ship) == """
+  expect ship.synced().review() == """
     2 things to review.
 
     Duplicate address: 10.0.0.9
@@ -91,17 +86,19 @@ test "an address that a garbled line has too is listed as a duplicate" {
 test "a device's own garbled line isn't a duplicate of it" {
   var ship = Ship.sample()
   ship.replace(each(sheet, hold), "pump", each("pump!", "pump bad!"))
-  expect not review_of(ship).contains("Duplicate")
+  expect not ship.synced().review().contains("Duplicate")
 }
 
 test "a line that's back after its device left the table is a clash, until either side gives way" {
   var ship = Ship.sample()
   ship.write(hold, "")
   ship.replace(sheet, "10.0.0.3", "")
-  expect review_of(ship) == "Nothing to review.\n"
+  expect ship.synced().review() == "Nothing to review.\n"
   _ = ship.sync()
   ship.append(each(hold, bridge), "10.0.0.3 pump")
-  expect review_of(ship).contains("pump left the table while decks/hold.hosts was missing or empty")
+  expect ship.synced()
+    .review()
+    .contains("pump left the table while decks/hold.hosts was missing or empty")
 
   ship.write(bridge, Ship.sample().text(bridge))
   ship.write(hold, "# Hold\n10.0.0.3 pump\n")
@@ -113,7 +110,7 @@ test "a line that's back after its device left the table is a clash, until eithe
   }
 
   ship.expect_no_change()
-  expect review_of(ship) == "Nothing to review.\n"
+  expect ship.synced().review() == "Nothing to review.\n"
   expect ship.memory.unsent_removals.is_empty() and ship.memory.lost_decks.is_empty()
 }
 
@@ -121,7 +118,7 @@ test "a new line that could be either of two rows is listed, until one gets its 
   var ship = Ship.sample()
   ship.append(sheet, "fan,,hold,Old\nfan,,,New")
   ship.append(hold, "10.0.0.5 fan")
-  expect review_of(ship) == """
+  expect ship.synced().review() == """
     1 thing to review.
 
     Duplicate name: fan
@@ -132,13 +129,13 @@ test "a new line that could be either of two rows is listed, until one gets its 
 
     """
   ship.replace(sheet, "fan,,,New", "fan,10.0.0.5,hold,New")
-  expect review_of(ship) == "Nothing to review.\n"
+  expect ship.synced().review() == "Nothing to review.\n"
 }
 
 test "an alias that's another device's name is listed" {
   var ship = Ship.sample()
   ship.replace(bridge, "x-band", "GYRO")
-  expect review_of(ship) == """
+  expect ship.synced().review() == """
     1 thing to review.
 
     Duplicate name: gyro is also an alias of radar
@@ -172,8 +169,7 @@ test "just the aliases that are another device's name are listed, and nothing wa
 
   ship.replace(sheet, "10.0.0.2", "10.0.0.9")
   expect ship.sync().size == 3
-  expect items(Survey.of(ship.memory, ship.files)).map(item => item.headline).sorted()
-    == expected.sorted()
+  expect ship.items().map(item => item.headline).sorted() == expected.sorted()
 }
 
 test "an item that's added later still comes before the rows that have no address" {

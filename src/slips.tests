@@ -2,10 +2,7 @@
 // list has to point them out.
 import random
 import ./rehearsal { Ship, bridge, hold, sheet }
-import ./review
 import ./survey { Survey }
-
-fn Ship.review_items(self) -> List<review.Item> { review.items(Survey.of(@memory, @files)) }
 
 test "the order of the table's rows changes nothing" (seed: u32) {
   var ship = Ship.sample(), rng = random.new(Int(seed))
@@ -18,8 +15,7 @@ test "the order of the table's rows changes nothing" (seed: u32) {
   header = rows.find("name,address,deck,maker") else panic("it was only moved")
   misplaced = rows[..header].count(row => row.contains("10.") and not row.starts_with("#"))
   cut = if misplaced > 0 and ending.is_empty() { 1 } else { 0 }
-  expect ship.review_items().count(item => item.headline.starts_with("Not understood"))
-    == misplaced + cut
+  expect ship.items().count(item => item.headline.starts_with("Not understood")) == misplaced + cut
 }
 
 // Returns a ship and its one device's row. The columns are in any order, and some may be blank.
@@ -45,7 +41,7 @@ test "a stray separator changes nothing" (seed: u32) {
     var ship = copy before
     ship.replace(sheet, row, "{row[..at]},{row[at..]}")
     ship.expect_no_change()
-    expect not ship.review_items().is_empty()
+    expect not ship.items().is_empty()
   }
 }
 
@@ -81,7 +77,7 @@ test "a lost line break in a deck file changes nothing" {
   _ = ship.sync()
   ship.replace(bridge, "{first}\n{second}", "{first}{joint}{second}")
   ship.expect_no_change()
-  expect not ship.review_items().is_empty()
+  expect not ship.items().is_empty()
 }
 
 test "an address with something stuck to it is still taken" {
@@ -94,7 +90,7 @@ test "an address with something stuck to it is still taken" {
   ship.append(sheet, "fan,{row},bridge,")
   ship.append(bridge, "{line} horn")
   ship.expect_no_change()
-  expect ship.review_items().any(item => item.headline == "Duplicate address: {address}")
+  expect ship.items().any(item => item.headline == "Duplicate address: {address}")
 }
 
 // The electrician edits a device's row while its deck's file is out of order.
@@ -125,7 +121,7 @@ test "what's saved while a file is missing, empty or garbled still stands once i
   [rows, lines] = [found.equipment.listing, found.decks.listing].map(
     side => Set.of(side.entries.map(entry => entry.device))
   ) else panic("there are two")
-  expect rows == lines or not ship.review_items().is_empty()
+  expect rows == lines or not ship.items().is_empty()
 }
 
 test "a stray separator before the address of a short or padded row removes nothing" {
@@ -165,7 +161,7 @@ test "another device's address may follow a blank one, even as that device is re
   ship.replace(sheet, "10.0.0.2", "")
   expect ship.sync() == ["decks: removed fan (10.0.0.2, hold)"]
   ship.replace(sheet, "router,,10.0.0.1,,hold", each("router,,,,hold", ""))
-  expect ship.sync() == ["decks: removed router (10.0.0.1, hold)"] and ship.review_items() == []
+  expect ship.sync() == ["decks: removed router (10.0.0.1, hold)"] and ship.items() == []
 }
 
 // After the address, a stray separator in such a row can look like a new name or a new deck.

@@ -1,15 +1,10 @@
 // Random edits to both sides, judged by the rules in NOTES.md. The files are read here in a plain
 // way of their own, and there are few names, addresses and decks, so that edits often collide.
 import random
-import ./last_list { LastList }
 import ./listing { Files }
 import ./memory { Memory }
 import ./merge { Side }
-import ./plan { Plan }
 import ./rehearsal { Ship, hold, sheet }
-import ./request { Request, Verdict }
-import ./review
-import ./survey { Survey }
 
 const names: List<Text> = ["radar", "gyro", "pump", "horn", "fan"]
 const decks: List<Text> = ["bridge", "hold", "mast"]
@@ -201,7 +196,7 @@ fn name_waited_for(memory: Memory, name: Str) -> Text? {
 
 fn expect_listed(ship: Ship) {
   (rows, lines) = (devices(all_rows(ship)), devices(all_lines(ship)))
-  list = review.text(review.items(Survey.of(ship.memory, ship.files)))
+  list = ship.review()
   for one in rows + lines {
     if (rows.has(one) and lines.has(one)) or list.contains(one.name) { continue }
     taken = name_waited_for(ship.memory, one.name) else panic("{one.name} isn't listed")
@@ -271,13 +266,6 @@ fn devices_on(ship: Ship, side: Side) -> List<Listed> {
   devices(if side is :table { all_rows(ship) } else { all_lines(ship) })
 }
 
-fn settle(edit ship: Ship, asked: Request) -> List<Verdict> {
-  (settled, verdicts) = asked.decide(Survey.of(ship.memory, ship.files), ship.files, Moment.epoch())
-  _ = ship.carry_out(Plan.of(settled, ship.files))
-  ship.expect_no_change()
-  verdicts
-}
-
 // A value only goes if the record has it, or to make way for an address that had been waiting.
 fn expect_only_recorded_overrides(before: Ship, after: Ship, record: [Text]) {
   for side in Side.all {
@@ -290,7 +278,8 @@ fn expect_only_recorded_overrides(before: Ship, after: Ship, record: [Text]) {
   }
 }
 
-fn items_of(ship: Ship, heading: Str) -> List<Text> {
+// Returns the text of each item that starts with this heading.
+fn listed_under(ship: Ship, heading: Str) -> List<Text> {
   ship.review().split_text("\n\n").map(item => copy item).filter(item => item.starts_with(heading))
 }
 
@@ -314,9 +303,10 @@ fn expect_notes_kept(before: Ship, after: Ship, copies: [Files]) {
 }
 
 // `seen` is the review list that the user went by, and `copies` are the files after earlier passes.
-fn settle_and_judge(edit ship: Ship, kept: Side, chosen: Set<Text>?, seen: Str, copies: [Files]) {
+fn settle_and_judge(edit ship: Ship, kept: Side, chosen: List<Text>?, seen: Str, copies: [Files]) {
   before = copy ship
-  verdicts = settle(edit ship, Request { kept, names: chosen, last_list: LastList.parse(seen) })
+  verdicts = ship.settle(kept, chosen, seen)
+  ship.expect_no_change()
   expect_notes_kept(before, ship, copies)
   expect not has_new_duplicate(with_address(all_rows(before)), with_address(all_rows(ship)))
   expect not has_new_duplicate(with_address(all_lines(before)), with_address(all_lines(ship)))
@@ -331,13 +321,13 @@ fn settle_and_judge(edit ship: Ship, kept: Side, chosen: Set<Text>?, seen: Str, 
     }
   }
 
-  clashes = items_of(ship, "Clash:")
+  clashes = listed_under(ship, "Clash:")
   for verdict in verdicts {
     is_listed = clashes.any(item => item.contains(": {verdict.name} ("))
     if verdict.outcome is :refused(:changed | :needs_mending | :address_taken) {
       // Moving another device's line can empty the file that this one had gone from.
       expect is_listed
-        or items_of(ship, "Missing or empty:").any(item => item.contains(verdict.name))
+        or listed_under(ship, "Missing or empty:").any(item => item.contains(verdict.name))
     } else {
       expect not is_listed
     }
@@ -376,14 +366,14 @@ test "the rules hold when any clashes are settled, after any edits and old copie
       _ = ship.sync()
       copies.push(ship.files)
       if rng.below(4) > 0 { seen = ship.review() }
-      chosen = if rng.below(2) == 0 { none } else { Set.of(names.filter(_ => rng.below(2) == 0)) }
+      chosen = if rng.below(2) == 0 { none } else { names.filter(_ => rng.below(2) == 0) }
       settle_and_judge(edit ship, Side.all[rng.below(2)], chosen, seen, copies)
     }
   }
 }
 
 fn clash_headlines(ship: Ship) -> Set<Text> {
-  Set.of(items_of(ship, "Clash:").map(item => copy item.cut('\n').0))
+  Set.of(listed_under(ship, "Clash:").map(item => copy item.cut('\n').0))
 }
 
 fn add_device(edit ship: Ship, side: Side, listed: Listed) {
@@ -454,7 +444,7 @@ fn expect_lines_keep_addresses(before: Ship, after: Ship) {
 fn expect_auto_listed(ship: Ship) {
   list = ship.review()
   left = auto_rows(ship)
-  expect items_of(ship, "No address:").map(item => copy item.cut('\n').0)
+  expect listed_under(ship, "No address:").map(item => copy item.cut('\n').0)
     == left.map(row => "No address: {row.name}")
 
   // A row only stays if another item is about it, or its deck has no next address that's free.
@@ -508,10 +498,8 @@ test "the rules hold when rows say auto, after any edits, old copies and settlem
       if rng.below(3) > 0 { continue }
 
       kept = Side.all[rng.below(2)]
-      asked = Request { kept, names: none, last_list: LastList.parse(ship.review()) }
-      (settled, _) = asked.decide(Survey.of(ship.memory, ship.files), ship.files, Moment.epoch())
       before = copy ship
-      _ = ship.carry_out(Plan.of(settled, ship.files))
+      _ = ship.settle(kept)
       expect_lines_keep_addresses(before, ship)
       if kept is :table { restorable = synced }
       sync_with_auto(edit ship, restorable)

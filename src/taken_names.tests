@@ -1,9 +1,7 @@
 // A rename to a name that the other side has given to another device.
-import ./last_list { LastList }
 import ./merge { Side }
 import ./rehearsal { Ship, bridge, hold, sheet }
-import ./request { Request }
-import ./survey { Survey }
+import ./request
 
 // The table renames radar to horn, while a technician adds a horn.
 fn Ship.with_taken_name() -> Ship {
@@ -59,7 +57,7 @@ test "other edits to the two devices wait too, and those to any other go across"
   ship.replace(hold, "10.0.0.5", "10.0.0.6")
   expect ship.sync() == ["decks: changed gyro: name gyro -> compass"]
   ship.replace(each(sheet, hold), "horn", "siren")
-  expect ship.sync().size == 2 and ship.review() == "Nothing to review.\n"
+  expect ship.sync().size == 2 and ship.is_in_order()
   expect ship.text(hold).contains("\n10.0.0.7 ") and ship.text(hold).ends_with(" x-band # May\n")
 }
 
@@ -73,7 +71,7 @@ test "the wait ends when the table makes way for the other device's row" {
 
   ship.replace(sheet, "horn,10.0.0.1,bridge,Furuno\n", "{row}horn,10.0.0.5,hold,\n")
   _ = ship.sync()
-  expect ship.review() == "Nothing to review.\n" and ship.text(bridge).contains(line)
+  expect ship.is_in_order() and ship.text(bridge).contains(line)
 }
 
 test "once the old name's line is removed, the new name is one device's" {
@@ -83,13 +81,9 @@ test "once the old name's line is removed, the new name is one device's" {
   expect ship.review().starts_with("1 thing to review.\n\nClash: horn was added differently")
 }
 
-fn Ship.verdicts(self, kept: Side, name: Str) -> Text {
-  asked = Request { kept, names: Set.of([copy name]), last_list: LastList.parse(@review()) }
-  request.text(asked.decide(Survey.of(@memory, @files), @files, Moment.epoch()).1)
-}
-
 test "a taken name isn't a clash to settle" {
-  expect Ship.with_taken_name().verdicts(each(Side.all), "horn")
+  var ship = Ship.with_taken_name()
+  expect request.text(ship.settle(each(Side.all), ["horn"]))
     == "Not settled: horn, as no clash is listed\n\n"
 }
 
@@ -102,7 +96,7 @@ test "a clash stays listed while a new device has one of its names, and can't be
   ship.append(hold, "10.0.0.5 horn")
   ship.expect_no_change()
   expect ship.review().contains(clash) and ship.review().count("Duplicate name: horn\n") == 1
-  expect ship.verdicts(:table, "horn")
+  expect request.text(ship.settle(:table, ["horn"]))
     == "Not settled: horn, as something else must be mended first\n\n"
 }
 
