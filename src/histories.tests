@@ -1,5 +1,5 @@
 // One side makes random changes over several passes, and then the other saves a copy of any age.
-// A plain history of numbered devices says, in the ticket's words, which updates weren't seen.
+// A plain history of numbered devices says, by README.md's rule, which updates weren't seen.
 import random
 import ./device { Device, Field }
 import ./listing { Files }

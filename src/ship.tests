@@ -25,9 +25,7 @@ test "a pass over files that nobody has touched leaves the review list as it was
   real = Ship { folder }
   for step in 0..24 {
     stories.edit_at_random(edit edited, edit rng, "note-{step}")
-    old_files = copies[rng.below(copies.size)]
-    old_path = old_files.keys()[rng.below(old_files.size)]
-    if rng.below(6) == 0 { edited.files[old_path] = old_files[old_path] }
+    _ = stories.maybe_save_old_copy(edit edited, edit rng, copies, one_in: 6)
     if rng.below(3) > 0 { continue }
 
     on_disk = real.read_files()

@@ -144,6 +144,19 @@ pub fn edit_at_random(edit ship: Ship, edit rng: random.Rng, note: Str) {
   }
 }
 
+// Draws a file from one of the `copies`, and sometimes saves it over the ship's. Returns its path.
+pub fn maybe_save_old_copy(
+  edit ship: Ship,
+  edit rng: random.Rng,
+  copies: [Files],
+  one_in: Int,
+) -> Text {
+  files = copies[rng.below(copies.size)]
+  path = files.keys()[rng.below(files.size)]
+  if rng.below(one_in) == 0 { ship.files[path] = files[path] }
+  path
+}
+
 fn range_of(size: Size) -> List<Int> { List.filled_by(size, at => at) }
 
 // Whether two devices share an address or a name on this side, where they didn't before.
@@ -238,9 +251,7 @@ test "a second pass does nothing, and differences are listed, after old copies a
     var ship = Ship.sample(), copies: List<Files> = [ship.files]
     for step in 0..24 {
       edit_at_random(edit ship, edit rng, "note-{step}")
-      files = copies[rng.below(copies.size)]
-      path = files.keys()[rng.below(files.size)]
-      if rng.below(6) == 0 { ship.files[path] = files[path] }
+      path = maybe_save_old_copy(edit ship, edit rng, copies, one_in: 6)
       if rng.below(2) == 0 { continue }
 
       whole = ship.files[path]
@@ -358,9 +369,7 @@ test "the rules hold when any clashes are settled, after any edits and old copie
     var ship = Ship.sample(), copies: List<Files> = [ship.files], seen = ""
     for step in 0..24 {
       edit_at_random(edit ship, edit rng, "note-{step}")
-      files = copies[rng.below(copies.size)]
-      path = files.keys()[rng.below(files.size)]
-      if rng.below(6) == 0 { ship.files[path] = files[path] }
+      _ = maybe_save_old_copy(edit ship, edit rng, copies, one_in: 6)
       if rng.below(3) > 0 { continue }
 
       _ = ship.sync()
@@ -387,9 +396,7 @@ test "no listed clash ends because a device is added, at any address on either s
   var rng = random.new(Int(seed)), ship = Ship.sample(), copies: List<Files> = [ship.files]
   for step in 0..32 {
     edit_at_random(edit ship, edit rng, "note-{step}")
-    files = copies[rng.below(copies.size)]
-    path = files.keys()[rng.below(files.size)]
-    if rng.below(4) == 0 { ship.files[path] = files[path] }
+    _ = maybe_save_old_copy(edit ship, edit rng, copies, one_in: 4)
     if rng.below(3) > 0 { continue }
 
     _ = ship.sync()
@@ -488,9 +495,7 @@ test "the rules hold when rows say auto, after any edits, old copies and settlem
         edit_at_random(edit ship, edit rng, "note-{step}")
       }
 
-      files = copies[rng.below(copies.size)]
-      path = files.keys()[rng.below(files.size)]
-      if rng.below(6) == 0 { ship.files[path] = files[path] }
+      _ = maybe_save_old_copy(edit ship, edit rng, copies, one_in: 6)
       if rng.below(2) == 0 { continue }
 
       sync_with_auto(edit ship, restorable)
