@@ -1,8 +1,60 @@
-// Slips of the hand, made at every place in a file. None may change the other side, and the review
-// list has to point them out.
+// Slips of the hand, first one by one and then at every place in a file. None may take a device off
+// the other side, and the review list has to point them out.
 import random
 import ./rehearsal { Ship, bridge, hold, sheet }
 import ./survey { Survey }
+
+test "a typing mistake removes nothing, and doesn't hold up other edits" {
+  var ship = Ship.sample()
+  (path, was, now) = each(
+    (sheet, "10.0.0.1", "10.0.0,1"),
+    (sheet, "radar,", "radar"),
+    (bridge, "10.0.0.1", "10.0.0.1."),
+    (bridge, " radar", "radar!"),
+  )
+  ship.replace(path, was, now)
+  ship.replace(hold, "10.0.0.3", "10.0.0.4")
+  expect ship.sync() == ["table: changed pump: address 10.0.0.3 -> 10.0.0.4"]
+}
+
+test "a new device isn't added beside a mistyped line for it" {
+  var ship = Ship.sample()
+  ship.append(sheet, "horn,10.0.0,bridge,")
+  ship.append(bridge, "10.0.0.5 horn")
+  ship.expect_no_change()
+}
+
+test "a table that's sorted along with its headings removes nothing" {
+  var ship = Ship.sample()
+  ship.write(sheet, ship.text(sheet).lines().sorted().join("\n"))
+  ship.expect_no_change()
+}
+
+test "a doubled comma doesn't clear a device's address" {
+  var ship = Ship.sample()
+  ship.replace(sheet, "gyro,10.0.0.2,bridge,Sperry", "gyro,,10.0.0.2,bridge,")
+  ship.expect_no_change()
+}
+
+test "two lines that have run together remove nothing" {
+  var ship = Ship.sample()
+  ship.write(
+    bridge,
+    each(
+      "10.0.0.1 radar10.0.0.2 gyro\n",
+      "127.0.0.1 localhost 10.0.0.1 radar\n10.0.0.2 gyro\n",
+      "#removed# 10.0.0.7 horn\r10.0.0.1 radar\r10.0.0.2 gyro\r",
+    ),
+  )
+  ship.expect_no_change()
+}
+
+test "an address that's typed with its prefix length isn't given to another device" {
+  var ship = Ship.sample()
+  ship.append(hold, "10.0.0.9/24 horn")
+  ship.append(sheet, "fan,10.0.0.9,hold,")
+  ship.expect_no_change()
+}
 
 test "the order of the table's rows changes nothing" (seed: u32) {
   var ship = Ship.sample(), rng = random.new(Int(seed))
@@ -143,7 +195,7 @@ test "a stray separator before the address of a short or padded row removes noth
     """
 }
 
-test "nor does it remove a device whose rename is waiting" {
+test "a stray separator doesn't remove a device whose rename is waiting" {
   var ship = Ship.sample()
   ship.replace(sheet, "pump", "horn")
   ship.append(bridge, "10.0.0.5 horn")
