@@ -99,7 +99,7 @@ test "an old copy that's saved at any moment of a pass undoes nothing" with scen
   with_ship(() => {
     open = text_of(sheet)
     change(bridge, "10.0.0.1", "10.0.0.9")
-    _ = sync_during(() => write_file(sheet, open.replace("10.0.0.1", "10.0.0.8")))
+    _ = run_during("sync ship", () => write_file(sheet, open.replace("10.0.0.1", "10.0.0.8")))
     _ = run_command("sync ship")
     expect text_of(bridge).contains("10.0.0.9")
     expect text_of(sheet).contains("10.0.0.9") or text_of(review_list).contains("Clash")
@@ -220,12 +220,12 @@ test "if every file is edited after a crash, no comment is lost, or the list say
 
 const last_operation = 600
 
-// Runs a pass, and `interfere` before each of its file operations in turn. Returns the pass's
-// result, and none for the other if the pass ended first.
-fn sync_during<T>(interfere: concurrent fn() -> T) -> (CommandResult, T?) {
+// Runs a command, and `interfere` before each of its file operations in turn. Returns the command's
+// result, and none for the other if the command ended first.
+fn run_during<T>(command: Str, interfere: concurrent fn() -> T) -> (CommandResult, T?) {
   operation = each(1..=last_operation)
   (result, other) =
-    sim.pause_at_file_operation(operation, 1m, () => run_command("sync ship"), _ => interfere())
+    sim.pause_at_file_operation(operation, 1m, () => run_command(command), _ => interfere())
   if operation == last_operation { expect other is none }  // So no operation was left out.
   (result, other)
 }
@@ -235,7 +235,7 @@ test "a save at any moment of a pass is kept" with scenarios {
   with_ship(() => {
     edit_both_sides()
     path = each(sheet, bridge, hold, mast)
-    (_, save) = sync_during(() => add_comment(path, "# Saved\n"))
+    (_, save) = run_during("sync ship", () => add_comment(path, "# Saved\n"))
     expect run_command("sync ship").exit_code == 0
     expect all_files().map(text => text.replace("# Saved\n", "")) == merged_files()
     expect text_of(path).contains("# Saved\n") == (save is not none)
@@ -287,7 +287,7 @@ test "a line that's moved at any moment of a pass isn't taken for a removal" wit
   with_ship(() => {
     (from, to, line) =
       each((hold, bridge, "10.0.0.3 pump # June\n"), (bridge, hold, "10.0.0.1 radar # May\n"))
-    (result, _) = sync_during(() => {
+    (result, _) = run_during("sync ship", () => {
       add_comment(to, line)
       change(from, line, "")
     })
@@ -301,7 +301,7 @@ test "a file that's opened at any moment of a pass keeps what's added later" wit
   with_ship(() => {
     edit_both_sides()
     path = each(sheet, bridge, hold)
-    (_, opened) = sync_during(() => io.open_to_write(system.any_path(path)))
+    (_, opened) = run_during("sync ship", () => io.open_to_write(system.any_path(path)))
     finish_saving(opened else return, "# Saved\n")
 
     expect run_command("sync ship").exit_code == 0
@@ -315,7 +315,10 @@ test "saves to both sides at any moment of a pass undo nobody's edit" with scena
   with_ship(() => {
     change(sheet, "10.0.0.3", "10.0.0.4")
     change(bridge, "10.0.0.1", "10.0.0.9")
-    _ = sync_during(() => for path in [sheet, bridge, hold] { add_comment(path, "# Saved\n") })
+    _ = run_during(
+      "sync ship",
+      () => for path in [sheet, bridge, hold] { add_comment(path, "# Saved\n") },
+    )
     _ = run_command("sync ship")
     expect text_of(sheet).contains("pump,10.0.0.4") and text_of(bridge).contains("10.0.0.9 radar")
   })
@@ -574,7 +577,7 @@ test "another user's save at any moment of a pass is kept or rescued" with scena
     path = each(sheet, bridge)
     give_away(system.any_path(path))
     file = io.open_to_write(system.any_path(path))
-    (_, save) = sync_during(() => file.add("# Saved\n"))
+    (_, save) = run_during("sync ship", () => file.add("# Saved\n"))
     if save is not none { expect_kept(path, "# Saved\n") }
   })
 }
@@ -656,19 +659,12 @@ fn table_with(radar: Str, gyro: Str, pump: Str) -> Text {
     """
 }
 
-// Runs a pass, and returns its review list.
-fn sync_listing(exit_code: Int, logs: Str = "") -> Text {
-  result = run_command("sync ship")
-  expect result.exit_code == exit_code and result.stderr.contains(logs)
-  result.stdout
-}
-
 test "one ship gets an alias, old copies of both sides and a cut file" with scenarios {
   scenarios.run(main, autostart: false, () => {
     write_file(sheet, table_with("10.0.0.1", "10.0.0.2", "10.0.0.3"))
     write_file(bridge, "10.0.0.1 radar GYRO # May\n10.0.0.2 gyro # June\n")
     write_file(hold, "10.0.0.3 pump\n10.0.0.5 fan\n")
-    expect sync_listing(1) == """
+    expect output_of("sync ship", 1) == """
       1 thing to review.
 
       Duplicate name: gyro is also an alias of radar
@@ -680,10 +676,10 @@ test "one ship gets an alias, old copies of both sides and a cut file" with scen
       """
 
     write_file(bridge, "10.0.0.9 radar xband # May\n10.0.0.2 gyro # June\n10.0.0.4 horn")
-    expect sync_listing(0, logs: "horn") == "Nothing to review.\n"
+    expect output_of("sync ship", 0, logs: "horn") == "Nothing to review.\n"
 
     write_file(sheet, table_with("10.0.0.8", "10.0.0.12", "10.0.0.3"))
-    expect sync_listing(1, logs: "10.0.0.12") == """
+    expect output_of("sync ship", 1, logs: "10.0.0.12") == """
       2 things to review.
 
       Clash: equipment.csv was saved without an update to horn
@@ -700,7 +696,7 @@ test "one ship gets an alias, old copies of both sides and a cut file" with scen
     expect text_of(sheet) == table_with("10.0.0.8", "10.0.0.12", "10.0.0.3")
 
     write_file(sheet, table_with("10.0.0.9", "10.0.0.12", "10.0.0.3"))
-    expect sync_listing(1) == """
+    expect output_of("sync ship", 1) == """
       1 thing to review.
 
       Clash: equipment.csv was saved without an update to horn
@@ -712,14 +708,14 @@ test "one ship gets an alias, old copies of both sides and a cut file" with scen
 
     write_file(bridge, "10.0.0.19 radar xband # May\n10.0.0.12 gyro # June\n")
     write_file(hold, "10.0.0.13 pump\n10.0.0.5 fan\n")
-    expect sync_listing(0, logs: "10.0.0.19") == "Nothing to review.\n"
+    expect output_of("sync ship", 0, logs: "10.0.0.19") == "Nothing to review.\n"
 
     write_file(sheet, table_with("10.0.0.18", "10.0.0.12", "10.0.0.13"))
-    expect sync_listing(0, logs: "10.0.0.18") == "Nothing to review.\n"
+    expect output_of("sync ship", 0, logs: "10.0.0.18") == "Nothing to review.\n"
     expect text_of(bridge).starts_with("10.0.0.18 radar ")
 
     write_file(bridge, "10.0.0.19 radar xband # May\n10.0.0.12 gyro # July\n")
-    expect sync_listing(1) == """
+    expect output_of("sync ship", 1) == """
       1 thing to review.
 
       Clash: decks/bridge.hosts was saved without an update to radar
@@ -732,7 +728,7 @@ test "one ship gets an alias, old copies of both sides and a cut file" with scen
 
     write_file(bridge, "10.0.0.18 radar xband # May\n10.0.0.12 gyro # July\n")
     write_file(hold, "10.0.0.13 pu")
-    expect sync_listing(1) == """
+    expect output_of("sync ship", 1) == """
       2 things to review.
 
       Not understood: decks/hold.hosts line 1
@@ -1073,20 +1069,11 @@ test "after a kill, a power cut or a failing disk, the record has just what was 
   })
 }
 
-// Does for `settle` what `sync_during` does.
-fn settle_during<T>(command: Str, interfere: concurrent fn() -> T) -> (CommandResult, T?) {
-  operation = each(1..=last_operation)
-  (result, other) =
-    sim.pause_at_file_operation(operation, 1m, () => run_command(command), _ => interfere())
-  if operation == last_operation { expect other is none }
-  (result, other)
-}
-
 test "saves at any moment of settling are kept, and each settlement is made and recorded once"
     with scenarios {
   set_time_limit(120s)
   with_clashes(() => {
-    (result, saves) = settle_during(
+    (result, saves) = run_during(
       "settle ship table radar pump",
       () => for path in [bridge, hold] { add_comment(path, "# Saved\n") },
     )
@@ -1149,8 +1136,7 @@ test "a list that's written while settle waits for its turn doesn't count" with 
 test "a value that's saved at any moment of settling isn't overridden" with scenarios {
   set_time_limit(120s)
   with_clashes(() => {
-    (_, save) =
-      settle_during("settle ship table radar", () => write_file(bridge, "10.0.3.1 radar\n"))
+    (_, save) = run_during("settle ship table radar", () => write_file(bridge, "10.0.3.1 radar\n"))
     if save is none { return }
     expect output_of("sync ship", 1).contains("radar (10.0.3.1, bridge)")
     expect text_of(sheet).contains("radar,10.0.1.1") and recorded().size <= 1
@@ -1216,7 +1202,7 @@ test "one ship has rows filled in, and again after a save without reloading" wit
 
       """)
     write_file(hold, "10.2.0.3 pump\n")
-    expect sync_listing(0, logs: "10.1.0.11") == "Nothing to review.\n"
+    expect output_of("sync ship", 0, logs: "10.1.0.11") == "Nothing to review.\n"
 
     write_file(sheet, """
       name,address,deck,maker
@@ -1230,7 +1216,7 @@ test "one ship has rows filled in, and again after a save without reloading" wit
       fan,Auto,hold,Novenco
 
       """)
-    expect sync_listing(0, logs: "10.1.0.12") == "Nothing to review.\n"
+    expect output_of("sync ship", 0, logs: "10.1.0.12") == "Nothing to review.\n"
     expect_filled(bridge, ["vdr,10.1.0.11,bridge,Danelec", "ais,10.1.0.12,Bridge,Saab"])
     expect_filled(hold, ["lamp,10.2.0.4,hold,Glamox", "fan,10.2.0.5,hold,Novenco"])
 
@@ -1242,7 +1228,7 @@ test "one ship has rows filled in, and again after a save without reloading" wit
       10.1.0.12 ais
 
       """)
-    expect sync_listing(1) == """
+    expect output_of("sync ship", 1) == """
       3 things to review.
 
       Duplicate name: vdr is also an alias of gyro
@@ -1279,7 +1265,7 @@ test "auto counts removed lines, and what the same pass adds" with scenarios {
       """)
     write_file(hold, "#removed# 10.2.0.7 winch # Scrapped\n10.2.0.3 pump\n")
     write_file(bridge, "10.1.0.1 radar\n")
-    expect sync_listing(0, logs: "10.2.0.8") == "Nothing to review.\n"
+    expect output_of("sync ship", 0, logs: "10.2.0.8") == "Nothing to review.\n"
     expect_filled(hold, ["fan,10.2.0.8,hold,Novenco"])
     expect_filled(bridge, ["vdr,10.1.0.6,bridge,Danelec"])
   })
@@ -1296,7 +1282,7 @@ test "rows that get no address are listed, and filled in once they can be" with 
 
       """)
     write_file("ship/decks/aft.hosts", "10.3.0.253 pump # Ballast\n")
-    expect sync_listing(1, logs: "10.3.0.254") == """
+    expect output_of("sync ship", 1, logs: "10.3.0.254") == """
       2 things to review.
 
       No address: horn
@@ -1316,7 +1302,7 @@ test "rows that get no address are listed, and filled in once they can be" with 
       crane,auto,aft,Liebherr
 
       """)
-    expect sync_listing(1, logs: "removed pump") == """
+    expect output_of("sync ship", 1, logs: "removed pump") == """
       2 things to review.
 
       No address: horn
@@ -1339,7 +1325,7 @@ test "rows that get no address are listed, and filled in once they can be" with 
         """,
     )
     write_file(mast, "10.4.0.1 lamp\n")
-    expect sync_listing(0, logs: "10.4.0.2") == "Nothing to review.\n"
+    expect output_of("sync ship", 0, logs: "10.4.0.2") == "Nothing to review.\n"
     expect_filled("ship/decks/aft.hosts", [
       "winch,10.3.0.254,aft,Hatlapa", "crane,10.3.0.20,aft,Liebherr",
     ])
@@ -1357,7 +1343,7 @@ test "auto is mistyped in a deck's file, and localhost gives no address" with sc
       """)
     write_file(hold, "10.2.0.3 pump\nauto fan\n")
     write_file(mast, "127.0.0.1 localhost\nfd00::30 lamp\n")
-    expect sync_listing(1) == """
+    expect output_of("sync ship", 1) == """
       2 things to review.
 
       Not understood: decks/hold.hosts line 2
@@ -1395,7 +1381,7 @@ test "a row gets one address, though the table is saved again at any moment of t
   with_ship(() => {
     add_auto_row()
     open = text_of(sheet)
-    _ = sync_during(() => write_file(sheet, open))
+    _ = run_during("sync ship", () => write_file(sheet, open))
     _ = run_command("sync ship")
     expect_filled(bridge, ["vdr,10.0.0.10,bridge,Danelec"])
     expect text_of(bridge).contains("10.0.0.9 radar") and not text_of(review_list).contains("vdr")
@@ -1420,9 +1406,9 @@ test "the watcher fills in a row once its deck has an address, and lists it last
 fn with_auto_for_a_removed_line(scene: fn()) {
   with_ship(() => {
     write_file(hold, "#removed# 10.0.0.3 pump # June\n")
-    if each(false, true) { _ = sync_listing(0) }
+    if each(false, true) { _ = output_of("sync ship", 0) }
     write_file(sheet, "name,address,deck,maker\nradar,10.0.0.1,bridge,\npump,auto,hold,Desmi\n")
-    expect sync_listing(1).contains("Clash: ")
+    expect output_of("sync ship", 1).contains("Clash: ")
     scene()
   })
 }
@@ -1457,9 +1443,9 @@ test "the first list already has the name that both sides chose, and its lasting
     change(sheet, "10.0.0.3", "10.0.0.8")
     write_file(bridge, "# Bridge\n")
     write_file(hold, "10.0.0.9 pump\n10.0.0.1 antenna\n")
-    first = sync_listing(1)
+    first = output_of("sync ship", 1)
     expect first.starts_with("2 things to review.\n\nClash: both sides changed antenna's deck")
-    expect sync_listing(1) == first and text_of(review_list) == first
+    expect output_of("sync ship", 1) == first and text_of(review_list) == first
   })
 }
 
