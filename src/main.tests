@@ -1,35 +1,94 @@
 // These tests run the real main on a simulated machine.
 import file_details
+import io
 import sim
 import system
 import server/scenarios {
-  CommandResult, becomes_true, check_concurrent, start_command, wait, power_loss, read_file,
-  remove_file, run_command, write_file,
+  CommandResult, becomes_true, check_concurrent, power_loss, read_file, remove_file, run_command,
+  start_command, wait, write_file,
+}
+import ./commands/scene {
+  add_comment, all_files, bridge, change, edit_both_sides, finish_saving, give_away, hold,
+  listed_copies, mast, merged_files, output_of, record_file, recorded, review_list, run_during,
+  sheet, start_saving, text_of, with_clashes, with_ship,
 }
 
-const sheet = "ship/equipment.csv"
-const bridge = "ship/decks/bridge.hosts"
-const hold = "ship/decks/hold.hosts"
-const review_list = "ship/review.txt"
+fn access_of(path: Path) -> (Int, Int, Int) {
+  details = file_details.metadata(path, false) else panic("it's there")
+  (details.mode, details.user, details.group)
+}
 
-// Runs a scene on a ship whose two sides have been found to agree.
-fn with_ship(scene: fn()) {
-  files: [(Str, [u8])] = [
-    (sheet, "name,address,deck,maker\nradar,10.0.0.1,bridge,Furuno\npump,10.0.0.3,hold,Desmi\n"),
-    (bridge, "# Bridge\n10.0.0.1 radar # May\n"),
-    (hold, "# Hold\n10.0.0.3 pump # June\n"),
+// Gives hold.hosts and bridge.hosts different access, and adds files that aren't decks'.
+fn share_decks(bridge_mode: Int) {
+  scenarios.main_host().edit_disk((edit disk) => disk.user = 0)
+  for path in ["ship/decks/.a.hosts", "ship/decks/a.hosts~"] { write_file(path, "# Editor's\n") }
+  file_details.chown(bridge, 1001, 2001)
+  file_details.chmod(bridge, bridge_mode)
+  io.sync(bridge)  // Otherwise a power cut would take its access back.
+  file_details.chown(hold, 1002, 2002)
+  file_details.chmod(hold, 0o606)
+}
+
+fn expect_kept(path: Str, comment: Str) {
+  expect run_command("sync ship").exit_code < 2
+  expect ([text_of(path)] + listed_copies(path)).any(text => text.contains(comment))
+}
+
+fn table_with(radar: Str, gyro: Str, pump: Str) -> Text {
+  """
+    name,address,deck,maker
+    radar,{radar},bridge,Furuno
+    gyro,{gyro},bridge,Sperry
+    pump,{pump},hold,Grundfos
+    fan,10.0.0.5,hold,Novenco
+
+    """
+}
+
+// The record has one line for each device whose line has the table's address, and no others.
+fn expect_true_record() {
+  lines = [
+    (hold, "10.0.1.3", "kept table: pump (10.0.1.3, hold) over pump (10.0.2.3, hold)"),
+    (bridge, "10.0.1.1", "kept table: radar (10.0.1.1, bridge) over radar (10.0.2.1, bridge)"),
   ]
-  scenarios.run(main, autostart: false, files: files, () => {
-    expect run_command("sync ship") == CommandResult { stdout: "Nothing to review.\n" }
+
+  made = lines.filter(((path, address, _)) => text_of(path).contains(address))
+  expect recorded().sorted() == made.map(line => copy line.2)
+  expect text_of(review_list).count("Clash: both sides changed") == 2 - made.size
+  expect text_of(bridge).contains("radar # May") and text_of(hold).contains("pump # June")
+}
+
+// The table has these rows, and the deck's file has one line for each, at the same address.
+fn expect_filled(deck_file: Str, rows: [Text]) {
+  for row in rows {
+    [name, address, ..] = row.split(',').list()[..] else panic("it's a whole row")
+    lines = text_of(deck_file).lines().filter(line => line.words().get(1) == name)
+    expect text_of(sheet).lines().has(row) and lines is [line] and line.starts_with("{address} ")
+  }
+}
+
+fn add_auto_row() {
+  change(bridge, "10.0.0.1", "10.0.0.9")
+  change(sheet, "Desmi\n", "Desmi\nvdr,auto,bridge,Danelec\n")
+}
+
+fn with_auto_for_a_removed_line(scene: fn()) {
+  with_ship(() => {
+    write_file(hold, "#removed# 10.0.0.3 pump # June\n")
+    if each(false, true) { _ = output_of("sync ship", 0) }
+    write_file(sheet, "name,address,deck,maker\nradar,10.0.0.1,bridge,\npump,auto,hold,Desmi\n")
+    expect output_of("sync ship", 1).contains("Clash: ")
     scene()
   })
 }
 
-fn text_of(path: Str) -> Text { read_file(path) else panic("{path} is missing") }
-
-fn change(path: Str, was: Str, now: Str) {
-  expect text_of(path).contains(was)
-  write_file(path, text_of(path).replace(was, now))
+// Runs a command, and then a pass that has to leave every file and the review list as they are.
+fn lasting_output_of(command: Str, exit_code: Int, logs: Str = "") -> Text {
+  output = output_of(command, exit_code, logs)
+  (files, list) = (all_files(), text_of(review_list))
+  expect run_command("sync ship") == CommandResult { exit_code: u8(exit_code), stdout: list }
+  expect all_files() == files and output.ends_with(list)
+  output
 }
 
 test "sync carries edits both ways, and logs them" with scenarios {
@@ -136,28 +195,6 @@ test "the wrong folder is left alone" with scenarios {
   })
 }
 
-// These edits make a pass write all four files, and each deck gives a line to another.
-fn edit_both_sides() {
-  change(sheet, "bridge,Furuno", "hold,Furuno")
-  change(sheet, "hold,Desmi", "mast,Desmi")
-  change(bridge, "10.0.0.1", "10.0.0.9")
-}
-
-const mast = "ship/decks/mast.hosts"
-
-fn all_files() -> List<Text> {
-  [sheet, bridge, hold, mast].map(path => read_file(path) else "")
-}
-
-fn merged_files() -> List<Text> {
-  [
-    "name,address,deck,maker\nradar,10.0.0.9,hold,Furuno\npump,10.0.0.3,mast,Desmi\n",
-    "# Bridge\n",
-    "# Hold\n10.0.0.9 radar # May\n",
-    "10.0.0.3 pump # June\n",
-  ]
-}
-
 test "after a kill, a power cut or a failing disk, the next pass finishes the work" with scenarios {
   with_ship(() => {
     edit_both_sides()
@@ -190,14 +227,6 @@ test "any file can be edited between a crash and the next pass" with scenarios {
   })
 }
 
-fn add_comment(path: Str, comment: Str) { write_file(path, "{read_file(path) else ""}{comment}") }
-
-// Returns each rescued copy of a file that the review list points to.
-fn listed_copies(path: Str) -> List<Text> {
-  folders = text_of(review_list).words().filter(word => word.starts_with("rescued/"))
-  folders.filter_map(each => read_file("ship/{each}/{path.trim_prefix("ship/")}"))
-}
-
 test "if every file is edited after a crash, no comment is lost, or the list says where it is"
     with scenarios {
   with_ship(() => {
@@ -218,18 +247,6 @@ test "if every file is edited after a crash, no comment is lost, or the list say
   })
 }
 
-const last_operation = 600
-
-// Runs a command, and `interfere` before each of its file operations in turn. Returns the command's
-// result, and none for the other if the command ended first.
-fn run_during<T>(command: Str, interfere: concurrent fn() -> T) -> (CommandResult, T?) {
-  operation = each(1..=last_operation)
-  (result, other) =
-    sim.pause_at_file_operation(operation, 1m, () => run_command(command), _ => interfere())
-  if operation == last_operation { expect other is none }  // So no operation was left out.
-  (result, other)
-}
-
 test "a save at any moment of a pass is kept" with scenarios {
   set_time_limit(120s)
   with_ship(() => {
@@ -240,19 +257,6 @@ test "a save at any moment of a pass is kept" with scenarios {
     expect all_files().map(text => text.replace("# Saved\n", "")) == merged_files()
     expect text_of(path).contains("# Saved\n") == (save is not none)
   })
-}
-
-// Starts a save in place, which lasts until the file is closed.
-fn start_saving(path: Path, first_half: Str) -> io.File {
-  file = io.open_to_write(path)
-  file.resize(0)
-  file.add(first_half)
-  file
-}
-
-fn finish_saving(take file: io.File, rest: Str) {
-  file.add(rest)
-  file.close()
 }
 
 test "a power cut doesn't take back a save that has been carried across" with scenarios {
@@ -381,31 +385,6 @@ test "saves that come close together are taken as one" with scenarios {
     wait(2s)
     expect process.stderr() == "Nothing to review.\ntable: changed radar: deck bridge -> hold\n"
   })
-}
-
-// The program then runs as an ordinary user, so Linux won't tell it whether the file is open.
-fn give_away(path: Path) {
-  scenarios.main_host().edit_disk((edit disk) => disk.user = 0)
-  file_details.chown(path, 1001, none)
-  scenarios.main_host().edit_disk((edit disk) => disk.user = 1000)
-  expect io.is_open_for_writing(path) is none
-  wait(1m)  // The other files aren't the program's own either, and have only just been written.
-}
-
-fn access_of(path: Path) -> (Int, Int, Int) {
-  details = file_details.metadata(path, false) else panic("it's there")
-  (details.mode, details.user, details.group)
-}
-
-// Gives hold.hosts and bridge.hosts different access, and adds files that aren't decks'.
-fn share_decks(bridge_mode: Int) {
-  scenarios.main_host().edit_disk((edit disk) => disk.user = 0)
-  for path in ["ship/decks/.a.hosts", "ship/decks/a.hosts~"] { write_file(path, "# Editor's\n") }
-  file_details.chown(bridge, 1001, 2001)
-  file_details.chmod(bridge, bridge_mode)
-  io.sync(bridge)  // Otherwise a power cut would take its access back.
-  file_details.chown(hold, 1002, 2002)
-  file_details.chmod(hold, 0o606)
 }
 
 test "each new deck file has the access of the first that's there" with scenarios {
@@ -565,11 +544,6 @@ test "what another user adds to a file that was replaced meanwhile is rescued" w
   })
 }
 
-fn expect_kept(path: Str, comment: Str) {
-  expect run_command("sync ship").exit_code < 2
-  expect ([text_of(path)] + listed_copies(path)).any(text => text.contains(comment))
-}
-
 test "another user's save at any moment of a pass is kept or rescued" with scenarios {
   set_time_limit(120s)
   with_ship(() => {
@@ -646,17 +620,6 @@ test "saves to other files don't keep an edit waiting for more than a minute" wi
     wait(Duration.from_ms(61_000 % gap_ms))
     expect text_of(bridge).contains("10.0.0.8")
   })
-}
-
-fn table_with(radar: Str, gyro: Str, pump: Str) -> Text {
-  """
-    name,address,deck,maker
-    radar,{radar},bridge,Furuno
-    gyro,{gyro},bridge,Sperry
-    pump,{pump},hold,Grundfos
-    fan,10.0.0.5,hold,Novenco
-
-    """
 }
 
 test "one ship gets an alias, old copies of both sides and a cut file" with scenarios {
@@ -743,21 +706,6 @@ test "one ship gets an alias, old copies of both sides and a cut file" with scen
       """
     expect text_of(sheet) == table_with("10.0.0.18", "10.0.0.12", "10.0.0.13")
   })
-}
-
-// Runs a command, and returns what it printed.
-fn output_of(command: Str, exit_code: Int, logs: Str = "") -> Text {
-  result = run_command(command)
-  expect result.exit_code == exit_code and result.stderr.contains(logs)
-  result.stdout
-}
-
-const record_file = "ship/settled.txt"
-
-// Returns the record's lines without their times.
-fn recorded() -> List<Text> {
-  (read_file(record_file) else "").lines()
-    .map(line => copy (line.cut(' ').1 else panic("it has a time")))
 }
 
 test "one ship has each kind of clash settled, and again after an old copy" with scenarios {
@@ -966,16 +914,6 @@ test "one ship has each kind of clash settled, and again after an old copy" with
   })
 }
 
-// Runs a scene in which the review list shows a clash over each device's address.
-fn with_clashes(scene: fn()) {
-  with_ship(() => {
-    change(sheet, "10.0.0.", "10.0.1.")
-    for path in [bridge, hold] { change(path, "10.0.0.", "10.0.2.") }
-    expect output_of("sync ship", 1).count("Clash:") == 2
-    scene()
-  })
-}
-
 test "settle needs a side, and either names or --all" with scenarios {
   with_clashes(() => {
     add_comment(hold, "10.0.0.5 fan\n")
@@ -1033,19 +971,6 @@ test "a new record doesn't get the deck files' access" with scenarios {
     _ = output_of("settle ship table --all", 0)
     expect access_of(record_file) == (0o644, 0, access_of(review_list).2)
   })
-}
-
-// The record has one line for each device whose line has the table's address, and no others.
-fn expect_true_record() {
-  lines = [
-    (hold, "10.0.1.3", "kept table: pump (10.0.1.3, hold) over pump (10.0.2.3, hold)"),
-    (bridge, "10.0.1.1", "kept table: radar (10.0.1.1, bridge) over radar (10.0.2.1, bridge)"),
-  ]
-
-  made = lines.filter(((path, address, _)) => text_of(path).contains(address))
-  expect recorded().sorted() == made.map(line => copy line.2)
-  expect text_of(review_list).count("Clash: both sides changed") == 2 - made.size
-  expect text_of(bridge).contains("radar # May") and text_of(hold).contains("pump # June")
 }
 
 test "after a kill, a power cut or a failing disk, the record has just what was settled"
@@ -1173,15 +1098,6 @@ test "settle acts as if it ran before or after another command" with scenarios {
       reads: ["sync ship"],
     )
   })
-}
-
-// The table has these rows, and the deck's file has one line for each, at the same address.
-fn expect_filled(deck_file: Str, rows: [Text]) {
-  for row in rows {
-    [name, address, ..] = row.split(',').list()[..] else panic("it's a whole row")
-    lines = text_of(deck_file).lines().filter(line => line.words().get(1) == name)
-    expect text_of(sheet).lines().has(row) and lines is [line] and line.starts_with("{address} ")
-  }
 }
 
 test "one ship has rows filled in, and again after a save without reloading" with scenarios {
@@ -1358,11 +1274,6 @@ test "auto is mistyped in a deck's file, and localhost gives no address" with sc
   })
 }
 
-fn add_auto_row() {
-  change(bridge, "10.0.0.1", "10.0.0.9")
-  change(sheet, "Desmi\n", "Desmi\nvdr,auto,bridge,Danelec\n")
-}
-
 test "a row gets one address, after a kill, a power cut or a failing disk" with scenarios {
   with_ship(() => {
     add_auto_row()
@@ -1403,16 +1314,6 @@ test "the watcher fills in a row once its deck has an address, and lists it last
   })
 }
 
-fn with_auto_for_a_removed_line(scene: fn()) {
-  with_ship(() => {
-    write_file(hold, "#removed# 10.0.0.3 pump # June\n")
-    if each(false, true) { _ = output_of("sync ship", 0) }
-    write_file(sheet, "name,address,deck,maker\nradar,10.0.0.1,bridge,\npump,auto,hold,Desmi\n")
-    expect output_of("sync ship", 1).contains("Clash: ")
-    scene()
-  })
-}
-
 test "settling fills in or clears a row that says auto, whose line was removed" with scenarios {
   with_auto_for_a_removed_line(() => {
     (side, summary, row, line) = each(
@@ -1447,15 +1348,6 @@ test "the first list already has the name that both sides chose, and its lasting
     expect first.starts_with("2 things to review.\n\nClash: both sides changed antenna's deck")
     expect output_of("sync ship", 1) == first and text_of(review_list) == first
   })
-}
-
-// Runs a command, and then a pass that has to leave every file and the review list as they are.
-fn lasting_output_of(command: Str, exit_code: Int, logs: Str = "") -> Text {
-  output = output_of(command, exit_code, logs)
-  (files, list) = (all_files(), text_of(review_list))
-  expect run_command("sync ship") == CommandResult { exit_code: u8(exit_code), stdout: list }
-  expect all_files() == files and output.ends_with(list)
-  output
 }
 
 test "one ship keeps its devices apart, and their details, through old copies and slips"
