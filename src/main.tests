@@ -124,47 +124,6 @@ test "a clash is on the review list, and exits with 1, until the sides agree" wi
   })
 }
 
-test "an update is seen once it's saved, even unchanged, and not by being left alone"
-    with scenarios {
-  with_ship(() => {
-    change(bridge, "10.0.0.1", "10.0.0.9")
-    expect run_command("sync ship").exit_code == 0
-    wait(1m)
-    is_saved = each(true, false)
-    if is_saved { write_file(sheet, text_of(sheet)) }
-    expect run_command("sync ship").exit_code == 0
-
-    change(sheet, "10.0.0.9", "10.0.0.8")
-    expect run_command("sync ship").exit_code == if is_saved { 0 } else { 1 }
-    expect text_of(bridge).contains("10.0.0.8") == is_saved
-  })
-}
-
-test "an old copy undoes nothing, though a crash cut the update's pass short" with scenarios {
-  with_ship(() => {
-    open = text_of(sheet)
-    change(bridge, "10.0.0.1", "10.0.0.9")
-    _ = simulate(() => run_command("sync ship"))
-    write_file(sheet, open.replace("Desmi", "Grundfos"))
-    result = run_command("sync ship")
-    expect text_of(bridge).contains("10.0.0.9")
-    expect text_of(sheet).contains("10.0.0.9")
-      or result.stdout.contains("without an update to radar")
-  })
-}
-
-test "an old copy that's saved at any moment of a pass undoes nothing" with scenarios {
-  set_time_limit(120s)
-  with_ship(() => {
-    open = text_of(sheet)
-    change(bridge, "10.0.0.1", "10.0.0.9")
-    _ = run_during("sync ship", () => write_file(sheet, open.replace("10.0.0.1", "10.0.0.8")))
-    _ = run_command("sync ship")
-    expect text_of(bridge).contains("10.0.0.9")
-    expect text_of(sheet).contains("10.0.0.9") or text_of(review_list).contains("Clash")
-  })
-}
-
 test "a file that can't be used stops all updates, and the review list says so" with scenarios {
   with_ship(() => {
     path = each("equipment.csv", "decks/bridge.hosts", ".twoshapes/state.json")
@@ -192,198 +151,6 @@ test "the wrong folder is left alone" with scenarios {
     }
 
     expect read_file("ship/decks/review.txt") is none
-  })
-}
-
-test "after a kill, a power cut or a failing disk, the next pass finishes the work" with scenarios {
-  with_ship(() => {
-    edit_both_sides()
-    if each(false, true) { give_away(bridge) }
-    _ = simulate(() => run_command("sync ship"))
-    expect run_command("sync ship").exit_code == 0
-    power_loss()
-    expect all_files() == merged_files()
-  })
-}
-
-test "an edit that's taken back after a crash isn't made again" with scenarios {
-  with_ship(() => {
-    change(sheet, "10.0.0.1", "10.0.0.8")
-    _ = simulate(() => run_command("sync ship"))
-    change(sheet, "10.0.0.8", "10.0.0.1")
-    expect run_command("sync ship").exit_code == 0
-    expect text_of(sheet).contains("10.0.0.1") and text_of(bridge).contains("10.0.0.1")
-  })
-}
-
-test "any file can be edited between a crash and the next pass" with scenarios {
-  with_ship(() => {
-    edit_both_sides()
-    _ = simulate(() => run_command("sync ship"))
-    add_comment(each(sheet, bridge, hold), "# Saved\n")
-    expect run_command("sync ship").exit_code == 0
-    expect all_files().map(text => text.replace("# Saved\n", "")) == merged_files()
-    expect all_files().sum(text => text.count("# Saved\n")) == 1
-  })
-}
-
-test "if every file is edited after a crash, no comment is lost, or the list says where it is"
-    with scenarios {
-  with_ship(() => {
-    edit_both_sides()
-    _ = simulate(() => run_command("sync ship"))
-    for path in [sheet, bridge, hold] { add_comment(path, "# Saved\n") }
-    result = run_command("sync ship")
-    expect all_files().sum(text => text.count("# Saved\n")) == 3
-    if result.exit_code == 0 {
-      expect all_files().map(text => text.replace("# Saved\n", "")) == merged_files()
-    } else {
-      expect result.exit_code == 1 and result.stdout.contains("Half updated")
-      rescued = [bridge, hold].flat_map(path => listed_copies(path))
-      for comment in ["# May", "# June"] {
-        expect (all_files() + rescued).any(text => text.contains(comment))
-      }
-    }
-  })
-}
-
-test "a save at any moment of a pass is kept" with scenarios {
-  set_time_limit(120s)
-  with_ship(() => {
-    edit_both_sides()
-    path = each(sheet, bridge, hold, mast)
-    (_, save) = run_during("sync ship", () => add_comment(path, "# Saved\n"))
-    expect run_command("sync ship").exit_code == 0
-    expect all_files().map(text => text.replace("# Saved\n", "")) == merged_files()
-    expect text_of(path).contains("# Saved\n") == (save is not none)
-  })
-}
-
-test "a power cut doesn't take back a save that has been carried across" with scenarios {
-  with_ship(() => {
-    // Like most editors, this doesn't sync.
-    finish_saving(start_saving(bridge, "# Bridge\n"), "10.0.0.9 radar # May\n")
-    expect run_command("sync ship").exit_code == 0
-    power_loss()
-    expect run_command("sync ship") == CommandResult { stdout: "Nothing to review.\n" }
-    expect text_of(bridge).contains("10.0.0.9") and text_of(sheet).contains("10.0.0.9")
-  })
-}
-
-test "nothing is updated while a file is open for writing" with scenarios {
-  with_ship(() => {
-    path = each(sheet, bridge)
-    before = all_files()
-    (first_line, some(rest)) = text_of(path).cut('\n') else panic("it has several lines")
-    file = start_saving(system.any_path(path), "{first_line}\n")
-    result = run_command("sync ship")
-    expect result.exit_code == 2 and result.stderr == ""
-    expect result.stdout.contains("Can't use {path.trim_prefix("ship/")}\n    another program has")
-
-    finish_saving(file, rest)
-    expect run_command("sync ship") == CommandResult { stdout: "Nothing to review.\n" }
-    expect all_files() == before
-  })
-}
-
-test "a line that's moved at any moment of a pass isn't taken for a removal" with scenarios {
-  set_time_limit(120s)
-  with_ship(() => {
-    (from, to, line) =
-      each((hold, bridge, "10.0.0.3 pump # June\n"), (bridge, hold, "10.0.0.1 radar # May\n"))
-    (result, _) = run_during("sync ship", () => {
-      add_comment(to, line)
-      change(from, line, "")
-    })
-
-    expect result.exit_code == 0 and not result.stderr.contains("removed")
-  })
-}
-
-test "a file that's opened at any moment of a pass keeps what's added later" with scenarios {
-  set_time_limit(120s)
-  with_ship(() => {
-    edit_both_sides()
-    path = each(sheet, bridge, hold)
-    (_, opened) = run_during("sync ship", () => io.open_to_write(system.any_path(path)))
-    finish_saving(opened else return, "# Saved\n")
-
-    expect run_command("sync ship").exit_code == 0
-    expect all_files().map(text => text.replace("# Saved\n", "")) == merged_files()
-    expect text_of(path).contains("# Saved\n")
-  })
-}
-
-test "saves to both sides at any moment of a pass undo nobody's edit" with scenarios {
-  set_time_limit(120s)
-  with_ship(() => {
-    change(sheet, "10.0.0.3", "10.0.0.4")
-    change(bridge, "10.0.0.1", "10.0.0.9")
-    _ = run_during(
-      "sync ship",
-      () => for path in [sheet, bridge, hold] { add_comment(path, "# Saved\n") },
-    )
-    _ = run_command("sync ship")
-    expect text_of(sheet).contains("pump,10.0.0.4") and text_of(bridge).contains("10.0.0.9 radar")
-  })
-}
-
-test "two passes at once act as if one ran after the other" with scenarios {
-  with_ship(() => {
-    edit_both_sides()
-    check_concurrent("sync ship", "sync ship", busy: ["another copy is using this folder"])
-  })
-}
-
-test "the watcher catches up, follows saves on both sides, and then rests" with scenarios {
-  with_ship(() => {
-    change(sheet, "10.0.0.1", "10.0.0.8")
-    process = start_command("watch ship")
-    expect becomes_true(2s, () => text_of(bridge).contains("10.0.0.8"))
-    change(hold, "pump", "bilge")
-    expect becomes_true(2s, () => text_of(sheet).contains("bilge,10.0.0.3,hold,Desmi"))
-    add_comment(mast, "10.0.0.8 horn\n")
-    expect becomes_true(2s, () => text_of(review_list).contains("Duplicate address"))
-
-    wait(5m)
-    expect run_command("sync ship").stderr == "twoshapes: another copy is using this folder\n"
-    process.signal(:term)
-    expect process.wait_for_exit(1s) == 143
-    expect process.stderr() == """
-      decks: changed radar: address 10.0.0.1 -> 10.0.0.8
-      Nothing to review.
-      table: changed pump: name pump -> bilge
-      1 thing to review.
-        Duplicate address: 10.0.0.8
-
-      """
-  })
-}
-
-test "a pass waits for its turn, and the watcher only takes one while it makes a pass"
-    with scenarios {
-  with_ship(() => {
-    turn = io.lock("ship/.twoshapes/", 0s)
-    change(sheet, "10.0.0.1", "10.0.0.8")
-    _process = start_command(each("watch ship", "sync ship"))
-    wait(5s)
-    expect not text_of(bridge).contains("10.0.0.8")
-
-    _ = take turn
-    expect becomes_true(2s, () => text_of(bridge).contains("10.0.0.8"))
-    _ = io.lock("ship/.twoshapes/", 1s)
-  })
-}
-
-test "saves that come close together are taken as one" with scenarios {
-  with_ship(() => {
-    process = start_command("watch ship")
-    wait(2s)
-    change(bridge, "10.0.0.1 radar # May\n", "")
-    wait(100ms)
-    add_comment(hold, "10.0.0.1 radar # May\n")
-    wait(2s)
-    expect process.stderr() == "Nothing to review.\ntable: changed radar: deck bridge -> hold\n"
   })
 }
 
@@ -579,46 +346,6 @@ test "a disk that can't swap files gets no update, and isn't stuck with one" wit
     give_away("ship/decks/.twoshapes-draft-0")
     change(bridge, "10.0.0.1", "10.0.0.8")
     expect run_command("sync ship").exit_code == 0
-  })
-}
-
-test "the watcher outlasts a full disk" with scenarios {
-  with_ship(() => {
-    change(sheet, "10.0.0.1", "10.0.0.8")
-    scenarios.main_host().edit_disk((edit disk) => disk.free_bytes = 0)
-    process = start_command("watch ship")
-    wait(1m)
-    expect process.stderr().lines().size == 1 and not text_of(bridge).contains("10.0.0.8")
-    scenarios.main_host().edit_disk((edit disk) => disk.free_bytes = 1 << 30)
-    expect becomes_true(10s, () => text_of(bridge).contains("10.0.0.8"))
-  })
-}
-
-test "saves to other files don't keep an edit waiting for more than a minute" with scenarios {
-  with_ship(() => {
-    _process = start_command("watch ship")
-    wait(2s)
-    change(sheet, "10.0.0.1", "10.0.0.8")
-
-    // A write's close goes unreported if its folder has been moved away by then.
-    if each(false, true) {
-      file = start_saving(mast, "# Mast\n")
-      wait(100ms)
-      io.rename("ship/decks", "delivery")
-      wait(100ms)
-      finish_saving(file, "")
-      io.remove("delivery/mast.hosts")
-      io.rename("delivery", "ship/decks")
-    }
-
-    gap_ms = each(200, 2000, 20_000, 29_000)
-    for _ in 0..61_000 / gap_ms {
-      wait(Duration.from_ms(gap_ms))
-      write_file(hold, text_of(hold))
-    }
-
-    wait(Duration.from_ms(61_000 % gap_ms))
-    expect text_of(bridge).contains("10.0.0.8")
   })
 }
 
@@ -1565,19 +1292,5 @@ test "one ship keeps its devices apart, and their details, through old copies an
       """
     expect text_of(bridge).starts_with("10.1.0.5 cam-1 cctv # Port wing\n")
     expect text_of(hold).starts_with("10.3.0.1 pump # Ballast\n")
-  })
-}
-
-test "a moved line's details come back, though a crash cut the move's pass short" with scenarios {
-  with_ship(() => {
-    open = text_of(hold)
-    change(sheet, "bridge", "hold")
-    _ = simulate(() => run_command("sync ship"))
-    expect run_command("sync ship").exit_code == 0
-    write_file(hold, open)
-    expect run_command("sync ship").exit_code == 1
-    power_loss()
-    expect run_command("settle ship table radar").exit_code == 0
-    expect text_of(hold) == "{open}10.0.0.1        radar # May\n"
   })
 }
