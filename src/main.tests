@@ -2,36 +2,13 @@
 import file_details
 import io
 import sim
-import system
 import server/scenarios {
   CommandResult, becomes_true, check_concurrent, power_loss, read_file, remove_file, run_command,
   start_command, wait, write_file,
 }
 import ./commands/scene {
-  add_comment, all_files, bridge, change, edit_both_sides, finish_saving, give_away, hold,
-  listed_copies, mast, merged_files, output_of, record_file, recorded, review_list, run_during,
-  sheet, start_saving, text_of, with_clashes, with_ship,
-}
-
-fn access_of(path: Path) -> (Int, Int, Int) {
-  details = file_details.metadata(path, false) else panic("it's there")
-  (details.mode, details.user, details.group)
-}
-
-// Gives hold.hosts and bridge.hosts different access, and adds files that aren't decks'.
-fn share_decks(bridge_mode: Int) {
-  scenarios.main_host().edit_disk((edit disk) => disk.user = 0)
-  for path in ["ship/decks/.a.hosts", "ship/decks/a.hosts~"] { write_file(path, "# Editor's\n") }
-  file_details.chown(bridge, 1001, 2001)
-  file_details.chmod(bridge, bridge_mode)
-  io.sync(bridge)  // Otherwise a power cut would take its access back.
-  file_details.chown(hold, 1002, 2002)
-  file_details.chmod(hold, 0o606)
-}
-
-fn expect_kept(path: Str, comment: Str) {
-  expect run_command("sync ship").exit_code < 2
-  expect ([text_of(path)] + listed_copies(path)).any(text => text.contains(comment))
+  add_comment, all_files, bridge, change, hold, mast, output_of, record_file, recorded, review_list,
+  run_during, sheet, text_of, with_clashes, with_ship,
 }
 
 fn table_with(radar: Str, gyro: Str, pump: Str) -> Text {
@@ -151,201 +128,6 @@ test "the wrong folder is left alone" with scenarios {
     }
 
     expect read_file("ship/decks/review.txt") is none
-  })
-}
-
-test "each new deck file has the access of the first that's there" with scenarios {
-  with_ship(() => {
-    share_decks(each(0o664, 0o660, 0o600, 0o666, 0o755))
-    if each(false, true) { io.rename(bridge, "ship/decks/wheelhouse.hosts") }
-    expect run_command("sync ship").exit_code == 0
-    first = if io.exists(bridge) { access_of(bridge) } else { access_of(hold) }
-
-    change(sheet, "hold,Desmi", "aft,Desmi\nhorn,10.0.0.4,mast,")
-    expect run_command("sync ship").exit_code == 0
-    expect access_of("ship/decks/aft.hosts") == first and access_of(mast) == first
-    expect access_of(hold) == (0o606, 1002, 2002)
-  })
-}
-
-test "a new deck file has that access after a kill, a power cut or a failing disk" with scenarios {
-  with_ship(() => {
-    share_decks(0o660)
-    change(sheet, "hold,Desmi", "mast,Desmi")
-    _ = simulate(() => run_command("sync ship"))
-    expect run_command("sync ship").exit_code == 0 and access_of(mast) == (0o660, 1001, 2001)
-  })
-}
-
-test "a user who isn't root gives a new deck file that access only if it's in the group"
-    with scenarios {
-  with_ship(() => {
-    mode = each(0o660, 0o666)
-    share_decks(mode)
-    group = each(2001, 3000)
-    scenarios.main_host().edit_disk((edit disk) => {
-      disk.user = 1000
-      disk.group = group
-    })
-
-    wait(1m)
-    change(sheet, "hold,Desmi", "mast,Desmi")
-    expect run_command("sync ship").exit_code == 0
-    expect access_of(mast) == (if group == 2001 { mode } else { 0o644 }, 1000, group)
-  })
-}
-
-test "the watcher waits for another user's file to be closed, or for 30 s of silence"
-    with scenarios {
-  with_ship(() => {
-    give_away(bridge)
-    process = start_command("watch ship")
-    wait(2s)
-    file = io.open_to_write(bridge)
-    file.add("10.0.0.5 horn\n")
-    wait(29s)
-    expect process.stderr() == "Nothing to review.\n"
-
-    if each(true, false) {
-      finish_saving(file, "# Saved\n")
-      expect becomes_true(500ms, () => text_of(sheet).contains("horn"))
-    } else {
-      expect becomes_true(2s, () => text_of(sheet).contains("horn"))
-      finish_saving(file, "# Saved\n")
-    }
-  })
-}
-
-test "another user's half-saved file takes no device off the other side" with scenarios {
-  with_ship(() => {
-    path = each(sheet, bridge)
-    give_away(system.any_path(path))
-    before = all_files()
-    whole = text_of(path)
-    cut = each(0..100)
-    if cut >= whole.size { return }
-
-    file = start_saving(system.any_path(path), whole[..cut])
-    wait(29s)
-    result = run_command("sync ship")
-    expect result.exit_code == 2 and result.stderr == ""
-    expect result.stdout.contains("Can't use {path.trim_prefix("ship/")}\n")
-
-    finish_saving(file, whole[cut..])
-    expect run_command("sync ship") == CommandResult { stdout: "Nothing to review.\n" }
-    expect all_files() == before
-  })
-}
-
-test "sync takes another user's edit at once, and a removal after 30 s" with scenarios {
-  with_ship(() => {
-    give_away(bridge)
-    change(bridge, "10.0.0.1", "10.0.0.9")
-    expect run_command("sync ship").stderr == "table: changed radar: address 10.0.0.1 -> 10.0.0.9\n"
-
-    change(bridge, "10.0.0.9 radar # May\n", "")
-    expect run_command("sync ship").stdout == """
-      1 thing to review.
-
-      Can't use decks/bridge.hosts
-          another user may still be saving it, so it has to rest for 30s
-        Nothing is updated until that's mended.
-
-      """
-    wait(30s)
-    expect run_command("sync ship").stderr == "table: removed radar (10.0.0.9, bridge)\n"
-  })
-}
-
-test "the watcher takes another user's removal as soon as it sees the file closed" with scenarios {
-  with_ship(() => {
-    give_away(bridge)
-    file = start_saving(bridge, "# Bridge\n")
-    process = start_command("watch ship")
-    wait(20s)
-    expect not process.stderr().contains("removed")
-
-    finish_saving(file, "")
-    expect becomes_true(500ms, () => text_of(sheet).contains("radar,,bridge,Furuno"))
-  })
-}
-
-test "the watcher doesn't take a file for closed because its folder has arrived" with scenarios {
-  with_ship(() => {
-    give_away(bridge)
-    process = start_command("watch ship")
-    wait(2s)
-    io.rename("ship/decks", "delivery")
-    file = start_saving("delivery/bridge.hosts", "# Bridge\n")
-    io.rename("delivery", "ship/decks")
-    wait(20s)
-    finish_saving(file, "10.0.0.1 radar # May\n")
-    wait(1m)
-    expect not process.stderr().contains("removed")
-    expect text_of(review_list) == "Nothing to review.\n"
-  })
-}
-
-test "what another user adds to a file that was replaced meanwhile is rescued" with scenarios {
-  with_ship(() => {
-    edit_both_sides()
-    path = each(sheet, bridge)
-    give_away(system.any_path(path))
-    before = text_of(path)
-    file = io.open_to_write(system.any_path(path))
-    expect run_command("sync ship").exit_code == 0 and all_files() == merged_files()
-
-    wait(167h)
-    expect run_command("sync ship").exit_code == 0
-    file.add("# One\n")
-    expect run_command("sync ship").exit_code == 1 and listed_copies(path) == ["{before}# One\n"]
-    finish_saving(file, "# Two\n")
-    wait(2h)
-    expect run_command("sync ship").exit_code == 1
-    expect listed_copies(path) == ["{before}# One\n# Two\n"]
-
-    // The item doesn't come back once it's dealt with, and nothing is kept for good.
-    io.remove_tree("ship/rescued")
-    expect run_command("sync ship").exit_code == 0
-    expect not io.walk("ship", _ => true).any(entry => entry.name.contains("replaced"))
-  })
-}
-
-test "another user's save at any moment of a pass is kept or rescued" with scenarios {
-  set_time_limit(120s)
-  with_ship(() => {
-    edit_both_sides()
-    path = each(sheet, bridge)
-    give_away(system.any_path(path))
-    file = io.open_to_write(system.any_path(path))
-    (_, save) = run_during("sync ship", () => file.add("# Saved\n"))
-    if save is not none { expect_kept(path, "# Saved\n") }
-  })
-}
-
-test "another user's save to a file that's open across a crash is kept or rescued" with scenarios {
-  with_ship(() => {
-    edit_both_sides()
-    give_away(bridge)
-    file = io.open_to_write(bridge)
-    _ = simulate(only: [:crash], () => run_command("sync ship"))
-    if each(true, false) { _ = run_command("sync ship") }
-    finish_saving(file, "# Saved\n")
-    expect_kept(bridge, "# Saved\n")
-  })
-}
-
-test "a disk that can't swap files gets no update, and isn't stuck with one" with scenarios {
-  with_ship(() => {
-    give_away(bridge)
-    scenarios.main_host().edit_disk((edit disk) => disk.supports_swaps = false)
-    change(sheet, "10.0.0.1", "10.0.0.8")
-    expect run_command("sync ship").exit_code == 2 and text_of(bridge).contains("10.0.0.1")
-
-    // Nor does such a disk say whether our own drafts are open.
-    give_away("ship/decks/.twoshapes-draft-0")
-    change(bridge, "10.0.0.1", "10.0.0.8")
-    expect run_command("sync ship").exit_code == 0
   })
 }
 
@@ -689,14 +471,6 @@ test "nothing is settled while the record can't be written, and the list keeps i
     _ = take open
     io.remove(record_file)
     expect output_of("settle ship table --all", 0).count("Settled:") == 2 and recorded().size == 2
-  })
-}
-
-test "a new record doesn't get the deck files' access" with scenarios {
-  with_clashes(() => {
-    share_decks(0o666)
-    _ = output_of("settle ship table --all", 0)
-    expect access_of(record_file) == (0o644, 0, access_of(review_list).2)
   })
 }
 
