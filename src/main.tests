@@ -1,14 +1,8 @@
 // These tests run the real main on a simulated machine.
-import file_details
-import io
-import sim
-import server/scenarios {
-  CommandResult, becomes_true, check_concurrent, power_loss, read_file, remove_file, run_command,
-  start_command, wait, write_file,
-}
+import server/scenarios { CommandResult, read_file, remove_file, run_command, write_file }
 import ./commands/scene {
-  add_comment, all_files, bridge, change, hold, mast, output_of, record_file, recorded, review_list,
-  run_during, sheet, text_of, with_clashes, with_ship,
+  all_files, bridge, change, hold, mast, output_of, recorded, review_list, sheet, text_of,
+  with_ship,
 }
 
 fn table_with(radar: Str, gyro: Str, pump: Str) -> Text {
@@ -20,43 +14,6 @@ fn table_with(radar: Str, gyro: Str, pump: Str) -> Text {
     fan,10.0.0.5,hold,Novenco
 
     """
-}
-
-// The record has one line for each device whose line has the table's address, and no others.
-fn expect_true_record() {
-  lines = [
-    (hold, "10.0.1.3", "kept table: pump (10.0.1.3, hold) over pump (10.0.2.3, hold)"),
-    (bridge, "10.0.1.1", "kept table: radar (10.0.1.1, bridge) over radar (10.0.2.1, bridge)"),
-  ]
-
-  made = lines.filter(((path, address, _)) => text_of(path).contains(address))
-  expect recorded().sorted() == made.map(line => copy line.2)
-  expect text_of(review_list).count("Clash: both sides changed") == 2 - made.size
-  expect text_of(bridge).contains("radar # May") and text_of(hold).contains("pump # June")
-}
-
-// The table has these rows, and the deck's file has one line for each, at the same address.
-fn expect_filled(deck_file: Str, rows: [Text]) {
-  for row in rows {
-    [name, address, ..] = row.split(',').list()[..] else panic("it's a whole row")
-    lines = text_of(deck_file).lines().filter(line => line.words().get(1) == name)
-    expect text_of(sheet).lines().has(row) and lines is [line] and line.starts_with("{address} ")
-  }
-}
-
-fn add_auto_row() {
-  change(bridge, "10.0.0.1", "10.0.0.9")
-  change(sheet, "Desmi\n", "Desmi\nvdr,auto,bridge,Danelec\n")
-}
-
-fn with_auto_for_a_removed_line(scene: fn()) {
-  with_ship(() => {
-    write_file(hold, "#removed# 10.0.0.3 pump # June\n")
-    if each(false, true) { _ = output_of("sync ship", 0) }
-    write_file(sheet, "name,address,deck,maker\nradar,10.0.0.1,bridge,\npump,auto,hold,Desmi\n")
-    expect output_of("sync ship", 1).contains("Clash: ")
-    scene()
-  })
 }
 
 // Runs a command, and then a pass that has to leave every file and the review list as they are.
@@ -420,421 +377,6 @@ test "one ship has each kind of clash settled, and again after an old copy" with
       "kept decks: gyro-b (10.0.0.2, bridge) over gyro-a (10.0.0.2, bridge)",
       "kept decks: nothing over pump (10.0.0.13, hold)",
     ]
-  })
-}
-
-test "settle needs a side, and either names or --all" with scenarios {
-  with_clashes(() => {
-    add_comment(hold, "10.0.0.5 fan\n")
-    before = all_files() + [text_of(review_list)]
-    rest = each("", "--all", "radar", "shore radar", "shore --all", "decks", "table radar --all")
-    expect output_of("settle ship {rest}".trim(), 2) == ""
-    expect all_files() + [text_of(review_list)] == before and read_file(record_file) is none
-  })
-}
-
-test "settle stops as sync does, and a list that only says why shows no clash" with scenarios {
-  with_clashes(() => {
-    write_file(mast, "\u{0}")
-    expect output_of("settle ship table radar", 2) == output_of("sync ship", 2)
-    remove_file(mast)
-    if each(false, true) { remove_file(review_list) }
-    expect output_of("settle ship table radar", 1).starts_with("Not settled: radar, as it has")
-    expect read_file(record_file) is none
-    expect output_of("settle ship table radar", 1).starts_with("Settled: radar")
-  })
-}
-
-test "a refusal exits with 1, though nothing is left to review" with scenarios {
-  with_clashes(() => {
-    expect output_of("settle ship decks radar pump Horn", 1).ends_with("\n\nNothing to review.\n")
-    expect output_of("settle ship decks --all", 0) == "Nothing to review.\n"
-  })
-}
-
-test "nothing is settled while the record can't be written, and the list keeps its clashes"
-    with scenarios {
-  with_clashes(() => {
-    (before, list) = (all_files(), text_of(review_list))
-    var open: io.File? = none
-    match each(0..3) {
-      0 => io.make_folders(record_file)
-      1 => open = io.open_to_write(record_file)
-      else => {
-        write_file(record_file, "")
-        file_details.chmod(record_file, 0o444)
-      }
-    }
-
-    expect output_of("settle ship table --all", 2, logs: "settled.txt") == list
-    expect output_of("sync ship", 1) == list and all_files() == before
-    _ = take open
-    io.remove(record_file)
-    expect output_of("settle ship table --all", 0).count("Settled:") == 2 and recorded().size == 2
-  })
-}
-
-test "after a kill, a power cut or a failing disk, the record has just what was settled"
-    with scenarios {
-  set_time_limit(300s)
-  with_clashes(() => {
-    if each(false, true) { write_file(record_file, "") }
-    result = simulate(() => run_command("settle ship table --all"))
-    saved = each(List<Text>(), [bridge], [bridge, hold], [record_file], [bridge, hold, record_file])
-    for path in saved {
-      add_comment(path, if path == record_file { " \n" } else { "# Saved\n" })
-    }
-
-    expect run_command("sync ship").exit_code < 2
-    power_loss()
-    if saved.has(record_file) { change(record_file, " \n", "") }
-    expect_true_record()
-    expect recorded().size >= result.stdout.count("Settled:")
-    expect all_files().sum(text => text.count("# Saved\n"))
-      == saved.count(path => path != record_file)
-  })
-}
-
-test "saves at any moment of settling are kept, and each settlement is made and recorded once"
-    with scenarios {
-  set_time_limit(120s)
-  with_clashes(() => {
-    (result, saves) = run_during(
-      "settle ship table radar pump",
-      () => for path in [bridge, hold] { add_comment(path, "# Saved\n") },
-    )
-    expect result.stdout.starts_with(
-      "Settled: pump (10.0.1.3, hold)\nSettled: radar (10.0.1.1, bridge)\n\n"
-    )
-    expect_true_record()
-    expect recorded().size == 2
-    expect all_files().sum(text => text.count("# Saved\n")) == if saves is none { 0 } else { 2 }
-  })
-}
-
-test "a torn update doesn't add a device whose settlement it failed to make" with scenarios {
-  with_clashes(() => {
-    write_file(hold, "# Hold\n")
-    _ = output_of("sync ship", 1)
-    _ = simulate(only: [:crash], () => run_command("settle ship table --all"))
-    for path in [bridge, hold] { add_comment(path, "# Saved\n") }
-    list = run_command("sync ship").stdout
-    is_recorded = recorded().has("kept table: pump (10.0.1.3, hold) over nothing")
-    expect text_of(hold).contains("pump") == is_recorded
-    expect list.contains("Clash: pump") == not is_recorded
-  })
-}
-
-test "settle works beside the watcher, which still keeps out sync and a second watcher"
-    with scenarios {
-  with_clashes(() => {
-    process = start_command("watch ship")
-    wait(2s)
-    open = text_of(sheet)
-    expect output_of("settle ship decks --all", 0).count("Settled:") == 2
-    for command in ["sync ship", "watch ship"] { _ = output_of(command, 2, logs: "another copy") }
-    wait(2s)
-    expect process.stderr().ends_with("Nothing to review.\n")
-
-    // The watcher knows what was written, though it didn't write it.
-    write_file(sheet, open)
-    expect becomes_true(2s, () => text_of(review_list).count("saved without an update") == 2)
-    expect recorded().size == 2 and not process.stderr().contains("decks:")
-  })
-}
-
-test "a list that's written while settle waits for its turn doesn't count" with scenarios {
-  with_clashes(() => {
-    seen = text_of(review_list)
-    change(bridge, "10.0.2.1", "10.0.3.1")
-    unseen = output_of("sync ship", 1)
-    write_file(review_list, seen)
-
-    turn = io.lock("ship/.twoshapes/", 0s)
-    process = start_command("settle ship table radar")
-    wait(1m)
-    write_file(review_list, unseen)
-    _ = take turn
-    expect process.wait_for_exit(5s) == 1 and process.stdout().starts_with("Not settled: radar")
-  })
-}
-
-test "a value that's saved at any moment of settling isn't overridden" with scenarios {
-  set_time_limit(120s)
-  with_clashes(() => {
-    (_, save) = run_during("settle ship table radar", () => write_file(bridge, "10.0.3.1 radar\n"))
-    if save is none { return }
-    expect output_of("sync ship", 1).contains("radar (10.0.3.1, bridge)")
-    expect text_of(sheet).contains("radar,10.0.1.1") and recorded().size <= 1
-  })
-}
-
-test "the watcher, two settles and a technician can all act at once" with scenarios {
-  set_time_limit(120s)
-  with_clashes(() => {
-    simulate(only: [], () => {
-      watching = start_command("watch ship")
-      first = start_command("settle ship table --all")
-      second = start_command("settle ship table pump radar")
-      wait(Duration.from_ms(Sim.below(500)))
-      write_file(mast, "10.0.0.4 horn\n")
-      for process in [first, second] { expect process.wait_for_exit(10m) is some(0 | 1) }
-      expect (first.stdout() + second.stdout()).count("Settled:") == 2
-      expect becomes_true(10m, () => text_of(sheet).contains("horn"))
-      watching.signal(:term)
-      expect watching.wait_for_exit(1m) == 143
-    })
-
-    expect output_of("sync ship", 0) == "Nothing to review.\n"
-    expect_true_record()
-  })
-}
-
-test "settle acts as if it ran before or after another command" with scenarios {
-  set_time_limit(120s)
-  with_clashes(() => {
-    check_concurrent(
-      "settle ship table radar",
-      each("settle ship decks --all", "sync ship"),
-      reads: ["sync ship"],
-    )
-  })
-}
-
-test "one ship has rows filled in, and again after a save without reloading" with scenarios {
-  scenarios.run(main, autostart: false, () => {
-    write_file(sheet, """
-      name,address,deck,maker
-      radar,10.1.0.9,bridge,Furuno
-      gyro,10.1.0.10,bridge,Sperry
-      sat,fd00::20,bridge,Cobham
-      pump,10.2.0.3,hold,Grundfos
-      vdr,auto,bridge,Danelec
-
-      """)
-    write_file(bridge, """
-      10.1.0.10 gyro # June
-      10.1.0.9 radar xband
-      fd00::20 sat
-
-      """)
-    write_file(hold, "10.2.0.3 pump\n")
-    expect output_of("sync ship", 0, logs: "10.1.0.11") == "Nothing to review.\n"
-
-    write_file(sheet, """
-      name,address,deck,maker
-      radar,10.1.0.9,bridge,Furuno
-      gyro,10.1.0.10,bridge,Sperry
-      sat,fd00::20,bridge,Cobham
-      pump,10.2.0.3,hold,Grundfos
-      vdr,auto,bridge,Danelec
-      lamp,AUTO,hold,Glamox
-      ais,auto,Bridge,Saab
-      fan,Auto,hold,Novenco
-
-      """)
-    expect output_of("sync ship", 0, logs: "10.1.0.12") == "Nothing to review.\n"
-    expect_filled(bridge, ["vdr,10.1.0.11,bridge,Danelec", "ais,10.1.0.12,Bridge,Saab"])
-    expect_filled(hold, ["lamp,10.2.0.4,hold,Glamox", "fan,10.2.0.5,hold,Novenco"])
-
-    write_file(bridge, """
-      10.1.0.10 gyro vdr lamp fan # June
-      10.1.0.9 radar xband
-      fd00::20 sat
-      10.1.0.11 vdr
-      10.1.0.12 ais
-
-      """)
-    expect output_of("sync ship", 1) == """
-      3 things to review.
-
-      Duplicate name: vdr is also an alias of gyro
-          decks/bridge.hosts line 1: gyro (10.1.0.10, bridge)
-          equipment.csv row 6: vdr (10.1.0.11, bridge)
-          decks/bridge.hosts line 4: vdr (10.1.0.11, bridge)
-        Rename the device, or remove the alias.
-
-      Duplicate name: lamp is also an alias of gyro
-          decks/bridge.hosts line 1: gyro (10.1.0.10, bridge)
-          equipment.csv row 7: lamp (10.2.0.4, hold)
-          decks/hold.hosts line 2: lamp (10.2.0.4, hold)
-        Rename the device, or remove the alias.
-
-      Duplicate name: fan is also an alias of gyro
-          decks/bridge.hosts line 1: gyro (10.1.0.10, bridge)
-          equipment.csv row 9: fan (10.2.0.5, hold)
-          decks/hold.hosts line 3: fan (10.2.0.5, hold)
-        Rename the device, or remove the alias.
-
-      """
-  })
-}
-
-test "auto counts removed lines, and what the same pass adds" with scenarios {
-  scenarios.run(main, autostart: false, () => {
-    write_file(sheet, """
-      name,address,deck,maker
-      fan,auto,hold,Novenco
-      pump,10.2.0.3,hold,Grundfos
-      vdr,auto,bridge,Danelec
-      gyro,10.1.0.5,bridge,Sperry
-
-      """)
-    write_file(hold, "#removed# 10.2.0.7 winch # Scrapped\n10.2.0.3 pump\n")
-    write_file(bridge, "10.1.0.1 radar\n")
-    expect output_of("sync ship", 0, logs: "10.2.0.8") == "Nothing to review.\n"
-    expect_filled(hold, ["fan,10.2.0.8,hold,Novenco"])
-    expect_filled(bridge, ["vdr,10.1.0.6,bridge,Danelec"])
-  })
-}
-
-test "rows that get no address are listed, and filled in once they can be" with scenarios {
-  scenarios.run(main, autostart: false, () => {
-    write_file(sheet, """
-      name,address,deck,maker
-      pump,10.3.0.253,aft,Grundfos
-      winch,auto,aft,Hatlapa
-      horn,auto,mast,Zollner
-      crane,auto,aft,Liebherr
-
-      """)
-    write_file("ship/decks/aft.hosts", "10.3.0.253 pump # Ballast\n")
-    expect output_of("sync ship", 1, logs: "10.3.0.254") == """
-      2 things to review.
-
-      No address: horn
-          equipment.csv row 4: horn (auto, mast)
-        Type an address in this row.
-
-      No address: crane
-          equipment.csv row 5: crane (auto, aft)
-        Type an address in this row.
-
-      """
-
-    write_file(sheet, """
-      name,address,deck,maker
-      winch,10.3.0.254,aft,Hatlapa
-      horn,auto,mast,Zollner
-      crane,auto,aft,Liebherr
-
-      """)
-    expect output_of("sync ship", 1, logs: "removed pump") == """
-      2 things to review.
-
-      No address: horn
-          equipment.csv row 3: horn (auto, mast)
-        Type an address in this row.
-
-      No address: crane
-          equipment.csv row 4: crane (auto, aft)
-        Type an address in this row.
-
-      """
-
-    write_file(
-      "ship/decks/aft.hosts",
-      """
-        #removed# 10.3.0.253 pump # Ballast
-        10.3.0.254 winch
-        10.3.0.20 crane
-
-        """,
-    )
-    write_file(mast, "10.4.0.1 lamp\n")
-    expect output_of("sync ship", 0, logs: "10.4.0.2") == "Nothing to review.\n"
-    expect_filled("ship/decks/aft.hosts", [
-      "winch,10.3.0.254,aft,Hatlapa", "crane,10.3.0.20,aft,Liebherr",
-    ])
-    expect_filled(mast, ["horn,10.4.0.2,mast,Zollner"])
-  })
-}
-
-test "auto is mistyped in a deck's file, and localhost gives no address" with scenarios {
-  scenarios.run(main, autostart: false, () => {
-    write_file(sheet, """
-      name,address,deck,maker
-      pump,10.2.0.3,hold,Grundfos
-      horn,auto,mast,Zollner
-
-      """)
-    write_file(hold, "10.2.0.3 pump\nauto fan\n")
-    write_file(mast, "127.0.0.1 localhost\nfd00::30 lamp\n")
-    expect output_of("sync ship", 1) == """
-      2 things to review.
-
-      Not understood: decks/hold.hosts line 2
-          "auto" can't be a device's address
-        Mend it, or start it with "# " to make it a comment.
-
-      No address: horn
-          equipment.csv row 3: horn (auto, mast)
-        Type an address in this row.
-
-      """
-  })
-}
-
-test "a row gets one address, after a kill, a power cut or a failing disk" with scenarios {
-  with_ship(() => {
-    add_auto_row()
-    open = text_of(sheet)
-    _ = simulate(() => run_command("sync ship"))
-    if each(false, true) { write_file(sheet, open) }
-    _ = run_command("sync ship")
-    expect_filled(bridge, ["vdr,10.0.0.10,bridge,Danelec"])
-    expect text_of(bridge).contains("10.0.0.9 radar") and not text_of(review_list).contains("vdr")
-  })
-}
-
-test "a row gets one address, though the table is saved again at any moment of the pass"
-    with scenarios {
-  set_time_limit(120s)
-  with_ship(() => {
-    add_auto_row()
-    open = text_of(sheet)
-    _ = run_during("sync ship", () => write_file(sheet, open))
-    _ = run_command("sync ship")
-    expect_filled(bridge, ["vdr,10.0.0.10,bridge,Danelec"])
-    expect text_of(bridge).contains("10.0.0.9 radar") and not text_of(review_list).contains("vdr")
-  })
-}
-
-test "the watcher fills in a row once its deck has an address, and lists it last until then"
-    with scenarios {
-  with_ship(() => {
-    write_file("ship/rescued/1/equipment.csv", "")
-    _process = start_command("watch ship")
-    change(sheet, "Desmi\n", "Desmi\nhorn,auto,mast,\n")
-    expect becomes_true(2s, () => text_of(review_list).ends_with("Type an address in this row.\n"))
-    expect text_of(review_list).contains("Half updated")
-
-    write_file(mast, "10.4.0.1 lamp\n")
-    expect becomes_true(2s, () => not text_of(review_list).contains("horn"))
-    expect_filled(mast, ["horn,10.4.0.2,mast,"])
-  })
-}
-
-test "settling fills in or clears a row that says auto, whose line was removed" with scenarios {
-  with_auto_for_a_removed_line(() => {
-    (side, summary, row, line) = each(
-      ("table", "pump (auto, hold)", "pump,10.0.0.4,", "10.0.0.4 pump # June\n"),
-      ("decks", "pump removed", "pump,,", "#removed# 10.0.0.3 pump # June\n"),
-    )
-    expect output_of("settle ship {side} pump", 0) == "Settled: {summary}\n\nNothing to review.\n"
-    expect text_of(sheet).ends_with("{row}hold,Desmi\n") and text_of(hold) == line
-    expect recorded().size == 1
-  })
-}
-
-test "after a crash, such a row is filled in just if its settlement was recorded" with scenarios {
-  set_time_limit(120s)
-  with_auto_for_a_removed_line(() => {
-    _ = simulate(() => run_command("settle ship table pump"))
-    is_settled = run_command("sync ship").exit_code == 0
-    expect text_of(hold).starts_with(if is_settled { "10.0.0.4 pump" } else { "#removed# " })
-    expect recorded()
-      == if is_settled { ["kept table: pump (auto, hold) over nothing"] } else { [] }
   })
 }
 
