@@ -23,6 +23,9 @@ fn lasting_output_of(command: Str, exit_code: Int, logs: Str = "") -> Text {
   output
 }
 
+// A spreadsheet's own way of saving: a title, semicolons and CRLF endings.
+fn as_spreadsheet(rows: Str) -> Text { "MV Emma;;;\n{rows}".replace("\n", "\r\n") }
+
 test "one ship gets an alias, old copies of both sides and a cut file" with scenarios {
   scenarios.run(main.main, autostart: false, () => {
     write_file(sheet, table_with("10.0.0.1", "10.0.0.2", "10.0.0.3"))
@@ -530,5 +533,155 @@ test "one ship keeps its devices apart, and their details, through old copies an
       """
     expect text_of(bridge).starts_with("10.1.0.5 cam-1 cctv # Port wing\n")
     expect text_of(hold).starts_with("10.3.0.1 pump # Ballast\n")
+  })
+}
+
+test "one ship's spreadsheet keeps its form through a swap, an empty file and an old copy"
+    with scenarios {
+  scenarios.run(main.main, autostart: false, () => {
+    write_file(sheet, as_spreadsheet("""
+      Deck;Name;Address;Maker
+      Bridge;Radar;10.1.0.9;Furuno
+      bridge;vdr;10.1.0.10;JRC
+      hold;pump;FD00:0::3;Desmi
+      mast;lamp;10.2.0.1;
+
+      """))
+    write_file(
+      bridge,
+      "127.0.0.1 localhost\n10.1.0.9 radar xband # May\n10.1.0.10 vdr capsule # June\n",
+    )
+    write_file(hold, "fd00::3 pump # Ballast\n")
+    write_file(mast, "10.2.0.1 lamp # LED\n")
+    expect output_of("sync ship", 0) == "Nothing to review.\n"
+
+    write_file(sheet, as_spreadsheet("""
+      Deck;Name;Address;Maker
+      Bridge;Radar;10.1.0.10;Furuno
+      bridge;vdr;10.1.0.9;JRC
+      hold;pump;FD00:0::3;Desmi
+      mast;lamp;10.2.0.1;
+
+      """))
+    write_file(hold, "")
+    expect output_of("sync ship", 1, logs: "changed radar: address 10.1.0.9 -> 10.1.0.10") == """
+      1 thing to review.
+
+      Missing or empty: decks/hold.hosts
+          pump
+        Put the file back. If it's meant to have no devices, save it with just a comment.
+
+      """
+
+    write_file(sheet, as_spreadsheet("""
+      Deck;Name;Address;Maker
+      Bridge;Radar;10.1.0.10;Furuno
+      bridge;vdr;10.1.0.9;JRC
+      hold;pump;;Desmi
+      mast;lamp;10.2.0.1;
+
+      """))
+    expect output_of("sync ship", 0) == "Nothing to review.\n"
+
+    write_file(sheet, as_spreadsheet("""
+      Deck;Name;Address;Maker
+      Bridge;Radar;10.1.0.10;Furuno
+      bridge;vdr;10.1.0.9;JRC
+      hold;pump;;Desmi
+      mast;lamp;10.2.0.1;
+      hold;fan;;Old
+      hold;fan;;New
+
+      """))
+    write_file(hold, "fd00::3 pump # Ballast\n10.3.0.2 fan\n")
+    expect output_of("sync ship", 1) == """
+      2 things to review.
+
+      Clash: pump left the table while decks/hold.hosts was missing or empty
+          decks/hold.hosts line 1: pump (fd00::3, hold)
+        Remove this line, or give it an address in the table again.
+
+      Duplicate name: fan
+          equipment.csv row 7: fan (no address, hold)
+          equipment.csv row 8: fan (no address, hold)
+          decks/hold.hosts line 2: fan (10.3.0.2, hold)
+        Type the address in the row that's meant.
+
+      """
+
+    write_file(sheet, as_spreadsheet("""
+      Deck;Name;Address;Maker
+      Bridge;Radar;10.1.0.10;Furuno
+      bridge;vdr;10.1.0.9;JRC
+      hold;pump;;Desmi
+      mast;lamp;10.2.0.1;
+      hold;fan;;Old
+      hold;fan;10.3.0.2;New
+
+      """))
+    expect output_of("settle ship decks Pump", 0, logs: "added pump")
+      == "Settled: pump (fd00::3, hold)\n\nNothing to review.\n"
+    expect text_of(sheet) == as_spreadsheet("""
+      Deck;Name;Address;Maker
+      Bridge;Radar;10.1.0.10;Furuno
+      bridge;vdr;10.1.0.9;JRC
+      hold;pump;fd00::3;Desmi
+      mast;lamp;10.2.0.1;
+      hold;fan;;Old
+      hold;fan;10.3.0.2;New
+
+      """)
+    expect text_of(bridge).lines().has("10.1.0.10 radar xband # May")
+
+    write_file(sheet, as_spreadsheet("""
+      Deck;Name;Address;Maker
+      mast;Radar;10.1.0.10;Furuno
+      bridge;vdr;10.1.0.9;JRC
+      hold;pump;fd00::3;Desmi
+      mast;lamp;10.2.0.1;
+      hold;fan;;Old
+      hold;fan;10.3.0.2;New
+
+      """))
+    expect output_of("sync ship", 0, logs: "changed radar: deck bridge -> mast")
+      == "Nothing to review.\n"
+
+    write_file(mast, "10.2.0.1 lamp # LED\n10.1.0.10 winch # Cable 7\n")
+    var saved = all_files()
+    expect output_of("sync ship", 1) == """
+      2 things to review.
+
+      Clash: decks/mast.hosts was saved without an update to radar
+          equipment.csv row 3: radar (10.1.0.10, mast)
+        Make both sides the same.
+
+      Duplicate address: 10.1.0.10
+          equipment.csv row 3: radar (10.1.0.10, mast)
+          decks/mast.hosts line 2: winch (10.1.0.10, mast)
+        Give each device its own.
+
+      """
+    expect all_files() == saved
+
+    write_file(sheet, as_spreadsheet("""
+      Deck;Name;IP;Maker
+      mast;Radar;10.1.0.10;Furuno
+      bridge;vdr;10.1.0.9;JRC
+      hold;pump;fd00::3;Desmi
+      mast;lamp;10.2.0.1;
+      hold;fan;;Old
+      hold;fan;10.3.0.2;New
+
+      """))
+    saved = all_files()
+    expect output_of("sync ship", 2) == """
+      1 thing to review.
+
+      Can't use equipment.csv
+          no row has the headings name, address and deck
+        Nothing is updated until that's mended.
+
+      """
+    expect all_files() == saved
   })
 }
