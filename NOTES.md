@@ -20,9 +20,9 @@
 13. A clash that has been listed never ends just because another device was added.
 
 For other users' files, 6 and 7 hold within two limits, which README.md explains: a save may stall
-for 30 seconds, and a replaced file may stay open for a week. Damage that looks like an edit counts
-as one, in spite of 6: a line that's joined onto a comment, a row that has lost a separator, and the
-cuts and shifted rows that README.md lists. The details stay, and mending the file puts it right.
+for 30 seconds, and a replaced file may stay open for a week. Damage that looks like an edit or a
+comment counts as one, in spite of 1, 6 and 12. README.md lists it, under "Known limits", "Cut files"
+and "Shifted rows".
 
 ## Other rules
 These are the ones that neither SPEC.md nor README.md gives.
@@ -104,8 +104,8 @@ These are the ones that neither SPEC.md nor README.md gives.
   removed line of its name is only used instead if that has all of its aliases and its comment.
 
 ### `auto`
-- A deck's highest address counts a mistyped line's first address, but not a comment, a `#replaced#`
-  line or one such as localhost's.
+- Only a mistyped line's first address counts toward a deck's highest. A comment, a `#replaced#` line or
+  one such as localhost's doesn't.
 - Only a line that's in use, and has the row's name first, gives the row its address. If that's
   another device's too, the row stays as typed. If both are new and their decks differ, the row gets
   the address, and the decks clash. A removed line is used again, with a new address.
@@ -129,7 +129,7 @@ These are the ones that neither SPEC.md nor README.md gives.
   keeping the table removes the line again.
 - settled.txt is only created by a settlement, and is replaced with the other files of its update. If
   it can't be written, or is open for writing, `settle` says so on standard error, and the review list
-  keeps its clashes.
+  keeps its clashes, unless FOLDER ends in a slash.
 
 ### Watching and writing
 - The watcher acts 0.3 seconds after the last save, retries a failed pass every 5 seconds, and looks
@@ -142,9 +142,9 @@ These are the ones that neither SPEC.md nor README.md gives.
 - After a write to another user's file, the watcher waits for the close, but for no more than 30
   seconds of silence. Such a file looks cut short if it has changed in the last 30 seconds, wasn't seen
   to be closed, and its side lacks an agreed name or its last line has no ending.
-- An updated file keeps its permissions and its group, and under root its owner. A new deck file gets
-  those of the deck file whose name sorts first, byte by byte. If there's none, or the group can't be
-  given, it gets the program's own user, group and umask.
+- If its group can be given, an updated file keeps that and its permissions, and under root its owner.
+  A new deck file gets those of the deck file whose name sorts first, byte by byte. If there's none, or
+  the group can't be given, it gets the program's own user, group and umask.
 - An update is finished or undone as a whole. If one of its files may not be replaced, none is, and the
   review list names that file.
 - If one of an update's files is saved before it's replaced and another after, it can be neither

@@ -1,32 +1,144 @@
 # One List, Two Shapes
 
-`twoshapes` keeps a ship's equipment table and its per-deck network files in agreement, whichever
-side is edited. It merges changes to different fields, keeps what only one side holds, and writes
-clashes and duplicates to a review list. It runs on Linux, on a local disk.
+On a ship, the electrician keeps one table of the devices on board, while technicians ashore keep a
+file of names and addresses for each deck. `twoshapes` watches both, and carries each saved edit to
+the other side. It keeps what only one side holds, such as comments and extra columns. When both sides
+change the same thing, or two devices get one address, it chooses neither and writes a review list. It
+runs on Linux, on a local disk.
+
+The step that decides what to change is proved never to overwrite an edit, and never to copy an address
+that another device has. Reading and writing the files, telling which row and line are one device, and
+surviving a crash are only tested. The last sections say [exactly what's proved](#whats-proved), and
+there are some [known limits](#known-limits).
+
+## Try it
+Run these in one shell, from the top of this project. The first command proves and tests the program
+before it builds it, which takes a few minutes.
+
+```sh
+stet release -o out/twoshapes
+export PATH="$PWD/out:$PATH"
+cd "$(mktemp -d)"
+
+mkdir -p ship/decks
+printf 'name,address,deck,maker\nradar,10.0.0.1,bridge,Furuno\n' > ship/equipment.csv
+printf '10.0.0.1 radar # Serviced in May\n' > ship/decks/bridge.hosts
+twoshapes watch ship 2> watch.log &
+sleep 2
+
+# The electrician moves the radar to the mast, while a technician adds a gyro.
+sed -i 's/bridge/mast/' ship/equipment.csv
+echo '10.0.0.2 gyro' >> ship/decks/bridge.hosts
+sleep 2
+cat ship/equipment.csv ship/decks/mast.hosts
+```
+
+The table has gained the gyro, and the radar's line has moved to a new file, along with its comment.
+
+```
+name,address,deck,maker
+radar,10.0.0.1,mast,Furuno
+gyro,10.0.0.2,bridge,
+10.0.0.1 radar # Serviced in May
+```
+
+Now both of them change the radar's address at once. The watcher leaves both values, and lists them.
+
+```sh
+sed -i 's/10.0.0.1/10.0.0.8/' ship/equipment.csv; sed -i 's/10.0.0.1/10.0.0.9/' ship/decks/mast.hosts
+sleep 2
+cat ship/review.txt
+```
+```
+1 thing to review.
+
+Clash: both sides changed radar's address (was 10.0.0.1)
+    equipment.csv row 2: radar (10.0.0.8, mast)
+    decks/mast.hosts line 1: radar (10.0.0.9, mast)
+  Make both sides the same.
+```
+
+You can edit either file, or tell the program which side to keep. This keeps the table's address, and
+then stops the watcher.
+
+```sh
+twoshapes settle ship table radar
+kill $!
+```
+```
+decks: changed radar: address 10.0.0.9 -> 10.0.0.8
+Settled: radar (10.0.0.8, mast)
+
+Nothing to review.
+```
+
+## The commands
 
     twoshapes watch FOLDER    # updates both sides after every save, until it's stopped
     twoshapes sync FOLDER     # does it once, and prints the review list
     twoshapes settle FOLDER table|decks NAME...    # settles these clashes by keeping one side
     twoshapes settle FOLDER table|decks --all
 
-`sync` exits with 0 if there's nothing to review, 1 if there is, and 2 if it couldn't finish. All
-three log every change on standard error. To build it, run `stet release -o out/twoshapes`.
+Each time that the program compares the two sides and updates them is called a *pass*. `sync` exits
+with 0 if there's nothing to review, 1 if there is, and 2 if it couldn't finish. All three commands log
+every change on standard error.
 
 ## The folder
 
 | File | What it is |
 |-|-|
-| `equipment.csv` | The electrician's table. It needs the columns `name`, `address` and `deck`, and may have any others. A row with no address is equipment that isn't on the network, and one that says `auto` is given one. |
-| `decks/DECK.hosts` | The technicians' file for one deck, with lines such as `10.0.0.1 radar alias # comment`. Moving a line to another file changes its deck. A new deck's file gets the permissions of the one whose name sorts first. |
-| `review.txt` | What needs a person, where it is and what to do. An item goes away once the files are mended. |
-| `settled.txt` | A line for each clash that was settled, with the time in UTC and both sides as the list showed them. |
-| `rescued/` | Copies that an update couldn't put anywhere else. The review list names them until they're removed. |
-| `.twoshapes/` | What the two sides last agreed on, and the details of lines that an old copy could lose. |
+| `equipment.csv` | This is the electrician's table. It needs the columns `name`, `address` and `deck`, and may have any others. A row with no address is equipment that isn't on the network, and one that says `auto` is given one. |
+| `decks/DECK.hosts` | This is the technicians' file for one deck, with lines such as `10.0.0.1 radar alias # comment`. Moving a line to another deck's file changes its deck. A new deck's file gets the permissions of the one whose name sorts first, if it can be given that one's group. |
+| `review.txt` | This says what needs a person, where it is and what to do. An item goes away once the files are mended. |
+| `settled.txt` | This has a line for each clash that was settled, with the time in UTC and both sides as the list showed them. |
+| `rescued/` | This holds copies that an update couldn't put anywhere else. The review list names them until they're removed. |
+| `.twoshapes/` | This holds what the two sides last agreed on, and the details of lines that an old copy could lose. |
 
 A device that's removed from one side keeps its details on the other. Its row's address is cleared,
-or its line is marked `#removed#`, and either is used again if the name comes back.
+or its line is marked `#removed#`, and either is used again if the name comes back and it can still be
+read.
 
-NOTES.md has the finer rules.
+The sections below explain each part of the job, and NOTES.md has the finer rules.
+
+## Known limits
+Two reviews found these, and they all still stand.
+
+**Some slips remove a device, and nothing is listed.** Its details stay on the other side, and mending
+the file brings it back. That happens if:
+- its line is given a loopback address, such as 127.16.0.9 for 172.16.0.9
+- its row's first cell starts with `# `, even in quotes, which makes the row a comment
+- its row and the one above end in ditto marks (`,"`), which CSV reads as one cell
+- its row loses a separator before `auto`, or its line is joined onto a comment
+- its line is moved to a file whose name doesn't end in `.hosts`, such as `MAST.HOSTS`.
+
+A new row or line with such a slip is ignored. A lost separator can also pass for a new name or deck.
+
+**`auto` can give the wrong address.**
+- It doesn't count a `#removed#` line that no longer reads as a device, as when a note has been added
+  without a `#`. So it can give that address away, as it can a deleted or commented-out line's.
+- A garbled line's address can set its range, so `DNS 192.168.1.1` leads to 192.168.1.2. So can a device
+  that has moved in from another deck.
+- Renaming a row while it says `auto` removes the device and adds another, without its aliases or
+  comment.
+- Typing the address that `auto` gave into a table that you haven't reloaded counts as having seen that
+  update. Any device that the same update added is then removed, unlisted.
+
+**Some files and rows are misread.**
+- A backup such as `bridge.old.hosts` is a deck, so keep backups out of `decks/`.
+- Clearing the address of a row that leaves out its last cells makes it mistyped, if an earlier cell has
+  an address. That's so even when the program cleared it.
+- After an old copy, a "Duplicate name" item can show one device under two different names.
+
+**With a slash after FOLDER,** a `settle` that can't write settled.txt replaces the review list with
+that error. Run `sync`, or let the watcher make a pass, before you settle again.
+
+**Files that belong to several users need care.**
+- An updated file whose group can't be given loses that group, and some of its permissions. The log has
+  a warning, but nothing is listed.
+- Root owns what it creates in another user's folder, such as `.twoshapes/`, `decks/` and settled.txt.
+  That user's own `sync` or `settle` can then fail.
+- Without CAP_LEASE, root's own update can count as another user's save. On a file with no last line
+  ending, the command then does its work but exits with 2.
 
 ## Renames and new devices
 No file says which device is which, so a new name at a vanished name's address is taken for a rename.
@@ -48,14 +160,11 @@ These are the exceptions, and their limits.
 - **So is a new name at the address of a line that an unseen update moved,** unless it has that line's
   comment or one of its aliases. If the moved line had neither, it's taken for a rename.
 
-An older build didn't remember listed removals or moved lines. After you upgrade, let one pass run
-before anyone edits. Details that an old copy had already lost can't be brought back.
-
 ## Filling in an address
 Type `auto`, in any case, as a row's address. A pass first carries the other edits across. Then it
-gives the row the address one above the highest IPv4 address in its deck's file, counting lines
-marked `#removed#`, adds the device to that file, and logs the address. Several rows for one deck get
-successive addresses, in row order.
+gives the row the address one above the highest IPv4 address in its deck's file, adds the device to
+that file, and logs the address. Mistyped lines count, and so do those marked `#removed#` that still
+read as devices. Several rows for one deck get successive addresses, in row order.
 
 **The program knows nothing of subnets.** It only adds one to the last number. If a deck's file has
 a stray address from a higher range, or its subnet ends before .254, the new address may be outside
@@ -63,7 +172,7 @@ the deck's network. Nor does it know of a device that's in neither the table nor
 
 If a line already has the row's name, the row gets that line's address, and its other fields merge as
 usual. So saving the spreadsheet again without reloading does no harm to the address, and `auto`
-can't renumber a device.
+can't renumber a device that keeps its name.
 
 If no address can be given, the row stays as typed, holds nothing else back, and is tried again by
 each pass. It's listed as "No address" at the end of the review list. That happens when:
@@ -100,8 +209,8 @@ for a wrong command line, if it couldn't finish, or if settled.txt can't be writ
 settles nothing. If it's killed or the disk fails halfway, the next pass finishes or undoes its work,
 and settled.txt says which.
 
-`settle` and the watcher wait for each other's passes. Run it as the watcher's user, or as root. A
-watcher from a build that has no `settle` doesn't wait, so restart it when you upgrade.
+`settle` and the watcher wait for each other's passes. Run it as the watcher's user. Root can run it
+too, but then owns settled.txt if it's the first to settle.
 
 ## Old copies
 Reload a file that has changed under your editor. No file can prove that it's an old copy, so the
@@ -150,7 +259,7 @@ split or pushed into the next cell. This is a guess too.
   the row brings it back.
 
 ## Files that belong to other users
-Run `twoshapes` as root, or as the owner of the files, if you can. It then asks Linux whether each
+Run `twoshapes` as the owner of the files, or always as root, if you can. It then asks Linux whether each
 file is open for writing, and updates nothing while one is. Linux won't say that about someone
 else's file to an ordinary user, or to root in a container without CAP_LEASE. Two limits follow.
 - **A save that stalls for over 30 seconds counts as finished.** Until then, or until the watcher
@@ -162,37 +271,10 @@ else's file to an ordinary user, or to root in a container without CAP_LEASE. Tw
   file. It's copied to `rescued/` and listed for review, if it's written within a week. For that,
   the old file is kept in a `.twoshapes-replaced/` folder beside the new one.
 
-## Try it
-
-```sh
-mkdir -p ship/decks
-printf 'name,address,deck,maker\nradar,10.0.0.1,bridge,Furuno\n' > ship/equipment.csv
-printf '10.0.0.1 radar # Serviced in May\n' > ship/decks/bridge.hosts
-twoshapes sync ship
-
-# The electrician moves the radar, while a technician gives it a new address.
-sed -i 's/bridge/mast/' ship/equipment.csv
-sed -i 's/10.0.0.1/10.0.0.2/' ship/decks/bridge.hosts
-twoshapes sync ship
-cat ship/equipment.csv       # radar,10.0.0.2,mast,Furuno
-cat ship/decks/mast.hosts    # 10.0.0.2 radar # Serviced in May
-
-# Now they both change its address.
-sed -i 's/10.0.0.2/10.0.0.8/' ship/equipment.csv
-sed -i 's/10.0.0.2/10.0.0.9/' ship/decks/mast.hosts
-twoshapes sync ship
-```
-```
-1 thing to review.
-
-Clash: both sides changed radar's address (was 10.0.0.2)
-    equipment.csv row 2: radar (10.0.0.8, mast)
-    decks/mast.hosts line 1: radar (10.0.0.9, mast)
-  Make both sides the same.
-```
-```sh
-twoshapes settle ship table radar    # Settled: radar (10.0.0.8, mast)
-```
+## Upgrading
+Restart the watcher, since one from a build that has no `settle` doesn't wait for that command. Then let
+one pass run before anyone edits, since older builds didn't remember listed removals or moved lines.
+Details that an old copy had already lost can't be brought back.
 
 ## What's proved
 A pass reads the files, decides what becomes of each device, and writes the edits. The proofs cover
@@ -201,10 +283,10 @@ the steps is only tested, and so is all that they start from:
 - what each row and line says, which are *garbled* (mistyped), and the names and addresses on those
 - which row and which line are the same device, which names are taken, and what the two sides last
   agreed on
-- which files are cut, missing or empty
+- which files are cut, missing or empty, and which removed line a device would use again
 - which fields are *disputed*, because an old copy undid an update to them.
 
-Carrying edits across (src/survey.stet):
+These rules are proved of carrying edits across (src/deciding.stet and src/holds.stet).
 - No name, address or deck that someone has edited is overwritten or removed. So when both sides
   change a field differently, both values stay.
 - Each side keeps its own value of a disputed field, and such a device is neither added nor removed.
@@ -222,7 +304,7 @@ Carrying edits across (src/survey.stet):
   if it's remembered as having left the table while its file was away.
 - Every device is merged in full, unless one of these rules stops it.
 
-Merging the devices that aren't held (src/merge.stet and src/duplicates.stet):
+These are proved of merging the devices that aren't held (src/merge.stet and src/duplicates.stet).
 - A change that only one side made reaches the other, whatever happened to the device's other
   fields. That leaves out a disputed field, a device that one side removed and the other edited, one
   that both added differently, and an address that's taken or is still `auto`.
@@ -231,14 +313,14 @@ Merging the devices that aren't held (src/merge.stet and src/duplicates.stet):
 - Merging the result again changes nothing, if the same devices are paired, held and disputed. That
   a second pass over the files changes nothing is only tested.
 
-Filling in new addresses (src/filling.stet):
+These are proved of filling in new addresses (src/filling.stet).
 - It only changes a new device whose row says `auto`, and that has no line and isn't held or disputed.
   That device gets the same name, address and deck on both sides.
 - No other device ends up with that address on either side, and it wasn't found on a garbled line.
 - That it's a real address, one above the deck's highest, is only tested. So is that one is given
   whenever it can be.
 
-Settling (src/request.stet and src/settling.stet):
+These are proved of settling (src/request.stet and src/settling.stet).
 - An edit is only overridden on a device that was chosen, that wasn't refused, and whose clashes
   were all found on the last list. Which names and clashes a device has, and reading that list, are
   only tested. So is leaving alone a deck that was typed in an addressless row.
@@ -255,7 +337,7 @@ Settling (src/request.stet and src/settling.stet):
 The rules above on repeated and taken names and on cut, missing and empty files are meant for filling
 in and settling too. Where those two lists don't repeat them, that's only tested.
 
-Before and after the deciding:
+These are proved of the steps before and after the deciding.
 - Each row and each line is paired with exactly one device (src/pairing.stet).
 - Each decision to change a side becomes one edit to that side, and there are no others
   (src/plan.stet).
@@ -263,38 +345,51 @@ Before and after the deciding:
   list from the files as the pass leaves them, and writing it, are only tested.
 
 ## What's only tested
-- Reading both formats, finding what's on a garbled line, writing the edits into the files, which
-  entries are the same device, following renames, and what's remembered for the next pass.
-- Which updates have been seen, which fields an old copy disputes, and when that ends. Old copies of
-  random histories are compared with a plain reading of the rule.
-- That a listed clash outlasts a new device at any address on either side, and that an old copy's new
-  device is never one that it lacks. Both are tried after random histories.
-- That a taken name changes nothing, and that once it's freed the files end as if it never had been.
-- That keeping the table restores the details that old copies lost, after random moves and a crash.
-- That a second pass leaves the review list as it was. The real pass is tried on random edits.
-- Which files are cut, tried at every byte of both formats, and which aliases are listed.
-- That a clash is settled unless one of the four reasons applies, and which is given. Random edits and
-  old copies test that settling keeps comments, aliases and columns, and is guarded as an update.
-- That settled.txt has each settlement once, and no other. That's tried with a kill, a power cut, a
-  disk error and someone's save at each file operation, and beside the watcher and another `settle`.
-- That `auto` gets one address after a kill, a power cut, or a save at each file operation, and that
-  the rules hold when it's mixed with random edits, old copies and settlements.
-- A new deck file's permissions. They're simulated, and test/new_deck.sh tries real ones as root.
-- That comments, aliases and columns survive and stay with their own device, that the review list
-  names whatever is held back, and that a second pass changes nothing. Random edits to both sides
-  test these, and those without clashes are compared with a plain list of devices.
-- That slips change nothing on the other side: rows in any order, a stray separator, and hosts lines
-  that have run together outside a comment. A lost separator is only tested to remove nothing, and so
-  is a stray one after the address in a short or padded row.
-- That what's saved in the table while a deck's file is away still stands when it's back.
-- That an update is undone if a file may not be replaced. test/denied.sh tries real ones, as root.
-- That no save is lost, and that one in progress removes nothing. A simulated disk tries a kill, a
-  power cut, a disk error, and someone saving or opening a file, at each file operation of a pass.
-- Other users' files, within the limits above. They're simulated, and test/others.sh tries real
-  ones as root without the capability to ask whether they're open. It's skipped for other users.
-- The watcher itself, with real saves, and a ship of 50,000 devices. A pass over those was measured
+Everything else is only tested.
+- Examples test reading both formats, finding what's on a garbled line, writing the edits into the
+  files, telling which entries are one device, following renames, and what's remembered between passes.
+- Old copies of random histories are compared with a plain reading of the rule. That tests which updates
+  have been seen, which fields an old copy disputes, and when that ends.
+- Random histories also test that a listed clash outlasts a new device at any address on either side,
+  and that an old copy's new device is never one that it lacks.
+- Each way of taking a name is tested to change nothing. Once the name is freed, the files have to end
+  as if it had never been taken.
+- Keeping the table is tested to restore the details that old copies lost, after random moves and after
+  a crash.
+- Random edits test that comments, aliases and columns survive and stay with their own device, that the
+  review list names whatever is held back, and that a second pass changes neither the files nor the
+  list. Edits that don't clash are compared with a plain list of devices.
+- Both formats are cut at every byte, to test which files count as cut. Random aliases test which of
+  those are listed.
+- Examples test that a clash is settled unless one of the four reasons applies, and which is given.
+  Random edits and old copies test that settling keeps comments, aliases and columns, and is guarded as
+  an update.
+- settled.txt is tested to have each settlement once, and no other. That's tried with a kill, a power
+  cut, a disk error and someone's save at each file operation, and beside the watcher and another
+  `settle`.
+- `auto` is tested to get one address after a kill, a power cut, or a save at each file operation. It's
+  also mixed with random edits, old copies and settlements.
+- Some slips are tested to change nothing on the other side: rows in any order, a stray separator, and
+  hosts lines that have run together outside a comment. A lost separator in a row with a real address is
+  only tested to remove nothing, and so is a stray one after the address in a short or padded row.
+- What's saved in the table while a deck's file is away is tested to stand once that file is back.
+- A simulated disk tests that no save is lost, and that one in progress removes nothing. It tries a kill,
+  a power cut, a disk error, and someone saving or opening a file, at each file operation of a pass.
+- A new deck file's permissions, a file that may not be replaced, and other users' files are simulated.
+  test/new_deck.sh, test/denied.sh and test/others.sh also try real ones, but only when root runs them.
+- Scripts run the watcher with real saves, and a ship of 50,000 devices. A pass over those was measured
   at about half a second, and at up to three when all of them change or clash. Settling 50,000
   clashes took three seconds, and five with all their names on the command line. Filling in 50,000
   rows took two.
 
 The runtime checks that it touches no file outside FOLDER.
+
+## Working on the code
+Run `stet test` as you work. A change has to pass `stet prove --thorough`, and then
+`stet test --thorough --scripts`.
+
+Start reading at src/ship.stet, which makes one pass. It has src/survey.stet decide what becomes of each
+device, src/plan.stet turn that into new files, src/state.stet write them, and src/review.stet list what's
+left. Tests of the rules use the ship in memory that src/rehearsal.tests gives them. Those in
+src/main.tests and src/commands/ run the real commands on a simulated machine, and the scripts in test/
+run the built program.
