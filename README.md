@@ -259,8 +259,8 @@ split or pushed into the next cell. This is a guess too.
   the row brings it back.
 
 ## Files that belong to other users
-Run `twoshapes` as the owner of the files, or always as root, if you can. It then asks Linux whether each
-file is open for writing, and updates nothing while one is. Linux won't say that about someone
+Run `twoshapes` as the owner of the files, or always as root, if you can. It then asks Linux whether
+each file is open for writing, and updates nothing while one is. Linux won't say that about someone
 else's file to an ordinary user, or to root in a container without CAP_LEASE. Two limits follow.
 - **A save that stalls for over 30 seconds counts as finished.** Until then, or until the watcher
   sees it closed, a file that looks cut short stops all updates. So `sync` exits with 2 just after
@@ -373,8 +373,9 @@ Everything else is only tested.
   hosts lines that have run together outside a comment. A lost separator in a row with a real address is
   only tested to remove nothing, and so is a stray one after the address in a short or padded row.
 - What's saved in the table while a deck's file is away is tested to stand once that file is back.
-- A simulated disk tests that no save is lost, and that one in progress removes nothing. It tries a kill,
-  a power cut, a disk error, and someone saving or opening a file, at each file operation of a pass.
+- A simulated disk tests that no save is lost, and that one in progress removes nothing. It tries a
+  kill, a power cut, a disk error, and someone saving or opening a file, at each file operation of a
+  pass.
 - A new deck file's permissions, a file that may not be replaced, and other users' files are simulated.
   test/new_deck.sh, test/denied.sh and test/others.sh also try real ones, but only when root runs them.
 - Scripts run the watcher with real saves, and a ship of 50,000 devices. A pass over those was measured
@@ -388,8 +389,8 @@ The runtime checks that it touches no file outside FOLDER.
 Run `stet test` as you work. A change has to pass `stet prove --thorough`, and then
 `stet test --thorough --scripts`.
 
-Start reading at src/ship.stet, which makes one pass. It has src/survey.stet decide what becomes of each
-device, src/plan.stet turn that into new files, src/state.stet write them, and src/review.stet list what's
-left. Tests of the rules use the ship in memory that src/rehearsal.tests gives them. Those in
-src/main.tests and src/commands/ run the real commands on a simulated machine, and the scripts in test/
-run the built program.
+Start reading at src/ship.stet, which makes one pass. It has src/survey.stet decide what becomes of
+each device, src/plan.stet turn that into new files, src/state.stet write them, and src/review.stet
+list what's left. Tests of the rules use the ship in memory that src/rehearsal.tests gives them. Those
+in src/main.tests and src/commands/ run the real commands on a simulated machine, and the scripts in
+test/ run the built program.
